@@ -1,0 +1,37 @@
+# Notes
+
+## Open questions
+- **Is the secretary's correction final?** The brief has a secretary correct disputes, and also says that a day counts only after both households confirm it. We keep the second to the letter: a corrected entry counts once both households have given the same number. So a household that never agrees can keep a day from counting, and the entry stays on the secretary's desk.
+- **Are places held for neighbors who owe a day?** We say no. They're suggested and asked first, but any neighbor may take an open place.
+- **What is a day?** We count one person for one day, so a household that sends three hands is owed three days.
+- **Can a day that has counted be undone?** We say no, not even by the secretary.
+- **Where is the village?** Its date changes at midnight in Bolivia (UTC−4).
+
+## Rules that must always hold
+Days
+1. A day counts only after the host and the helper have both confirmed the same number of hands.
+2. Nobody confirms for another household, and no one person confirms for both.
+3. A day that has counted is never changed or removed.
+4. A day repays the oldest day owed between those two households, and no day is lost or repaid twice.
+5. Nobody records work for a date that hasn't come.
+6. Only a secretary corrects an entry, only while it's disputed, and never one of their own household's.
+
+Crews
+
+7. No household promises more hands on one date than it has, even by lowering its number of hands afterward.
+8. Only a household itself promises its hands, and a promise is for one date. It never follows a harvest to another.
+9. No crew has more hands than its host asked for.
+10. Only its host posts, changes or calls off a harvest.
+11. Suggestions start with the oldest unreturned days, and skip households that are busy that date.
+
+Who may see and do what
+
+| Who | May see | May do |
+|-|-|-|
+| A visitor | Nothing | Create an account |
+| A newcomer | Their own request | Ask to be let in with their household |
+| Someone in a household | Households, harvests and who has signed up. Entries and debts only if their household is one of the two | Act for their household: host, ask, sign up, record, confirm, dispute, and change its details and days away |
+| A secretary | Also newcomers, accounts, and every entry that hasn't counted yet | Let people into households and take them out, correct disputes, invite and disable members |
+| An admin | The same as a secretary | Also name secretaries |
+
+## Other rules
