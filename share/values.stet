@@ -1,0 +1,19 @@
+// The values that people type. A form shows the message that follows each `where`.
+
+pub type Name = Text
+  where not it.is_blank() and it.char_count() <= 60, "Enter a name of up to 60 characters."
+
+pub type ShortText = Text where it.char_count() <= 60, "Keep this to 60 characters."
+
+// A number of people who work. Each of them earns their household one day.
+pub type Hands = Int where 1 <= it <= 99, "Enter a number of hands from 1 to 99."
+
+pub type HandsOrNone = Int where 0 <= it <= 99, "Enter a number of hands from 0 to 99."
+
+// A household with nobody who can work has no hands, and may still host.
+pub data HouseholdDetails {
+  name: Name,
+  hands: HandsOrNone,
+  hamlet: ShortText = "",
+  phone: ShortText = "",
+}
