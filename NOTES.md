@@ -35,3 +35,5 @@ Who may see and do what
 | An admin | The same as a secretary | Also name secretaries |
 
 ## Other rules
+- Several people may sign in for one household, and each belongs to just one. No two households share a name.
+- A secretary may add a new household for themselves, but needs another secretary to join one that exists.

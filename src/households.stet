@@ -1,13 +1,61 @@
-// The village's households.
-import server/backend { Staff }
+// The village's households, and the people who sign in for each.
+import calls { Edit }
+import server/backend { Staff, User }
 import ../share/values { HouseholdDetails }
+import ./access
+import ./account
+import ./rows { Household }
 import ./state { State }
 
-pub data ListedHousehold { key id: Text, details: HouseholdDetails }
+pub data Member { key id: Text, name: Text }
+pub data ListedHousehold { key id: Text, details: HouseholdDetails, members: List<Member> }
+
+fn listed(db: State, id: Str) -> ListedHousehold {
+  member_ids = db.residents.all_with_key(it => it.household, id).keys()
+  ListedHousehold {
+    id,
+    details: db.household(id),
+    members: member_ids.map(person => Member { id: person, name: account.name_of(db, person) }),
+  }
+}
 
 // In the order of their names.
-export query list(_: Staff, db: State) -> List<ListedHousehold> {
-  db.households
-    .all_by(it => it.name)
-    .map(row => ListedHousehold { id: row.key(), details: row.value().details })
+export query list(user: User, db: State) -> List<ListedHousehold> {
+  _ = access.viewer(db, user)
+  db.households.all_by(it => it.name).map(row => listed(db, row.key()))
+}
+
+export query ours(user: User, db: State) -> ListedHousehold {
+  listed(db, access.own_household(db, user))
+}
+
+export mutation update(
+  user: User,
+  edit db: State,
+  change: Edit<HouseholdDetails>,
+) -> HouseholdDetails {
+  id = access.own_household(db, user)
+  details = change.over(db.household(id))
+  check_name_is_free(db, id, details.name)
+  db.households.put(id, Household { details })
+  details
+}
+
+// For someone who has moved, or was let into the wrong household. The household keeps its days.
+export mutation take_out(_: Staff, edit db: State, household_id: Text, person_id: Text) {
+  if db.household_of(person_id) != household_id {
+    fail calls.invalid("They're no longer in that household.")
+  }
+
+  db.residents.remove(person_id)
+}
+
+pub fn check_exists(db: State, id: Str) {
+  if not db.households.has(id) { fail calls.not_found("There's no such household.") }
+}
+
+pub fn check_name_is_free(db: State, id: Str, name: Str) {
+  if db.household_named(name) is some(holder) and holder != id {
+    fail calls.invalid("There's already a household called {name}.")
+  }
 }

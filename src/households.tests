@@ -1,12 +1,41 @@
 import server/scenarios
-import ./account { joined, signed_in }
+import ./account { joined }
 import ./main { play }
+import ./village { household, housemate, secretary }
 
 with scenarios
 
-test "a new village has no households, and a stranger can't list them" {
+test "neighbors see the households in order, and a stranger sees none" {
   play(() => {
-    expect signed_in("admin").send(Server.households.list()).is_empty()
+    (quispe, _) = (household("Quispe"), household("Condori"))
+    expect quispe.client.send(Server.households.list()).map(it => it.details.name)
+      == ["Condori", "Quispe"]
     expect joined("mal").send(Server.households.list()) fails e and e.kind is :forbidden
+  })
+}
+
+test "a household can't take another's name, however it's capitalized" {
+  play(() => {
+    (quispe, _) = (household("Quispe"), household("Condori"))
+    saved = quispe.client.send(Server.households.ours()).details
+    renaming =
+      Server.households.update(Edit.of(saved, HouseholdDetails { ..saved, name: "CONDORI" }))
+    expect quispe.client.send(renaming) fails e
+      and e.message == "There's already a household called CONDORI."
+  })
+}
+
+test "someone whom the secretary takes out no longer acts for the household" {
+  play(() => {
+    quispe = household("Quispe")
+    son = housemate(quispe, "Wilber")
+    members = quispe.client.send(Server.households.ours()).members
+    son_id = (members.first_where(it => it.name == "Wilber") else never).id
+    taking_out = Server.households.take_out(quispe.id, son_id)
+    expect quispe.client.send(taking_out) fails e and e.kind is :forbidden
+    secretary().send(taking_out)
+    expect son.client.send(Server.households.ours()) fails e and e.kind is :forbidden
+    expect secretary().send(taking_out) fails e
+      and e.message == "They're no longer in that household."
   })
 }

@@ -1,0 +1,32 @@
+// Who may see and do what. Queries and mutations get their rows from these functions, and don't
+// test the user themselves.
+import calls
+import server/backend { User }
+import ./roles { Role }
+import ./state { State }
+
+// Someone who has been let into a household, or a secretary, who needn't have one. Only this module
+// can make a Viewer, so a query can't skip the check or ask as someone else.
+pub check Viewer { pub readonly household_id: Text?, pub readonly is_secretary: Bool }
+
+pub fn find_viewer(db: State, user: User) -> Viewer? {
+  (household_id, is_secretary) = (db.household_of(user.id), user.role >= Role.secretary.rank())
+  if household_id is none and not is_secretary { return none }
+  Viewer { household_id, is_secretary }
+}
+
+pub fn viewer(db: State, user: User) -> Viewer {
+  find_viewer(db, user) else fail calls.forbidden("The village secretary hasn't let you in yet.")
+}
+
+// The id of the household that the user acts for.
+pub fn own_household(db: State, user: User) -> Text {
+  db.household_of(user.id) else fail calls.forbidden("That's only for people in a household.")
+}
+
+// A secretary who could walk into a household could confirm days for it.
+pub fn check_may_add_to_household(secretary_id: Str, person_id: Str) {
+  if secretary_id == person_id {
+    fail calls.forbidden("Another secretary has to let you into a household that's already here.")
+  }
+}

@@ -1,0 +1,90 @@
+// Anyone can create an account, and then waits for a secretary to let them into a household.
+import calls { Seen }
+import server/backend { Staff, Tx, User }
+import ../share/values { HouseholdDetails }
+import ./access
+import ./account
+import ./households
+import ./rows { Household, Request, Resident }
+import ./state { State }
+
+// Where the user stands in the village.
+pub data Standing {
+  name: Text,
+  household: Text?,
+  request: HouseholdDetails?,
+  is_in_village: Bool,
+  is_secretary: Bool,
+}
+
+export query standing(user: User, db: State) -> Standing {
+  viewer = access.find_viewer(db, user)
+  Standing {
+    name: account.name_of(db, user.id),
+    household: db.household_of(user.id).map(id => db.household(id).name),
+    request: db.requests.get(user.id)?.details,
+    is_in_village: viewer is not none,
+    is_secretary: viewer?.is_secretary == true,
+  }
+}
+
+// Asking again replaces the earlier request.
+export mutation ask(user: User, edit db: State, edit tx: Tx, details: HouseholdDetails) {
+  if db.residents.has(user.id) {
+    fail calls.invalid("You've already been let into a household.")
+  }
+
+  email = tx.members.get(user.id)?.name else panic("a user has an account")
+  db.requests.put(user.id, Request { email, details })
+}
+
+pub data Applicant { person_id: Text, name: Text, details: HouseholdDetails }
+
+// `namesake_id` is the household that already has the name which they gave.
+pub data Newcomer { applicant: Applicant, email: Text, namesake_id: Text? }
+
+fn applicant(db: State, person_id: Str) -> Applicant {
+  request = db.requests.get(person_id) else fail calls.invalid("That request has been answered.")
+  Applicant { person_id, name: account.name_of(db, person_id), details: request.details }
+}
+
+export query waiting(_: Staff, db: State) -> List<Newcomer> {
+  var newcomers = List<Newcomer>()
+  for (person_id, request) in db.requests.all().to_list() {
+    newcomers.push(Newcomer {
+      applicant: applicant(db, person_id),
+      email: request.email,
+      namesake_id: db.household_named(request.details.name),
+    })
+  }
+
+  newcomers
+}
+
+// With no `household_id`, the household that they described is added to the village.
+export mutation let_in(
+  staff: Staff,
+  edit db: State,
+  edit tx: Tx,
+  seen: Seen<Applicant>,
+  household_id: Text?,
+) {
+  person = applicant(db, seen.value.person_id)
+  seen.check_unchanged(person)
+  home_id = household_id else tx.new_id()
+  if household_id is none {
+    households.check_name_is_free(db, home_id, person.details.name)
+    db.households.insert(home_id, Household { details: person.details })
+  } else {
+    access.check_may_add_to_household(staff.id, person.person_id)
+    households.check_exists(db, home_id)
+  }
+
+  db.requests.remove(person.person_id)
+  db.residents.put(person.person_id, Resident { household_id: home_id })
+}
+
+export mutation turn_away(_: Staff, edit db: State, seen: Seen<Applicant>) {
+  seen.check_unchanged(applicant(db, seen.value.person_id))
+  db.requests.remove(seen.value.person_id)
+}

@@ -1,0 +1,47 @@
+import server/scenarios
+import ./account { joined }
+import ./main { play }
+import ./village { apply, household, secretary, settle }
+
+with scenarios
+
+test "a newcomer can't let themselves in, and nor can a neighbor" {
+  play(() => {
+    (quispe, mal) = (household("Quispe"), joined("mal"))
+    letting_in = Server.newcomers.let_in(apply(mal, "Quispe"), quispe.id)
+    expect mal.send(letting_in) fails e and e.kind is :forbidden
+    expect quispe.client.send(letting_in) fails e and e.kind is :forbidden
+  })
+}
+
+test "someone who joins a household doesn't change its details" {
+  play(() => {
+    (quispe, son) = (household("Quispe", hands: 4), joined("wilber"))
+    request = apply(son, "quispe", hands: 9)
+    expect secretary().send(Server.newcomers.waiting())[0].namesake_id == quispe.id
+    expect secretary().send(Server.newcomers.let_in(request, none)) fails e and e.kind is :invalid
+    secretary().send(Server.newcomers.let_in(request, quispe.id))
+    expect son.send(Server.households.ours()).details.hands == 4
+    expect apply(son, "Another") fails e
+      and e.message == "You've already been let into a household."
+  })
+}
+
+test "a request that has changed since the secretary read it isn't let in" {
+  play(() => {
+    rosa = joined("rosa")
+    as_read = apply(rosa, "Quispe")
+    _ = apply(rosa, "Mamani")
+    expect secretary().send(Server.newcomers.let_in(as_read, none)) fails e
+      and e.code == "changed_elsewhere"
+  })
+}
+
+test "a secretary can add their own household, but can't walk into another" {
+  play(() => {
+    quispe = household("Quispe")
+    walking_in = Server.newcomers.let_in(apply(secretary(), "Quispe"), quispe.id)
+    expect secretary().send(walking_in) fails e and e.kind is :forbidden
+    expect settle(secretary(), "Ticona").id != quispe.id
+  })
+}
