@@ -3,7 +3,32 @@
 /* The crimson of ripe quinoa. */
 @palette { color: #a8234f; gray: warm }
 
-:root { --font-heading: "Iowan Old Style", "Palatino Linotype", Georgia, "Liberation Serif", serif }
+:root {
+  --font-heading: "Iowan Old Style", "Palatino Linotype", Georgia, "Liberation Serif", serif;
+  --font-size: 16px;
+
+  /* The stripes of an aguayo, the cloth that the harvest is carried in. */
+  --aguayo: repeating-linear-gradient(
+    90deg,
+    #a8234f 0 36px, #e57d2c 36px 44px, #f0b84a 44px 50px, #2c7a6b 50px 68px,
+    #f6ead2 68px 72px, #5a2a66 72px 92px, #f0b84a 92px 96px, #cf4a30 96px 108px
+  );
+}
+
+@media (prefers-color-scheme: light) { :root { --background: #fcf8f1 } }
+
+body::before { content: ""; position: fixed; inset: 0 0 auto; z-index: 100; height: 5px; background: var(--aguayo) }
+h1 { font-size: clamp(1.75rem, 4vw, 2.25rem) }
+h2 { font-family: var(--font-heading); font-size: 1.4rem }
+.flow section:not(.card) { border-top: 0; padding-top: 0 }
+.shell > header { padding-top: 5px; min-height: 3.75rem }
+.list > li > form.row { flex: 0 1 auto }
+.brand { font-family: var(--font-heading); font-size: 1.15rem }
+.shell > header a:has(.avatar) { text-decoration: none }
+.columns { align-items: start }
+
+.fields { display: grid; grid-template-columns: repeat(auto-fit, minmax(min(12rem, 100%), 1fr)); gap: 1rem }
+.member { display: inline-flex; align-items: center; margin-inline-end: .5rem }
 
 .sign-in { width: 100%; max-width: 24rem; margin-inline: auto }
 .signed-out { visibility: hidden }

@@ -13,6 +13,7 @@ test "each route keeps users apart" with scenarios {
   access_test.run(play, set_up_users, [
     :shared("/_calls/account/join"),
     :shared("/_calls/reset/*"),
+    :shared_input("/_calls/account/change_password", "new_password"),  // Any text will do.
     :shared_reply("/_calls/households/list"),
   ])
 }

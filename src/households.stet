@@ -1,5 +1,6 @@
 // The village's households, and the people who sign in for each.
 import calls { Edit }
+import fields
 import server/backend { Staff, User }
 import ../share/values { HouseholdDetails }
 import ./access
@@ -9,6 +10,8 @@ import ./state { State }
 
 pub data Member { key id: Text, name: Text }
 pub data ListedHousehold { key id: Text, details: HouseholdDetails, members: List<Member> }
+
+pub ListedHousehold is fields.Fields
 
 fn listed(db: State, id: Str) -> ListedHousehold {
   member_ids = db.residents.all_with_key(it => it.household, id).keys()

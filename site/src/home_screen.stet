@@ -1,9 +1,14 @@
 // The first screen.
-import ../../src/account
+import ../../src/newcomers
 import ./layout { Shell }
+import ./newcomer { Newcomer }
 
 view HomeScreen() at "/" in Shell {
-  live name = await Server.account.my_name()
+  live standing = await Server.newcomers.standing()
 
-  <h1>"Allin p'unchay, {@name}"</h1>
+  if @standing.household is none {
+    <Newcomer standing={@standing}/>
+  } else {
+    <h1>"Allin p'unchay, {@standing.name}"</h1>
+  }
 }

@@ -4,7 +4,7 @@ import icons { Icon }
 import router
 import widgets/dialog
 import widgets/toasts
-import ../../src/account
+import ../../src/newcomers
 import ./sign_in { SignInAgain }
 
 // Goes around every screen, including the sign-in form.
@@ -24,7 +24,7 @@ pub view Narrow(children: view()) in Layout { <main class="flow narrow">children
 
 // Goes around the screens that need an account.
 pub view Shell(children: view()) in Layout {
-  live name = await Server.account.my_name()
+  live standing = await Server.newcomers.standing()
 
   task live { await Server.follow_changes() }
 
@@ -33,9 +33,17 @@ pub view Shell(children: view()) in Layout {
       <a class="brand" href="/"><Icon name={icons.wheat}/>"Harvest Days Returned"</a>
       <nav>
         <NavLink href="/" section=""><Icon name={icons.sunrise}/>"Today"</NavLink>
+        if @standing.household is not none {
+          <NavLink href="/household" section="household">
+            <Icon name={icons.house}/>"Household"
+          </NavLink>
+        }
+        if @standing.is_secretary {
+          <NavLink href="/desk" section="desk"><Icon name={icons.scale}/>"Desk"</NavLink>
+        }
       </nav>
       <div class="row">
-        <a href="/account" aria-label="Your account"><Avatar name={@name}/></a>
+        <a href="/account" aria-label="Your account"><Avatar name={@standing.name}/></a>
         <button
           class="ghost icon"
           aria-label="Sign out"

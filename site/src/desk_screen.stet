@@ -1,0 +1,29 @@
+// The secretary's desk. For anyone else its queries are refused, and they get the error page.
+import ../../src/households
+import ../../src/newcomers
+import ./desk_households { HouseholdTable, NewcomerRow }
+import ./layout { Shell }
+
+view DeskScreen() at "/desk" in Shell {
+  live waiting = await Server.newcomers.waiting()
+  live village = await Server.households.list()
+
+  <title>"Secretary's desk"</title>
+  <header>
+    <h1>"Secretary's desk"</h1>
+    <a class="button" href="/people">"Accounts and roles"</a>
+  </header>
+  <section id="newcomers">
+    <h2>"Waiting to be let in"</h2>
+    if @waiting.is_empty() { <p class="muted">"Nobody is waiting."</p> }
+    <ul class="list">
+      for newcomer in @waiting key newcomer.applicant.person_id {
+        <NewcomerRow newcomer={newcomer} village={@village}/>
+      }
+    </ul>
+  </section>
+  <section>
+    <h2>"Households"</h2>
+    <HouseholdTable village={@village}/>
+  </section>
+}

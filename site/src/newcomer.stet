@@ -1,0 +1,47 @@
+// What someone sees until they're in a household.
+import editing { Draft }
+import ../../share/values { HouseholdDetails }
+import ../../src/newcomers { Standing }
+import ./parts { HouseholdFields }
+
+pub view Newcomer(standing: Standing) {
+  var draft = Draft<HouseholdDetails>.blank()
+
+  <h1>"Welcome, {standing.name}"</h1>
+  if standing.request is some(request) {
+    <p class="alert success" role="status">
+      "You've asked to come in as the {request.name} household. This page will open up as soon as the village secretary lets you in."
+    </p>
+  }
+  if standing.is_secretary {
+    <p>
+      "You keep the village's books at "
+      <a href="/desk">"the secretary's desk"</a>
+      ". To harvest too, add your household."
+    </p>
+  }
+  <form
+    class="card"
+    edits={edit @draft}
+    key={1}
+    on.submit={
+      await Server.newcomers.ask(form)
+      form.reset()
+    }
+  >
+    <hgroup>
+      <h2>
+        if standing.request is none {
+          "Which household are you from?"
+        } else {
+          "Made a mistake? Ask again"
+        }
+      </h2>
+      <p>
+        "If your family is here already, give the same name, and the secretary will add you to it. Your neighbors will see these details."
+      </p>
+    </hgroup>
+    <HouseholdFields household={edit @draft}/>
+    <footer><button class="primary">"Ask to be let in"</button></footer>
+  </form>
+}

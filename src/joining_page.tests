@@ -1,0 +1,56 @@
+// Coming into the village, through the page.
+import test_tabs { css, open_tab }
+import server/scenarios { wait }
+import ./account { join_by_form, joined }
+import ./main { play }
+import ./village { apply, household, secretary }
+import ./households
+
+with scenarios, test_tabs
+
+test "a newcomer's page opens up when the secretary lets them in" {
+  play(() => {
+    tab = open_tab("/")
+    join_by_form(tab, "Rosa")
+    tab.type("Household name", "Quispe")
+    tab.type("Hands who can work", "4")
+    tab.type("Hamlet", "Jirira")
+    tab.click("Ask to be let in")
+    expect tab.texts(css("nav a")) == ["Today"]
+
+    desk = secretary().open_tab("/desk")
+    expect desk.texts(css("#newcomers small")) == ["Rosa@example.com · 4 hands · Jirira"]
+    desk.click("Let Rosa in")
+    expect desk.texts(css("tbody td")) == ["Quispe", "4", "Jirira", "", "Rosa"]
+    wait(5s)
+    expect tab.is_visible("Allin p'unchay, Rosa")
+  })
+}
+
+test "the secretary adds a relative to their family, takes them out, and turns a stranger away" {
+  play(() => {
+    quispe = household("Quispe")
+    _ = (apply(joined("Wilber"), "quispe"), apply(joined("Mal"), "Nobody"))
+    desk = secretary().open_tab("/desk")
+    desk.click("Let Wilber in")
+    desk.click("Turn Mal away")
+    expect desk.is_visible("Nobody is waiting.") and desk.count(css("tbody tr")) == 1
+    expect desk.texts(css(".member")).sorted() == ["Quispe", "Wilber"]
+    desk.click("Take Wilber out of Quispe")
+    desk.click("Take out")
+    expect quispe.client.open_tab("/household").is_visible("Quispe can sign in for it.")
+  })
+}
+
+test "a household changes its hands, but not to a number that makes no sense" {
+  play(() => {
+    quispe = household("Quispe")
+    tab = quispe.client.open_tab("/household")
+    tab.type("Hands who can work", "-1")
+    tab.click("Save")
+    expect tab.is_visible("Enter a number of hands from 0 to 99.")
+    tab.type("Hands who can work", "5")
+    tab.click("Save")
+    expect quispe.client.send(Server.households.ours()).details.hands == 5
+  })
+}
