@@ -1,4 +1,5 @@
 // The values that people type. A form shows the message that follows each `where`.
+import time
 
 pub type Name = Text
   where not it.is_blank() and it.char_count() <= 60, "Enter a name of up to 60 characters."
@@ -17,3 +18,23 @@ pub data HouseholdDetails {
   hamlet: ShortText = "",
   phone: ShortText = "",
 }
+
+pub type Note = Text where it.char_count() <= 500, "Keep this to 500 characters."
+
+pub table Work | label: Str {
+  cutting      | "Cutting"
+  stacking     | "Stacking"
+  threshing    | "Threshing"
+  winnowing    | "Winnowing"
+}
+
+// `hands` is how many the host needs from neighbors.
+pub data HarvestDetails {
+  field: Name,
+  work: Work = :cutting,
+  hands: Hands,
+  starts: time.TimeOfDay? = none,
+  note: Note = "",
+}
+
+pub fn HarvestDetails.title(self) -> Text { "{@work.label} at {@field}" }

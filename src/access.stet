@@ -3,6 +3,7 @@
 import calls
 import server/backend { User }
 import ./roles { Role }
+import ./rows { Harvest }
 import ./state { State }
 
 // Someone who has been let into a household, or a secretary, who needn't have one. Only this module
@@ -29,4 +30,20 @@ pub fn check_may_add_to_household(secretary_id: Str, person_id: Str) {
   if secretary_id == person_id {
     fail calls.forbidden("Another secretary has to let you into a household that's already here.")
   }
+}
+
+// ## Harvests
+
+// The whole village may see every harvest.
+pub fn harvest(db: State, _viewer: Viewer, id: Str) -> Harvest {
+  db.harvests.get(id) else fail calls.not_found("There's no such harvest.")
+}
+
+pub fn hosted_harvest(db: State, user: User, id: Str) -> Harvest {
+  found = harvest(db, viewer(db, user), id)
+  if db.household_of(user.id) != found.host_id {
+    fail calls.forbidden("Only the host can do that.")
+  }
+
+  found
 }

@@ -1,7 +1,8 @@
 // The rows that the server saves. None of these types is sent to the page.
+import time { Date }
 import unicode
 import server/store
-import ../share/values { HouseholdDetails }
+import ../share/values { HarvestDetails, HouseholdDetails }
 
 pub data Household { details: HouseholdDetails }
 
@@ -25,3 +26,15 @@ pub ResidentIndexes is store.Indexes<Text, Resident> {
 // A newcomer's account of their household. Anyone can type any name, so the secretary also gets the
 // address that they've shown is theirs.
 pub data Request { email: Text, details: HouseholdDetails }
+
+pub data Harvest { host_id: Text, date: Date, details: HarvestDetails, is_called_off: Bool = false }
+
+// `hosting` has the host's id and the date, unless the harvest is called off.
+pub data HarvestIndexes { date: store.Index<Date>, hosting: store.Index<(Text, Date)> }
+
+pub HarvestIndexes is store.Indexes<Text, Harvest> {
+  fn add_keys(edit self, _id: Text, harvest: Harvest) {
+    @date.add(harvest.date)
+    if not harvest.is_called_off { @hosting.add((harvest.host_id, harvest.date)) }
+  }
+}

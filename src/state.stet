@@ -6,7 +6,10 @@ import server/saved_state
 import server/store
 import ../share/values { HouseholdDetails }
 import ./roles { Role }
-import ./rows { Household, HouseholdIndexes, Request, Resident, ResidentIndexes }
+import ./rows {
+  Harvest, HarvestIndexes, Household, HouseholdIndexes, Request, Resident, ResidentIndexes,
+}
+import ./rules
 
 // A form shows the message that follows each `where`.
 pub type UserName = Text
@@ -20,6 +23,8 @@ pub type State {
   // Both of these are by user id.
   pub residents: store.Table<Text, Resident, store.InMemory, ResidentIndexes> = store.Table(),
   pub requests: store.Table<Text, Request> = store.Table(),
+
+  pub harvests: store.Table<Text, Harvest, store.InMemory, HarvestIndexes> = store.Table(),
 }
 
 pub State is store.Tables
@@ -60,24 +65,30 @@ pub State is saved_state.Stored {
   // This runs after every change, whichever mutation, job or sign-up made it. If a rule is broken,
   // nothing is saved.
   fn rules(before: State, after: State, edit tx: saved_state.Tx) {
-    State { names, households, residents, requests: _ } = after
-    (own_id, is_secretary) = (before.household_of(tx.user_id), tx.role >= Role.secretary.rank())
+    // A new table won't compile until it's listed here, as a reminder to give it a rule.
+    State { names: _, households: _, residents: _, requests: _, harvests: _ } = after
 
-    only_own_name = names.all_changes(before.names, (member_id, _, _) => member_id == tx.user_id)
-    tx.guard_rule("only a secretary can set someone else's name", only_own_name or is_secretary)
+    tx.guard_rule(
+      "only a secretary can set someone else's name",
+      rules.names_are_own(before, after, tx),
+    )
 
     kept_residents = tx.keeps_rule(
       "only a secretary lets someone into a household, or takes them out",
-      residents.all_changes(before.residents, (_, _, _) => is_secretary),
+      rules.secretary_lets_in(before, after, tx),
     )
     proved require kept_residents
 
     kept_households = tx.keeps_rule(
       "a secretary adds a household, only its own people change it, and nobody removes it",
-      households.all_changes(before.households, (id, was, now) => {
-        now is not none and if was is none { is_secretary } else { own_id == id }
-      }),
+      rules.households_are_own(before, after, tx),
     )
     proved require kept_households
+
+    kept_harvests = tx.keeps_rule(
+      "only its host posts or changes a harvest, and nobody removes it",
+      rules.harvests_are_hosts(before, after, tx),
+    )
+    proved require kept_harvests
   }
 }

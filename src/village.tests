@@ -1,9 +1,11 @@
 // Helpers that set a village up for a scene.
 import calls { Seen }
+import time { Date }
 import server/scenarios { TestClient }
-import ../share/values { HandsOrNone, HouseholdDetails, Name }
+import ../share/values { Hands, HandsOrNone, HarvestDetails, HouseholdDetails, Name }
 import ./account { joined, signed_in }
 import ./newcomers { Applicant }
+import ./harvests
 import ./households
 
 // Someone who is signed in, and their household's id.
@@ -30,4 +32,13 @@ pub fn apply(client: TestClient, name: Name, hands: HandsOrNone = 3) -> Seen<App
   client.send(Server.newcomers.ask(HouseholdDetails { name, hands }))
   waiting = secretary().send(Server.newcomers.waiting()).map(it => it.applicant)
   Seen.of(waiting.first_where(it => it.details.name == name) else never)
+}
+
+// A scene starts on `march(1)`. Days outside the month run on, so `march(0)` is February 28.
+pub fn march(day: Int) -> Date {
+  Date { year: 2027, month: 3, day: 1 }.plus_days(day - 1) else never
+}
+
+pub fn post_harvest(host: Family, date: Date, hands: Hands = 4, field: Name = "Pampa") -> Text {
+  host.client.send(Server.harvests.post(date, HarvestDetails { field, hands }, date < march(1)))
 }
