@@ -38,3 +38,6 @@ pub data HarvestDetails {
 }
 
 pub fn HarvestDetails.title(self) -> Text { "{@work.label} at {@field}" }
+
+// Where a household stands with a crew. It's `released` if the harvest is called off.
+pub type Answer = promised | asked | declined | released

@@ -47,3 +47,9 @@ pub fn hosted_harvest(db: State, user: User, id: Str) -> Harvest {
 
   found
 }
+
+pub fn neighbors_harvest(db: State, user: User, id: Str) -> Harvest {
+  found = harvest(db, viewer(db, user), id)
+  if own_household(db, user) == found.host_id { fail calls.forbidden("That's your own harvest.") }
+  found
+}

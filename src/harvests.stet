@@ -2,13 +2,15 @@
 import calls { Edit }
 import time { Date, YearMonth }
 import server/backend { Now, Tx, User }
-import ../share/values { HarvestDetails }
+import ../share/values { Answer, HarvestDetails }
 import ./access { Viewer }
 import ./calendar
 import ./rows { Harvest }
 import ./state { State }
 
 pub type Stage = coming | today | past | called_off
+
+pub data OurPlace { hands: Int, answer: Answer }
 
 pub data ListedHarvest {
   key id: Text,
@@ -17,7 +19,9 @@ pub data ListedHarvest {
   date: Date,
   details: HarvestDetails,
   stage: Stage,
+  promised: Int,
   is_ours: Bool,
+  our_place: OurPlace?,
 }
 
 pub fn stage(harvest: Harvest, now: Moment) -> Stage {
@@ -27,7 +31,8 @@ pub fn stage(harvest: Harvest, now: Moment) -> Stage {
 }
 
 pub fn listed(db: State, viewer: Viewer, now: Moment, id: Str) -> ListedHarvest {
-  harvest = db.harvests.get(id) else panic("a harvest is never removed")
+  harvest = db.harvest(id)
+  place = if viewer.household_id is some(own_id) { db.places.get((id, own_id)) } else { none }
   ListedHarvest {
     id,
     host_id: harvest.host_id,
@@ -35,7 +40,9 @@ pub fn listed(db: State, viewer: Viewer, now: Moment, id: Str) -> ListedHarvest 
     date: harvest.date,
     details: harvest.details,
     stage: stage(harvest, now),
+    promised: db.crew_size(id),
     is_ours: viewer.household_id == harvest.host_id,
+    our_place: place.map(it => OurPlace { hands: it.hands, answer: it.answer }),
   }
 }
 
@@ -102,6 +109,10 @@ export mutation update(
   harvest = access.hosted_harvest(db, user, id)
   check_is_open(harvest, now)
   details = change.over(harvest.details)
+  if details.hands < db.crew_size(id) {
+    fail calls.invalid("Neighbors have already promised {db.crew_size(id)}.", field: "hands")
+  }
+
   db.harvests.put(id, Harvest { ..harvest, details })
   details
 }

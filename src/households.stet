@@ -1,10 +1,11 @@
 // The village's households, and the people who sign in for each.
 import calls { Edit }
 import fields
-import server/backend { Staff, User }
+import server/backend { Now, Staff, User }
 import ../share/values { HouseholdDetails }
 import ./access
 import ./account
+import ./calendar
 import ./rows { Household }
 import ./state { State }
 
@@ -35,11 +36,20 @@ export query ours(user: User, db: State) -> ListedHousehold {
 export mutation update(
   user: User,
   edit db: State,
+  now: Now,
   change: Edit<HouseholdDetails>,
 ) -> HouseholdDetails {
   id = access.own_household(db, user)
   details = change.over(db.household(id))
   check_name_is_free(db, id, details.name)
+  if db.first_date_over(id, details.hands, calendar.today(now)) is some(date) {
+    promised = db.promised_on(id, date).with_noun("hand", "hands")
+    fail calls.invalid(
+      "You've promised {promised} for {calendar.in_words(date)}. Take some back first.",
+      field: "hands",
+    )
+  }
+
   db.households.put(id, Household { details })
   details
 }

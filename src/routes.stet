@@ -3,6 +3,7 @@ import server/backend
 import server/http
 import ./account
 import ./account_mail
+import ./crews
 import ./harvests
 import ./households
 import ./newcomers
@@ -20,6 +21,7 @@ pub fn config() -> http.Config {
 // A file's add_routes serves its queries and mutations.
 pub fn add(edit router: backend.Router) {
   account.add_routes(edit router)
+  crews.add_routes(edit router)
   harvests.add_routes(edit router)
   households.add_routes(edit router)
   newcomers.add_routes(edit router)

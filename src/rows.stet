@@ -2,7 +2,7 @@
 import time { Date }
 import unicode
 import server/store
-import ../share/values { HarvestDetails, HouseholdDetails }
+import ../share/values { Answer, Hands, HarvestDetails, HouseholdDetails }
 
 pub data Household { details: HouseholdDetails }
 
@@ -37,4 +37,11 @@ pub HarvestIndexes is store.Indexes<Text, Harvest> {
     @date.add(harvest.date)
     if not harvest.is_called_off { @hosting.add((harvest.host_id, harvest.date)) }
   }
+}
+
+// A household's place in a crew. `hands` is how many it promised, or was asked for.
+pub data Place { harvest_id: Text, household_id: Text, date: Date, hands: Hands, answer: Answer }
+
+pub fn Place.promised(self) -> Int {
+  if @answer is :promised { @hands } else { 0 }
 }

@@ -1,6 +1,7 @@
 // What each of the rules in state.stet means. Each compares the State before a change with the one
 // after it, and reads only the rows that changed.
 import server/saved_state { Tx }
+import ./calendar
 import ./roles { Role }
 import ./state { State }
 
@@ -34,4 +35,70 @@ pub fn harvests_are_hosts(before: State, after: State, tx: Tx) -> Bool {
     earlier = was else return acts_for(before, tx, harvest.host_id)
     harvest.host_id == earlier.host_id and acts_for(before, tx, harvest.host_id)
   })
+}
+
+// A host may ask for hands or let them go, but only a household itself promises or declines.
+pub fn answers_are_own(before: State, after: State, tx: Tx) -> Bool {
+  after.places.all_changes(before.places, (key, _, now) => {
+    place = now else return false
+    if key != (place.harvest_id, place.household_id) { return false }
+    match place.answer {
+      :promised | :declined => acts_for(before, tx, place.household_id)
+      :asked | :released => before.harvests.get(place.harvest_id) is some(harvest)
+        and acts_for(before, tx, harvest.host_id)
+    }
+  })
+}
+
+// This can be broken from either side: by promising more, or by having fewer.
+pub fn promises_fit_households(before: State, after: State, tx: Tx) -> Bool {
+  new_promises_fit = after.promised.all_changes(before.promised, (key, was, now) => {
+    total = now else 0
+    total <= (was else 0)
+      or (after.households.get(key.0) is some(home) and total <= home.details.hands)
+  })
+
+  old_promises_fit = after.households.all_changes(before.households, (id, was, now) => {
+    home = now else return true
+    was is none or after.first_date_over(id, home.details.hands, calendar.today(tx.now)) is none
+  })
+
+  new_promises_fit and old_promises_fit
+}
+
+pub fn crews_fit_harvests(before: State, after: State) -> Bool {
+  new_hands_fit = after.crew_sizes.all_changes(before.crew_sizes, (id, was, now) => {
+    size = now else 0
+    size <= (was else 0)
+      or (after.harvests.get(id) is some(harvest) and size <= harvest.details.hands)
+  })
+
+  old_hands_fit = after.harvests.all_changes(before.harvests, (id, was, now) => {
+    needed = now?.details.hands else 0
+    needed >= (was?.details.hands else 0) or needed >= after.crew_size(id)
+  })
+
+  new_hands_fit and old_hands_fit
+}
+
+pub fn totals_add_up(before: State, after: State) -> Bool {
+  by_date = after.places.totals_match(
+    before.places,
+    key: place => (place.household_id, place.date),
+    amount: place => place.promised(),
+    totals: after.promised,
+    totals_before: before.promised,
+    total: total => total,
+  )
+
+  by_harvest = after.places.totals_match(
+    before.places,
+    key: place => place.harvest_id,
+    amount: place => place.promised(),
+    totals: after.crew_sizes,
+    totals_before: before.crew_sizes,
+    total: total => total,
+  )
+
+  by_date and by_harvest
 }

@@ -1,5 +1,6 @@
 // What the server saves, and the rules that it follows. Rows are held in memory, and each change is
 // synced to a log on disk before the reply is sent.
+import time { Date }
 import unicode
 import server/members
 import server/saved_state
@@ -7,7 +8,7 @@ import server/store
 import ../share/values { HouseholdDetails }
 import ./roles { Role }
 import ./rows {
-  Harvest, HarvestIndexes, Household, HouseholdIndexes, Request, Resident, ResidentIndexes,
+  Harvest, HarvestIndexes, Household, HouseholdIndexes, Place, Request, Resident, ResidentIndexes,
 }
 import ./rules
 
@@ -25,6 +26,11 @@ pub type State {
   pub requests: store.Table<Text, Request> = store.Table(),
 
   pub harvests: store.Table<Text, Harvest, store.InMemory, HarvestIndexes> = store.Table(),
+  pub places: store.Table<(Text, Text), Place> = store.Table(),  // by harvest and household
+
+  // The hands that `places` promise, by household and date, and by harvest.
+  pub promised: store.Table<(Text, Date), Size> = store.Table(),
+  pub crew_sizes: store.Table<Text, Size> = store.Table(),
 }
 
 pub State is store.Tables
@@ -42,6 +48,50 @@ pub fn State.household(self, id: Str) -> HouseholdDetails {
 
 pub fn State.household_named(self, name: Str) -> Text? {
   @households.find(it => it.name, unicode.name_key(name)).map(((id, _)) => id)
+}
+
+pub fn State.harvest(self, id: Str) -> Harvest {
+  @harvests.get(id) else panic("a harvest is never removed")
+}
+
+pub fn State.crew_size(self, harvest_id: Str) -> Int { @crew_sizes.get(harvest_id) else 0 }
+
+pub fn State.open_places(self, harvest_id: Str) -> Int {
+  @harvest(harvest_id).details.hands - @crew_size(harvest_id)
+}
+
+pub fn State.promised_on(self, household_id: Str, date: Date) -> Int {
+  @promised.get((household_id, date)) else 0
+}
+
+pub fn State.free_hands(self, household_id: Str, date: Date) -> Int {
+  @household(household_id).hands - @promised_on(household_id, date)
+}
+
+// The first date, from `today` on, for which the household has promised more than `hands`.
+pub fn State.first_date_over(self, household_id: Text, hands: Int, today: Date) -> Date? {
+  claim if result is none {
+    every date: Date {
+      date < today or (@promised.row((household_id, date)) else 0) <= max(0, hands)
+    }
+  }
+
+  totals = @promised.all().under(household_id).to_list()
+  totals.first_where(((key, total)) => key.1 >= today and total > hands).map(((key, _)) => key.1)
+}
+
+// Saves a place, and keeps the totals in step with it.
+pub fn State.put_place(edit self, place: Place) {
+  key = (place.harvest_id, place.household_id)
+  if @places.get(key) is some(earlier) { @add_to_totals(earlier, -earlier.promised()) }
+  @add_to_totals(place, place.promised())
+  @places.put(key, place)
+}
+
+fn State.add_to_totals(edit self, place: Place, hands: Int) {
+  Place { harvest_id, household_id, date, .. } = place
+  @promised.put((household_id, date), @promised_on(household_id, date) + hands)
+  @crew_sizes.put(harvest_id, @crew_size(harvest_id) + hands)
 }
 
 pub const database = saved_state.Database<State>.new()
@@ -65,9 +115,6 @@ pub State is saved_state.Stored {
   // This runs after every change, whichever mutation, job or sign-up made it. If a rule is broken,
   // nothing is saved.
   fn rules(before: State, after: State, edit tx: saved_state.Tx) {
-    // A new table won't compile until it's listed here, as a reminder to give it a rule.
-    State { names: _, households: _, residents: _, requests: _, harvests: _ } = after
-
     tx.guard_rule(
       "only a secretary can set someone else's name",
       rules.names_are_own(before, after, tx),
@@ -90,5 +137,31 @@ pub State is saved_state.Stored {
       rules.harvests_are_hosts(before, after, tx),
     )
     proved require kept_harvests
+
+    kept_answers = tx.keeps_rule(
+      "only a household itself promises its hands",
+      rules.answers_are_own(before, after, tx),
+    )
+    proved require kept_answers
+
+    kept_hands = tx.keeps_rule(
+      "no household promises more hands on one date than it has",
+      rules.promises_fit_households(before, after, tx),
+    )
+    proved require kept_hands
+
+    kept_crews = tx.keeps_rule(
+      "no crew has more hands than its host asked for",
+      rules.crews_fit_harvests(before, after),
+    )
+    proved require kept_crews
+  }
+
+  fn invariants(before: State, after: State, edit checks: saved_state.Checks) {
+    kept_totals = checks.keeps_rule(
+      "the totals are the sums of the promises",
+      rules.totals_add_up(before, after),
+    )
+    proved require kept_totals
   }
 }

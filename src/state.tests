@@ -1,7 +1,9 @@
 // These tests break each rule on purpose. The mutations never do, so nothing else would notice if a
 // rule were weakened or removed.
+import ../share/values { Answer, HarvestDetails }
 
 // Rosa is a Quispe, Mario is a Mamani and Celia is a Condori. Each household has three hands.
+// The Quispes need four hands at "pampa" and at "loma", on the same date.
 fn village() -> State {
   var db = State {}
   for (person, id) in [("rosa", "quispe"), ("mario", "mamani"), ("celia", "condori")] {
@@ -9,7 +11,24 @@ fn village() -> State {
     db.residents.put(person, Resident { household_id: id })
   }
 
+  for id in ["pampa", "loma"] { set_harvest(edit db, id, 4) }
+
   db
+}
+
+const harvest_day = Date { year: 2027, month: 4, day: 10 }
+
+fn set_harvest(edit db: State, id: Text, hands: Int, date: Date = harvest_day) {
+  db.harvests.put(id, Harvest {
+    host_id: "quispe",
+    date,
+    details: HarvestDetails { field: id, hands },
+  })
+}
+
+// Gives the Mamanis a place, with none of the mutations' checks.
+fn set_place(edit db: State, harvest_id: Text, hands: Int, answer: Answer = :promised) {
+  db.put_place(Place { harvest_id, household_id: "mamani", date: harvest_day, hands, answer })
 }
 
 fn set_hands(edit db: State, id: Text, hands: Int) {
@@ -23,7 +42,8 @@ fn broken_rule(
   role: Role = :member,
   make_edit: fn(edit State),
 ) -> Text {
-  var after = copy before, tx = saved_state.fake_tx(user_id, Moment.epoch(), role.rank())
+  var after = copy before
+  var tx = saved_state.fake_tx(user_id, harvest_day.start_of_day() + 12h, role.rank())
   make_edit(edit after)
   saved_state.run_rules(before, after, edit tx)
   if tx.broken_rule is some(rule) { "{rule.text()}" } else { "" }
@@ -51,4 +71,38 @@ test "only its own people change a household" {
   expect broken_rule(village(), "rosa", db => set_hands(edit db, "another", 5))
     .contains("own people")
   expect broken_rule(village(), "rosa", db => db.households.remove("quispe")).contains("own people")
+}
+
+test "only its host posts or changes a harvest" {
+  id = each("pampa", "another")
+  expect broken_rule(village(), "rosa", db => set_harvest(edit db, id, 9)) == ""
+  expect broken_rule(village(), "mario", :admin, db => set_harvest(edit db, id, 9))
+    .contains("only its host")
+}
+
+test "a host asks, and only a household itself promises" {
+  expect broken_rule(village(), "mario", db => set_place(edit db, "pampa", 1)) == ""
+  expect broken_rule(village(), "rosa", db => set_place(edit db, "pampa", 1, :asked)) == ""
+  expect broken_rule(village(), "rosa", db => set_place(edit db, "pampa", 1)).contains("itself")
+  expect broken_rule(village(), "celia", db => set_place(edit db, "pampa", 1, :released))
+    .contains("itself")
+}
+
+test "no household promises more hands on one date than it has" {
+  var before = village()
+  set_place(edit before, "pampa", 2)
+  expect broken_rule(before, "mario", db => set_place(edit db, "loma", 1)) == ""
+  expect broken_rule(before, "mario", db => set_place(edit db, "loma", 2)).contains("than it has")
+  expect broken_rule(before, "mario", db => set_hands(edit db, "mamani", 1)).contains("than it has")
+  expect broken_rule(before, "mario", db => db.promised.remove(("mamani", harvest_day)))
+    .contains("sums")
+}
+
+test "no crew has more hands than its host asked for" {
+  var before = village()
+  set_harvest(edit before, "pampa", 2)
+  set_place(edit before, "pampa", 2)
+  expect broken_rule(before, "mario", db => set_place(edit db, "pampa", 3)).contains("no crew")
+  expect broken_rule(before, "rosa", db => set_harvest(edit db, "pampa", 1)).contains("no crew")
+  expect broken_rule(before, "rosa", db => db.crew_sizes.remove("pampa")).contains("sums")
 }

@@ -5,6 +5,7 @@ import server/scenarios { TestClient }
 import ../share/values { Hands, HandsOrNone, HarvestDetails, HouseholdDetails, Name }
 import ./account { joined, signed_in }
 import ./newcomers { Applicant }
+import ./crews { Occasion }
 import ./harvests
 import ./households
 
@@ -41,4 +42,13 @@ pub fn march(day: Int) -> Date {
 
 pub fn post_harvest(host: Family, date: Date, hands: Hands = 4, field: Name = "Pampa") -> Text {
   host.client.send(Server.harvests.post(date, HarvestDetails { field, hands }, date < march(1)))
+}
+
+pub fn occasion(family: Family, harvest_id: Text) -> Seen<Occasion> {
+  date = family.client.send(Server.crews.of_harvest(harvest_id)).harvest.date
+  Seen.of(Occasion { harvest_id, date })
+}
+
+pub fn sign_up(helper: Family, harvest_id: Text, hands: Hands) {
+  helper.client.send(Server.crews.promise(occasion(helper, harvest_id), hands))
 }

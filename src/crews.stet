@@ -1,0 +1,80 @@
+// Signing up for a harvest, and backing out.
+import calls { Seen }
+import time { Date }
+import server/backend { Now, User }
+import ../share/values { Answer, Hands }
+import ./access
+import ./harvests
+import ./harvests { ListedHarvest }
+import ./rows { Place }
+import ./state { State }
+
+pub data CrewMember { key household_id: Text, name: Text, hands: Int, answer: Answer }
+
+// `free_hands` is how many of the viewer's hands aren't promised to anyone on that date.
+pub data Crew { harvest: ListedHarvest, members: List<CrewMember>, free_hands: Int? }
+
+export query of_harvest(user: User, db: State, now: Now, id: Text) -> Crew {
+  viewer = access.viewer(db, user)
+  date = access.harvest(db, viewer, id).date
+  members = db.places.all().under(id).values().map(place => CrewMember {
+    household_id: place.household_id,
+    name: db.household(place.household_id).name,
+    hands: place.hands,
+    answer: place.answer,
+  })
+
+  Crew {
+    harvest: harvests.listed(db, viewer, now, id),
+    members: members.sorted_by(member => (Int(member.answer), member.name[..])),
+    free_hands: viewer.household_id.map(own_id => db.free_hands(own_id, date)),
+  }
+}
+
+// What a promise depends on. Nobody is held to a date that they didn't see.
+pub data Occasion { harvest_id: Text, date: Date }
+
+fn check_occasion(db: State, user: User, now: Moment, seen: Seen<Occasion>) -> Occasion {
+  harvest = access.neighbors_harvest(db, user, seen.value.harvest_id)
+  harvests.check_is_open(harvest, now)
+  occasion = Occasion { harvest_id: seen.value.harvest_id, date: harvest.date }
+  seen.check_unchanged(occasion, "That harvest has moved to another date.")
+  occasion
+}
+
+// `hands` replaces any that the household had promised to this harvest.
+export mutation promise(user: User, edit db: State, now: Now, seen: Seen<Occasion>, hands: Hands) {
+  household_id = access.own_household(db, user)
+  Occasion { harvest_id, date } = check_occasion(db, user, now, seen)
+
+  // A refusal below undoes this.
+  db.put_place(Place { harvest_id, household_id, date, hands, answer: :promised })
+  check_household_has(hands, left: db.free_hands(household_id, date))
+  check_crew_takes(hands, left: db.open_places(harvest_id))
+}
+
+fn check_household_has(hands: Hands, left: Int) {
+  if left >= 0 { return }
+  most = hands + left
+  if most <= 0 {
+    fail calls.invalid("Your household has no hands free that day.")
+  }
+
+  fail calls.invalid("Your household has only {most.with_noun("hand", "hands")} free that day.")
+}
+
+fn check_crew_takes(hands: Hands, left: Int) {
+  if left >= 0 { return }
+  most = hands + left
+  if most <= 0 { fail calls.invalid("That crew is already full.") }
+  fail calls.invalid("That crew has room for only {most} of your hands.")
+}
+
+// Turns down the host's request, or takes back a promise.
+export mutation decline(user: User, edit db: State, now: Now, seen: Seen<Occasion>) {
+  household_id = access.own_household(db, user)
+  Occasion { harvest_id, date } = check_occasion(db, user, now, seen)
+  place =
+    db.places.get((harvest_id, household_id)) else fail calls.invalid("You aren't in that crew.")
+  db.put_place(Place { harvest_id, household_id, date, hands: place.hands, answer: :declined })
+}
