@@ -28,6 +28,8 @@ h2 { font-family: var(--font-heading); font-size: 1.4rem }
 .columns { align-items: start }
 
 .fields { display: grid; grid-template-columns: repeat(auto-fit, minmax(min(12rem, 100%), 1fr)); gap: 1rem }
+.cards { display: grid; grid-template-columns: repeat(auto-fill, minmax(min(20rem, 100%), 1fr)); gap: .75rem }
+.lone-form { max-width: 38rem }
 .member { display: inline-flex; align-items: center; margin-inline-end: .5rem }
 
 .sign-in { width: 100%; max-width: 24rem; margin-inline: auto }

@@ -5,6 +5,8 @@ import site
 import ./layout { Layout }
 import ./account_screen
 import ./desk_screen
+import ./harvest_forms
+import ./harvests_screen
 import ./home_screen
 import ./household_screen
 import ./people_screen

@@ -33,6 +33,11 @@ pub view Shell(children: view()) in Layout {
       <a class="brand" href="/"><Icon name={icons.wheat}/>"Harvest Days Returned"</a>
       <nav>
         <NavLink href="/" section=""><Icon name={icons.sunrise}/>"Today"</NavLink>
+        if @standing.is_in_village {
+          <NavLink href="/harvests" section="harvests">
+            <Icon name={icons.calendar_days}/>"Harvests"
+          </NavLink>
+        }
         if @standing.household is not none {
           <NavLink href="/household" section="household">
             <Icon name={icons.house}/>"Household"

@@ -1,0 +1,47 @@
+// How a harvest is summed up in a list.
+import locale
+import time { Date }
+import ../../share/values { Answer }
+import ../../src/harvests { ListedHarvest }
+import ./words
+
+pub view HarvestCard(harvest: ListedHarvest) {
+  <a class="card harvest" href="/harvests/{harvest.id}">
+    <DateLeaf date={harvest.date}/>
+    <div>
+      <h3>{harvest.host}</h3>
+      <p class="muted">{harvest.details.title()}</p>
+      if harvest.stage is :coming | :today { <CrewMeter harvest={harvest}/> }
+      <OurPart harvest={harvest}/>
+    </div>
+  </a>
+}
+
+// A leaf from a wall calendar.
+pub view DateLeaf(date: Date) {
+  <span class="leaf" role="img" aria-label={words.long_date(date)}>
+    <small>{locale.date(date, :short_month)}</small>
+    <b>"{date.day}"</b>
+    <small>{locale.date(date, :short_weekday)}</small>
+  </span>
+}
+
+// A grain for each hand that's needed, filled in once it's promised.
+pub view CrewMeter(harvest: ListedHarvest) {
+  <div class="meter">
+    for i in 0..harvest.details.hands { <i class.filled={i < harvest.promised}></i> }
+    <small>"{harvest.promised} of {words.hands(harvest.details.hands)}"</small>
+  </div>
+}
+
+view OurPart(harvest: ListedHarvest) {
+  if harvest.stage is :called_off {
+    <span class="badge danger">"Called off"</span>
+  } else if harvest.is_ours {
+    <span class="badge primary">"Your harvest"</span>
+  } else if harvest.our_place is some(place) and place.answer is :promised {
+    <span class="badge success">"You promised {words.hands(place.hands)}"</span>
+  } else if harvest.our_place?.answer == Answer.asked and harvest.stage != :past {
+    <span class="badge warning">"You're asked"</span>
+  }
+}
