@@ -30,6 +30,16 @@ h2 { font-family: var(--font-heading); font-size: 1.4rem }
 .fields { display: grid; grid-template-columns: repeat(auto-fit, minmax(min(12rem, 100%), 1fr)); gap: 1rem }
 .cards { display: grid; grid-template-columns: repeat(auto-fill, minmax(min(20rem, 100%), 1fr)); gap: .75rem }
 .lone-form { max-width: 38rem }
+.large { font-size: 1.35rem }
+blockquote { white-space: pre-line; overflow-wrap: anywhere }
+
+/* A short form whose fields and buttons share a line. */
+.inline { display: flex; flex-flow: row wrap; align-items: end; gap: .5rem }
+.inline > * { align-self: end }
+.inline input[type=number] { width: 5rem }
+.inline .grow { flex: 1 1 12rem }
+.inline .form-error { flex-basis: 100% }
+
 .member { display: inline-flex; align-items: center; margin-inline-end: .5rem }
 
 .sign-in { width: 100%; max-width: 24rem; margin-inline: auto }

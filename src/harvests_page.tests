@@ -42,3 +42,39 @@ test "a host is told of a past date, and their harvest is posted once whatever t
     expect tab.texts(css(".harvest p")) == ["Threshing at Loma"]
   })
 }
+
+test "a neighbor signs up and backs out, and the host's screen follows" {
+  play(() => {
+    (quispe, mamani) = (household("Quispe"), household("Mamani"))
+    address = "/harvests/{post_harvest(quispe, march(5), hands: 6)}"
+    (host, helper) = (quispe.client.open_tab(address), mamani.client.open_tab(address))
+    helper.type("Hands", "4")
+    helper.click("Sign up")
+    expect helper.is_visible("Your household has only 3 hands free that day.")
+    helper.type("Hands", "2")
+    helper.click("Sign up")
+    expect helper.is_visible("You have 1 hand free that day, and the crew needs 4 more.")
+    scenarios.wait(5s)
+    expect host.texts(css("#crew .badge")) == ["Promised 2"] and host.is_visible("2 of 6 hands")
+
+    helper.click("We can't come")
+    host.click("Edit")
+    host.type("Hands needed", "3")
+    host.click("Save")
+    expect host.texts(css("#crew .badge")) == ["Can't come"] and host.is_visible("0 of 3 hands")
+  })
+}
+
+test "of two neighbors who both see the last place, the slower is told that it's gone" {
+  play(() => {
+    address = "/harvests/{post_harvest(household("Quispe"), march(5), hands: 1)}"
+    (quick, slow) =
+      (household("Mamani").client.open_tab(address), household("Condori").client.open_tab(address))
+    slow.set_network(:late_request(2s))
+    slow.click("Sign up")
+    quick.click("Sign up")
+    scenarios.wait(5s)
+    expect quick.is_visible("You've promised 1 hand")
+      and slow.is_visible("That crew is already full.")
+  })
+}

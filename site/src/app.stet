@@ -6,6 +6,7 @@ import ./layout { Layout }
 import ./account_screen
 import ./desk_screen
 import ./harvest_forms
+import ./harvest_screen
 import ./harvests_screen
 import ./home_screen
 import ./household_screen

@@ -2,6 +2,7 @@
 import editing { Draft }
 import router
 import ../../share/values { HarvestDetails, Work }
+import ../../src/crews
 import ../../src/harvests
 import ./layout { Field, Shell }
 
@@ -15,9 +16,9 @@ view NewHarvestScreen() at "/harvests/new" in Shell {
     edits={edit @draft}
     key={1}
     on.submit={
-      _ = await Server.harvests.post(form)
+      id = await Server.harvests.post(form)
       form.reset()
-      router.push("/harvests")
+      router.push("/harvests/{id}")
     }
   >
     <Field label="Date" name="date" type="date" required/>
@@ -29,6 +30,29 @@ view NewHarvestScreen() at "/harvests/new" in Shell {
     <footer>
       <button class="primary">"Post"</button>
       <button type="button" class="ghost" on.click={router.push("/harvests")}>"Cancel"</button>
+    </footer>
+  </form>
+}
+
+view EditHarvestScreen(id: Text) at "/harvests/{id}/edit" in Shell {
+  live crew = await Server.crews.of_harvest(id)
+  var draft = Draft.of(@crew.harvest.details)
+
+  <title>"Edit a harvest"</title>
+  <h1>"Edit a harvest"</h1>
+  <form
+    class="card lone-form"
+    edits={edit @draft}
+    key={id}
+    on.submit={
+      await Server.harvests.update(id, form)
+      router.push("/harvests/{id}")
+    }
+  >
+    <HarvestFields details={edit @draft}/>
+    <footer>
+      <button class="primary">"Save"</button>
+      <button type="button" class="ghost" on.click={router.push("/harvests/{id}")}>"Cancel"</button>
     </footer>
   </form>
 }

@@ -1,0 +1,57 @@
+// One harvest and its crew.
+import avatar { Avatar }
+import locale
+import ../../src/crews { CrewMember }
+import ../../src/harvests { ListedHarvest }
+import ./harvest_parts { CrewMeter }
+import ./layout { Shell }
+import ./sign_up { SignUp }
+import ./words
+
+view HarvestScreen(id: Text) at "/harvests/{id}" in Shell {
+  live crew = await Server.crews.of_harvest(id)
+  live harvest = @crew.harvest
+  live is_open = @harvest.stage is :coming | :today
+
+  <title>{@harvest.details.title()}</title>
+  <header>
+    <Heading harvest={@harvest}/>
+    if @harvest.is_ours and @is_open { <a class="button" href="/harvests/{id}/edit">"Edit"</a> }
+  </header>
+  if not @harvest.details.note.is_blank() { <blockquote>{@harvest.details.note}</blockquote> }
+  <div class="columns">
+    if @is_open and not @harvest.is_ours and @crew.free_hands is some(free_hands) {
+      <SignUp harvest={@harvest} free_hands={free_hands}/>
+    }
+    <section class="card stack" id="crew">
+      <h2>"The crew"</h2>
+      <div class="large"><CrewMeter harvest={@harvest}/></div>
+      if @crew.members.is_empty() { <p class="muted">"Nobody has signed up."</p> }
+      <ul class="list">
+        for member in @crew.members { <CrewRow member={member}/> }
+      </ul>
+    </section>
+  </div>
+}
+
+view Heading(harvest: ListedHarvest) {
+  live starts = harvest.details.starts.map(time => locale.time(time)) else ""
+
+  <hgroup>
+    <h1>{harvest.details.title()}</h1>
+    <p>{words.dotted(["Hosted by {harvest.host}", words.long_date(harvest.date), @starts])}</p>
+  </hgroup>
+}
+
+view CrewRow(member: CrewMember) {
+  <li>
+    <Avatar name={member.name}/>
+    <div>{member.name}</div>
+    match member.answer {
+      :promised => <span class="badge success">"Promised {member.hands}"</span>
+      :asked => <span class="badge warning">"Asked for {member.hands}"</span>
+      :declined => <span class="badge">"Can't come"</span>
+      :released => <span class="badge">"Not needed"</span>
+    }
+  </li>
+}

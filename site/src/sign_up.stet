@@ -1,0 +1,61 @@
+// Where a neighbor promises hands to a harvest. The numbers may be out of date by the time they're
+// sent, so the server decides.
+import calls
+import ../../share/values { Answer }
+import ../../src/crews { Occasion }
+import ../../src/harvests { ListedHarvest }
+import ./layout { Field }
+import ./words
+
+pub view SignUp(harvest: ListedHarvest, free_hands: Int) {
+  live decision = calls.deciding_on(Occasion { harvest_id: harvest.id, date: harvest.date })
+  live is_asked = harvest.our_place?.answer == Answer.asked
+  live is_promised = harvest.our_place?.answer == Answer.promised
+  live hands = harvest.our_place?.hands else 1
+  live open_places = harvest.details.hands - harvest.promised
+  live most = min(free_hands, @open_places) + (if @is_promised { @hands } else { 0 })
+
+  <section class="card stack wide" id="sign-up">
+    <hgroup>
+      <h2>
+        if @is_promised {
+          "You've promised {words.hands(@hands)}"
+        } else if @is_asked {
+          "{harvest.host} asks you for {words.hands(@hands)}"
+        } else {
+          "Lend a hand"
+        }
+      </h2>
+      <p>
+        "You have {words.hands(free_hands)} free that day, and the crew "
+        if @open_places > 0 { "needs {@open_places} more." } else { "is full." }
+      </p>
+    </hgroup>
+    <form
+      class="inline"
+      on.submit={
+        await Server.crews.promise(@decision.seen, form)
+        form.reset()
+      }
+    >
+      if @most > 0 {
+        <Field
+          label="Hands"
+          name="hands"
+          type="number"
+          min="1"
+          value="{min(@hands, @most)}"
+          required
+        />
+        <button class="primary">
+          if @is_promised { "Change" } else { "Sign up" }
+        </button>
+      }
+      if @is_promised or @is_asked {
+        <button type="button" on.click={await Server.crews.decline(@decision.seen)}>
+          "We can't come"
+        </button>
+      }
+    </form>
+  </section>
+}
