@@ -39,3 +39,4 @@ Who may see and do what
 - A secretary may add a new household for themselves, but needs another secretary to join one that exists.
 - A harvest is posted for this year or next. To bring in days that are already owed, a host can also post one from the last 20 years, by saying that it has already happened.
 - A harvest and its crew can change until the end of its day.
+- Moving a harvest frees every promise and asks those households again, even ones that had declined. Calling it off is final.

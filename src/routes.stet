@@ -8,6 +8,7 @@ import ./harvests
 import ./households
 import ./newcomers
 import ./people
+import ./rescheduling
 import ./reset
 import ./state { database }
 
@@ -26,6 +27,7 @@ pub fn add(edit router: backend.Router) {
   households.add_routes(edit router)
   newcomers.add_routes(edit router)
   people.add_routes(edit router)
+  rescheduling.add_routes(edit router)
   reset.add_routes(edit router)
   backend.add_sign_out(edit router, database)
   router.background(() => account_mail.send_codes(database))

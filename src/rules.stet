@@ -1,5 +1,6 @@
 // What each of the rules in state.stet means. Each compares the State before a change with the one
 // after it, and reads only the rows that changed.
+import time { Date }
 import server/saved_state { Tx }
 import ./calendar
 import ./roles { Role }
@@ -48,6 +49,21 @@ pub fn answers_are_own(before: State, after: State, tx: Tx) -> Bool {
         and acts_for(before, tx, harvest.host_id)
     }
   })
+}
+
+pub fn promises_keep_their_date(before: State, after: State) -> Bool {
+  new_promises_match = after.places.all_changes(before.places, (_, _, now) => {
+    place = now else return true
+    place.answer != :promised or after.harvests.get(place.harvest_id)?.date == place.date
+  })
+
+  none_are_carried = after.harvests.all_changes(before.harvests, (id, was, now) => {
+    was is none
+      or was?.date == now?.date
+      or after.places.all().under(id).values().all(place => place.answer != :promised)
+  })
+
+  new_promises_match and none_are_carried
 }
 
 // This can be broken from either side: by promising more, or by having fewer.
@@ -99,6 +115,27 @@ pub fn totals_add_up(before: State, after: State) -> Bool {
     totals_before: before.crew_sizes,
     total: total => total,
   )
+
+  by_date and by_harvest
+}
+
+// What `totals_add_up` tests, in a form that a proof can carry through a loop.
+pub spec fn totals_follow(before: State, after: State) -> Bool {
+  by_date = every key: (Text, Date) {
+    after.places.sum_change(before.places, it => if (it.household_id, it.date) == key {
+      it.promised()
+    } else {
+      0
+    }) == (after.promised.row(key) else 0) - (before.promised.row(key) else 0)
+  }
+
+  by_harvest = every id: Text {
+    after.places.sum_change(before.places, it => if it.harvest_id == id {
+      it.promised()
+    } else {
+      0
+    }) == (after.crew_sizes.row(id) else 0) - (before.crew_sizes.row(id) else 0)
+  }
 
   by_date and by_harvest
 }

@@ -144,6 +144,12 @@ pub State is saved_state.Stored {
     )
     proved require kept_answers
 
+    kept_dates = tx.keeps_rule(
+      "a promise is for its harvest's date, and never follows it to another",
+      rules.promises_keep_their_date(before, after),
+    )
+    proved require kept_dates
+
     kept_hands = tx.keeps_rule(
       "no household promises more hands on one date than it has",
       rules.promises_fit_households(before, after, tx),
@@ -155,13 +161,13 @@ pub State is saved_state.Stored {
       rules.crews_fit_harvests(before, after),
     )
     proved require kept_crews
+
+    if not tx.skips_proof {
+      proved require rules.totals_follow(before, after)
+    }
   }
 
   fn invariants(before: State, after: State, edit checks: saved_state.Checks) {
-    kept_totals = checks.keeps_rule(
-      "the totals are the sums of the promises",
-      rules.totals_add_up(before, after),
-    )
-    proved require kept_totals
+    checks.guard_rule("the totals are the sums of the promises", rules.totals_add_up(before, after))
   }
 }

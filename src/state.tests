@@ -106,3 +106,13 @@ test "no crew has more hands than its host asked for" {
   expect broken_rule(before, "rosa", db => set_harvest(edit db, "pampa", 1)).contains("no crew")
   expect broken_rule(before, "rosa", db => db.crew_sizes.remove("pampa")).contains("sums")
 }
+
+test "a promise is for its harvest's date" {
+  (later, wrong_date) = (harvest_day.with_day(20), "harvest's date")
+  var before = village()
+  set_place(edit before, "pampa", 2)
+  set_harvest(edit before, "loma", 4, later)
+  expect broken_rule(before, "rosa", db => set_harvest(edit db, "pampa", 4, later))
+    .contains(wrong_date)
+  expect broken_rule(before, "mario", db => set_place(edit db, "loma", 1)).contains(wrong_date)
+}

@@ -5,6 +5,7 @@ import ../../src/crews { CrewMember }
 import ../../src/harvests { ListedHarvest }
 import ./harvest_parts { CrewMeter }
 import ./layout { Shell }
+import ./reschedule { RescheduleButtons }
 import ./sign_up { SignUp }
 import ./words
 
@@ -17,7 +18,13 @@ view HarvestScreen(id: Text) at "/harvests/{id}" in Shell {
   <header>
     <Heading harvest={@harvest}/>
     if @harvest.is_ours and @is_open { <a class="button" href="/harvests/{id}/edit">"Edit"</a> }
+    if @harvest.is_ours and @harvest.stage != :called_off {
+      <RescheduleButtons harvest={@harvest}/>
+    }
   </header>
+  if @harvest.stage is :called_off {
+    <p class="alert danger">"This harvest has been called off."</p>
+  }
   if not @harvest.details.note.is_blank() { <blockquote>{@harvest.details.note}</blockquote> }
   <div class="columns">
     if @is_open and not @harvest.is_ours and @crew.free_hands is some(free_hands) {

@@ -1,0 +1,81 @@
+// Moving a harvest and calling it off, as rain and frost often require.
+import calls { Seen }
+import time { Date }
+import server/backend { Now, User }
+import ../share/values { Answer }
+import ./access
+import ./calendar
+import ./crews { Occasion }
+import ./harvests
+import ./rows { Harvest, Place }
+import ./rules { totals_follow }
+import ./state { State }
+
+// The crew promised the old date, so they're asked again for the new one.
+export mutation move(user: User, edit db: State, now: Now, seen: Seen<Occasion>, date: Date) {
+  harvest = changeable_harvest(db, user, seen)
+  harvests.check_coming_date(date, calendar.today(now))
+  if date == harvest.date {
+    fail calls.invalid("It's already on that date.", field: "date")
+  }
+
+  db.harvests.put(seen.value.harvest_id, Harvest { ..harvest, date })
+  reset_crew(edit db, seen.value.harvest_id, date, :asked)
+}
+
+export mutation call_off(user: User, edit db: State, seen: Seen<Occasion>) {
+  harvest = changeable_harvest(db, user, seen)
+  db.harvests.put(seen.value.harvest_id, Harvest { ..harvest, is_called_off: true })
+  reset_crew(edit db, seen.value.harvest_id, harvest.date, :released)
+}
+
+fn changeable_harvest(db: State, user: User, seen: Seen<Occasion>) -> Harvest {
+  harvest_id = seen.value.harvest_id
+  harvest = access.hosted_harvest(db, user, harvest_id)
+  if harvest.is_called_off { fail calls.invalid("That harvest has been called off.") }
+  seen.check_unchanged(Occasion { harvest_id, date: harvest.date })
+  harvest
+}
+
+// Takes every promise out of a crew. The claims say what the rules' proofs need to know of that.
+fn reset_crew(edit db: State, harvest_id: Text, date: Date, answer: Answer) {
+  require answer != :promised
+  claim only_frees_hands(old db, db) and totals_follow(old db, db)
+  claim every key: (Text, Text) { is_reset_if(key.0 == harvest_id, old db, db, key, answer) }
+
+  keys = db.places.all().under(harvest_id).keys()
+  for done, key in keys {
+    invariant only_frees_hands(old db, db) and totals_follow(old db, db)
+    invariant every other: (Text, Text) {
+      is_reset_if(keys[..done].has(other), old db, db, other, answer)
+    }
+
+    hands = db.places.get(key)?.hands else panic("the key has just been listed")
+    db.put_place(Place { harvest_id, household_id: key.1, date, hands, answer })
+  }
+}
+
+spec fn is_reset_if(
+  is_due: Bool,
+  before: State,
+  after: State,
+  key: (Text, Text),
+  answer: Answer,
+) -> Bool {
+  if is_due and before.places.row(key) is not none {
+    after.places.row(key) is some(place)
+      and place.answer == answer
+      and key == (place.harvest_id, place.household_id)
+  } else {
+    after.places.row(key) == before.places.row(key)
+  }
+}
+
+spec fn only_frees_hands(before: State, after: State) -> Bool {
+  (every key: (Text, Date) {
+    (after.promised.row(key) else 0) <= (before.promised.row(key) else 0)
+  })
+    and (every id: Text {
+      (after.crew_sizes.row(id) else 0) <= (before.crew_sizes.row(id) else 0)
+    })
+}
