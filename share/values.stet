@@ -41,3 +41,11 @@ pub fn HarvestDetails.title(self) -> Text { "{@work.label} at {@field}" }
 
 // Where a household stands with a crew. It's `released` if the harvest is called off.
 pub type Answer = promised | asked | declined | released
+
+pub type Side = host | helper
+
+pub fn Side.other(self) -> Side { if self is :host { :helper } else { :host } }
+
+// An entry is `waiting` until both sides have spoken, and `corrected` while the secretary's number
+// waits to be confirmed.
+pub type EntryStatus = disputed | corrected | waiting | counted
