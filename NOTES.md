@@ -40,3 +40,6 @@ Who may see and do what
 - A harvest is posted for this year or next. To bring in days that are already owed, a host can also post one from the last 20 years, by saying that it has already happened.
 - A harvest and its crew can change until the end of its day.
 - Moving a harvest frees every promise and asks those households again, even ones that had declined. Calling it off is final.
+- A harvest can't be moved or called off once anyone has recorded work at it.
+- The host may record a household that never signed up, and a helper may report a day that the host left out. Either may give more hands than were promised, and 0 means that nobody came.
+- Either side may change its number until the entry counts, so they can settle a dispute between themselves.

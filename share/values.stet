@@ -44,7 +44,9 @@ pub type Answer = promised | asked | declined | released
 
 pub type Side = host | helper
 
-pub fn Side.other(self) -> Side { if self is :host { :helper } else { :host } }
+pub fn Side.other(self) -> Side {
+  if self is :host { :helper } else { :host }
+}
 
 // An entry is `waiting` until both sides have spoken, and `corrected` while the secretary's number
 // waits to be confirmed.

@@ -2,6 +2,9 @@
 // test the user themselves.
 import calls
 import server/backend { User }
+import server/private_rows { Private }
+import ../share/values { Side }
+import ./entry { Entry }
 import ./roles { Role }
 import ./rows { Harvest }
 import ./state { State }
@@ -52,4 +55,41 @@ pub fn neighbors_harvest(db: State, user: User, id: Str) -> Harvest {
   found = harvest(db, viewer(db, user), id)
   if own_household(db, user) == found.host_id { fail calls.forbidden("That's your own harvest.") }
   found
+}
+
+// ## Entries
+
+pub fn read_entry(viewer: Viewer, stored: Private<Entry>) -> Entry? {
+  // Only its two households see an entry, and a secretary until it has counted.
+  claim if result is some(found) {
+    viewer.household_id == found.host_id
+      or viewer.household_id == found.helper_id
+      or (viewer.is_secretary and found.counted_days() is none)
+  }
+
+  inside = try stored.read(private_rows.read_as(stored.owner))
+  is_on_desk = viewer.is_secretary and inside.status() != :counted
+  if inside.side_of(viewer.household_id) is not none or is_on_desk { inside } else { none }
+}
+
+// This is none both if there's no entry and if it's someone else's.
+pub fn entry(db: State, viewer: Viewer, harvest_id: Text, helper_id: Text) -> Entry? {
+  read_entry(viewer, try db.entries.get((harvest_id, helper_id)))
+}
+
+pub fn entries_of_harvest(db: State, viewer: Viewer, id: Str) -> List<Entry> {
+  db.entries.all().under(id).values().filter_map(stored => read_entry(viewer, stored))
+}
+
+// The side that the user may speak for.
+pub fn own_side(db: State, user: User, about: Entry) -> Side {
+  side = about.side_of(db.household_of(user.id))
+    else fail calls.forbidden("Only the host and the helper can confirm a day.")
+  if about.word_of(side.other())?.person_id == user.id {
+    fail calls.forbidden(
+      "You spoke for the other household, so someone else has to answer for this one."
+    )
+  }
+
+  side
 }

@@ -33,6 +33,10 @@ fn changeable_harvest(db: State, user: User, seen: Seen<Occasion>) -> Harvest {
   harvest_id = seen.value.harvest_id
   harvest = access.hosted_harvest(db, user, harvest_id)
   if harvest.is_called_off { fail calls.invalid("That harvest has been called off.") }
+  if db.entries.count_under(harvest_id) > 0 {
+    fail calls.invalid("Work has already been recorded at that harvest.")
+  }
+
   seen.check_unchanged(Occasion { harvest_id, date: harvest.date })
   harvest
 }

@@ -4,6 +4,7 @@ import server/http
 import ./account
 import ./account_mail
 import ./crews
+import ./entries
 import ./harvests
 import ./households
 import ./newcomers
@@ -23,6 +24,7 @@ pub fn config() -> http.Config {
 pub fn add(edit router: backend.Router) {
   account.add_routes(edit router)
   crews.add_routes(edit router)
+  entries.add_routes(edit router)
   harvests.add_routes(edit router)
   households.add_routes(edit router)
   newcomers.add_routes(edit router)

@@ -1,8 +1,10 @@
 // The rows that the server saves. None of these types is sent to the page.
 import time { Date }
 import unicode
+import server/private_rows { Private }
 import server/store
 import ../share/values { Answer, Hands, HarvestDetails, HouseholdDetails }
+import ./entry { Entry }
 
 pub data Household { details: HouseholdDetails }
 
@@ -44,4 +46,16 @@ pub data Place { harvest_id: Text, household_id: Text, date: Date, hands: Hands,
 
 pub fn Place.promised(self) -> Int {
   if @answer is :promised { @hands } else { 0 }
+}
+
+// `household` has both sides of each entry, and `open` has the dates of those that don't count yet.
+pub data EntryIndexes { household: store.Index<Text>, open: store.Index<Date> }
+
+pub EntryIndexes is store.Indexes<(Text, Text), Private<Entry>> {
+  fn add_keys(edit self, _key: (Text, Text), stored: Private<Entry>) {
+    entry = stored.read_for_index(@household)
+    @household.add(entry.host_id)
+    @household.add(entry.helper_id)
+    if entry.counted_days() is none { @open.add(entry.date) }
+  }
 }

@@ -3,12 +3,15 @@
 import time { Date }
 import unicode
 import server/members
+import server/private_rows { Private }
 import server/saved_state
 import server/store
 import ../share/values { HouseholdDetails }
+import ./entry { Entry }
 import ./roles { Role }
 import ./rows {
-  Harvest, HarvestIndexes, Household, HouseholdIndexes, Place, Request, Resident, ResidentIndexes,
+  EntryIndexes, Harvest, HarvestIndexes, Household, HouseholdIndexes, Place, Request, Resident,
+  ResidentIndexes,
 }
 import ./rules
 
@@ -31,6 +34,10 @@ pub type State {
   // The hands that `places` promise, by household and date, and by harvest.
   pub promised: store.Table<(Text, Date), Size> = store.Table(),
   pub crew_sizes: store.Table<Text, Size> = store.Table(),
+
+  // By harvest and helper. Who owes whom is between those two households, so these are private.
+  pub entries: store.Table<(Text, Text), Private<Entry>, store.InMemory, EntryIndexes> =
+    store.Table(),
 }
 
 pub State is store.Tables

@@ -6,6 +6,7 @@ import ../share/values { Hands, HandsOrNone, HarvestDetails, HouseholdDetails, N
 import ./account { joined, signed_in }
 import ./newcomers { Applicant }
 import ./crews { Occasion }
+import ./entries { Attendance, ShownEntry }
 import ./harvests
 import ./households
 
@@ -51,4 +52,19 @@ pub fn occasion(family: Family, harvest_id: Text) -> Seen<Occasion> {
 
 pub fn sign_up(helper: Family, harvest_id: Text, hands: Hands) {
   helper.client.send(Server.crews.promise(occasion(helper, harvest_id), hands))
+}
+
+pub fn record_hands(host: Family, harvest_id: Text, helper: Family, hands: HandsOrNone) {
+  host.client.send(Server.entries.record(harvest_id, [
+    Attendance { household_id: helper.id, hands },
+  ]))
+}
+
+// The first entry that this family can see at a harvest.
+pub fn entry_at(family: Family, harvest_id: Text) -> ShownEntry {
+  family.client.send(Server.entries.of_harvest(harvest_id))[0]
+}
+
+pub fn reply(family: Family, harvest_id: Text, hands: HandsOrNone) {
+  family.client.send(Server.entries.answer(Seen.of(entry_at(family, harvest_id).figures), hands))
 }
