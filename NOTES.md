@@ -43,3 +43,4 @@ Who may see and do what
 - A harvest can't be moved or called off once anyone has recorded work at it.
 - The host may record a household that never signed up, and a helper may report a day that the host left out. Either may give more hands than were promised, and 0 means that nobody came.
 - Either side may change its number until the entry counts, so they can settle a dispute between themselves.
+- A correction needs a reason. If either side then gives another number, the entry is disputed again.

@@ -81,6 +81,26 @@ pub fn entries_of_harvest(db: State, viewer: Viewer, id: Str) -> List<Entry> {
   db.entries.all().under(id).values().filter_map(stored => read_entry(viewer, stored))
 }
 
+pub fn open_entries(db: State, viewer: Viewer) -> List<Entry> {
+  db.entries.all_by(it => it.open).values().filter_map(stored => read_entry(viewer, stored))
+}
+
+// Returns why the viewer may not correct this entry, or none if they may.
+pub fn correction_refusal(viewer: Viewer, about: Entry) -> Str? {
+  correction_rules(
+    viewer.is_secretary,
+    about.sides_differ(),
+    about.side_of(viewer.household_id) is not none,
+  )
+}
+
+table correction_rules(is_secretary: Bool, is_in_dispute: Bool, has_stake: Bool) -> Str? {
+  false | _     | _    => "Only a secretary can correct an entry."
+  _     | false | _    => "That entry isn't in dispute."
+  _     | _     | true => "Your household is part of this, so another secretary has to correct it."
+  _     | _     | _    => none
+}
+
 // The side that the user may speak for.
 pub fn own_side(db: State, user: User, about: Entry) -> Side {
   side = about.side_of(db.household_of(user.id))

@@ -53,7 +53,7 @@ fn set_up_users(name: Str) -> Customer {
     people: [user],
     staff: [copy admin, copy clerk],  // They may see every user's data.
     staff_only: [
-      "/_calls/people/*", "/_calls/newcomers/waiting", "/_calls/newcomers/let_in",
+      "/_calls/people/*", "/_calls/desk/*", "/_calls/newcomers/waiting", "/_calls/newcomers/let_in",
       "/_calls/newcomers/turn_away", "/_calls/households/take_out",
     ],
     refused: [(signed_out, "/_calls/account/my_name"), (clerk, only_for_admins)],

@@ -4,6 +4,7 @@ import server/http
 import ./account
 import ./account_mail
 import ./crews
+import ./desk
 import ./entries
 import ./harvests
 import ./households
@@ -24,6 +25,7 @@ pub fn config() -> http.Config {
 pub fn add(edit router: backend.Router) {
   account.add_routes(edit router)
   crews.add_routes(edit router)
+  desk.add_routes(edit router)
   entries.add_routes(edit router)
   harvests.add_routes(edit router)
   households.add_routes(edit router)

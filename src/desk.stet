@@ -1,0 +1,40 @@
+// The secretary's work on entries that haven't counted.
+import calls { Seen }
+import server/backend { Staff, User }
+import ../share/values { HandsOrNone, Note }
+import ./access
+import ./entries
+import ./entries { Figures, ShownEntry }
+import ./entry { Word }
+import ./state { State }
+
+pub data OpenEntry { entry: ShownEntry, may_correct: Bool }
+
+// The oldest comes first.
+export query open_entries(staff: Staff, db: State) -> List<OpenEntry> {
+  viewer = access.viewer(db, User.of_staff(staff))
+  access.open_entries(db, viewer).map(entry => OpenEntry {
+    entry: entries.shown(db, viewer, entry),
+    may_correct: access.correction_refusal(viewer, entry) is none,
+  })
+}
+
+export mutation correct(
+  staff: Staff,
+  edit db: State,
+  seen: Seen<Figures>,
+  hands: HandsOrNone,
+  note: Note,
+) {
+  viewer = access.viewer(db, User.of_staff(staff))
+  var entry = access.entry(db, viewer, seen.value.harvest_id, seen.value.helper_id)
+    else fail calls.invalid("That entry isn't in dispute.")
+  if access.correction_refusal(viewer, entry) is some(reason) { fail calls.forbidden(reason) }
+  seen.check_unchanged(entries.figures(entry))
+  if note.is_blank() {
+    fail calls.invalid("Tell both households why.", field: "note")
+  }
+
+  entry.correct(Word { hands, person_id: staff.id, note })
+  entries.save(edit db, entry)
+}
