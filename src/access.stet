@@ -74,7 +74,12 @@ pub fn read_entry(viewer: Viewer, stored: Private<Entry>) -> Entry? {
 
 // This is none both if there's no entry and if it's someone else's.
 pub fn entry(db: State, viewer: Viewer, harvest_id: Text, helper_id: Text) -> Entry? {
-  read_entry(viewer, try db.entries.get((harvest_id, helper_id)))
+  found = try read_entry(viewer, try db.entries.get((harvest_id, helper_id)))
+  if found.harvest_id != harvest_id or found.helper_id != helper_id {
+    panic("an entry is saved under its own key")
+  }
+
+  found
 }
 
 pub fn entries_of_harvest(db: State, viewer: Viewer, id: Str) -> List<Entry> {

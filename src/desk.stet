@@ -6,6 +6,7 @@ import ./access
 import ./entries
 import ./entries { Figures, ShownEntry }
 import ./entry { Word }
+import ./roles
 import ./state { State }
 
 pub data OpenEntry { entry: ShownEntry, may_correct: Bool }
@@ -20,13 +21,14 @@ export query open_entries(staff: Staff, db: State) -> List<OpenEntry> {
 }
 
 export mutation correct(
-  staff: Staff,
+  user: User,
   edit db: State,
   seen: Seen<Figures>,
   hands: HandsOrNone,
   note: Note,
 ) {
-  viewer = access.viewer(db, User.of_staff(staff))
+  roles.check_at_least(user.role, :secretary)
+  viewer = access.viewer(db, user)
   var entry = access.entry(db, viewer, seen.value.harvest_id, seen.value.helper_id)
     else fail calls.invalid("That entry isn't in dispute.")
   if access.correction_refusal(viewer, entry) is some(reason) { fail calls.forbidden(reason) }
@@ -35,6 +37,6 @@ export mutation correct(
     fail calls.invalid("Tell both households why.", field: "note")
   }
 
-  entry.correct(Word { hands, person_id: staff.id, note })
+  entry.correct(Word { hands, person_id: user.id, note })
   entries.save(edit db, entry)
 }

@@ -73,29 +73,26 @@ export query of_harvest(user: User, db: State, id: Text) -> List<ShownEntry> {
   entries.sorted_by(entry => entry.helper[..])
 }
 
-pub data Attendance { household_id: Text, hands: HandsOrNone }
-
 // The host says who came, whether or not they had signed up.
-export mutation record(user: User, edit db: State, now: Now, id: Text, crew: List<Attendance>) {
+export mutation record(
+  user: User,
+  edit db: State,
+  now: Now,
+  id: Text,
+  helper_id: Text,
+  hands: HandsOrNone,
+) {
   harvest = access.hosted_harvest(db, user, id)
   check_has_happened(harvest, now)
-  for helper in crew {
-    households.check_exists(db, helper.household_id)
-    if helper.household_id == harvest.host_id {
-      fail calls.invalid("Your own hands don't earn a day.")
-    }
-
-    give_first_word(edit db, user, id, helper)
-  }
+  households.check_exists(db, helper_id)
+  if helper_id == harvest.host_id { fail calls.invalid("Your own hands don't earn a day.") }
+  give_first_word(edit db, user, id, helper_id, hands)
 }
 
 // A helper says that they came, so that a day isn't lost because the host forgot it.
 export mutation report(user: User, edit db: State, now: Now, id: Text, hands: Hands) {
   check_has_happened(access.neighbors_harvest(db, user, id), now)
-  give_first_word(edit db, user, id, Attendance {
-    household_id: access.own_household(db, user),
-    hands,
-  })
+  give_first_word(edit db, user, id, access.own_household(db, user), hands)
 }
 
 // Giving the other side's number confirms the entry, and giving any other disputes it.
@@ -124,17 +121,28 @@ fn check_has_happened(harvest: Harvest, now: Moment) {
   }
 }
 
-fn give_first_word(edit db: State, user: User, harvest_id: Text, helper: Attendance) {
+fn give_first_word(
+  edit db: State,
+  user: User,
+  harvest_id: Text,
+  helper_id: Text,
+  hands: HandsOrNone,
+) {
   Harvest { host_id, date, .. } = db.harvest(harvest_id)
-  entry = access.entry(db, access.viewer(db, user), harvest_id, helper.household_id)
-    else Entry { harvest_id, host_id, helper_id: helper.household_id, date }
+  entry = if db.entries.has((harvest_id, helper_id)) {
+    access.entry(db, access.viewer(db, user), harvest_id, helper_id)
+      else panic("the caller is one of its two sides")
+  } else {
+    Entry { harvest_id, host_id, helper_id, date }
+  }
+
   if entry.word_of(access.own_side(db, user, entry)) is not none {
     fail calls.invalid(
       "Your household has already recorded the hands from {db.household(entry.helper_id).name}."
     )
   }
 
-  give_word(edit db, user, entry, helper.hands, "")
+  give_word(edit db, user, entry, hands, "")
 }
 
 fn give_word(edit db: State, user: User, take entry: Entry, hands: HandsOrNone, note: Note) {

@@ -17,8 +17,8 @@ import ./people
 import ./routes
 import ./state { database }
 
-// Only access.read_entry can look inside a saved entry. This doesn't cover a copy of one.
-claim never uses private_rows.read_as except [access.read_entry]
+// Only these can look inside a saved entry. This doesn't cover a copy of one.
+claim never uses private_rows.read_as except [access.read_entry, state.State.rules]
 
 fn main() {
   system.private_file_modes()  // so that this machine's other users can't read what it saves

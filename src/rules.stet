@@ -6,9 +6,9 @@ import ./calendar
 import ./roles { Role }
 import ./state { State }
 
-fn is_secretary(tx: Tx) -> Bool { tx.role >= Role.secretary.rank() }
+pub fn is_secretary(tx: Tx) -> Bool { tx.role >= Role.secretary.rank() }
 
-fn acts_for(db: State, tx: Tx, household_id: Str) -> Bool {
+pub fn acts_for(db: State, tx: Tx, household_id: Str) -> Bool {
   db.household_of(tx.user_id) == household_id
 }
 

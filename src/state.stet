@@ -8,6 +8,7 @@ import server/saved_state
 import server/store
 import ../share/values { HouseholdDetails }
 import ./entry { Entry }
+import ./entry_rules
 import ./roles { Role }
 import ./rows {
   EntryIndexes, Harvest, HarvestIndexes, Household, HouseholdIndexes, Place, Request, Resident,
@@ -169,6 +170,38 @@ pub State is saved_state.Stored {
     )
     proved require kept_crews
 
+    kept_words = tx.keeps_rule(
+      "nobody confirms for another household, or for both",
+      all_entries(
+        before,
+        after,
+        (was, now) => entry_rules.each_side_speaks_for_itself(before, tx, was, now),
+      ),
+    )
+    proved require kept_words
+
+    kept_days = tx.keeps_rule(
+      "a day that has counted is final",
+      all_entries(before, after, entry_rules.confirmed_days_are_final),
+    )
+    proved require kept_days
+
+    kept_time = tx.keeps_rule(
+      "work is only recorded at a harvest whose date has come",
+      all_entries(before, after, (was, now) => entry_rules.work_has_happened(before, tx, was, now)),
+    )
+    proved require kept_time
+
+    kept_corrections = tx.keeps_rule(
+      "only an impartial secretary corrects an entry, and only in a dispute",
+      all_entries(
+        before,
+        after,
+        (was, now) => entry_rules.correction_is_impartial(before, tx, was, now),
+      ),
+    )
+    proved require kept_corrections
+
     if not tx.skips_proof {
       proved require rules.totals_follow(before, after)
     }
@@ -177,4 +210,16 @@ pub State is saved_state.Stored {
   fn invariants(before: State, after: State, edit checks: saved_state.Checks) {
     checks.guard_rule("the totals are the sums of the promises", rules.totals_add_up(before, after))
   }
+}
+
+// Whether every entry that has changed passes `rule`. One that has been removed never does.
+fn all_entries(before: State, after: State, rule: fn(Entry?, Entry) -> Bool) -> Bool {
+  after.entries.all_changes(before.entries, (_, was, now) => {
+    opened(now) is some(entry) and rule(opened(was), entry)
+  })
+}
+
+fn opened(row: Private<Entry>?) -> Entry? {
+  stored = try row
+  stored.read(private_rows.read_as(stored.owner))
 }

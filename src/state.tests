@@ -1,6 +1,7 @@
 // These tests break each rule on purpose. The mutations never do, so nothing else would notice if a
 // rule were weakened or removed.
 import ../share/values { Answer, HarvestDetails }
+import ./entry { Word }
 
 // Rosa is a Quispe, Mario is a Mamani and Celia is a Condori. Each household has three hands.
 // The Quispes need four hands at "pampa" and at "loma", on the same date.
@@ -115,4 +116,70 @@ test "a promise is for its harvest's date" {
   expect broken_rule(before, "rosa", db => set_harvest(edit db, "pampa", 4, later))
     .contains(wrong_date)
   expect broken_rule(before, "mario", db => set_place(edit db, "loma", 1)).contains(wrong_date)
+}
+
+// ## Entries
+
+const blank_entry = Entry {
+  harvest_id: "pampa",
+  host_id: "quispe",
+  helper_id: "mamani",
+  date: harvest_day,
+}
+
+const recorded = Entry { ..blank_entry, host_word: Word { hands: 2, person_id: "rosa" } }
+const confirmed = Entry { ..recorded, helper_word: Word { hands: 2, person_id: "mario" } }
+const disputed = Entry { ..recorded, helper_word: Word { hands: 3, person_id: "mario" } }
+
+fn set_entry(edit db: State, entry: Entry?) {
+  key: (Text, Text) = ("pampa", "mamani")
+  if entry is some(row) {
+    db.entries.put(key, Private("quispe", row))
+  } else {
+    db.entries.remove(key)
+  }
+}
+
+fn broken_by_entry(was: Entry?, now: Entry?, user_id: Str, role: Role = :member) -> Text {
+  var before = village()
+  set_entry(edit before, was)
+  broken_rule(before, user_id, role, db => set_entry(edit db, now))
+}
+
+test "nobody confirms for another household, or for both" {
+  expect broken_by_entry(none, recorded, "rosa") == ""
+    and broken_by_entry(recorded, confirmed, "mario") == ""
+  by_celia = Word { hands: 2, person_id: "celia" }
+  forged =
+    each(Entry { ..recorded, helper_word: by_celia }, Entry { ..recorded, host_word: by_celia })
+  expect broken_by_entry(recorded, forged, "celia", :admin).contains("nobody confirms")
+
+  by_mario = Entry { ..blank_entry, host_word: confirmed.helper_word }
+  twice = Entry { ..by_mario, helper_word: confirmed.helper_word }
+  expect broken_by_entry(by_mario, twice, "mario").contains("nobody confirms")
+}
+
+test "a day that has counted is final" {
+  expect broken_by_entry(confirmed, disputed, "mario").contains("final")
+  expect broken_by_entry(recorded, Entry { ..recorded, helper_id: "condori" }, "rosa")
+    .contains("final")
+  expect broken_by_entry(confirmed, none, "rosa", :admin) != ""
+}
+
+test "work is only recorded at a harvest whose date has come" {
+  tomorrows = Entry { ..recorded, date: harvest_day.with_day(11) }
+  var before = village()
+  set_harvest(edit before, "pampa", 4, tomorrows.date)
+  entry = each(tomorrows, recorded)
+  expect broken_rule(before, "rosa", db => set_entry(edit db, entry)).contains("has come")
+}
+
+test "only an impartial secretary corrects an entry, and only in a dispute" {
+  correction = Word { hands: 3, person_id: "celia" }
+  corrected = Entry { ..disputed, correction }
+  expect broken_by_entry(disputed, corrected, "celia", :secretary) == ""
+  expect broken_by_entry(disputed, corrected, "celia").contains("impartial")
+  expect broken_by_entry(disputed, corrected, each("rosa", "mario"), :admin).contains("impartial")
+  expect broken_by_entry(recorded, Entry { ..recorded, correction }, "celia", :secretary)
+    .contains("impartial")
 }

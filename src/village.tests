@@ -6,7 +6,7 @@ import ../share/values { Hands, HandsOrNone, HarvestDetails, HouseholdDetails, N
 import ./account { joined, signed_in }
 import ./newcomers { Applicant }
 import ./crews { Occasion }
-import ./entries { Attendance, ShownEntry }
+import ./entries { ShownEntry }
 import ./harvests
 import ./households
 
@@ -55,9 +55,7 @@ pub fn sign_up(helper: Family, harvest_id: Text, hands: Hands) {
 }
 
 pub fn record_hands(host: Family, harvest_id: Text, helper: Family, hands: HandsOrNone) {
-  host.client.send(Server.entries.record(harvest_id, [
-    Attendance { household_id: helper.id, hands },
-  ]))
+  host.client.send(Server.entries.record(harvest_id, helper.id, hands))
 }
 
 // The first entry that this family can see at a harvest.
