@@ -22,13 +22,15 @@ h1 { font-size: clamp(1.75rem, 4vw, 2.25rem) }
 h2 { font-family: var(--font-heading); font-size: 1.4rem }
 .flow section:not(.card) { border-top: 0; padding-top: 0 }
 .shell > header { padding-top: 5px; min-height: 3.75rem }
-.list > li > form.row { flex: 0 1 auto }
+.list > li > form { flex: 0 1 auto }
 .brand { font-family: var(--font-heading); font-size: 1.15rem }
 .shell > header a:has(.avatar) { text-decoration: none }
 .columns { align-items: start }
 
 .fields { display: grid; grid-template-columns: repeat(auto-fit, minmax(min(12rem, 100%), 1fr)); gap: 1rem }
 .cards { display: grid; grid-template-columns: repeat(auto-fill, minmax(min(20rem, 100%), 1fr)); gap: .75rem }
+.cards.roomy { grid-template-columns: repeat(auto-fill, minmax(min(28rem, 100%), 1fr)); align-items: start }
+.stack:empty { display: none }
 .lone-form { max-width: 38rem }
 .large { font-size: 1.35rem }
 blockquote { white-space: pre-line; overflow-wrap: anywhere }

@@ -1,10 +1,13 @@
 // The secretary's desk. For anyone else its queries are refused, and they get the error page.
+import ../../src/desk
 import ../../src/households
 import ../../src/newcomers
+import ./desk_entries { OpenEntries }
 import ./desk_households { HouseholdTable, NewcomerRow }
 import ./layout { Shell }
 
 view DeskScreen() at "/desk" in Shell {
+  live open = await Server.desk.open_entries()
   live waiting = await Server.newcomers.waiting()
   live village = await Server.households.list()
 
@@ -13,6 +16,13 @@ view DeskScreen() at "/desk" in Shell {
     <h1>"Secretary's desk"</h1>
     <a class="button" href="/people">"Accounts and roles"</a>
   </header>
+  <section>
+    <hgroup>
+      <h2>"Days that don't count yet"</h2>
+      <p>"Your correction goes back to both households, and counts once they've confirmed it."</p>
+    </hgroup>
+    <OpenEntries open={@open}/>
+  </section>
   <section id="newcomers">
     <h2>"Waiting to be let in"</h2>
     if @waiting.is_empty() { <p class="muted">"Nobody is waiting."</p> }

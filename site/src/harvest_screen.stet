@@ -1,8 +1,10 @@
 // One harvest and its crew.
 import avatar { Avatar }
 import locale
-import ../../src/crews { CrewMember }
+import ../../src/crews { Crew, CrewMember }
+import ../../src/entries
 import ../../src/harvests { ListedHarvest }
+import ./attendance { Attendance }
 import ./harvest_parts { CrewMeter }
 import ./layout { Shell }
 import ./reschedule { RescheduleButtons }
@@ -11,6 +13,7 @@ import ./words
 
 view HarvestScreen(id: Text) at "/harvests/{id}" in Shell {
   live crew = await Server.crews.of_harvest(id)
+  live recorded = await Server.entries.of_harvest(id)
   live harvest = @crew.harvest
   live is_open = @harvest.stage is :coming | :today
 
@@ -18,7 +21,7 @@ view HarvestScreen(id: Text) at "/harvests/{id}" in Shell {
   <header>
     <Heading harvest={@harvest}/>
     if @harvest.is_ours and @is_open { <a class="button" href="/harvests/{id}/edit">"Edit"</a> }
-    if @harvest.is_ours and @harvest.stage != :called_off {
+    if @harvest.is_ours and @harvest.stage != :called_off and @recorded.is_empty() {
       <RescheduleButtons harvest={@harvest}/>
     }
   </header>
@@ -27,17 +30,15 @@ view HarvestScreen(id: Text) at "/harvests/{id}" in Shell {
   }
   if not @harvest.details.note.is_blank() { <blockquote>{@harvest.details.note}</blockquote> }
   <div class="columns">
-    if @is_open and not @harvest.is_ours and @crew.free_hands is some(free_hands) {
-      <SignUp harvest={@harvest} free_hands={free_hands}/>
+    if @harvest.stage != :called_off {
+      <div class="stack wide">
+        if @harvest.stage != :coming { <Attendance crew={@crew} recorded={@recorded}/> }
+        if @is_open and not @harvest.is_ours and @crew.free_hands is some(free_hands) {
+          <SignUp harvest={@harvest} free_hands={free_hands}/>
+        }
+      </div>
     }
-    <section class="card stack" id="crew">
-      <h2>"The crew"</h2>
-      <div class="large"><CrewMeter harvest={@harvest}/></div>
-      if @crew.members.is_empty() { <p class="muted">"Nobody has signed up."</p> }
-      <ul class="list">
-        for member in @crew.members { <CrewRow member={member}/> }
-      </ul>
-    </section>
+    <CrewList crew={@crew}/>
   </div>
 }
 
@@ -48,6 +49,20 @@ view Heading(harvest: ListedHarvest) {
     <h1>{harvest.details.title()}</h1>
     <p>{words.dotted(["Hosted by {harvest.host}", words.long_date(harvest.date), @starts])}</p>
   </hgroup>
+}
+
+view CrewList(crew: Crew) {
+  <section class="card stack" id="crew">
+    <h2>"The crew"</h2>
+    <div class="large"><CrewMeter harvest={crew.harvest}/></div>
+    if crew.members.is_empty() {
+      <p class="muted">"Nobody has signed up."</p>
+    } else {
+      <ul class="list">
+        for member in crew.members { <CrewRow member={member}/> }
+      </ul>
+    }
+  </section>
 }
 
 view CrewRow(member: CrewMember) {

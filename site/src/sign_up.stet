@@ -15,7 +15,7 @@ pub view SignUp(harvest: ListedHarvest, free_hands: Int) {
   live open_places = harvest.details.hands - harvest.promised
   live most = min(free_hands, @open_places) + (if @is_promised { @hands } else { 0 })
 
-  <section class="card stack wide" id="sign-up">
+  <section class="card stack" id="sign-up">
     <hgroup>
       <h2>
         if @is_promised {

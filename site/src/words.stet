@@ -4,7 +4,12 @@ import time { Date }
 
 pub fn hands(count: Int) -> Text { count.with_noun("hand", "hands") }
 
-pub fn long_date(date: Date) -> Text { locale.date(date, :full) }
+pub fn attendance(count: Int) -> Text {
+  if count == 0 { "nobody came" } else { "{hands(count)} came" }
+}
+
+pub fn date(day: Date) -> Text { locale.date(day) }
+pub fn long_date(day: Date) -> Text { locale.date(day, :full) }
 
 // Joins the parts that aren't blank.
 pub fn dotted(parts: [Text]) -> Text { parts.filter(part => not part.is_blank()).join(" · ") }

@@ -1,0 +1,118 @@
+// Who came to a harvest, from its day on.
+import text_search
+import widgets/combobox
+import ../../share/values { Answer }
+import ../../src/crews { Crew, CrewMember }
+import ../../src/entries { ShownEntry }
+import ../../src/households
+import ./entry_card { EntryCard }
+import ./layout { Field }
+
+pub view Attendance(crew: Crew, recorded: List<ShownEntry>) {
+  live is_neighbor = not crew.harvest.is_ours and crew.free_hands is not none
+
+  if crew.harvest.is_ours {
+    <RollCall crew={crew} recorded_ids={recorded.map(entry => entry.figures.helper_id)}/>
+  } else if @is_neighbor and recorded.all(entry => entry.our_side is none) {
+    <ReportForm crew={crew}/>
+  }
+  for entry in recorded key entry.figures.helper_id { <EntryCard entry={entry}/> }
+}
+
+view RollCall(crew: Crew, recorded_ids: List<Text>) {
+  live expected = crew.members.filter(
+    it => it.answer == Answer.promised and not recorded_ids.has(it.household_id)
+  )
+
+  <section class="card stack" id="roll-call">
+    <hgroup>
+      <h2>"Who came?"</h2>
+      <p>"A day counts once that household confirms your number. Put 0 if nobody came."</p>
+    </hgroup>
+    if not @expected.is_empty() {
+      <ul class="list">
+        for member in @expected {
+          <ExpectedRow harvest_id={crew.harvest.id} member={member}/>
+        }
+      </ul>
+    }
+    <OtherHelperForm harvest_id={crew.harvest.id} left_out={recorded_ids + [crew.harvest.host_id]}/>
+  </section>
+}
+
+view ExpectedRow(harvest_id: Text, member: CrewMember) {
+  <li>
+    <div><strong>{member.name}</strong><small>"Promised {member.hands}"</small></div>
+    <form
+      class="inline"
+      on.submit={await Server.entries.record(harvest_id, member.household_id, form)}
+    >
+      <div>
+        <input
+          aria-label="Hands from {member.name}"
+          name="hands"
+          type="number"
+          min="0"
+          value="{member.hands}"
+          required
+        />
+      </div>
+      <button class="primary" aria-label="Record {member.name}">"Record"</button>
+    </form>
+  </li>
+}
+
+view OtherHelperForm(harvest_id: Text, left_out: List<Text>) {
+  var search = ""
+  live village = Server.households.list()
+  live options = @village.map(
+    all => all
+      .filter(it => not left_out.has(it.id) and text_search.contains(it.details.name, @search))
+      .map(it => combobox.Option { value: it.id, label: it.details.name })
+  )
+
+  <form
+    class="inline"
+    on.submit={
+      await Server.entries.record(harvest_id, form)
+      form.reset()
+      @search = ""
+    }
+  >
+    <div class="grow">
+      <label>
+        "Another household"
+        <combobox.SearchableSelect
+          name="helper_id"
+          options={@options}
+          on.search={@search = value}
+          required
+        />
+      </label>
+    </div>
+    <Field label="How many" name="hands" type="number" min="1" value="1" required/>
+    <button>"Add"</button>
+  </form>
+}
+
+view ReportForm(crew: Crew) {
+  <section class="card stack">
+    <hgroup>
+      <h2>"Did you work here?"</h2>
+      <p>
+        "{crew.harvest.host} hasn't recorded you. If you came, say so, and they can confirm it."
+      </p>
+    </hgroup>
+    <form class="inline" on.submit={await Server.entries.report(crew.harvest.id, form)}>
+      <Field
+        label="How many"
+        name="hands"
+        type="number"
+        min="1"
+        value="{crew.harvest.our_place?.hands else 1}"
+        required
+      />
+      <button>"We came"</button>
+    </form>
+  </section>
+}
