@@ -44,3 +44,4 @@ Who may see and do what
 - The host may record a household that never signed up, and a helper may report a day that the host left out. Either may give more hands than were promised, and 0 means that nobody came.
 - Either side may change its number until the entry counts, so they can settle a dispute between themselves.
 - A correction needs a reason. If either side then gives another number, the entry is disputed again.
+- Days are matched by the dates on which they were worked, so one that's confirmed late takes its place in that order.

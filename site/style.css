@@ -6,6 +6,8 @@
 :root {
   --font-heading: "Iowan Old Style", "Palatino Linotype", Georgia, "Liberation Serif", serif;
   --font-size: 16px;
+  --credit: #1f6b5c;
+  --debt: #a84a12;
 
   /* The stripes of an aguayo, the cloth that the harvest is carried in. */
   --aguayo: repeating-linear-gradient(
@@ -16,6 +18,7 @@
 }
 
 @media (prefers-color-scheme: light) { :root { --background: #fcf8f1 } }
+@media (prefers-color-scheme: dark) { :root { --credit: #6cc7b3; --debt: #f0a265 } }
 
 body::before { content: ""; position: fixed; inset: 0 0 auto; z-index: 100; height: 5px; background: var(--aguayo) }
 h1 { font-size: clamp(1.75rem, 4vw, 2.25rem) }
@@ -32,6 +35,8 @@ h2 { font-family: var(--font-heading); font-size: 1.4rem }
 .cards.roomy { grid-template-columns: repeat(auto-fill, minmax(min(28rem, 100%), 1fr)); align-items: start }
 .stack:empty { display: none }
 .lone-form { max-width: 38rem }
+.credit { color: var(--credit) }
+.debt { color: var(--debt) }
 .large { font-size: 1.35rem }
 blockquote { white-space: pre-line; overflow-wrap: anywhere }
 

@@ -86,6 +86,14 @@ pub fn entries_of_harvest(db: State, viewer: Viewer, id: Str) -> List<Entry> {
   db.entries.all().under(id).values().filter_map(stored => read_entry(viewer, stored))
 }
 
+pub fn own_entries(db: State, viewer: Viewer) -> List<Entry> {
+  own_id = viewer.household_id else return []
+  db.entries
+    .all_with_key(it => it.household, own_id)
+    .values()
+    .filter_map(stored => read_entry(viewer, stored))
+}
+
 pub fn open_entries(db: State, viewer: Viewer) -> List<Entry> {
   db.entries.all_by(it => it.open).values().filter_map(stored => read_entry(viewer, stored))
 }

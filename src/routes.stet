@@ -3,6 +3,7 @@ import server/backend
 import server/http
 import ./account
 import ./account_mail
+import ./book
 import ./crews
 import ./desk
 import ./entries
@@ -24,6 +25,7 @@ pub fn config() -> http.Config {
 // A file's add_routes serves its queries and mutations.
 pub fn add(edit router: backend.Router) {
   account.add_routes(edit router)
+  book.add_routes(edit router)
   crews.add_routes(edit router)
   desk.add_routes(edit router)
   entries.add_routes(edit router)

@@ -66,3 +66,10 @@ pub fn entry_at(family: Family, harvest_id: Text) -> ShownEntry {
 pub fn reply(family: Family, harvest_id: Text, hands: HandsOrNone) {
   family.client.send(Server.entries.answer(Seen.of(entry_at(family, harvest_id).figures), hands))
 }
+
+// Enters a past day's work, which both households confirm.
+pub fn work_for(helper: Family, host: Family, date: Date, hands: HandsOrNone) {
+  id = post_harvest(host, date)
+  record_hands(host, id, helper, hands)
+  reply(helper, id, hands)
+}

@@ -4,12 +4,14 @@ import calls { CallError }
 import site
 import ./layout { Layout }
 import ./account_screen
+import ./book_screen
 import ./desk_screen
 import ./harvest_forms
 import ./harvest_screen
 import ./harvests_screen
 import ./home_screen
 import ./household_screen
+import ./neighbor_screen
 import ./people_screen
 import ./reset_screens
 import ./welcome { Welcome }

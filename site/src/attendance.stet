@@ -43,6 +43,7 @@ view RollCall(crew: Crew, recorded_ids: List<Text>) {
 view ExpectedRow(harvest_id: Text, member: CrewMember) {
   <li>
     <div><strong>{member.name}</strong><small>"Promised {member.hands}"</small></div>
+    // allow(unchecked-edit): This only adds a number, and the server refuses to replace one.
     <form
       class="inline"
       on.submit={await Server.entries.record(harvest_id, member.household_id, form)}
@@ -71,6 +72,7 @@ view OtherHelperForm(harvest_id: Text, left_out: List<Text>) {
       .map(it => combobox.Option { value: it.id, label: it.details.name })
   )
 
+  // allow(unchecked-edit): This only adds a number, and the server refuses to replace one.
   <form
     class="inline"
     on.submit={
@@ -103,6 +105,7 @@ view ReportForm(crew: Crew) {
         "{crew.harvest.host} hasn't recorded you. If you came, say so, and they can confirm it."
       </p>
     </hgroup>
+    // allow(unchecked-edit): This only adds a number, and the server refuses to replace one.
     <form class="inline" on.submit={await Server.entries.report(crew.harvest.id, form)}>
       <Field
         label="How many"

@@ -39,6 +39,7 @@ pub view Shell(children: view()) in Layout {
           </NavLink>
         }
         if @standing.household is not none {
+          <NavLink href="/book" section="book"><Icon name={icons.book_open}/>"Ayni book"</NavLink>
           <NavLink href="/household" section="household">
             <Icon name={icons.house}/>"Household"
           </NavLink>

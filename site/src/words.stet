@@ -3,6 +3,7 @@ import locale
 import time { Date }
 
 pub fn hands(count: Int) -> Text { count.with_noun("hand", "hands") }
+pub fn days(count: Int) -> Text { count.with_noun("day", "days") }
 
 pub fn attendance(count: Int) -> Text {
   if count == 0 { "nobody came" } else { "{hands(count)} came" }
