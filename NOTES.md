@@ -45,3 +45,4 @@ Who may see and do what
 - Either side may change its number until the entry counts, so they can settle a dispute between themselves.
 - A correction needs a reason. If either side then gives another number, the entry is disputed again.
 - Days are matched by the dates on which they were worked, so one that's confirmed late takes its place in that order.
+- A household can't mark itself away on a date for which it has promised hands.

@@ -1,6 +1,7 @@
 // The server's routes.
 import server/backend
 import server/http
+import ./absences
 import ./account
 import ./account_mail
 import ./book
@@ -24,6 +25,7 @@ pub fn config() -> http.Config {
 
 // A file's add_routes serves its queries and mutations.
 pub fn add(edit router: backend.Router) {
+  absences.add_routes(edit router)
   account.add_routes(edit router)
   book.add_routes(edit router)
   crews.add_routes(edit router)

@@ -29,6 +29,9 @@ pub ResidentIndexes is store.Indexes<Text, Resident> {
 // address that they've shown is theirs.
 pub data Request { email: Text, details: HouseholdDetails }
 
+// Both of these days are included.
+pub data Absence { first: Date, last: Date } where first <= last
+
 pub data Harvest { host_id: Text, date: Date, details: HarvestDetails, is_called_off: Bool = false }
 
 // `hosting` has the host's id and the date, unless the harvest is called off.

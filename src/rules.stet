@@ -28,6 +28,10 @@ pub fn households_are_own(before: State, after: State, tx: Tx) -> Bool {
   })
 }
 
+pub fn absences_are_own(before: State, after: State, tx: Tx) -> Bool {
+  after.absences.all_changes(before.absences, (key, _, _) => acts_for(before, tx, key.0))
+}
+
 // ## Harvests and crews
 
 pub fn harvests_are_hosts(before: State, after: State, tx: Tx) -> Bool {

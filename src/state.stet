@@ -11,8 +11,8 @@ import ./entry { Entry }
 import ./entry_rules
 import ./roles { Role }
 import ./rows {
-  EntryIndexes, Harvest, HarvestIndexes, Household, HouseholdIndexes, Place, Request, Resident,
-  ResidentIndexes,
+  Absence, EntryIndexes, Harvest, HarvestIndexes, Household, HouseholdIndexes, Place, Request,
+  Resident, ResidentIndexes,
 }
 import ./rules
 
@@ -24,6 +24,7 @@ pub type State {
   // By user id. Show these to others, and not email addresses.
   pub names: store.Table<Text, UserName> = store.Table(),
   pub households: store.Table<Text, Household, store.InMemory, HouseholdIndexes> = store.Table(),
+  pub absences: store.Table<(Text, Text), Absence> = store.Table(),  // by household and id
 
   // Both of these are by user id.
   pub residents: store.Table<Text, Resident, store.InMemory, ResidentIndexes> = store.Table(),
@@ -139,6 +140,12 @@ pub State is saved_state.Stored {
       rules.households_are_own(before, after, tx),
     )
     proved require kept_households
+
+    kept_absences = tx.keeps_rule(
+      "only a household sets its days away",
+      rules.absences_are_own(before, after, tx),
+    )
+    proved require kept_absences
 
     kept_harvests = tx.keeps_rule(
       "only its host posts or changes a harvest, and nobody removes it",

@@ -74,6 +74,13 @@ test "only its own people change a household" {
   expect broken_rule(village(), "rosa", db => db.households.remove("quispe")).contains("own people")
 }
 
+test "only a household sets its days away" {
+  away = Absence { first: harvest_day, last: harvest_day }
+  expect broken_rule(village(), "rosa", db => db.absences.put(("quispe", "1"), away)) == ""
+  expect broken_rule(village(), "mario", db => db.absences.put(("quispe", "1"), away))
+    .contains("days away")
+}
+
 test "only its host posts or changes a harvest" {
   id = each("pampa", "another")
   expect broken_rule(village(), "rosa", db => set_harvest(edit db, id, 9)) == ""

@@ -12,5 +12,9 @@ pub fn attendance(count: Int) -> Text {
 pub fn date(day: Date) -> Text { locale.date(day) }
 pub fn long_date(day: Date) -> Text { locale.date(day, :full) }
 
+pub fn date_range(first: Date, last: Date) -> Text {
+  if first == last { date(first) } else { "{date(first)} to {date(last)}" }
+}
+
 // Joins the parts that aren't blank.
 pub fn dotted(parts: [Text]) -> Text { parts.filter(part => not part.is_blank()).join(" · ") }

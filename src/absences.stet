@@ -1,0 +1,40 @@
+// The days on which a household doesn't want to be asked.
+import calls
+import time { Date }
+import server/backend { Now, Tx, User }
+import ./access
+import ./calendar
+import ./rows { Absence }
+import ./state { State }
+
+pub data DaysAway { key id: Text, first: Date, last: Date }
+
+// Those that aren't over yet, soonest first.
+export query ours(user: User, db: State, now: Now) -> List<DaysAway> {
+  saved = db.absences.all().under(access.own_household(db, user)).to_list()
+  all = saved.map(((key, away)) => DaysAway { id: key.1, first: away.first, last: away.last })
+  all.filter(away => away.last >= calendar.today(now)).sorted_by(away => away.first)
+}
+
+// With no `last`, it's for one day.
+export mutation add(user: User, edit db: State, edit tx: Tx, first: Date, last: Date?) {
+  (own_id, until, today) = (access.own_household(db, user), last else first, calendar.today(tx.now))
+  if until < first {
+    fail calls.invalid("The last day can't be before the first.", field: "last")
+  }
+
+  if until < today { fail calls.invalid("Those days have already passed.") }
+  if db.first_date_over(own_id, 0, max(first, today)) is some(date) and date <= until {
+    fail calls.invalid("You've promised hands for {calendar.in_words(date)}. Tell that host first.")
+  }
+
+  db.absences.insert((own_id, tx.new_id()), Absence { first, last: until })
+}
+
+export mutation remove(user: User, edit db: State, id: Text) {
+  db.absences.remove((access.own_household(db, user), id))
+}
+
+pub fn is_away(db: State, household_id: Str, date: Date) -> Bool {
+  db.absences.all().under(household_id).values().any(away => away.first <= date <= away.last)
+}
