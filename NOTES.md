@@ -46,3 +46,6 @@ Who may see and do what
 - A correction needs a reason. If either side then gives another number, the entry is disputed again.
 - Days are matched by the dates on which they were worked, so one that's confirmed late takes its place in that order.
 - A household can't mark itself away on a date for which it has promised hands.
+- A household is busy on a date if it hosts a harvest, is away, or has promised all its hands. It can't be asked then, but may still offer any hands that it hasn't promised.
+- Each open place goes to the oldest day still owed. A day that's promised but not yet confirmed is still owed. Places that are left over are spread among the rest, starting with those whom the host owes least.
+- Asking holds neither a place nor the neighbor's hands, and a household is asked just once for each date.

@@ -15,7 +15,8 @@ test "each route keeps users apart" with scenarios {
     :shared("/_calls/reset/*"),
     :shared_input("/_calls/account/change_password", "new_password"),  // Any text will do.
     :shared_reply("/_calls/households/list"),
-    :shared("/_calls/book/*"),   // It lists every neighbor.
+    :shared_input("/_calls/asking/plan", "id"),  // Anyone but the host gets none.
+    :shared("/_calls/book/*"),  // It lists every neighbor.
     :shared("/_calls/crews/*"),  // Anyone in the village may see a crew and sign up for it.
     :shared_reply("/_calls/harvests/in_month"),
   ])

@@ -1,6 +1,7 @@
 // One harvest and its crew.
 import avatar { Avatar }
 import locale
+import ../../src/asking
 import ../../src/crews { Crew, CrewMember }
 import ../../src/entries
 import ../../src/harvests { ListedHarvest }
@@ -9,11 +10,13 @@ import ./harvest_parts { CrewMeter }
 import ./layout { Shell }
 import ./reschedule { RescheduleButtons }
 import ./sign_up { SignUp }
+import ./suggestions { Suggestions }
 import ./words
 
 view HarvestScreen(id: Text) at "/harvests/{id}" in Shell {
   live crew = await Server.crews.of_harvest(id)
   live recorded = await Server.entries.of_harvest(id)
+  live plan = await Server.asking.plan(id)
   live harvest = @crew.harvest
   live is_open = @harvest.stage is :coming | :today
 
@@ -33,6 +36,9 @@ view HarvestScreen(id: Text) at "/harvests/{id}" in Shell {
     if @harvest.stage != :called_off {
       <div class="stack wide">
         if @harvest.stage != :coming { <Attendance crew={@crew} recorded={@recorded}/> }
+        if @plan is some(plan) and @harvest.promised < @harvest.details.hands {
+          <Suggestions harvest={@harvest} plan={plan}/>
+        }
         if @is_open and not @harvest.is_ours and @crew.free_hands is some(free_hands) {
           <SignUp harvest={@harvest} free_hands={free_hands}/>
         }

@@ -1,0 +1,104 @@
+// Whom the host should ask.
+import calls { Seen }
+import ../../src/asking { Plan, Skipped, Suggestion }
+import ../../src/crews { Occasion }
+import ../../src/harvests { ListedHarvest }
+import ./words
+
+pub view Suggestions(harvest: ListedHarvest, plan: Plan) {
+  live decision = calls.deciding_on(Occasion { harvest_id: harvest.id, date: harvest.date })
+  live chosen = plan.suggestions.filter(it => it.hands > 0)
+  live reserve = plan.suggestions.filter(it => it.hands == 0)
+  live shortfall = plan.unasked - @chosen.sum(it => it.hands)
+
+  <section class="card stack" id="suggestions">
+    <hgroup>
+      <h2>"Whom to ask"</h2>
+      <p>
+        if plan.unasked == 0 {
+          "You've asked for enough hands. If an answer is slow, you can ask someone else too."
+        } else {
+          "The oldest unreturned days come first."
+        }
+      </p>
+    </hgroup>
+    if not @chosen.is_empty() {
+      <ul class="list chosen">
+        for neighbor in @chosen {
+          <SuggestionRow neighbor={neighbor} on.ask={await ask(@decision.seen, [neighbor])}/>
+        }
+      </ul>
+      <div>
+        <button class="primary" on.click={await ask(@decision.seen, @chosen)}>
+          "Ask them all"
+        </button>
+      </div>
+    }
+    if @shortfall > 0 {
+      <p class="alert warning">
+        "The village is {words.hands(@shortfall)} short that day. Another date may suit better."
+      </p>
+    }
+    if not @reserve.is_empty() {
+      <details>
+        <summary>"Also free that day ({@reserve.size})"</summary>
+        <ul class="list">
+          for neighbor in @reserve {
+            <SuggestionRow neighbor={neighbor} on.ask={await ask(@decision.seen, [neighbor])}/>
+          }
+        </ul>
+      </details>
+    }
+    if not plan.skipped.is_empty() { <SkippedList skipped={plan.skipped}/> }
+  </section>
+}
+
+fn ask(take occasion: Seen<Occasion>, take neighbors: List<Suggestion>) {
+  for neighbor in neighbors {
+    await Server.asking.ask(occasion, neighbor.id, hands_to_ask(neighbor))
+  }
+}
+
+// Someone in reserve has no share of the plan, and is asked for one.
+fn hands_to_ask(neighbor: Suggestion) -> Int { max(1, neighbor.hands) }
+
+view SuggestionRow(neighbor: Suggestion, on.ask) {
+  <li>
+    <div>
+      <strong>{neighbor.name}</strong>
+      <small class.credit={neighbor.owes > 0}>{debt_text(neighbor)}</small>
+      <small>{words.dotted(["{words.hands(neighbor.free_hands)} free", neighbor.phone])}</small>
+    </div>
+    <button
+      aria-label="Ask for {hands_to_ask(neighbor)} from {neighbor.name}"
+      on.click={await on.ask()}
+    >
+      "Ask for {hands_to_ask(neighbor)}"
+    </button>
+  </li>
+}
+
+fn debt_text(neighbor: Suggestion) -> Text {
+  if neighbor.since is some(date) {
+    return "Owes you {words.days(neighbor.owes)}, since {words.date(date)}"
+  }
+
+  if neighbor.is_owed > 0 {
+    "You already owe them {words.days(neighbor.is_owed)}"
+  } else {
+    "You're even"
+  }
+}
+
+view SkippedList(skipped: List<Skipped>) {
+  <div class="skipped">
+    <h3>"Busy that day"</h3>
+    for neighbor in skipped {
+      <p class="muted">
+        "{neighbor.name} {neighbor.reason}"
+        if neighbor.owes > 0 { ", and still owes you {words.days(neighbor.owes)}" }
+        "."
+      </p>
+    }
+  </div>
+}

@@ -1,0 +1,140 @@
+// The suggestions that a host sees, and asking a neighbor for hands.
+import calls { Seen }
+import time { Date }
+import server/backend { Now, User }
+import ../share/values { Hands }
+import ./absences
+import ./access
+import ./ayni { Tally }
+import ./book
+import ./crews { Occasion }
+import ./harvests
+import ./households
+import ./lineup
+import ./rows { Place }
+import ./state { State }
+
+// `hands` is how many of the open places fall to this household.
+pub data Suggestion {
+  key id: Text,
+  name: Text,
+  phone: Text,
+  owes: Int,
+  since: Date?,
+  is_owed: Int,
+  free_hands: Int,
+  hands: Int,
+}
+
+pub data Skipped { key id: Text, name: Text, owes: Int, reason: Text }
+
+// `unasked` is how many places nobody has promised or been asked to fill.
+pub data Plan { unasked: Int, suggestions: List<Suggestion> = [], skipped: List<Skipped> = [] }
+
+// Only the host gets a plan, and only while the crew can change.
+export query plan(user: User, db: State, now: Now, id: Text) -> Plan? {
+  viewer = access.viewer(db, user)
+  harvest = access.harvest(db, viewer, id)
+  if viewer.household_id != harvest.host_id or harvests.stage(harvest, now) is :past | :called_off {
+    return none
+  }
+
+  make_plan(db, id, book.tallies(db, viewer))
+}
+
+fn make_plan(db: State, harvest_id: Text, tallies: Map<Text, Tally>) -> Plan {
+  date = db.harvest(harvest_id).date
+  neighbors = Map.of(
+    not_yet_asked(db, harvest_id),
+    id => (id, neighbor(db, id, date, tallies.get(id) else Tally {})),
+  )
+  asked = db.places.all().under(harvest_id).values().filter(place => place.answer is :asked)
+  var made = Plan { unasked: max(0, db.open_places(harvest_id) - asked.sum(place => place.hands)) }
+  for id, hands in lineup.fill(made.unasked, neighbors.values()) {
+    made.suggestions.push(
+      suggestion(db, neighbors.get(id) else panic("only neighbors are lined up"), hands)
+    )
+  }
+
+  for id, other in neighbors {
+    reason = why_busy(db, id, date) else continue
+    made.skipped.push(Skipped { id, name: db.household(id).name, owes: other.owes.size, reason })
+  }
+
+  made
+}
+
+fn not_yet_asked(db: State, harvest_id: Text) -> List<Text> {
+  host_id = db.harvest(harvest_id).host_id
+  everyone = db.households.all_by(it => it.name).keys()
+  everyone.filter(id => id != host_id and not db.places.has((harvest_id, id)))
+}
+
+fn neighbor(db: State, id: Text, date: Date, tally: Tally) -> lineup.Neighbor {
+  lineup.Neighbor {
+    id,
+    free_hands: db.free_hands(id, date),
+    is_busy: why_busy(db, id, date) is not none,
+    owes: tally.they_owe,
+    is_owed: tally.we_owe.size,
+  }
+}
+
+fn suggestion(db: State, other: lineup.Neighbor, hands: Int) -> Suggestion {
+  household = db.household(other.id)
+  Suggestion {
+    id: other.id,
+    name: household.name,
+    phone: household.phone,
+    owes: other.owes.size,
+    since: other.owes.first(),
+    is_owed: other.is_owed,
+    free_hands: other.free_hands,
+    hands,
+  }
+}
+
+// These words follow the household's name.
+fn why_busy(db: State, id: Text, date: Date) -> Text? {
+  if db.harvests.count_by(it => it.hosting, (id, date)) > 0 { return "has its own harvest" }
+  if absences.is_away(db, id, date) { return "is away" }
+  if db.free_hands(id, date) <= 0 { return "has no hands free" }
+  none
+}
+
+// Asking doesn't hold a place, or any of the neighbor's hands.
+export mutation ask(
+  user: User,
+  edit db: State,
+  now: Now,
+  seen: Seen<Occasion>,
+  household_id: Text,
+  hands: Hands,
+) {
+  harvest_id = seen.value.harvest_id
+  harvest = access.hosted_harvest(db, user, harvest_id)
+  harvests.check_is_open(harvest, now)
+  seen.check_unchanged(Occasion { harvest_id, date: harvest.date })
+  households.check_exists(db, household_id)
+  if household_id == harvest.host_id { fail calls.invalid("That's your own household.") }
+
+  place = Place { harvest_id, household_id, date: harvest.date, hands, answer: :asked }
+  check_can_be_asked(db, place)
+  db.put_place(place)
+}
+
+fn check_can_be_asked(db: State, place: Place) {
+  Place { harvest_id, household_id, date, hands, .. } = place
+  name = db.household(household_id).name
+  if db.places.has((harvest_id, household_id)) {
+    fail calls.invalid("{name} has already been asked, or has answered.")
+  }
+
+  if why_busy(db, household_id, date) is some(reason) {
+    fail calls.invalid("{name} {reason} that day.")
+  }
+
+  if hands > db.free_hands(household_id, date) {
+    fail calls.invalid("{name} doesn't have that many hands free that day.")
+  }
+}

@@ -1,0 +1,79 @@
+import test_tabs { css }
+import server/scenarios
+import ./crews
+import ./main { play }
+import ./village { household, march, occasion, post_harvest, record_hands, sign_up, work_for }
+import ./rescheduling
+
+with scenarios, test_tabs
+
+test "the host is shown the oldest unreturned days first, and who is busy" {
+  play(() => {
+    (quispe, apaza, condori) = (household("Quispe"), household("Apaza"), household("Condori"))
+    (huanca, mamani, ticona) = (household("Huanca"), household("Mamani"), household("Ticona"))
+    (vilca, yucra) = (household("Vilca"), household("Yucra"))
+    work_for(quispe, host: huanca, march(-25), 1)
+    work_for(quispe, host: condori, march(-20), 1)
+    work_for(condori, host: quispe, march(-19), 1)
+    work_for(quispe, host: mamani, march(-10), 3)
+    work_for(quispe, host: condori, march(-5), 3)
+    record_hands(apaza, post_harvest(apaza, march(-27)), quispe, 3)
+
+    huanca.client.send(Server.absences.add(march(5), march(5)))
+    condori.client.send(Server.absences.add(march(6), march(9)))
+    rival = post_harvest(ticona, march(5))
+    sign_up(vilca, rival, 3)
+    sign_up(mamani, rival, 1)
+    id = post_harvest(quispe, march(5), hands: 4)
+    sign_up(yucra, id, 1)
+
+    tab = quispe.client.open_tab("/harvests/{id}")
+    expect tab.texts(css(".chosen li")) == [
+      "Mamani Owes you 3 days, since Feb 18, 2027 2 hands free Ask for 2",
+      "Condori Owes you 3 days, since Feb 23, 2027 3 hands free Ask for 1",
+    ]
+    expect tab.is_visible("Also free that day (1)")
+    expect tab.texts(css(".skipped p")) == [
+      "Huanca is away, and still owes you 1 day.",
+      "Ticona has its own harvest.",
+      "Vilca has no hands free.",
+    ]
+
+    tab.click("Ask them all")
+    expect tab.texts(css("#crew .badge")) == ["Promised 1", "Asked for 1", "Asked for 2"]
+    expect tab.count(css(".chosen li")) == 0
+
+    mamani.client.send(Server.crews.decline(occasion(mamani, id)))
+    scenarios.wait(5s)
+    expect tab.texts(css(".chosen li")) == ["Apaza You're even 3 hands free Ask for 2"]
+  })
+}
+
+test "a household whose harvest is called off is free again, and a shortfall is shown" {
+  play(() => {
+    (quispe, mamani) = (household("Quispe"), household("Mamani"))
+    mamani.client.send(
+      Server.rescheduling.call_off(occasion(mamani, post_harvest(mamani, march(5))))
+    )
+    tab = quispe.client.open_tab("/harvests/{post_harvest(quispe, march(5), hands: 5)}")
+    tab.click("Ask for 3 from Mamani")
+    expect tab.has_text(css(".alert"), "The village is 2 hands short that day.")
+  })
+}
+
+test "only the host asks, and not someone who has become busy or has signed up" {
+  play(() => {
+    (quispe, mamani) = (household("Quispe"), household("Mamani"))
+    id = post_harvest(quispe, march(5))
+    asking = Server.asking.ask(occasion(quispe, id), mamani.id, 2)
+    expect mamani.client.send(Server.asking.plan(id)) is none
+    expect mamani.client.send(asking) fails e and e.kind is :forbidden
+    sign_up(mamani, post_harvest(quispe, march(5)), 2)
+    expect quispe.client.send(asking) fails e and e.message.contains("that many hands")
+    _ = post_harvest(mamani, march(5))
+    expect quispe.client.send(asking) fails e
+      and e.message == "Mamani has its own harvest that day."
+    sign_up(mamani, id, 1)
+    expect quispe.client.send(asking) fails e and e.message.contains("has answered")
+  })
+}
