@@ -15,6 +15,7 @@ test "each route keeps users apart" with scenarios {
     :shared("/_calls/reset/*"),
     :shared_input("/_calls/account/change_password", "new_password"),  // Any text will do.
     :shared_reply("/_calls/households/list"),
+    :shared_reply("/_calls/today/overview"),
     :shared_input("/_calls/asking/plan", "id"),  // Anyone but the host gets none.
     :shared("/_calls/book/*"),  // It lists every neighbor.
     :shared("/_calls/crews/*"),  // Anyone in the village may see a crew and sign up for it.

@@ -16,6 +16,7 @@ import ./people
 import ./rescheduling
 import ./reset
 import ./state { database }
+import ./today
 
 // To keep one user from filling the server, add `calls_per_tenant` (`stet doc OVERLOAD`).
 pub fn config() -> http.Config {
@@ -39,6 +40,7 @@ pub fn add(edit router: backend.Router) {
   people.add_routes(edit router)
   rescheduling.add_routes(edit router)
   reset.add_routes(edit router)
+  today.add_routes(edit router)
   backend.add_sign_out(edit router, database)
   router.background(() => account_mail.send_codes(database))
   router.background(() => account_mail.send_links(database))
