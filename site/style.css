@@ -29,6 +29,8 @@ h2 { font-family: var(--font-heading); font-size: 1.4rem }
 .brand { font-family: var(--font-heading); font-size: 1.15rem }
 .shell > header a:has(.avatar) { text-decoration: none }
 .columns { align-items: start }
+.halves { --column-width: 24rem; margin-top: 2rem }
+.halves > .stack { gap: 1.75rem }
 
 .fields { display: grid; grid-template-columns: repeat(auto-fit, minmax(min(12rem, 100%), 1fr)); gap: 1rem }
 .cards { display: grid; grid-template-columns: repeat(auto-fill, minmax(min(20rem, 100%), 1fr)); gap: .75rem }
@@ -38,13 +40,22 @@ h2 { font-family: var(--font-heading); font-size: 1.4rem }
 .credit { color: var(--credit) }
 .debt { color: var(--debt) }
 .large { font-size: 1.35rem }
-blockquote { white-space: pre-line; overflow-wrap: anywhere }
+
+.stats { grid-template-columns: repeat(3, auto) }
+.stats dd { font-size: clamp(1.4rem, 5vw, 2.25rem) }
+.list > li { align-items: center }
+.list small { white-space: normal }
+.skipped p { margin-block: .25rem }
+#crew { flex-basis: 22rem }
+blockquote { margin-inline: 0; padding-inline-start: .75rem; border-inline-start: 3px solid #e0a030 }
+blockquote { color: inherit; white-space: pre-line; overflow-wrap: anywhere }
 
 /* A short form whose fields and buttons share a line. */
 .inline { display: flex; flex-flow: row wrap; align-items: end; gap: .5rem }
 .inline > * { align-self: end }
 .inline input[type=number] { width: 5rem }
 .inline .grow { flex: 1 1 12rem }
+.inline .grow input { width: 100% }
 .inline .form-error { flex-basis: 100% }
 
 .member { display: inline-flex; align-items: center; margin-inline-end: .5rem }

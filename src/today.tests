@@ -44,7 +44,7 @@ test "a day passes from the host's list to the helper's, and then into the total
     expect host.texts(css("#to-record p")) == ["Cutting at Pampa"]
     record_hands(quispe, id, mamani, 2)
     host.reload()
-    expect host.texts(css("h2")) == ["Your coming days", "Waiting for others"]
+    expect host.texts(css("h2")) == ["Waiting for others", "Your coming days"]
 
     helper = mamani.client.open_tab("/")
     expect helper.texts(css("h2")) == ["Is this right?", "Your coming days"]

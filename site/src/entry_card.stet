@@ -9,7 +9,7 @@ pub view EntryCard(entry: ShownEntry, children: view()) {
   <article class="card stack entry">
     <div class="row">
       <h3>"{entry.helper} helped {entry.host}"</h3>
-      <span class="badge end {tone(entry.status)}">{status_text(entry)}</span>
+      <span class="badge {tone(entry.status)}">{status_text(entry)}</span>
     </div>
     <a class="muted" href="/harvests/{entry.figures.harvest_id}">
       "{entry.title} · {words.date(entry.date)}"
@@ -33,6 +33,7 @@ fn status_text(entry: ShownEntry) -> Text {
     :counted => "Confirmed by both"
     :disputed => "Disputed"
     :corrected => "Corrected, to be confirmed"
+    :waiting if entry.put_to_us is not none => "Your turn"
     :waiting => "Waiting for {if entry.figures.host is none { entry.host } else { entry.helper }}"
   }
 }
@@ -63,9 +64,17 @@ view Answering(entry: ShownEntry) {
       <button type="button" class="ghost" on.click={@is_differing = false}>"Cancel"</button>
     </form>
   } else {
+    if entry.status is :disputed {
+      <small class="muted">
+        "This is on the secretary's desk. You can also settle it yourselves."
+      </small>
+    }
     <div class="row">
       if entry.put_to_us is some(hands) {
-        <button class="primary" on.click={await Server.entries.answer(@decision.seen, hands)}>
+        <button
+          class.primary={entry.status != :disputed}
+          on.click={await Server.entries.answer(@decision.seen, hands)}
+        >
           "Yes, {words.attendance(hands)}"
         </button>
       }

@@ -1,6 +1,7 @@
 .harvest { display: flex; align-items: start; gap: 1rem; padding: 1rem; color: inherit; text-decoration: none }
 .harvest:hover { border-color: var(--primary) }
 .harvest > div { display: grid; justify-items: start; gap: .3rem; min-width: 0; overflow-wrap: anywhere }
+.harvest h3, .harvest p { margin: 0 }
 
 .leaf {
   display: grid;

@@ -20,3 +20,10 @@
 .day a > :first-child { overflow: hidden; text-overflow: ellipsis; white-space: nowrap }
 .day .short { background: #f6d78b; color: #3d2a00 }
 .day .ours { background: var(--primary); color: var(--primary-foreground) }
+
+/* A phone only has room for each crew's count. The cards below have the names. */
+@media (max-width: 40rem) {
+  .day { min-height: 2.75rem; padding: .2rem; font-size: .75rem }
+  .day a { justify-content: center; gap: 0; padding-inline: 0 }
+  .day a > :first-child:not(:only-child) { width: 0 }
+}

@@ -36,7 +36,7 @@ view HarvestsScreen(month: YearMonth? = none) at "/harvests" in Shell {
 }
 
 view Calendar(shown: Month) {
-  <div class="calendar wide-only">
+  <div class="calendar">
     for weekday in ["Mon", "Tue", "Wed", "Thu", "Fri", "Sat", "Sun"] { <small>{weekday}</small> }
     for date in shown.month.first_day().through(shown.month.last_day()) key date.day {
       <div class="day" class.today={date == shown.today} style.grid-column="{date.weekday()}">

@@ -31,18 +31,27 @@ view Today(name: Str, overview: Overview) {
     <a class="button primary" href="/harvests/new">"Post a harvest"</a>
   </header>
   <Totals balances={overview.balances}/>
-  <Entries id="to-confirm" heading="Is this right?" shown={overview.to_confirm}/>
-  <Harvests id="to-record" heading="Record who came" shown={overview.to_record}/>
-  <Harvests id="asked" heading="Neighbors are asking for you" shown={overview.asked}/>
-  <Harvests id="coming" heading="Your coming days" shown={overview.coming}/>
-  if overview.coming.is_empty() and overview.asked.is_empty() {
-    <div class="empty">
-      <p>"You have no work parties planned."</p>
-      <a href="/harvests">"See who needs hands"</a>
+  <div class="columns halves">
+    <div class="stack">
+      <Entries id="to-confirm" heading="Is this right?" shown={overview.to_confirm}/>
+      <Harvests id="to-record" heading="Record who came" shown={overview.to_record}/>
+      <Harvests id="asked" heading="Neighbors are asking for you" shown={overview.asked}/>
+      if overview.to_confirm.size + overview.to_record.size + overview.asked.size == 0 {
+        <p class="card empty">"Nothing needs your answer."</p>
+      }
+      <Entries id="with-others" heading="Waiting for others" shown={overview.with_others}/>
     </div>
-  }
-  <Harvests id="chances" heading="Chances to return a day" shown={overview.chances}/>
-  <Entries id="with-others" heading="Waiting for others" shown={overview.with_others}/>
+    <div class="stack">
+      <Harvests id="coming" heading="Your coming days" shown={overview.coming}/>
+      if overview.coming.is_empty() {
+        <div class="card empty">
+          <p>"You have no work parties planned."</p>
+          <a href="/harvests">"See who needs hands"</a>
+        </div>
+      }
+      <Harvests id="chances" heading="Chances to return a day" shown={overview.chances}/>
+    </div>
+  </div>
 }
 
 view Entries(heading: Str, shown: List<ShownEntry>, ...section) {

@@ -9,7 +9,7 @@ pub view Newcomer(standing: Standing) {
 
   <h1>"Welcome, {standing.name}"</h1>
   if standing.request is some(request) {
-    <p class="alert success" role="status">
+    <p class="alert success lone-form" role="status">
       "You've asked to come in as the {request.name} household. This page will open up as soon as the village secretary lets you in."
     </p>
   }
@@ -21,7 +21,7 @@ pub view Newcomer(standing: Standing) {
     </p>
   }
   <form
-    class="card"
+    class="card lone-form"
     edits={edit @draft}
     key={1}
     on.submit={

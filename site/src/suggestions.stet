@@ -28,11 +28,13 @@ pub view Suggestions(harvest: ListedHarvest, plan: Plan) {
           <SuggestionRow neighbor={neighbor} on.ask={await ask(@decision.seen, [neighbor])}/>
         }
       </ul>
-      <div>
-        <button class="primary" on.click={await ask(@decision.seen, @chosen)}>
-          "Ask them all"
-        </button>
-      </div>
+      if @chosen.size > 1 {
+        <div>
+          <button class="primary" on.click={await ask(@decision.seen, @chosen)}>
+            "Ask them all"
+          </button>
+        </div>
+      }
     }
     if @shortfall > 0 {
       <p class="alert warning">
