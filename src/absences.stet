@@ -35,6 +35,14 @@ export mutation remove(user: User, edit db: State, id: Text) {
   db.absences.remove((access.own_household(db, user), id))
 }
 
-pub fn is_away(db: State, household_id: Str, date: Date) -> Bool {
+// These words follow the household's name.
+pub fn why_busy(db: State, id: Text, date: Date) -> Text? {
+  if db.harvests.count_by(it => it.hosting, (id, date)) > 0 { return "has its own harvest" }
+  if is_away(db, id, date) { return "is away" }
+  if db.free_hands(id, date) <= 0 { return "has no hands free" }
+  none
+}
+
+fn is_away(db: State, household_id: Str, date: Date) -> Bool {
   db.absences.all().under(household_id).values().any(away => away.first <= date <= away.last)
 }

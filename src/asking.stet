@@ -3,7 +3,7 @@ import calls { Seen }
 import time { Date }
 import server/backend { Now, User }
 import ../share/values { Hands }
-import ./absences
+import ./absences { why_busy }
 import ./access
 import ./ayni { Tally }
 import ./book
@@ -92,14 +92,6 @@ fn suggestion(db: State, other: lineup.Neighbor, hands: Int) -> Suggestion {
     free_hands: other.free_hands,
     hands,
   }
-}
-
-// These words follow the household's name.
-fn why_busy(db: State, id: Text, date: Date) -> Text? {
-  if db.harvests.count_by(it => it.hosting, (id, date)) > 0 { return "has its own harvest" }
-  if absences.is_away(db, id, date) { return "is away" }
-  if db.free_hands(id, date) <= 0 { return "has no hands free" }
-  none
 }
 
 // Asking doesn't hold a place, or any of the neighbor's hands.

@@ -3,20 +3,25 @@ import calls { Seen }
 import time { Date }
 import server/backend { Now, User }
 import ../share/values { Answer, Hands }
-import ./access
+import ./absences
+import ./access { Viewer }
+import ./book
 import ./harvests
 import ./harvests { ListedHarvest }
-import ./rows { Place }
+import ./rows { Harvest, Place }
 import ./state { State }
 
 pub data CrewMember { key household_id: Text, name: Text, hands: Int, answer: Answer }
 
-// `free_hands` is how many of the viewer's hands aren't promised to anyone on that date.
-pub data Crew { harvest: ListedHarvest, members: List<CrewMember>, free_hands: Int? }
+// How the viewer's household stands on the harvest's date. `owes` is its debt to the host.
+pub data OurDay { free_hands: Int, owes: Int, why_busy: Text? }
+
+// `our_day` is none for the host, and for a secretary who has no household.
+pub data Crew { harvest: ListedHarvest, members: List<CrewMember>, our_day: OurDay? }
 
 export query of_harvest(user: User, db: State, now: Now, id: Text) -> Crew {
   viewer = access.viewer(db, user)
-  date = access.harvest(db, viewer, id).date
+  harvest = access.harvest(db, viewer, id)
   members = db.places.all().under(id).values().map(place => CrewMember {
     household_id: place.household_id,
     name: db.household(place.household_id).name,
@@ -27,7 +32,17 @@ export query of_harvest(user: User, db: State, now: Now, id: Text) -> Crew {
   Crew {
     harvest: harvests.listed(db, viewer, now, id),
     members: members.sorted_by(member => (Int(member.answer), member.name[..])),
-    free_hands: viewer.household_id.map(own_id => db.free_hands(own_id, date)),
+    our_day: our_day(db, viewer, harvest),
+  }
+}
+
+fn our_day(db: State, viewer: Viewer, harvest: Harvest) -> OurDay? {
+  own_id = try viewer.household_id
+  if own_id == harvest.host_id { return none }
+  OurDay {
+    free_hands: db.free_hands(own_id, harvest.date),
+    owes: book.tallies(db, viewer).get(harvest.host_id)?.we_owe.size else 0,
+    why_busy: absences.why_busy(db, own_id, harvest.date),
   }
 }
 

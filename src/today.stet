@@ -2,6 +2,7 @@
 import time { Date }
 import server/backend { Now, User }
 import ../share/values { Answer }
+import ./absences
 import ./access { Viewer }
 import ./book
 import ./book { Balance }
@@ -75,7 +76,7 @@ fn could_join(db: State, own_id: Str, harvest: ListedHarvest) -> Bool {
   harvest.stage != :called_off
     and harvest.our_place is none
     and harvest.promised < harvest.details.hands
-    and db.free_hands(own_id, harvest.date) > 0
+    and absences.why_busy(db, own_id, harvest.date) is none
 }
 
 fn is_owed(balances: [Balance], id: Str) -> Bool {

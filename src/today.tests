@@ -13,6 +13,7 @@ test "the first screen sorts the coming harvests by what they mean to the househ
     work_for(mamani, host: quispe, march(-5), 2)
     _ = post_harvest(quispe, march(9), field: "Own")
     _ = post_harvest(mamani, march(4), field: "Owed")
+    clash = post_harvest(mamani, march(9), field: "Clash")
     _ = post_harvest(condori, march(4), field: "Unrelated")
     sign_up(quispe, post_harvest(condori, march(6), field: "Promised"), 1)
     asked = post_harvest(mamani, march(7), field: "Asked")
@@ -29,8 +30,11 @@ test "the first screen sorts the coming harvests by what they mean to the househ
 
     tab.click(css("#asked a"))
     expect tab.is_visible("Mamani asks you for 2 hands")
+      and tab.is_visible("You owe Mamani 2 days.")
     tab.click("Sign up")
     expect tab.is_visible("You've promised 2 hands")
+    tab.visit("/harvests/{clash}")
+    expect tab.is_visible("Your household has its own harvest that day.")
   })
 }
 

@@ -9,11 +9,9 @@ import ./entry_card { EntryCard }
 import ./layout { Field }
 
 pub view Attendance(crew: Crew, recorded: List<ShownEntry>) {
-  live is_neighbor = not crew.harvest.is_ours and crew.free_hands is not none
-
   if crew.harvest.is_ours {
     <RollCall crew={crew} recorded_ids={recorded.map(entry => entry.figures.helper_id)}/>
-  } else if @is_neighbor and recorded.all(entry => entry.our_side is none) {
+  } else if crew.our_day is not none and recorded.all(entry => entry.our_side is none) {
     <ReportForm crew={crew}/>
   }
   for entry in recorded key entry.figures.helper_id { <EntryCard entry={entry}/> }

@@ -39,8 +39,8 @@ view HarvestScreen(id: Text) at "/harvests/{id}" in Shell {
         if @plan is some(plan) and @harvest.promised < @harvest.details.hands {
           <Suggestions harvest={@harvest} plan={plan}/>
         }
-        if @is_open and not @harvest.is_ours and @crew.free_hands is some(free_hands) {
-          <SignUp harvest={@harvest} free_hands={free_hands}/>
+        if @is_open and @crew.our_day is some(day) {
+          <SignUp harvest={@harvest} day={day}/>
         }
       </div>
     }

@@ -2,18 +2,18 @@
 // sent, so the server decides.
 import calls
 import ../../share/values { Answer }
-import ../../src/crews { Occasion }
+import ../../src/crews { Occasion, OurDay }
 import ../../src/harvests { ListedHarvest }
 import ./layout { Field }
 import ./words
 
-pub view SignUp(harvest: ListedHarvest, free_hands: Int) {
+pub view SignUp(harvest: ListedHarvest, day: OurDay) {
   live decision = calls.deciding_on(Occasion { harvest_id: harvest.id, date: harvest.date })
   live is_asked = harvest.our_place?.answer == Answer.asked
   live is_promised = harvest.our_place?.answer == Answer.promised
   live hands = harvest.our_place?.hands else 1
   live open_places = harvest.details.hands - harvest.promised
-  live most = min(free_hands, @open_places) + (if @is_promised { @hands } else { 0 })
+  live most = min(day.free_hands, @open_places) + (if @is_promised { @hands } else { 0 })
 
   <section class="card stack" id="sign-up">
     <hgroup>
@@ -27,10 +27,18 @@ pub view SignUp(harvest: ListedHarvest, free_hands: Int) {
         }
       </h2>
       <p>
-        "You have {words.hands(free_hands)} free that day, and the crew "
+        "You have {words.hands(day.free_hands)} free that day, and the crew "
         if @open_places > 0 { "needs {@open_places} more." } else { "is full." }
       </p>
     </hgroup>
+    if day.owes > 0 {
+      <a class="debt" href="/book/{harvest.host_id}">
+        "You owe {harvest.host} {words.days(day.owes)}."
+      </a>
+    }
+    if day.free_hands > 0 and day.why_busy is some(reason) {
+      <p class="alert warning">"Your household {reason} that day."</p>
+    }
     <form
       class="inline"
       on.submit={
