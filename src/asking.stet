@@ -7,8 +7,7 @@ import ./absences { why_busy }
 import ./access
 import ./ayni { Tally }
 import ./book
-import ./crews { Occasion }
-import ./harvests
+import ./harvests { Occasion }
 import ./households
 import ./lineup
 import ./rows { Place }

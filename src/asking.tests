@@ -2,7 +2,9 @@ import test_tabs { css }
 import server/scenarios
 import ./crews
 import ./main { play }
-import ./village { household, march, occasion, post_harvest, record_hands, sign_up, work_for }
+import ./village {
+  household, march, occasion, offer, post_harvest, record_hands, sign_up, work_for,
+}
 import ./rescheduling
 
 with scenarios, test_tabs
@@ -43,7 +45,7 @@ test "the host is shown the oldest unreturned days first, and who is busy" {
     expect tab.texts(css("#crew .badge")) == ["Promised 1", "Asked for 1", "Asked for 2"]
     expect tab.count(css(".chosen li")) == 0
 
-    mamani.client.send(Server.crews.decline(occasion(mamani, id)))
+    mamani.client.send(Server.crews.decline(offer(mamani, id)))
     scenarios.wait(5s)
     expect tab.texts(css(".chosen li")) == ["Apaza You're even 3 hands free Ask for 2"]
   })

@@ -46,21 +46,30 @@ fn our_day(db: State, viewer: Viewer, harvest: Harvest) -> OurDay? {
   }
 }
 
-// What a promise depends on. Nobody is held to a date that they didn't see.
-pub data Occasion { harvest_id: Text, date: Date }
+// What someone saw when they answered. So nobody is held to a date that they didn't see, or undoes
+// a relative's promise without knowing of it.
+pub data Offer { harvest_id: Text, date: Date, promised: Int }
 
-fn check_occasion(db: State, user: User, now: Moment, seen: Seen<Occasion>) -> Occasion {
-  harvest = access.neighbors_harvest(db, user, seen.value.harvest_id)
+fn check_offer(db: State, user: User, now: Moment, seen: Seen<Offer>) -> Offer {
+  harvest_id = seen.value.harvest_id
+  harvest = access.neighbors_harvest(db, user, harvest_id)
   harvests.check_is_open(harvest, now)
-  occasion = Occasion { harvest_id: seen.value.harvest_id, date: harvest.date }
-  seen.check_unchanged(occasion, "That harvest has moved to another date.")
-  occasion
+  promised = db.places.get((harvest_id, access.own_household(db, user)))?.promised() else 0
+  offer = Offer { harvest_id, date: harvest.date, promised }
+  what_changed: Str = if seen.value.date == offer.date {
+    "Someone in your household has just changed its promise."
+  } else {
+    "That harvest has moved to another date."
+  }
+
+  seen.check_unchanged(offer, what_changed)
+  offer
 }
 
 // `hands` replaces any that the household had promised to this harvest.
-export mutation promise(user: User, edit db: State, now: Now, seen: Seen<Occasion>, hands: Hands) {
+export mutation promise(user: User, edit db: State, now: Now, seen: Seen<Offer>, hands: Hands) {
   household_id = access.own_household(db, user)
-  Occasion { harvest_id, date } = check_occasion(db, user, now, seen)
+  Offer { harvest_id, date, .. } = check_offer(db, user, now, seen)
 
   // A refusal below undoes this.
   db.put_place(Place { harvest_id, household_id, date, hands, answer: :promised })
@@ -86,9 +95,9 @@ fn check_crew_takes(hands: Hands, left: Int) {
 }
 
 // Turns down the host's request, or takes back a promise.
-export mutation decline(user: User, edit db: State, now: Now, seen: Seen<Occasion>) {
+export mutation decline(user: User, edit db: State, now: Now, seen: Seen<Offer>) {
   household_id = access.own_household(db, user)
-  Occasion { harvest_id, date } = check_occasion(db, user, now, seen)
+  Offer { harvest_id, date, .. } = check_offer(db, user, now, seen)
   place =
     db.places.get((harvest_id, household_id)) else fail calls.invalid("You aren't in that crew.")
   db.put_place(Place { harvest_id, household_id, date, hands: place.hands, answer: :declined })

@@ -5,7 +5,7 @@ import ../share/values { HarvestDetails, HouseholdDetails }
 import ./account { joined }
 import ./households
 import ./main { play }
-import ./village { Family, household, march, occasion, post_harvest, sign_up }
+import ./village { Family, household, housemate, march, offer, post_harvest, sign_up }
 
 with scenarios
 
@@ -33,7 +33,7 @@ test "a household's hands are shared among the harvests of one date" {
       and e.message == "Your household has no hands free that day."
     sign_up(mamani, post_harvest(condori, march(6)), 3)
 
-    mamani.client.send(Server.crews.decline(occasion(mamani, first)))
+    mamani.client.send(Server.crews.decline(offer(mamani, first)))
     sign_up(mamani, second, 3)
     expect (crew_size(quispe, first), crew_size(quispe, second)) == (0, 3)
   })
@@ -70,12 +70,12 @@ test "nobody signs up as the host, as a stranger or after the day" {
     (quispe, mamani) = (household("Quispe"), household("Mamani"))
     id = post_harvest(quispe, march(1))
     expect sign_up(quispe, id, 1) fails e and e.message == "That's your own harvest."
-    expect joined("mal").send(Server.crews.promise(occasion(quispe, id), 1)) fails e
+    expect joined("mal").send(Server.crews.promise(offer(quispe, id), 1)) fails e
       and e.kind is :forbidden
     sign_up(mamani, id, 1)
     wait(24h)
     expect sign_up(mamani, id, 2) fails e and e.message == "That harvest's date has passed."
-    expect mamani.client.send(Server.crews.decline(occasion(mamani, id))) fails e
+    expect mamani.client.send(Server.crews.decline(offer(mamani, id))) fails e
       and e.message == "That harvest's date has passed."
   })
 }
@@ -83,14 +83,11 @@ test "nobody signs up as the host, as a stranger or after the day" {
 test "of five promises at once from a household of three, exactly three are taken" {
   play(() => {
     (quispe, mamani) = (household("Quispe"), household("Mamani", hands: 3))
-    var occasions = List<Seen<Occasion>>()
-    for _ in 0..5 {
-      occasions.push(occasion(mamani, post_harvest(quispe, march(5))))
-    }
+    var offers = List<Seen<Offer>>()
+    for _ in 0..5 { offers.push(offer(mamani, post_harvest(quispe, march(5)))) }
 
     simulate(only: [], () => {
-      replies =
-        tasks.map_index(5, i => mamani.client.post_call(Server.crews.promise(occasions[i], 1)))
+      replies = tasks.map_index(5, i => mamani.client.post_call(Server.crews.promise(offers[i], 1)))
       expect replies.count(reply => reply.status() == 200) == 3
       expect replies.count(reply => reply.contains("no hands free")) == 2
     })
@@ -105,5 +102,18 @@ test "promised hands are still promised after a restart" {
     start([])
     expect sign_up(mamani, post_harvest(quispe, march(5)), 1) fails e
       and e.message.contains("no hands free")
+  })
+}
+
+test "a relative whose screen is behind doesn't undo the household's promise" {
+  play(() => {
+    (id, mamani) = (post_harvest(household("Quispe"), march(5)), household("Mamani"))
+    son = housemate(mamani, "Wilber")
+    behind = offer(son, id)
+    sign_up(mamani, id, 3)
+    expect son.client.send(
+      each(Server.crews.promise(behind, 1), Server.crews.decline(behind))
+    ) fails e and e.message == "Someone in your household has just changed its promise."
+    expect crew_size(mamani, id) == 3
   })
 }

@@ -10,6 +10,9 @@ import ./state { State }
 
 pub type Stage = coming | today | past | called_off
 
+// A harvest as its host saw it when they asked for hands, moved it or called it off.
+pub data Occasion { harvest_id: Text, date: Date }
+
 pub data OurPlace { hands: Int, answer: Answer }
 
 pub data ListedHarvest {

@@ -5,8 +5,7 @@ import server/backend { Now, User }
 import ../share/values { Answer }
 import ./access
 import ./calendar
-import ./crews { Occasion }
-import ./harvests
+import ./harvests { Occasion }
 import ./rows { Harvest, Place }
 import ./rules { totals_follow }
 import ./state { State }

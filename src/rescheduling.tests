@@ -1,7 +1,8 @@
 import test_tabs { css }
 import server/scenarios
 import ./main { play }
-import ./village { household, march, occasion, post_harvest, sign_up }
+import ./village { household, march, occasion, offer, post_harvest, sign_up }
+import ./crews
 
 with scenarios, test_tabs
 
@@ -9,7 +10,7 @@ test "moving a harvest frees its crew and asks them again, and a late promise do
   play(() => {
     (quispe, mamani) = (household("Quispe"), household("Mamani"))
     id = post_harvest(quispe, march(5))
-    old_date = occasion(mamani, id)
+    old_date = offer(mamani, id)
     sign_up(mamani, id, 3)
     tab = quispe.client.open_tab("/harvests/{id}")
     tab.click("Change date")

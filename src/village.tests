@@ -5,9 +5,9 @@ import server/scenarios { TestClient }
 import ../share/values { Hands, HandsOrNone, HarvestDetails, HouseholdDetails, Name }
 import ./account { joined, signed_in }
 import ./newcomers { Applicant }
-import ./crews { Occasion }
+import ./crews { Offer }
 import ./entries { ShownEntry }
-import ./harvests
+import ./harvests { Occasion }
 import ./households
 
 // Someone who is signed in, and their household's id.
@@ -50,8 +50,19 @@ pub fn occasion(family: Family, harvest_id: Text) -> Seen<Occasion> {
   Seen.of(Occasion { harvest_id, date })
 }
 
+pub fn offer(helper: Family, harvest_id: Text) -> Seen<Offer> {
+  harvest = helper.client.send(Server.crews.of_harvest(harvest_id)).harvest
+  promised = if harvest.our_place is some(place) and place.answer is :promised {
+    place.hands
+  } else {
+    0
+  }
+
+  Seen.of(Offer { harvest_id, date: harvest.date, promised })
+}
+
 pub fn sign_up(helper: Family, harvest_id: Text, hands: Hands) {
-  helper.client.send(Server.crews.promise(occasion(helper, harvest_id), hands))
+  helper.client.send(Server.crews.promise(offer(helper, harvest_id), hands))
 }
 
 pub fn record_hands(host: Family, harvest_id: Text, helper: Family, hands: HandsOrNone) {

@@ -1,8 +1,7 @@
 // The host's buttons for moving a harvest and calling it off.
 import calls
 import widgets/dialog
-import ../../src/crews { Occasion }
-import ../../src/harvests { ListedHarvest }
+import ../../src/harvests { ListedHarvest, Occasion }
 import ../../src/rescheduling
 import ./layout { Field }
 

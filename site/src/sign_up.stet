@@ -2,18 +2,20 @@
 // sent, so the server decides.
 import calls
 import ../../share/values { Answer }
-import ../../src/crews { Occasion, OurDay }
+import ../../src/crews { Offer, OurDay }
 import ../../src/harvests { ListedHarvest }
 import ./layout { Field }
 import ./words
 
 pub view SignUp(harvest: ListedHarvest, day: OurDay) {
-  live decision = calls.deciding_on(Occasion { harvest_id: harvest.id, date: harvest.date })
   live is_asked = harvest.our_place?.answer == Answer.asked
   live is_promised = harvest.our_place?.answer == Answer.promised
   live hands = harvest.our_place?.hands else 1
+  live promised = if @is_promised { @hands } else { 0 }
+  live decision =
+    calls.deciding_on(Offer { harvest_id: harvest.id, date: harvest.date, promised: @promised })
   live open_places = harvest.details.hands - harvest.promised
-  live most = min(day.free_hands, @open_places) + (if @is_promised { @hands } else { 0 })
+  live most = min(day.free_hands, @open_places) + @promised
 
   <section class="card stack" id="sign-up">
     <hgroup>

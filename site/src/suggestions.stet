@@ -1,8 +1,7 @@
 // Whom the host should ask.
 import calls { Seen }
 import ../../src/asking { Plan, Skipped, Suggestion }
-import ../../src/crews { Occasion }
-import ../../src/harvests { ListedHarvest }
+import ../../src/harvests { ListedHarvest, Occasion }
 import ./words
 
 pub view Suggestions(harvest: ListedHarvest, plan: Plan) {
