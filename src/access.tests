@@ -1,10 +1,22 @@
+import calls { Edit, Seen }
 import server/access_test { Customer }
 import server/scenarios { anonymous }
 import server/two_worlds
+import ../share/values { HarvestDetails }
 import ./account { joined, signed_in }
+import ./asking
+import ./crews
+import ./desk
+import ./entries
+import ./harvests
+import ./newcomers
+import ./rescheduling
 import ./main { play }
 import ./people { invited }
-import ./village { household }
+import ./village {
+  Family, apply, entry_at, household, march, occasion, offer, post_harvest, record_hands, reply,
+  sign_up,
+}
 
 // This fails if a user can see or change what's another's, or use what's only for staff. It finds
 // each export by itself. What the village is meant to share is listed here.
@@ -16,16 +28,20 @@ test "each route keeps users apart" with scenarios {
     :shared_input("/_calls/account/change_password", "new_password"),  // Any text will do.
     :shared_reply("/_calls/households/list"),
     :shared_reply("/_calls/today/overview"),
-    :shared_input("/_calls/asking/plan", "id"),  // Anyone but the host gets none.
-    :shared("/_calls/book/*"),  // It lists every neighbor.
-    :shared("/_calls/crews/*"),  // Anyone in the village may see a crew and sign up for it.
+    :shared("/_calls/asking/plan"),  // It names every neighbor, and anyone but the host gets none.
+    :shared("/_calls/book/*"),       // It lists every neighbor.
+    :shared("/_calls/crews/*"),      // Anyone in the village may see a crew and sign up for it.
     :shared_reply("/_calls/harvests/in_month"),
+    // A host may ask or record any neighbor, and any neighbor may say that they came.
+    :shared_input("/_calls/asking/ask", "household_id"),
+    :shared_input("/_calls/entries/record", "helper_id"),
+    :shared_input("/_calls/entries/report", "id"),
+    :shared_input("/_calls/entries/of_harvest", "id"),
   ])
 }
 
 // The test above lets a `:shared` route send anything. This one plays a scene twice, changing only
-// a secret, and fails if any route then sends an outsider something different. Copy it for each
-// thing that your app hides, such as a private title or a bid.
+// a secret, and fails if any route then sends an outsider something different.
 test "only staff can tell what a member's email address is" with scenarios {
   set_time_limit(5m)
   two_worlds.run(play, worlds => {
@@ -39,6 +55,33 @@ test "only staff can tell what a member's email address is" with scenarios {
   })
 }
 
+test "no neighbor or secretary can tell how many days two households have confirmed"
+    with scenarios {
+  set_time_limit(5m)
+  two_worlds.run(play, worlds => {
+    (quispe, mamani, condori) = (household("quispe"), household("mamani"), household("condori"))
+    id = post_harvest(quispe, march(1))
+    _ = post_harvest(condori, march(5))
+    _ = worlds.secretly_either(
+      owner: quispe.client,
+      outsiders: [copy condori.client, signed_in("admin")],
+      () => confirm_days(quispe, mamani, id, 1),
+      () => confirm_days(quispe, mamani, id, 3),
+    )
+  })
+}
+
+fn confirm_days(host: Family, helper: Family, id: Text, hands: Int) -> scenarios.Reply {
+  helper.client.send(Server.entries.report(id, hands))
+  host.client.post_call(Server.entries.record(id, helper.id, hands))
+}
+
+// `today/overview` gives a newcomer none.
+const only_for_villagers = """
+  /_calls/* except /_calls/account/* /_calls/reset/* /_calls/session /_calls/sign_out
+  /_calls/newcomers/standing /_calls/newcomers/ask /_calls/today/overview
+  """
+
 // List what a lower role may use after `except`, so that a route that's added later is refused too.
 const only_for_admins = """
   /_calls/people/* except /_calls/people/list /_calls/people/invite /_calls/people/withdraw
@@ -48,18 +91,47 @@ const only_for_admins = """
 // This is called for each of two users, on one server. If the test can't make an export work, it
 // prints a line to add here, and a release waits for that.
 fn set_up_users(name: Str) -> Customer {
-  (user, signed_out, admin) = (household(name).client, joined("old-{name}"), signed_in("admin"))
+  (family, signed_out, admin) = (household(name), joined("old-{name}"), signed_in("admin"))
   expect signed_out.post("/_calls/sign_out", "").status() == 204
   ((clerk, _), (leaver, leaver_id)) =
     (invited("clerk-{name}", :secretary), invited("left-{name}", :secretary))
+  newcomer = joined("new-{name}")
+  admin.send(Server.newcomers.turn_away(apply(newcomer, "new-{name}")))
+  _ = apply(newcomer, "new-{name}")
+  work_together(family, household("near-{name}"), admin)
   Customer {
-    people: [user],
+    people: [family.client],
     staff: [copy admin, copy clerk],  // They may see every user's data.
     staff_only: [
       "/_calls/people/*", "/_calls/desk/*", "/_calls/newcomers/waiting", "/_calls/newcomers/let_in",
       "/_calls/newcomers/turn_away", "/_calls/households/take_out",
     ],
-    refused: [(signed_out, "/_calls/account/my_name"), (clerk, only_for_admins)],
+    refused: [
+      (signed_out, "/_calls/account/my_name"),
+      (clerk, only_for_admins),
+      (newcomer, only_for_villagers),
+    ],
     leavers: [(leaver, admin.new_call(Server.people.set_disabled(leaver_id, true)))],
   }
+}
+
+// Sends the requests that the test can't make up by itself.
+fn work_together(family: Family, neighbor: Family, admin: scenarios.TestClient) {
+  (coming, today, rained_out) =
+    (post_harvest(family, march(5)), post_harvest(family, march(1)), post_harvest(family, march(7)))
+  details = HarvestDetails { field: "Pampa", hands: 4 }
+  _ = family.client.send(Server.harvests.update(coming, Edit.of(details, details)))
+  family.client.send(Server.asking.ask(occasion(family, coming), neighbor.id, 1))
+  family.client.send(Server.rescheduling.move(occasion(family, coming), march(6)))
+  family.client.send(Server.rescheduling.call_off(occasion(family, rained_out)))
+
+  record_hands(family, today, neighbor, 1)
+  neighbor.client.send(Server.entries.report(today, 3))
+  admin.send(Server.desk.correct(Seen.of(entry_at(family, today).figures), 2, "I asked around."))
+  reply(family, today, 1)
+
+  theirs = post_harvest(neighbor, march(1))
+  sign_up(family, theirs, 1)
+  family.client.send(Server.crews.decline(offer(family, theirs)))
+  family.client.send(Server.entries.report(theirs, 1))
 }
