@@ -20,6 +20,7 @@ pub data ListedHarvest {
   host_id: Text,
   host: Text,
   date: Date,
+  moved_from: Date?,
   details: HarvestDetails,
   stage: Stage,
   promised: Int,
@@ -41,6 +42,7 @@ pub fn listed(db: State, viewer: Viewer, now: Moment, id: Str) -> ListedHarvest 
     host_id: harvest.host_id,
     host: db.household(harvest.host_id).name,
     date: harvest.date,
+    moved_from: harvest.moved_from,
     details: harvest.details,
     stage: stage(harvest, now),
     promised: db.crew_size(id),

@@ -18,7 +18,7 @@ export mutation move(user: User, edit db: State, now: Now, seen: Seen<Occasion>,
     fail calls.invalid("It's already on that date.", field: "date")
   }
 
-  db.harvests.put(seen.value.harvest_id, Harvest { ..harvest, date })
+  db.harvests.put(seen.value.harvest_id, Harvest { ..harvest, date, moved_from: harvest.date })
   reset_crew(edit db, seen.value.harvest_id, date, :asked)
 }
 

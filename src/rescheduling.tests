@@ -18,6 +18,7 @@ test "moving a harvest frees its crew and asks them again, and a late promise do
     tab.click("Move it")
     expect tab.is_visible("Hosted by Quispe · Monday, March 8, 2027")
     expect tab.texts(css("#crew .badge")) == ["Asked for 3"] and tab.is_visible("0 of 4 hands")
+    expect mamani.client.open_tab("/").is_visible("Moved from Mar 5, 2027")
 
     expect mamani.client.send(Server.crews.promise(old_date, 1)) fails e
       and e.message == "That harvest has moved to another date."
