@@ -32,7 +32,13 @@ pub data Request { email: Text, details: HouseholdDetails }
 // Both of these days are included.
 pub data Absence { first: Date, last: Date } where first <= last
 
-pub data Harvest { host_id: Text, date: Date, details: HarvestDetails, moved_from: Date? = none, is_called_off: Bool = false }
+pub data Harvest {
+  host_id: Text,
+  date: Date,
+  details: HarvestDetails,
+  moved_from: Date? = none,
+  is_called_off: Bool = false,
+}
 
 // `hosting` has the host's id and the date, unless the harvest is called off.
 pub data HarvestIndexes { date: store.Index<Date>, hosting: store.Index<(Text, Date)> }

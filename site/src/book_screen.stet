@@ -36,7 +36,7 @@ view BookScreen() at "/book" in Shell {
         }
       }
     </data_table.Table>
-    if @balances.size > 25 { <data_table.Footer table={@table}/> }
+    if @table.page_count > 1 { <data_table.Footer table={@table}/> }
   </section>
 }
 

@@ -70,7 +70,7 @@ pub view HouseholdTable(village: List<ListedHousehold>) {
       }
     }
   </data_table.Table>
-  if village.size > 25 { <data_table.Footer table={@table}/> }
+  if @table.page_count > 1 { <data_table.Footer table={@table}/> }
 }
 
 view MemberChip(household: ListedHousehold, member: Member) {

@@ -11,7 +11,9 @@ pub view HarvestCard(harvest: ListedHarvest) {
     <div>
       <h3>{harvest.host}</h3>
       <p class="muted">{harvest.details.title()}</p>
-      if harvest.moved_from is some(date) { <small class="debt">"Moved from {words.date(date)}"</small> }
+      if harvest.moved_from is some(date) {
+        <small class="debt">"Moved from {words.date(date)}"</small>
+      }
       if harvest.stage is :coming | :today { <CrewMeter harvest={harvest}/> }
       <OurPart harvest={harvest}/>
     </div>

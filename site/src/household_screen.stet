@@ -5,7 +5,7 @@ import widgets/toasts
 import ../../src/absences { DaysAway }
 import ../../src/households
 import ./layout { Field, Shell }
-import ./parts { HouseholdFields }
+import ./household_fields { HouseholdFields }
 import ./words
 
 view HouseholdScreen() at "/household" in Shell {

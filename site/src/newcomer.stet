@@ -2,7 +2,7 @@
 import editing { Draft }
 import ../../share/values { HouseholdDetails }
 import ../../src/newcomers { Standing }
-import ./parts { HouseholdFields }
+import ./household_fields { HouseholdFields }
 
 pub view Newcomer(standing: Standing) {
   var draft = Draft<HouseholdDetails>.blank()

@@ -24,12 +24,12 @@ pub view Suggestions(harvest: ListedHarvest, plan: Plan) {
     if not @chosen.is_empty() {
       <ul class="list chosen">
         for neighbor in @chosen {
-          <SuggestionRow neighbor={neighbor} on.ask={await ask(@decision.seen, [neighbor])}/>
+          <SuggestionRow neighbor={neighbor} on.ask={await ask(copy @decision.seen, [neighbor])}/>
         }
       </ul>
       if @chosen.size > 1 {
         <div>
-          <button class="primary" on.click={await ask(@decision.seen, @chosen)}>
+          <button class="primary" on.click={await ask(copy @decision.seen, @chosen)}>
             "Ask them all"
           </button>
         </div>
@@ -45,7 +45,7 @@ pub view Suggestions(harvest: ListedHarvest, plan: Plan) {
         <summary>"Also free that day ({@reserve.size})"</summary>
         <ul class="list">
           for neighbor in @reserve {
-            <SuggestionRow neighbor={neighbor} on.ask={await ask(@decision.seen, [neighbor])}/>
+            <SuggestionRow neighbor={neighbor} on.ask={await ask(copy @decision.seen, [neighbor])}/>
           }
         </ul>
       </details>
@@ -54,6 +54,7 @@ pub view Suggestions(harvest: ListedHarvest, plan: Plan) {
   </section>
 }
 
+// This takes copies, since the plan is worked out again after each request.
 fn ask(take occasion: Seen<Occasion>, take neighbors: List<Suggestion>) {
   for neighbor in neighbors {
     await Server.asking.ask(occasion, neighbor.id, hands_to_ask(neighbor))

@@ -1,4 +1,4 @@
-// Small views that several screens use.
+// A household's fields, which a newcomer fills in and its people can later change.
 import editing { Draft }
 import ../../share/values { HouseholdDetails }
 import ./layout { Field }
