@@ -29,6 +29,9 @@ pub fn Entry.counted_days(self) -> HandsOrNone? {
 }
 
 pub fn Entry.sides_differ(self) -> Bool {
+  claim result
+    == (@host_word is some(host) and @helper_word is some(helper) and host.hands != helper.hands)
+
   @host_word is not none and @helper_word is not none and @counted_days() is none
 }
 

@@ -54,6 +54,9 @@ pub HarvestIndexes is store.Indexes<Text, Harvest> {
 pub data Place { harvest_id: Text, household_id: Text, date: Date, hands: Hands, answer: Answer }
 
 pub fn Place.promised(self) -> Int {
+  // The totals and the rules about them both call this, so only this claim would notice a mistake.
+  claim result == @hands or (result == 0 and @answer != :promised)
+
   if @answer is :promised { @hands } else { 0 }
 }
 
