@@ -79,3 +79,21 @@ test "only the host asks, and not someone who has become busy or has signed up" 
     expect quispe.client.send(asking) fails e and e.message.contains("has answered")
   })
 }
+
+test "a debt is dated from its oldest day, and those whom the host owes are asked last" {
+  play(() => {
+    (quispe, apaza, mamani, _) =
+      (household("Quispe"), household("Apaza"), household("Mamani"), household("Yucra"))
+    work_for(quispe, host: mamani, march(-2), 1)
+    work_for(quispe, host: mamani, march(-20), 1)
+    work_for(apaza, host: quispe, march(-1), 1)
+    tab = quispe.client.open_tab("/harvests/{post_harvest(quispe, march(5), hands: 5)}")
+    expect tab.texts(css(".chosen li")) == [
+      "Mamani Owes you 2 days, since Feb 8, 2027 3 hands free Ask for 2",
+      "Yucra You're even 3 hands free Ask for 2",
+      "Apaza You already owe them 1 day 3 hands free Ask for 1",
+    ]
+    tab.click("Ayni book")
+    expect tab.texts(css("tbody td"))[..4] == ["Mamani", "2 days", "–", "Feb 8, 2027"]
+  })
+}

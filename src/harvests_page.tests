@@ -18,7 +18,9 @@ test "the calendar and its list show each harvest on its day, with its crew" {
     expect (tab.count(css(".meter i")), tab.count(css(".meter .filled"))) == (6, 2)
     expect tab.texts(css(".badge")) == ["Your harvest", "You promised 2 hands"]
 
+    // April begins on a Thursday.
     tab.click("Next month")
+    expect tab.attribute(css(".day:first-of-type"), "style")?.contains("grid-column: 4") == true
     expect tab.is_visible("April 2027")
       and tab.is_visible("Nobody has posted a harvest for this month.")
   })

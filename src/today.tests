@@ -3,7 +3,9 @@ import server/scenarios
 import ./asking
 import ./main { play }
 import ./rescheduling
-import ./village { household, march, occasion, post_harvest, record_hands, sign_up, work_for }
+import ./village {
+  household, march, occasion, post_harvest, record_hands, reply, sign_up, work_for,
+}
 
 with scenarios, test_tabs
 
@@ -55,5 +57,17 @@ test "a day passes from the host's list to the helper's, and then into the total
     expect helper.texts(css(".stats dd"))[0] == "0 days"
     helper.click("Yes, 2 hands came")
     expect helper.texts(css(".stats dd"))[0] == "2 days" and helper.count(css(".entry")) == 0
+  })
+}
+
+test "a dispute waits for the secretary, and a full crew is no chance to return a day" {
+  play(() => {
+    (quispe, mamani, condori) = (household("Quispe"), household("Mamani"), household("Condori"))
+    work_for(mamani, host: quispe, march(-5), 2)
+    sign_up(condori, post_harvest(mamani, march(4), hands: 2), 2)
+    disputed = post_harvest(quispe, march(0))
+    record_hands(quispe, disputed, mamani, 1)
+    reply(mamani, disputed, 2)
+    expect quispe.client.open_tab("/").texts(css("h2")) == ["Waiting for others"]
   })
 }
