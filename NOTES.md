@@ -1,17 +1,13 @@
 # Notes
 
 ## Open questions
-- **Is the secretary's correction final?** The brief has a secretary correct disputes, and also says that a day counts only after both households confirm it. We keep the second to the letter: a corrected entry counts once both households have given the same number. So a household that never agrees can keep a day from counting, and the entry stays on the secretary's desk.
-- **Are places held for neighbors who owe a day?** We say no. They're suggested and asked first, but any neighbor may take an open place.
-- **What is a day?** We count one person for one day, so a household that sends three hands is owed three days.
-- **Can a day that has counted be undone?** We say no, not even by the secretary.
-- **Where is the village?** Its date changes at midnight in Bolivia (UTC−4).
+None.
 
 ## Rules that must always hold
 Days
-1. A day counts only after the host and the helper have both confirmed the same number of hands.
+1. A day counts only after the host and the helper have both confirmed the same number of hands, even if a secretary has corrected it.
 2. Nobody confirms for another household, and no one person confirms for both.
-3. A day that has counted is never changed or removed.
+3. A day that has counted is never changed or removed, not even by a secretary.
 4. A day repays the oldest day owed between those two households, and no day is lost or repaid twice.
 5. Nobody records work for a date that hasn't come.
 6. Only a secretary corrects an entry, only while it's disputed, and never one of their own household's.
@@ -35,6 +31,8 @@ Who may see and do what
 | An admin | The same as a secretary | Also name secretaries |
 
 ## Other rules
+- A day is one person for one day, so a household that sends three hands is owed three days.
+- The village's date changes at midnight in Bolivia (UTC−4).
 - Several people may sign in for one household, and each belongs to just one. No two households share a name.
 - A secretary may add a new household for themselves, but needs another secretary to join one that exists.
 - A harvest is posted for this year or next. To bring in days that are already owed, a host can also post one from the last 20 years, by saying that it has already happened.
@@ -43,9 +41,10 @@ Who may see and do what
 - A harvest can't be moved or called off once anyone has recorded work at it.
 - The host may record a household that never signed up, and a helper may report a day that the host left out. Either may give more hands than were promised, and 0 means that nobody came.
 - Either side may change its number until the entry counts, so they can settle a dispute between themselves.
-- A correction needs a reason. If either side then gives another number, the entry is disputed again.
+- A correction needs a reason. If either side then gives another number, the entry is disputed again. A household that never agrees can keep a day from counting, and the entry stays on the secretary's desk.
 - Days are matched by the dates on which they were worked, so one that's confirmed late takes its place in that order.
 - A household can't mark itself away on a date for which it has promised hands.
 - A household is busy on a date if it hosts a harvest, is away, or has promised all its hands. It can't be asked then, but may still offer any hands that it hasn't promised.
 - Each open place goes to the oldest day still owed. A day that's promised but not yet confirmed is still owed. Places that are left over are spread among the rest, starting with those whom the host owes least.
+- Places aren't held for neighbors who owe a day. They're suggested first, but any neighbor may take an open place.
 - Asking holds neither a place nor the neighbor's hands, and a household is asked just once for each date.
