@@ -1,9 +1,10 @@
-import test_tabs { css }
+import test_tabs { BrowserTab, css }
 import server/scenarios
 import ./crews
 import ./main { play }
 import ./village {
-  household, march, occasion, offer, post_harvest, record_hands, sign_up, work_for,
+  ask_for, four_households, household, march, occasion, offer, post_harvest, record_hands, sign_up,
+  work_for,
 }
 import ./rescheduling
 
@@ -95,5 +96,56 @@ test "a debt is dated from its oldest day, and those whom the host owes are aske
     ]
     tab.click("Ayni book")
     expect tab.texts(css("tbody td"))[..4] == ["Mamani", "2 days", "–", "Feb 8, 2027"]
+  })
+}
+
+// ## Requests that are waiting
+
+// Each suggested household, with the words on its button.
+fn suggested(tab: BrowserTab) -> List<Text> {
+  (names, buttons) = (tab.texts(css(".chosen strong")), tab.texts(css(".chosen button")))
+  List.filled_by(names.size, i => "{names[i]}: {buttons[i]}")
+}
+
+fn has_asked_enough(tab: BrowserTab) -> Bool {
+  tab.screen().contains("You've asked for enough hands.")
+}
+
+test "a request covers no place while its household is busy, and covers them again once it's free" {
+  play(() => {
+    (condori, _, mamani, quispe) = four_households()
+    work_for(quispe, host: condori, march(-5), 2)
+    id = post_harvest(quispe, march(5), hands: 3)
+    sign_up(mamani, id, 3)
+    own = post_harvest(mamani, march(8))
+    quispe.client.send(Server.rescheduling.move(occasion(quispe, id), march(8)))
+    tab = quispe.client.open_tab("/harvests/{id}")
+    expect not has_asked_enough(tab)
+    expect suggested(tab) == ["Condori: Ask for 2", "Huanca: Ask for 1"]
+    expect tab.texts(css(".skipped p")) == ["Mamani has its own harvest."]
+    expect mamani.client.open_tab("/").has_text(css("#asked"), "Moved from Mar 5, 2027")
+
+    mamani.client.send(Server.rescheduling.call_off(occasion(mamani, own)))
+    scenarios.wait(5s)
+    expect has_asked_enough(tab) and suggested(tab).is_empty() and tab.count(css(".skipped")) == 0
+  })
+}
+
+test "a request covers only the hands that its household hasn't promised elsewhere" {
+  play(() => {
+    (condori, huanca, mamani, quispe) = four_households()
+    work_for(quispe, host: condori, march(-5), 2)
+    id = post_harvest(quispe, march(5), hands: 3)
+    ask_for(quispe, id, mamani, 3)
+    rival = post_harvest(huanca, march(5), hands: 4)
+    sign_up(mamani, rival, 2)
+    tab = quispe.client.open_tab("/harvests/{id}")
+    expect suggested(tab) == ["Condori: Ask for 2"]
+
+    sign_up(mamani, rival, 3)
+    scenarios.wait(5s)
+    expect suggested(tab) == ["Condori: Ask for 3"]
+    expect tab.texts(css(".skipped p"))
+      == ["Huanca has its own harvest.", "Mamani has no hands free."]
   })
 }

@@ -5,6 +5,7 @@ import server/scenarios { TestClient }
 import ../share/values { Hands, HandsOrNone, HarvestDetails, HouseholdDetails, Name }
 import ./account { joined, signed_in }
 import ./newcomers { Applicant }
+import ./asking
 import ./crews { Offer }
 import ./entries { ShownEntry }
 import ./harvests { Occasion }
@@ -17,6 +18,10 @@ pub data Family { client: TestClient, id: Text }
 pub fn secretary() -> TestClient { signed_in("admin") }
 
 pub fn household(name: Name, hands: HandsOrNone = 3) -> Family { settle(joined(name), name, hands) }
+
+pub fn four_households() -> (Family, Family, Family, Family) {
+  (household("Condori"), household("Huanca"), household("Mamani"), household("Quispe"))
+}
 
 pub fn settle(client: TestClient, name: Name, hands: HandsOrNone = 3) -> Family {
   secretary().send(Server.newcomers.let_in(apply(client, name, hands), none))
@@ -63,6 +68,10 @@ pub fn offer(helper: Family, harvest_id: Text) -> Seen<Offer> {
 
 pub fn sign_up(helper: Family, harvest_id: Text, hands: Hands) {
   helper.client.send(Server.crews.promise(offer(helper, harvest_id), hands))
+}
+
+pub fn ask_for(host: Family, harvest_id: Text, helper: Family, hands: Hands) {
+  host.client.send(Server.asking.ask(occasion(host, harvest_id), helper.id, hands))
 }
 
 pub fn record_hands(host: Family, harvest_id: Text, helper: Family, hands: HandsOrNone) {
