@@ -42,6 +42,10 @@ export query plan(user: User, db: State, now: Now, id: Text) -> Plan? {
 }
 
 fn make_plan(db: State, harvest_id: Text, tallies: Map<Text, Tally>) -> Plan {
+  // The host is never told that more places are covered than there are hands to cover them.
+  claim db.open_places(harvest_id) - result.unasked
+    <= db.places.all().under(harvest_id).values().sum(place => might_come(db, place))
+
   date = db.harvest(harvest_id).date
   neighbors = Map.of(
     not_yet_asked(db, harvest_id),
@@ -61,6 +65,16 @@ fn make_plan(db: State, harvest_id: Text, tallies: Map<Text, Tally>) -> Plan {
   }
 
   made
+}
+
+// The hands that a household has to spare, if it has yet to answer its request.
+spec fn might_come(db: State, place: Place) -> Int {
+  Place { household_id, date, .. } = place
+  if place.answer is :asked and why_busy(db, household_id, date) is none {
+    db.free_hands(household_id, date)
+  } else {
+    0
+  }
 }
 
 fn not_yet_asked(db: State, harvest_id: Text) -> List<Text> {

@@ -1,0 +1,226 @@
+// The host's plan against a plain model, after each of a drawn series of steps. These call the
+// exports directly, which is quick enough to try long series.
+import calls { Edit, Seen }
+import sim
+import time { Date }
+import server/backend { Tx, fake_user }
+import server/saved_state { fake_tx }
+import ../share/values { HarvestDetails, HouseholdDetails }
+import ./absences
+import ./asking
+import ./crews
+import ./crews { Offer }
+import ./entries
+import ./harvests
+import ./harvests { Occasion }
+import ./households
+import ./rescheduling
+import ./rows { Household, Resident }
+import ./state { State }
+import ./village { march }
+
+// Quispe is the host.
+type Who = condori | huanca | mamani
+type Few = Int where 1 <= it <= 3
+type Need = Int where 1 <= it <= 9
+
+type Deed =
+  | is_asked(Few)
+  | promises(Few)
+  | declines
+  | promises_elsewhere(Few)
+  | keeps_hands(Few)
+  | posts_or_calls_off
+  | leaves_or_returns
+
+// ## The model
+
+// A household's other plans for one date. The optionals hold the server's ids.
+data Day { elsewhere: Int = 0, own_harvest: Text? = none, absence: Text? = none }
+
+// The harvest moves between two dates, and `day` is the one that it's on.
+data Neighbor {
+  name: Text,
+  owes: List<Int>,
+  hands: Int = 3,
+  promised: Int = 0,
+  waiting: Int = 0,
+  turned_down: Int = 0,
+  day: Day = Day {},
+  other_day: Day = Day {},
+}
+
+fn Neighbor.could_send(self) -> Int {
+  if @day.own_harvest is not none or @day.absence is not none { return 0 }
+  @hands - @promised - @day.elsewhere
+}
+
+fn Neighbor.is_new(self) -> Bool { @promised + @waiting + @turned_down == 0 }
+
+fn Neighbor.may_be_asked_for(self) -> Int {
+  if @is_new() { @could_send() } else { 0 }
+}
+
+fn Neighbor.is_listed_as_busy(self) -> Bool { @could_send() == 0 and (@is_new() or @waiting > 0) }
+
+fn Neighbor.after_move(self) -> Neighbor {
+  Neighbor {
+    ..self,
+    promised: 0,
+    waiting: @promised + @waiting + @turned_down,
+    turned_down: 0,
+    day: @other_day,
+    other_day: @day,
+  }
+}
+
+// Gives the places out one at a time, each to the oldest day still owed, and otherwise in turn.
+fn share_out(places: Int, model: [Neighbor]) -> List<Int> {
+  var shares = List.filled(model.size, 0)
+  for _ in 0..places {
+    able = Who.all.map(who => Int(who)).filter(i => shares[i] < model[i].may_be_asked_for())
+    next = able.min_by(i => {
+      turn = shares[i]
+      (model[i].owes.get(turn) else Int.max_value(), turn)
+    })
+
+    if next is some(i) { shares[i] += 1 }
+  }
+
+  shares
+}
+
+// ## The server
+
+fn now() -> Moment { Clock.now() }
+
+// A fake Tx makes its ids from the time, so each gets a time of its own.
+fn new_tx(user_id: Str) -> Tx {
+  sim.sleep(1s)
+  fake_tx(user_id, now())
+}
+
+fn post(edit db: State, host: Str, date: Date, hands: Int) -> Text {
+  var tx = new_tx(host)
+  details = HarvestDetails { field: "Pampa", hands }
+  harvests.post(fake_user(host), edit db, edit tx, date, details, date < march(1))
+}
+
+fn village_owing(debts: [(Who, Few)]) -> State {
+  var db = State {}
+  for id in ["condori", "huanca", "mamani", "quispe"] {
+    db.households.put(id, Household { details: HouseholdDetails { name: id, hands: 3 } })
+    db.residents.put(id, Resident { household_id: id })
+  }
+
+  for (who, day) in debts {
+    id = post(edit db, who.name, march(day - 10), 1)
+    entries.record(fake_user(who.name), edit db, now(), id, "quispe", 1)
+    entries.report(fake_user("quispe"), edit db, now(), id, 1)
+  }
+
+  db
+}
+
+// Takes a step on the server and then in the model, unless the server refuses it.
+fn act(edit db: State, harvest_id: Text, edit it: Neighbor, deed: Deed) {
+  (user, date) = (fake_user(it.name), db.harvest(harvest_id).date)
+  offer = Seen.of(Offer { harvest_id, date, promised: it.promised })
+  match deed {
+    :is_asked(hands) => {
+      occasion = Seen.of(Occasion { harvest_id, date })
+      asking.ask(fake_user("quispe"), edit db, now(), occasion, it.name, hands)
+      it.waiting = hands
+    }
+    :promises(hands) => {
+      crews.promise(user, edit db, now(), offer, hands)
+      it = Neighbor { ..it, promised: hands, waiting: 0, turned_down: 0 }
+    }
+    :declines => {
+      crews.decline(user, edit db, now(), offer)
+      turned_down = if it.promised > 0 { it.promised } else { it.waiting + it.turned_down }
+      it = Neighbor { ..it, promised: 0, waiting: 0, turned_down }
+    }
+    :promises_elsewhere(hands) => {
+      rival = Offer { harvest_id: post(edit db, "quispe", date, hands), date, promised: 0 }
+      crews.promise(user, edit db, now(), Seen.of(rival), hands)
+      it.day.elsewhere += hands
+    }
+    :keeps_hands(hands) => {
+      saved = db.household(it.name)
+      change = Edit.of(saved, HouseholdDetails { ..saved, hands })
+      it.hands = households.update(user, edit db, now(), change).hands
+    }
+    :posts_or_calls_off => if it.day.own_harvest.take() is some(id) {
+      rescheduling.call_off(user, edit db, Seen.of(Occasion { harvest_id: id, date }))
+    } else {
+      it.day.own_harvest = post(edit db, it.name, date, 1)
+    }
+    :leaves_or_returns => if it.day.absence.take() is some(id) {
+      absences.remove(user, edit db, id)
+    } else {
+      var tx = new_tx(it.name)
+      absences.add(user, edit db, edit tx, date, none)
+      it.day.absence = absences.ours(user, db, now()).first_where(away => away.first == date)?.id
+    }
+  }
+}
+
+// The store undoes a change that's refused, so this does too.
+fn is_accepted(edit db: State, harvest_id: Text, edit it: Neighbor, deed: Deed) -> Bool {
+  var draft = copy db
+  act(edit draft, harvest_id, edit it, deed) catch _ { return false }
+  db = draft
+  true
+}
+
+fn move(edit db: State, harvest_id: Text) {
+  date = db.harvest(harvest_id).date
+  other = if date == march(5) { march(8) } else { march(5) }
+  rescheduling.move(
+    fake_user("quispe"),
+    edit db,
+    now(),
+    Seen.of(Occasion { harvest_id, date }),
+    other,
+  )
+}
+
+fn compare_plan(db: State, harvest_id: Text, need: Int, model: [Neighbor]) {
+  plan = asking.plan(fake_user("quispe"), db, now(), harvest_id) else never
+  uncovered = max(0, need - model.sum(it => it.promised + min(it.waiting, it.could_send())))
+  expect plan.unasked == uncovered
+  expect plan.skipped.map(it => it.name)
+    == model.filter(it => it.is_listed_as_busy()).map(it => it.name)
+  for i, share in share_out(uncovered, model) {
+    suggested = plan.suggestions.first_where(it => it.name == model[i].name)?.hands
+    expect suggested == if model[i].may_be_asked_for() > 0 { some(share) } else { none }
+  }
+}
+
+// The harvest moves after each round.
+test "the plan agrees with a plain model, whatever the neighbors do" (
+  need: Need,
+  debts: List<(Who, Few)>,
+  rounds: List<List<(Who, Deed)>>,
+) {
+  var db = village_owing(debts)
+  var model = Who.all.map(who => Neighbor {
+    name: who.name,
+    owes: debts.filter(it => it.0 == who).map(it => Int(it.1)).sorted(),
+  })
+
+  id = post(edit db, "quispe", march(5), need)
+  for round in rounds {
+    for (who, deed) in round {
+      most = model[Int(who)].may_be_asked_for()
+      was_accepted = is_accepted(edit db, id, edit model[Int(who)], deed)
+      if deed is :is_asked(hands) { expect was_accepted == (hands <= most) }
+      compare_plan(db, id, need, model)
+    }
+
+    move(edit db, id)
+    model = model.map(it => it.after_move())
+    compare_plan(db, id, need, model)
+  }
+}
