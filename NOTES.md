@@ -19,6 +19,7 @@ Crews
 9. No crew has more hands than its host asked for.
 10. Only its host posts, changes or calls off a harvest.
 11. Suggestions start with the oldest unreturned days, and skip households that are busy that date.
+12. A host is never told that a place is covered by a household that has no hand free for it.
 
 Who may see and do what
 
@@ -48,3 +49,5 @@ Who may see and do what
 - Each open place goes to the oldest day still owed. A day that's promised but not yet confirmed is still owed. Places that are left over are spread among the rest, starting with those whom the host owes least.
 - Places aren't held for neighbors who owe a day. They're suggested first, but any neighbor may take an open place.
 - Asking holds neither a place nor the neighbor's hands, and a household is asked just once for each date.
+- A waiting request covers only the places that its household could still fill: none if it's busy, and otherwise the hands asked for or its free hands, whichever is fewer. The other places are suggested as usual.
+- A household that's busy while its request waits is listed under "Busy that day", with the reason. The request stays, so it still learns of a move, and covers places again if it becomes free.

@@ -23,6 +23,7 @@ About the functions that work things out:
 - An entry counts exactly when host and helper have given the same number, and a correction alone never makes it count.
 - Given the days that two households have worked for each other, the oldest are repaid first, and none is lost or repaid twice. Gathering those days from the saved entries is only tested.
 - The line of hands to ask starts with the oldest days that they'd return, and has nobody who is marked busy. Finding who is busy, and sharing the places out along that line, are only tested.
+- A host's plan never counts more places as covered than the households that have yet to answer have hands free, leaving out those that are busy. That each request covers no more than it asked for, or than its own household can spare, is only tested.
 - Apart from the rules, one function opens a saved entry, and only for its two households, or for a secretary until it counts. That no reply gives one away by other means is only tested.
 
 ## What's only tested

@@ -10,7 +10,7 @@ import ./book
 import ./harvests { Occasion }
 import ./households
 import ./lineup
-import ./rows { Place }
+import ./rows { Harvest, Place }
 import ./state { State }
 
 // `hands` is how many of the open places fall to this household.
@@ -27,7 +27,7 @@ pub data Suggestion {
 
 pub data Skipped { key id: Text, name: Text, owes: Int, reason: Text }
 
-// `unasked` is how many places nobody has promised or been asked to fill.
+// `unasked` is how many places are neither promised nor covered by a waiting request.
 pub data Plan { unasked: Int, suggestions: List<Suggestion> = [], skipped: List<Skipped> = [] }
 
 // Only the host gets a plan, and only while the crew can change.
@@ -46,22 +46,26 @@ fn make_plan(db: State, harvest_id: Text, tallies: Map<Text, Tally>) -> Plan {
   claim db.open_places(harvest_id) - result.unasked
     <= db.places.all().under(harvest_id).values().sum(place => might_come(db, place))
 
-  date = db.harvest(harvest_id).date
+  Harvest { host_id, date, .. } = db.harvest(harvest_id)
+  others = db.households.all_by(it => it.name).keys().filter(id => id != host_id)
   neighbors = Map.of(
-    not_yet_asked(db, harvest_id),
+    others.filter(id => not db.places.has((harvest_id, id))),
     id => (id, neighbor(db, id, date, tallies.get(id) else Tally {})),
   )
-  asked = db.places.all().under(harvest_id).values().filter(place => place.answer is :asked)
-  var made = Plan { unasked: max(0, db.open_places(harvest_id) - asked.sum(place => place.hands)) }
+  covered = db.places.all().under(harvest_id).values().sum(place => places_covered(db, place))
+  var made = Plan { unasked: max(0, db.open_places(harvest_id) - covered) }
   for id, hands in lineup.fill(made.unasked, neighbors.values()) {
     made.suggestions.push(
       suggestion(db, neighbors.get(id) else panic("only neighbors are lined up"), hands)
     )
   }
 
-  for id, other in neighbors {
+  for id in others {
+    is_awaited = db.places.get((harvest_id, id)) is some(place) and place.awaited() > 0
+    if not neighbors.has(id) and not is_awaited { continue }
     reason = why_busy(db, id, date) else continue
-    made.skipped.push(Skipped { id, name: db.household(id).name, owes: other.owes.size, reason })
+    owes = tallies.get(id)?.they_owe.size else 0
+    made.skipped.push(Skipped { id, name: db.household(id).name, owes, reason })
   }
 
   made
@@ -77,10 +81,11 @@ spec fn might_come(db: State, place: Place) -> Int {
   }
 }
 
-fn not_yet_asked(db: State, harvest_id: Text) -> List<Text> {
-  host_id = db.harvest(harvest_id).host_id
-  everyone = db.households.all_by(it => it.name).keys()
-  everyone.filter(id => id != host_id and not db.places.has((harvest_id, id)))
+// A request that's waiting covers only the places that its household could still fill.
+fn places_covered(db: State, place: Place) -> Int {
+  Place { household_id, date, .. } = place
+  if why_busy(db, household_id, date) is not none { return 0 }
+  min(place.awaited(), db.free_hands(household_id, date))
 }
 
 fn neighbor(db: State, id: Text, date: Date, tally: Tally) -> lineup.Neighbor {

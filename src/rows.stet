@@ -60,6 +60,11 @@ pub fn Place.promised(self) -> Int {
   if @answer is :promised { @hands } else { 0 }
 }
 
+// The hands in a request that's waiting for the household's answer.
+pub fn Place.awaited(self) -> Int {
+  if @answer is :asked { @hands } else { 0 }
+}
+
 // `household` has both sides of each entry, and `open` has the dates of those that don't count yet.
 pub data EntryIndexes { household: store.Index<Text>, open: store.Index<Date> }
 
