@@ -1,8 +1,9 @@
 import test_tabs { css }
 import server/scenarios
 import ./main { play }
-import ./village { household, march, occasion, offer, post_harvest, sign_up }
+import ./village { entry_at, household, march, occasion, offer, post_harvest, sign_up }
 import ./crews
+import ./entries
 
 with scenarios, test_tabs
 
@@ -52,5 +53,57 @@ test "only the host reschedules, and not into the past" {
       and e.kind is :forbidden
     expect quispe.client.send(Server.rescheduling.move(seen, march(0))) fails e
       and e.message == "That date has already passed."
+  })
+}
+
+// ## The end of a harvest's day
+
+// A scene starts at 05:00 on March 1, village time.
+const until_midnight = 19h
+
+test "once its day has ended, a harvest can't be moved or called off, and a helper can report" {
+  play(() => {
+    (quispe, mamani) = (household("Quispe"), household("Mamani"))
+    id = post_harvest(quispe, march(1))
+    sign_up(mamani, id, 2)
+    scenarios.wait(until_midnight + 30m)
+    seen = occasion(quispe, id)
+    for call in [Server.rescheduling.call_off(seen), Server.rescheduling.move(seen, march(9))] {
+      expect quispe.client.send(call) fails e and e.message == "That harvest's date has passed."
+    }
+
+    tab = quispe.client.open_tab("/harvests/{id}")
+    expect tab.is_visible("Who came?")
+    expect not tab.is_visible("Change date") and not tab.is_visible("Call off")
+
+    mamani.client.send(Server.entries.report(id, 2))
+    expect entry_at(quispe, id).status is :waiting and entry_at(quispe, id).put_to_us == 2
+  })
+}
+
+test "a harvest that's posted as having already happened can't be moved or called off" {
+  play(() => {
+    quispe = household("Quispe")
+    seen = occasion(quispe, post_harvest(quispe, march(0)))
+    call = each(Server.rescheduling.call_off(seen), Server.rescheduling.move(seen, march(9)))
+    expect quispe.client.send(call) fails e and e.message == "That harvest's date has passed."
+    household("Mamani").client.send(Server.entries.report(seen.value.harvest_id, 2))
+    expect quispe.client.send(call) fails e and e.message == "That harvest's date has passed."
+  })
+}
+
+test "a harvest can still be moved late on its own day" {
+  play(() => {
+    (quispe, mamani) = (household("Quispe"), household("Mamani"))
+    id = post_harvest(quispe, march(1))
+    sign_up(mamani, id, 2)
+    scenarios.wait(until_midnight - 30m)
+    tab = quispe.client.open_tab("/harvests/{id}")
+    expect tab.is_visible("Call off")
+    tab.click("Change date")
+    tab.type("New date", "2027-03-04")
+    tab.click("Move it")
+    expect tab.is_visible("Hosted by Quispe · Thursday, March 4, 2027")
+    expect mamani.client.open_tab("/harvests/{id}").is_visible("Quispe asks you for 2 hands")
   })
 }
