@@ -43,6 +43,16 @@ test "nothing is recorded before the day, for the host itself, or by anyone but 
   })
 }
 
+test "a host who says that nobody came doesn't stop the helper's report" {
+  play(() => {
+    (quispe, mamani) = (household("Quispe"), household("Mamani"))
+    id = post_harvest(quispe, march(0))
+    record_hands(quispe, id, mamani, 0)
+    mamani.client.send(Server.entries.report(id, 2))
+    expect entry_at(quispe, id).status is :disputed
+  })
+}
+
 test "neither a third household nor the secretary can confirm for the helper" {
   play(() => {
     (quispe, mamani, condori) = (household("Quispe"), household("Mamani"), household("Condori"))

@@ -42,6 +42,11 @@ pub fn harvests_are_hosts(before: State, after: State, tx: Tx) -> Bool {
   })
 }
 
+// A helper's report depends on the harvest's date, and on its not being called off.
+pub fn past_harvests_are_final(before: State, after: State, tx: Tx) -> Bool {
+  after.harvests.all_old_rows(before.harvests, harvest => harvest.date >= calendar.today(tx.now))
+}
+
 // A host may ask for hands or let them go, but only a household itself promises or declines.
 pub fn answers_are_own(before: State, after: State, tx: Tx) -> Bool {
   after.places.all_changes(before.places, (key, _, now) => {

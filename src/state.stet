@@ -153,6 +153,12 @@ pub State is saved_state.Stored {
     )
     proved require kept_harvests
 
+    kept_past = tx.keeps_rule(
+      "a harvest never changes once its day has ended",
+      rules.past_harvests_are_final(before, after, tx),
+    )
+    proved require kept_past
+
     kept_answers = tx.keeps_rule(
       "only a household itself promises its hands",
       rules.answers_are_own(before, after, tx),

@@ -88,6 +88,18 @@ test "only its host posts or changes a harvest" {
     .contains("only its host")
 }
 
+test "a harvest never changes once its day has ended" {
+  (day, broken) = each((10, ""), (9, "a harvest never changes once its day has ended"))
+  var before = village()
+  set_harvest(edit before, "pampa", 4, harvest_day.with_day(day))
+  saved = before.harvest("pampa")
+  changed = each(
+    Harvest { ..saved, is_called_off: true },
+    Harvest { ..saved, date: harvest_day.with_day(20) },
+  )
+  expect broken_rule(before, "rosa", db => db.harvests.put("pampa", changed)) == broken
+}
+
 test "a host asks, and only a household itself promises" {
   expect broken_rule(village(), "mario", db => set_place(edit db, "pampa", 1)) == ""
   expect broken_rule(village(), "rosa", db => set_place(edit db, "pampa", 1, :asked)) == ""
