@@ -20,6 +20,7 @@ Crews
 10. Only its host posts, changes or calls off a harvest.
 11. Suggestions start with the oldest unreturned days, and skip households that are busy that date.
 12. A host is never told that a place is covered by a household that has no hand free for it.
+13. After a harvest's day has ended, nothing that its host does stops a helper from reporting a day there.
 
 Who may see and do what
 
@@ -39,7 +40,7 @@ Who may see and do what
 - A harvest is posted for this year or next. To bring in days that are already owed, a host can also post one from the last 20 years, by saying that it has already happened.
 - A harvest and its crew can change until the end of its day.
 - Moving a harvest frees every promise and asks those households again, even ones that had declined. Calling it off is final.
-- A harvest can't be moved or called off once anyone has recorded work at it.
+- A harvest can't be moved or called off once its day has ended, even if it was posted as having already happened. On the day itself it can be, until anyone has recorded work at it.
 - The host may record a household that never signed up, and a helper may report a day that the host left out. Either may give more hands than were promised, and 0 means that nobody came.
 - Either side may change its number until the entry counts, so they can settle a dispute between themselves.
 - A correction needs a reason. If either side then gives another number, the entry is disputed again. A household that never agrees can keep a day from counting, and the entry stays on the secretary's desk.

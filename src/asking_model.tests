@@ -152,7 +152,7 @@ fn act(edit db: State, harvest_id: Text, edit it: Neighbor, deed: Deed) {
       it.hands = households.update(user, edit db, now(), change).hands
     }
     :posts_or_calls_off => if it.day.own_harvest.take() is some(id) {
-      rescheduling.call_off(user, edit db, Seen.of(Occasion { harvest_id: id, date }))
+      rescheduling.call_off(user, edit db, now(), Seen.of(Occasion { harvest_id: id, date }))
     } else {
       it.day.own_harvest = post(edit db, it.name, date, 1)
     }

@@ -12,7 +12,7 @@ import ./state { State }
 
 // The crew promised the old date, so they're asked again for the new one.
 export mutation move(user: User, edit db: State, now: Now, seen: Seen<Occasion>, date: Date) {
-  harvest = changeable_harvest(db, user, seen)
+  harvest = changeable_harvest(db, user, now, seen)
   harvests.check_coming_date(date, calendar.today(now))
   if date == harvest.date {
     fail calls.invalid("It's already on that date.", field: "date")
@@ -22,16 +22,16 @@ export mutation move(user: User, edit db: State, now: Now, seen: Seen<Occasion>,
   reset_crew(edit db, seen.value.harvest_id, date, :asked)
 }
 
-export mutation call_off(user: User, edit db: State, seen: Seen<Occasion>) {
-  harvest = changeable_harvest(db, user, seen)
+export mutation call_off(user: User, edit db: State, now: Now, seen: Seen<Occasion>) {
+  harvest = changeable_harvest(db, user, now, seen)
   db.harvests.put(seen.value.harvest_id, Harvest { ..harvest, is_called_off: true })
   reset_crew(edit db, seen.value.harvest_id, harvest.date, :released)
 }
 
-fn changeable_harvest(db: State, user: User, seen: Seen<Occasion>) -> Harvest {
+fn changeable_harvest(db: State, user: User, now: Moment, seen: Seen<Occasion>) -> Harvest {
   harvest_id = seen.value.harvest_id
   harvest = access.hosted_harvest(db, user, harvest_id)
-  if harvest.is_called_off { fail calls.invalid("That harvest has been called off.") }
+  harvests.check_is_open(harvest, now)
   if db.entries.count_under(harvest_id) > 0 {
     fail calls.invalid("Work has already been recorded at that harvest.")
   }
