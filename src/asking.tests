@@ -149,3 +149,60 @@ test "a request covers only the hands that its household hasn't promised elsewhe
       == ["Huanca has its own harvest.", "Mamani has no hands free."]
   })
 }
+
+// ## Asking for more
+
+test "a debtor who offers one hand is asked once for the rest, and may say no to just that" {
+  play(() => {
+    (_, _, mamani, quispe) = four_households()
+    work_for(quispe, host: mamani, march(-5), 3)
+    id = post_harvest(quispe, march(5), hands: 3)
+    sign_up(mamani, id, 1)
+    host = quispe.client.open_tab("/harvests/{id}")
+    expect suggested(host) == ["Mamani: Ask for 2 more"]
+    host.click("Also free that day (2)")
+    expect host.texts(css("#suggestions details strong")) == ["Condori", "Huanca"]
+    host.click("Ask for 2 more from Mamani")
+    expect host.is_visible("1 of 3 hands") and has_asked_enough(host)
+    expect host.texts(css("#crew .badge")) == ["Promised 1"]
+    expect host.has_text(css("#crew"), "Asked for 2 more")
+
+    helper = mamani.client.open_tab("/")
+    expect helper.texts(css("#asked .badge")) == ["You promised 1 hand", "You're asked for 2 more"]
+    helper.click(css("#asked a"))
+    expect helper.is_visible("Quispe asks you for 2 more, which would make 3 hands in all.")
+    helper.click("We can't send more")
+    expect helper.is_visible("You've promised 1 hand")
+      and not helper.is_visible("We can't send more")
+    helper.visit("/")
+    expect helper.is_visible("Nothing needs your answer.")
+
+    scenarios.wait(5s)
+    expect host.is_visible("1 of 3 hands")
+    expect suggested(host) == ["Condori: Ask for 1", "Huanca: Ask for 1"]
+    expect ask_for(quispe, id, mamani, 1) fails e
+      and e.message == "Mamani has already been asked, or has answered."
+  })
+}
+
+test "the hands that a debtor has promised stand for its oldest days" {
+  play(() => {
+    (condori, _, mamani, quispe) = four_households()
+    april = Date { year: 2026, month: 4, day: 1 }
+    work_for(quispe, host: mamani, april, 1)
+    work_for(quispe, host: mamani, april.with_day(20), 1)
+    work_for(quispe, host: condori, april.with_day(10), 1)
+    id = post_harvest(quispe, march(5), hands: 2)
+    sign_up(mamani, id, 1)
+    tab = quispe.client.open_tab("/harvests/{id}")
+    expect suggested(tab) == ["Condori: Ask for 1"]
+    tab.click("Edit")
+    tab.type("Hands needed", "4")
+    tab.click("Save")
+    expect tab.texts(css(".chosen li")) == [
+      "Condori Owes you 1 day, since Apr 10, 2026 3 hands free Ask for 1",
+      "Mamani Owes you 2 days, since Apr 1, 2026 Promised 1 · 2 hands free Ask for 1 more",
+      "Huanca You're even 3 hands free Ask for 1",
+    ]
+  })
+}
