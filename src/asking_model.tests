@@ -46,6 +46,8 @@ data Neighbor {
   promised: Int = 0,
   waiting: Int = 0,
   turned_down: Int = 0,
+  was_asked: Bool = false,
+  has_backed_out: Bool = false,
   day: Day = Day {},
   other_day: Day = Day {},
 }
@@ -58,7 +60,8 @@ fn Neighbor.could_send(self) -> Int {
 fn Neighbor.is_new(self) -> Bool { @promised + @waiting + @turned_down == 0 }
 
 fn Neighbor.may_be_asked_for(self) -> Int {
-  if @is_new() { @could_send() } else { 0 }
+  if @was_asked or @has_backed_out { return 0 }
+  if @promised == 0 { @could_send() } else { min(@could_send(), @owes.size - @promised) }
 }
 
 fn Neighbor.is_listed_as_busy(self) -> Bool { @could_send() == 0 and (@is_new() or @waiting > 0) }
@@ -69,6 +72,7 @@ fn Neighbor.after_move(self) -> Neighbor {
     promised: 0,
     waiting: @promised + @waiting + @turned_down,
     turned_down: 0,
+    was_asked: not @is_new(),
     day: @other_day,
     other_day: @day,
   }
@@ -80,7 +84,7 @@ fn share_out(places: Int, model: [Neighbor]) -> List<Int> {
   for _ in 0..places {
     able = Who.all.map(who => Int(who)).filter(i => shares[i] < model[i].may_be_asked_for())
     next = able.min_by(i => {
-      turn = shares[i]
+      turn = model[i].promised + shares[i]
       (model[i].owes.get(turn) else Int.max_value(), turn)
     })
 
@@ -130,16 +134,18 @@ fn act(edit db: State, harvest_id: Text, edit it: Neighbor, deed: Deed) {
     :is_asked(hands) => {
       occasion = Seen.of(Occasion { harvest_id, date })
       asking.ask(fake_user("quispe"), edit db, now(), occasion, it.name, hands)
-      it.waiting = hands
+      it = Neighbor { ..it, waiting: hands, was_asked: true }
     }
     :promises(hands) => {
       crews.promise(user, edit db, now(), offer, hands)
-      it = Neighbor { ..it, promised: hands, waiting: 0, turned_down: 0 }
+      if hands != it.promised {
+        it = Neighbor { ..it, promised: hands, waiting: 0, turned_down: 0 }
+      }
     }
     :declines => {
       crews.decline(user, edit db, now(), offer)
       turned_down = if it.promised > 0 { it.promised } else { it.waiting + it.turned_down }
-      it = Neighbor { ..it, promised: 0, waiting: 0, turned_down }
+      it = Neighbor { ..it, promised: 0, waiting: 0, turned_down, has_backed_out: true }
     }
     :promises_elsewhere(hands) => {
       rival = Offer { harvest_id: post(edit db, "quispe", date, hands), date, promised: 0 }
@@ -189,6 +195,7 @@ fn move(edit db: State, harvest_id: Text) {
 fn compare_plan(db: State, harvest_id: Text, need: Int, model: [Neighbor]) {
   plan = asking.plan(fake_user("quispe"), db, now(), harvest_id) else never
   uncovered = max(0, need - model.sum(it => it.promised + min(it.waiting, it.could_send())))
+  expect db.crew_size(harvest_id) == model.sum(it => it.promised)
   expect plan.unasked == uncovered
   expect plan.skipped.map(it => it.name)
     == model.filter(it => it.is_listed_as_busy()).map(it => it.name)
