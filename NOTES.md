@@ -21,6 +21,7 @@ Crews
 11. Suggestions start with the oldest unreturned days, and skip households that are busy that date.
 12. A host is never told that a place is covered by a household that has no hand free for it.
 13. After a harvest's day has ended, nothing that its host does stops a helper from reporting a day there.
+14. Asking never changes what a household has promised.
 
 Who may see and do what
 

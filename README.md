@@ -18,6 +18,7 @@ NOTES.md has the rules and the open questions. The server is in src/, where stat
 For every mutation, taking Stet's store on trust:
 - No household's promises for a date rise above its hands, and it can't lower its hands below what it has promised for today or later. No crew grows beyond what its host needs.
 - Only a household's own people promise its hands, or change its details, days away and harvests. A promise never follows a harvest to another date.
+- Asking never changes how many hands a household has promised. Only that household does, or the harvest's being moved or called off.
 - Once its day has ended, a harvest is never moved, called off or otherwise changed. That a helper's report is then accepted is only tested, and so is the limit on the day itself.
 - Nobody gives another household's number in an entry, and no one account gives both. Work isn't recorded before its date, and a day that has counted is never changed or removed.
 - Only a secretary lets people in or corrects an entry, and they correct only while the two households disagree and neither is their own.

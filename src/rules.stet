@@ -60,6 +60,17 @@ pub fn answers_are_own(before: State, after: State, tx: Tx) -> Bool {
   })
 }
 
+// So asking never changes what a household has promised.
+pub fn promises_stand(before: State, after: State, tx: Tx) -> Bool {
+  after.places.all_changes(before.places, (key, was, now) => {
+    (harvest_id, household_id) = key
+    (was?.promised() else 0) == (now?.promised() else 0)
+      or acts_for(before, tx, household_id)
+      or after.harvests.get(harvest_id)?.date != before.harvests.get(harvest_id)?.date
+      or after.harvests.get(harvest_id)?.is_called_off == true
+  })
+}
+
 pub fn promises_keep_their_date(before: State, after: State) -> Bool {
   new_promises_match = after.places.all_changes(before.places, (_, _, now) => {
     place = now else return true

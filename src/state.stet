@@ -165,6 +165,12 @@ pub State is saved_state.Stored {
     )
     proved require kept_answers
 
+    kept_promises = tx.keeps_rule(
+      "a promise stands until its household changes it, or the harvest is moved or called off",
+      rules.promises_stand(before, after, tx),
+    )
+    proved require kept_promises
+
     kept_dates = tx.keeps_rule(
       "a promise is for its harvest's date, and never follows it to another",
       rules.promises_keep_their_date(before, after),

@@ -108,6 +108,15 @@ test "a host asks, and only a household itself promises" {
     .contains("itself")
 }
 
+test "a host can't replace a promise with a request, or let it go" {
+  var before = village()
+  set_place(edit before, "pampa", 1)
+  answer = each(Answer.asked, :released)
+  expect broken_rule(before, "rosa", db => set_place(edit db, "pampa", 1, answer))
+    .contains("a promise stands")
+  expect broken_rule(before, "mario", db => set_place(edit db, "pampa", 1, :declined)) == ""
+}
+
 test "no household promises more hands on one date than it has" {
   var before = village()
   set_place(edit before, "pampa", 2)
