@@ -1,7 +1,8 @@
 # Notes
 
 ## Open questions
-None.
+- **Was a promise that an earlier version saved made unasked?** That wasn't recorded. We take it as unasked, so that no debtor is passed over. A debtor who had in fact answered a request may then be asked once more.
+- **What does a move do to a waiting request for more?** We ask again for both together, so a household that promised 1 and was asked for 2 more is asked for 3 on the new date. The whole village sees that number, as it does any ordinary request.
 
 ## Rules that must always hold
 Days
@@ -29,7 +30,7 @@ Who may see and do what
 |-|-|-|
 | A visitor | Nothing | Create an account |
 | A newcomer | Their own request | Ask to be let in with their household |
-| Someone in a household | Households, harvests and who has signed up. Entries and debts only if their household is one of the two | Act for their household: host, ask, sign up, record, confirm, dispute, and change its details and days away |
+| Someone in a household | Households, harvests and who has signed up. Entries, debts and requests for more only if their household is one of the two | Act for their household: host, ask, sign up, record, confirm, dispute, and change its details and days away |
 | A secretary | Also newcomers, accounts, and every entry that hasn't counted yet | Let people into households and take them out, correct disputes, invite and disable members |
 | An admin | The same as a secretary | Also name secretaries |
 
@@ -53,3 +54,6 @@ Who may see and do what
 - Asking holds neither a place nor the neighbor's hands, and a household is asked just once for each date.
 - A waiting request covers only the places that its household could still fill: none if it's busy, and otherwise the hands asked for or its free hands, whichever is fewer. The other places are suggested as usual.
 - A household that's busy while its request waits is listed under "Busy that day", with the reason. The request stays, so it still learns of a move, and covers places again if it becomes free.
+- A household that has promised hands without ever being asked for that harvest stays in the suggestions, but only for the days that it owes beyond those hands, as far as it has hands free and isn't busy. The promised hands stand for its oldest days.
+- The host may ask it once for more, up to those days. The request waits like any other. The household ends it by changing its promise to another number, by backing out, or by saying that it can't send more, which keeps the promise.
+- A household that was asked and has answered, or that has backed out, isn't suggested again, even if it then signs up. A move counts as asking.

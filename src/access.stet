@@ -6,7 +6,7 @@ import server/private_rows { Private }
 import ../share/values { Side }
 import ./entry { Entry }
 import ./roles { Role }
-import ./rows { Harvest }
+import ./rows { Harvest, Place }
 import ./state { State }
 
 // Someone who has been let into a household, or a secretary, who needn't have one. Only this module
@@ -55,6 +55,12 @@ pub fn neighbors_harvest(db: State, user: User, id: Str) -> Harvest {
   found = harvest(db, viewer(db, user), id)
   if own_household(db, user) == found.host_id { fail calls.forbidden("That's your own harvest.") }
   found
+}
+
+// Only a debtor is asked for more hands, so the rest of the village isn't told of it.
+pub fn more_asked(viewer: Viewer, about: Harvest, place: Place) -> Int {
+  is_theirs = viewer.household_id == about.host_id or viewer.household_id == place.household_id
+  if is_theirs { place.more_asked() } else { 0 }
 }
 
 // ## Entries

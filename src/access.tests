@@ -14,8 +14,8 @@ import ./rescheduling
 import ./main { play }
 import ./people { invited }
 import ./village {
-  Family, apply, entry_at, household, march, occasion, offer, post_harvest, record_hands, reply,
-  sign_up,
+  Family, apply, ask_for, entry_at, household, march, occasion, offer, post_harvest, record_hands,
+  reply, sign_up,
 }
 
 // This fails if a user can see or change what's another's, or use what's only for staff. It finds
@@ -134,4 +134,11 @@ fn work_together(family: Family, neighbor: Family, admin: scenarios.TestClient) 
   sign_up(family, theirs, 1)
   family.client.send(Server.crews.decline(offer(family, theirs)))
   family.client.send(Server.entries.report(theirs, 1))
+
+  (worked, owed) = (post_harvest(family, march(-5)), post_harvest(neighbor, march(9)))
+  record_hands(family, worked, neighbor, 2)
+  neighbor.client.send(Server.entries.report(worked, 2))
+  sign_up(family, owed, 1)
+  ask_for(neighbor, owed, family, 1)
+  family.client.send(Server.crews.decline_more(offer(family, owed)))
 }

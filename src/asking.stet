@@ -13,7 +13,8 @@ import ./lineup
 import ./rows { Harvest, Place }
 import ./state { State }
 
-// `hands` is how many of the open places fall to this household.
+// `hands` is how many of the open places fall to this household, on top of any that it has
+// `promised`.
 pub data Suggestion {
   key id: Text,
   name: Text,
@@ -22,6 +23,7 @@ pub data Suggestion {
   since: Date?,
   is_owed: Int,
   free_hands: Int,
+  promised: Int,
   hands: Int,
 }
 
@@ -48,10 +50,9 @@ fn make_plan(db: State, harvest_id: Text, tallies: Map<Text, Tally>) -> Plan {
 
   Harvest { host_id, date, .. } = db.harvest(harvest_id)
   others = db.households.all_by(it => it.name).keys().filter(id => id != host_id)
-  neighbors = Map.of(
-    others.filter(id => not db.places.has((harvest_id, id))),
-    id => (id, neighbor(db, id, date, tallies.get(id) else Tally {})),
-  )
+  unasked = others.filter(id => db.places.get((harvest_id, id))?.is_unasked_promise() else true)
+  neighbors =
+    Map.of(unasked, id => (id, neighbor(db, id, harvest_id, date, tallies.get(id) else Tally {})))
   covered = db.places.all().under(harvest_id).values().sum(place => places_covered(db, place))
   var made = Plan { unasked: max(0, db.open_places(harvest_id) - covered) }
   for id, hands in lineup.fill(made.unasked, neighbors.values()) {
@@ -61,8 +62,8 @@ fn make_plan(db: State, harvest_id: Text, tallies: Map<Text, Tally>) -> Plan {
   }
 
   for id in others {
-    is_awaited = db.places.get((harvest_id, id)) is some(place) and place.awaited() > 0
-    if not neighbors.has(id) and not is_awaited { continue }
+    has_answered = db.places.get((harvest_id, id))?.awaited() == 0
+    if has_answered { continue }
     reason = why_busy(db, id, date) else continue
     owes = tallies.get(id)?.they_owe.size else 0
     made.skipped.push(Skipped { id, name: db.household(id).name, owes, reason })
@@ -74,7 +75,8 @@ fn make_plan(db: State, harvest_id: Text, tallies: Map<Text, Tally>) -> Plan {
 // The hands that a household has to spare, if it has yet to answer its request.
 spec fn might_come(db: State, place: Place) -> Int {
   Place { household_id, date, .. } = place
-  if place.answer is :asked and why_busy(db, household_id, date) is none {
+  is_waiting = place.answer is :asked or (place.answer is :promised and place.more is :asked(_))
+  if is_waiting and why_busy(db, household_id, date) is none {
     db.free_hands(household_id, date)
   } else {
     0
@@ -88,13 +90,14 @@ fn places_covered(db: State, place: Place) -> Int {
   min(place.awaited(), db.free_hands(household_id, date))
 }
 
-fn neighbor(db: State, id: Text, date: Date, tally: Tally) -> lineup.Neighbor {
+fn neighbor(db: State, id: Text, harvest_id: Text, date: Date, tally: Tally) -> lineup.Neighbor {
   lineup.Neighbor {
     id,
     free_hands: db.free_hands(id, date),
     is_busy: why_busy(db, id, date) is not none,
     owes: tally.they_owe,
     is_owed: tally.we_owe.size,
+    promised: db.places.get((harvest_id, id))?.promised() else 0,
   }
 }
 
@@ -108,6 +111,7 @@ fn suggestion(db: State, other: lineup.Neighbor, hands: Int) -> Suggestion {
     since: other.owes.first(),
     is_owed: other.is_owed,
     free_hands: other.free_hands,
+    promised: other.promised,
     hands,
   }
 }
@@ -129,17 +133,32 @@ export mutation ask(
   if household_id == harvest.host_id { fail calls.invalid("That's your own household.") }
 
   place = Place { harvest_id, household_id, date: harvest.date, hands, answer: :asked }
-  check_can_be_asked(db, place)
-  db.put_place(place)
+  if db.places.get((harvest_id, household_id)) is some(earlier) {
+    check_can_be_asked_for_more(db, user, earlier, hands)
+    check_is_free(db, place)
+    db.set_more(harvest_id, household_id, :asked(hands))
+  } else {
+    check_is_free(db, place)
+    db.put_place(place)
+  }
 }
 
-fn check_can_be_asked(db: State, place: Place) {
-  Place { harvest_id, household_id, date, hands, .. } = place
-  name = db.household(household_id).name
-  if db.places.has((harvest_id, household_id)) {
+// The promise has to have been made unasked, and the hands have to be owed beyond it.
+fn check_can_be_asked_for_more(db: State, host: User, place: Place, hands: Hands) {
+  name = db.household(place.household_id).name
+  owes = book.tallies(db, access.viewer(db, host)).get(place.household_id)?.they_owe.size else 0
+  if not place.is_unasked_promise() or owes <= place.hands {
     fail calls.invalid("{name} has already been asked, or has answered.")
   }
 
+  if hands > owes - place.hands {
+    fail calls.invalid("{name} doesn't owe you that many more days.")
+  }
+}
+
+fn check_is_free(db: State, place: Place) {
+  Place { household_id, date, hands, .. } = place
+  name = db.household(household_id).name
   if why_busy(db, household_id, date) is some(reason) {
     fail calls.invalid("{name} {reason} that day.")
   }

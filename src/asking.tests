@@ -1,10 +1,11 @@
+import tasks
 import test_tabs { BrowserTab, css }
 import server/scenarios
 import ./crews
 import ./main { play }
 import ./village {
-  ask_for, four_households, household, march, occasion, offer, post_harvest, record_hands, sign_up,
-  work_for,
+  Family, secretary, ask_for, four_households, household, march, occasion, offer, post_harvest,
+  record_hands, sign_up, work_for,
 }
 import ./rescheduling
 
@@ -204,5 +205,105 @@ test "the hands that a debtor has promised stand for its oldest days" {
       "Mamani Owes you 2 days, since Apr 1, 2026 Promised 1 · 2 hands free Ask for 1 more",
       "Huanca You're even 3 hands free Ask for 1",
     ]
+  })
+}
+
+// Mamani owes Quispe 3 days, and has promised 1 of the 3 hands that Quispe needs on March 5.
+fn one_of_three() -> (Family, Family, Text) {
+  (quispe, mamani) = (household("Quispe"), household("Mamani", hands: 4))
+  work_for(quispe, host: mamani, march(-5), 3)
+  id = post_harvest(quispe, march(5), hands: 3)
+  sign_up(mamani, id, 1)
+  (quispe, mamani, id)
+}
+
+test "a request for more outlasts a restart, and ends when the promise changes" {
+  play(() => {
+    (quispe, mamani, id) = one_of_three()
+    expect ask_for(quispe, id, mamani, 3) fails e
+      and e.message == "Mamani doesn't owe you that many more days."
+    ask_for(quispe, id, mamani, 2)
+    scenarios.kill()
+    scenarios.start([])
+    sign_up(mamani, id, 1)
+    tab = mamani.client.open_tab("/harvests/{id}")
+    expect tab.value("Hands") == "3"
+    tab.type("Hands", "2")
+    tab.click("Change")
+    expect tab.is_visible("You've promised 2 hands") and not tab.is_visible("We can't send more")
+    expect mamani.client.send(Server.crews.decline_more(offer(mamani, id))) fails e
+      and e.message == "You aren't being asked for more."
+    expect suggested(quispe.client.open_tab("/harvests/{id}")).is_empty()
+  })
+}
+
+test "a request for more covers only free hands, and its household is listed once it's busy" {
+  play(() => {
+    (quispe, mamani, id) = one_of_three()
+    ask_for(quispe, id, mamani, 2)
+    rival = post_harvest(quispe, march(5))
+    sign_up(mamani, rival, 2)
+    tab = quispe.client.open_tab("/harvests/{id}")
+    expect tab.has_text(css(".alert"), "1 hand short") and tab.count(css(".skipped")) == 0
+    sign_up(mamani, rival, 3)
+    scenarios.wait(5s)
+    expect tab.has_text(css(".alert"), "2 hands short")
+    expect tab.texts(css(".skipped p")) == ["Mamani has no hands free, and still owes you 3 days."]
+  })
+}
+
+test "a move asks again for both the promise and the request, and calling off ends both" {
+  play(() => {
+    (quispe, mamani, id) = one_of_three()
+    ask_for(quispe, id, mamani, 2)
+    seen = occasion(quispe, id)
+    (call, in_crew, at_home) = each(
+      (Server.rescheduling.move(seen, march(8)), "Asked for 3", "You're asked"),
+      (Server.rescheduling.call_off(seen), "Not needed", "Called off"),
+    )
+    quispe.client.send(call)
+    expect quispe.client.open_tab("/harvests/{id}").texts(css("#crew li")) == ["M Mamani {in_crew}"]
+    expect mamani.client.open_tab("/").texts(css(".badge")) == [at_home]
+  })
+}
+
+test "a debtor who has backed out isn't suggested again, even if it signs up anew" {
+  play(() => {
+    (quispe, mamani, id) = one_of_three()
+    mamani.client.send(Server.crews.decline(offer(mamani, id)))
+    sign_up(mamani, id, 1)
+    expect suggested(quispe.client.open_tab("/harvests/{id}")).is_empty()
+    expect ask_for(quispe, id, mamani, 1) fails e and e.message.contains("has answered")
+  })
+}
+
+test "no neighbor or secretary sees a request for more, which would give a debt away" {
+  play(() => {
+    (quispe, mamani, id) = one_of_three()
+    outsider = each(household("Condori").client, secretary())
+    before = outsider.send(Server.crews.of_harvest(id))
+    ask_for(quispe, id, mamani, 2)
+    expect outsider.send(Server.crews.of_harvest(id)) == before
+  })
+}
+
+test "of two requests for more at once just one is taken, and a promise that crosses them stands" {
+  play(() => {
+    (quispe, mamani, id) = one_of_three()
+    (seen, offered) = (occasion(quispe, id), offer(mamani, id))
+    simulate(only: [], () => {
+      replies = tasks.map_index(3, i => {
+        if i == 0 {
+          mamani.client.post_call(Server.crews.promise(offered, 2))
+        } else {
+          quispe.client.post_call(Server.asking.ask(seen, mamani.id, 1))
+        }
+      })
+
+      expect replies.count(reply => reply.status() == 200) == 2
+      expect replies.count(reply => reply.contains("already been asked")) == 1
+    })
+
+    expect offer(mamani, id).value.promised == 2
   })
 }

@@ -28,6 +28,7 @@ type Deed =
   | is_asked(Few)
   | promises(Few)
   | declines
+  | declines_more
   | promises_elsewhere(Few)
   | keeps_hands(Few)
   | posts_or_calls_off
@@ -146,6 +147,11 @@ fn act(edit db: State, harvest_id: Text, edit it: Neighbor, deed: Deed) {
       crews.decline(user, edit db, now(), offer)
       turned_down = if it.promised > 0 { it.promised } else { it.waiting + it.turned_down }
       it = Neighbor { ..it, promised: 0, waiting: 0, turned_down, has_backed_out: true }
+    }
+    :declines_more => {
+      crews.decline_more(user, edit db, now(), offer)
+      expect it.promised > 0 and it.waiting > 0
+      it.waiting = 0
     }
     :promises_elsewhere(hands) => {
       rival = Offer { harvest_id: post(edit db, "quispe", date, hands), date, promised: 0 }

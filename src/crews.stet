@@ -8,10 +8,16 @@ import ./access { Viewer }
 import ./book
 import ./harvests
 import ./harvests { ListedHarvest }
-import ./rows { Harvest, Place }
+import ./rows { Harvest, More, Place }
 import ./state { State }
 
-pub data CrewMember { key household_id: Text, name: Text, hands: Int, answer: Answer }
+pub data CrewMember {
+  key household_id: Text,
+  name: Text,
+  hands: Int,
+  answer: Answer,
+  more_asked: Int,
+}
 
 // How the viewer's household stands on the harvest's date. `owes` is its debt to the host.
 pub data OurDay { free_hands: Int, owes: Int, why_busy: Text? }
@@ -27,6 +33,7 @@ export query of_harvest(user: User, db: State, now: Now, id: Text) -> Crew {
     name: db.household(place.household_id).name,
     hands: place.hands,
     answer: place.answer,
+    more_asked: access.more_asked(viewer, harvest, place),
   })
 
   Crew {
@@ -70,11 +77,18 @@ fn check_offer(db: State, user: User, now: Moment, seen: Seen<Offer>) -> Offer {
 export mutation promise(user: User, edit db: State, now: Now, seen: Seen<Offer>, hands: Hands) {
   household_id = access.own_household(db, user)
   Offer { harvest_id, date, .. } = check_offer(db, user, now, seen)
+  more = more_after_promise(db.places.get((harvest_id, household_id)), hands)
 
   // A refusal below undoes this.
-  db.put_place(Place { harvest_id, household_id, date, hands, answer: :promised })
+  db.put_place(Place { harvest_id, household_id, date, hands, answer: :promised, more })
   check_household_has(hands, left: db.free_hands(household_id, date))
   check_crew_takes(hands, left: db.open_places(harvest_id))
+}
+
+// A promise answers any request, unless it only repeats the promise that stands.
+fn more_after_promise(earlier: Place?, hands: Hands) -> More {
+  place = earlier else return :unasked
+  if place.is_unasked_promise() or place.promised() == hands { place.more } else { :closed }
 }
 
 fn check_household_has(hands: Hands, left: Int) {
@@ -100,5 +114,23 @@ export mutation decline(user: User, edit db: State, now: Now, seen: Seen<Offer>)
   Offer { harvest_id, date, .. } = check_offer(db, user, now, seen)
   place =
     db.places.get((harvest_id, household_id)) else fail calls.invalid("You aren't in that crew.")
-  db.put_place(Place { harvest_id, household_id, date, hands: place.hands, answer: :declined })
+  db.put_place(Place {
+    harvest_id,
+    household_id,
+    date,
+    hands: place.hands,
+    answer: :declined,
+    more: :closed,
+  })
+}
+
+// Turns down a request for more hands, and keeps the promise.
+export mutation decline_more(user: User, edit db: State, now: Now, seen: Seen<Offer>) {
+  household_id = access.own_household(db, user)
+  Offer { harvest_id, .. } = check_offer(db, user, now, seen)
+  if (db.places.get((harvest_id, household_id))?.more_asked() else 0) == 0 {
+    fail calls.invalid("You aren't being asked for more.")
+  }
+
+  db.set_more(harvest_id, household_id, :closed)
 }

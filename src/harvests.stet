@@ -13,7 +13,7 @@ pub type Stage = coming | today | past | called_off
 // A harvest as its host saw it when they asked for hands, moved it or called it off.
 pub data Occasion { harvest_id: Text, date: Date }
 
-pub data OurPlace { hands: Int, answer: Answer }
+pub data OurPlace { hands: Int, answer: Answer, more_asked: Int }
 
 pub data ListedHarvest {
   key id: Text,
@@ -47,7 +47,11 @@ pub fn listed(db: State, viewer: Viewer, now: Moment, id: Str) -> ListedHarvest 
     stage: stage(harvest, now),
     promised: db.crew_size(id),
     is_ours: viewer.household_id == harvest.host_id,
-    our_place: place.map(it => OurPlace { hands: it.hands, answer: it.answer }),
+    our_place: place.map(it => OurPlace {
+      hands: it.hands,
+      answer: it.answer,
+      more_asked: it.more_asked(),
+    }),
   }
 }
 

@@ -40,6 +40,16 @@ test "days from one date are shared out in turn" {
   expect plan(3, neighbors) == "a 2, b 1"
 }
 
+test "a promise uses up a household's first turns, and it's asked only for what it still owes" {
+  neighbors = [
+    Neighbor { id: "a", free_hands: 5, owes: april([5, 5]), promised: 1 },
+    Neighbor { id: "b", free_hands: 1, owes: april([5]) },
+    Neighbor { id: "repaid", free_hands: 5, owes: april([1]), promised: 2 },
+  ]
+  expect plan(1, neighbors) == "b 1, a 0"
+  expect plan(9, neighbors) == "b 1, a 1"
+}
+
 expect plan(3, []) == ""
 
 type Few = Int where 0 <= it <= 6

@@ -53,7 +53,8 @@ fn reset_crew(edit db: State, harvest_id: Text, date: Date, answer: Answer) {
       is_reset_if(keys[..done].has(other), old db, db, other, answer)
     }
 
-    hands = db.places.get(key)?.hands else panic("the key has just been listed")
+    place = db.places.get(key) else panic("the key has just been listed")
+    hands = place.hands + place.more_asked()
     db.put_place(Place { harvest_id, household_id: key.1, date, hands, answer })
   }
 }

@@ -50,8 +50,20 @@ pub HarvestIndexes is store.Indexes<Text, Harvest> {
   }
 }
 
-// A household's place in a crew. `hands` is how many it promised, or was asked for.
-pub data Place { harvest_id: Text, household_id: Text, date: Date, hands: Hands, answer: Answer }
+// Whether the host has asked for hands on top of a promise. It's `closed` once the household has
+// answered any request, or has backed out.
+pub type More = unasked | asked(Hands) | closed
+
+// A household's place in a crew. `hands` is how many it promised, or was asked for, and `more` only
+// applies to a promise.
+pub data Place {
+  harvest_id: Text,
+  household_id: Text,
+  date: Date,
+  hands: Hands,
+  answer: Answer,
+  more: More = :unasked,
+}
 
 pub fn Place.promised(self) -> Int {
   // The totals and the rules about them both call this, so only this claim would notice a mistake.
@@ -62,8 +74,14 @@ pub fn Place.promised(self) -> Int {
 
 // The hands in a request that's waiting for the household's answer.
 pub fn Place.awaited(self) -> Int {
-  if @answer is :asked { @hands } else { 0 }
+  if @answer is :asked { @hands } else { @more_asked() }
 }
+
+pub fn Place.more_asked(self) -> Int {
+  if @answer is :promised and @more is :asked(hands) { hands } else { 0 }
+}
+
+pub fn Place.is_unasked_promise(self) -> Bool { @answer is :promised and @more is :unasked }
 
 // `household` has both sides of each entry, and `open` has the dates of those that don't count yet.
 pub data EntryIndexes { household: store.Index<Text>, open: store.Index<Date> }

@@ -4,6 +4,7 @@ import time { Date }
 import server/saved_state { Tx }
 import ./calendar
 import ./roles { Role }
+import ./rows { Place }
 import ./state { State }
 
 pub fn is_secretary(tx: Tx) -> Bool { tx.role >= Role.secretary.rank() }
@@ -49,15 +50,20 @@ pub fn past_harvests_are_final(before: State, after: State, tx: Tx) -> Bool {
 
 // A host may ask for hands or let them go, but only a household itself promises or declines.
 pub fn answers_are_own(before: State, after: State, tx: Tx) -> Bool {
-  after.places.all_changes(before.places, (key, _, now) => {
+  after.places.all_changes(before.places, (key, was, now) => {
     place = now else return false
     if key != (place.harvest_id, place.household_id) { return false }
-    match place.answer {
-      :promised | :declined => acts_for(before, tx, place.household_id)
-      :asked | :released => before.harvests.get(place.harvest_id) is some(harvest)
+    if place.answer is :asked | :released or only_asks_for_more(was, place) {
+      before.harvests.get(place.harvest_id) is some(harvest)
         and acts_for(before, tx, harvest.host_id)
+    } else {
+      acts_for(before, tx, place.household_id)
     }
   })
+}
+
+fn only_asks_for_more(was: Place?, now: Place) -> Bool {
+  now.answer is :promised and now.more is :asked(_) and was == Place { ..now, more: :unasked }
 }
 
 // So asking never changes what a household has promised.

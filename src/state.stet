@@ -11,7 +11,7 @@ import ./entry { Entry }
 import ./entry_rules
 import ./roles { Role }
 import ./rows {
-  Absence, EntryIndexes, Harvest, HarvestIndexes, Household, HouseholdIndexes, Place, Request,
+  Absence, EntryIndexes, Harvest, HarvestIndexes, Household, HouseholdIndexes, More, Place, Request,
   Resident, ResidentIndexes,
 }
 import ./rules
@@ -95,6 +95,17 @@ pub fn State.put_place(edit self, place: Place) {
   if @places.get(key) is some(earlier) { @add_to_totals(earlier, -earlier.promised()) }
   @add_to_totals(place, place.promised())
   @places.put(key, place)
+}
+
+// Opens or ends a request for more hands, and leaves the promise as it is.
+pub fn State.set_more(edit self, harvest_id: Text, household_id: Text, more: More) {
+  key = (harvest_id, household_id)
+  place = @places.get(key) else panic("more is only asked on top of a promise")
+  if (place.harvest_id, place.household_id) != key or place.date != @harvest(harvest_id).date {
+    panic("a promise is saved under its own key, with its harvest's date")
+  }
+
+  @put_place(Place { ..place, more })
 }
 
 fn State.add_to_totals(edit self, place: Place, hands: Int) {

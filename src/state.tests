@@ -117,6 +117,24 @@ test "a host can't replace a promise with a request, or let it go" {
   expect broken_rule(before, "mario", db => set_place(edit db, "pampa", 1, :declined)) == ""
 }
 
+test "only the host asks for more, just once, and only the household answers" {
+  var before = village()
+  set_place(edit before, "pampa", 1)
+  promise = before.places.get(("pampa", "mamani")) else never
+  (asked, answered) = (Place { ..promise, more: :asked(2) }, Place { ..promise, more: :closed })
+  expect broken_rule(before, "rosa", db => db.put_place(asked)) == ""
+  expect broken_rule(before, "celia", db => db.put_place(asked)).contains("itself")
+  expect broken_rule(before, "rosa", db => db.put_place(Place { ..asked, hands: 3 }))
+    .contains("itself")
+
+  before.put_place(asked)
+  expect broken_rule(before, "mario", db => db.put_place(answered)) == ""
+  expect broken_rule(before, "rosa", db => db.put_place(answered)).contains("itself")
+
+  before.put_place(answered)
+  expect broken_rule(before, "rosa", db => db.put_place(asked)).contains("itself")
+}
+
 test "no household promises more hands on one date than it has" {
   var before = village()
   set_place(edit before, "pampa", 2)

@@ -1,7 +1,6 @@
 // What a household has to do next.
 import time { Date }
 import server/backend { Now, User }
-import ../share/values { Answer }
 import ./absences
 import ./access { Viewer }
 import ./book
@@ -46,7 +45,7 @@ export query overview(user: User, db: State, now: Now) -> Overview? {
     to_record: hosted
       .filter(id => needs_roll_call(db, viewer, id, date))
       .map(id => harvests.listed(db, viewer, now, id)),
-    asked: ahead.filter(harvest => harvest.our_place?.answer == Answer.asked),
+    asked: ahead.filter(needs_our_answer),
     coming: ahead.filter(is_on_our_calendar),
     chances: ahead.filter(
       harvest => could_join(db, own_id, harvest) and is_owed(balances, harvest.host_id)
@@ -64,6 +63,10 @@ fn needs_roll_call(db: State, viewer: Viewer, id: Text, today: Date) -> Bool {
   crew.any(
     place => place.date <= today and access.entry(db, viewer, id, place.household_id) is none
   )
+}
+
+fn needs_our_answer(harvest: ListedHarvest) -> Bool {
+  harvest.our_place is some(place) and (place.answer is :asked or place.more_asked > 0)
 }
 
 // A harvest that's called off stays there for its crew, so that nobody walks to the field.

@@ -44,6 +44,9 @@ view OurPart(harvest: ListedHarvest) {
     <span class="badge primary">"Your harvest"</span>
   } else if harvest.our_place is some(place) and place.answer is :promised {
     <span class="badge success">"You promised {words.hands(place.hands)}"</span>
+    if place.more_asked > 0 and harvest.stage != :past {
+      <span class="badge warning">"You're asked for {place.more_asked} more"</span>
+    }
   } else if harvest.our_place?.answer == Answer.asked and harvest.stage != :past {
     <span class="badge warning">"You're asked"</span>
   }

@@ -74,7 +74,10 @@ view CrewList(crew: Crew) {
 view CrewRow(member: CrewMember) {
   <li>
     <Avatar name={member.name}/>
-    <div>{member.name}</div>
+    <div>
+      {member.name}
+      if member.more_asked > 0 { <small>"Asked for {member.more_asked} more"</small> }
+    </div>
     match member.answer {
       :promised => <span class="badge success">"Promised {member.hands}"</span>
       :asked => <span class="badge warning">"Asked for {member.hands}"</span>

@@ -12,6 +12,7 @@ pub view SignUp(harvest: ListedHarvest, day: OurDay) {
   live is_promised = harvest.our_place?.answer == Answer.promised
   live hands = harvest.our_place?.hands else 1
   live promised = if @is_promised { @hands } else { 0 }
+  live more = harvest.our_place?.more_asked else 0
   live decision =
     calls.deciding_on(Offer { harvest_id: harvest.id, date: harvest.date, promised: @promised })
   live open_places = harvest.details.hands - harvest.promised
@@ -33,6 +34,11 @@ pub view SignUp(harvest: ListedHarvest, day: OurDay) {
         if @open_places > 0 { "needs {@open_places} more." } else { "is full." }
       </p>
     </hgroup>
+    if @more > 0 {
+      <p class="alert">
+        "{harvest.host} asks you for {@more} more, which would make {@hands + @more} hands in all."
+      </p>
+    }
     if day.owes > 0 {
       <a class="debt" href="/book/{harvest.host_id}">
         "You owe {harvest.host} {words.days(day.owes)}."
@@ -54,11 +60,16 @@ pub view SignUp(harvest: ListedHarvest, day: OurDay) {
           name="hands"
           type="number"
           min="1"
-          value="{min(@hands, @most)}"
+          value="{min(@hands + @more, @most)}"
           required
         />
         <button class="primary">
           if @is_promised { "Change" } else { "Sign up" }
+        </button>
+      }
+      if @more > 0 {
+        <button type="button" on.click={await Server.crews.decline_more(@decision.seen)}>
+          "We can't send more"
         </button>
       }
       if @is_promised or @is_asked {

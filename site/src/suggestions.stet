@@ -65,17 +65,20 @@ fn ask(take occasion: Seen<Occasion>, take neighbors: List<Suggestion>) {
 fn hands_to_ask(neighbor: Suggestion) -> Int { max(1, neighbor.hands) }
 
 view SuggestionRow(neighbor: Suggestion, on.ask) {
+  live request =
+    "Ask for {hands_to_ask(neighbor)}{if neighbor.promised > 0 { " more" } else { "" }}"
+  live promise = if neighbor.promised > 0 { "Promised {neighbor.promised}" } else { "" }
+
   <li>
     <div>
       <strong>{neighbor.name}</strong>
       <small class.credit={neighbor.owes > 0}>{debt_text(neighbor)}</small>
-      <small>{words.dotted(["{words.hands(neighbor.free_hands)} free", neighbor.phone])}</small>
+      <small>
+        {words.dotted([@promise, "{words.hands(neighbor.free_hands)} free", neighbor.phone])}
+      </small>
     </div>
-    <button
-      aria-label="Ask for {hands_to_ask(neighbor)} from {neighbor.name}"
-      on.click={await on.ask()}
-    >
-      "Ask for {hands_to_ask(neighbor)}"
+    <button aria-label="{@request} from {neighbor.name}" on.click={await on.ask()}>
+      {@request}
     </button>
   </li>
 }
