@@ -27,14 +27,14 @@ About the functions that work things out:
 - An entry counts exactly when host and helper have given the same number, and a correction alone never makes it count.
 - Given the days that two households have worked for each other, the oldest are repaid first, and none is lost or repaid twice. Gathering those days from the saved entries is only tested.
 - The line of hands to ask starts with the oldest days that they'd return, and has nobody who is marked busy. A household that has promised hands is in it only for days that it owes beyond those. Finding who is busy and who has been asked, and sharing the places out along that line, are only tested.
-- A host's plan never counts more places as covered than the households that have yet to answer have hands free, leaving out those that are busy. That each request covers no more than it asked for, or than its own household can spare, is only tested.
+- A host's plan never counts more places as covered than the households that have yet to answer have hands free, leaving out those that are busy. That's about the total. What each request covers, and counting the open places and free hands, are only tested.
 - Apart from the rules, one function opens a saved entry, and only for its two households, or for a secretary until it counts. That no reply gives one away by other means is only tested.
 
 ## What's only tested
 That the server accepts what it should, the wording of its refusals, races, lost replies and restarts, that newcomers see nothing, that only its two households see a request for more, the village's date, accounts, and everything on the page. The suggestions are also compared with a plain model, in src/asking_model.tests.
 
 ## Worth knowing
-- Secretaries decide who is in each household, so a dishonest one could let a second account of their own into one. Each household sees who can sign in for it, and each entry shows who spoke. Admins can demote or disable each other.
+- Secretaries decide who is in each household, so a dishonest one could let a second account of their own into one, or shut a helper out before it reports. Each household sees who can sign in for it, and each entry shows who spoke. Admins can demote or disable each other.
 - A household needs someone with an email address. The app is in English, and requests show in the app and aren't mailed.
 - The page uses Stet's look, data table, dialogs, tabs, toasts and combobox. The month calendar and the knotted cords are drawn by hand, since Stet has no part for them. The desk picks a newcomer's household with a plain select, since the right one is usually chosen already.
 

@@ -62,6 +62,7 @@ fn make_plan(db: State, harvest_id: Text, tallies: Map<Text, Tally>) -> Plan {
   }
 
   for id in others {
+    // A promise counts as an answer, unless more has been asked.
     has_answered = db.places.get((harvest_id, id))?.awaited() == 0
     if has_answered { continue }
     reason = why_busy(db, id, date) else continue

@@ -10,7 +10,8 @@ import ./rows { Harvest, Place }
 import ./rules { totals_follow }
 import ./state { State }
 
-// The crew promised the old date, so they're asked again for the new one.
+// The crew promised the old date, so they're asked again for the new one. A request for more that's
+// still waiting is added to that.
 export mutation move(user: User, edit db: State, now: Now, seen: Seen<Occasion>, date: Date) {
   harvest = changeable_harvest(db, user, now, seen)
   harvests.check_coming_date(date, calendar.today(now))
