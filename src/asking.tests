@@ -287,6 +287,16 @@ test "no neighbor or secretary sees a request for more, which would give a debt 
   })
 }
 
+test "calling a harvest off doesn't give a request for more away" {
+  play(() => {
+    (quispe, mamani, id) = one_of_three()
+    outsider = each(household("Condori").client, secretary())
+    ask_for(quispe, id, mamani, 2)
+    quispe.client.send(Server.rescheduling.call_off(occasion(quispe, id)))
+    expect outsider.send(Server.crews.of_harvest(id)).members.map(it => it.hands) == [1]
+  })
+}
+
 test "of two requests for more at once just one is taken, and a promise that crosses them stands" {
   play(() => {
     (quispe, mamani, id) = one_of_three()

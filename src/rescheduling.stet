@@ -55,7 +55,7 @@ fn reset_crew(edit db: State, harvest_id: Text, date: Date, answer: Answer) {
     }
 
     place = db.places.get(key) else panic("the key has just been listed")
-    hands = place.hands + place.more_asked()
+    hands = if answer is :asked { place.hands + place.more_asked() } else { place.hands }
     db.put_place(Place { harvest_id, household_id: key.1, date, hands, answer })
   }
 }
