@@ -2,7 +2,7 @@
 
 ## Open questions
 - **Was a promise that an earlier version saved made unasked?** That wasn't recorded. We take it as unasked, so that no debtor is passed over. A debtor who had in fact answered a request may then be asked once more.
-- **What does a move do to a waiting request for more?** We ask again for both together, so a household that promised 1 and was asked for 2 more is asked for 3 on the new date. The whole village sees that number, as it does any ordinary request.
+- **What does a move do to a waiting request for more?** We ask again for both together, so a household that promised 1 and was asked for 2 more is asked for 3 on the new date. Only those two households see the 3. The rest of the village sees it asked for 1, since the difference would give a debt away.
 
 ## Rules that must always hold
 Days

@@ -58,9 +58,9 @@ pub fn neighbors_harvest(db: State, user: User, id: Str) -> Harvest {
 }
 
 // Only a debtor is asked for more hands, so the rest of the village isn't told of it.
-pub fn more_asked(viewer: Viewer, about: Harvest, place: Place) -> Int {
+pub fn visible_place(viewer: Viewer, about: Harvest, place: Place) -> Place {
   is_theirs = viewer.household_id == about.host_id or viewer.household_id == place.household_id
-  if is_theirs { place.more_asked() } else { 0 }
+  if is_theirs { place } else { Place { ..place, more: :unasked } }
 }
 
 // ## Entries

@@ -297,6 +297,24 @@ test "calling a harvest off doesn't give a request for more away" {
   })
 }
 
+test "after a move, only its two households see a request for more added to the promise" {
+  play(() => {
+    (quispe, mamani, id) = one_of_three()
+    viewers = [quispe.client, mamani.client, household("Condori").client, secretary()]
+    ask_for(quispe, id, mamani, 2)
+    for day in [8, 9] {
+      quispe.client.send(Server.rescheduling.move(occasion(quispe, id), march(day)))
+      expect hands_seen_by(viewers, id) == [3, 3, 1, 1]
+      mamani.client.send(Server.crews.decline(offer(mamani, id)))
+      expect hands_seen_by(viewers, id) == [3, 3, 1, 1]
+    }
+  })
+}
+
+fn hands_seen_by(viewers: [scenarios.TestClient], harvest_id: Text) -> List<Int> {
+  viewers.map(it => it.send(Server.crews.of_harvest(harvest_id)).members[0].hands)
+}
+
 test "of two requests for more at once just one is taken, and a promise that crosses them stands" {
   play(() => {
     (quispe, mamani, id) = one_of_three()

@@ -28,12 +28,13 @@ pub data Crew { harvest: ListedHarvest, members: List<CrewMember>, our_day: OurD
 export query of_harvest(user: User, db: State, now: Now, id: Text) -> Crew {
   viewer = access.viewer(db, user)
   harvest = access.harvest(db, viewer, id)
-  members = db.places.all().under(id).values().map(place => CrewMember {
+  places = db.places.all().under(id).values().map(it => access.visible_place(viewer, harvest, it))
+  members = places.map(place => CrewMember {
     household_id: place.household_id,
     name: db.household(place.household_id).name,
-    hands: place.hands,
+    hands: place.stated_hands(),
     answer: place.answer,
-    more_asked: access.more_asked(viewer, harvest, place),
+    more_asked: place.more_asked(),
   })
 
   Crew {
@@ -114,13 +115,16 @@ export mutation decline(user: User, edit db: State, now: Now, seen: Seen<Offer>)
   Offer { harvest_id, date, .. } = check_offer(db, user, now, seen)
   place =
     db.places.get((harvest_id, household_id)) else fail calls.invalid("You aren't in that crew.")
+
+  // A later move asks again for the whole of a request, but only for the promise that's taken back.
+  more: More = if place.answer is :promised { :closed } else { place.more }
   db.put_place(Place {
     harvest_id,
     household_id,
     date,
     hands: place.hands,
     answer: :declined,
-    more: :closed,
+    more,
   })
 }
 

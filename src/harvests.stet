@@ -48,7 +48,7 @@ pub fn listed(db: State, viewer: Viewer, now: Moment, id: Str) -> ListedHarvest 
     promised: db.crew_size(id),
     is_ours: viewer.household_id == harvest.host_id,
     our_place: place.map(it => OurPlace {
-      hands: it.hands,
+      hands: it.stated_hands(),
       answer: it.answer,
       more_asked: it.more_asked(),
     }),

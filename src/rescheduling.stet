@@ -11,7 +11,7 @@ import ./rules { totals_follow }
 import ./state { State }
 
 // The crew promised the old date, so they're asked again for the new one. A request for more that's
-// still waiting is added to that.
+// still waiting goes with that.
 export mutation move(user: User, edit db: State, now: Now, seen: Seen<Occasion>, date: Date) {
   harvest = changeable_harvest(db, user, now, seen)
   harvests.check_coming_date(date, calendar.today(now))
@@ -55,8 +55,7 @@ fn reset_crew(edit db: State, harvest_id: Text, date: Date, answer: Answer) {
     }
 
     place = db.places.get(key) else panic("the key has just been listed")
-    hands = if answer is :asked { place.hands + place.more_asked() } else { place.hands }
-    db.put_place(Place { harvest_id, household_id: key.1, date, hands, answer })
+    db.put_place(Place { ..place, harvest_id, household_id: key.1, date, answer })
   }
 }
 

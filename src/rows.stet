@@ -51,11 +51,12 @@ pub HarvestIndexes is store.Indexes<Text, Harvest> {
 }
 
 // Whether the host has asked for hands on top of a promise. It's `closed` once the household has
-// answered any request, or has backed out.
+// answered a request by promising, has said that it can't send more, or has backed out.
 pub type More = unasked | asked(Hands) | closed
 
-// A household's place in a crew. `hands` is how many it promised, or was asked for, and `more` only
-// applies to a promise.
+// A household's place in a crew. `hands` is how many it promised, or was asked for. The whole
+// village sees that, so a request for more is kept apart in `more`, even once a move has freed the
+// promise.
 pub data Place {
   harvest_id: Text,
   household_id: Text,
@@ -74,7 +75,12 @@ pub fn Place.promised(self) -> Int {
 
 // The hands in a request that's waiting for the household's answer.
 pub fn Place.awaited(self) -> Int {
-  if @answer is :asked { @hands } else { @more_asked() }
+  if @answer is :asked { @stated_hands() } else { @more_asked() }
+}
+
+// The hands that the answer is about. A move asks again for a promise and its `more` together.
+pub fn Place.stated_hands(self) -> Int {
+  if @answer != :promised and @more is :asked(hands) { @hands + hands } else { @hands }
 }
 
 pub fn Place.more_asked(self) -> Int {
