@@ -34,6 +34,15 @@ pub fn work_has_happened(before: State, tx: Tx, was: Entry?, now: Entry) -> Bool
   harvest.host_id == now.host_id and harvest.date == now.date and now.date <= calendar.today(tx.now)
 }
 
+// This looks at the harvest as it is afterward, so one change can't both record and call off.
+pub fn harvest_went_ahead(after: State, was: Entry?, now: Entry) -> Bool {
+  was is not none or after.harvests.get(now.harvest_id)?.is_called_off == false
+}
+
+pub fn has_two_households(was: Entry?, now: Entry) -> Bool {
+  was is not none or now.host_id != now.helper_id
+}
+
 pub fn correction_is_impartial(before: State, tx: Tx, was: Entry?, now: Entry) -> Bool {
   if was?.correction == now.correction { return true }
   earlier = was else return false

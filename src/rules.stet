@@ -2,6 +2,7 @@
 // after it, and reads only the rows that changed.
 import time { Date }
 import server/saved_state { Tx }
+import ../share/values { Answer }
 import ./calendar
 import ./roles { Role }
 import ./rows { Place }
@@ -48,6 +49,38 @@ pub fn past_harvests_are_final(before: State, after: State, tx: Tx) -> Bool {
   after.harvests.all_old_rows(before.harvests, harvest => harvest.date >= calendar.today(tx.now))
 }
 
+pub fn worked_harvests_stay(before: State, after: State) -> Bool {
+  after.harvests.all_changes(before.harvests, (id, was, now) => {
+    was is none
+      or (was?.date == now?.date and was?.is_called_off == now?.is_called_off)
+      or after.entries.count_under(id) == 0
+  })
+}
+
+pub fn calling_off_is_final(before: State, after: State) -> Bool {
+  stays_off = after.harvests.all_old_rows(before.harvests, harvest => not harvest.is_called_off)
+  crew_is_freed = after.harvests.all_changes(before.harvests, (id, _, now) => {
+    now?.is_called_off != true or has_no_promises(after, id)
+  })
+
+  nobody_joins = after.places.all_changes(before.places, (key, _, now) => {
+    now?.answer == Answer.released or after.harvests.get(key.0)?.is_called_off != true
+  })
+
+  stays_off and crew_is_freed and nobody_joins
+}
+
+fn has_no_promises(db: State, harvest_id: Text) -> Bool {
+  db.places.all().under(harvest_id).values().all(place => place.answer != :promised)
+}
+
+pub fn hosts_stay_out_of_crews(before: State, after: State) -> Bool {
+  after.places.all_changes(before.places, (key, was, _) => {
+    (harvest_id, household_id) = key
+    was is not none or after.harvests.get(harvest_id)?.host_id != household_id
+  })
+}
+
 // A host may ask for hands or let them go, but only a household itself promises or declines.
 pub fn answers_are_own(before: State, after: State, tx: Tx) -> Bool {
   after.places.all_changes(before.places, (key, was, now) => {
@@ -84,9 +117,7 @@ pub fn promises_keep_their_date(before: State, after: State) -> Bool {
   })
 
   none_are_carried = after.harvests.all_changes(before.harvests, (id, was, now) => {
-    was is none
-      or was?.date == now?.date
-      or after.places.all().under(id).values().all(place => place.answer != :promised)
+    was is none or was?.date == now?.date or has_no_promises(after, id)
   })
 
   new_promises_match and none_are_carried

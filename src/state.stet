@@ -170,6 +170,18 @@ pub State is saved_state.Stored {
     )
     proved require kept_past
 
+    kept_worked = tx.keeps_rule(
+      "a harvest is never moved or called off once work is recorded",
+      rules.worked_harvests_stay(before, after),
+    )
+    proved require kept_worked
+
+    kept_call_offs = tx.keeps_rule(
+      "calling a harvest off is final, and frees its whole crew",
+      rules.calling_off_is_final(before, after),
+    )
+    proved require kept_call_offs
+
     kept_answers = tx.keeps_rule(
       "only a household itself promises its hands",
       rules.answers_are_own(before, after, tx),
@@ -222,6 +234,25 @@ pub State is saved_state.Stored {
     )
     proved require kept_time
 
+    kept_work = tx.keeps_rule(
+      "no work is recorded at a harvest that's called off",
+      all_entries(before, after, (was, now) => entry_rules.harvest_went_ahead(after, was, now)),
+    )
+    proved require kept_work
+
+    kept_sides = tx.keeps_rule(
+      "a host is never its own helper",
+      rules.hosts_stay_out_of_crews(before, after)
+        and all_entries(before, after, entry_rules.has_two_households),
+    )
+    proved require kept_sides
+
+    kept_keys = tx.keeps_rule(
+      "a helper has just one entry at each harvest",
+      entries_have_own_keys(before, after),
+    )
+    proved require kept_keys
+
     kept_corrections = tx.keeps_rule(
       "only an impartial secretary corrects an entry, and only in a dispute",
       all_entries(
@@ -246,6 +277,13 @@ pub State is saved_state.Stored {
 fn all_entries(before: State, after: State, rule: fn(Entry?, Entry) -> Bool) -> Bool {
   after.entries.all_changes(before.entries, (_, was, now) => {
     opened(now) is some(entry) and rule(opened(was), entry)
+  })
+}
+
+// A second entry for the same work, under another key, would count its days twice.
+fn entries_have_own_keys(before: State, after: State) -> Bool {
+  after.entries.all_changes(before.entries, (key, _, now) => {
+    opened(now) is some(entry) and key == (entry.harvest_id, entry.helper_id)
   })
 }
 

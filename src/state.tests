@@ -100,6 +100,26 @@ test "a harvest never changes once its day has ended" {
   expect broken_rule(before, "rosa", db => db.harvests.put("pampa", changed)) == broken
 }
 
+fn call_off(edit db: State, id: Text) {
+  db.harvests.put(id, Harvest { ..db.harvest(id), is_called_off: true })
+}
+
+test "calling a harvest off is final, and frees its whole crew" {
+  var before = village()
+  set_place(edit before, "pampa", 1)
+  expect broken_rule(before, "rosa", db => call_off(edit db, "pampa")).contains("whole crew")
+  expect broken_rule(before, "rosa", db => {
+    call_off(edit db, "pampa")
+    set_place(edit db, "pampa", 1, :released)
+  }) == ""
+
+  call_off(edit before, "loma")
+  expect broken_rule(before, "rosa", db => set_harvest(edit db, "loma", 4)).contains("is final")
+  expect broken_rule(before, "mario", db => set_place(edit db, "loma", 1)).contains("is final")
+  expect broken_rule(before, "rosa", db => set_place(edit db, "loma", 1, :asked))
+    .contains("is final")
+}
+
 test "a host asks, and only a household itself promises" {
   expect broken_rule(village(), "mario", db => set_place(edit db, "pampa", 1)) == ""
   expect broken_rule(village(), "rosa", db => set_place(edit db, "pampa", 1, :asked)) == ""
@@ -218,6 +238,47 @@ test "work is only recorded at a harvest whose date has come" {
   set_harvest(edit before, "pampa", 4, tomorrows.date)
   entry = each(tomorrows, recorded)
   expect broken_rule(before, "rosa", db => set_entry(edit db, entry)).contains("has come")
+}
+
+test "a harvest is never moved or called off once work is recorded" {
+  var before = village()
+  set_entry(edit before, recorded)
+  (id, broken) =
+    each(("loma", ""), ("pampa", "a harvest is never moved or called off once work is recorded"))
+  later = harvest_day.with_day(20)
+  expect broken_rule(before, "rosa", db => call_off(edit db, id)) == broken
+  expect broken_rule(before, "rosa", db => set_harvest(edit db, id, 4, later)) == broken
+  expect broken_rule(before, "rosa", db => set_harvest(edit db, id, 9)) == ""
+}
+
+test "no work is recorded at a harvest that's called off" {
+  var before = village()
+  call_off(edit before, "pampa")
+  expect broken_rule(before, "rosa", db => set_entry(edit db, recorded))
+    == "no work is recorded at a harvest that's called off"
+}
+
+test "a host is never its own helper" {
+  own_day = Private("quispe", Entry { ..recorded, helper_id: "quispe" })
+  expect broken_rule(village(), "rosa", db => db.entries.put(("pampa", "quispe"), own_day))
+    .contains("own helper")
+
+  answer = each(Answer.asked, :promised)
+  own_place = Place {
+    harvest_id: "pampa",
+    household_id: "quispe",
+    date: harvest_day,
+    hands: 1,
+    answer,
+  }
+
+  expect broken_rule(village(), "rosa", db => db.put_place(own_place)).contains("own helper")
+}
+
+test "a helper has just one entry at each harvest" {
+  key: (Text, Text) = each(("loma", "mamani"), ("pampa", "condori"))
+  expect broken_rule(village(), "rosa", db => db.entries.put(key, Private("quispe", recorded)))
+    .contains("just one entry")
 }
 
 test "only an impartial secretary corrects an entry, and only in a dispute" {
