@@ -63,7 +63,7 @@ export query waiting(_: Staff, db: State) -> List<Newcomer> {
 
 // With no `household_id`, the household that they described is added to the village.
 export mutation let_in(
-  staff: Staff,
+  _: Staff,
   edit db: State,
   edit tx: Tx,
   seen: Seen<Applicant>,
@@ -76,7 +76,7 @@ export mutation let_in(
     households.check_name_is_free(db, home_id, person.details.name)
     db.households.insert(home_id, Household { details: person.details })
   } else {
-    access.check_may_add_to_household(staff.id, person.person_id)
+    access.check_may_add_to_household(tx.user_id, person.person_id)
     households.check_exists(db, home_id)
   }
 

@@ -69,6 +69,7 @@ spec fn is_reset_if(
   if is_due and before.places.row(key) is not none {
     after.places.row(key) is some(place)
       and place.answer == answer
+      and place.hands == before.places.row(key)?.hands
       and key == (place.harvest_id, place.household_id)
   } else {
     after.places.row(key) == before.places.row(key)

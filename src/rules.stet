@@ -24,6 +24,14 @@ pub fn secretary_lets_in(before: State, after: State, tx: Tx) -> Bool {
   after.residents.all_changes(before.residents, (_, _, _) => is_secretary(tx))
 }
 
+// A secretary who could walk into a household could confirm days for it.
+pub fn nobody_lets_themselves_in(before: State, after: State, tx: Tx) -> Bool {
+  after.residents.all_changes(before.residents, (id, _, now) => {
+    resident = now else return true
+    id != tx.user_id or not before.households.has(resident.household_id)
+  })
+}
+
 pub fn households_are_own(before: State, after: State, tx: Tx) -> Bool {
   after.households.all_changes(before.households, (id, was, now) => {
     now is not none and if was is none { is_secretary(tx) } else { acts_for(before, tx, id) }
@@ -107,6 +115,21 @@ pub fn promises_stand(before: State, after: State, tx: Tx) -> Bool {
       or acts_for(before, tx, household_id)
       or after.harvests.get(harvest_id)?.date != before.harvests.get(harvest_id)?.date
       or after.harvests.get(harvest_id)?.is_called_off == true
+  })
+}
+
+// So no move, call-off or refusal can copy a request for more to where the whole village sees it.
+pub fn only_promises_set_hands(before: State, after: State, tx: Tx) -> Bool {
+  after.places.all_changes(before.places, (key, was, now) => {
+    was is none
+      or was?.hands == now?.hands
+      or (now?.answer == Answer.promised and acts_for(before, tx, key.1))
+  })
+}
+
+pub fn past_crews_are_final(before: State, after: State, tx: Tx) -> Bool {
+  after.places.all_changes(before.places, (key, _, _) => {
+    before.harvests.get(key.0) is some(harvest) and harvest.date >= calendar.today(tx.now)
   })
 }
 

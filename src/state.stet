@@ -146,6 +146,12 @@ pub State is saved_state.Stored {
     )
     proved require kept_residents
 
+    kept_secretaries = tx.keeps_rule(
+      "nobody lets themselves into a household that's already here",
+      rules.nobody_lets_themselves_in(before, after, tx),
+    )
+    proved require kept_secretaries
+
     kept_households = tx.keeps_rule(
       "a secretary adds a household, only its own people change it, and nobody removes it",
       rules.households_are_own(before, after, tx),
@@ -193,6 +199,18 @@ pub State is saved_state.Stored {
       rules.promises_stand(before, after, tx),
     )
     proved require kept_promises
+
+    kept_numbers = tx.keeps_rule(
+      "the hands that the village sees in a place change only by a promise",
+      rules.only_promises_set_hands(before, after, tx),
+    )
+    proved require kept_numbers
+
+    kept_past_crews = tx.keeps_rule(
+      "a crew never changes once its day has ended",
+      rules.past_crews_are_final(before, after, tx),
+    )
+    proved require kept_past_crews
 
     kept_dates = tx.keeps_rule(
       "a promise is for its harvest's date, and never follows it to another",

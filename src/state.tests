@@ -65,6 +65,15 @@ test "only a secretary lets someone into a household, or takes them out" {
     .contains("lets someone in")
 }
 
+test "a secretary may join a new household, but not one that's already here" {
+  (id, broken) =
+    each(("ticona", ""), ("quispe", "nobody lets themselves into a household that's already here"))
+  expect broken_rule(village(), "tomas", :secretary, db => {
+    set_hands(edit db, "ticona", 3)
+    db.residents.put("tomas", Resident { household_id: id })
+  }) == broken
+}
+
 test "only its own people change a household" {
   expect broken_rule(village(), "rosa", db => set_hands(edit db, "quispe", 5)) == ""
   expect broken_rule(village(), "celia", :secretary, db => set_hands(edit db, "quispe", 5))
@@ -153,6 +162,34 @@ test "only the host asks for more, just once, and only the household answers" {
 
   before.put_place(answered)
   expect broken_rule(before, "rosa", db => db.put_place(asked)).contains("itself")
+}
+
+test "no call-off, move or refusal adds a request for more to the hands that the village sees" {
+  var before = village()
+  set_place(edit before, "pampa", 1)
+  before.set_more("pampa", "mamani", :asked(2))
+  (hands, broken) =
+    each((1, ""), (3, "the hands that the village sees in a place change only by a promise"))
+  expect broken_rule(before, "rosa", db => {
+    call_off(edit db, "pampa")
+    set_place(edit db, "pampa", hands, :released)
+  }) == broken
+
+  expect broken_rule(before, "rosa", db => {
+    set_harvest(edit db, "pampa", 4, harvest_day.with_day(20))
+    set_place(edit db, "pampa", hands, :asked)
+  }) == broken
+
+  expect broken_rule(before, "mario", db => set_place(edit db, "pampa", hands, :declined)) == broken
+  expect broken_rule(before, "mario", db => set_place(edit db, "pampa", hands)) == ""
+}
+
+test "a crew never changes once its day has ended" {
+  (day, broken) = each((10, ""), (9, "a crew never changes once its day has ended"))
+  var before = village()
+  set_harvest(edit before, "pampa", 4, harvest_day.with_day(day))
+  (user_id, answer) = each(("rosa", Answer.asked), ("mario", Answer.declined))
+  expect broken_rule(before, user_id, db => set_place(edit db, "pampa", 1, answer)) == broken
 }
 
 test "no household promises more hands on one date than it has" {
