@@ -37,6 +37,13 @@ export mutation remove(user: User, edit db: State, id: Text) {
 
 // These words follow the household's name.
 pub fn why_busy(db: State, id: Text, date: Date) -> Text? {
+  claim (result is not none) == is_busy(db, id, date)
+
+  // The reason that's given is true.
+  claim if result == "has its own harvest" { hosts_on(db, id, date) }
+  claim if result == "is away" { has_absence_on(db, id, date) }
+  claim if result == "has no hands free" { db.spare_hands(id, date) <= 0 }
+
   if db.harvests.count_by(it => it.hosting, (id, date)) > 0 { return "has its own harvest" }
   if is_away(db, id, date) { return "is away" }
   if db.free_hands(id, date) <= 0 { return "has no hands free" }
@@ -45,4 +52,26 @@ pub fn why_busy(db: State, id: Text, date: Date) -> Text? {
 
 fn is_away(db: State, household_id: Str, date: Date) -> Bool {
   db.absences.all().under(household_id).values().any(away => away.first <= date <= away.last)
+}
+
+// What it means to be busy, in terms of the saved rows and with no index.
+pub spec fn is_busy(db: State, household_id: Text, date: Date) -> Bool {
+  hosts_on(db, household_id, date)
+    or has_absence_on(db, household_id, date)
+    or db.spare_hands(household_id, date) <= 0
+}
+
+spec fn hosts_on(db: State, household_id: Text, date: Date) -> Bool {
+  any id: Text {
+    db.harvests.row(id) is some(harvest)
+      and harvest.host_id == household_id
+      and harvest.date == date
+      and not harvest.is_called_off
+  }
+}
+
+spec fn has_absence_on(db: State, household_id: Text, date: Date) -> Bool {
+  any key: (Text, Text) {
+    key.0 == household_id and db.absences.row(key) is some(away) and away.first <= date <= away.last
+  }
 }

@@ -1,5 +1,6 @@
 import test_tabs { css }
 import server/scenarios
+import ./crews
 import ./main { play }
 import ./village { household, march, post_harvest, sign_up }
 
@@ -30,5 +31,18 @@ test "days away can't be backward, over, or on top of a promise" {
     )
     expect mamani.client.send(Server.absences.add(march(first), march(last))) fails e
       and e.message == message
+  })
+}
+
+test "a household is away from its first day to its last, and not on the days beside them" {
+  play(() => {
+    (quispe, mamani) = (household("Quispe"), household("Mamani"))
+    mamani.client.send(Server.absences.add(march(5), march(7)))
+    reasons = [4, 5, 7, 8].map(day => {
+      crew = mamani.client.send(Server.crews.of_harvest(post_harvest(quispe, march(day))))
+      crew.our_day?.why_busy else ""
+    })
+
+    expect reasons == ["", "is away", "is away", ""]
   })
 }

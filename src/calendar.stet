@@ -4,7 +4,15 @@ import time { Date }
 // Bolivia's clocks don't change during the year.
 const behind_utc = 4h
 
-pub fn today(now: Moment) -> Date { time.date(now - behind_utc) }
+pub fn today(now: Moment) -> Date {
+  // The rules and the mutations both call this, so only this claim would notice a mistake in it.
+  // It covers the years from 1970 to after 6000.
+  claim if 0 <= now.ms() < 1 << 47 {
+    result.start_of_day() + 4h <= now < result.start_of_day() + 28h
+  }
+
+  time.date(now - behind_utc)
+}
 
 pub fn in_words(date: Date) -> Text { "{time.month_names[date.month - 1]} {date.day}" }
 

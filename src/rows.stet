@@ -68,7 +68,8 @@ pub data Place {
 
 pub fn Place.promised(self) -> Int {
   // The totals and the rules about them both call this, so only this claim would notice a mistake.
-  claim result == @hands or (result == 0 and @answer != :promised)
+  claim if @answer is :promised { result == @hands }
+  claim if @answer is :asked | :declined | :released { result == 0 }
 
   if @answer is :promised { @hands } else { 0 }
 }

@@ -219,3 +219,24 @@ pub spec fn totals_follow(before: State, after: State) -> Bool {
 
   by_date and by_harvest
 }
+
+// Whether the saved totals, which the rules and the plan go by, are the sums of the promises.
+spec fn has_true_totals(db: State) -> Bool {
+  by_date = every key: (Text, Date) {
+    (db.promised.row(key) else 0)
+      == db.places.sum(it => if (it.household_id, it.date) == key { it.promised() } else { 0 })
+  }
+
+  by_harvest = every id: Text {
+    (db.crew_sizes.row(id) else 0)
+      == db.places.sum(it => if it.harvest_id == id { it.promised() } else { 0 })
+  }
+
+  by_date and by_harvest
+}
+
+// `State.rules` has every change prove `totals_follow`, so they always are.
+pub proof fn totals_are_always_true(before: State, after: State) {
+  claim has_true_totals(State {})
+  claim if has_true_totals(before) and totals_follow(before, after) { has_true_totals(after) }
+}

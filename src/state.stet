@@ -66,6 +66,9 @@ pub fn State.harvest(self, id: Str) -> Harvest {
 pub fn State.crew_size(self, harvest_id: Str) -> Int { @crew_sizes.get(harvest_id) else 0 }
 
 pub fn State.open_places(self, harvest_id: Str) -> Int {
+  claim @harvests.row(harvest_id) is some(harvest)
+    and result == harvest.details.hands - (@crew_sizes.row(harvest_id) else 0)
+
   @harvest(harvest_id).details.hands - @crew_size(harvest_id)
 }
 
@@ -74,7 +77,15 @@ pub fn State.promised_on(self, household_id: Str, date: Date) -> Int {
 }
 
 pub fn State.free_hands(self, household_id: Str, date: Date) -> Int {
+  claim result == @spare_hands(household_id, date)
+
   @household(household_id).hands - @promised_on(household_id, date)
+}
+
+// Only a household's promises for that very date take its hands.
+pub spec fn State.spare_hands(self, household_id: Str, date: Date) -> Int {
+  (@households.row(household_id)?.details.hands else 0)
+    - (@promised.row((household_id, date)) else 0)
 }
 
 // The first date, from `today` on, for which the household has promised more than `hands`.
