@@ -1,10 +1,13 @@
 // Who may see and do what. Queries and mutations get their rows from these functions, and don't
 // test the user themselves.
+part proofs/access
+
 import calls
 import server/backend { User }
 import server/private_rows { Private }
 import ../share/values { Side }
 import ./entry { Entry }
+import ./proofs/walks
 import ./roles { Role }
 import ./rows { Harvest, Place }
 import ./state { State }
@@ -73,9 +76,31 @@ pub fn read_entry(viewer: Viewer, stored: Private<Entry>) -> Entry? {
       or (viewer.is_secretary and found.counted_days() is none)
   }
 
+  // And they always do.
+  claim result == seen_by(viewer, stored)
+
   inside = try stored.read(private_rows.read_as(stored.owner))
   is_on_desk = viewer.is_secretary and inside.status() != :counted
   if inside.side_of(viewer.household_id) is not none or is_on_desk { inside } else { none }
+}
+
+// The inside of a row, which only a proof may look at like this.
+pub spec fn contents(stored: Private<Entry>) -> Entry? {
+  stored.read(private_rows.read_as(stored.owner))
+}
+
+pub spec fn saved_entries(db: State) -> [Entry] {
+  db.entries.entries().filter_map(row => contents(row.1))
+}
+
+pub spec fn is_party(viewer: Viewer, about: Entry) -> Bool {
+  viewer.household_id == about.host_id or viewer.household_id == about.helper_id
+}
+
+pub spec fn seen_by(viewer: Viewer, stored: Private<Entry>) -> Entry? {
+  inside = try contents(stored)
+  is_on_desk = viewer.is_secretary and inside.counted_days() is none
+  if is_party(viewer, inside) or is_on_desk { inside } else { none }
 }
 
 // This is none both if there's no entry and if it's someone else's.
@@ -93,11 +118,16 @@ pub fn entries_of_harvest(db: State, viewer: Viewer, id: Str) -> List<Entry> {
 }
 
 pub fn own_entries(db: State, viewer: Viewer) -> List<Entry> {
+  // The index finds each of the household's entries once, and no others.
+  claim result == saved_entries(db).filter(it => is_party(viewer, it))
+
   own_id = viewer.household_id else return []
-  db.entries
-    .all_with_key(it => it.household, own_id)
-    .values()
-    .filter_map(stored => read_entry(viewer, stored))
+  rows = db.entries.all_with_key(it => it.household, own_id).to_list()
+  prove every row in rows { identical(db.entries.row(row.0), some(row.1)) }
+  prove every row in rows { is_own_row(viewer, row) }
+  proof walks.is_table_filtered(rows, db.entries.entries(), row => is_own_row(viewer, row))
+  proof own_rows_are_read(db.entries.entries(), viewer)
+  rows.filter_map(row => read_entry(viewer, row.1))
 }
 
 pub fn open_entries(db: State, viewer: Viewer) -> List<Entry> {

@@ -32,8 +32,13 @@ pub fn tally(we_worked: [Date], they_worked: [Date]) -> Tally {
   }
 }
 
-spec fn Tally.our_days(self) -> [Date] { @repaid.map(it => it.ours) + @they_owe }
-spec fn Tally.their_days(self) -> [Date] { @repaid.map(it => it.theirs) + @we_owe }
+pub spec fn Tally.our_days(self) -> [Date] { @repaid.map(it => it.ours) + @they_owe }
+pub spec fn Tally.their_days(self) -> [Date] { @repaid.map(it => it.theirs) + @we_owe }
+
+// The oldest days are the ones that are repaid, and only one household owes any.
+pub spec fn Tally.is_settled(self) -> Bool {
+  is_in_order(@our_days()) and is_in_order(@their_days()) and (@they_owe.is_empty() or @we_owe.is_empty())
+}
 
 spec fn is_in_order(dates: [Date]) -> Bool {
   every i in 1..dates.size { dates[i - 1] <= dates[i] }

@@ -1,4 +1,6 @@
 // A household's ayni book. Nothing here is saved: it's worked out from the entries that count.
+part proofs/book
+
 import fields
 import time { Date }
 import server/backend { User }
@@ -14,26 +16,106 @@ import ./state { State }
 
 // The viewer's count with each household that it has an entry with, by that household's id.
 pub fn tallies(db: State, viewer: Viewer) -> Map<Text, Tally> {
+  claim if viewer.household_id is some(own_id) {
+    every id: Text {
+      if id != own_id { is_true_tally(result.get(id) else Tally {}, db, own_id, id) }
+    }
+  }
+
   var found = Map<Text, Tally>()
-  for id, shared in entries_by_neighbor(db, viewer) { found[id] = tally_with(id, shared) }
+  groups = entries_by_neighbor(db, viewer)
+  for id, shared in groups {
+    invariant every other: Text {
+      if groups.get(other) is some(group) and not _rest.has(other) {
+        found.get(other) is some(tally) and is_tally_of(tally, other, group)
+      } else {
+        not found.has(other)
+      }
+    }
+
+    found[id] = tally_with(id, shared)
+  }
+
+  prove every id: Text {
+    is_tally_of(found.get(id) else Tally {}, id, shared_with(db, viewer, id))
+  }
+
+  prove every id: Text {
+    if viewer.household_id is some(own_id) and id != own_id {
+      is_true_tally(found.get(id) else Tally {}, db, own_id, id)
+    }
+  } by {
+    shared_entries_are_enough(found.get(id) else Tally {}, db, viewer, id)
+  }
+
   found
 }
 
+// Every day that has counted between the two households is in it once, on the side that worked it.
+pub spec fn is_true_tally(tally: Tally, db: State, own_id: Text, neighbor_id: Text) -> Bool {
+  tally.is_settled() and every day: Date {
+    tally.our_days().count_of(day)
+        == days_worked(access.saved_entries(db), own_id, neighbor_id, day)
+      and tally.their_days().count_of(day)
+        == days_worked(access.saved_entries(db), neighbor_id, own_id, day)
+  }
+}
+
+spec fn days_worked(all: [Entry], helper_id: Text, host_id: Text, day: Date) -> Int {
+  all.sum(it => if it.helper_id == helper_id and it.host_id == host_id {
+    agreed_on(it, day)
+  } else {
+    0
+  })
+}
+
+spec fn agreed_on(entry: Entry, day: Date) -> Int {
+  if entry.date == day
+      and entry.host_word is some(word)
+      and entry.helper_word?.hands == word.hands {
+    word.hands
+  } else {
+    0
+  }
+}
+
 fn entries_by_neighbor(db: State, viewer: Viewer) -> Map<Text, List<Entry>> {
+  claim every id: Text { (result.get(id) else []) == shared_with(db, viewer, id) }
+
   var groups = Map<Text, List<Entry>>()
-  for entry in access.own_entries(db, viewer) {
-    neighbor_id = if viewer.household_id == entry.host_id { entry.helper_id } else { entry.host_id }
-    groups.get_or_insert(neighbor_id, []).push(entry)
+  own = access.own_entries(db, viewer)
+  for done, entry in own {
+    invariant every id: Text {
+      (groups.get(id) else []) == own[..done].filter(it => neighbor_in(viewer, it) == id)
+    }
+
+    groups.get_or_insert(neighbor_in(viewer, entry), []).push(entry)
   }
 
   groups
 }
 
+fn neighbor_in(viewer: Viewer, entry: Entry) -> Text {
+  if viewer.household_id == entry.host_id { entry.helper_id } else { entry.host_id }
+}
+
 fn tally_with(neighbor_id: Str, shared: [Entry]) -> Tally {
-  ayni.tally(
-    we_worked: counted_days(shared.filter(entry => entry.host_id == neighbor_id)),
-    they_worked: counted_days(shared.filter(entry => entry.helper_id == neighbor_id)),
-  )
+  claim is_tally_of(result, neighbor_id, shared)
+
+  we_worked = counted_days(shared.filter(entry => entry.host_id == neighbor_id))
+  they_worked = counted_days(shared.filter(entry => entry.helper_id == neighbor_id))
+  tally = ayni.tally(we_worked, they_worked)
+  prove every day: Date { tally.our_days().count_of(day) == we_worked.count_of(day) } by {
+    permutation_count_of(tally.our_days(), we_worked, day)
+  }
+
+  prove every day: Date {
+    tally.their_days().count_of(day) == they_worked.count_of(day)
+  } by {
+    permutation_count_of(tally.their_days(), they_worked, day)
+  }
+
+  tally
 }
 
 fn counted_days(worked: [Entry]) -> List<Date> {
@@ -46,6 +128,9 @@ fn counted_days(worked: [Entry]) -> List<Date> {
         and entry.helper_word?.hands == word.hands
     }
   }
+
+  // No day that has counted is dropped or doubled.
+  claim every day: Date { result.count_of(day) == worked.sum(it => agreed_on(it, day)) }
 
   worked.flat_map(entry => List.filled(entry.counted_days() else 0, entry.date))
 }
@@ -83,12 +168,18 @@ export query neighbors(user: User, db: State) -> List<Balance> {
 pub data Page { neighbor: HouseholdDetails, tally: Tally, entries: List<ShownEntry> }
 
 export query with_neighbor(user: User, db: State, id: Text) -> Page {
+  claim if succeeds and db.household_of(user.id) is some(own_id) and id != own_id {
+    is_true_tally(result.tally, db, own_id, id)
+  }
+
   viewer = access.viewer(db, user)
   households.check_exists(db, id)
   shared = entries_by_neighbor(db, viewer).get(id) else []
+  tally = tally_with(id, shared)
+  proof shared_entries_are_enough(tally, db, viewer, id)
   Page {
     neighbor: db.household(id),
-    tally: tally_with(id, shared),
+    tally,
     entries: shared
       .sorted_by(entry => entry.date)
       .reversed()
