@@ -44,6 +44,8 @@ export query plan(user: User, db: State, now: Now, id: Text) -> Plan? {
 }
 
 fn make_plan(db: State, harvest_id: Text, tallies: Map<Text, Tally>) -> Plan {
+  proved require are_hosts_tallies(db, harvest_id, tallies)
+
   // The host is never told that more places are covered than there are hands to cover them.
   claim db.open_places(harvest_id) - result.unasked
     <= db.places.all().under(harvest_id).values().sum(place => might_come(db, place))
@@ -53,6 +55,8 @@ fn make_plan(db: State, harvest_id: Text, tallies: Map<Text, Tally>) -> Plan {
   unasked = others.filter(id => db.places.get((harvest_id, id))?.is_unasked_promise() else true)
   neighbors =
     Map.of(unasked, id => (id, neighbor(db, id, harvest_id, date, tallies.get(id) else Tally {})))
+  proof debts_are_in_order(db, harvest_id, tallies)
+  prove every id, it in neighbors { it.id == id and it.owes.sorted((a, b) => a < b) }
   covered = db.places.all().under(harvest_id).values().sum(place => places_covered(db, place))
   var made = Plan { unasked: max(0, db.open_places(harvest_id) - covered) }
   for id, hands in lineup.fill(made.unasked, neighbors.values()) {
@@ -71,6 +75,21 @@ fn make_plan(db: State, harvest_id: Text, tallies: Map<Text, Tally>) -> Plan {
   }
 
   made
+}
+
+spec fn are_hosts_tallies(db: State, harvest_id: Text, tallies: Map<Text, Tally>) -> Bool {
+  db.harvests.row(harvest_id) is some(harvest) and every id: Text {
+    id == harvest.host_id or book.is_true_tally(tallies.get(id) else Tally {}, db, harvest.host_id, id)
+  }
+}
+
+proof fn debts_are_in_order(db: State, harvest_id: Text, tallies: Map<Text, Tally>) {
+  require are_hosts_tallies(db, harvest_id, tallies)
+  claim every id: Text { db.harvests.row(harvest_id)?.host_id == id or (tallies.get(id) else Tally {}).they_owe.sorted((a, b) => a < b) }
+
+  prove every id: Text { if db.harvests.row(harvest_id)?.host_id != id { (tallies.get(id) else Tally {}).they_owe.sorted((a, b) => a < b) } } by {
+    ayni.oldest_debt_is_first(tallies.get(id) else Tally {})
+  }
 }
 
 // The hands that a household has to spare, if it has yet to answer its request.

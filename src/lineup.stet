@@ -1,5 +1,7 @@
 // Whom a host should ask. Every free hand in the village is put in one line, and the crew is filled
 // from its front.
+part proofs/lineup
+
 import time { Date }
 
 // `owes` has the days that they owe the host, oldest first, and `is_owed` counts the host's debt to
@@ -25,6 +27,8 @@ data Hand { household_id: Text, turn: Int, repays: Date?, is_owed: Size }
 
 // The hands that it has promised took its first turns, and so stand for its oldest days.
 fn free_hands(neighbor: Neighbor) -> List<Hand> {
+  claim are_hands_of(neighbor, result)
+
   List.filled_by(neighbor.hands_to_ask(), i => Hand {
     household_id: neighbor.id,
     turn: neighbor.promised + i,
@@ -38,6 +42,8 @@ const no_date = Date { year: 9999, month: 12, day: 31 }
 // Hands that return no day put the host in debt. So they're spread over the households, starting
 // with those that the host owes least.
 fn line_up(neighbors: [Neighbor]) -> List<Hand> {
+  proved require can_be_lined_up(neighbors)
+
   // Nobody stands ahead of someone who would return an older day, or any day if they return none.
   claim every later in 0..result.size {
     every earlier in 0..later {
@@ -68,17 +74,141 @@ fn line_up(neighbors: [Neighbor]) -> List<Hand> {
     min(it.free_hands, max(0, it.owes.size - it.promised))
   })
 
-  neighbors.flat_map(free_hands)
-    .sorted_by(hand => (hand.repays is none, hand.repays else no_date, hand.turn, hand.is_owed))
+  // Each of a household's hands stands there just once, and in turn.
+  claim every it in neighbors { are_hands_of(it, from_household(result, it.id)) }
+  claim result.sorted(is_ahead)
+
+  hands = neighbors.flat_map(free_hands)
+  spec unsorted = hands
+  line = hands.sorted_by(
+    hand => (hand.repays is none, hand.repays else no_date, hand.turn, hand.is_owed)
+  )
+  prove line.sorted(is_ahead)
+  prove every it in neighbors { are_hands_of(it, from_household(line, it.id)) } by {
+    hands_stay_together(neighbors, other => free_hands(other), it.id)
+    sorting_keeps_turns(unsorted, line, it)
+  }
+
+  line
 }
 
 // Every household that could come, in the order to ask them, with how many of the `places` it
 // should fill. That's 0 for those who are in reserve.
 pub fn fill(places: Int, neighbors: [Neighbor]) -> Map<Text, Int> {
+  proved require can_be_lined_up(neighbors)
+
+  // Every place is given out, unless the village runs out of hands.
+  claim result.values().sum() == min(max(0, places), neighbors.sum(it => it.most_to_ask()))
+
+  // Just those who could come are listed, and none for more hands than it may be asked for.
+  claim every id, _ in result {
+    any it in neighbors { it.id == id }
+  }
+
+  claim every it in neighbors {
+    result.has(it.id) == (it.most_to_ask() > 0)
+      and 0 <= (result.get(it.id) else 0) <= it.most_to_ask()
+  }
+
+  // No place goes to one household while another has a hand left that should come first.
+  claim every it in neighbors {
+    every other in neighbors {
+      is_fair(it, result.get(it.id) else 0, other, result.get(other.id) else 0)
+    }
+  }
+
+  // They're listed in that order too.
+  claim every later in 0..result.size {
+    every earlier in 0..later {
+      every it in neighbors {
+        every other in neighbors {
+          if it.id == result.keys()[earlier] and other.id == result.keys()[later] {
+            not comes_first(other, 0, it, 0)
+          }
+        }
+      }
+    }
+  }
+
   var shares = Map<Text, Int>()
-  for position, hand in line_up(neighbors) {
+  line = line_up(neighbors)
+  spec cut = min(max(0, places), line.size)
+  for position, hand in line {
+    invariant shares.values().sum() == min(position, cut)
+    invariant every id: Text {
+      (shares.get(id) else 0) == from_household(line[..min(position, cut)], id).size
+    }
+
+    invariant identical(shares.keys(), households_in(line[..position]))
+    invariant every id: Text {
+      shares.has(id) == (from_household(line[..position], id).size > 0)
+    }
+
     shares.get_or_insert(hand.household_id, 0) += if position < places { 1 } else { 0 }
   }
 
+  prove every it in neighbors {
+    every other in neighbors {
+      is_fair(it, shares.get(it.id) else 0, other, shares.get(other.id) else 0)
+    }
+  } by {
+    front_is_fair(line, cut, it, other)
+  }
+
+  proof households_are_in_order(line)
   shares
+}
+
+// ## What the claims mean
+
+pub spec fn can_be_lined_up(neighbors: [Neighbor]) -> Bool {
+  neighbors.all_distinct(it => it.id) and every it in neighbors { it.owes.sorted((a, b) => a < b) }
+}
+
+pub spec fn Neighbor.most_to_ask(self) -> Int {
+  if @is_busy {
+    0
+  } else if @promised == 0 {
+    @free_hands
+  } else {
+    min(@free_hands, max(0, @owes.size - @promised))
+  }
+}
+
+// Whether `it` should be asked before `other`, when each already has these shares of the places.
+pub spec fn comes_first(it: Neighbor, share: Int, other: Neighbor, other_share: Int) -> Bool {
+  (turn, other_turn) = (it.promised + share, other.promised + other_share)
+  (day, other_day) = (it.owes.get(turn), other.owes.get(other_turn))
+  if day != other_day { return is_older(day, other_day) }
+  turn < other_turn or (turn == other_turn and it.is_owed < other.is_owed)
+}
+
+// Any day that's owed comes before none.
+spec fn is_older(day: Date?, other: Date?) -> Bool {
+  day is some(first) and if other is some(second) { first < second }
+}
+
+// Whether the last place that `it` was given shouldn't have gone to `other`.
+pub spec fn is_fair(it: Neighbor, share: Int, other: Neighbor, other_share: Int) -> Bool {
+  share == 0
+    or other_share == other.most_to_ask()
+    or not comes_first(other, other_share, it, share - 1)
+}
+
+spec fn are_hands_of(neighbor: Neighbor, hands: [Hand]) -> Bool {
+  hands.size == neighbor.most_to_ask() and every i in 0..hands.size {
+    hands[i].household_id == neighbor.id
+      and hands[i].turn == neighbor.promised + i
+      and hands[i].repays == neighbor.owes.get(neighbor.promised + i)
+      and hands[i].is_owed == neighbor.is_owed
+  }
+}
+
+spec fn from_household(hands: [Hand], id: Text) -> [Hand] {
+  hands.filter(it => it.household_id == id)
+}
+
+spec fn is_ahead(hand: Hand, other: Hand) -> Bool {
+  if hand.repays != other.repays { return is_older(hand.repays, other.repays) }
+  hand.turn < other.turn or (hand.turn == other.turn and hand.is_owed < other.is_owed)
 }
