@@ -3,6 +3,7 @@ import calls { Seen }
 import time { Date }
 import server/backend { Now, User }
 import ../share/values { Hands }
+import ./absences
 import ./absences { why_busy }
 import ./access
 import ./ayni { Tally }
@@ -50,6 +51,9 @@ fn make_plan(db: State, harvest_id: Text, tallies: Map<Text, Tally>) -> Plan {
   claim db.open_places(harvest_id) - result.unasked
     <= db.places.all().under(harvest_id).values().sum(place => might_come(db, place))
 
+  // Each request counts for just what its own household could send.
+  claim result.unasked == max(0, db.open_places(harvest_id) - db.places.all().under(harvest_id).values().sum(place => min(requested(place), might_come(db, place))))
+
   Harvest { host_id, date, .. } = db.harvest(harvest_id)
   others = db.households.all_by(it => it.name).keys().filter(id => id != host_id)
   unasked = others.filter(id => db.places.get((harvest_id, id))?.is_unasked_promise() else true)
@@ -96,15 +100,27 @@ proof fn debts_are_in_order(db: State, harvest_id: Text, tallies: Map<Text, Tall
 spec fn might_come(db: State, place: Place) -> Int {
   Place { household_id, date, .. } = place
   is_waiting = place.answer is :asked or (place.answer is :promised and place.more is :asked(_))
-  if is_waiting and why_busy(db, household_id, date) is none {
-    db.free_hands(household_id, date)
+  if is_waiting and not absences.is_busy(db, household_id, date) {
+    db.spare_hands(household_id, date)
   } else {
     0
   }
 }
 
+// A move asks again for a promise and a request for more together.
+spec fn requested(place: Place) -> Int {
+  more = if place.more is :asked(hands) { hands } else { 0 }
+  match place.answer {
+    :asked => place.hands + more
+    :promised => more
+    :declined | :released => 0
+  }
+}
+
 // A request that's waiting covers only the places that its household could still fill.
 fn places_covered(db: State, place: Place) -> Int {
+  claim result == min(requested(place), might_come(db, place))
+
   Place { household_id, date, .. } = place
   if why_busy(db, household_id, date) is not none { return 0 }
   min(place.awaited(), db.free_hands(household_id, date))

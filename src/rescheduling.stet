@@ -45,13 +45,13 @@ fn changeable_harvest(db: State, user: User, now: Moment, seen: Seen<Occasion>) 
 fn reset_crew(edit db: State, harvest_id: Text, date: Date, answer: Answer) {
   require answer != :promised
   claim only_frees_hands(old db, db) and totals_follow(old db, db)
-  claim every key: (Text, Text) { is_reset_if(key.0 == harvest_id, old db, db, key, answer) }
+  claim every key: (Text, Text) { is_reset_if(key.0 == harvest_id, old db, db, key, date, answer) }
 
   keys = db.places.all().under(harvest_id).keys()
   for done, key in keys {
     invariant only_frees_hands(old db, db) and totals_follow(old db, db)
     invariant every other: (Text, Text) {
-      is_reset_if(keys[..done].has(other), old db, db, other, answer)
+      is_reset_if(keys[..done].has(other), old db, db, other, date, answer)
     }
 
     place = db.places.get(key) else panic("the key has just been listed")
@@ -64,11 +64,12 @@ spec fn is_reset_if(
   before: State,
   after: State,
   key: (Text, Text),
+  date: Date,
   answer: Answer,
 ) -> Bool {
   if is_due and before.places.row(key) is not none {
     after.places.row(key) is some(place)
-      and place.answer == answer
+      and (place.date, place.answer) == (date, answer)
       and place.hands == before.places.row(key)?.hands
       and key == (place.harvest_id, place.household_id)
   } else {

@@ -133,6 +133,19 @@ pub fn past_crews_are_final(before: State, after: State, tx: Tx) -> Bool {
   })
 }
 
+// The plan goes by this date to say whether a household could fill a request.
+pub fn places_have_harvests_date(before: State, after: State) -> Bool {
+  new_places_match = after.places.all_changes(before.places, (key, _, now) => {
+    after.harvests.get(key.0)?.date == now?.date
+  })
+
+  all_are_moved = after.harvests.all_changes(before.harvests, (id, was, now) => {
+    was is none or was?.date == now?.date or after.places.all().under(id).values().all(place => place.date == now?.date)
+  })
+
+  new_places_match and all_are_moved
+}
+
 pub fn promises_keep_their_date(before: State, after: State) -> Bool {
   new_promises_match = after.places.all_changes(before.places, (_, _, now) => {
     place = now else return true

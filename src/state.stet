@@ -229,6 +229,12 @@ pub State is saved_state.Stored {
     )
     proved require kept_dates
 
+    kept_requests = tx.keeps_rule(
+      "a request is for its harvest's date, and moves with it",
+      rules.places_have_harvests_date(before, after),
+    )
+    proved require kept_requests
+
     kept_hands = tx.keeps_rule(
       "no household promises more hands on one date than it has",
       rules.promises_fit_households(before, after, tx),

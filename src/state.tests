@@ -28,8 +28,14 @@ fn set_harvest(edit db: State, id: Text, hands: Int, date: Date = harvest_day) {
 }
 
 // Gives the Mamanis a place, with none of the mutations' checks.
-fn set_place(edit db: State, harvest_id: Text, hands: Int, answer: Answer = :promised) {
-  db.put_place(Place { harvest_id, household_id: "mamani", date: harvest_day, hands, answer })
+fn set_place(
+  edit db: State,
+  harvest_id: Text,
+  hands: Int,
+  answer: Answer = :promised,
+  date: Date = harvest_day,
+) {
+  db.put_place(Place { harvest_id, household_id: "mamani", date, hands, answer })
 }
 
 fn set_hands(edit db: State, id: Text, hands: Int) {
@@ -177,7 +183,7 @@ test "no call-off, move or refusal adds a request for more to the hands that the
 
   expect broken_rule(before, "rosa", db => {
     set_harvest(edit db, "pampa", 4, harvest_day.with_day(20))
-    set_place(edit db, "pampa", hands, :asked)
+    set_place(edit db, "pampa", hands, :asked, harvest_day.with_day(20))
   }) == broken
 
   expect broken_rule(before, "mario", db => set_place(edit db, "pampa", hands, :declined)) == broken
@@ -219,6 +225,17 @@ test "a promise is for its harvest's date" {
   expect broken_rule(before, "rosa", db => set_harvest(edit db, "pampa", 4, later))
     .contains(wrong_date)
   expect broken_rule(before, "mario", db => set_place(edit db, "loma", 1)).contains(wrong_date)
+}
+
+test "a request is for its harvest's date, and moves with it" {
+  later = harvest_day.with_day(20)
+  var before = village()
+  set_place(edit before, "pampa", 2, :asked)
+  set_harvest(edit before, "loma", 4, later)
+  expect broken_rule(before, "rosa", db => set_harvest(edit db, "pampa", 4, later))
+    .contains("moves with it")
+  expect broken_rule(before, "rosa", db => set_place(edit db, "loma", 1, :asked))
+    .contains("moves with it")
 }
 
 // ## Entries
