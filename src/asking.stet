@@ -1,4 +1,6 @@
 // The suggestions that a host sees, and asking a neighbor for hands.
+part proofs/asking
+
 import calls { Seen }
 import time { Date }
 import server/backend { Now, User }
@@ -52,47 +54,191 @@ fn make_plan(db: State, harvest_id: Text, tallies: Map<Text, Tally>) -> Plan {
     <= db.places.all().under(harvest_id).values().sum(place => might_come(db, place))
 
   // Each request counts for just what its own household could send.
-  claim result.unasked == max(0, db.open_places(harvest_id) - db.places.all().under(harvest_id).values().sum(place => min(requested(place), might_come(db, place))))
+  claim result.unasked == max(
+    0,
+    db.open_places(harvest_id) - db.places.all()
+      .under(harvest_id)
+      .values()
+      .sum(place => min(requested(place), might_come(db, place))),
+  )
+
+  // Every household that can be asked is suggested, and no other. So nobody who is busy is.
+  claim every id: Text {
+    result.suggestions.any(it => it.id == id) == (hands_to_spare(db, harvest_id, tallies, id) > 0)
+  }
+
+  claim every it in result.suggestions { is_true_suggestion(db, harvest_id, tallies, it) }
+
+  // A place is only left over if everyone has been given all that they can take.
+  claim result.suggestions.sum(it => it.hands) <= result.unasked
+  claim result.suggestions.sum(it => it.hands) == result.unasked
+    or every it in result.suggestions { it.hands == hands_to_spare(db, harvest_id, tallies, it.id) }
+
+  claim starts_with_oldest_days(result.suggestions, tallies)
 
   Harvest { host_id, date, .. } = db.harvest(harvest_id)
   others = db.households.all_by(it => it.name).keys().filter(id => id != host_id)
-  unasked = others.filter(id => db.places.get((harvest_id, id))?.is_unasked_promise() else true)
-  neighbors =
-    Map.of(unasked, id => (id, neighbor(db, id, harvest_id, date, tallies.get(id) else Tally {})))
-  proof debts_are_in_order(db, harvest_id, tallies)
-  prove every id, it in neighbors { it.id == id and it.owes.sorted((a, b) => a < b) }
   covered = db.places.all().under(harvest_id).values().sum(place => places_covered(db, place))
-  var made = Plan { unasked: max(0, db.open_places(harvest_id) - covered) }
-  for id, hands in lineup.fill(made.unasked, neighbors.values()) {
-    made.suggestions.push(
-      suggestion(db, neighbors.get(id) else panic("only neighbors are lined up"), hands)
+  unasked = max(0, db.open_places(harvest_id) - covered)
+  neighbors = unasked_neighbors(db, harvest_id, tallies, others)
+  proof debts_are_in_order(db, harvest_id, tallies)
+  suggestions = suggest(db, neighbors, unasked)
+  proof line_starts_with_oldest_days(db, harvest_id, tallies, neighbors, suggestions)
+  Plan {
+    unasked,
+    suggestions,
+    skipped: others.filter_map(id => skipped(db, id, harvest_id, date, tallies)),
+  }
+}
+
+// Those of `others` who have neither been asked nor answered, by id.
+fn unasked_neighbors(
+  db: State,
+  harvest_id: Text,
+  tallies: Map<Text, Tally>,
+  others: [Text],
+) -> Map<Text, lineup.Neighbor> {
+  proved require are_the_others(db, harvest_id, others)
+  claim are_true_neighbors(db, harvest_id, tallies, result)
+
+  date = db.harvest(harvest_id).date
+  unasked = others.filter(id => db.places.get((harvest_id, id))?.is_unasked_promise() else true)
+  found =
+    Map.of(unasked, id => (id, neighbor(db, id, harvest_id, date, tallies.get(id) else Tally {})))
+  prove every id: Text {
+    unasked.has(id) or hands_to_spare(db, harvest_id, tallies, id) == 0
+  }
+
+  prove every id: Text { found.has(id) == unasked.has(id) }
+  prove every id, it in found { it.id == id and it.owes == days_owed(tallies, id) }
+  prove every id, it in found {
+    it.is_busy == absences.is_busy(db, id, date) and it.free_hands == db.spare_hands(id, date)
+  }
+
+  prove every id, it in found {
+    it.promised == (db.places.row((harvest_id, id))?.promised() else 0)
+  }
+
+  prove every id, it in found {
+    it.most_to_ask() == hands_to_spare(db, harvest_id, tallies, id)
+  }
+
+  found
+}
+
+fn suggest(db: State, neighbors: Map<Text, lineup.Neighbor>, places: Size) -> List<Suggestion> {
+  proved require every id, it in neighbors { it.id == id and it.owes.sorted((a, b) => a < b) }
+  claim every id, it in neighbors { result.any(one => one.id == id) == (it.most_to_ask() > 0) }
+  claim are_of_neighbors(result, neighbors)
+  claim result.sum(it => it.hands) <= places
+  claim result.sum(it => it.hands) == places
+    or every it in result { it.hands == neighbors[it.id].most_to_ask() }
+  claim are_in_line(result, neighbors)
+
+  line = neighbors.values()
+  shares = lineup.fill(places, line)
+  made = shares.map(
+    (id, hands) => suggestion(
+      db,
+      neighbors.get(id) else panic("only neighbors are lined up"),
+      hands,
     )
+  )
+  prove made.size == shares.size
+  prove every i in 0..made.size {
+    made[i].id == shares.keys()[i] and made[i].hands == shares.values()[i]
   }
 
-  for id in others {
-    // A promise counts as an answer, unless more has been asked.
-    has_answered = db.places.get((harvest_id, id))?.awaited() == 0
-    if has_answered { continue }
-    reason = why_busy(db, id, date) else continue
-    owes = tallies.get(id)?.they_owe.size else 0
-    made.skipped.push(Skipped { id, name: db.household(id).name, owes, reason })
-  }
-
+  prove made.map(it => it.hands) == shares.values()
+  prove every _, it in neighbors { line.has(it) }
+  prove every it in made { shares.get(it.id) == it.hands and neighbors.has(it.id) }
+  prove every it in made { line.has(neighbors[it.id]) and neighbors[it.id].id == it.id }
+  prove every id, _ in shares { made.any(it => it.id == id) }
   made
+}
+
+fn skipped(
+  db: State,
+  id: Text,
+  harvest_id: Text,
+  date: Date,
+  tallies: Map<Text, Tally>,
+) -> Skipped? {
+  // A promise counts as an answer, unless more has been asked.
+  has_answered = db.places.get((harvest_id, id))?.awaited() == 0
+  if has_answered { return none }
+  reason = try why_busy(db, id, date)
+  Skipped { id, name: db.household(id).name, owes: tallies.get(id)?.they_owe.size else 0, reason }
+}
+
+// The most hands that a household may be suggested for.
+spec fn hands_to_spare(db: State, harvest_id: Text, tallies: Map<Text, Tally>, id: Text) -> Int {
+  harvest = db.harvests.row(harvest_id) else return 0
+  if db.households.row(id) is none
+      or id == harvest.host_id
+      or absences.is_busy(db, id, harvest.date) {
+    return 0
+  }
+
+  place = db.places.row((harvest_id, id)) else return db.spare_hands(id, harvest.date)
+  if place.answer != :promised or place.more != :unasked { return 0 }
+  min(db.spare_hands(id, harvest.date), max(0, days_owed(tallies, id).size - place.hands))
+}
+
+spec fn days_owed(tallies: Map<Text, Tally>, id: Text) -> [Date] {
+  (tallies.get(id) else Tally {}).they_owe
+}
+
+spec fn is_true_suggestion(
+  db: State,
+  harvest_id: Text,
+  tallies: Map<Text, Tally>,
+  it: Suggestion,
+) -> Bool {
+  owed = days_owed(tallies, it.id)
+  0 <= it.hands <= hands_to_spare(db, harvest_id, tallies, it.id)
+    and it.owes == owed.size
+    and it.since == owed.first()
+    and it.promised == (db.places.row((harvest_id, it.id))?.promised() else 0)
+    and db.harvests.row(harvest_id) is some(harvest)
+    and it.free_hands == db.spare_hands(it.id, harvest.date)
+}
+
+spec fn starts_with_oldest_days(suggestions: [Suggestion], tallies: Map<Text, Tally>) -> Bool {
+  is_in_order = every later in 0..suggestions.size {
+    every earlier in 0..later {
+      suggestions[earlier].id != suggestions[later].id
+        and not lineup.is_older(
+          day_returned(tallies, suggestions[later], 0),
+          day_returned(tallies, suggestions[earlier], 0),
+        )
+    }
+  }
+
+  // No place returns a later day, or none, while a free hand could return an older one.
+  none_is_passed_over = every given in suggestions {
+    every other in suggestions {
+      given.hands == 0
+        or other.hands >= other.free_hands
+        or not lineup.is_older(
+          day_returned(tallies, other, other.hands),
+          day_returned(tallies, given, given.hands - 1),
+        )
+    }
+  }
+
+  is_in_order and none_is_passed_over
+}
+
+// The day that a household would return with its next hand, after its promise and `taken` more.
+spec fn day_returned(tallies: Map<Text, Tally>, it: Suggestion, taken: Int) -> Date? {
+  days_owed(tallies, it.id).get(it.promised + taken)
 }
 
 spec fn are_hosts_tallies(db: State, harvest_id: Text, tallies: Map<Text, Tally>) -> Bool {
   db.harvests.row(harvest_id) is some(harvest) and every id: Text {
-    id == harvest.host_id or book.is_true_tally(tallies.get(id) else Tally {}, db, harvest.host_id, id)
-  }
-}
-
-proof fn debts_are_in_order(db: State, harvest_id: Text, tallies: Map<Text, Tally>) {
-  require are_hosts_tallies(db, harvest_id, tallies)
-  claim every id: Text { db.harvests.row(harvest_id)?.host_id == id or (tallies.get(id) else Tally {}).they_owe.sorted((a, b) => a < b) }
-
-  prove every id: Text { if db.harvests.row(harvest_id)?.host_id != id { (tallies.get(id) else Tally {}).they_owe.sorted((a, b) => a < b) } } by {
-    ayni.oldest_debt_is_first(tallies.get(id) else Tally {})
+    id == harvest.host_id
+      or book.is_true_tally(tallies.get(id) else Tally {}, db, harvest.host_id, id)
   }
 }
 

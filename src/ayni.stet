@@ -37,7 +37,9 @@ pub spec fn Tally.their_days(self) -> [Date] { @repaid.map(it => it.theirs) + @w
 
 // The oldest days are the ones that are repaid, and only one household owes any.
 pub spec fn Tally.is_settled(self) -> Bool {
-  is_in_order(@our_days()) and is_in_order(@their_days()) and (@they_owe.is_empty() or @we_owe.is_empty())
+  is_in_order(@our_days())
+    and is_in_order(@their_days())
+    and (@they_owe.is_empty() or @we_owe.is_empty())
 }
 
 spec fn is_in_order(dates: [Date]) -> Bool {
@@ -48,6 +50,9 @@ pub proof fn oldest_debt_is_first(tally: Tally) {
   require tally.is_settled()
   claim tally.they_owe.sorted((a, b) => a < b)
 
-  prove every i in 0..tally.they_owe.size { tally.they_owe[i] == tally.our_days()[tally.repaid.size + i] }
+  prove every i in 0..tally.they_owe.size {
+    tally.they_owe[i] == tally.our_days()[tally.repaid.size + i]
+  }
+
   prove is_in_order(tally.they_owe)
 }

@@ -110,6 +110,10 @@ pub fn fill(places: Int, neighbors: [Neighbor]) -> Map<Text, Int> {
       and 0 <= (result.get(it.id) else 0) <= it.most_to_ask()
   }
 
+  // So a place is only left over if each has been given all that it can take.
+  claim result.values().sum() == max(0, places)
+    or every it in neighbors { (result.get(it.id) else 0) == it.most_to_ask() }
+
   // No place goes to one household while another has a hand left that should come first.
   claim every it in neighbors {
     every other in neighbors {
@@ -184,7 +188,7 @@ pub spec fn comes_first(it: Neighbor, share: Int, other: Neighbor, other_share: 
 }
 
 // Any day that's owed comes before none.
-spec fn is_older(day: Date?, other: Date?) -> Bool {
+pub spec fn is_older(day: Date?, other: Date?) -> Bool {
   day is some(first) and if other is some(second) { first < second }
 }
 

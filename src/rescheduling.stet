@@ -45,7 +45,9 @@ fn changeable_harvest(db: State, user: User, now: Moment, seen: Seen<Occasion>) 
 fn reset_crew(edit db: State, harvest_id: Text, date: Date, answer: Answer) {
   require answer != :promised
   claim only_frees_hands(old db, db) and totals_follow(old db, db)
-  claim every key: (Text, Text) { is_reset_if(key.0 == harvest_id, old db, db, key, date, answer) }
+  claim every key: (Text, Text) {
+    is_reset_if(key.0 == harvest_id, old db, db, key, date, answer)
+  }
 
   keys = db.places.all().under(harvest_id).keys()
   for done, key in keys {

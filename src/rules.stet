@@ -140,7 +140,9 @@ pub fn places_have_harvests_date(before: State, after: State) -> Bool {
   })
 
   all_are_moved = after.harvests.all_changes(before.harvests, (id, was, now) => {
-    was is none or was?.date == now?.date or after.places.all().under(id).values().all(place => place.date == now?.date)
+    was is none
+      or was?.date == now?.date
+      or after.places.all().under(id).values().all(place => place.date == now?.date)
   })
 
   new_places_match and all_are_moved
