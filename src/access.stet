@@ -114,7 +114,14 @@ pub fn entry(db: State, viewer: Viewer, harvest_id: Text, helper_id: Text) -> En
 }
 
 pub fn entries_of_harvest(db: State, viewer: Viewer, id: Str) -> List<Entry> {
-  db.entries.all().under(id).values().filter_map(stored => read_entry(viewer, stored))
+  claim result == db.entries.entries()
+    .filter(row => is_seen_at(viewer, id, row))
+    .filter_map(row => contents(row.1))
+
+  rows = db.entries.all().under(id).to_list()
+  proof walks.is_table_filtered(rows, db.entries.entries(), row => row.0.0 == id)
+  proof harvests_rows_are_read(db.entries.entries(), viewer, id)
+  rows.filter_map(row => read_entry(viewer, row.1))
 }
 
 pub fn own_entries(db: State, viewer: Viewer) -> List<Entry> {
@@ -131,7 +138,23 @@ pub fn own_entries(db: State, viewer: Viewer) -> List<Entry> {
 }
 
 pub fn open_entries(db: State, viewer: Viewer) -> List<Entry> {
-  db.entries.all_by(it => it.open).values().filter_map(stored => read_entry(viewer, stored))
+  // A secretary gets every entry that hasn't counted, and no other.
+  claim every it in result { it.counted_days() is none and saved_entries(db).has(it) }
+  claim if viewer.is_secretary {
+    every it in saved_entries(db) { it.counted_days() is not none or result.has(it) }
+  }
+
+  rows = db.entries.all_by(it => it.open).to_list()
+  prove every row in rows { identical(db.entries.row(row.0), some(row.1)) }
+  prove every row in rows { contents(row.1) is some(it) and it.counted_days() is none }
+  prove every row in rows { contents(row.1) is some(it) and saved_entries(db).has(it) }
+  prove every row in db.entries.entries() {
+    if contents(row.1) is some(it) and it.counted_days() is none {
+      any other in rows { identical(other, row) }
+    }
+  }
+
+  rows.filter_map(row => read_entry(viewer, row.1))
 }
 
 // Returns why the viewer may not correct this entry, or none if they may.

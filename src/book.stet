@@ -22,20 +22,7 @@ pub fn tallies(db: State, viewer: Viewer) -> Map<Text, Tally> {
     }
   }
 
-  var found = Map<Text, Tally>()
-  groups = entries_by_neighbor(db, viewer)
-  for id, shared in groups {
-    invariant every other: Text {
-      if groups.get(other) is some(group) and not _rest.has(other) {
-        found.get(other) is some(tally) and is_tally_of(tally, other, group)
-      } else {
-        not found.has(other)
-      }
-    }
-
-    found[id] = tally_with(id, shared)
-  }
-
+  found = tally_each(by_neighbor(viewer, access.own_entries(db, viewer)))
   prove every id: Text {
     is_tally_of(found.get(id) else Tally {}, id, shared_with(db, viewer, id))
   }
@@ -46,6 +33,27 @@ pub fn tallies(db: State, viewer: Viewer) -> Map<Text, Tally> {
     }
   } by {
     shared_entries_are_enough(found.get(id) else Tally {}, db, viewer, id)
+  }
+
+  found
+}
+
+fn tally_each(groups: Map<Text, List<Entry>>) -> Map<Text, Tally> {
+  claim every id: Text {
+    is_tally_of(result.get(id) else Tally {}, id, groups.get(id) else [])
+  }
+
+  var found = Map<Text, Tally>()
+  for id, shared in groups {
+    invariant every other: Text {
+      if groups.get(other) is some(group) and not _rest.has(other) {
+        found.get(other) is some(tally) and is_tally_of(tally, other, group)
+      } else {
+        not found.has(other)
+      }
+    }
+
+    found[id] = tally_with(id, shared)
   }
 
   found
@@ -79,11 +87,12 @@ spec fn agreed_on(entry: Entry, day: Date) -> Int {
   }
 }
 
-fn entries_by_neighbor(db: State, viewer: Viewer) -> Map<Text, List<Entry>> {
-  claim every id: Text { (result.get(id) else []) == shared_with(db, viewer, id) }
+fn by_neighbor(viewer: Viewer, own: [Entry]) -> Map<Text, List<Entry>> {
+  claim every id: Text {
+    (result.get(id) else []) == own.filter(it => neighbor_in(viewer, it) == id)
+  }
 
   var groups = Map<Text, List<Entry>>()
-  own = access.own_entries(db, viewer)
   for done, entry in own {
     invariant every id: Text {
       (groups.get(id) else []) == own[..done].filter(it => neighbor_in(viewer, it) == id)
@@ -174,7 +183,7 @@ export query with_neighbor(user: User, db: State, id: Text) -> Page {
 
   viewer = access.viewer(db, user)
   households.check_exists(db, id)
-  shared = entries_by_neighbor(db, viewer).get(id) else []
+  shared = by_neighbor(viewer, access.own_entries(db, viewer)).get(id) else []
   tally = tally_with(id, shared)
   proof shared_entries_are_enough(tally, db, viewer, id)
   Page {

@@ -3,6 +3,7 @@ import time { Date }
 import server/backend { Now, User }
 import ./absences
 import ./access { Viewer }
+import ./entry { Entry }
 import ./book
 import ./book { Balance }
 import ./calendar
@@ -27,14 +28,26 @@ pub data Overview {
 // This is none for someone who has no household.
 export query overview(user: User, db: State, now: Now) -> Overview? {
   viewer = try access.find_viewer(db, user)
-  (own_id, date) = (try viewer.household_id, calendar.today(now))
-  balances = book.balances(db, viewer)
+  own_id = try viewer.household_id
+  make_overview(db, viewer, own_id, now, book.balances(db, viewer), access.own_entries(db, viewer))
+}
+
+fn make_overview(
+  db: State,
+  viewer: Viewer,
+  own_id: Text,
+  now: Moment,
+  balances: [Balance],
+  own_entries: [Entry],
+) -> Overview {
+  date = calendar.today(now)
   ahead = db.harvests
     .all_by(it => it.date)
     .from(date)
     .keys()
     .map(id => harvests.listed(db, viewer, now, id))
-  uncounted = access.own_entries(db, viewer).filter(entry => entry.status() != :counted)
+  recorded = Set.of(own_entries.map(entry => (entry.harvest_id, entry.helper_id)))
+  uncounted = own_entries.filter(entry => entry.status() != :counted)
   open = uncounted.sorted_by(entry => entry.date).map(entry => entries.shown(db, viewer, entry))
   hosted = db.harvests.all_by(it => it.hosting).under(own_id).keys()
   Overview {
@@ -43,7 +56,7 @@ export query overview(user: User, db: State, now: Now) -> Overview? {
     to_confirm: open.filter(is_our_turn),
     with_others: open.filter(entry => not is_our_turn(entry)),
     to_record: hosted
-      .filter(id => needs_roll_call(db, viewer, id, date))
+      .filter(id => needs_roll_call(db, recorded, id, date))
       .map(id => harvests.listed(db, viewer, now, id)),
     asked: ahead.filter(needs_our_answer),
     coming: ahead.filter(is_on_our_calendar),
@@ -58,11 +71,9 @@ fn is_our_turn(entry: ShownEntry) -> Bool {
   entry.put_to_us is not none and entry.status != :disputed
 }
 
-fn needs_roll_call(db: State, viewer: Viewer, id: Text, today: Date) -> Bool {
+fn needs_roll_call(db: State, recorded: Set<(Text, Text)>, id: Text, today: Date) -> Bool {
   crew = db.places.all().under(id).values().filter(place => place.answer is :promised)
-  crew.any(
-    place => place.date <= today and access.entry(db, viewer, id, place.household_id) is none
-  )
+  crew.any(place => place.date <= today and not recorded.has((id, place.household_id)))
 }
 
 fn needs_our_answer(harvest: ListedHarvest) -> Bool {

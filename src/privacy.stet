@@ -1,0 +1,215 @@
+// Proves that no reply, and no refusal, depends on an entry that its caller may not see. A debt is
+// worked out from entries, so this covers debts too. Each proof calls the export itself, on two
+// States that differ only in such entries. Nothing calls this code.
+part proofs/privacy
+
+import calls { Seen }
+import time { Date, YearMonth }
+import server/backend { Now, Staff, User }
+import server/private_rows { Private }
+import ../share/values { Hands, HandsOrNone, Note }
+import ./absences
+import ./access
+import ./access { Row, Viewer }
+import ./asking
+import ./book
+import ./crews
+import ./desk
+import ./entries
+import ./entries { Figures }
+import ./entry { Entry }
+import ./harvests
+import ./harvests { Occasion }
+import ./households
+import ./newcomers
+import ./proofs/walks
+import ./rescheduling
+import ./roles { Role }
+import ./state { State }
+import ./today
+
+// This doesn't call access.stet's tests, or a mistake there would change the rule with the code.
+spec fn may_see(household_id: Text?, is_secretary: Bool, row: Private<Entry>?) -> Bool {
+  stored = row else return false
+  entry = access.contents(stored) else return false
+  household_id == entry.host_id
+    or household_id == entry.helper_id
+    or (is_secretary and entry.counted_days() is none)
+}
+
+spec fn agree_for(household_id: Text?, is_secretary: Bool, db: State, other: State) -> Bool {
+  every key: (Text, Text) {
+    (row, other_row) = (db.entries.row(key), other.entries.row(key))
+    if may_see(household_id, is_secretary, row) or may_see(household_id, is_secretary, other_row) {
+      identical(row, other_row)
+    }
+  }
+}
+
+// Any number of entries that the user may not see can have been added, changed or removed.
+spec fn look_alike(user: User, db: State, other: State) -> Bool {
+  household_id = db.residents.row(user.id)?.household_id
+  differ_only_in_entries(db, other)
+    and agree_for(household_id, user.role >= Role.secretary.rank(), db, other)
+}
+
+spec fn differ_only_in_entries(db: State, other: State) -> Bool {
+  identical(other, State { ..db, entries: other.entries })
+}
+
+pub type Outcome<T, E> = replied(T) | refused(E)
+
+pub fn outcome<T, E>(call: fn() -> T fails E) -> Outcome<T, E> {
+  :replied(call() catch failure { return :refused(failure) })
+}
+
+pub fn reply_alike<T, E>(
+  db: State,
+  other: State,
+  query: fn(State) -> T fails E,
+) -> ProofOnly<Bool> {
+  (first, second) = (outcome(() => query(db)), outcome(() => query(other)))
+  proof_only(identical(first, second))
+}
+
+// ## Queries
+
+// Every query that reads the State for a villager. Add a case for each new one.
+pub type Query =
+  | days_away
+  | plan(Text)
+  | neighbors
+  | with_neighbor(Text)
+  | crew(Text)
+  | entries_at(Text)
+  | in_month(YearMonth?)
+  | all_households
+  | own_household
+  | standing
+  | overview
+
+pub fn queries_hide_entries(
+  user: User,
+  db: State,
+  other: State,
+  now: Now,
+  query: Query,
+) -> ProofOnly<Bool> fails nothing {
+  proved require look_alike(user, db, other)
+  claim result
+
+  if access.find_viewer(db, user) is some(viewer) {
+    proof same_own_entries(db, other, viewer)
+    if query is :entries_at(id) {
+      proof same_rows(db, other, viewer, row => access.is_seen_at(viewer, id, row))
+    }
+  }
+
+  match query {
+    :days_away => reply_alike(db, other, it => absences.ours(user, it, now))
+    :plan(id) => reply_alike(db, other, it => asking.plan(user, it, now, id))
+    :neighbors => reply_alike(db, other, it => book.neighbors(user, it))
+    :with_neighbor(id) => reply_alike(db, other, it => book.with_neighbor(user, it, id))
+    :crew(id) => reply_alike(db, other, it => crews.of_harvest(user, it, now, id))
+    :entries_at(id) => reply_alike(db, other, it => entries.of_harvest(user, it, id))
+    :in_month(month) => reply_alike(db, other, it => harvests.in_month(user, it, now, month))
+    :all_households => reply_alike(db, other, it => households.list(user, it))
+    :own_household => reply_alike(db, other, it => households.ours(user, it))
+    :standing => reply_alike(db, other, it => newcomers.standing(user, it))
+    :overview => reply_alike(db, other, it => today.overview(user, it, now))
+  }
+}
+
+// The desk shows nothing of any entry but those that `access.open_entries` gives it, which are
+// claimed to be the ones that haven't counted.
+pub fn desk_hides_entries(staff: Staff, db: State, other: State) -> ProofOnly<Bool> fails nothing {
+  proved require differ_only_in_entries(db, other)
+  claim result
+
+  viewer = access.find_viewer(db, User.of_staff(staff)) else return proof_only(true)
+  if access.open_entries(db, viewer) != access.open_entries(other, viewer) {
+    return proof_only(true)
+  }
+
+  reply_alike(db, other, it => desk.open_entries(staff, it))
+}
+
+// ## Mutations
+
+// The store's rules keep this true of every entry that's saved.
+pub spec fn entries_are_in_place(db: State) -> Bool {
+  every key: (Text, Text) {
+    if db.entries.row(key) is some(stored) {
+      access.contents(stored) is some(entry)
+        and key == (entry.harvest_id, entry.helper_id)
+        and db.harvests.row(key.0)?.host_id == entry.host_id
+    }
+  }
+}
+
+pub fn answer_alike<E>(
+  edit db: State,
+  edit other: State,
+  mutation: fn(edit State) fails E,
+) -> ProofOnly<Bool> {
+  (first, second) = (outcome(() => mutation(edit db)), outcome(() => mutation(edit other)))
+  proof_only(identical(first, second))
+}
+
+// Also that what's said in an entry is never copied to a table that others could see.
+fn speak_alike<E>(
+  edit db: State,
+  edit other: State,
+  mutation: fn(edit State) fails E,
+) -> ProofOnly<Bool> {
+  (first, second) = (outcome(() => mutation(edit db)), outcome(() => mutation(edit other)))
+  proof_only(identical(first, second) and differ_only_in_entries(old db, db))
+}
+
+// Every mutation that reads an entry. Add a case for each new one.
+pub type Mutation =
+  | ask(Seen<Occasion>, Text, Hands)
+  | move(Seen<Occasion>, Date)
+  | call_off(Seen<Occasion>)
+  | record(Text, Text, HandsOrNone)
+  | report(Text, Hands)
+  | answer(Seen<Figures>, HandsOrNone, Note)
+  | correct(Seen<Figures>, HandsOrNone, Note)
+
+pub fn mutations_hide_entries(
+  user: User,
+  edit db: State,
+  edit other: State,
+  now: Now,
+  mutation: Mutation,
+) -> ProofOnly<Bool> fails nothing {
+  proved require look_alike(user, db, other), entries_are_in_place(db), entries_are_in_place(other)
+  claim result
+
+  if access.find_viewer(db, user) is some(viewer) {
+    proof same_own_entries(db, other, viewer)
+    if mutation is :move(seen, _) | :call_off(seen) {
+      proof same_work(db, other, viewer, seen.value.harvest_id)
+    }
+  }
+
+  match mutation {
+    :ask(seen, id, hands) =>
+      answer_alike(edit db, edit other, it => asking.ask(user, edit it, now, seen, id, hands))
+    :move(seen, date) =>
+      answer_alike(edit db, edit other, it => rescheduling.move(user, edit it, now, seen, date))
+    :call_off(seen) =>
+      answer_alike(edit db, edit other, it => rescheduling.call_off(user, edit it, now, seen))
+    :record(id, helper_id, hands) => speak_alike(
+      edit db,
+      edit other,
+      it => entries.record(user, edit it, now, id, helper_id, hands),
+    )
+    :report(id, hands) =>
+      speak_alike(edit db, edit other, it => entries.report(user, edit it, now, id, hands))
+    :answer(seen, hands, note) =>
+      speak_alike(edit db, edit other, it => entries.answer(user, edit it, seen, hands, note))
+    :correct(seen, hands, note) =>
+      speak_alike(edit db, edit other, it => desk.correct(user, edit it, seen, hands, note))
+  }
+}
