@@ -61,8 +61,18 @@ pub fn neighbors_harvest(db: State, user: User, id: Str) -> Harvest {
 }
 
 // Only a debtor is asked for more hands, so the rest of the village isn't told of it.
-pub fn visible_place(viewer: Viewer, about: Harvest, place: Place) -> Place {
-  is_theirs = viewer.household_id == about.host_id or viewer.household_id == place.household_id
+pub fn crew(db: State, viewer: Viewer, harvest_id: Text) -> List<Place> {
+  claim db.harvests.row(harvest_id) is some(found)
+    and result == visible_crew(db, viewer, harvest_id, found.host_id)
+
+  host_id = db.harvest(harvest_id).host_id
+  rows = db.places.all().under(harvest_id).to_list()
+  proof walks.is_table_filtered(rows, db.places.entries(), row => row.0.0 == harvest_id)
+  rows.map(row => visible_place(viewer, host_id, row.1))
+}
+
+pub fn visible_place(viewer: Viewer, host_id: Text, place: Place) -> Place {
+  is_theirs = viewer.household_id == host_id or viewer.household_id == place.household_id
   if is_theirs { place } else { Place { ..place, more: :unasked } }
 }
 

@@ -15,7 +15,7 @@ import ./main { play }
 import ./people { invited }
 import ./village {
   Family, apply, ask_for, entry_at, household, march, occasion, offer, post_harvest, record_hands,
-  reply, sign_up,
+  reply, sign_up, work_for,
 }
 
 // This fails if a user can see or change what's another's, or use what's only for staff. It finds
@@ -68,6 +68,30 @@ test "no neighbor or secretary can tell how many days two households have confir
       () => confirm_days(quispe, mamani, id, 1),
       () => confirm_days(quispe, mamani, id, 3),
     )
+  })
+}
+
+test "no neighbor or secretary can tell of a request for more, whatever becomes of it"
+    with scenarios {
+  set_time_limit(5m)
+  two_worlds.run(play, worlds => {
+    (quispe, mamani, condori) = (household("quispe"), household("mamani"), household("condori"))
+    work_for(quispe, host: mamani, march(-5), 3)
+    ids = [5, 6, 7, 8].map(day => post_harvest(quispe, march(day)))
+    for id in ids { sign_up(mamani, id, 1) }
+    _ = worlds.secretly(
+      owner: quispe.client,
+      outsiders: [copy condori.client, signed_in("admin")],
+      () => {
+        for id in ids[1..] { ask_for(quispe, id, mamani, 2) }
+        quispe.client.post_call(Server.asking.ask(occasion(quispe, ids[0]), mamani.id, 2))
+      },
+    )
+
+    quispe.client.send(Server.rescheduling.call_off(occasion(quispe, ids[1])))
+    quispe.client.send(Server.rescheduling.move(occasion(quispe, ids[2]), march(17)))
+    quispe.client.send(Server.rescheduling.move(occasion(quispe, ids[3]), march(18)))
+    mamani.client.send(Server.crews.decline(offer(mamani, ids[3])))
   })
 }
 

@@ -13,6 +13,7 @@ import ./book
 import ./harvests { Occasion }
 import ./households
 import ./lineup
+import ./proofs/walks
 import ./rows { Harvest, Place }
 import ./state { State }
 
@@ -43,24 +44,28 @@ export query plan(user: User, db: State, now: Now, id: Text) -> Plan? {
     return none
   }
 
-  make_plan(db, id, book.tallies(db, viewer))
+  rows = db.places.all().under(id).to_list()
+  proof walks.is_table_filtered(rows, db.places.entries(), row => row.0.0 == id)
+  make_plan(db, id, book.tallies(db, viewer), rows)
 }
 
-fn make_plan(db: State, harvest_id: Text, tallies: Map<Text, Tally>) -> Plan {
+type Crew = Map<(Text, Text), Place>
+
+fn make_plan(
+  db: State,
+  harvest_id: Text,
+  tallies: Map<Text, Tally>,
+  rows: [((Text, Text), Place)],
+) -> Plan {
+  proved require identical(rows, db.places.entries().filter(row => row.0.0 == harvest_id))
   proved require are_hosts_tallies(db, harvest_id, tallies)
 
   // The host is never told that more places are covered than there are hands to cover them.
-  claim db.open_places(harvest_id) - result.unasked
-    <= db.places.all().under(harvest_id).values().sum(place => might_come(db, place))
+  claim db.open_places(harvest_id) - result.unasked <= rows.sum(row => might_come(db, row.1))
 
   // Each request counts for just what its own household could send.
-  claim result.unasked == max(
-    0,
-    db.open_places(harvest_id) - db.places.all()
-      .under(harvest_id)
-      .values()
-      .sum(place => min(requested(place), might_come(db, place))),
-  )
+  spec could_fill = rows.sum(row => min(requested(row.1), might_come(db, row.1)))
+  claim result.unasked == max(0, db.open_places(harvest_id) - could_fill)
 
   // Every household that can be asked is suggested, and no other. So nobody who is busy is.
   claim every id: Text {
@@ -78,16 +83,18 @@ fn make_plan(db: State, harvest_id: Text, tallies: Map<Text, Tally>) -> Plan {
 
   Harvest { host_id, date, .. } = db.harvest(harvest_id)
   others = db.households.all_by(it => it.name).keys().filter(id => id != host_id)
-  covered = db.places.all().under(harvest_id).values().sum(place => places_covered(db, place))
+  crew = Map.of(rows, row => row)
+  prove is_crew(db, harvest_id, crew)
+  covered = rows.sum(row => places_covered(db, row.1))
   unasked = max(0, db.open_places(harvest_id) - covered)
-  neighbors = unasked_neighbors(db, harvest_id, tallies, others)
+  neighbors = unasked_neighbors(db, harvest_id, tallies, crew, others)
   proof debts_are_in_order(db, harvest_id, tallies)
   suggestions = suggest(db, neighbors, unasked)
   proof line_starts_with_oldest_days(db, harvest_id, tallies, neighbors, suggestions)
   Plan {
     unasked,
     suggestions,
-    skipped: others.filter_map(id => skipped(db, id, harvest_id, date, tallies)),
+    skipped: others.filter_map(id => skipped(db, id, crew.get((harvest_id, id)), date, tallies)),
   }
 }
 
@@ -96,15 +103,18 @@ fn unasked_neighbors(
   db: State,
   harvest_id: Text,
   tallies: Map<Text, Tally>,
+  crew: Crew,
   others: [Text],
 ) -> Map<Text, lineup.Neighbor> {
-  proved require are_the_others(db, harvest_id, others)
+  proved require is_crew(db, harvest_id, crew), are_the_others(db, harvest_id, others)
   claim are_true_neighbors(db, harvest_id, tallies, result)
 
   date = db.harvest(harvest_id).date
-  unasked = others.filter(id => db.places.get((harvest_id, id))?.is_unasked_promise() else true)
-  found =
-    Map.of(unasked, id => (id, neighbor(db, id, harvest_id, date, tallies.get(id) else Tally {})))
+  unasked = others.filter(id => crew.get((harvest_id, id))?.is_unasked_promise() else true)
+  found = Map.of(
+    unasked,
+    id => (id, neighbor(db, id, crew.get((harvest_id, id)), date, tallies.get(id) else Tally {})),
+  )
   prove every id: Text {
     unasked.has(id) or hands_to_spare(db, harvest_id, tallies, id) == 0
   }
@@ -157,15 +167,9 @@ fn suggest(db: State, neighbors: Map<Text, lineup.Neighbor>, places: Size) -> Li
   made
 }
 
-fn skipped(
-  db: State,
-  id: Text,
-  harvest_id: Text,
-  date: Date,
-  tallies: Map<Text, Tally>,
-) -> Skipped? {
+fn skipped(db: State, id: Text, place: Place?, date: Date, tallies: Map<Text, Tally>) -> Skipped? {
   // A promise counts as an answer, unless more has been asked.
-  has_answered = db.places.get((harvest_id, id))?.awaited() == 0
+  has_answered = place?.awaited() == 0
   if has_answered { return none }
   reason = try why_busy(db, id, date)
   Skipped { id, name: db.household(id).name, owes: tallies.get(id)?.they_owe.size else 0, reason }
@@ -272,14 +276,14 @@ fn places_covered(db: State, place: Place) -> Int {
   min(place.awaited(), db.free_hands(household_id, date))
 }
 
-fn neighbor(db: State, id: Text, harvest_id: Text, date: Date, tally: Tally) -> lineup.Neighbor {
+fn neighbor(db: State, id: Text, place: Place?, date: Date, tally: Tally) -> lineup.Neighbor {
   lineup.Neighbor {
     id,
     free_hands: db.free_hands(id, date),
     is_busy: why_busy(db, id, date) is not none,
     owes: tally.they_owe,
     is_owed: tally.we_owe.size,
-    promised: db.places.get((harvest_id, id))?.promised() else 0,
+    promised: place?.promised() else 0,
   }
 }
 

@@ -28,8 +28,7 @@ pub data Crew { harvest: ListedHarvest, members: List<CrewMember>, our_day: OurD
 export query of_harvest(user: User, db: State, now: Now, id: Text) -> Crew {
   viewer = access.viewer(db, user)
   harvest = access.harvest(db, viewer, id)
-  places = db.places.all().under(id).values().map(it => access.visible_place(viewer, harvest, it))
-  members = places.map(place => CrewMember {
+  members = access.crew(db, viewer, id).map(place => CrewMember {
     household_id: place.household_id,
     name: db.household(place.household_id).name,
     hands: place.stated_hands(),

@@ -15,6 +15,7 @@ import server/saved_state
 import ./access
 import ./people
 import ./privacy
+import ./request_privacy
 import ./routes
 import ./state { database }
 

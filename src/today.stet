@@ -11,6 +11,7 @@ import ./entries
 import ./entries { ShownEntry }
 import ./harvests
 import ./harvests { ListedHarvest }
+import ./rows { Place }
 import ./state { State }
 
 // `chances` are the harvests at which the household could return a day.
@@ -28,36 +29,53 @@ pub data Overview {
 // This is none for someone who has no household.
 export query overview(user: User, db: State, now: Now) -> Overview? {
   viewer = try access.find_viewer(db, user)
-  own_id = try viewer.household_id
-  make_overview(db, viewer, own_id, now, book.balances(db, viewer), access.own_entries(db, viewer))
+  (own_id, date) = (try viewer.household_id, calendar.today(now))
+  sort_out(db, viewer, Affairs {
+    own_id,
+    date,
+    balances: book.balances(db, viewer),
+    entries: access.own_entries(db, viewer),
+    ahead: harvests_ahead(db, viewer, now),
+    hosted: hosted_harvests(db, viewer, now, own_id),
+  })
 }
 
-fn make_overview(
-  db: State,
-  viewer: Viewer,
+// All that's read of the entries and the crews, before it's sorted into the overview's lists.
+data Affairs {
   own_id: Text,
-  now: Moment,
-  balances: [Balance],
-  own_entries: [Entry],
-) -> Overview {
-  date = calendar.today(now)
-  ahead = db.harvests
-    .all_by(it => it.date)
-    .from(date)
-    .keys()
-    .map(id => harvests.listed(db, viewer, now, id))
-  recorded = Set.of(own_entries.map(entry => (entry.harvest_id, entry.helper_id)))
-  uncounted = own_entries.filter(entry => entry.status() != :counted)
+  date: Date,
+  balances: List<Balance>,
+  entries: List<Entry>,
+  ahead: List<ListedHarvest>,
+  hosted: List<Hosted>,
+}
+
+pub data Hosted { harvest: ListedHarvest, crew: List<Place> }
+
+pub fn harvests_ahead(db: State, viewer: Viewer, now: Moment) -> List<ListedHarvest> {
+  ids = db.harvests.all_by(it => it.date).from(calendar.today(now)).keys()
+  ids.map(id => harvests.listed(db, viewer, now, id))
+}
+
+pub fn hosted_harvests(db: State, viewer: Viewer, now: Moment, own_id: Text) -> List<Hosted> {
+  ids = db.harvests.all_by(it => it.hosting).under(own_id).keys()
+  ids.map(id => Hosted {
+    harvest: harvests.listed(db, viewer, now, id),
+    crew: access.crew(db, viewer, id),
+  })
+}
+
+fn sort_out(db: State, viewer: Viewer, affairs: Affairs) -> Overview {
+  Affairs { own_id, date, balances, ahead, hosted, .. } = affairs
+  recorded = Set.of(affairs.entries.map(entry => (entry.harvest_id, entry.helper_id)))
+  uncounted = affairs.entries.filter(entry => entry.status() != :counted)
   open = uncounted.sorted_by(entry => entry.date).map(entry => entries.shown(db, viewer, entry))
-  hosted = db.harvests.all_by(it => it.hosting).under(own_id).keys()
   Overview {
     date,
     balances,
     to_confirm: open.filter(is_our_turn),
     with_others: open.filter(entry => not is_our_turn(entry)),
-    to_record: hosted
-      .filter(id => needs_roll_call(db, recorded, id, date))
-      .map(id => harvests.listed(db, viewer, now, id)),
+    to_record: hosted.filter(it => needs_roll_call(it, recorded, date)).map(it => it.harvest),
     asked: ahead.filter(needs_our_answer),
     coming: ahead.filter(is_on_our_calendar),
     chances: ahead.filter(
@@ -71,9 +89,9 @@ fn is_our_turn(entry: ShownEntry) -> Bool {
   entry.put_to_us is not none and entry.status != :disputed
 }
 
-fn needs_roll_call(db: State, recorded: Set<(Text, Text)>, id: Text, today: Date) -> Bool {
-  crew = db.places.all().under(id).values().filter(place => place.answer is :promised)
-  crew.any(place => place.date <= today and not recorded.has((id, place.household_id)))
+fn needs_roll_call(hosted: Hosted, recorded: Set<(Text, Text)>, today: Date) -> Bool {
+  promises = hosted.crew.filter(place => place.answer is :promised and place.date <= today)
+  promises.any(place => not recorded.has((hosted.harvest.id, place.household_id)))
 }
 
 fn needs_our_answer(harvest: ListedHarvest) -> Bool {

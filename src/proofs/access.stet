@@ -24,3 +24,9 @@ proof fn harvests_rows_are_read(rows: [Row], viewer: Viewer, id: Str) {
 
   if rows.size > 0 { harvests_rows_are_read(rows[..rows.size - 1], viewer, id) }
 }
+
+pub spec fn visible_crew(db: State, viewer: Viewer, harvest_id: Text, host_id: Text) -> [Place] {
+  db.places.entries()
+    .filter(row => row.0.0 == harvest_id)
+    .map(row => visible_place(viewer, host_id, row.1))
+}

@@ -1,6 +1,12 @@
 // The steps from the saved rows to the neighbors that are lined up, and from those to the plan.
 part of asking
 
+spec fn is_crew(db: State, harvest_id: Text, crew: Crew) -> Bool {
+  every id: Text {
+    crew.get((harvest_id, id)) == db.places.row((harvest_id, id))
+  }
+}
+
 spec fn are_the_others(db: State, harvest_id: Text, others: [Text]) -> Bool {
   every id: Text {
     others.has(id)

@@ -1,0 +1,53 @@
+// Lemmas that two States which look alike to a viewer give that viewer the same crews.
+part of request_privacy
+
+proof fn same_crews(db: State, other: State, viewer: Viewer) {
+  require agree_for(viewer.household_id, db, other)
+  claim every id: Text {
+    if db.harvests.row(id) is some(harvest) {
+      access.visible_crew(db, viewer, id, harvest.host_id)
+        == access.visible_crew(other, viewer, id, harvest.host_id)
+    }
+  }
+
+  prove every id: Text {
+    if db.harvests.row(id) is some(harvest) {
+      access.visible_crew(db, viewer, id, harvest.host_id)
+        == access.visible_crew(other, viewer, id, harvest.host_id)
+    }
+  } by {
+    if db.harvests.row(id) is some(found) { same_crew(db, other, viewer, id, found.host_id) }
+  }
+}
+
+proof fn same_crew(db: State, other: State, viewer: Viewer, id: Text, host_id: Text) {
+  require agree_for(viewer.household_id, db, other), db.harvests.row(id)?.host_id == host_id
+  claim access.visible_crew(db, viewer, id, host_id)
+    == access.visible_crew(other, viewer, id, host_id)
+
+  rows = db.places.entries().filter(row => row.0.0 == id)
+  other_rows = other.places.entries().filter(row => row.0.0 == id)
+  (keys, other_keys) = (rows.map(row => row.0), other_rows.map(row => row.0))
+  prove every key: (Text, Text) {
+    (db.places.row(key) is none) == (other.places.row(key) is none)
+  }
+
+  prove every key: (Text, Text) {
+    keys.has(key) == (key.0 == id and db.places.row(key) is not none)
+  }
+
+  prove every key: (Text, Text) {
+    other_keys.has(key) == (key.0 == id and other.places.row(key) is not none)
+  }
+
+  same_members_sorted(keys, other_keys, (a, b) => a < b)
+  prove every i in 0..rows.size { rows[i].0 == other_rows[i].0 and rows[i].0.0 == id }
+  prove every i in 0..rows.size {
+    db.places.row(rows[i].0) == rows[i].1 and other.places.row(rows[i].0) == other_rows[i].1
+  }
+
+  prove every i in 0..rows.size {
+    access.visible_place(viewer, host_id, rows[i].1)
+      == access.visible_place(viewer, host_id, other_rows[i].1)
+  }
+}

@@ -1,0 +1,160 @@
+// Proves that no reply depends on a request for more that its caller may not see, which would give
+// a debt away. It works as privacy.stet does, and nothing calls this code either.
+part proofs/request_privacy
+
+import calls { Seen }
+import time { Date, YearMonth }
+import server/backend { Now, User }
+import ../share/values { Hands }
+import ./access
+import ./access { Viewer }
+import ./asking
+import ./crews
+import ./crews { Offer }
+import ./harvests
+import ./harvests { Occasion }
+import ./privacy { answer_alike, reply_alike }
+import ./proofs/walks
+import ./rescheduling
+import ./rows { Place }
+import ./state { State }
+import ./today
+
+// What a household may know of the place that's saved under this key.
+spec fn known(household_id: Text?, db: State, key: (Text, Text)) -> Place? {
+  place = try db.places.row(key)
+  is_host = db.harvests.row(key.0) is some(harvest) and household_id == harvest.host_id
+  if is_host or household_id == key.1 or household_id == place.household_id {
+    place
+  } else {
+    Place { ..place, more: :unasked }
+  }
+}
+
+spec fn agree_for(household_id: Text?, db: State, other: State) -> Bool {
+  identical(other, State { ..db, places: other.places }) and every key: (Text, Text) {
+    known(household_id, db, key) == known(household_id, other, key)
+  }
+}
+
+// Any request for more that the user may not see can have been made, changed or answered.
+spec fn look_alike(user: User, db: State, other: State) -> Bool {
+  agree_for(db.residents.row(user.id)?.household_id, db, other)
+}
+
+// ## Queries
+// These are all that read a place. Add a proof for each new one.
+
+pub fn crew_hides_requests(
+  user: User,
+  db: State,
+  other: State,
+  now: Now,
+  id: Text,
+) -> ProofOnly<Bool> fails nothing {
+  proved require look_alike(user, db, other)
+  claim result
+
+  if access.find_viewer(db, user) is some(viewer) {
+    proof same_crews(db, other, viewer)
+  }
+
+  reply_alike(db, other, it => crews.of_harvest(user, it, now, id))
+}
+
+pub fn plan_hides_requests(
+  user: User,
+  db: State,
+  other: State,
+  now: Now,
+  id: Text,
+) -> ProofOnly<Bool> fails nothing {
+  proved require look_alike(user, db, other)
+  claim result
+
+  // Only the host gets a plan, and it may see the whole of its crew.
+  if db.harvests.get(id) is some(harvest) and db.household_of(user.id) == harvest.host_id {
+    (rows, other_rows) =
+      (db.places.all().under(id).to_list(), other.places.all().under(id).to_list())
+    prove every key: (Text, Text) {
+      if key.0 == id { db.places.row(key) == other.places.row(key) }
+    }
+
+    proof walks.is_table_filtered(rows, db.places.entries(), row => row.0.0 == id)
+    proof walks.is_table_filtered(other_rows, db.places.entries(), row => row.0.0 == id)
+  }
+
+  reply_alike(db, other, it => asking.plan(user, it, now, id))
+}
+
+pub fn month_hides_requests(
+  user: User,
+  db: State,
+  other: State,
+  now: Now,
+  month: YearMonth?,
+) -> ProofOnly<Bool> fails nothing {
+  proved require look_alike(user, db, other)
+  claim result
+
+  reply_alike(db, other, it => harvests.in_month(user, it, now, month))
+}
+
+pub fn overview_hides_requests(user: User, db: State, other: State, now: Now) -> ProofOnly<Bool>
+    fails nothing {
+  proved require look_alike(user, db, other)
+  claim result
+
+  if access.find_viewer(db, user) is some(viewer) and viewer.household_id is some(own_id) {
+    proof same_crews(db, other, viewer)
+    hosted = today.hosted_harvests(db, viewer, now, own_id)
+    other_hosted = today.hosted_harvests(other, viewer, now, own_id)
+    prove hosted.size == other_hosted.size
+    prove every i in 0..hosted.size { hosted[i].harvest == other_hosted[i].harvest }
+    prove every i in 0..hosted.size { hosted[i].crew == other_hosted[i].crew }
+    prove identical(hosted, other_hosted)
+    (ahead, other_ahead) =
+      (today.harvests_ahead(db, viewer, now), today.harvests_ahead(other, viewer, now))
+    prove identical(ahead, other_ahead)
+  }
+
+  reply_alike(db, other, it => today.overview(user, it, now))
+}
+
+// ## Mutations
+// A rule of the store keeps these from copying a request to the hands that the village sees.
+
+// Every mutation that reads a place. Add a case for each new one.
+pub type Mutation =
+  | promise(Seen<Offer>, Hands)
+  | decline(Seen<Offer>)
+  | decline_more(Seen<Offer>)
+  | ask(Seen<Occasion>, Text, Hands)
+  | move(Seen<Occasion>, Date)
+  | call_off(Seen<Occasion>)
+
+pub fn mutations_hide_requests(
+  user: User,
+  edit db: State,
+  edit other: State,
+  now: Now,
+  mutation: Mutation,
+) -> ProofOnly<Bool> fails nothing {
+  proved require look_alike(user, db, other)
+  claim result
+
+  match mutation {
+    :promise(seen, hands) =>
+      answer_alike(edit db, edit other, it => crews.promise(user, edit it, now, seen, hands))
+    :decline(seen) =>
+      answer_alike(edit db, edit other, it => crews.decline(user, edit it, now, seen))
+    :decline_more(seen) =>
+      answer_alike(edit db, edit other, it => crews.decline_more(user, edit it, now, seen))
+    :ask(seen, id, hands) =>
+      answer_alike(edit db, edit other, it => asking.ask(user, edit it, now, seen, id, hands))
+    :move(seen, date) =>
+      answer_alike(edit db, edit other, it => rescheduling.move(user, edit it, now, seen, date))
+    :call_off(seen) =>
+      answer_alike(edit db, edit other, it => rescheduling.call_off(user, edit it, now, seen))
+  }
+}
