@@ -6,9 +6,11 @@ import ../share/values { Answer, Hands }
 import ./absences
 import ./access { Viewer }
 import ./book
+import ./calendar
 import ./harvests
 import ./harvests { ListedHarvest }
 import ./rows { Harvest, More, Place }
+import ./rules { crews_are_in_place }
 import ./state { State }
 
 pub data CrewMember {
@@ -75,6 +77,15 @@ fn check_offer(db: State, user: User, now: Moment, seen: Seen<Offer>) -> Offer {
 
 // `hands` replaces any that the household had promised to this harvest.
 export mutation promise(user: User, edit db: State, now: Now, seen: Seen<Offer>, hands: Hands) {
+  claim if crews_are_in_place(old db) {
+    succeeds == may_promise(old db, user, now, seen.value, hands)
+  }
+
+  claim if succeeds {
+    db.residents.row(user.id) is some(resident)
+      and db.places.row((seen.value.harvest_id, resident.household_id))?.promised() == hands
+  }
+
   household_id = access.own_household(db, user)
   Offer { harvest_id, date, .. } = check_offer(db, user, now, seen)
   more = more_after_promise(db.places.get((harvest_id, household_id)), hands)
@@ -83,6 +94,19 @@ export mutation promise(user: User, edit db: State, now: Now, seen: Seen<Offer>,
   db.put_place(Place { harvest_id, household_id, date, hands, answer: :promised, more })
   check_household_has(hands, left: db.free_hands(household_id, date))
   check_crew_takes(hands, left: db.open_places(harvest_id))
+}
+
+// A neighbor who sees how things stand may promise any hands that it has, if the crew has room.
+spec fn may_promise(db: State, user: User, now: Moment, offer: Offer, hands: Int) -> Bool {
+  harvest = db.harvests.row(offer.harvest_id) else return false
+  own_id = db.residents.row(user.id)?.household_id else return false
+  promised = db.places.row((offer.harvest_id, own_id))?.promised() else 0
+  own_id != harvest.host_id
+    and not harvest.is_called_off
+    and harvest.date >= calendar.today(now)
+    and (offer.date, offer.promised) == (harvest.date, promised)
+    and hands - promised <= db.spare_hands(own_id, harvest.date)
+    and hands - promised <= harvest.details.hands - (db.crew_sizes.row(offer.harvest_id) else 0)
 }
 
 // A promise answers any request, unless it only repeats the promise that stands.

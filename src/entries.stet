@@ -6,10 +6,12 @@ import server/private_rows { Private }
 import ../share/values { EntryStatus, Hands, HandsOrNone, Note, Side }
 import ./access { Viewer }
 import ./account
+import ./calendar
 import ./entry { Entry, Word }
 import ./harvests
 import ./households
 import ./rows { Harvest }
+import ./rules { entries_are_in_place }
 import ./state { State }
 
 // The numbers that someone saw when they answered.
@@ -82,6 +84,13 @@ export mutation record(
   helper_id: Text,
   hands: HandsOrNone,
 ) {
+  claim if entries_are_in_place(old db) {
+    succeeds
+        == (may_speak_first(old db, user, now, (id, helper_id), :host)
+          and (old db).households.row(helper_id) is not none)
+      and if succeeds { is_given(old db, db, (id, helper_id), :host, hands) }
+  }
+
   harvest = access.hosted_harvest(db, user, id)
   check_has_happened(harvest, now)
   households.check_exists(db, helper_id)
@@ -91,6 +100,13 @@ export mutation record(
 
 // A helper says that they came, so that a day isn't lost because the host forgot it.
 export mutation report(user: User, edit db: State, now: Now, id: Text, hands: Hands) {
+  // Nothing that the host has recorded, or has left out, stops a report.
+  spec own_id = (old db).residents.row(user.id)?.household_id else ""
+  claim if entries_are_in_place(old db) {
+    succeeds == may_speak_first(old db, user, now, (id, own_id), :helper)
+      and if succeeds { is_given(old db, db, (id, own_id), :helper, hands) }
+  }
+
   check_has_happened(access.neighbors_harvest(db, user, id), now)
   give_first_word(edit db, user, id, access.own_household(db, user), hands)
 }
@@ -103,6 +119,18 @@ export mutation answer(
   hands: HandsOrNone,
   note: Note = "",
 ) {
+  spec key = (seen.value.harvest_id, seen.value.helper_id)
+  spec own_id = (old db).residents.row(user.id)?.household_id
+  claim every side: Side {
+    if saved(old db, key) is some(was) and was.side_of(own_id) == side {
+      succeeds
+          == (was.counted_days() is none
+            and seen.value == figures(was)
+            and was.word_of(side.other())?.person_id != user.id)
+        and if succeeds { is_given(old db, db, key, side, hands) }
+    }
+  }
+
   entry = access.entry(db, access.viewer(db, user), seen.value.harvest_id, seen.value.helper_id)
     else fail calls.not_found("There's no such entry.")
   if entry.status() is :counted {
@@ -152,4 +180,34 @@ fn give_word(edit db: State, user: User, take entry: Entry, hands: HandsOrNone, 
 
 pub fn save(edit db: State, entry: Entry) {
   db.entries.put((entry.harvest_id, entry.helper_id), Private(entry.host_id, entry))
+}
+
+// ## What the claims mean
+
+spec fn saved(db: State, key: (Text, Text)) -> Entry? {
+  stored = try db.entries.row(key)
+  access.contents(stored)
+}
+
+// The user is of that side's household, the harvest has taken place, and that side has yet to
+// speak.
+spec fn may_speak_first(db: State, user: User, now: Moment, key: (Text, Text), side: Side) -> Bool {
+  harvest = db.harvests.row(key.0) else return false
+  resident = db.residents.row(user.id) else return false
+  is_of_side = resident.household_id == if side is :host { harvest.host_id } else { key.1 }
+  is_of_side
+    and key.1 != harvest.host_id
+    and not harvest.is_called_off
+    and harvest.date <= calendar.today(now)
+    and if saved(db, key) is some(entry) {
+      entry.word_of(side) is none and entry.word_of(side.other())?.person_id != user.id
+    }
+}
+
+// That side's number is saved as it was sent, and the other side's is left alone.
+spec fn is_given(before: State, after: State, key: (Text, Text), side: Side, hands: Int) -> Bool {
+  saved(after, key) is some(entry)
+    and entry.word_of(side)?.hands == hands
+    and entry.word_of(side.other()) == saved(before, key)?.word_of(side.other())
+    and after.entries.differs_only_at(before.entries, key)
 }

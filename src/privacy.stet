@@ -25,6 +25,7 @@ import ./newcomers
 import ./proofs/walks
 import ./rescheduling
 import ./roles { Role }
+import ./rules { entries_are_in_place }
 import ./state { State }
 import ./today
 
@@ -135,17 +136,6 @@ pub fn desk_hides_entries(staff: Staff, db: State, other: State) -> ProofOnly<Bo
 }
 
 // ## Mutations
-
-// The store's rules keep this true of every entry that's saved.
-pub spec fn entries_are_in_place(db: State) -> Bool {
-  every key: (Text, Text) {
-    if db.entries.row(key) is some(stored) {
-      access.contents(stored) is some(entry)
-        and key == (entry.harvest_id, entry.helper_id)
-        and db.harvests.row(key.0)?.host_id == entry.host_id
-    }
-  }
-}
 
 pub fn answer_alike<E>(
   edit db: State,

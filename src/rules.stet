@@ -3,6 +3,7 @@
 import time { Date }
 import server/saved_state { Tx }
 import ../share/values { Answer }
+import ./access
 import ./calendar
 import ./roles { Role }
 import ./rows { Place }
@@ -254,4 +255,31 @@ spec fn has_true_totals(db: State) -> Bool {
 pub proof fn totals_are_always_true(before: State, after: State) {
   claim has_true_totals(State {})
   claim if has_true_totals(before) and totals_follow(before, after) { has_true_totals(after) }
+}
+
+// Each place is under its own key, and has its harvest's date. Every change has to keep that true.
+pub spec fn crews_are_in_place(db: State) -> Bool {
+  every key: (Text, Text) {
+    if db.places.row(key) is some(place) {
+      key == (place.harvest_id, place.household_id) and db.harvests.row(key.0)?.date == place.date
+    }
+  }
+}
+
+// ## Entries
+
+// Each entry is under its own key, and names its harvest's host. Every change has to keep that
+// true.
+pub spec fn entries_are_in_place(db: State) -> Bool {
+  every key: (Text, Text) {
+    if db.entries.row(key) is some(stored) {
+      access.contents(stored) is some(entry)
+        and key == (entry.harvest_id, entry.helper_id)
+        and db.harvests.row(key.0)?.host_id == entry.host_id
+    }
+  }
+}
+
+pub proof fn new_state_is_in_place() {
+  claim crews_are_in_place(State {}) and entries_are_in_place(State {})
 }

@@ -300,6 +300,8 @@ pub State is saved_state.Stored {
 
     if not tx.skips_proof {
       proved require rules.totals_follow(before, after)
+      proved require if rules.crews_are_in_place(before) { rules.crews_are_in_place(after) }
+      proved require if rules.entries_are_in_place(before) { rules.entries_are_in_place(after) }
     }
   }
 
