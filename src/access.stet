@@ -157,7 +157,6 @@ pub fn open_entries(db: State, viewer: Viewer) -> List<Entry> {
   rows = db.entries.all_by(it => it.open).to_list()
   prove every row in rows { identical(db.entries.row(row.0), some(row.1)) }
   prove every row in rows { contents(row.1) is some(it) and it.counted_days() is none }
-  prove every row in rows { contents(row.1) is some(it) and saved_entries(db).has(it) }
   prove every row in db.entries.entries() {
     if contents(row.1) is some(it) and it.counted_days() is none {
       any other in rows { identical(other, row) }

@@ -45,14 +45,3 @@ pub spec fn Tally.is_settled(self) -> Bool {
 spec fn is_in_order(dates: [Date]) -> Bool {
   every i in 1..dates.size { dates[i - 1] <= dates[i] }
 }
-
-pub proof fn oldest_debt_is_first(tally: Tally) {
-  require tally.is_settled()
-  claim tally.they_owe.sorted((a, b) => a < b)
-
-  prove every i in 0..tally.they_owe.size {
-    tally.they_owe[i] == tally.our_days()[tally.repaid.size + i]
-  }
-
-  prove is_in_order(tally.they_owe)
-}

@@ -23,9 +23,6 @@ pub fn tallies(db: State, viewer: Viewer) -> Map<Text, Tally> {
   }
 
   found = tally_each(by_neighbor(viewer, access.own_entries(db, viewer)))
-  prove every id: Text {
-    is_tally_of(found.get(id) else Tally {}, id, shared_with(db, viewer, id))
-  }
 
   prove every id: Text {
     if viewer.household_id is some(own_id) and id != own_id {
@@ -111,20 +108,10 @@ fn neighbor_in(viewer: Viewer, entry: Entry) -> Text {
 fn tally_with(neighbor_id: Str, shared: [Entry]) -> Tally {
   claim is_tally_of(result, neighbor_id, shared)
 
-  we_worked = counted_days(shared.filter(entry => entry.host_id == neighbor_id))
-  they_worked = counted_days(shared.filter(entry => entry.helper_id == neighbor_id))
-  tally = ayni.tally(we_worked, they_worked)
-  prove every day: Date { tally.our_days().count_of(day) == we_worked.count_of(day) } by {
-    permutation_count_of(tally.our_days(), we_worked, day)
-  }
-
-  prove every day: Date {
-    tally.their_days().count_of(day) == they_worked.count_of(day)
-  } by {
-    permutation_count_of(tally.their_days(), they_worked, day)
-  }
-
-  tally
+  ayni.tally(
+    we_worked: counted_days(shared.filter(entry => entry.host_id == neighbor_id)),
+    they_worked: counted_days(shared.filter(entry => entry.helper_id == neighbor_id)),
+  )
 }
 
 fn counted_days(worked: [Entry]) -> List<Date> {

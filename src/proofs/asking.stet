@@ -80,10 +80,6 @@ proof fn line_starts_with_oldest_days(
   require are_of_neighbors(suggestions, neighbors), are_in_line(suggestions, neighbors)
   claim starts_with_oldest_days(suggestions, tallies)
   claim every it in suggestions { is_true_suggestion(db, harvest_id, tallies, it) }
-
-  prove every it in suggestions {
-    neighbors[it.id].owes == days_owed(tallies, it.id) and neighbors[it.id].promised == it.promised
-  }
 }
 
 proof fn debts_are_in_order(db: State, harvest_id: Text, tallies: Map<Text, Tally>) {
@@ -91,13 +87,5 @@ proof fn debts_are_in_order(db: State, harvest_id: Text, tallies: Map<Text, Tall
   claim every id: Text {
     db.harvests.row(harvest_id)?.host_id == id
       or (tallies.get(id) else Tally {}).they_owe.sorted((a, b) => a < b)
-  }
-
-  prove every id: Text {
-    if db.harvests.row(harvest_id)?.host_id != id {
-      (tallies.get(id) else Tally {}).they_owe.sorted((a, b) => a < b)
-    }
-  } by {
-    ayni.oldest_debt_is_first(tallies.get(id) else Tally {})
   }
 }

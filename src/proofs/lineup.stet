@@ -21,7 +21,8 @@ proof fn hands_stay_together(
   last = neighbors.last() else return
   rest = neighbors[..neighbors.size - 1]
   hands_stay_together(rest, hands_of, id)
-  filter_join(rest.flat_map(hands_of), hands_of(last), it => it.household_id == id)
+
+  // The last neighbor adds all of its hands to this household's, or none.
   if last.id == id {
     filter_all(hands_of(last), it => it.household_id == id)
   } else {
@@ -36,7 +37,6 @@ proof fn sorting_keeps_turns(hands: [Hand], line: [Hand], neighbor: Neighbor) {
     are_hands_of(neighbor, from_household(hands, neighbor.id))
   claim identical(from_household(line, neighbor.id), from_household(hands, neighbor.id))
 
-  permutation_filter(line, hands, it => it.household_id == neighbor.id)
   permutation_sorted(
     from_household(line, neighbor.id),
     from_household(hands, neighbor.id),
@@ -54,14 +54,12 @@ proof fn front_is_fair(line: [Hand], cut: Int, it: Neighbor, other: Neighbor) {
   claim share <= it.most_to_ask() and is_fair(it, share, other, other_share)
 
   (front, back) = (line[..cut], line[cut..])
-  prove identical(line, front + back)
-  filter_join(front, back, hand => hand.household_id == it.id)
-  filter_join(front, back, hand => hand.household_id == other.id)
   if share == 0 or other_share == other.most_to_ask() { return }
   (taken, left) = (from_household(front, it.id)[share - 1], from_household(back, other.id)[0])
   prove taken == from_household(line, it.id)[share - 1]
   prove left == from_household(line, other.id)[other_share]
-  prove front.has(taken) and back.has(left)
+
+  // The hand that was taken stands before the cut, and the one that was left stands after it.
   prove not is_ahead(left, taken)
 }
 

@@ -30,6 +30,8 @@ proof fn same_own_entries(db: State, other: State, viewer: Viewer) {
     == access.saved_entries(other).filter(it => access.is_party(viewer, it))
 
   same_rows(db, other, viewer, row => access.is_own_row(viewer, row))
+
+  // In each State, those rows hold just the household's entries.
   access.own_rows_are_read(db.entries.entries(), viewer)
   access.own_rows_are_read(other.entries.entries(), viewer)
 }
@@ -45,6 +47,8 @@ proof fn same_work(db: State, other: State, viewer: Viewer, id: Text) {
 
   harvest = db.harvests.row(id) else return
   if viewer.household_id != harvest.host_id { return }
+
+  // A host may see every entry at its own harvest.
   prove every key: (Text, Text) {
     if key.0 == id { identical(db.entries.row(key), other.entries.row(key)) }
   }

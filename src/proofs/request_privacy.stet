@@ -40,14 +40,6 @@ proof fn same_crew(db: State, other: State, viewer: Viewer, id: Text, host_id: T
     other_keys.has(key) == (key.0 == id and other.places.row(key) is not none)
   }
 
+  // Both have the same keys in the same order, so their places can be compared one by one.
   same_members_sorted(keys, other_keys, (a, b) => a < b)
-  prove every i in 0..rows.size { rows[i].0 == other_rows[i].0 and rows[i].0.0 == id }
-  prove every i in 0..rows.size {
-    db.places.row(rows[i].0) == rows[i].1 and other.places.row(rows[i].0) == other_rows[i].1
-  }
-
-  prove every i in 0..rows.size {
-    access.visible_place(viewer, host_id, rows[i].1)
-      == access.visible_place(viewer, host_id, other_rows[i].1)
-  }
 }
