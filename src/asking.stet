@@ -175,98 +175,6 @@ fn skipped(db: State, id: Text, place: Place?, date: Date, tallies: Map<Text, Ta
   Skipped { id, name: db.household(id).name, owes: tallies.get(id)?.they_owe.size else 0, reason }
 }
 
-// The most hands that a household may be suggested for.
-spec fn hands_to_spare(db: State, harvest_id: Text, tallies: Map<Text, Tally>, id: Text) -> Int {
-  harvest = db.harvests.row(harvest_id) else return 0
-  if db.households.row(id) is none
-      or id == harvest.host_id
-      or absences.is_busy(db, id, harvest.date) {
-    return 0
-  }
-
-  place = db.places.row((harvest_id, id)) else return db.spare_hands(id, harvest.date)
-  if place.answer != :promised or place.more != :unasked { return 0 }
-  min(db.spare_hands(id, harvest.date), max(0, days_owed(tallies, id).size - place.hands))
-}
-
-spec fn days_owed(tallies: Map<Text, Tally>, id: Text) -> [Date] {
-  (tallies.get(id) else Tally {}).they_owe
-}
-
-spec fn is_true_suggestion(
-  db: State,
-  harvest_id: Text,
-  tallies: Map<Text, Tally>,
-  it: Suggestion,
-) -> Bool {
-  owed = days_owed(tallies, it.id)
-  0 <= it.hands <= hands_to_spare(db, harvest_id, tallies, it.id)
-    and it.owes == owed.size
-    and it.since == owed.first()
-    and it.promised == (db.places.row((harvest_id, it.id))?.promised() else 0)
-    and db.harvests.row(harvest_id) is some(harvest)
-    and it.free_hands == db.spare_hands(it.id, harvest.date)
-}
-
-spec fn starts_with_oldest_days(suggestions: [Suggestion], tallies: Map<Text, Tally>) -> Bool {
-  is_in_order = every later in 0..suggestions.size {
-    every earlier in 0..later {
-      suggestions[earlier].id != suggestions[later].id
-        and not lineup.is_older(
-          day_returned(tallies, suggestions[later], 0),
-          day_returned(tallies, suggestions[earlier], 0),
-        )
-    }
-  }
-
-  // No place returns a later day, or none, while a free hand could return an older one.
-  none_is_passed_over = every given in suggestions {
-    every other in suggestions {
-      given.hands == 0
-        or other.hands >= other.free_hands
-        or not lineup.is_older(
-          day_returned(tallies, other, other.hands),
-          day_returned(tallies, given, given.hands - 1),
-        )
-    }
-  }
-
-  is_in_order and none_is_passed_over
-}
-
-// The day that a household would return with its next hand, after its promise and `taken` more.
-spec fn day_returned(tallies: Map<Text, Tally>, it: Suggestion, taken: Int) -> Date? {
-  days_owed(tallies, it.id).get(it.promised + taken)
-}
-
-spec fn are_hosts_tallies(db: State, harvest_id: Text, tallies: Map<Text, Tally>) -> Bool {
-  db.harvests.row(harvest_id) is some(harvest) and every id: Text {
-    id == harvest.host_id
-      or book.is_true_tally(tallies.get(id) else Tally {}, db, harvest.host_id, id)
-  }
-}
-
-// The hands that a household has to spare, if it has yet to answer its request.
-spec fn might_come(db: State, place: Place) -> Int {
-  Place { household_id, date, .. } = place
-  is_waiting = place.answer is :asked or (place.answer is :promised and place.more is :asked(_))
-  if is_waiting and not absences.is_busy(db, household_id, date) {
-    db.spare_hands(household_id, date)
-  } else {
-    0
-  }
-}
-
-// A move asks again for a promise and a request for more together.
-spec fn requested(place: Place) -> Int {
-  more = if place.more is :asked(hands) { hands } else { 0 }
-  match place.answer {
-    :asked => place.hands + more
-    :promised => more
-    :declined | :released => 0
-  }
-}
-
 // A request that's waiting covers only the places that its household could still fill.
 fn places_covered(db: State, place: Place) -> Int {
   claim result == min(requested(place), might_come(db, place))
@@ -351,5 +259,100 @@ fn check_is_free(db: State, place: Place) {
 
   if hands > db.free_hands(household_id, date) {
     fail calls.invalid("{name} doesn't have that many hands free that day.")
+  }
+}
+
+// ## What the claims mean
+
+// The most hands that a household may be suggested for.
+spec fn hands_to_spare(db: State, harvest_id: Text, tallies: Map<Text, Tally>, id: Text) -> Int {
+  harvest = db.harvests.row(harvest_id) else return 0
+  if db.households.row(id) is none
+      or id == harvest.host_id
+      or absences.is_busy(db, id, harvest.date) {
+    return 0
+  }
+
+  place = db.places.row((harvest_id, id)) else return db.spare_hands(id, harvest.date)
+  if place.answer != :promised or place.more != :unasked { return 0 }
+  min(db.spare_hands(id, harvest.date), max(0, days_owed(tallies, id).size - place.hands))
+}
+
+spec fn days_owed(tallies: Map<Text, Tally>, id: Text) -> [Date] {
+  (tallies.get(id) else Tally {}).they_owe
+}
+
+spec fn is_true_suggestion(
+  db: State,
+  harvest_id: Text,
+  tallies: Map<Text, Tally>,
+  it: Suggestion,
+) -> Bool {
+  owed = days_owed(tallies, it.id)
+  0 <= it.hands <= hands_to_spare(db, harvest_id, tallies, it.id)
+    and it.owes == owed.size
+    and it.since == owed.first()
+    and it.is_owed == (tallies.get(it.id) else Tally {}).we_owe.size
+    and it.promised == (db.places.row((harvest_id, it.id))?.promised() else 0)
+    and db.harvests.row(harvest_id) is some(harvest)
+    and it.free_hands == db.spare_hands(it.id, harvest.date)
+}
+
+spec fn starts_with_oldest_days(suggestions: [Suggestion], tallies: Map<Text, Tally>) -> Bool {
+  is_in_order = every later in 0..suggestions.size {
+    every earlier in 0..later {
+      suggestions[earlier].id != suggestions[later].id
+        and not lineup.is_older(
+          day_returned(tallies, suggestions[later], 0),
+          day_returned(tallies, suggestions[earlier], 0),
+        )
+    }
+  }
+
+  // No place returns a later day, or none, while a free hand could return an older one.
+  none_is_passed_over = every given in suggestions {
+    every other in suggestions {
+      given.hands == 0
+        or other.hands >= other.free_hands
+        or not lineup.is_older(
+          day_returned(tallies, other, other.hands),
+          day_returned(tallies, given, given.hands - 1),
+        )
+    }
+  }
+
+  is_in_order and none_is_passed_over
+}
+
+// The day that a household would return with its next hand, after its promise and `taken` more.
+spec fn day_returned(tallies: Map<Text, Tally>, it: Suggestion, taken: Int) -> Date? {
+  days_owed(tallies, it.id).get(it.promised + taken)
+}
+
+spec fn are_hosts_tallies(db: State, harvest_id: Text, tallies: Map<Text, Tally>) -> Bool {
+  db.harvests.row(harvest_id) is some(harvest) and every id: Text {
+    id == harvest.host_id
+      or book.is_true_tally(tallies.get(id) else Tally {}, db, harvest.host_id, id)
+  }
+}
+
+// The hands that a household has to spare, if it has yet to answer its request.
+spec fn might_come(db: State, place: Place) -> Int {
+  Place { household_id, date, .. } = place
+  is_waiting = place.answer is :asked or (place.answer is :promised and place.more is :asked(_))
+  if is_waiting and not absences.is_busy(db, household_id, date) {
+    db.spare_hands(household_id, date)
+  } else {
+    0
+  }
+}
+
+// A move asks again for a promise and a request for more together.
+spec fn requested(place: Place) -> Int {
+  more = if place.more is :asked(hands) { hands } else { 0 }
+  match place.answer {
+    :asked => place.hands + more
+    :promised => more
+    :declined | :released => 0
   }
 }

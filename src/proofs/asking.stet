@@ -26,6 +26,7 @@ spec fn are_true_neighbors(
       it.id == id
         and id != harvest.host_id
         and it.owes == days_owed(tallies, id)
+        and it.is_owed == (tallies.get(id) else Tally {}).we_owe.size
         and it.promised == (db.places.row((harvest_id, id))?.promised() else 0)
         and it.free_hands == db.spare_hands(id, harvest.date)
         and it.most_to_ask() == hands_to_spare(db, harvest_id, tallies, id)
@@ -42,6 +43,7 @@ spec fn are_of_neighbors(suggestions: [Suggestion], neighbors: Map<Text, lineup.
       and 0 <= it.hands <= other.most_to_ask()
       and it.owes == other.owes.size
       and it.since == other.owes.first()
+      and it.is_owed == other.is_owed
       and it.promised == other.promised
       and it.free_hands == other.free_hands
   }
