@@ -10,7 +10,7 @@ Days
 2. Nobody confirms for another household, and no one person confirms for both.
 3. A day that has counted is never changed or removed, not even by a secretary.
 4. A day repays the oldest day owed between those two households, and no day is lost or repaid twice.
-5. Nobody records work for a date that hasn't come.
+5. Nobody records work for a date that hasn't come, or at a harvest that's called off. A host is never its own helper, and a helper has just one entry at a harvest.
 6. Only a secretary corrects an entry, only while it's disputed, and never one of their own household's.
 
 Crews
@@ -23,6 +23,8 @@ Crews
 12. A host is never told that a place is covered by a household that has no hand free for it.
 13. After a harvest's day has ended, nothing that its host does stops a helper from reporting a day there.
 14. Asking never changes what a household has promised.
+15. A harvest is never moved or called off once work is recorded at it, and one that's called off never comes back.
+16. No reply or refusal gives an entry, a debt or a request for more away to anyone whom the table below doesn't allow, even after a move or a call-off.
 
 Who may see and do what
 
@@ -41,7 +43,7 @@ Who may see and do what
 - A secretary may add a new household for themselves, but needs another secretary to join one that exists.
 - A harvest is posted for this year or next. To bring in days that are already owed, a host can also post one from the last 20 years, by saying that it has already happened.
 - A harvest and its crew can change until the end of its day.
-- Moving a harvest frees every promise and asks those households again, even ones that had declined. Calling it off is final.
+- Moving a harvest frees every promise and asks those households again, even ones that had declined.
 - A harvest can't be moved or called off once its day has ended, even if it was posted as having already happened. On the day itself it can be, until anyone has recorded work at it.
 - The host may record a household that never signed up, and a helper may report a day that the host left out. Either may give more hands than were promised, and 0 means that nobody came.
 - Either side may change its number until the entry counts, so they can settle a dispute between themselves.

@@ -12,26 +12,50 @@ That needs Node 22.15 or later. Open http://127.0.0.1:8081 and sign in as the ad
     stet prove --thorough
     stet test --thorough --scripts
 
-NOTES.md has the rules and the open questions. The server is in src/, where state.stet lists what every change has to obey, access.stet says who sees what, and entry.stet, ayni.stet and lineup.stet hold the idea. The page is in site/.
+NOTES.md has the rules and the open questions. The server is in src/, where state.stet lists what every change has to obey, access.stet says who sees what, and entry.stet, ayni.stet and lineup.stet hold the idea. The longer proofs' lemmas are in src/proofs/. The page is in site/.
 
 ## What's proved
-For every mutation, taking Stet's store on trust:
-- No household's promises for a date rise above its hands, and it can't lower its hands below what it has promised for today or later. No crew grows beyond what its host needs.
-- Only a household's own people promise its hands, or change its details, days away and harvests. A promise never follows a harvest to another date.
-- Asking never changes how many hands a household has promised. Only that household does, or the harvest's being moved or called off.
-- Once its day has ended, a harvest is never moved, called off or otherwise changed. That a helper's report is then accepted is only tested, and so is the limit on the day itself.
-- Nobody gives another household's number in an entry, and no one account gives both. Work isn't recorded before its date, and a day that has counted is never changed or removed.
-- Only a secretary lets people in or corrects an entry, and they correct only while the two households disagree and neither is their own.
+The proofs take Stet's store on trust, and say nothing of a call that panics. They cover this build's changes, and not rows that an earlier one saved.
 
-About the functions that work things out:
+For every mutation, including any that's added later. None may skip its proof:
+- No household's promises for a date rise above its hands, and it can't lower its hands below what it has promised for today or later. No crew grows beyond what its host needs. The saved totals that these go by stay the sums of the promises.
+- Only a household's own people promise its hands, or change its details, days away and harvests. A promise never follows a harvest to another date, and a request always does.
+- Asking never changes how many hands a household has promised. Only that household does, or the harvest's being moved or called off.
+- Once its day has ended, neither a harvest nor its crew changes. Once work is recorded, it isn't moved or called off.
+- A harvest that's called off stays so, holds nobody's hands, and has no work recorded at it.
+- A host is never in its own crew or its own helper, and a helper has just one entry at a harvest.
+- Nobody gives another household's number in an entry, and no one account gives both. Work isn't recorded before its date in Bolivia, and a day that has counted is never changed or removed.
+- Only a secretary lets people in, and never their own account into a household that's already there. Only a secretary corrects an entry, while the two households disagree and neither is their own.
+
+What's accepted:
+- A promise is accepted just when a neighbor has the hands, the crew is open and has room, and their screen isn't behind.
+- A host's record and a helper's report are accepted just when the harvest's date has come, it isn't called off, that household has yet to give a number, and this account didn't give the other's. So a host can't stop a report by what it records.
+- Either household's answer is accepted just when the entry hasn't counted, their screen isn't behind, and this account didn't speak for the other.
+- Each of these saves the number that was sent. That any other mutation accepts what it should is only tested.
+
+The ayni book:
 - An entry counts exactly when host and helper have given the same number, and a correction alone never makes it count.
-- Given the days that two households have worked for each other, the oldest are repaid first, and none is lost or repaid twice. Gathering those days from the saved entries is only tested.
-- The line of hands to ask starts with the oldest days that they'd return, and has nobody who is marked busy. A household that has promised hands is in it only for days that it owes beyond those. Finding who is busy and who has been asked, and sharing the places out along that line, are only tested.
-- A host's plan never counts more places as covered than the households that have yet to answer have hands free, leaving out those that are busy. That's about the total. What each request covers, and counting the open places and free hands, are only tested.
-- Apart from the rules, one function opens a saved entry, and only for its two households, or for a secretary until it counts. That no reply gives one away by other means is only tested.
+- Each day that has counted between two households is in their tally just once, on the side that worked it, and no other day is. The oldest are repaid first, and only one of the two is left owing. That goes from the saved entries to the reply for a neighbor's page, and to the debts that the plan uses. Turning a tally into the counts on the other screens is only tested.
+
+A host's plan:
+- A household is busy just when it hosts a harvest that date, is away or has no hands free.
+- Each waiting request covers the hands asked for or its own household's free hands, whichever is fewer, and none if that household is busy.
+- Every household that can be asked is suggested, once, and no other. None is given more hands than it has free, or, if it has promised some, than it owes beyond those. Every uncovered place is given out, unless the village runs out of hands.
+- Suggestions start with the oldest unreturned day, and no place returns a later day, or none, while a free hand could return an older one. The function that shares places out is also proved to spread the rest in turn, starting with those whom the host owes least.
+- That the host is sent a plan at all, and the list of who is busy, are only tested.
+
+What stays private. src/privacy.stet and src/request_privacy.stet call each export on two villages that differ only in what its caller may not see, and prove that the reply or the refusal is the same:
+- Nothing depends on another pair's entries, and so on their debts. A secretary may see those that haven't counted. Recording, reporting, answering and correcting write to the entries alone.
+- Nothing depends on another pair's request for more. No mutation can copy one into the hands that the village sees, since those change only when the household promises.
+- These cover the exports that they list, which are all that read an entry or a place today. A new one has to be added by hand, though it can only open an entry through the one function that's proved to check who is asking.
+- The secretary's desk is proved to list every entry that hasn't counted, and no other. That its order doesn't depend on the rest is only tested.
+- They say nothing of how long a reply takes, or of an open page's learning that something has changed. Nor can they stop a guess: the village sees ordinary requests and promises, which tend to follow debts.
+
+## What's checked as it runs
+Each change is checked against the store's rules again before it's saved. One rule has only that check: nobody but a secretary sets someone else's name. When a new build starts on saved data, it checks that the totals are the sums of the promises.
 
 ## What's only tested
-That the server accepts what it should, the wording of its refusals, races, lost replies and restarts, that newcomers see nothing, that only its two households see a request for more, the village's date, accounts, and everything on the page. The suggestions are also compared with a plain model, in src/asking_model.tests.
+The wording of refusals, races, lost replies and restarts, that newcomers see nothing, that days away don't cover a promise, which rank each role has, accounts, and everything on the page. The suggestions are also compared with a plain model, in src/asking_model.tests. src/access.tests plays the whole server in two worlds, to see that neither a debt nor a request for more shows.
 
 ## Worth knowing
 - Secretaries decide who is in each household, so a dishonest one could let a second account of their own into one, or shut a helper out before it reports. Each household sees who can sign in for it, and each entry shows who spoke. Admins can demote or disable each other.
