@@ -29,7 +29,7 @@ For every mutation, including any that's added later. None may skip its proof:
 
 What's accepted:
 - A promise is accepted just when a neighbor has the hands, the crew is open and has room, and their screen isn't behind.
-- A host's record and a helper's report are accepted just when the harvest's date has come, it isn't called off, that household has yet to give a number, and this account didn't give the other's. So a host can't stop a report by what it records.
+- A host's record of a neighbor, and a neighbor's own report, are accepted just when the harvest's date has come, it isn't called off, that household has yet to give a number, and this account didn't give the other's. So a host can't stop a report by what it records.
 - Either household's answer is accepted just when the entry hasn't counted, their screen isn't behind, and this account didn't speak for the other.
 - Each of these saves the number that was sent. That any other mutation accepts what it should is only tested.
 
@@ -46,8 +46,8 @@ A host's plan:
 
 What stays private. src/privacy.stet and src/request_privacy.stet call each export on two villages that differ only in what its caller may not see, and prove that the reply or the refusal is the same:
 - Nothing depends on another pair's entries, and so on their debts. A secretary may see those that haven't counted. Recording, reporting, answering and correcting write to the entries alone.
-- Nothing depends on another pair's request for more. No mutation can copy one into the hands that the village sees, since those change only when the household promises.
-- These cover the exports that they list, which are all that read an entry or a place today. A new one has to be added by hand, though it can only open an entry through the one function that's proved to check who is asking.
+- Nothing depends on another pair's request for more. No move, call-off or refusal can add one to the hands that the village sees in that place, since those change only when the household promises.
+- These cover the exports that they list, which are all that read an entry or a place today. A new one has to be added by hand. Until then it could count entries, though it can only open one through the function that's proved to check who is asking.
 - The secretary's desk is proved to list every entry that hasn't counted, and no other. That its order doesn't depend on the rest is only tested.
 - They say nothing of how long a reply takes, or of an open page's learning that something has changed. Nor can they stop a guess: the village sees ordinary requests and promises, which tend to follow debts.
 
