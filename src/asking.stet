@@ -63,6 +63,9 @@ fn make_plan(
   // The host is never told that more places are covered than there are hands to cover them.
   claim db.open_places(harvest_id) - result.unasked <= rows.sum(row => might_come(db, row.1))
 
+  // Nobody is suggested whose day couldn't be recorded.
+  claim every it in result.suggestions { not has_counted(db, harvest_id, it.id) }
+
   // Each request counts for just what its own household could send.
   spec could_fill = rows.sum(row => min(requested(row.1), might_come(db, row.1)))
   claim result.unasked == max(0, db.open_places(harvest_id) - could_fill)
@@ -276,6 +279,15 @@ spec fn hands_to_spare(db: State, harvest_id: Text, tallies: Map<Text, Tally>, i
   place = db.places.row((harvest_id, id)) else return db.spare_hands(id, harvest.date)
   if place.answer != :promised or place.more != :unasked { return 0 }
   min(db.spare_hands(id, harvest.date), max(0, days_owed(tallies, id).size - place.hands))
+}
+
+// Whether the household's entry at this harvest has counted, and so is final.
+spec fn has_counted(db: State, harvest_id: Text, id: Text) -> Bool {
+  any it in access.saved_entries(db) {
+    (it.harvest_id, it.helper_id) == (harvest_id, id)
+      and db.harvests.row(harvest_id)?.host_id == it.host_id
+      and it.counted_days() is not none
+  }
 }
 
 spec fn days_owed(tallies: Map<Text, Tally>, id: Text) -> [Date] {

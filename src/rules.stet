@@ -134,6 +134,14 @@ pub fn past_crews_are_final(before: State, after: State, tx: Tx) -> Bool {
   })
 }
 
+// A day that has counted is final, so any further hands would work for nothing. And hands that have
+// worked can't be freed for another harvest.
+pub fn place_fits_counted_day(worked: Int, was: Place?, now: Place?) -> Bool {
+  earlier = was?.promised() else 0
+  min(earlier, worked) <= (now?.promised() else 0) <= earlier
+    and (now?.awaited() else 0) <= (was?.awaited() else 0)
+}
+
 // The plan goes by this date to say whether a household could fill a request.
 pub fn places_have_harvests_date(before: State, after: State) -> Bool {
   new_places_match = after.places.all_changes(before.places, (key, _, now) => {

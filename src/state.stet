@@ -223,6 +223,12 @@ pub State is saved_state.Stored {
     )
     proved require kept_past_crews
 
+    kept_counted = tx.keeps_rule(
+      "a household whose day has counted is asked for no more, and keeps the hands that worked",
+      places_fit_counted_days(before, after),
+    )
+    proved require kept_counted
+
     kept_dates = tx.keeps_rule(
       "a promise is for its harvest's date, and never follows it to another",
       rules.promises_keep_their_date(before, after),
@@ -321,6 +327,13 @@ fn all_entries(before: State, after: State, rule: fn(Entry?, Entry) -> Bool) -> 
 fn entries_have_own_keys(before: State, after: State) -> Bool {
   after.entries.all_changes(before.entries, (key, _, now) => {
     opened(now) is some(entry) and key == (entry.harvest_id, entry.helper_id)
+  })
+}
+
+fn places_fit_counted_days(before: State, after: State) -> Bool {
+  after.places.all_changes(before.places, (key, was, now) => {
+    worked = opened(before.entries.get(key))?.counted_days() else return true
+    rules.place_fits_counted_day(worked, was, now)
   })
 }
 

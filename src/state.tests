@@ -286,6 +286,22 @@ test "a day that has counted is final" {
   expect broken_by_entry(confirmed, none, "rosa", :admin) != ""
 }
 
+test "a household whose day has counted is asked for no more, and keeps the hands that worked" {
+  var before = village()
+  set_hands(edit before, "mamani", 4)
+  set_place(edit before, "pampa", 3)
+  (entry, is_final) = each((confirmed, true), (disputed, false))
+  set_entry(edit before, entry)
+  rule = "whose day has counted"
+  expect broken_rule(before, "mario", db => set_place(edit db, "pampa", 2)) == ""
+  expect broken_rule(before, "mario", db => set_place(edit db, "pampa", 4)).contains(rule)
+    == is_final
+  expect broken_rule(before, "mario", db => set_place(edit db, "pampa", 1)).contains(rule)
+    == is_final
+  expect broken_rule(before, "rosa", db => db.set_more("pampa", "mamani", :asked(1))).contains(rule)
+    == is_final
+}
+
 test "work is only recorded at a harvest whose date has come" {
   tomorrows = Entry { ..recorded, date: harvest_day.with_day(11) }
   var before = village()
