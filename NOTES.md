@@ -25,6 +25,7 @@ Crews
 14. Asking never changes what a household has promised.
 15. A harvest is never moved or called off once work is recorded at it, and one that's called off never comes back.
 16. No reply or refusal gives an entry, a debt or a request for more away to anyone whom the table below doesn't allow, even after a move or a call-off.
+17. Once a household's day at a harvest has counted, it isn't suggested, asked or signed up for more hands there, since they couldn't be recorded. It can only take back the hands that didn't work.
 
 Who may see and do what
 
@@ -54,7 +55,7 @@ Who may see and do what
 - Each open place goes to the oldest day still owed. A day that's promised but not yet confirmed is still owed. Places that are left over are spread among the rest, starting with those whom the host owes least.
 - Places aren't held for neighbors who owe a day. They're suggested first, but any neighbor may take an open place.
 - Asking holds neither a place nor the neighbor's hands, and a household is asked just once for each date.
-- A waiting request covers only the places that its household could still fill: none if it's busy, and otherwise the hands asked for or its free hands, whichever is fewer. The other places are suggested as usual.
+- A waiting request covers only the places that its household could still fill: none if it's busy or its day there has counted, and otherwise the hands asked for or its free hands, whichever is fewer. The other places are suggested as usual.
 - A household that's busy while its request waits is listed under "Busy that day", with the reason. The request stays, so it still learns of a move, and covers places again if it becomes free.
 - A household that has promised hands without ever being asked for that harvest stays in the suggestions, but only for the days that it owes beyond those hands, as far as it has hands free and isn't busy. The promised hands stand for its oldest days.
 - The host may ask it once for more, up to those days. The request waits like any other. The household ends it by changing its promise to another number, by backing out, or by saying that it can't send more, which keeps the promise.

@@ -21,6 +21,7 @@ For every mutation, including any that's added later. None may skip its proof:
 - No household's promises for a date rise above its hands, and it can't lower its hands below what it has promised for today or later. No crew grows beyond what its host needs. The saved totals that these go by stay the sums of the promises.
 - Only a household's own people promise its hands, or change its details, days away and harvests. A promise never follows a harvest to another date, and a request always does.
 - Asking never changes how many hands a household has promised. Only that household does, or the harvest's being moved or called off.
+- Once a household's day at a harvest has counted, it's asked for no more hands there, promises no more, and can't take back those that worked.
 - Once its day has ended, neither a harvest nor its crew changes. Once work is recorded, it isn't moved or called off.
 - A harvest that's called off stays so, holds nobody's hands, and has no work recorded at it.
 - A host is never in its own crew or its own helper, and a helper has just one entry at a harvest.
@@ -28,7 +29,7 @@ For every mutation, including any that's added later. None may skip its proof:
 - Only a secretary lets people in, and never their own account into a household that's already there. Only a secretary corrects an entry, while the two households disagree and neither is their own.
 
 What's accepted:
-- A promise is accepted just when a neighbor has the hands, the crew is open and has room, and their screen isn't behind.
+- A promise is accepted just when a neighbor has the hands, the crew is open and has room, and their screen isn't behind. Once their day there has counted, they can only take back hands that didn't work.
 - A host's record of a neighbor, and a neighbor's own report, are accepted just when the harvest's date has come, it isn't called off, that household has yet to give a number, and this account didn't give the other's. So a host can't stop a report by what it records.
 - Either household's answer is accepted just when the entry hasn't counted, their screen isn't behind, and this account didn't speak for the other.
 - Each of these saves the number that was sent. That any other mutation accepts what it should is only tested.
@@ -39,7 +40,7 @@ The ayni book:
 
 A host's plan:
 - A household is busy just when it hosts a harvest that date, is away or has no hands free.
-- Each waiting request covers the hands asked for or its own household's free hands, whichever is fewer, and none if that household is busy.
+- Each waiting request covers the hands asked for or its own household's free hands, whichever is fewer, and none if that household is busy or its day there has counted.
 - Every household that can be asked is suggested, once, and no other. None is given more hands than it has free, or, if it has promised some, than it owes beyond those. Every uncovered place is given out, unless the village runs out of hands.
 - Suggestions start with the oldest unreturned day, and no place returns a later day, or none, while a free hand could return an older one. The function that shares places out is also proved to spread the rest in turn, starting with those whom the host owes least.
 - That the host is sent a plan at all, and the list of who is busy, are only tested.

@@ -123,6 +123,21 @@ pub fn entry(db: State, viewer: Viewer, harvest_id: Text, helper_id: Text) -> En
   found
 }
 
+// The hands that a helper worked at a harvest, if that has counted. The viewer has to be one of the
+// two households.
+pub fn hands_worked(db: State, viewer: Viewer, harvest_id: Text, helper_id: Text) -> Int? {
+  claim result == counted_at(db, (harvest_id, helper_id))
+
+  if not db.entries.has((harvest_id, helper_id)) { return none }
+  found = entry(db, viewer, harvest_id, helper_id) else panic("the viewer is one of its two sides")
+  try found.counted_days()
+}
+
+pub spec fn counted_at(db: State, key: (Text, Text)) -> Int? {
+  stored = try db.entries.row(key)
+  try contents(stored)?.counted_days()
+}
+
 pub fn entries_of_harvest(db: State, viewer: Viewer, id: Str) -> List<Entry> {
   claim result == db.entries.entries()
     .filter(row => is_seen_at(viewer, id, row))

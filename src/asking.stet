@@ -8,6 +8,7 @@ import ../share/values { Hands }
 import ./absences
 import ./absences { why_busy }
 import ./access
+import ./access { Viewer }
 import ./ayni { Tally }
 import ./book
 import ./harvests { Occasion }
@@ -46,7 +47,18 @@ export query plan(user: User, db: State, now: Now, id: Text) -> Plan? {
 
   rows = db.places.all().under(id).to_list()
   proof walks.is_table_filtered(rows, db.places.entries(), row => row.0.0 == id)
-  make_plan(db, id, book.tallies(db, viewer), rows)
+  make_plan(db, id, book.tallies(db, viewer), finished_helpers(db, viewer, id, harvest), rows)
+}
+
+// The households whose entries here have counted. No more of their hands could be recorded.
+fn finished_helpers(db: State, host: Viewer, harvest_id: Text, harvest: Harvest) -> Set<Text> {
+  proved require db.harvests.row(harvest_id)?.host_id == harvest.host_id
+  proved require host.household_id == harvest.host_id
+  claim are_finished(db, harvest_id, result)
+
+  here = access.own_entries(db, host)
+    .filter(it => it.harvest_id == harvest_id and it.host_id == harvest.host_id)
+  Set.of(here.filter(it => it.counted_days() is not none).map(it => it.helper_id))
 }
 
 type Crew = Map<(Text, Text), Place>
@@ -55,19 +67,21 @@ fn make_plan(
   db: State,
   harvest_id: Text,
   tallies: Map<Text, Tally>,
+  finished: Set<Text>,
   rows: [((Text, Text), Place)],
 ) -> Plan {
   proved require identical(rows, db.places.entries().filter(row => row.0.0 == harvest_id))
-  proved require are_hosts_tallies(db, harvest_id, tallies)
+  proved require are_hosts_tallies(db, harvest_id, tallies), are_finished(db, harvest_id, finished)
 
   // The host is never told that more places are covered than there are hands to cover them.
-  claim db.open_places(harvest_id) - result.unasked <= rows.sum(row => might_come(db, row.1))
+  claim db.open_places(harvest_id) - result.unasked
+    <= rows.sum(row => might_come(db, harvest_id, row.1))
 
   // Nobody is suggested whose day couldn't be recorded.
   claim every it in result.suggestions { not has_counted(db, harvest_id, it.id) }
 
   // Each request counts for just what its own household could send.
-  spec could_fill = rows.sum(row => min(requested(row.1), might_come(db, row.1)))
+  spec could_fill = rows.sum(row => min(requested(row.1), might_come(db, harvest_id, row.1)))
   claim result.unasked == max(0, db.open_places(harvest_id) - could_fill)
 
   // Every household that can be asked is suggested, and no other. So nobody who is busy is.
@@ -88,9 +102,9 @@ fn make_plan(
   others = db.households.all_by(it => it.name).keys().filter(id => id != host_id)
   crew = Map.of(rows, row => row)
   prove is_crew(db, harvest_id, crew)
-  covered = rows.sum(row => places_covered(db, row.1))
+  covered = rows.sum(row => places_covered(db, harvest_id, finished, row.1))
   unasked = max(0, db.open_places(harvest_id) - covered)
-  neighbors = unasked_neighbors(db, harvest_id, tallies, crew, others)
+  neighbors = unasked_neighbors(db, harvest_id, tallies, finished, crew, others)
   proof debts_are_in_order(db, harvest_id, tallies)
   suggestions = suggest(db, neighbors, unasked)
   proof line_starts_with_oldest_days(db, harvest_id, tallies, neighbors, suggestions)
@@ -101,19 +115,23 @@ fn make_plan(
   }
 }
 
-// Those of `others` who have neither been asked nor answered, by id.
+// Those of `others` who have neither been asked, answered nor finished, by id.
 fn unasked_neighbors(
   db: State,
   harvest_id: Text,
   tallies: Map<Text, Tally>,
+  finished: Set<Text>,
   crew: Crew,
   others: [Text],
 ) -> Map<Text, lineup.Neighbor> {
   proved require is_crew(db, harvest_id, crew), are_the_others(db, harvest_id, others)
+  proved require are_finished(db, harvest_id, finished)
   claim are_true_neighbors(db, harvest_id, tallies, result)
 
   date = db.harvest(harvest_id).date
-  unasked = others.filter(id => crew.get((harvest_id, id))?.is_unasked_promise() else true)
+  unasked = others.filter(
+    id => not finished.has(id) and (crew.get((harvest_id, id))?.is_unasked_promise() else true)
+  )
   found = Map.of(
     unasked,
     id => (id, neighbor(db, id, crew.get((harvest_id, id)), date, tallies.get(id) else Tally {})),
@@ -179,11 +197,12 @@ fn skipped(db: State, id: Text, place: Place?, date: Date, tallies: Map<Text, Ta
 }
 
 // A request that's waiting covers only the places that its household could still fill.
-fn places_covered(db: State, place: Place) -> Int {
-  claim result == min(requested(place), might_come(db, place))
+fn places_covered(db: State, harvest_id: Text, finished: Set<Text>, place: Place) -> Int {
+  proved require are_finished(db, harvest_id, finished)
+  claim result == min(requested(place), might_come(db, harvest_id, place))
 
   Place { household_id, date, .. } = place
-  if why_busy(db, household_id, date) is not none { return 0 }
+  if finished.has(household_id) or why_busy(db, household_id, date) is not none { return 0 }
   min(place.awaited(), db.free_hands(household_id, date))
 }
 
@@ -228,6 +247,10 @@ export mutation ask(
   seen.check_unchanged(Occasion { harvest_id, date: harvest.date })
   households.check_exists(db, household_id)
   if household_id == harvest.host_id { fail calls.invalid("That's your own household.") }
+  if access.hands_worked(db, access.viewer(db, user), harvest_id, household_id) is not none {
+    name = db.household(household_id).name
+    fail calls.invalid("{name}'s day here is confirmed, so no more of its hands can be counted.")
+  }
 
   place = Place { harvest_id, household_id, date: harvest.date, hands, answer: :asked }
   if db.places.get((harvest_id, household_id)) is some(earlier) {
@@ -272,7 +295,8 @@ spec fn hands_to_spare(db: State, harvest_id: Text, tallies: Map<Text, Tally>, i
   harvest = db.harvests.row(harvest_id) else return 0
   if db.households.row(id) is none
       or id == harvest.host_id
-      or absences.is_busy(db, id, harvest.date) {
+      or absences.is_busy(db, id, harvest.date)
+      or has_counted(db, harvest_id, id) {
     return 0
   }
 
@@ -349,10 +373,12 @@ spec fn are_hosts_tallies(db: State, harvest_id: Text, tallies: Map<Text, Tally>
 }
 
 // The hands that a household has to spare, if it has yet to answer its request.
-spec fn might_come(db: State, place: Place) -> Int {
+spec fn might_come(db: State, harvest_id: Text, place: Place) -> Int {
   Place { household_id, date, .. } = place
   is_waiting = place.answer is :asked or (place.answer is :promised and place.more is :asked(_))
-  if is_waiting and not absences.is_busy(db, household_id, date) {
+  if is_waiting
+      and not absences.is_busy(db, household_id, date)
+      and not has_counted(db, harvest_id, household_id) {
     db.spare_hands(household_id, date)
   } else {
     0

@@ -21,8 +21,9 @@ pub data CrewMember {
   more_asked: Int,
 }
 
-// How the viewer's household stands on the harvest's date. `owes` is its debt to the host.
-pub data OurDay { free_hands: Int, owes: Int, why_busy: Text? }
+// How the viewer's household stands on the harvest's date. `owes` is its debt to the host, and
+// `worked` is the hands in its entry here, once that has counted.
+pub data OurDay { free_hands: Int, owes: Int, why_busy: Text?, worked: Int? }
 
 // `our_day` is none for the host, and for a secretary who has no household.
 pub data Crew { harvest: ListedHarvest, members: List<CrewMember>, our_day: OurDay? }
@@ -41,17 +42,18 @@ export query of_harvest(user: User, db: State, now: Now, id: Text) -> Crew {
   Crew {
     harvest: harvests.listed(db, viewer, now, id),
     members: members.sorted_by(member => (Int(member.answer), member.name[..])),
-    our_day: our_day(db, viewer, harvest),
+    our_day: our_day(db, viewer, id, harvest),
   }
 }
 
-fn our_day(db: State, viewer: Viewer, harvest: Harvest) -> OurDay? {
+fn our_day(db: State, viewer: Viewer, id: Text, harvest: Harvest) -> OurDay? {
   own_id = try viewer.household_id
   if own_id == harvest.host_id { return none }
   OurDay {
     free_hands: db.free_hands(own_id, harvest.date),
     owes: book.tallies(db, viewer).get(harvest.host_id)?.we_owe.size else 0,
     why_busy: absences.why_busy(db, own_id, harvest.date),
+    worked: access.hands_worked(db, viewer, id, own_id),
   }
 }
 
@@ -87,7 +89,9 @@ export mutation promise(user: User, edit db: State, now: Now, seen: Seen<Offer>,
   }
 
   household_id = access.own_household(db, user)
-  Offer { harvest_id, date, .. } = check_offer(db, user, now, seen)
+  offer = check_offer(db, user, now, seen)
+  check_fits_counted_day(db, user, offer, hands)
+  Offer { harvest_id, date, .. } = offer
   more = more_after_promise(db.places.get((harvest_id, household_id)), hands)
 
   // A refusal below undoes this.
@@ -97,6 +101,7 @@ export mutation promise(user: User, edit db: State, now: Now, seen: Seen<Offer>,
 }
 
 // A neighbor who sees how things stand may promise any hands that it has, if the crew has room.
+// Once its day has counted, it may only take back hands that didn't work.
 spec fn may_promise(db: State, user: User, now: Moment, offer: Offer, hands: Int) -> Bool {
   harvest = db.harvests.row(offer.harvest_id) else return false
   own_id = db.residents.row(user.id)?.household_id else return false
@@ -107,6 +112,21 @@ spec fn may_promise(db: State, user: User, now: Moment, offer: Offer, hands: Int
     and (offer.date, offer.promised) == (harvest.date, promised)
     and hands - promised <= db.spare_hands(own_id, harvest.date)
     and hands - promised <= harvest.details.hands - (db.crew_sizes.row(offer.harvest_id) else 0)
+    and if access.counted_at(db, (offer.harvest_id, own_id)) is some(worked) {
+      hands == promised or worked <= hands < promised
+    }
+}
+
+fn check_fits_counted_day(db: State, user: User, offer: Offer, hands: Int) {
+  own_id = access.own_household(db, user)
+  worked = access.hands_worked(db, access.viewer(db, user), offer.harvest_id, own_id) else return
+  if hands > offer.promised {
+    fail calls.invalid("Your day here is confirmed, so no more of your hands can be counted.")
+  }
+
+  if hands < min(offer.promised, worked) {
+    fail calls.invalid("Your day here is confirmed, so you can't take back hands that have worked.")
+  }
 }
 
 // A promise answers any request, unless it only repeats the promise that stands.
@@ -135,7 +155,9 @@ fn check_crew_takes(hands: Hands, left: Int) {
 // Turns down the host's request, or takes back a promise.
 export mutation decline(user: User, edit db: State, now: Now, seen: Seen<Offer>) {
   household_id = access.own_household(db, user)
-  Offer { harvest_id, date, .. } = check_offer(db, user, now, seen)
+  offer = check_offer(db, user, now, seen)
+  check_fits_counted_day(db, user, offer, 0)
+  Offer { harvest_id, date, .. } = offer
   place =
     db.places.get((harvest_id, household_id)) else fail calls.invalid("You aren't in that crew.")
 

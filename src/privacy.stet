@@ -14,6 +14,7 @@ import ./access { Row, Viewer }
 import ./asking
 import ./book
 import ./crews
+import ./crews { Offer }
 import ./desk
 import ./entries
 import ./entries { Figures }
@@ -158,6 +159,8 @@ fn speak_alike<E>(
 
 // Every mutation that reads an entry. Add a case for each new one.
 pub type Mutation =
+  | promise(Seen<Offer>, Hands)
+  | decline(Seen<Offer>)
   | ask(Seen<Occasion>, Text, Hands)
   | move(Seen<Occasion>, Date)
   | call_off(Seen<Occasion>)
@@ -184,6 +187,10 @@ pub fn mutations_hide_entries(
   }
 
   match mutation {
+    :promise(seen, hands) =>
+      answer_alike(edit db, edit other, it => crews.promise(user, edit it, now, seen, hands))
+    :decline(seen) =>
+      answer_alike(edit db, edit other, it => crews.decline(user, edit it, now, seen))
     :ask(seen, id, hands) =>
       answer_alike(edit db, edit other, it => asking.ask(user, edit it, now, seen, id, hands))
     :move(seen, date) =>

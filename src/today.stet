@@ -68,6 +68,8 @@ pub fn hosted_harvests(db: State, viewer: Viewer, now: Moment, own_id: Text) -> 
 fn sort_out(db: State, viewer: Viewer, affairs: Affairs) -> Overview {
   Affairs { own_id, date, balances, ahead, hosted, .. } = affairs
   recorded = Set.of(affairs.entries.map(entry => (entry.harvest_id, entry.helper_id)))
+  counted = affairs.entries.filter(entry => entry.status() is :counted)
+  finished = Set.of(counted.map(entry => entry.harvest_id))
   uncounted = affairs.entries.filter(entry => entry.status() != :counted)
   open = uncounted.sorted_by(entry => entry.date).map(entry => entries.shown(db, viewer, entry))
   Overview {
@@ -79,7 +81,7 @@ fn sort_out(db: State, viewer: Viewer, affairs: Affairs) -> Overview {
     asked: ahead.filter(needs_our_answer),
     coming: ahead.filter(is_on_our_calendar),
     chances: ahead.filter(
-      harvest => could_join(db, own_id, harvest) and is_owed(balances, harvest.host_id)
+      it => could_join(db, own_id, it) and not finished.has(it.id) and is_owed(balances, it.host_id)
     ),
   }
 }

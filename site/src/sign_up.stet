@@ -16,7 +16,15 @@ pub view SignUp(harvest: ListedHarvest, day: OurDay) {
   live decision =
     calls.deciding_on(Offer { harvest_id: harvest.id, date: harvest.date, promised: @promised })
   live open_places = harvest.details.hands - harvest.promised
-  live most = min(day.free_hands, @open_places) + @promised
+
+  // Once its day has counted, a household can only take back the hands that didn't work.
+  live on_offer = if day.worked is some(worked) {
+    if worked < @promised { max(1, worked) } else { 0 }
+  } else {
+    min(day.free_hands, @open_places) + @promised
+  }
+
+  live may_decline = @is_asked or (@is_promised and (day.worked else 0) == 0)
 
   <section class="card stack" id="sign-up">
     <hgroup>
@@ -39,6 +47,9 @@ pub view SignUp(harvest: ListedHarvest, day: OurDay) {
         "{harvest.host} asks you for {@more} more, which would make {@hands + @more} hands in all."
       </p>
     }
+    if day.worked is not none {
+      <p class="alert">"Your day here is confirmed, so no more of your hands can be counted."</p>
+    }
     if day.owes > 0 {
       <a class="debt" href="/book/{harvest.host_id}">
         "You owe {harvest.host} {words.days(day.owes)}."
@@ -54,13 +65,13 @@ pub view SignUp(harvest: ListedHarvest, day: OurDay) {
         form.reset()
       }
     >
-      if @most > 0 {
+      if @on_offer > 0 {
         <Field
           label="Hands"
           name="hands"
           type="number"
           min="1"
-          value="{min(@hands + @more, @most)}"
+          value="{min(@hands + @more, @on_offer)}"
           required
         />
         <button class="primary">
@@ -72,7 +83,7 @@ pub view SignUp(harvest: ListedHarvest, day: OurDay) {
           "We can't send more"
         </button>
       }
-      if @is_promised or @is_asked {
+      if @may_decline {
         <button type="button" on.click={await Server.crews.decline(@decision.seen)}>
           "We can't come"
         </button>

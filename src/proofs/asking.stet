@@ -7,6 +7,10 @@ spec fn is_crew(db: State, harvest_id: Text, crew: Crew) -> Bool {
   }
 }
 
+spec fn are_finished(db: State, harvest_id: Text, finished: Set<Text>) -> Bool {
+  every id: Text { finished.has(id) == has_counted(db, harvest_id, id) }
+}
+
 spec fn are_the_others(db: State, harvest_id: Text, others: [Text]) -> Bool {
   every id: Text {
     others.has(id)
