@@ -2,8 +2,10 @@ import server/scenarios { TestClient }
 import ./main { play }
 import ./people { invited }
 import ./village {
-  Family, entry_at, household, march, post_harvest, record_hands, reply, secretary, settle,
+  Family, entry_at, household, housemate, march, post_harvest, record_hands, reply, secretary,
+  settle,
 }
+import ./households
 
 with scenarios
 
@@ -49,5 +51,34 @@ test "neither a neighbor nor a secretary with a stake in it can correct an entry
       and e.message.contains("another secretary")
     expect correct_to(mamani.client, mamani, id, 1) fails e and e.kind is :forbidden
     expect mamani.client.send(Server.desk.open_entries()) fails e and e.kind is :forbidden
+  })
+}
+
+test "a secretary can't step out of their household to correct its dispute" {
+  play(() => {
+    (client, person_id) = invited("ticona", :secretary)
+    (ticona, mamani) = (settle(client, "Ticona"), household("Mamani"))
+    id = post_harvest(mamani, march(1))
+    record_hands(mamani, id, ticona, 1)
+    reply(housemate(ticona, "Wilber"), id, 3)
+    expect ticona.client.send(Server.households.take_out(ticona.id, person_id)) fails e
+      and e.message == "Another secretary has to take you out of your household."
+    expect correct_to(ticona.client, mamani, id, 3) fails e and e.kind is :forbidden
+  })
+}
+
+test "a secretary who spoke in a dispute can't correct it after leaving that household" {
+  play(() => {
+    (client, person_id) = invited("ticona", :secretary)
+    (ticona, mamani) = (settle(client, "Ticona"), household("Mamani"))
+    (host, helper) = each((copy ticona, copy mamani), (copy mamani, copy ticona))
+    id = post_harvest(host, march(1))
+    record_hands(host, id, helper, 1)
+    reply(helper, id, 3)
+    secretary().send(Server.households.take_out(ticona.id, person_id))
+    expect not ticona.client.send(Server.desk.open_entries())[0].may_correct
+    expect correct_to(ticona.client, mamani, id, 3) fails e
+      and e.message.contains("another secretary")
+    correct_to(secretary(), mamani, id, 2)
   })
 }
