@@ -33,6 +33,11 @@ pub fn nobody_lets_themselves_in(before: State, after: State, tx: Tx) -> Bool {
   })
 }
 
+// A secretary who could walk out of a household could correct its disputes.
+pub fn nobody_takes_themselves_out(before: State, after: State, tx: Tx) -> Bool {
+  after.residents.all_changes(before.residents, (id, was, _) => id != tx.user_id or was is none)
+}
+
 pub fn households_are_own(before: State, after: State, tx: Tx) -> Bool {
   after.households.all_changes(before.households, (id, was, now) => {
     now is not none and if was is none { is_secretary(tx) } else { acts_for(before, tx, id) }

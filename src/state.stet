@@ -163,6 +163,12 @@ pub State is saved_state.Stored {
     )
     proved require kept_secretaries
 
+    kept_stakes = tx.keeps_rule(
+      "nobody takes themselves out of their household",
+      rules.nobody_takes_themselves_out(before, after, tx),
+    )
+    proved require kept_stakes
+
     kept_households = tx.keeps_rule(
       "a secretary adds a household, only its own people change it, and nobody removes it",
       rules.households_are_own(before, after, tx),

@@ -80,6 +80,16 @@ test "a secretary may join a new household, but not one that's already here" {
   }) == broken
 }
 
+test "nobody takes themselves out of their household" {
+  (user_id, broken) =
+    each(("celia", ""), ("rosa", "nobody takes themselves out of their household"))
+  expect broken_rule(village(), user_id, :admin, db => db.residents.remove("rosa")) == broken
+  expect broken_rule(village(), user_id, :admin, db => {
+    set_hands(edit db, "ticona", 3)
+    db.residents.put("rosa", Resident { household_id: "ticona" })
+  }) == broken
+}
+
 test "only its own people change a household" {
   expect broken_rule(village(), "rosa", db => set_hands(edit db, "quispe", 5)) == ""
   expect broken_rule(village(), "celia", :secretary, db => set_hands(edit db, "quispe", 5))
@@ -358,5 +368,15 @@ test "only an impartial secretary corrects an entry, and only in a dispute" {
   expect broken_by_entry(disputed, corrected, "celia").contains("impartial")
   expect broken_by_entry(disputed, corrected, each("rosa", "mario"), :admin).contains("impartial")
   expect broken_by_entry(recorded, Entry { ..recorded, correction }, "celia", :secretary)
+    .contains("impartial")
+}
+
+test "nobody corrects an entry that they spoke in, even after leaving that household" {
+  speaker: Text = each("rosa", "mario")
+  var before = village()
+  set_entry(edit before, disputed)
+  before.residents.remove(speaker)
+  corrected = Entry { ..disputed, correction: Word { hands: 3, person_id: speaker } }
+  expect broken_rule(before, speaker, :admin, db => set_entry(edit db, corrected))
     .contains("impartial")
 }
