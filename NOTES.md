@@ -11,7 +11,7 @@ Days
 3. A day that has counted is never changed or removed, not even by a secretary.
 4. A day repays the oldest day owed between those two households, and no day is lost or repaid twice.
 5. Nobody records work for a date that hasn't come, or at a harvest that's called off. A host is never its own helper, and a helper has just one entry at a harvest.
-6. Only a secretary corrects an entry, only while it's disputed, and never one of their own household's.
+6. Only a secretary corrects an entry, only while it's disputed, and never one of their own household's or one in which their own number stands.
 
 Crews
 
@@ -41,7 +41,7 @@ Who may see and do what
 - A day is one person for one day, so a household that sends three hands is owed three days.
 - The village's date changes at midnight in Bolivia (UTC−4).
 - Several people may sign in for one household, and each belongs to just one. No two households share a name.
-- A secretary may add a new household for themselves, but needs another secretary to join one that exists.
+- A secretary may add a new household for themselves, but needs another secretary to join one that exists, or to be taken out of their own.
 - A harvest is posted for this year or next. To bring in days that are already owed, a host can also post one from the last 20 years, by saying that it has already happened.
 - A harvest and its crew can change until the end of its day.
 - Moving a harvest frees every promise and asks those households again, even ones that had declined.

@@ -26,7 +26,8 @@ For every mutation, including any that's added later. None may skip its proof:
 - A harvest that's called off stays so, holds nobody's hands, and has no work recorded at it.
 - A host is never in its own crew or its own helper, and a helper has just one entry at a harvest.
 - Nobody gives another household's number in an entry, and no one account gives both. Work isn't recorded before its date in Bolivia, and a day that has counted is never changed or removed.
-- Only a secretary lets people in, and never their own account into a household that's already there. Only a secretary corrects an entry, while the two households disagree and neither is their own.
+- Only a secretary lets people in, and never their own account into a household that's already there. Nobody takes their own account out of a household.
+- Only a secretary corrects an entry, and only while the two households disagree. It can't be their own household's, or have a number that they gave for either side.
 
 What's accepted:
 - A promise is accepted just when a neighbor has the hands, the crew is open and has room, and their screen isn't behind. Once their day there has counted, they can only take back hands that didn't work.

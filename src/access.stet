@@ -38,6 +38,13 @@ pub fn check_may_add_to_household(secretary_id: Str, person_id: Str) {
   }
 }
 
+// And one who could walk out of a household could correct its disputes.
+pub fn check_may_take_out(secretary_id: Str, person_id: Str) {
+  if secretary_id == person_id {
+    fail calls.forbidden("Another secretary has to take you out of your household.")
+  }
+}
+
 // ## Harvests
 
 // The whole village may see every harvest.
@@ -182,18 +189,19 @@ pub fn open_entries(db: State, viewer: Viewer) -> List<Entry> {
 }
 
 // Returns why the viewer may not correct this entry, or none if they may.
-pub fn correction_refusal(viewer: Viewer, about: Entry) -> Str? {
+pub fn correction_refusal(viewer: Viewer, user: User, about: Entry) -> Str? {
+  has_spoken = about.host_word?.person_id == user.id or about.helper_word?.person_id == user.id
   correction_rules(
     viewer.is_secretary,
     about.sides_differ(),
-    about.side_of(viewer.household_id) is not none,
+    has_spoken or about.side_of(viewer.household_id) is not none,
   )
 }
 
 table correction_rules(is_secretary: Bool, is_in_dispute: Bool, has_stake: Bool) -> Str? {
   false | _     | _    => "Only a secretary can correct an entry."
   _     | false | _    => "That entry isn't in dispute."
-  _     | _     | true => "Your household is part of this, so another secretary has to correct it."
+  _     | _     | true => "You have a part in this, so another secretary has to correct it."
   _     | _     | _    => none
 }
 

@@ -13,10 +13,11 @@ pub data OpenEntry { entry: ShownEntry, may_correct: Bool }
 
 // The oldest comes first.
 export query open_entries(staff: Staff, db: State) -> List<OpenEntry> {
-  viewer = access.viewer(db, User.of_staff(staff))
+  user = User.of_staff(staff)
+  viewer = access.viewer(db, user)
   access.open_entries(db, viewer).map(entry => OpenEntry {
     entry: entries.shown(db, viewer, entry),
-    may_correct: access.correction_refusal(viewer, entry) is none,
+    may_correct: access.correction_refusal(viewer, user, entry) is none,
   })
 }
 
@@ -31,7 +32,7 @@ export mutation correct(
   viewer = access.viewer(db, user)
   var entry = access.entry(db, viewer, seen.value.harvest_id, seen.value.helper_id)
     else fail calls.invalid("That entry isn't in dispute.")
-  if access.correction_refusal(viewer, entry) is some(reason) { fail calls.forbidden(reason) }
+  if access.correction_refusal(viewer, user, entry) is some(reason) { fail calls.forbidden(reason) }
   seen.check_unchanged(entries.figures(entry))
   if note.is_blank() {
     fail calls.invalid("Tell both households why.", field: "note")

@@ -47,6 +47,7 @@ pub fn correction_is_impartial(before: State, tx: Tx, was: Entry?, now: Entry) -
   if was?.correction == now.correction { return true }
   earlier = was else return false
   has_stake = acts_for(before, tx, now.host_id) or acts_for(before, tx, now.helper_id)
-  has_spoken = earlier.host_word?.person_id == tx.user_id or earlier.helper_word?.person_id == tx.user_id
+  has_spoken =
+    earlier.host_word?.person_id == tx.user_id or earlier.helper_word?.person_id == tx.user_id
   is_secretary(tx) and earlier.sides_differ() and not has_stake and not has_spoken
 }

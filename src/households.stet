@@ -1,7 +1,7 @@
 // The village's households, and the people who sign in for each.
 import calls { Edit }
 import fields
-import server/backend { Now, Staff, User }
+import server/backend { Now, Staff, Tx, User }
 import ../share/values { HouseholdDetails }
 import ./access
 import ./account
@@ -55,7 +55,14 @@ export mutation update(
 }
 
 // For someone who has moved, or was let into the wrong household. The household keeps its days.
-export mutation take_out(_: Staff, edit db: State, household_id: Text, person_id: Text) {
+export mutation take_out(
+  _: Staff,
+  edit db: State,
+  edit tx: Tx,
+  household_id: Text,
+  person_id: Text,
+) {
+  access.check_may_take_out(tx.user_id, person_id)
   if db.household_of(person_id) != household_id {
     fail calls.invalid("They're no longer in that household.")
   }

@@ -81,7 +81,7 @@ export mutation let_in(
   }
 
   db.requests.remove(person.person_id)
-  db.residents.put(person.person_id, Resident { household_id: home_id })
+  db.residents.insert(person.person_id, Resident { household_id: home_id })
 }
 
 export mutation turn_away(_: Staff, edit db: State, seen: Seen<Applicant>) {

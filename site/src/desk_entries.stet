@@ -34,9 +34,7 @@ pub view OpenEntries(open: List<OpenEntry>) {
         if item.may_correct {
           <CorrectionForm item={item}/>
         } else if item.entry.status is :disputed {
-          <p class="muted">
-            "Your household is part of this, so another secretary has to correct it."
-          </p>
+          <p class="muted">"You have a part in this, so another secretary has to correct it."</p>
         }
       </EntryCard>
     }
