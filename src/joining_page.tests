@@ -3,7 +3,7 @@ import test_tabs { css, open_tab }
 import server/scenarios { wait }
 import ./account { join_by_form, joined }
 import ./main { play }
-import ./village { apply, household, secretary }
+import ./village { apply, household, rename, secretary }
 import ./households
 
 with scenarios, test_tabs
@@ -52,5 +52,19 @@ test "a household changes its hands, but not to a number that makes no sense" {
     tab.type("Hands who can work", "5")
     tab.click("Save")
     expect quispe.client.send(Server.households.ours()).details.hands == 5
+  })
+}
+
+test "a household that takes a newcomer's name doesn't get them under the secretary's finger" {
+  play(() => {
+    quispe = household("Quispe")
+    _ = apply(joined("Rosa"), "Vilca")
+    desk = secretary().open_tab("/desk")
+    expect desk.value("Household for Rosa") == ""
+    rename(quispe, "Vilca")
+    wait(5s)
+    desk.click("Let Rosa in")
+    expect quispe.client.send(Server.households.ours()).members.map(it => it.name) == ["Quispe"]
+    expect desk.has_text(css("#newcomers"), "has changed since")
   })
 }

@@ -1,5 +1,5 @@
 // Helpers that set a village up for a scene.
-import calls { Seen }
+import calls { Edit, Seen }
 import time { Date }
 import server/scenarios { TestClient }
 import ../share/values { Hands, HandsOrNone, HarvestDetails, HouseholdDetails, Name }
@@ -32,6 +32,11 @@ pub fn housemate(family: Family, name: Name) -> Family {
   client = joined(name)
   secretary().send(Server.newcomers.let_in(apply(client, name), family.id))
   Family { client, id: family.id }
+}
+
+pub fn rename(family: Family, name: Name) {
+  saved = family.client.send(Server.households.ours()).details
+  _ = family.client.send(Server.households.update(Edit.of(saved, HouseholdDetails { ..saved, name })))
 }
 
 // Asks to be let in, and returns the request as the secretary sees it.
