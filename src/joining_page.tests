@@ -1,10 +1,12 @@
 // Coming into the village, through the page.
 import test_tabs { css, open_tab }
 import server/scenarios { wait }
+import ../share/values { Name }
 import ./account { join_by_form, joined }
 import ./main { play }
 import ./village { apply, household, rename, secretary }
 import ./households
+import ./newcomers
 
 with scenarios, test_tabs
 
@@ -66,5 +68,35 @@ test "a household that takes a newcomer's name doesn't get them under the secret
     desk.click("Let Rosa in")
     expect quispe.client.send(Server.households.ours()).members.map(it => it.name) == ["Quispe"]
     expect desk.has_text(css("#newcomers"), "has changed since")
+  })
+}
+
+type Meanwhile = nothing | a_household_is_renamed | a_household_is_added | the_request_changes
+
+test "whatever happens while the desk is open, a press does what was first shown, or nothing" {
+  play(() => {
+    (quispe, rosa) = (household("Quispe"), joined("Rosa"))
+    names: List<Name> = ["Quispe", "Vilca"]
+    _ = apply(rosa, each(names))
+    desk = secretary().open_tab("/desk")
+    (shown, earlier) = (desk.value("Household for Rosa"), desk.texts(css("#newcomers strong")))
+    change = each(Meanwhile.all)
+    match change {
+      :nothing => {}
+      :a_household_is_renamed => rename(quispe, "Vilca")
+      :a_household_is_added => _ = household("Vilca")
+      :the_request_changes => _ = apply(rosa, each(names))
+    }
+
+    ids = secretary().send(Server.households.list()).map(it => it.id)
+    wait(5s)
+    is_as_shown =
+      desk.value("Household for Rosa") == shown and desk.texts(css("#newcomers strong")) == earlier
+    desk.click("Let Rosa in")
+    expect rosa.send(Server.newcomers.standing()).is_in_village == is_as_shown
+    if is_as_shown {
+      home_id = rosa.send(Server.households.ours()).id
+      expect if shown == "" { not ids.has(home_id) } else { home_id == shown }
+    }
   })
 }
