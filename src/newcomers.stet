@@ -38,24 +38,26 @@ export mutation ask(user: User, edit db: State, edit tx: Tx, details: HouseholdD
   db.requests.put(user.id, Request { email, details })
 }
 
-pub data Applicant { person_id: Text, name: Text, details: HouseholdDetails }
+// What the secretary decides on. `namesake_id` is the household that already has the name which
+// they gave, and so the one that the desk offers to put them in.
+pub data Applicant { person_id: Text, name: Text, details: HouseholdDetails, namesake_id: Text? }
 
-// `namesake_id` is the household that already has the name which they gave.
-pub data Newcomer { applicant: Applicant, email: Text, namesake_id: Text? }
+pub data Newcomer { applicant: Applicant, email: Text }
 
 fn applicant(db: State, person_id: Str) -> Applicant {
   request = db.requests.get(person_id) else fail calls.invalid("That request has been answered.")
-  Applicant { person_id, name: account.name_of(db, person_id), details: request.details }
+  Applicant {
+    person_id,
+    name: account.name_of(db, person_id),
+    details: request.details,
+    namesake_id: db.household_named(request.details.name),
+  }
 }
 
 export query waiting(_: Staff, db: State) -> List<Newcomer> {
   var newcomers = List<Newcomer>()
   for (person_id, request) in db.requests.all().to_list() {
-    newcomers.push(Newcomer {
-      applicant: applicant(db, person_id),
-      email: request.email,
-      namesake_id: db.household_named(request.details.name),
-    })
+    newcomers.push(Newcomer { applicant: applicant(db, person_id), email: request.email })
   }
 
   newcomers

@@ -18,7 +18,7 @@ test "someone who joins a household doesn't change its details" {
   play(() => {
     (quispe, son) = (household("Quispe", hands: 4), joined("wilber"))
     request = apply(son, "quispe", hands: 9)
-    expect secretary().send(Server.newcomers.waiting())[0].namesake_id == quispe.id
+    expect secretary().send(Server.newcomers.waiting())[0].applicant.namesake_id == quispe.id
     expect secretary().send(Server.newcomers.let_in(request, none)) fails e and e.kind is :invalid
     secretary().send(Server.newcomers.let_in(request, quispe.id))
     expect son.send(Server.households.ours()).details.hands == 4

@@ -36,14 +36,18 @@ pub fn housemate(family: Family, name: Name) -> Family {
 
 pub fn rename(family: Family, name: Name) {
   saved = family.client.send(Server.households.ours()).details
-  _ = family.client.send(Server.households.update(Edit.of(saved, HouseholdDetails { ..saved, name })))
+  _ = family.client.send(Server.households.update(Edit.of(saved, HouseholdDetails {
+    ..saved,
+    name,
+  })))
 }
 
 // Asks to be let in, and returns the request as the secretary sees it.
 pub fn apply(client: TestClient, name: Name, hands: HandsOrNone = 3) -> Seen<Applicant> {
   client.send(Server.newcomers.ask(HouseholdDetails { name, hands }))
   waiting = secretary().send(Server.newcomers.waiting()).map(it => it.applicant)
-  Seen.of(waiting.first_where(it => it.details.name == name) else never)
+  person = client.send(Server.newcomers.standing()).name
+  Seen.of(waiting.first_where(it => it.name == person and it.details.name == name) else never)
 }
 
 // A scene starts on `march(1)`. Days outside the month run on, so `march(0)` is February 28.

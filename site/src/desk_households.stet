@@ -27,7 +27,7 @@ pub view NewcomerRow(newcomer: Newcomer, village: List<ListedHousehold>) {
       <select
         name="household_id"
         aria-label="Household for {@person.name}"
-        value={newcomer.namesake_id else ""}
+        value={@person.namesake_id else ""}
       >
         <option value="">"As a new household"</option>
         for household in village {
