@@ -1,7 +1,9 @@
 import server/scenarios
+import ../share/values { Name }
 import ./account { joined }
 import ./main { play }
-import ./village { household, housemate, secretary }
+import ./village { apply, household, housemate, rename, secretary, settle }
+import ./newcomers
 
 with scenarios
 
@@ -37,5 +39,17 @@ test "someone whom the secretary takes out no longer acts for the household" {
     expect son.client.send(Server.households.ours()) fails e and e.kind is :forbidden
     expect secretary().send(taking_out) fails e
       and e.message == "They're no longer in that household."
+  })
+}
+
+test "a name that only differs in its spacing or an invisible character is the same name" {
+  play(() => {
+    (quispe, choque) = (household("Quispe"), settle(joined("Choque"), "Ch'oque Alto"))
+    lookalike: Name = each("Ch'oque  Alto", "Ch'oque Alto\u{200b}", "Ch\u{2019}oque Alto")
+    expect rename(quispe, lookalike) fails e and e.message.contains("already a household")
+    request = apply(joined("Rosa"), lookalike)
+    expect request.value.namesake_id == choque.id
+    expect secretary().send(Server.newcomers.let_in(request, none)) fails e
+      and e.message.contains("already a household")
   })
 }
