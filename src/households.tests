@@ -53,3 +53,42 @@ test "a name that only differs in its spacing or an invisible character is the s
       and e.message.contains("already a household")
   })
 }
+
+// ## Names that read the same
+
+type Letter = a | enye | space | apostrophe
+type Disguise = plain | other_form | invisible_before | invisible_after
+
+fn plainly(letter: Letter) -> Text {
+  match letter {
+    :a => "a"
+    :enye => "ñ"
+    :space => " a"
+    :apostrophe => "'"
+  }
+}
+
+fn disguised(letter: Letter, disguise: Disguise) -> Text {
+  match (disguise, letter) {
+    (:plain, _) => plainly(letter)
+    (:invisible_before, _) => "\u{200b}{plainly(letter)}"
+    (:invisible_after, _) => "{plainly(letter)}\u{ad}\u{1}"
+    (:other_form, :a) => "A"
+    (:other_form, :enye) => "N\u{303}"
+    (:other_form, :space) => "\u{a0} \u{2060} a"
+    (:other_form, :apostrophe) => "\u{2bc}"
+  }
+}
+
+test "a name finds a household just when it reads the same, however either was typed" (
+  saved: [(Letter, Disguise); 3],
+  typed: [(Letter, Disguise); 3],
+  is_same_word: Bool,
+) {
+  letters = if is_same_word { saved.map(it => it.0) } else { typed.map(it => it.0) }
+  name = Name.of("q{saved.map(it => disguised(it.0, it.1)).join("")}") else never
+  var db = State {}
+  db.households.put("first", Household { details: HouseholdDetails { name, hands: 3 } })
+  wanted = List.filled_by(3, i => disguised(letters[i], typed[i].1)).join("")
+  expect (db.household_named("q{wanted}") == "first") == (letters == saved.map(it => it.0))
+}
