@@ -40,7 +40,7 @@ Who may see and do what
 ## Other rules
 - A day is one person for one day, so a household that sends three hands is owed three days.
 - The village's date changes at midnight in Bolivia (UTC−4).
-- Several people may sign in for one household, and each belongs to just one. No two households share a name.
+- Several people may sign in for one household, and each belongs to just one. No two households share a name, whatever its case, spacing, kind of apostrophe or invisible characters.
 - A secretary may add a new household for themselves, but needs another secretary to join one that exists, or to be taken out of their own.
 - A harvest is posted for this year or next. To bring in days that are already owed, a host can also post one from the last 20 years, by saying that it has already happened.
 - A harvest and its crew can change until the end of its day.

@@ -41,7 +41,9 @@ export mutation update(
 ) -> HouseholdDetails {
   id = access.own_household(db, user)
   details = change.over(db.household(id))
-  check_name_is_free(db, id, details.name)
+
+  // A household keeps a name that it already has, even one that reads as another's.
+  if details.name != db.household(id).name { check_name_is_free(db, id, details.name) }
   if db.first_date_over(id, details.hands, calendar.today(now)) is some(date) {
     promised = db.promised_on(id, date).with_noun("hand", "hands")
     fail calls.invalid(
@@ -75,7 +77,7 @@ pub fn check_exists(db: State, id: Str) {
 }
 
 pub fn check_name_is_free(db: State, id: Str, name: Str) {
-  if db.household_named(name) is some(holder) and holder != id {
+  if db.households_named(name).any(holder => holder != id) {
     fail calls.invalid("There's already a household called {name}.")
   }
 }

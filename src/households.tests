@@ -1,7 +1,9 @@
+import server/backend
 import server/scenarios
 import ../share/values { Name }
 import ./account { joined }
 import ./main { play }
+import ./rows { Resident }
 import ./village { apply, household, housemate, rename, secretary, settle }
 import ./newcomers
 
@@ -90,5 +92,18 @@ test "a name finds a household just when it reads the same, however either was t
   var db = State {}
   db.households.put("first", Household { details: HouseholdDetails { name, hands: 3 } })
   wanted = List.filled_by(3, i => disguised(letters[i], typed[i].1)).join("")
-  expect (db.household_named("q{wanted}") == "first") == (letters == saved.map(it => it.0))
+  expect db.households_named("q{wanted}").has("first") == (letters == saved.map(it => it.0))
+}
+
+test "saved households whose names read the same can still change their other details" {
+  var db = State {}
+  saved = HouseholdDetails { name: "Quispe  Alto", hands: 3 }
+  db.households.put("first", Household {
+    details: HouseholdDetails { ..saved, name: "Quispe Alto" },
+  })
+
+  db.households.put("second", Household { details: saved })
+  db.residents.put("rosa", Resident { household_id: "second" })
+  change = Edit.of(saved, HouseholdDetails { ..saved, hands: 5 })
+  expect update(backend.fake_user("rosa"), edit db, Clock.now(), change).hands == 5
 }

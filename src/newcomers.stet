@@ -50,7 +50,7 @@ fn applicant(db: State, person_id: Str) -> Applicant {
     person_id,
     name: account.name_of(db, person_id),
     details: request.details,
-    namesake_id: db.household_named(request.details.name),
+    namesake_id: db.households_named(request.details.name).first(),
   }
 }
 

@@ -8,12 +8,29 @@ import ./entry { Entry }
 
 pub data Household { details: HouseholdDetails }
 
-pub data HouseholdIndexes { name: store.Index<Text> }
+// `reading` isn't unique, since saved households may share one, and the store then wouldn't open.
+pub data HouseholdIndexes { name: store.Index<Text>, reading: store.Index<Text> }
 
 pub HouseholdIndexes is store.Indexes<Text, Household> {
   fn add_keys(edit self, _id: Text, household: Household) {
     @name.add_unique(unicode.name_key(household.details.name))
+    @reading.add(reading_of(household.details.name))
   }
+}
+
+// Phones type these in place of the apostrophe that many Quechua and Aymara names have.
+const other_apostrophes = "\u{2018}\u{2019}\u{2bc}"
+
+// What a name reads as on a screen, which shows no invisible character and no second space.
+pub fn reading_of(name: Str) -> Text {
+  var visible = ""
+  for char in name.chars {
+    is_hidden = unicode.is_default_ignorable(char) or unicode.category(char) is :control
+    if is_hidden and not char.is_space() { continue }
+    if other_apostrophes.contains("{char}") { visible.add("'") } else { visible.push_char(char) }
+  }
+
+  unicode.name_key(unicode.words(visible).join(" "))
 }
 
 // Someone who signs in for a household.

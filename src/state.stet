@@ -1,7 +1,6 @@
 // What the server saves, and the rules that it follows. Rows are held in memory, and each change is
 // synced to a log on disk before the reply is sent.
 import time { Date }
-import unicode
 import server/members
 import server/private_rows { Private }
 import server/saved_state
@@ -12,7 +11,7 @@ import ./entry_rules
 import ./roles { Role }
 import ./rows {
   Absence, EntryIndexes, Harvest, HarvestIndexes, Household, HouseholdIndexes, More, Place, Request,
-  Resident, ResidentIndexes,
+  Resident, ResidentIndexes, reading_of,
 }
 import ./rules
 
@@ -55,8 +54,8 @@ pub fn State.household(self, id: Str) -> HouseholdDetails {
   @households.get(id)?.details else panic("a household is never removed")
 }
 
-pub fn State.household_named(self, name: Str) -> Text? {
-  @households.find(it => it.name, unicode.name_key(name)).map(((id, _)) => id)
+pub fn State.households_named(self, name: Str) -> List<Text> {
+  @households.all_with_key(it => it.reading, reading_of(name)).keys()
 }
 
 pub fn State.harvest(self, id: Str) -> Harvest {
