@@ -71,6 +71,23 @@ test "no neighbor or secretary can tell how many days two households have confir
   })
 }
 
+// The proofs list their exports by hand, and this finds a new one by itself. The entries that stay
+// open are on the desk, whose order isn't proved.
+test "no neighbor or secretary can tell that two households have confirmed a day at all"
+    with scenarios {
+  set_time_limit(5m)
+  two_worlds.run(play, worlds => {
+    (quispe, mamani, condori) = (household("quispe"), household("mamani"), household("condori"))
+    ids = [-1, 0, 1].map(day => post_harvest(quispe, march(day)))
+    for id in ids { record_hands(quispe, id, condori, 1) }
+    _ = worlds.secretly(
+      owner: quispe.client,
+      outsiders: [copy condori.client, signed_in("admin")],
+      () => confirm_days(quispe, mamani, ids[1], 2),
+    )
+  })
+}
+
 test "no neighbor or secretary can tell of a request for more, whatever becomes of it"
     with scenarios {
   set_time_limit(5m)
