@@ -1,6 +1,14 @@
 # Notes
 
 ## Open questions
+- **Should one secretary be able to decide alone who is in a household?** Today they can. A secretary who hosts can take a helper's people out before they report, against rule 13. One who lets a second account of their own into a household can confirm any number of days for it, against rule 2, and those days are final. The alternative is that the household, or a second secretary, has to agree.
+- **Should a host's two harvests on one date share a neighbor's free hands?** Each is planned alone. A host who asks a household of 3 for 3 hands at each of two fields is told at both that it has asked for enough, which sits badly with rule 12. The alternative is that a host's waiting requests hold those hands against its other harvests.
+- **What if more hands come after the day has been confirmed?** A confirmed entry is final, so we stop asking for them (rule 17). The host can post a second harvest for them. The alternative is that a day can't be confirmed until it has ended.
+- **Should any neighbor's report stop a move for rain?** One press of "We came" on the day fixes the harvest there, even if both then agree that nobody came. The alternative is that only entries with some work in them stop a move.
+- **Should there be a limit on made-up entries and harvests?** A household can add any number, and nobody can remove them. They stay on the desk and on its neighbors' screens even after its accounts are disabled. The alternative is that a secretary can strike out an entry that hasn't counted.
+- **May a household earn more days on one date than it has hands?** Only promises are limited, so a household of 3 can be confirmed for 3 at each of two harvests. A limit would have to read other pairs' entries, and its refusal would give them away.
+- **May a debtor that has answered one request be asked again?** Not today. If it was asked for 1 of the 3 days that it owes and the host then needs more, those places go to neighbors who owe nothing.
+- **Should a secretary approve a household's new name?** Today it renames itself, and with a Cyrillic letter its name can look just like a neighbor's.
 - **Was a promise that an earlier version saved made unasked?** That wasn't recorded. We take it as unasked, so that no debtor is passed over. A debtor who had in fact answered a request may then be asked once more.
 - **What does a move do to a waiting request for more?** We ask again for both together, so a household that promised 1 and was asked for 2 more is asked for 3 on the new date. Only those two households see the 3. The rest of the village sees it asked for 1, since the difference would give a debt away.
 
@@ -54,7 +62,7 @@ Who may see and do what
 - A household is busy on a date if it hosts a harvest, is away, or has promised all its hands. It can't be asked then, but may still offer any hands that it hasn't promised.
 - Each open place goes to the oldest day still owed. A day that's promised but not yet confirmed is still owed. Places that are left over are spread among the rest, starting with those whom the host owes least.
 - Places aren't held for neighbors who owe a day. They're suggested first, but any neighbor may take an open place.
-- Asking holds neither a place nor the neighbor's hands, and a household is asked just once for each date.
+- Asking holds neither a place nor the neighbor's hands, and a household is asked just once for a harvest, unless that's moved.
 - A waiting request covers only the places that its household could still fill: none if it's busy or its day there has counted, and otherwise the hands asked for or its free hands, whichever is fewer. The other places are suggested as usual.
 - A household that's busy while its request waits is listed under "Busy that day", with the reason. The request stays, so it still learns of a move, and covers places again if it becomes free.
 - A household that has promised hands without ever being asked for that harvest stays in the suggestions, but only for the days that it owes beyond those hands, as far as it has hands free and isn't busy. The promised hands stand for its oldest days.

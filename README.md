@@ -41,15 +41,15 @@ The ayni book:
 
 A host's plan:
 - A household is busy just when it hosts a harvest that date, is away or has no hands free.
-- Each waiting request covers the hands asked for or its own household's free hands, whichever is fewer, and none if that household is busy or its day there has counted.
+- Each waiting request covers the hands asked for or its own household's free hands, whichever is fewer, and none if that household is busy or its day there has counted. Requests for other harvests that date aren't taken off those hands.
 - Every household that can be asked is suggested, once, and no other. None is given more hands than it has free, or, if it has promised some, than it owes beyond those. Every uncovered place is given out, unless the village runs out of hands.
-- Suggestions start with the oldest unreturned day, and no place returns a later day, or none, while a free hand could return an older one. The function that shares places out is also proved to spread the rest in turn, starting with those whom the host owes least.
+- Suggestions start with the oldest unreturned day, and no place returns a later day, or none, while a suggested household has a free hand that could return an older one. A household that has already been asked isn't suggested, whatever it still owes. The function that shares places out is also proved to spread the rest in turn, starting with those whom the host owes least.
 - That the host is sent a plan at all, and the list of who is busy, are only tested.
 
 What stays private. src/privacy.stet and src/request_privacy.stet call each export on two villages that differ only in what its caller may not see, and prove that the reply or the refusal is the same:
 - Nothing depends on another pair's entries, and so on their debts. A secretary may see those that haven't counted. Recording, reporting, answering and correcting write to the entries alone.
 - Nothing depends on another pair's request for more. No move, call-off or refusal can add one to the hands that the village sees in that place, since those change only when the household promises.
-- These cover the exports that they list, which are all that read an entry or a place today. A new one has to be added by hand. Until then it could count entries, though it can only open one through the function that's proved to check who is asking.
+- These cover the exports that they list, which are all that read an entry or a place today. A new one has to be added by hand. Until then only tests keep it from counting entries, though it can only open one through the function that's proved to check who is asking.
 - The secretary's desk is proved to list every entry that hasn't counted, and no other. That its order doesn't depend on the rest is only tested.
 - They say nothing of how long a reply takes, or of an open page's learning that something has changed. Nor can they stop a guess: the village sees ordinary requests and promises, which tend to follow debts.
 
@@ -57,10 +57,11 @@ What stays private. src/privacy.stet and src/request_privacy.stet call each expo
 Each change is checked against the store's rules again before it's saved. One rule has only that check: nobody but a secretary sets someone else's name. When a new build starts on saved data, it checks that the totals are the sums of the promises.
 
 ## What's only tested
-The wording of refusals, races, lost replies and restarts, that newcomers see nothing, that days away don't cover a promise, which rank each role has, accounts, and everything on the page. The suggestions are also compared with a plain model, in src/asking_model.tests. src/access.tests plays the whole server in two worlds, to see that neither a debt nor a request for more shows.
+The wording of refusals, races, lost replies and restarts, that newcomers see nothing, that a household can't mark itself away on a date that it has promised, that no two households' names read the same, which rank each role has, accounts, and everything on the page. The suggestions are also compared with a plain model, in src/asking_model.tests. src/access.tests plays the whole server in two worlds, to see that neither a debt nor a request for more shows.
 
 ## Worth knowing
 - Secretaries decide who is in each household, so a dishonest one could let a second account of their own into one, or shut a helper out before it reports. Each household sees who can sign in for it, and each entry shows who spoke. Admins can demote or disable each other.
+- A harvest that was moved or called off before requests for more were kept private may still show the village one, added to the promise.
 - A household needs someone with an email address. The app is in English, and requests show in the app and aren't mailed.
 - The page uses Stet's look, data table, dialogs, tabs, toasts and combobox. The month calendar and the knotted cords are drawn by hand, since Stet has no part for them. The desk picks a newcomer's household with a plain select, since the right one is usually chosen already.
 
