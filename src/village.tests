@@ -10,6 +10,7 @@ import ./crews { Offer }
 import ./entries { ShownEntry }
 import ./harvests { Occasion }
 import ./households
+import ./people { invited }
 
 // Someone who is signed in, and their household's id.
 pub data Family { client: TestClient, id: Text }
@@ -18,6 +19,14 @@ pub data Family { client: TestClient, id: Text }
 pub fn secretary() -> TestClient { signed_in("admin") }
 
 pub fn household(name: Name, hands: HandsOrNone = 3) -> Family { settle(joined(name), name, hands) }
+
+// Its one person is a secretary, and not an admin.
+pub fn secretarys_household(name: Name) -> Family { settle(invited(name, :secretary).0, name) }
+
+// The account of a household's only person.
+pub fn person_of(family: Family) -> Text {
+  copy family.client.send(Server.households.ours()).members[0].id
+}
 
 pub fn four_households() -> (Family, Family, Family, Family) {
   (household("Condori"), household("Huanca"), household("Mamani"), household("Quispe"))
