@@ -39,6 +39,9 @@ pub data HarvestDetails {
 
 pub fn HarvestDetails.title(self) -> Text { "{@work.label} at {@field}" }
 
+// What a secretary proposes to do with someone and a household.
+pub type Step = let_in | take_out
+
 // Where a household stands with a crew. It's `released` if the harvest is called off.
 pub type Answer = promised | asked | declined | released
 

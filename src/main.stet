@@ -10,6 +10,7 @@ import server/compression
 import server/config
 import server/earlier_pages
 import server/http
+import server/members
 import server/private_rows
 import server/saved_state
 import ./access
@@ -21,6 +22,9 @@ import ./state { database }
 
 // Only these can look inside a saved entry. This doesn't cover a copy of one.
 claim never uses private_rows.read_as except [access.read_entry, state.State.rules]
+
+// And only this can shut an account out.
+claim never uses members.disable except [people.set_disabled]
 
 fn main() {
   system.private_file_modes()  // so that this machine's other users can't read what it saves

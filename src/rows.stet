@@ -3,7 +3,7 @@ import time { Date }
 import unicode
 import server/private_rows { Private }
 import server/store
-import ../share/values { Answer, Hands, HarvestDetails, HouseholdDetails }
+import ../share/values { Answer, Hands, HarvestDetails, HouseholdDetails, Step }
 import ./entry { Entry }
 
 pub data Household { details: HouseholdDetails }
@@ -45,6 +45,10 @@ pub ResidentIndexes is store.Indexes<Text, Resident> {
 // A newcomer's account of their household. Anyone can type any name, so the secretary also gets the
 // address that they've shown is theirs.
 pub data Request { email: Text, details: HouseholdDetails }
+
+// A secretary's word, which changes nothing until a second person agrees. `email` is the address of
+// the person whom it's about.
+pub data Proposal { step: Step, household_id: Text, proposer_id: Text, email: Text }
 
 // Both of these days are included.
 pub data Absence { first: Date, last: Date } where first <= last

@@ -2,7 +2,7 @@
 // after it, and reads only the rows that changed.
 import time { Date }
 import server/saved_state { Tx }
-import ../share/values { Answer }
+import ../share/values { Answer, Step }
 import ./access
 import ./calendar
 import ./roles { Role }
@@ -21,8 +21,46 @@ pub fn names_are_own(before: State, after: State, tx: Tx) -> Bool {
   is_secretary(tx) or after.names.all_changes(before.names, (id, _, _) => id == tx.user_id)
 }
 
-pub fn secretary_lets_in(before: State, after: State, tx: Tx) -> Bool {
-  after.residents.all_changes(before.residents, (_, _, _) => is_secretary(tx))
+// Whoever is in a household can confirm days for it, and whoever isn't can't report one.
+pub fn joining_and_leaving_are_agreed(before: State, after: State, tx: Tx) -> Bool {
+  after.residents.all_changes(before.residents, (id, was, now) => {
+    if was is some(left) and not is_agreed(before, tx, id, :take_out, left.household_id) {
+      return false
+    }
+
+    joined = now else return true
+    is_agreed(before, tx, id, :let_in, joined.household_id)
+      or (is_secretary(tx) and not before.households.has(joined.household_id))
+  })
+}
+
+// The caller is a secretary in that household, or is the second to want just this step.
+fn is_agreed(before: State, tx: Tx, person_id: Text, step: Step, household_id: Text) -> Bool {
+  is_inside = acts_for(before, tx, household_id)
+  (is_inside and is_secretary(tx))
+    or ((is_inside or is_secretary(tx)) and is_second(before, tx, person_id, step, household_id))
+}
+
+fn is_second(before: State, tx: Tx, person_id: Text, step: Step, household_id: Text) -> Bool {
+  first = before.proposals.get(person_id) else return false
+  (first.step, first.household_id) == (step, household_id) and first.proposer_id != tx.user_id
+}
+
+pub fn proposals_are_secretaries(before: State, after: State, tx: Tx) -> Bool {
+  after.proposals.all_changes(before.proposals, (id, was, now) => {
+    if now is some(made) {
+      return is_secretary(tx) and made.proposer_id == tx.user_id and id != tx.user_id
+    }
+
+    ended = was else return true
+    is_secretary(tx) or acts_for(before, tx, ended.household_id) or id == tx.user_id
+  })
+}
+
+// So a secretary's word is used just once, and only for what they saw.
+pub fn proposals_are_current(before: State, after: State) -> Bool {
+  after.residents.all_changes(before.residents, (id, _, _) => not after.proposals.has(id))
+    and after.requests.all_changes(before.requests, (id, _, _) => not after.proposals.has(id))
 }
 
 // A secretary who could walk into a household could confirm days for it.
@@ -35,7 +73,10 @@ pub fn nobody_lets_themselves_in(before: State, after: State, tx: Tx) -> Bool {
 
 // A secretary who could walk out of a household could correct its disputes.
 pub fn nobody_takes_themselves_out(before: State, after: State, tx: Tx) -> Bool {
-  after.residents.all_changes(before.residents, (id, was, _) => id != tx.user_id or was is none)
+  after.residents.all_changes(before.residents, (id, was, _) => {
+    left = was else return true
+    id != tx.user_id or is_second(before, tx, id, :take_out, left.household_id)
+  })
 }
 
 pub fn households_are_own(before: State, after: State, tx: Tx) -> Bool {

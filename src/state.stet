@@ -10,8 +10,8 @@ import ./entry { Entry }
 import ./entry_rules
 import ./roles { Role }
 import ./rows {
-  Absence, EntryIndexes, Harvest, HarvestIndexes, Household, HouseholdIndexes, More, Place, Request,
-  Resident, ResidentIndexes, reading_of,
+  Absence, EntryIndexes, Harvest, HarvestIndexes, Household, HouseholdIndexes, More, Place,
+  Proposal, Request, Resident, ResidentIndexes, reading_of,
 }
 import ./rules
 
@@ -25,9 +25,10 @@ pub type State {
   pub households: store.Table<Text, Household, store.InMemory, HouseholdIndexes> = store.Table(),
   pub absences: store.Table<(Text, Text), Absence> = store.Table(),  // by household and id
 
-  // Both of these are by user id.
+  // These three are by user id.
   pub residents: store.Table<Text, Resident, store.InMemory, ResidentIndexes> = store.Table(),
   pub requests: store.Table<Text, Request> = store.Table(),
+  pub proposals: store.Table<Text, Proposal> = store.Table(),
 
   pub harvests: store.Table<Text, Harvest, store.InMemory, HarvestIndexes> = store.Table(),
   pub places: store.Table<(Text, Text), Place> = store.Table(),  // by harvest and household
@@ -151,10 +152,22 @@ pub State is saved_state.Stored {
     )
 
     kept_residents = tx.keeps_rule(
-      "only a secretary lets someone into a household, or takes them out",
-      rules.secretary_lets_in(before, after, tx),
+      "nobody joins or leaves a household on the word of one outsider",
+      rules.joining_and_leaving_are_agreed(before, after, tx),
     )
     proved require kept_residents
+
+    kept_proposals = tx.keeps_rule(
+      "only a secretary proposes, in their own name, and only those concerned end a proposal",
+      rules.proposals_are_secretaries(before, after, tx),
+    )
+    proved require kept_proposals
+
+    kept_subjects = tx.keeps_rule(
+      "a proposal ends when its person's request or household changes",
+      rules.proposals_are_current(before, after),
+    )
+    proved require kept_subjects
 
     kept_secretaries = tx.keeps_rule(
       "nobody lets themselves into a household that's already here",
@@ -163,7 +176,7 @@ pub State is saved_state.Stored {
     proved require kept_secretaries
 
     kept_stakes = tx.keeps_rule(
-      "nobody takes themselves out of their household",
+      "nobody takes themselves out of their household, unless a secretary has proposed it",
       rules.nobody_takes_themselves_out(before, after, tx),
     )
     proved require kept_stakes

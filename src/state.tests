@@ -1,6 +1,6 @@
 // These tests break each rule on purpose. The mutations never do, so nothing else would notice if a
 // rule were weakened or removed.
-import ../share/values { Answer, HarvestDetails }
+import ../share/values { Answer, HarvestDetails, Step }
 import ./entry { Word }
 
 // Rosa is a Quispe, Mario is a Mamani and Celia is a Condori. Each household has three hands.
@@ -62,32 +62,111 @@ test "only a secretary can set someone else's name" {
   expect broken_rule(village(), "mario", :secretary, db => db.names.put("rosa", "Rosa")) == ""
 }
 
-test "only a secretary lets someone into a household, or takes them out" {
-  quispe = Resident { household_id: "quispe" }
-  expect broken_rule(village(), "celia", :secretary, db => db.residents.put("mal", quispe)) == ""
-  expect broken_rule(village(), each("mal", "rosa"), db => db.residents.put("mal", quispe))
-    .contains("lets someone in")
-  expect broken_rule(village(), "mario", db => db.residents.remove("rosa"))
-    .contains("lets someone in")
+const one_outsider = "nobody joins or leaves a household on the word of one outsider"
+
+// Mal comes into a household, or Mario leaves his.
+fn take_step(edit db: State, step: Step, household_id: Text = "mamani") {
+  if step is :let_in {
+    db.residents.put("mal", Resident { household_id })
+  } else {
+    db.residents.remove("mario")
+  }
+
+  db.proposals.remove(person_in(step))
+}
+
+fn person_in(step: Step) -> Text {
+  if step is :let_in { "mal" } else { "mario" }
+}
+
+fn propose(edit db: State, step: Step, proposer_id: Text = "rosa", household_id: Text = "mamani") {
+  db.proposals.put(person_in(step), Proposal { step, household_id, proposer_id, email: "" })
+}
+
+test "only a secretary who is in a household lets someone in, or takes them out, alone" {
+  step = each(Step.all)
+  var before = village()
+  before.residents.put("marta", Resident { household_id: "mamani" })
+  expect broken_rule(before, "marta", :secretary, db => take_step(edit db, step)) == ""
+  (user_id, role) = each(
+    ("marta", Role.member),
+    ("mal", Role.member),
+    ("rosa", Role.member),
+    ("rosa", Role.secretary),
+    ("rosa", Role.admin),
+  )
+  expect broken_rule(before, user_id, role, db => take_step(edit db, step)) == one_outsider
+}
+
+test "the second person is in that household, or is another secretary" {
+  step = each(Step.all)
+  var before = village()
+  propose(edit before, step)
+  (user_id, role, broken) = each(
+    ("mario", Role.member, ""),
+    ("celia", Role.secretary, ""),
+    ("celia", Role.member, one_outsider),
+    ("mal", Role.member, one_outsider),
+    ("rosa", Role.admin, one_outsider),
+  )
+  expect broken_rule(before, user_id, role, db => take_step(edit db, step)) == broken
+}
+
+test "a proposal is only good for its own step and household, and not for its newcomer to agree to" {
+  var before = village()
+  propose(edit before, :let_in)
+  expect broken_rule(before, "celia", :secretary, db => take_step(edit db, :let_in, "quispe"))
+    == one_outsider
+  expect broken_rule(before, "mal", :secretary, db => take_step(edit db, :let_in))
+    .contains("lets themselves in")
+
+  before.residents.put("mal", Resident { household_id: "mamani" })
+  expect broken_rule(before, "celia", :secretary, db => db.residents.remove("mal")) == one_outsider
+}
+
+test "only a secretary proposes, in their own name, and only those concerned end a proposal" {
+  (step, rule) = (each(Step.all), "only a secretary proposes")
+  expect broken_rule(village(), "rosa", :secretary, db => propose(edit db, step)) == ""
+  expect broken_rule(village(), "rosa", db => propose(edit db, step)).contains(rule)
+  expect broken_rule(village(), "celia", :admin, db => propose(edit db, step)).contains(rule)
+  own_id = person_in(step)
+  expect broken_rule(village(), own_id, :admin, db => propose(edit db, step, own_id)).contains(rule)
+
+  var before = village()
+  propose(edit before, step)
+  expect broken_rule(before, "mario", db => db.proposals.remove(own_id)) == ""
+  expect broken_rule(before, "celia", db => db.proposals.remove(own_id)).contains(rule)
+}
+
+test "a proposal ends when its person's request or household changes" {
+  var before = village()
+  propose(edit before, :let_in)
+  propose(edit before, :take_out)
+  request = Request { email: "", details: HouseholdDetails { name: "Vilca", hands: 1 } }
+  expect broken_rule(before, "mal", db => db.requests.put("mal", request)).contains("proposal ends")
+  expect broken_rule(before, "celia", :secretary, db => db.residents.remove("mario"))
+    .contains("proposal ends")
 }
 
 test "a secretary may join a new household, but not one that's already here" {
-  (id, broken) =
-    each(("ticona", ""), ("quispe", "nobody lets themselves into a household that's already here"))
+  (id, broken) = each(("ticona", ""), ("quispe", one_outsider))
   expect broken_rule(village(), "tomas", :secretary, db => {
     set_hands(edit db, "ticona", 3)
     db.residents.put("tomas", Resident { household_id: id })
   }) == broken
 }
 
-test "nobody takes themselves out of their household" {
-  (user_id, broken) =
-    each(("celia", ""), ("rosa", "nobody takes themselves out of their household"))
-  expect broken_rule(village(), user_id, :admin, db => db.residents.remove("rosa")) == broken
-  expect broken_rule(village(), user_id, :admin, db => {
+test "nobody takes themselves out of their household, unless a secretary has proposed it" {
+  var before = village()
+  rule = "nobody takes themselves out"
+  expect broken_rule(before, "mario", :admin, db => take_step(edit db, :take_out)).contains(rule)
+  expect broken_rule(before, "mario", :admin, db => {
     set_hands(edit db, "ticona", 3)
-    db.residents.put("rosa", Resident { household_id: "ticona" })
-  }) == broken
+    db.residents.put("mario", Resident { household_id: "ticona" })
+  }).contains(rule)
+
+  propose(edit before, :take_out)
+  expect broken_rule(before, "mario", :admin, db => take_step(edit db, :take_out)) == ""
 }
 
 test "only its own people change a household" {
