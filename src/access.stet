@@ -9,7 +9,7 @@ import ../share/values { Side }
 import ./entry { Entry }
 import ./proofs/walks
 import ./roles { Role }
-import ./rows { Harvest, Place }
+import ./rows { Harvest, Place, Proposal }
 import ./state { State }
 
 // Someone who has been let into a household, or a secretary, who needn't have one. Only this module
@@ -44,6 +44,41 @@ pub fn check_may_take_out(secretary_id: Str, person_id: Str) {
     fail calls.forbidden("Another secretary has to take you out of your household.")
   }
 }
+
+// Disabling a household's people would shut it out, just as taking them out does.
+pub fn may_disable(db: State, rank: Int, person_id: Str) -> Bool {
+  rank >= Role.admin.rank() or db.household_of(person_id) is none
+}
+
+// ## Proposals
+
+pub fn needs_no_second(db: State, secretary_id: Str, household_id: Str) -> Bool {
+  db.household_of(secretary_id) == household_id
+}
+
+// The household and the secretaries see a proposal, and any of them may refuse it. Its newcomer
+// doesn't, even one who is a secretary.
+fn is_put_to(db: State, user: User, person_id: Text, about: Proposal) -> Bool {
+  if about.step is :let_in and user.id == person_id { return false }
+  user.role >= Role.secretary.rank() or db.household_of(user.id) == about.household_id
+}
+
+// Each comes with the id of the person whom it's about.
+pub fn proposals(db: State, user: User) -> List<(Text, Proposal)> {
+  db.proposals.all().to_list().filter(((person_id, it)) => is_put_to(db, user, person_id, it))
+}
+
+// This fails in the same way if there's no proposal and if it's put to others.
+pub fn proposal(db: State, user: User, person_id: Text) -> Proposal {
+  _ = viewer(db, user)
+  if db.proposals.get(person_id) is some(found) and is_put_to(db, user, person_id, found) {
+    return found
+  }
+
+  fail calls.not_found("That question is no longer waiting.")
+}
+
+pub fn may_agree(user: User, about: Proposal) -> Bool { about.proposer_id != user.id }
 
 // ## Harvests
 

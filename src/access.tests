@@ -10,13 +10,15 @@ import ./desk
 import ./entries
 import ./harvests
 import ./newcomers
+import ./proposals
 import ./rescheduling
 import ./main { play }
 import ./people { invited }
 import ./village {
-  Family, apply, ask_for, entry_at, household, march, occasion, offer, post_harvest, record_hands,
-  reply, sign_up, work_for,
+  Family, apply, ask_for, entry_at, household, housemate, person_of, questions_for, march, occasion,
+  offer, post_harvest, record_hands, reply, sign_up, work_for,
 }
+import ./households
 
 // This fails if a user can see or change what's another's, or use what's only for staff. It finds
 // each export by itself. What the village is meant to share is listed here.
@@ -112,6 +114,21 @@ test "no neighbor or secretary can tell of a request for more, whatever becomes 
   })
 }
 
+test "neither a neighbor nor the newcomer can tell that a secretary has proposed them"
+    with scenarios {
+  set_time_limit(5m)
+  two_worlds.run(play, worlds => {
+    (admin, mamani, condori) = (signed_in("admin"), household("mamani"), household("condori"))
+    rosa = joined("rosa")
+    request = apply(rosa, "mamani")
+    _ = worlds.secretly(
+      owner: admin,
+      outsiders: [copy condori.client, copy rosa],
+      () => admin.post_call(Server.newcomers.let_in(request, mamani.id)),
+    )
+  })
+}
+
 fn confirm_days(host: Family, helper: Family, id: Text, hands: Int) -> scenarios.Reply {
   helper.client.send(Server.entries.report(id, hands))
   host.client.post_call(Server.entries.record(id, helper.id, hands))
@@ -139,13 +156,14 @@ fn set_up_users(name: Str) -> Customer {
   newcomer = joined("new-{name}")
   admin.send(Server.newcomers.turn_away(apply(newcomer, "new-{name}")))
   _ = apply(newcomer, "new-{name}")
+  answer_questions(family, name, admin)
   work_together(family, household("near-{name}"), admin)
   Customer {
     people: [family.client],
     staff: [copy admin, copy clerk],  // They may see every user's data.
     staff_only: [
       "/_calls/people/*", "/_calls/desk/*", "/_calls/newcomers/waiting", "/_calls/newcomers/let_in",
-      "/_calls/newcomers/turn_away", "/_calls/households/take_out",
+      "/_calls/newcomers/turn_away", "/_calls/households/take_out", "/_calls/proposals/waiting",
     ],
     refused: [
       (signed_out, "/_calls/account/my_name"),
@@ -154,6 +172,15 @@ fn set_up_users(name: Str) -> Customer {
     ],
     leavers: [(leaver, admin.new_call(Server.people.set_disabled(leaver_id, true)))],
   }
+}
+
+// Agrees to one question and refuses another, and leaves a third waiting.
+fn answer_questions(family: Family, name: Str, admin: scenarios.TestClient) {
+  taking_out = Server.households.take_out(family.id, person_of(family))
+  _ = housemate(family, "kin-{name}")
+  admin.send(taking_out)
+  family.client.send(Server.proposals.refuse(Seen.of(questions_for(family)[0])))
+  admin.send(Server.newcomers.let_in(apply(joined("next-{name}"), name), family.id))
 }
 
 // Sends the requests that the test can't make up by itself.

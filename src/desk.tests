@@ -2,8 +2,8 @@ import server/scenarios { TestClient }
 import ./main { play }
 import ./people { invited }
 import ./village {
-  Family, entry_at, household, housemate, march, post_harvest, record_hands, reply, secretary,
-  settle,
+  Family, agree_to_question, entry_at, household, housemate, march, post_harvest, record_hands,
+  reply, secretary, settle,
 }
 import ./households
 
@@ -76,6 +76,7 @@ test "a secretary who spoke in a dispute can't correct it after leaving that hou
     record_hands(host, id, helper, 1)
     reply(helper, id, 3)
     secretary().send(Server.households.take_out(ticona.id, person_id))
+    agree_to_question(ticona)
     expect not ticona.client.send(Server.desk.open_entries())[0].may_correct
     expect correct_to(ticona.client, mamani, id, 3) fails e
       and e.message.contains("another secretary")

@@ -5,8 +5,8 @@ import ./main { play }
 import ./newcomers
 import ./rescheduling
 import ./village {
-  apply, entry_at, household, housemate, march, occasion, post_harvest, record_hands, reply,
-  secretary,
+  agree_to_question, apply, entry_at, household, housemate, march, occasion, post_harvest,
+  record_hands, reply, secretary,
 }
 
 with scenarios
@@ -72,7 +72,9 @@ test "someone who moves to the other household can't confirm their own record" {
     record_hands(quispe, id, mamani, 2)
     person_id = quispe.client.send(Server.households.ours()).members[0].id
     secretary().send(Server.households.take_out(quispe.id, person_id))
+    agree_to_question(quispe)
     secretary().send(Server.newcomers.let_in(apply(quispe.client, "Mamani"), mamani.id))
+    agree_to_question(mamani)
     expect reply(quispe, id, 2) fails e and e.message.contains("someone else has to")
   })
 }

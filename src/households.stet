@@ -6,6 +6,7 @@ import ../share/values { HouseholdDetails }
 import ./access
 import ./account
 import ./calendar
+import ./proposals
 import ./rows { Household }
 import ./state { State }
 
@@ -69,7 +70,7 @@ export mutation take_out(
     fail calls.invalid("They're no longer in that household.")
   }
 
-  db.residents.remove(person_id)
+  proposals.propose(edit db, tx, person_id, :take_out, household_id)
 }
 
 pub fn check_exists(db: State, id: Str) {

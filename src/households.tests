@@ -4,7 +4,7 @@ import ../share/values { Name }
 import ./account { joined }
 import ./main { play }
 import ./rows { Resident }
-import ./village { apply, household, housemate, rename, secretary, settle }
+import ./village { agree_to_question, apply, household, housemate, rename, secretary, settle }
 import ./newcomers
 
 with scenarios
@@ -38,6 +38,7 @@ test "someone whom the secretary takes out no longer acts for the household" {
     taking_out = Server.households.take_out(quispe.id, son_id)
     expect quispe.client.send(taking_out) fails e and e.kind is :forbidden
     secretary().send(taking_out)
+    agree_to_question(quispe)
     expect son.client.send(Server.households.ours()) fails e and e.kind is :forbidden
     expect secretary().send(taking_out) fails e
       and e.message == "They're no longer in that household."

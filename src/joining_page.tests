@@ -4,9 +4,10 @@ import server/scenarios { wait }
 import ../share/values { Name }
 import ./account { join_by_form, joined }
 import ./main { play }
-import ./village { apply, household, rename, secretary }
+import ./village { agree_to_question, apply, questions_for, household, rename, secretary }
 import ./households
 import ./newcomers
+import ./proposals
 
 with scenarios, test_tabs
 
@@ -35,11 +36,13 @@ test "the secretary adds a relative to their family, takes them out, and turns a
     _ = (apply(joined("Wilber"), "quispe"), apply(joined("Mal"), "Nobody"))
     desk = secretary().open_tab("/desk")
     desk.click("Let Wilber in")
+    agree_to_question(quispe)
     desk.click("Turn Mal away")
     expect desk.is_visible("Nobody is waiting.") and desk.count(css("tbody tr")) == 1
     expect desk.texts(css(".member")).sorted() == ["Quispe", "Wilber"]
     desk.click("Take Wilber out of Quispe")
     desk.click("Take out")
+    agree_to_question(quispe)
     expect quispe.client.open_tab("/household").is_visible("Quispe can sign in for it.")
   })
 }
@@ -67,6 +70,7 @@ test "a household that takes a newcomer's name doesn't get them under the secret
     wait(5s)
     desk.click("Let Rosa in")
     expect quispe.client.send(Server.households.ours()).members.map(it => it.name) == ["Quispe"]
+    expect questions_for(quispe).is_empty()
     expect desk.has_text(css("#newcomers"), "has changed since")
   })
 }
@@ -93,6 +97,8 @@ test "whatever happens while the desk is open, a press does what was first shown
     is_as_shown =
       desk.value("Household for Rosa") == shown and desk.texts(css("#newcomers strong")) == earlier
     desk.click("Let Rosa in")
+    if not questions_for(quispe).is_empty() { agree_to_question(quispe) }
+    expect secretary().send(Server.proposals.waiting()).is_empty()
     expect rosa.send(Server.newcomers.standing()).is_in_village == is_as_shown
     if is_as_shown {
       home_id = rosa.send(Server.households.ours()).id

@@ -5,7 +5,8 @@ import ../share/values { HouseholdDetails }
 import ./access
 import ./account
 import ./households
-import ./rows { Household, Request, Resident }
+import ./proposals
+import ./rows { Household, Request }
 import ./state { State }
 
 // Where the user stands in the village.
@@ -28,14 +29,16 @@ export query standing(user: User, db: State) -> Standing {
   }
 }
 
-// Asking again replaces the earlier request.
+// Asking again replaces the earlier request, and a change ends any proposal that rested on it.
 export mutation ask(user: User, edit db: State, edit tx: Tx, details: HouseholdDetails) {
   if db.residents.has(user.id) {
     fail calls.invalid("You've already been let into a household.")
   }
 
   email = tx.members.get(user.id)?.name else panic("a user has an account")
-  db.requests.put(user.id, Request { email, details })
+  request = Request { email, details }
+  if db.requests.get(user.id) != request { db.proposals.remove(user.id) }
+  db.requests.put(user.id, request)
 }
 
 // What the secretary decides on. `namesake_id` is the household that already has the name which
@@ -77,16 +80,16 @@ export mutation let_in(
   if household_id is none {
     households.check_name_is_free(db, home_id, person.details.name)
     db.households.insert(home_id, Household { details: person.details })
+    proposals.carry_out(edit db, person.person_id, :let_in, home_id)
   } else {
     access.check_may_add_to_household(tx.user_id, person.person_id)
     households.check_exists(db, home_id)
+    proposals.propose(edit db, tx, person.person_id, :let_in, home_id)
   }
-
-  db.requests.remove(person.person_id)
-  db.residents.insert(person.person_id, Resident { household_id: home_id })
 }
 
 export mutation turn_away(_: Staff, edit db: State, seen: Seen<Applicant>) {
   seen.check_unchanged(applicant(db, seen.value.person_id))
   db.requests.remove(seen.value.person_id)
+  db.proposals.remove(seen.value.person_id)
 }

@@ -1,7 +1,7 @@
 import server/scenarios
 import ./account { joined }
 import ./main { play }
-import ./village { apply, household, secretary, settle }
+import ./village { agree_to_question, apply, household, secretary, settle }
 
 with scenarios
 
@@ -21,6 +21,7 @@ test "someone who joins a household doesn't change its details" {
     expect secretary().send(Server.newcomers.waiting())[0].applicant.namesake_id == quispe.id
     expect secretary().send(Server.newcomers.let_in(request, none)) fails e and e.kind is :invalid
     secretary().send(Server.newcomers.let_in(request, quispe.id))
+    agree_to_question(quispe)
     expect son.send(Server.households.ours()).details.hands == 4
     expect apply(son, "Another") fails e
       and e.message == "You've already been let into a household."

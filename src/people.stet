@@ -4,9 +4,11 @@
 //
 // Nothing here sets a password or an address, since whoever can do that can sign in as anyone, and
 // read what's private to them. People choose their own passwords, by a link that's mailed to them.
+import calls
 import server/backend { After, Staff, Tx }
 import server/members
 import server/password_reset
+import ./access
 import ./account
 import ./account { UserName }
 import ./account_mail
@@ -82,17 +84,21 @@ export mutation set_role(staff: Staff, edit _db: State, edit tx: Tx, id: Text, r
 // For someone who has left. They're signed out and can't sign in, and their rows stay.
 export mutation set_disabled(
   staff: Staff,
-  edit _db: State,
+  edit db: State,
   edit tx: Tx,
   id: Text,
   is_disabled: Bool,
 ) {
   // Only an admin can keep someone from speaking for their household.
-  claim if succeeds and is_disabled and (old _db).residents.row(id) is not none {
+  claim if succeeds and is_disabled and (old db).residents.row(id) is not none {
     staff.role >= Role.admin.rank()
   }
 
   if is_disabled {
+    if not access.may_disable(db, staff.role, id) {
+      fail calls.forbidden("Only an admin can disable someone who is in a household.")
+    }
+
     members.disable(edit tx, id, members.as_staff(staff), database)
   } else {
     members.enable(edit tx, id, members.as_staff(staff), database)

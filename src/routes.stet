@@ -13,6 +13,7 @@ import ./harvests
 import ./households
 import ./newcomers
 import ./people
+import ./proposals
 import ./rescheduling
 import ./reset
 import ./state { database }
@@ -38,6 +39,7 @@ pub fn add(edit router: backend.Router) {
   households.add_routes(edit router)
   newcomers.add_routes(edit router)
   people.add_routes(edit router)
+  proposals.add_routes(edit router)
   rescheduling.add_routes(edit router)
   reset.add_routes(edit router)
   today.add_routes(edit router)

@@ -11,6 +11,8 @@ import ./entries
 import ./entries { ShownEntry }
 import ./harvests
 import ./harvests { ListedHarvest }
+import ./proposals
+import ./proposals { Question }
 import ./rows { Place }
 import ./state { State }
 
@@ -18,6 +20,7 @@ import ./state { State }
 pub data Overview {
   date: Date,
   balances: List<Balance>,
+  questions: List<Question>,
   to_confirm: List<ShownEntry>,
   with_others: List<ShownEntry>,
   to_record: List<ListedHarvest>,
@@ -34,6 +37,7 @@ export query overview(user: User, db: State, now: Now) -> Overview? {
     own_id,
     date,
     balances: book.balances(db, viewer),
+    questions: proposals.questions(db, user),
     entries: access.own_entries(db, viewer),
     ahead: harvests_ahead(db, viewer, now),
     hosted: hosted_harvests(db, viewer, now, own_id),
@@ -45,6 +49,7 @@ data Affairs {
   own_id: Text,
   date: Date,
   balances: List<Balance>,
+  questions: List<Question>,
   entries: List<Entry>,
   ahead: List<ListedHarvest>,
   hosted: List<Hosted>,
@@ -75,6 +80,7 @@ fn sort_out(db: State, viewer: Viewer, affairs: Affairs) -> Overview {
   Overview {
     date,
     balances,
+    questions: affairs.questions.filter(it => it.household_id == own_id),
     to_confirm: open.filter(is_our_turn),
     with_others: open.filter(entry => not is_our_turn(entry)),
     to_record: hosted.filter(it => needs_roll_call(it, recorded, date)).map(it => it.harvest),

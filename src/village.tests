@@ -11,6 +11,8 @@ import ./entries { ShownEntry }
 import ./harvests { Occasion }
 import ./households
 import ./people { invited }
+import ./proposals { Question }
+import ./today
 
 // Someone who is signed in, and their household's id.
 pub data Family { client: TestClient, id: Text }
@@ -40,7 +42,17 @@ pub fn settle(client: TestClient, name: Name, hands: HandsOrNone = 3) -> Family 
 pub fn housemate(family: Family, name: Name) -> Family {
   client = joined(name)
   secretary().send(Server.newcomers.let_in(apply(client, name), family.id))
+  agree_to_question(family)
   Family { client, id: family.id }
+}
+
+// What the household's home screen asks about who is in it.
+pub fn questions_for(family: Family) -> List<Question> {
+  copy (family.client.send(Server.today.overview()) else never).questions
+}
+
+pub fn agree_to_question(family: Family) {
+  family.client.send(Server.proposals.agree(Seen.of(questions_for(family)[0])))
 }
 
 pub fn rename(family: Family, name: Name) {
