@@ -58,6 +58,7 @@ blockquote { color: inherit; white-space: pre-line; overflow-wrap: anywhere }
 .inline .grow input { width: 100% }
 .inline .form-error { flex-basis: 100% }
 
+.member .badge { margin-inline-start: .4rem }
 .member { display: inline-flex; align-items: center; margin-inline-end: .5rem }
 
 .sign-in { width: 100%; max-width: 24rem; margin-inline: auto }

@@ -4,7 +4,9 @@ import server/scenarios { wait }
 import ../share/values { Name }
 import ./account { join_by_form, joined }
 import ./main { play }
-import ./village { agree_to_question, apply, questions_for, household, rename, secretary }
+import ./village {
+  agree_to_question, apply, questions_for, household, rename, secretary, secretarys_household,
+}
 import ./households
 import ./newcomers
 import ./proposals
@@ -104,5 +106,58 @@ test "whatever happens while the desk is open, a press does what was first shown
       home_id = rosa.send(Server.households.ours()).id
       expect if shown == "" { not ids.has(home_id) } else { home_id == shown }
     }
+  })
+}
+
+// ## The second person
+
+test "the household finds a secretary's proposal on its home screen, and refuses or agrees" {
+  play(() => {
+    (quispe, mamani, rosa) = (secretarys_household("Quispe"), household("Mamani"), joined("Rosa"))
+    _ = apply(rosa, "Mamani")
+    (desk, waiting) = (quispe.client.open_tab("/desk"), rosa.open_tab("/"))
+    earlier = waiting.screen()
+    desk.click("Let Rosa in")
+    expect desk.texts(css("#questions button")) == ["Refuse"]
+    expect desk.texts(css("#newcomers .badge")) == ["Needs a second person"]
+    expect household("Condori").client.open_tab("/").is_visible("Nothing needs your answer.")
+
+    home = mamani.client.open_tab("/")
+    expect home.texts(css("#questions hgroup > *"))
+      == ["Let Rosa into Mamani?", "Rosa@example.com · Proposed by Quispe"]
+    expect not home.is_visible("Nothing needs your answer.")
+    home.click("Refuse to let Rosa in")
+    expect home.is_visible("Nothing needs your answer.")
+    wait(5s)
+    desk.click("Let Rosa in")
+    wait(5s)
+    expect waiting.screen() == earlier
+
+    home.click("Agree to let Rosa in")
+    wait(5s)
+    expect waiting.is_visible("Allin p'unchay, Rosa") and desk.is_visible("Nobody is waiting.")
+  })
+}
+
+test "a second secretary agrees at the desk to take someone out, who can then be disabled" {
+  play(() => {
+    (quispe, huanca, _) =
+      (secretarys_household("Quispe"), secretarys_household("Huanca"), household("Mamani"))
+    desk = quispe.client.open_tab("/desk")
+    desk.click("Take Mamani out of Mamani")
+    desk.click("Take out")
+    expect desk.texts(css(".member .badge")) == ["May be taken out"]
+    desk.click("Accounts and roles")
+    expect desk.count(css(".list button")) == 0
+    expect secretary().open_tab("/people").is_visible("Disable Mamani@example.com")
+
+    second = huanca.client.open_tab("/desk")
+    expect second.texts(css("#questions hgroup > *"))
+      == ["Take Mamani out of Mamani?", "Mamani@example.com · Proposed by Quispe"]
+    second.click("Agree to take Mamani out")
+    expect second.texts(css(".member")) == ["Huanca", "Quispe"]
+    desk.reload()
+    desk.click("Disable Mamani@example.com")
+    expect desk.is_visible("Enable Mamani@example.com")
   })
 }

@@ -36,6 +36,7 @@ pub data Person {
   is_invited: Bool,
   is_disabled: Bool,
   may_change: Bool,
+  may_disable: Bool,
 }
 
 export query list(staff: Staff) -> List<Person> {
@@ -48,6 +49,7 @@ export query list(staff: Staff) -> List<Person> {
     is_disabled: member.disabled,
     may_change: member.role < staff.role
       or (member.role == staff.role and staff.role >= Role.admin.rank() and member.id != staff.id),
+    may_disable: access.may_disable(database.state(), staff.role, member.id),
   })
 }
 

@@ -7,7 +7,7 @@ import ../../src/households { ListedHousehold, Member }
 import ../../src/newcomers { Newcomer }
 import ./words
 
-pub view NewcomerRow(newcomer: Newcomer, village: List<ListedHousehold>) {
+pub view NewcomerRow(newcomer: Newcomer, village: List<ListedHousehold>, is_proposed: Bool) {
   live person = newcomer.applicant
   live decision = calls.deciding_on(@person)
 
@@ -24,17 +24,21 @@ pub view NewcomerRow(newcomer: Newcomer, village: List<ListedHousehold>) {
       </small>
     </div>
     <form class="row" on.submit={await Server.newcomers.let_in(@decision.seen, form)}>
-      <select
-        name="household_id"
-        aria-label="Household for {@person.name}"
-        value={@person.namesake_id else ""}
-      >
-        <option value="">"As a new household"</option>
-        for household in village {
-          <option value={household.id}>"Into {household.details.name}"</option>
-        }
-      </select>
-      <button aria-label="Let {@person.name} in">"Let in"</button>
+      if is_proposed {
+        <span class="badge warning">"Needs a second person"</span>
+      } else {
+        <select
+          name="household_id"
+          aria-label="Household for {@person.name}"
+          value={@person.namesake_id else ""}
+        >
+          <option value="">"As a new household"</option>
+          for household in village {
+            <option value={household.id}>"Into {household.details.name}"</option>
+          }
+        </select>
+        <button aria-label="Let {@person.name} in">"Let in"</button>
+      }
       <button
         type="button"
         class="ghost"
@@ -47,7 +51,7 @@ pub view NewcomerRow(newcomer: Newcomer, village: List<ListedHousehold>) {
   </li>
 }
 
-pub view HouseholdTable(village: List<ListedHousehold>) {
+pub view HouseholdTable(village: List<ListedHousehold>, proposed_ids: List<Text>) {
   live columns = [
     data_table.column("details.name", "Household"),
     data_table.column("details.hands", "Hands"),
@@ -64,7 +68,16 @@ pub view HouseholdTable(village: List<ListedHousehold>) {
   >
     view cell(household, field) {
       if field == "people" {
-        for member in household.members { <MemberChip household={household} member={member}/> }
+        for member in household.members {
+          if proposed_ids.has(member.id) {
+            <span class="member">
+              {member.name}
+              <span class="badge warning">"May be taken out"</span>
+            </span>
+          } else {
+            <MemberChip household={household} member={member}/>
+          }
+        }
       } else {
         {@table.cell_text(household, field)}
       }
@@ -82,7 +95,7 @@ view MemberChip(household: ListedHousehold, member: Member) {
       class="ghost icon small"
       aria-label={@question}
       on.click={
-        detail = "They'll have to ask to be let in again. The household keeps its days."
+        detail = "Unless it's your own household, someone in it or another secretary has to agree. They'll have to ask to be let in again. The household keeps its days."
         if await dialog.confirm("{@question}?", detail, accept: "Take out", is_destructive: true) {
           await Server.households.take_out(household.id, member.id)
         }

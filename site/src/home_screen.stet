@@ -8,6 +8,7 @@ import ./entry_card { EntryCard }
 import ./harvest_parts { HarvestCard }
 import ./layout { Shell }
 import ./newcomer { Newcomer }
+import ./questions { Questions }
 import ./words
 
 view HomeScreen() at "/" in Shell {
@@ -22,6 +23,11 @@ view HomeScreen() at "/" in Shell {
 }
 
 view Today(name: Str, overview: Overview) {
+  live to_do = overview.questions.size
+    + overview.to_confirm.size
+    + overview.to_record.size
+    + overview.asked.size
+
   <header>
     <hgroup>
       // This is "good day" in Quechua.
@@ -33,12 +39,11 @@ view Today(name: Str, overview: Overview) {
   <Totals balances={overview.balances}/>
   <div class="columns halves">
     <div class="stack">
+      <Questions heading="Who is in your household" shown={overview.questions}/>
       <Entries id="to-confirm" heading="Is this right?" shown={overview.to_confirm}/>
       <Harvests id="to-record" heading="Record who came" shown={overview.to_record}/>
       <Harvests id="asked" heading="Neighbors are asking for you" shown={overview.asked}/>
-      if overview.to_confirm.size + overview.to_record.size + overview.asked.size == 0 {
-        <p class="card empty">"Nothing needs your answer."</p>
-      }
+      if @to_do == 0 { <p class="card empty">"Nothing needs your answer."</p> }
       <Entries id="with-others" heading="Waiting for others" shown={overview.with_others}/>
     </div>
     <div class="stack">

@@ -10,7 +10,7 @@ pub view Newcomer(standing: Standing) {
   <h1>"Welcome, {standing.name}"</h1>
   if standing.request is some(request) {
     <p class="alert success lone-form" role="status">
-      "You've asked to come in as the {request.name} household. This page will open up as soon as the village secretary lets you in."
+      "You've asked to come in as the {request.name} household. This page will open up as soon as you're let in."
     </p>
   }
   if standing.is_secretary {

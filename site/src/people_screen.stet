@@ -10,6 +10,9 @@ view PeopleScreen() at "/people" in Shell {
 
   <title>"People"</title>
   <h1>"People"</h1>
+  if not @is_admin {
+    <p class="muted">"Only an admin can disable someone who is in a household."</p>
+  }
   <ul class="list">
     for person in @everyone { <PersonRow person={person} is_admin={@is_admin}/> }
   </ul>
@@ -57,12 +60,14 @@ view PersonRow(person: Person, is_admin: Bool) {
         </button>
       }
       verb = if person.is_disabled { "Enable" } else { "Disable" }
-      <button
-        aria-label="{verb} {person.email}"
-        on.click={await Server.people.set_disabled(person.id, not person.is_disabled)}
-      >
-        {verb}
-      </button>
+      if person.is_disabled or person.may_disable {
+        <button
+          aria-label="{verb} {person.email}"
+          on.click={await Server.people.set_disabled(person.id, not person.is_disabled)}
+        >
+          {verb}
+        </button>
+      }
       if person.is_invited {
         <button
           aria-label="Delete {person.email}"
