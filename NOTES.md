@@ -1,7 +1,6 @@
 # Notes
 
 ## Open questions
-- **Should one secretary be able to decide alone who is in a household?** Today they can. A secretary who hosts can take a helper's people out before they report, against rule 13. One who lets a second account of their own into a household can confirm any number of days for it, against rule 2, and those days are final. The alternative is that the household, or a second secretary, has to agree.
 - **Should a host's two harvests on one date share a neighbor's free hands?** Each is planned alone. A host who asks a household of 3 for 3 hands at each of two fields is told at both that it has asked for enough, which sits badly with rule 12. The alternative is that a host's waiting requests hold those hands against its other harvests.
 - **What if more hands come after the day has been confirmed?** A confirmed entry is final, so we stop asking for them (rule 17). The host can post a second harvest for them. The alternative is that a day can't be confirmed until it has ended.
 - **Should any neighbor's report stop a move for rain?** One press of "We came" on the day fixes the harvest there, even if both then agree that nobody came. The alternative is that only entries with some work in them stop a move.
@@ -35,21 +34,29 @@ Crews
 16. No reply or refusal gives an entry, a debt or a request for more away to anyone whom the table below doesn't allow, even after a move or a call-off.
 17. Once a household's day at a harvest has counted, it isn't suggested, asked or signed up for more hands there, since they couldn't be recorded. It can only take back the hands that didn't work.
 
+Households
+
+18. Nobody joins or leaves a household on the word of one outsider. It takes a secretary, and then someone already in that household or another secretary. A secretary who is in it needs no second, but can't take themselves out. The person being let in is never one of the two.
+19. Only an admin disables an account that's in a household.
+
 Who may see and do what
 
 | Who | May see | May do |
 |-|-|-|
 | A visitor | Nothing | Create an account |
-| A newcomer | Their own request | Ask to be let in with their household |
-| Someone in a household | Households, harvests and who has signed up. Entries, debts and requests for more only if their household is one of the two | Act for their household: host, ask, sign up, record, confirm, dispute, and change its details and days away |
-| A secretary | Also newcomers, accounts, and every entry that hasn't counted yet | Let people into households and take them out, correct disputes, invite and disable members |
-| An admin | The same as a secretary | Also name secretaries |
+| A newcomer | Their own request, and not whether anyone has proposed them | Ask to be let in with their household |
+| Someone in a household | Households, harvests and who has signed up. Entries, debts and requests for more only if their household is one of the two. Proposals about their own household, with the person's email address | Act for their household: host, ask, sign up, record, confirm, dispute, answer a proposal, and change its details and days away |
+| A secretary | Also newcomers, accounts, proposals, and every entry that hasn't counted yet | Add a household, propose letting someone in or taking them out, answer a proposal, correct disputes, invite and enable members, and disable those who have no household |
+| An admin | The same as a secretary | Also name secretaries, and disable anyone else |
 
 ## Other rules
 - A day is one person for one day, so a household that sends three hands is owed three days.
 - The village's date changes at midnight in Bolivia (UTC−4).
 - Several people may sign in for one household, and each belongs to just one. No two households share a name, whatever its case, spacing, kind of apostrophe or invisible characters.
-- A secretary may add a new household for themselves, but needs another secretary to join one that exists, or to be taken out of their own.
+- One secretary can add a new household, even for themselves. For them to join one that exists, or to leave their own, another secretary has to propose it.
+- A proposal changes nothing until a second person agrees. Someone who is to be taken out may be that second, even a secretary, and may also refuse.
+- Anyone in the household, or any secretary, can refuse a proposal, including the one who made it. It can then be made again. It also ends if its newcomer changes their request, is turned away or is let in elsewhere.
+- There's one proposal about a person at a time. It doesn't expire, and still stands if its secretary is demoted or disabled.
 - A harvest is posted for this year or next. To bring in days that are already owed, a host can also post one from the last 20 years, by saying that it has already happened.
 - A harvest and its crew can change until the end of its day.
 - Moving a harvest frees every promise and asks those households again, even ones that had declined.

@@ -7,7 +7,7 @@ A host can move a harvest or call it off until its day ends in the village. That
 ## Starting it
     ADMIN_EMAIL=you@example.com ADMIN_PASSWORD=… stet run --watch
 
-That needs Node 22.15 or later. Open http://127.0.0.1:8081 and sign in as the admin, who is the first secretary and can name others. Villagers create an account with a mailed code, which `stet run` prints, and are let in at the secretary's desk. To enter last season's debts, post a harvest that has already happened.
+That needs Node 22.15 or later. Open http://127.0.0.1:8081 and sign in as the admin, who is the first secretary and can name others. Villagers create an account with a mailed code, which `stet run` prints, and are let in at the secretary's desk. Joining a household that's already there also needs a yes from that household or from a second secretary. To enter last season's debts, post a harvest that has already happened.
 
     stet prove --thorough
     stet test --thorough --scripts
@@ -26,10 +26,12 @@ For every mutation, including any that's added later. None may skip its proof:
 - A harvest that's called off stays so, holds nobody's hands, and has no work recorded at it.
 - A host is never in its own crew or its own helper, and a helper has just one entry at a harvest.
 - Nobody gives another household's number in an entry, and no one account gives both. Work isn't recorded before its date in Bolivia, and a day that has counted is never changed or removed.
-- Only a secretary lets people in, and never their own account into a household that's already there. Nobody takes their own account out of a household.
+- Nobody joins a household that's already there, or leaves one, on the word of one outsider. It takes a secretary who is in it, or a secretary's proposal of just that step and then another account that's in the household or is a secretary's. Only a secretary puts someone in a new household.
+- Nobody lets their own account into a household that's already there, or takes it out unless another secretary has proposed that. A proposal ends when its person's request or household changes.
 - Only a secretary corrects an entry, and only while the two households disagree. It can't be their own household's, or have a number that they gave for either side.
 
 What's accepted:
+- Disabling an account that's in a household is accepted only from an admin, and no other code disables one.
 - A promise is accepted just when a neighbor has the hands, the crew is open and has room, and their screen isn't behind. Once their day there has counted, they can only take back hands that didn't work.
 - A host's record of a neighbor, and a neighbor's own report, are accepted just when the harvest's date has come, it isn't called off, that household has yet to give a number, and this account didn't give the other's. So a host can't stop a report by what it records.
 - Either household's answer is accepted just when the entry hasn't counted, their screen isn't behind, and this account didn't speak for the other.
@@ -57,10 +59,11 @@ What stays private. src/privacy.stet and src/request_privacy.stet call each expo
 Each change is checked against the store's rules again before it's saved. One rule has only that check: nobody but a secretary sets someone else's name. When a new build starts on saved data, it checks that the totals are the sums of the promises.
 
 ## What's only tested
-The wording of refusals, races, lost replies and restarts, that newcomers see nothing, that a household can't mark itself away on a date that it has promised, that no two households' names read the same, which rank each role has, accounts, and everything on the page. The suggestions are also compared with a plain model, in src/asking_model.tests. src/access.tests plays the whole server in two worlds, to see that neither a debt nor a request for more shows.
+The wording of refusals, races, lost replies and restarts, that newcomers see nothing, who sees a proposal, that a household can't mark itself away on a date that it has promised, that no two households' names read the same, which rank each role has, accounts, and everything on the page. The suggestions are also compared with a plain model, in src/asking_model.tests. src/access.tests plays the whole server in two worlds, to see that no debt, request for more or proposal shows.
 
 ## Worth knowing
-- Secretaries decide who is in each household, so a dishonest one could let a second account of their own into one, or shut a helper out before it reports. Each household sees who can sign in for it, and each entry shows who spoke. Admins can demote or disable each other.
+- **We still trust admins.** An admin can disable anyone, and so shut a helper out before it reports. They also name secretaries, so one could make a second account of their own a secretary, and be both of the two people who let someone in. Admins can demote or disable each other.
+- Two secretaries who act together can change any household without its say, and one can change their own. The app counts accounts, and can't tell that two belong to one person. Each household sees who can sign in for it, and each entry shows who spoke.
 - A harvest that was moved or called off before requests for more were kept private may still show the village one, added to the promise.
 - A household needs someone with an email address. The app is in English, and requests show in the app and aren't mailed.
 - The page uses Stet's look, data table, dialogs, tabs, toasts and combobox. The month calendar and the knotted cords are drawn by hand, since Stet has no part for them. The desk picks a newcomer's household with a plain select, since the right one is usually chosen already.
