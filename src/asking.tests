@@ -335,3 +335,74 @@ test "of two requests for more at once just one is taken, and a promise that cro
     expect offer(mamani, id).value.promised == 2
   })
 }
+
+// ## Two fields on one date
+
+// Mamani owes Quispe 3 days. Quispe has posted Pampa and then Loma, and Huanca hosts that date too.
+data TwoFields {
+  quispe: Family,
+  mamani: Family,
+  huanca: Family,
+  pampa: Text,
+  loma: Text,
+  rival: Text,
+}
+
+fn two_fields() -> TwoFields {
+  (_, huanca, mamani, quispe) = four_households()
+  work_for(quispe, host: mamani, march(-5), 3)
+  pampa = post_harvest(quispe, march(5), hands: 3)
+  loma = post_harvest(quispe, march(5), hands: 3, field: "Loma")
+  rival = post_harvest(huanca, march(5), hands: 3)
+  TwoFields { quispe, mamani, huanca, pampa, loma, rival }
+}
+
+fn uncovered(host: Family, ids: [Text]) -> List<Int> {
+  ids.map(id => (host.client.send(Server.asking.plan(id)) else never).unasked)
+}
+
+test "a host is suggested, and may ask for, only the hands that its other requests leave" {
+  play(() => {
+    TwoFields { quispe, mamani, huanca, pampa, loma, rival } = two_fields()
+    ask_for(quispe, pampa, mamani, 2)
+    expect suggested(quispe.client.open_tab("/harvests/{loma}"))
+      == ["Mamani: Ask for 1", "Condori: Ask for 2"]
+    expect ask_for(quispe, loma, mamani, 2) fails e
+      and e.message == "Mamani has only 1 hand that you haven't already asked for that day."
+    ask_for(huanca, rival, mamani, 3)
+    expect uncovered(huanca, [rival]) == [0]
+  })
+}
+
+test "the harvest that was posted first has first call on a household's free hands" {
+  play(() => {
+    TwoFields { quispe, mamani, pampa, loma, rival, .. } = two_fields()
+    ask_for(quispe, pampa, mamani, 2)
+    ask_for(quispe, loma, mamani, 1)
+    expect uncovered(quispe, [pampa, loma]) == [1, 2]
+    sign_up(mamani, rival, 1)
+    expect uncovered(quispe, [pampa, loma]) == [1, 3]
+    mamani.client.send(Server.crews.decline(offer(mamani, pampa)))
+    expect uncovered(quispe, [pampa, loma]) == [3, 2]
+  })
+}
+
+test "a host whose other requests leave a household no hands is told why" {
+  play(() => {
+    TwoFields { quispe, mamani, pampa, loma, .. } = two_fields()
+    (asked_at, other) = each((copy pampa, copy loma), (copy loma, copy pampa))
+    ask_for(quispe, asked_at, mamani, 3)
+    tab = quispe.client.open_tab("/harvests/{other}")
+    expect suggested(tab) == ["Condori: Ask for 3"]
+    expect tab.texts(css(".skipped p")) == [
+      "Huanca has its own harvest.",
+      "Mamani is already asked for all its free hands at your other fields, and still owes you 3 days.",
+    ]
+    expect ask_for(quispe, other, mamani, 1) fails e
+      and e.message
+        == "Mamani is already asked for all its free hands at your other fields that day."
+
+    sign_up(mamani, other, 3)
+    expect uncovered(quispe, [asked_at, other]) == [3, 0]
+  })
+}
