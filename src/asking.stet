@@ -61,6 +61,7 @@ fn finished_helpers(db: State, host: Viewer, harvest_id: Text, harvest: Harvest)
   Set.of(here.filter(it => it.counted_days() is not none).map(it => it.helper_id))
 }
 
+type Row = ((Text, Text), Place)
 type Crew = Map<(Text, Text), Place>
 
 fn make_plan(
@@ -68,7 +69,7 @@ fn make_plan(
   harvest_id: Text,
   tallies: Map<Text, Tally>,
   finished: Set<Text>,
-  rows: [((Text, Text), Place)],
+  rows: [Row],
 ) -> Plan {
   proved require identical(rows, db.places.entries().filter(row => row.0.0 == harvest_id))
   proved require are_hosts_tallies(db, harvest_id, tallies), are_finished(db, harvest_id, finished)
@@ -80,7 +81,8 @@ fn make_plan(
   // Nobody is suggested whose day couldn't be recorded.
   claim every it in result.suggestions { not has_counted(db, harvest_id, it.id) }
 
-  // Each request counts for just what its own household could send.
+  // Each request counts for just what its own household could send, after those at the host's
+  // earlier harvests.
   spec could_fill = rows.sum(row => min(requested(row.1), might_come(db, harvest_id, row.1)))
   claim result.unasked == max(0, db.open_places(harvest_id) - could_fill)
 
@@ -241,6 +243,8 @@ export mutation ask(
   household_id: Text,
   hands: Hands,
 ) {
+  claim if succeeds { hands <= hands_left(old db, seen.value.harvest_id, household_id) }
+
   harvest_id = seen.value.harvest_id
   harvest = access.hosted_harvest(db, user, harvest_id)
   harvests.check_is_open(harvest, now)
@@ -300,9 +304,30 @@ spec fn hands_to_spare(db: State, harvest_id: Text, tallies: Map<Text, Tally>, i
     return 0
   }
 
-  place = db.places.row((harvest_id, id)) else return db.spare_hands(id, harvest.date)
+  place = db.places.row((harvest_id, id)) else return hands_left(db, harvest_id, id)
   if place.answer != :promised or place.more != :unasked { return 0 }
-  min(db.spare_hands(id, harvest.date), max(0, days_owed(tallies, id).size - place.hands))
+  min(hands_left(db, harvest_id, id), max(0, days_owed(tallies, id).size - place.hands))
+}
+
+// The household's free hands that none of the host's requests that date asks for.
+spec fn hands_left(db: State, harvest_id: Text, id: Text) -> Int {
+  harvest = db.harvests.row(harvest_id) else return 0
+  asked = hosts_requests(db, harvest.host_id, harvest.date)
+    .sum(row => if row.0.1 == id { requested(row.1) } else { 0 })
+  max(0, db.spare_hands(id, harvest.date) - asked)
+}
+
+// The requests that are waiting at a host's harvests on one date, and could still be recorded.
+spec fn hosts_requests(db: State, host_id: Text, date: Date) -> [Row] {
+  db.places.entries()
+    .filter(row => is_hosted(db, row.0.0, host_id, date))
+    .filter(row => requested(row.1) > 0 and not has_counted(db, row.0.0, row.0.1))
+}
+
+spec fn is_hosted(db: State, harvest_id: Text, host_id: Text, date: Date) -> Bool {
+  db.harvests.row(harvest_id) is some(harvest)
+    and (harvest.host_id, harvest.date) == (host_id, date)
+    and not harvest.is_called_off
 }
 
 // Whether the household's entry at this harvest has counted, and so is final.
@@ -330,8 +355,7 @@ spec fn is_true_suggestion(
     and it.since == owed.first()
     and it.is_owed == (tallies.get(it.id) else Tally {}).we_owe.size
     and it.promised == (db.places.row((harvest_id, it.id))?.promised() else 0)
-    and db.harvests.row(harvest_id) is some(harvest)
-    and it.free_hands == db.spare_hands(it.id, harvest.date)
+    and it.free_hands == hands_left(db, harvest_id, it.id)
 }
 
 spec fn starts_with_oldest_days(suggestions: [Suggestion], tallies: Map<Text, Tally>) -> Bool {
@@ -379,10 +403,17 @@ spec fn might_come(db: State, harvest_id: Text, place: Place) -> Int {
   if is_waiting
       and not absences.is_busy(db, household_id, date)
       and not has_counted(db, harvest_id, household_id) {
-    db.spare_hands(household_id, date)
+    max(0, db.spare_hands(household_id, date) - asked_earlier(db, harvest_id, household_id))
   } else {
     0
   }
+}
+
+// A harvest that was posted earlier has a lower id.
+spec fn asked_earlier(db: State, harvest_id: Text, id: Text) -> Int {
+  harvest = db.harvests.row(harvest_id) else return 0
+  hosts_requests(db, harvest.host_id, harvest.date)
+    .sum(row => if row.0.1 == id and row.0.0 < harvest_id { requested(row.1) } else { 0 })
 }
 
 // A move asks again for a promise and a request for more together.

@@ -24,11 +24,16 @@ type Who = condori | huanca | mamani
 type Few = Int where 1 <= it <= 3
 type Need = Int where 1 <= it <= 9
 
+// Quispe's other fields on each date, which were posted before and after the harvest that moves.
+type Other = earlier | later
+
 type Deed =
   | is_asked(Few)
   | promises(Few)
   | declines
   | declines_more
+  | is_asked_at(Other, Few)
+  | declines_at(Other)
   | promises_elsewhere(Few)
   | keeps_hands(Few)
   | posts_or_calls_off
@@ -36,8 +41,14 @@ type Deed =
 
 // ## The model
 
-// A household's other plans for one date. The optionals hold the server's ids.
-data Day { elsewhere: Int = 0, own_harvest: Text? = none, absence: Text? = none }
+// A household's other plans for one date. The optionals hold the server's ids, and `waiting_at`
+// has the hands that it's asked for at each of the other fields.
+data Day {
+  elsewhere: Int = 0,
+  own_harvest: Text? = none,
+  absence: Text? = none,
+  waiting_at: [Int; 2] = [0, 0],
+}
 
 // The harvest moves between two dates, and `day` is the one that it's on.
 data Neighbor {
@@ -60,12 +71,32 @@ fn Neighbor.could_send(self) -> Int {
 
 fn Neighbor.is_new(self) -> Bool { @promised + @waiting + @turned_down == 0 }
 
-fn Neighbor.may_be_asked_for(self) -> Int {
-  if @was_asked or @has_backed_out { return 0 }
-  if @promised == 0 { @could_send() } else { min(@could_send(), @owes.size - @promised) }
+// The places that it covers at each field, in the order that they were posted. Each hand goes to
+// the first request that still lacks one.
+fn Neighbor.covers(self) -> [Int; 3] {
+  asked = [@day.waiting_at[0], @waiting, @day.waiting_at[1]]
+  var covered = [0, 0, 0]
+  for _ in 0..@could_send() {
+    if [0, 1, 2].first_where(i => covered[i] < asked[i]) is some(i) { covered[i] += 1 }
+  }
+
+  covered
 }
 
-fn Neighbor.is_listed_as_busy(self) -> Bool { @could_send() == 0 and (@is_new() or @waiting > 0) }
+fn Neighbor.left_over(self) -> Int { @could_send() - @covers().sum() }
+
+// This is if it has that many `hands` to be asked for.
+fn Neighbor.most_of(self, hands: Int) -> Int {
+  if @was_asked or @has_backed_out { return 0 }
+  if @promised == 0 { hands } else { min(hands, @owes.size - @promised) }
+}
+
+fn Neighbor.may_be_asked_for(self) -> Int { @most_of(@left_over()) }
+
+fn Neighbor.is_listed_as_busy(self) -> Bool {
+  if @could_send() == 0 { return @is_new() or @waiting > 0 }
+  if @waiting > 0 { @covers()[1] == 0 } else { @most_of(@could_send()) > 0 and @left_over() == 0 }
+}
 
 fn Neighbor.after_move(self) -> Neighbor {
   Neighbor {
@@ -111,6 +142,18 @@ fn post(edit db: State, host: Str, date: Date, hands: Int) -> Text {
   harvests.post(fake_user(host), edit db, edit tx, date, details, date < march(1))
 }
 
+const other_need = 9
+
+fn post_other_fields(edit db: State) {
+  for day in [5, 8] { _ = post(edit db, "quispe", march(day), other_need) }
+}
+
+// The harvests that a neighbor promises to elsewhere are posted after both of these.
+fn other_field(db: State, harvest_id: Text, other: Other) -> Text {
+  ids = db.harvests.all_with_key(it => it.hosting, ("quispe", db.harvest(harvest_id).date)).keys()
+  copy ids.filter(id => id != harvest_id)[Int(other)]
+}
+
 fn village_owing(debts: [(Who, Few)]) -> State {
   var db = State {}
   for id in ["condori", "huanca", "mamani", "quispe"] {
@@ -152,6 +195,17 @@ fn act(edit db: State, harvest_id: Text, edit it: Neighbor, deed: Deed) {
       crews.decline_more(user, edit db, now(), offer)
       expect it.promised > 0 and it.waiting > 0
       it.waiting = 0
+    }
+    :is_asked_at(other, hands) => {
+      occasion = Seen.of(Occasion { harvest_id: other_field(db, harvest_id, other), date })
+      asking.ask(fake_user("quispe"), edit db, now(), occasion, it.name, hands)
+      expect hands <= it.left_over()
+      it.day.waiting_at[Int(other)] = hands
+    }
+    :declines_at(other) => {
+      there = Offer { harvest_id: other_field(db, harvest_id, other), date, promised: 0 }
+      crews.decline(user, edit db, now(), Seen.of(there))
+      it.day.waiting_at[Int(other)] = 0
     }
     :promises_elsewhere(hands) => {
       rival = Offer { harvest_id: post(edit db, "quispe", date, hands), date, promised: 0 }
@@ -200,7 +254,7 @@ fn move(edit db: State, harvest_id: Text) {
 
 fn compare_plan(db: State, harvest_id: Text, need: Int, model: [Neighbor]) {
   plan = asking.plan(fake_user("quispe"), db, now(), harvest_id) else never
-  uncovered = max(0, need - model.sum(it => it.promised + min(it.waiting, it.could_send())))
+  uncovered = max(0, need - model.sum(it => it.promised + it.covers()[1]))
   expect db.crew_size(harvest_id) == model.sum(it => it.promised)
   expect plan.unasked == uncovered
   expect plan.skipped.map(it => it.name)
@@ -208,6 +262,11 @@ fn compare_plan(db: State, harvest_id: Text, need: Int, model: [Neighbor]) {
   for i, share in share_out(uncovered, model) {
     suggested = plan.suggestions.first_where(it => it.name == model[i].name)?.hands
     expect suggested == if model[i].may_be_asked_for() > 0 { some(share) } else { none }
+  }
+
+  for other in Other.all {
+    there = asking.plan(fake_user("quispe"), db, now(), other_field(db, harvest_id, other))
+    expect there?.unasked == other_need - model.sum(it => it.covers()[2 * Int(other)])
   }
 }
 
@@ -223,7 +282,9 @@ test "the plan agrees with a plain model, whatever the neighbors do" (
     owes: debts.filter(it => it.0 == who).map(it => Int(it.1)).sorted(),
   })
 
+  post_other_fields(edit db)
   id = post(edit db, "quispe", march(5), need)
+  post_other_fields(edit db)
   for round in rounds {
     for (who, deed) in round {
       most = model[Int(who)].may_be_asked_for()
