@@ -1,7 +1,7 @@
 # Notes
 
 ## Open questions
-- **Should a host's two harvests on one date share a neighbor's free hands?** Each is planned alone. A host who asks a household of 3 for 3 hands at each of two fields is told at both that it has asked for enough, which sits badly with rule 12. The alternative is that a host's waiting requests hold those hands against its other harvests.
+- **Should a request at a full crew still have first call?** It does, since it's still waiting and a place may open. So if others fill Pampa while Mamani hasn't answered there, the host can't ask for those hands at Loma until Mamani turns Pampa down, though Mamani can sign up at Loma itself. The alternative is that a host can withdraw a request.
 - **What if more hands come after the day has been confirmed?** A confirmed entry is final, so we stop asking for them (rule 17). The host can post a second harvest for them. The alternative is that a day can't be confirmed until it has ended.
 - **Should any neighbor's report stop a move for rain?** One press of "We came" on the day fixes the harvest there, even if both then agree that nobody came. The alternative is that only entries with some work in them stop a move.
 - **Should there be a limit on made-up entries and harvests?** A household can add any number, and nobody can remove them. They stay on the desk and on its neighbors' screens even after its accounts are disabled. The alternative is that a secretary can strike out an entry that hasn't counted.
@@ -27,7 +27,7 @@ Crews
 9. No crew has more hands than its host asked for.
 10. Only its host posts, changes or calls off a harvest.
 11. Suggestions start with the oldest unreturned days, and skip households that are busy that date.
-12. A host is never told that a place is covered by a household that has no hand free for it.
+12. A host is never told that a place is covered by a household that has no hand free for it. Its requests to a household for one date never cover more than that household's free hands.
 13. After a harvest's day has ended, nothing that its host does stops a helper from reporting a day there.
 14. Asking never changes what a household has promised.
 15. A harvest is never moved or called off once work is recorded at it, and one that's called off never comes back.
@@ -69,8 +69,10 @@ Who may see and do what
 - A household is busy on a date if it hosts a harvest, is away, or has promised all its hands. It can't be asked then, but may still offer any hands that it hasn't promised.
 - Each open place goes to the oldest day still owed. A day that's promised but not yet confirmed is still owed. Places that are left over are spread among the rest, starting with those whom the host owes least.
 - Places aren't held for neighbors who owe a day. They're suggested first, but any neighbor may take an open place.
-- Asking holds neither a place nor the neighbor's hands, and a household is asked just once for a harvest, unless that's moved.
+- Asking holds no place, and doesn't stop the neighbor from promising its free hands anywhere. A household is asked just once for a harvest, unless that's moved.
 - A waiting request covers only the places that its household could still fill: none if it's busy or its day there has counted, and otherwise the hands asked for or its free hands, whichever is fewer. The other places are suggested as usual.
+- A host's waiting requests to one household on one date share its free hands, and the harvest that was posted first has first call, even if it was moved to that date. Other hosts' requests take nothing off.
+- A host is suggested, shown as free, and may ask for only the hands that its requests don't yet cover. If that leaves a household none for a harvest, it's listed there under "Busy that day", with that reason.
 - A household that's busy while its request waits is listed under "Busy that day", with the reason. The request stays, so it still learns of a move, and covers places again if it becomes free.
 - A household that has promised hands without ever being asked for that harvest stays in the suggestions, but only for the days that it owes beyond those hands, as far as it has hands free and isn't busy. The promised hands stand for its oldest days.
 - The host may ask it once for more, up to those days. The request waits like any other. The household ends it by changing its promise to another number, by backing out, or by saying that it can't send more, which keeps the promise.

@@ -12,7 +12,7 @@ That needs Node 22.15 or later. Open http://127.0.0.1:8081 and sign in as the ad
     stet prove --thorough
     stet test --thorough --scripts
 
-NOTES.md has the rules and the open questions. The server is in src/, where state.stet lists what every change has to obey, access.stet says who sees what, and entry.stet, ayni.stet and lineup.stet hold the idea. The longer proofs' lemmas are in src/proofs/. The page is in site/.
+NOTES.md has the rules and the open questions. The server is in src/, where state.stet lists what every change has to obey, access.stet says who sees what, and entry.stet, ayni.stet, lineup.stet and hosts_day.stet hold the idea. The longer proofs' lemmas are in src/proofs/. The page is in site/.
 
 ## What's proved
 The proofs take Stet's store on trust, and say nothing of a call that panics. They cover this build's changes, and not rows that an earlier one saved.
@@ -43,10 +43,11 @@ The ayni book:
 
 A host's plan:
 - A household is busy just when it hosts a harvest that date, is away or has no hands free.
-- Each waiting request covers the hands asked for or its own household's free hands, whichever is fewer, and none if that household is busy or its day there has counted. Requests for other harvests that date aren't taken off those hands.
-- Every household that can be asked is suggested, once, and no other. None is given more hands than it has free, or, if it has promised some, than it owes beyond those. Every uncovered place is given out, unless the village runs out of hands.
-- Suggestions start with the oldest unreturned day, and no place returns a later day, or none, while a suggested household has a free hand that could return an older one. A household that has already been asked isn't suggested, whatever it still owes. The function that shares places out is also proved to spread the rest in turn, starting with those whom the host owes least.
-- That the host is sent a plan at all, and the list of who is busy, are only tested.
+- Each waiting request covers the hands asked for or its own household's free hands, whichever is fewer, and none if that household is busy or its day there has counted. The host's requests at harvests that it posted earlier for that date are taken off those hands first, and no other host's are. So together they never cover more than the household's free hands.
+- A request is accepted only for free hands that the host's waiting requests that date don't ask for.
+- Every household that can be asked is suggested, once, and no other. None is given more hands than those, or, if it has promised some, than it owes beyond those. Every uncovered place is given out, unless the village runs out of hands.
+- Suggestions start with the oldest unreturned day, and no place returns a later day, or none, while a suggested household has one of those hands that could return an older one. A household that has already been asked isn't suggested, whatever it still owes. The function that shares places out is also proved to spread the rest in turn, starting with those whom the host owes least.
+- That the host is sent a plan at all, and the list of who is busy or is asked at another field, are only tested.
 
 What stays private. src/privacy.stet and src/request_privacy.stet call each export on two villages that differ only in what its caller may not see, and prove that the reply or the refusal is the same:
 - Nothing depends on another pair's entries, and so on their debts. A secretary may see those that haven't counted. Recording, reporting, answering and correcting write to the entries alone.

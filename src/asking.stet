@@ -8,18 +8,20 @@ import ../share/values { Hands }
 import ./absences
 import ./absences { why_busy }
 import ./access
-import ./access { Viewer }
 import ./ayni { Tally }
 import ./book
 import ./harvests { Occasion }
+import ./hosts_day
+import ./hosts_day { HostsDay, Row, has_counted, hosts_requests, requested }
 import ./households
 import ./lineup
 import ./proofs/walks
 import ./rows { Harvest, Place }
+import ./rules { crews_are_in_place }
 import ./state { State }
 
 // `hands` is how many of the open places fall to this household, on top of any that it has
-// `promised`.
+// `promised`. `free_hands` leaves out those that the host has asked for at its other harvests.
 pub data Suggestion {
   key id: Text,
   name: Text,
@@ -47,32 +49,20 @@ export query plan(user: User, db: State, now: Now, id: Text) -> Plan? {
 
   rows = db.places.all().under(id).to_list()
   proof walks.is_table_filtered(rows, db.places.entries(), row => row.0.0 == id)
-  make_plan(db, id, book.tallies(db, viewer), finished_helpers(db, viewer, id, harvest), rows)
+  make_plan(db, id, book.tallies(db, viewer), hosts_day.of(db, viewer, harvest), rows)
 }
 
-// The households whose entries here have counted. No more of their hands could be recorded.
-fn finished_helpers(db: State, host: Viewer, harvest_id: Text, harvest: Harvest) -> Set<Text> {
-  proved require db.harvests.row(harvest_id)?.host_id == harvest.host_id
-  proved require host.household_id == harvest.host_id
-  claim are_finished(db, harvest_id, result)
-
-  here = access.own_entries(db, host)
-    .filter(it => it.harvest_id == harvest_id and it.host_id == harvest.host_id)
-  Set.of(here.filter(it => it.counted_days() is not none).map(it => it.helper_id))
-}
-
-type Row = ((Text, Text), Place)
 type Crew = Map<(Text, Text), Place>
 
 fn make_plan(
   db: State,
   harvest_id: Text,
   tallies: Map<Text, Tally>,
-  finished: Set<Text>,
+  day: HostsDay,
   rows: [Row],
 ) -> Plan {
   proved require identical(rows, db.places.entries().filter(row => row.0.0 == harvest_id))
-  proved require are_hosts_tallies(db, harvest_id, tallies), are_finished(db, harvest_id, finished)
+  proved require are_hosts_tallies(db, harvest_id, tallies), is_day_of(db, harvest_id, day)
 
   // The host is never told that more places are covered than there are hands to cover them.
   claim db.open_places(harvest_id) - result.unasked
@@ -100,20 +90,20 @@ fn make_plan(
 
   claim starts_with_oldest_days(result.suggestions, tallies)
 
-  Harvest { host_id, date, .. } = db.harvest(harvest_id)
+  host_id = db.harvest(harvest_id).host_id
   others = db.households.all_by(it => it.name).keys().filter(id => id != host_id)
   crew = Map.of(rows, row => row)
   prove is_crew(db, harvest_id, crew)
-  covered = rows.sum(row => places_covered(db, harvest_id, finished, row.1))
+  covered = rows.sum(row => places_covered(db, harvest_id, day, row.1))
   unasked = max(0, db.open_places(harvest_id) - covered)
-  neighbors = unasked_neighbors(db, harvest_id, tallies, finished, crew, others)
+  neighbors = unasked_neighbors(db, harvest_id, tallies, day, crew, others)
   proof debts_are_in_order(db, harvest_id, tallies)
   suggestions = suggest(db, neighbors, unasked)
   proof line_starts_with_oldest_days(db, harvest_id, tallies, neighbors, suggestions)
   Plan {
     unasked,
     suggestions,
-    skipped: others.filter_map(id => skipped(db, id, crew.get((harvest_id, id)), date, tallies)),
+    skipped: others.filter_map(id => skipped(db, harvest_id, tallies, day, crew, id)),
   }
 }
 
@@ -122,21 +112,25 @@ fn unasked_neighbors(
   db: State,
   harvest_id: Text,
   tallies: Map<Text, Tally>,
-  finished: Set<Text>,
+  day: HostsDay,
   crew: Crew,
   others: [Text],
 ) -> Map<Text, lineup.Neighbor> {
   proved require is_crew(db, harvest_id, crew), are_the_others(db, harvest_id, others)
-  proved require are_finished(db, harvest_id, finished)
+  proved require is_day_of(db, harvest_id, day)
   claim are_true_neighbors(db, harvest_id, tallies, result)
 
   date = db.harvest(harvest_id).date
   unasked = others.filter(
-    id => not finished.has(id) and (crew.get((harvest_id, id))?.is_unasked_promise() else true)
+    id => not day.finished.has((harvest_id, id))
+      and (crew.get((harvest_id, id))?.is_unasked_promise() else true)
   )
   found = Map.of(
     unasked,
-    id => (id, neighbor(db, id, crew.get((harvest_id, id)), date, tallies.get(id) else Tally {})),
+    id => (
+      id,
+      neighbor(db, day, id, crew.get((harvest_id, id)), date, tallies.get(id) else Tally {}),
+    ),
   )
   prove every id: Text {
     unasked.has(id) or hands_to_spare(db, harvest_id, tallies, id) == 0
@@ -145,7 +139,7 @@ fn unasked_neighbors(
   prove every id: Text { found.has(id) == unasked.has(id) }
   prove every id, it in found { it.id == id and it.owes == days_owed(tallies, id) }
   prove every id, it in found {
-    it.is_busy == absences.is_busy(db, id, date) and it.free_hands == db.spare_hands(id, date)
+    it.is_busy == absences.is_busy(db, id, date) and it.free_hands == hands_left(db, harvest_id, id)
   }
 
   prove every id, it in found {
@@ -190,28 +184,72 @@ fn suggest(db: State, neighbors: Map<Text, lineup.Neighbor>, places: Size) -> Li
   made
 }
 
-fn skipped(db: State, id: Text, place: Place?, date: Date, tallies: Map<Text, Tally>) -> Skipped? {
-  // A promise counts as an answer, unless more has been asked.
-  has_answered = place?.awaited() == 0
-  if has_answered { return none }
-  reason = try why_busy(db, id, date)
-  Skipped { id, name: db.household(id).name, owes: tallies.get(id)?.they_owe.size else 0, reason }
+const asked_elsewhere = "is already asked for all its free hands at your other fields"
+
+fn skipped(
+  db: State,
+  harvest_id: Text,
+  tallies: Map<Text, Tally>,
+  day: HostsDay,
+  crew: Crew,
+  id: Text,
+) -> Skipped? {
+  (place, date) = (crew.get((harvest_id, id)), db.harvest(harvest_id).date)
+  owes = tallies.get(id)?.they_owe.size else 0
+  reason: Text = if why_busy(db, id, date) is some(why) {
+    // A promise counts as an answer, unless more has been asked.
+    if place?.awaited() == 0 { return none }
+    why
+  } else {
+    if not is_taken_elsewhere(day, (harvest_id, id), place, db.free_hands(id, date), owes) {
+      return none
+    }
+
+    asked_elsewhere
+  }
+
+  Skipped { id, name: db.household(id).name, owes, reason }
+}
+
+// Whether the household would be suggested, or would cover a place, but for the host's other
+// requests.
+fn is_taken_elsewhere(
+  day: HostsDay,
+  key: (Text, Text),
+  place: Place?,
+  free: Int,
+  owes: Int,
+) -> Bool {
+  (harvest_id, id) = key
+  if day.finished.has(key) { return false }
+  here = place else return day.hands_left(id, free) == 0
+  if here.awaited() > 0 { return day.hands_left_at(harvest_id, id, free) == 0 }
+  here.is_unasked_promise() and owes > here.hands and day.hands_left(id, free) == 0
 }
 
 // A request that's waiting covers only the places that its household could still fill.
-fn places_covered(db: State, harvest_id: Text, finished: Set<Text>, place: Place) -> Int {
-  proved require are_finished(db, harvest_id, finished)
+fn places_covered(db: State, harvest_id: Text, day: HostsDay, place: Place) -> Int {
+  proved require is_day_of(db, harvest_id, day)
   claim result == min(requested(place), might_come(db, harvest_id, place))
 
   Place { household_id, date, .. } = place
-  if finished.has(household_id) or why_busy(db, household_id, date) is not none { return 0 }
-  min(place.awaited(), db.free_hands(household_id, date))
+  is_finished = day.finished.has((harvest_id, household_id))
+  if is_finished or why_busy(db, household_id, date) is not none { return 0 }
+  free = db.free_hands(household_id, date)
+  min(place.awaited(), day.hands_left_at(harvest_id, household_id, free))
 }
 
-fn neighbor(db: State, id: Text, place: Place?, date: Date, tally: Tally) -> lineup.Neighbor {
+fn neighbor(
+  db: State,
+  day: HostsDay,
+  id: Text,
+  place: Place?,
+  date: Date,
+  tally: Tally,
+) -> lineup.Neighbor {
   lineup.Neighbor {
     id,
-    free_hands: db.free_hands(id, date),
+    free_hands: day.hands_left(id, db.free_hands(id, date)),
     is_busy: why_busy(db, id, date) is not none,
     owes: tally.they_owe,
     is_owed: tally.we_owe.size,
@@ -234,7 +272,7 @@ fn suggestion(db: State, other: lineup.Neighbor, hands: Int) -> Suggestion {
   }
 }
 
-// Asking doesn't hold a place, or any of the neighbor's hands.
+// Asking doesn't hold a place, or keep the neighbor from promising its hands anywhere.
 export mutation ask(
   user: User,
   edit db: State,
@@ -243,7 +281,9 @@ export mutation ask(
   household_id: Text,
   hands: Hands,
 ) {
-  claim if succeeds { hands <= hands_left(old db, seen.value.harvest_id, household_id) }
+  claim if succeeds {
+    hands <= hands_left(old db, seen.value.harvest_id, household_id)
+  }
 
   harvest_id = seen.value.harvest_id
   harvest = access.hosted_harvest(db, user, harvest_id)
@@ -251,18 +291,20 @@ export mutation ask(
   seen.check_unchanged(Occasion { harvest_id, date: harvest.date })
   households.check_exists(db, household_id)
   if household_id == harvest.host_id { fail calls.invalid("That's your own household.") }
-  if access.hands_worked(db, access.viewer(db, user), harvest_id, household_id) is not none {
+  viewer = access.viewer(db, user)
+  if access.hands_worked(db, viewer, harvest_id, household_id) is not none {
     name = db.household(household_id).name
     fail calls.invalid("{name}'s day here is confirmed, so no more of its hands can be counted.")
   }
 
   place = Place { harvest_id, household_id, date: harvest.date, hands, answer: :asked }
+  day = hosts_day.of(db, viewer, harvest)
   if db.places.get((harvest_id, household_id)) is some(earlier) {
     check_can_be_asked_for_more(db, user, earlier, hands)
-    check_is_free(db, place)
+    check_is_free(db, day, place)
     db.set_more(harvest_id, household_id, :asked(hands))
   } else {
-    check_is_free(db, place)
+    check_is_free(db, day, place)
     db.put_place(place)
   }
 }
@@ -280,19 +322,44 @@ fn check_can_be_asked_for_more(db: State, host: User, place: Place, hands: Hands
   }
 }
 
-fn check_is_free(db: State, place: Place) {
+fn check_is_free(db: State, day: HostsDay, place: Place) {
   Place { household_id, date, hands, .. } = place
   name = db.household(household_id).name
   if why_busy(db, household_id, date) is some(reason) {
     fail calls.invalid("{name} {reason} that day.")
   }
 
-  if hands > db.free_hands(household_id, date) {
+  free = db.free_hands(household_id, date)
+  if hands > free {
     fail calls.invalid("{name} doesn't have that many hands free that day.")
+  }
+
+  left = day.hands_left(household_id, free)
+  if left == 0 { fail calls.invalid("{name} {asked_elsewhere} that day.") }
+  if hands > left {
+    fail calls.invalid(
+      "{name} has only {left.with_noun("hand", "hands")} that you haven't already asked for that day."
+    )
   }
 }
 
 // ## What the claims mean
+
+// However they're spread over its harvests, a host's requests to a household for one date never
+// cover more than that household's free hands. Each plan is claimed to count a request like this.
+pub proof fn requests_fit_free_hands(db: State, host_id: Text, date: Date, id: Text) {
+  require crews_are_in_place(db)
+  claim hosts_day.hosts_places(db, host_id, date).sum(row => covered_by(db, id, row))
+    <= max(0, db.spare_hands(id, date))
+
+  all_are_within_shares(db, host_id, date, id)
+  (requests, free) = (hosts_requests(db, host_id, date), db.spare_hands(id, date))
+  shares_add_up(requests, requests.size, id, free)
+}
+
+spec fn covered_by(db: State, id: Text, row: Row) -> Int {
+  if row.0.1 == id { min(requested(row.1), might_come(db, row.0.0, row.1)) } else { 0 }
+}
 
 // The most hands that a household may be suggested for.
 spec fn hands_to_spare(db: State, harvest_id: Text, tallies: Map<Text, Tally>, id: Text) -> Int {
@@ -312,31 +379,8 @@ spec fn hands_to_spare(db: State, harvest_id: Text, tallies: Map<Text, Tally>, i
 // The household's free hands that none of the host's requests that date asks for.
 spec fn hands_left(db: State, harvest_id: Text, id: Text) -> Int {
   harvest = db.harvests.row(harvest_id) else return 0
-  asked = hosts_requests(db, harvest.host_id, harvest.date)
-    .sum(row => if row.0.1 == id { requested(row.1) } else { 0 })
+  asked = hosts_day.asked_of(hosts_requests(db, harvest.host_id, harvest.date), id)
   max(0, db.spare_hands(id, harvest.date) - asked)
-}
-
-// The requests that are waiting at a host's harvests on one date, and could still be recorded.
-spec fn hosts_requests(db: State, host_id: Text, date: Date) -> [Row] {
-  db.places.entries()
-    .filter(row => is_hosted(db, row.0.0, host_id, date))
-    .filter(row => requested(row.1) > 0 and not has_counted(db, row.0.0, row.0.1))
-}
-
-spec fn is_hosted(db: State, harvest_id: Text, host_id: Text, date: Date) -> Bool {
-  db.harvests.row(harvest_id) is some(harvest)
-    and (harvest.host_id, harvest.date) == (host_id, date)
-    and not harvest.is_called_off
-}
-
-// Whether the household's entry at this harvest has counted, and so is final.
-spec fn has_counted(db: State, harvest_id: Text, id: Text) -> Bool {
-  any it in access.saved_entries(db) {
-    (it.harvest_id, it.helper_id) == (harvest_id, id)
-      and db.harvests.row(harvest_id)?.host_id == it.host_id
-      and it.counted_days() is not none
-  }
 }
 
 spec fn days_owed(tallies: Map<Text, Tally>, id: Text) -> [Date] {
@@ -409,19 +453,7 @@ spec fn might_come(db: State, harvest_id: Text, place: Place) -> Int {
   }
 }
 
-// A harvest that was posted earlier has a lower id.
 spec fn asked_earlier(db: State, harvest_id: Text, id: Text) -> Int {
   harvest = db.harvests.row(harvest_id) else return 0
-  hosts_requests(db, harvest.host_id, harvest.date)
-    .sum(row => if row.0.1 == id and row.0.0 < harvest_id { requested(row.1) } else { 0 })
-}
-
-// A move asks again for a promise and a request for more together.
-spec fn requested(place: Place) -> Int {
-  more = if place.more is :asked(hands) { hands } else { 0 }
-  match place.answer {
-    :asked => place.hands + more
-    :promised => more
-    :declined | :released => 0
-  }
+  hosts_day.asked_before(hosts_requests(db, harvest.host_id, harvest.date), harvest_id, id)
 }

@@ -83,3 +83,14 @@ test "a household that agrees that nobody came can still back out" {
     expect quispe.client.open_tab("/harvests/{id}").texts(css("#suggestions strong")) == ["Condori"]
   })
 }
+
+test "a request where the day has counted leaves its hands for the host's other field" {
+  play(() => {
+    (quispe, mamani, id) = morning(promised: 1)
+    loma = post_harvest(quispe, march(1), field: "Loma")
+    ask_for(quispe, id, mamani, 2)
+    expect ask_for(quispe, loma, mamani, 1) fails e and e.message.contains("at your other fields")
+    confirm(quispe, id, mamani, 1)
+    ask_for(quispe, loma, mamani, 2)
+  })
+}

@@ -13,6 +13,7 @@ import ./crews
 import ./crews { Offer }
 import ./harvests
 import ./harvests { Occasion }
+import ./hosts_day
 import ./privacy { answer_alike, reply_alike }
 import ./proofs/walks
 import ./rescheduling
@@ -72,8 +73,9 @@ pub fn plan_hides_requests(
   proved require look_alike(user, db, other)
   claim result
 
-  // Only the host gets a plan, and it may see the whole of its crew.
+  // Only the host gets a plan, and it may see the whole of each of its crews.
   if db.harvests.get(id) is some(harvest) and db.household_of(user.id) == harvest.host_id {
+    proof same_hosts_places(db, other, harvest.host_id, harvest.date)
     (rows, other_rows) =
       (db.places.all().under(id).to_list(), other.places.all().under(id).to_list())
     prove every key: (Text, Text) {
@@ -142,6 +144,12 @@ pub fn mutations_hide_requests(
 ) -> ProofOnly<Bool> fails nothing {
   proved require look_alike(user, db, other)
   claim result
+
+  if mutation is :ask(seen, _, _)
+      and db.harvests.get(seen.value.harvest_id) is some(harvest)
+      and db.household_of(user.id) == harvest.host_id {
+    proof same_hosts_places(db, other, harvest.host_id, harvest.date)
+  }
 
   match mutation {
     :promise(seen, hands) =>

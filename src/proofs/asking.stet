@@ -7,8 +7,8 @@ spec fn is_crew(db: State, harvest_id: Text, crew: Crew) -> Bool {
   }
 }
 
-spec fn are_finished(db: State, harvest_id: Text, finished: Set<Text>) -> Bool {
-  every id: Text { finished.has(id) == has_counted(db, harvest_id, id) }
+spec fn is_day_of(db: State, harvest_id: Text, day: HostsDay) -> Bool {
+  db.harvests.row(harvest_id) is some(harvest) and hosts_day.is_true_day(day, db, harvest)
 }
 
 spec fn are_the_others(db: State, harvest_id: Text, others: [Text]) -> Bool {
@@ -32,7 +32,7 @@ spec fn are_true_neighbors(
         and it.owes == days_owed(tallies, id)
         and it.is_owed == (tallies.get(id) else Tally {}).we_owe.size
         and it.promised == (db.places.row((harvest_id, id))?.promised() else 0)
-        and it.free_hands == db.spare_hands(id, harvest.date)
+        and it.free_hands == hands_left(db, harvest_id, id)
         and it.most_to_ask() == hands_to_spare(db, harvest_id, tallies, id)
     } else {
       hands_to_spare(db, harvest_id, tallies, id) == 0
@@ -94,4 +94,50 @@ proof fn debts_are_in_order(db: State, harvest_id: Text, tallies: Map<Text, Tall
     db.harvests.row(harvest_id)?.host_id == id
       or (tallies.get(id) else Tally {}).they_owe.sorted((a, b) => a < b)
   }
+}
+
+spec fn share_of(requests: [Row], id: Text, free: Int, row: Row) -> Int {
+  left = max(0, free - hosts_day.asked_before(requests, row.0.0, id))
+  if row.0.1 == id { min(requested(row.1), left) } else { 0 }
+}
+
+proof fn shares_add_up(requests: [Row], count: Int, id: Text, free: Int) {
+  require requests.strictly_sorted((a, b) => a.0 < b.0), 0 <= count <= requests.size
+  claim requests[..count].sum(row => share_of(requests, id, free, row))
+    == min(max(0, free), hosts_day.asked_of(requests[..count], id))
+
+  if count == 0 { return }
+  shares_add_up(requests, count - 1, id, free)
+  (last, earlier, rest) = (requests[count - 1], requests[..count - 1], requests[count - 1..])
+  if last.0.1 == id {
+    prove hosts_day.asked_before(earlier, last.0.0, id) == hosts_day.asked_of(earlier, id)
+    prove hosts_day.asked_before(rest, last.0.0, id) == 0
+    prove hosts_day.asked_before(requests, last.0.0, id) == hosts_day.asked_of(earlier, id)
+  }
+}
+
+proof fn all_are_within_shares(db: State, host_id: Text, date: Date, id: Text) {
+  require crews_are_in_place(db)
+
+  spec places = hosts_day.hosts_places(db, host_id, date)
+  spec requests = hosts_requests(db, host_id, date)
+  spec free = db.spare_hands(id, date)
+  claim requests.strictly_sorted((a, b) => a.0 < b.0)
+  claim places.sum(row => covered_by(db, id, row))
+    <= requests.sum(row => share_of(requests, id, free, row))
+
+  prove places.strictly_sorted((a, b) => a.0 < b.0)
+  prove every row in places { row.0.1 == row.1.household_id and row.1.date == date }
+  prove every row in places {
+    hosts_day.is_waiting(db, row) or covered_by(db, id, row) == 0
+  }
+
+  prove every row in requests { covered_by(db, id, row) <= share_of(requests, id, free, row) }
+  sum_le(requests, row => covered_by(db, id, row), row => share_of(requests, id, free, row))
+  filter_sum(places, row => hosts_day.is_waiting(db, row), row => covered_by(db, id, row))
+  sum_same(
+    places,
+    row => covered_by(db, id, row),
+    row => if hosts_day.is_waiting(db, row) { covered_by(db, id, row) } else { 0 },
+  )
 }

@@ -43,3 +43,21 @@ proof fn same_crew(db: State, other: State, viewer: Viewer, id: Text, host_id: T
   // Both have the same keys in the same order, so their places can be compared one by one.
   same_members_sorted(keys, other_keys, (a, b) => a < b)
 }
+
+proof fn same_hosts_places(db: State, other: State, host_id: Text, date: Date) {
+  require agree_for(host_id, db, other)
+  claim identical(
+    hosts_day.hosts_places(db, host_id, date),
+    hosts_day.hosts_places(other, host_id, date),
+  )
+
+  prove every key: (Text, Text) {
+    if hosts_day.is_hosted(db, key.0, host_id, date) { db.places.row(key) == other.places.row(key) }
+  }
+
+  walks.is_table_filtered(
+    hosts_day.hosts_places(db, host_id, date),
+    other.places.entries(),
+    row => hosts_day.is_hosted(other, row.0.0, host_id, date),
+  )
+}

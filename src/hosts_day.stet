@@ -1,0 +1,141 @@
+// A host's requests at all of its harvests on one date, which share each household's free hands.
+import time { Date }
+import ./access
+import ./access { Viewer }
+import ./proofs/walks
+import ./proofs/walks { Key }
+import ./rows { Harvest, Place }
+import ./state { State }
+
+// A place, under its harvest's id and its household's.
+pub type Row = (Key, Place)
+
+// `finished` has the keys of the host's entries that have counted. No more of those households'
+// hands could be recorded there, so their requests aren't among the `requests`.
+pub data HostsDay { finished: Set<Key>, requests: List<Row> }
+
+pub fn of(db: State, host: Viewer, harvest: Harvest) -> HostsDay {
+  proved require host.household_id == harvest.host_id
+  claim is_true_day(result, db, harvest)
+
+  finished = finished_helpers(db, host, harvest.host_id)
+  rows = places_on(db, harvest.host_id, harvest.date)
+  requests = rows.filter(row => row.1.awaited() > 0 and not finished.has(row.0))
+  HostsDay { finished, requests }
+}
+
+fn finished_helpers(db: State, host: Viewer, host_id: Text) -> Set<Key> {
+  proved require host.household_id == host_id
+  claim are_finished(db, host_id, result)
+
+  own = access.own_entries(db, host)
+  counted = own.filter(it => it.host_id == host_id and it.counted_days() is not none)
+  prove every it in counted { access.saved_entries(db).has(it) }
+  prove every it in access.saved_entries(db) {
+    if it.host_id == host_id and it.counted_days() is not none { counted.has(it) }
+  }
+
+  Set.of(counted.map(it => (it.harvest_id, it.helper_id)))
+}
+
+fn places_on(db: State, host_id: Text, date: Date) -> List<Row> {
+  claim identical(result, hosts_places(db, host_id, date))
+
+  ids = db.harvests.all_with_key(it => it.hosting, (host_id, date)).keys()
+  var rows = List<Row>()
+  for done, id in ids {
+    invariant rows.strictly_sorted((a, b) => a.0 < b.0)
+    invariant every row in rows { ids[..done].has(row.0.0) and db.places.row(row.0) == row.1 }
+    invariant every row in db.places.entries() {
+      if ids[..done].has(row.0.0) { rows.has(row) }
+    }
+
+    rows.append(db.places.all().under(id).to_list())
+  }
+
+  proof walks.is_table_filtered(
+    rows,
+    db.places.entries(),
+    row => is_hosted(db, row.0.0, host_id, date),
+  )
+  rows
+}
+
+// The household's free hands that the host hasn't asked for yet.
+pub fn HostsDay.hands_left(self, id: Text, free_hands: Int) -> Int {
+  claim result == max(0, free_hands - asked_of(@requests, id))
+
+  max(0, free_hands - @requests.sum(row => if row.0.1 == id { row.1.awaited() } else { 0 }))
+}
+
+// Those that are left for a request at this harvest, once the ones posted earlier have had first
+// call. Ids sort in the order that they were made.
+pub fn HostsDay.hands_left_at(self, harvest_id: Text, id: Text, free_hands: Int) -> Int {
+  claim result == max(0, free_hands - asked_before(@requests, harvest_id, id))
+
+  earlier =
+    @requests.sum(row => if row.0.1 == id and row.0.0 < harvest_id { row.1.awaited() } else { 0 })
+  max(0, free_hands - earlier)
+}
+
+// ## What the claims mean
+
+pub spec fn is_true_day(day: HostsDay, db: State, harvest: Harvest) -> Bool {
+  are_finished(db, harvest.host_id, day.finished)
+    and identical(day.requests, hosts_requests(db, harvest.host_id, harvest.date))
+}
+
+spec fn are_finished(db: State, host_id: Text, finished: Set<Key>) -> Bool {
+  every key: Key {
+    if db.harvests.row(key.0)?.host_id == host_id {
+      finished.has(key) == has_counted(db, key.0, key.1)
+    }
+  }
+}
+
+// The requests that are waiting at a host's harvests on one date, and could still be recorded.
+pub spec fn hosts_requests(db: State, host_id: Text, date: Date) -> [Row] {
+  hosts_places(db, host_id, date).filter(row => is_waiting(db, row))
+}
+
+pub spec fn is_waiting(db: State, row: Row) -> Bool {
+  requested(row.1) > 0 and not has_counted(db, row.0.0, row.0.1)
+}
+
+pub spec fn hosts_places(db: State, host_id: Text, date: Date) -> [Row] {
+  db.places.entries().filter(row => is_hosted(db, row.0.0, host_id, date))
+}
+
+pub spec fn is_hosted(db: State, harvest_id: Text, host_id: Text, date: Date) -> Bool {
+  db.harvests.row(harvest_id) is some(harvest)
+    and (harvest.host_id, harvest.date) == (host_id, date)
+    and not harvest.is_called_off
+}
+
+// Whether the household's entry at this harvest has counted, and so is final.
+pub spec fn has_counted(db: State, harvest_id: Text, id: Text) -> Bool {
+  any it in access.saved_entries(db) {
+    (it.harvest_id, it.helper_id) == (harvest_id, id)
+      and db.harvests.row(harvest_id)?.host_id == it.host_id
+      and it.counted_days() is not none
+  }
+}
+
+// A move asks again for a promise and a request for more together.
+pub spec fn requested(place: Place) -> Int {
+  more = if place.more is :asked(hands) { hands } else { 0 }
+  match place.answer {
+    :asked => place.hands + more
+    :promised => more
+    :declined | :released => 0
+  }
+}
+
+pub spec fn asked_of(requests: [Row], id: Text) -> Int {
+  requests.sum(row => if row.0.1 == id { requested(row.1) } else { 0 })
+}
+
+// A harvest that was posted earlier has a lower id.
+pub spec fn asked_before(requests: [Row], harvest_id: Text, id: Text) -> Int {
+  requests.sum(row => if row.0.1 == id and row.0.0 < harvest_id { requested(row.1) } else { 0 })
+}
