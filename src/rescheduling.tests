@@ -1,8 +1,13 @@
 import test_tabs { css }
 import server/scenarios
 import ./main { play }
-import ./village { entry_at, household, march, occasion, offer, post_harvest, sign_up }
+import ./village {
+  ask_for, entry_at, household, march, occasion, offer, post_harvest, record_hands, reply,
+  secretary, sign_up,
+}
+import ./book
 import ./crews
+import ./desk
 import ./entries
 
 with scenarios, test_tabs
@@ -105,5 +110,48 @@ test "a harvest can still be moved late on its own day" {
     tab.click("Move it")
     expect tab.is_visible("Hosted by Quispe · Thursday, March 4, 2027")
     expect mamani.client.open_tab("/harvests/{id}").is_visible("Quispe asks you for 2 hands")
+  })
+}
+
+// ## Entries in which nobody came
+
+test "entries in which nobody came go with a move, and the day can be worked on the new date" {
+  play(() => {
+    (quispe, mamani, condori) = (household("Quispe"), household("Mamani"), household("Condori"))
+    id = post_harvest(quispe, march(1))
+    mamani.client.send(Server.entries.report(id, 2))
+    record_hands(quispe, id, mamani, 0)
+    moving = Server.rescheduling.move(occasion(quispe, id), march(3))
+    expect quispe.client.send(moving) fails e
+      and e.message == "Work has already been recorded at that harvest."
+
+    reply(mamani, id, 0)
+    record_hands(quispe, id, condori, 0)
+    expect quispe.client.send(moving) succeeds
+    expect quispe.client.send(Server.entries.of_harvest(id)).is_empty()
+    expect secretary().send(Server.desk.open_entries()).is_empty()
+    ask_for(quispe, id, condori, 1)
+
+    scenarios.wait(48h)
+    sign_up(mamani, id, 2)
+    record_hands(quispe, id, mamani, 2)
+    reply(mamani, id, 2)
+    expect quispe.client.send(Server.book.with_neighbor(mamani.id)).tally.we_owe
+      == [march(3), march(3)]
+  })
+}
+
+test "a host who has recorded that nobody came still has the buttons to move and call off" {
+  play(() => {
+    (quispe, mamani) = (household("Quispe"), household("Mamani"))
+    id = post_harvest(quispe, march(1))
+    sign_up(mamani, id, 2)
+    record_hands(quispe, id, mamani, 0)
+    tab = quispe.client.open_tab("/harvests/{id}")
+    expect tab.is_visible("Change date")
+    tab.click("Call off")
+    tab.click("Call it off")
+    expect tab.is_visible("This harvest has been called off.")
+    expect mamani.client.open_tab("/").is_visible("Nothing needs your answer.")
   })
 }
