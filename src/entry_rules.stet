@@ -28,6 +28,13 @@ pub fn confirmed_days_are_final(was: Entry?, now: Entry) -> Bool {
       == (now.harvest_id, now.host_id, now.helper_id, now.date)
 }
 
+pub fn may_be_removed(before: State, after: State, harvest_id: Text, was: Entry) -> Bool {
+  (earlier, later) = (before.harvests.get(harvest_id), after.harvests.get(harvest_id))
+  (earlier?.date != later?.date or earlier?.is_called_off != later?.is_called_off)
+    and (was.host_word?.hands else 0) == 0
+    and (was.helper_word?.hands else 0) == 0
+}
+
 pub fn work_has_happened(before: State, tx: Tx, was: Entry?, now: Entry) -> Bool {
   if was is not none { return true }
   harvest = before.harvests.get(now.harvest_id) else return false

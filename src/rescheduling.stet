@@ -7,12 +7,18 @@ import ./access
 import ./calendar
 import ./harvests { Occasion }
 import ./rows { Harvest, Place }
-import ./rules { totals_follow }
+import ./rules { entries_are_in_place, totals_follow }
 import ./state { State }
 
 // The crew promised the old date, so they're asked again for the new one. A request for more that's
 // still waiting goes with that.
 export mutation move(user: User, edit db: State, now: Now, seen: Seen<Occasion>, date: Date) {
+  spec today = calendar.today(now)
+  spec is_new_date = date != seen.value.date and date >= today and date.year <= today.year + 1
+  claim if entries_are_in_place(old db) {
+    succeeds == (may_reschedule(old db, user, now, seen.value) and is_new_date)
+  }
+
   harvest = changeable_harvest(db, user, now, seen)
   harvests.check_coming_date(date, calendar.today(now))
   if date == harvest.date {
@@ -24,6 +30,8 @@ export mutation move(user: User, edit db: State, now: Now, seen: Seen<Occasion>,
 }
 
 export mutation call_off(user: User, edit db: State, now: Now, seen: Seen<Occasion>) {
+  claim if entries_are_in_place(old db) { succeeds == may_reschedule(old db, user, now, seen.value) }
+
   harvest = changeable_harvest(db, user, now, seen)
   db.harvests.put(seen.value.harvest_id, Harvest { ..harvest, is_called_off: true })
   reset_crew(edit db, seen.value.harvest_id, harvest.date, :released)
@@ -59,6 +67,21 @@ fn reset_crew(edit db: State, harvest_id: Text, date: Date, answer: Answer) {
     place = db.places.get(key) else panic("the key has just been listed")
     db.put_place(Place { ..place, harvest_id, household_id: key.1, date, answer })
   }
+}
+
+// Its host may until its day ends, unless either household in an entry says that someone came.
+spec fn may_reschedule(db: State, user: User, now: Moment, shown: Occasion) -> Bool {
+  harvest = db.harvests.row(shown.harvest_id) else return false
+  db.residents.row(user.id)?.household_id == harvest.host_id
+    and not harvest.is_called_off
+    and calendar.today(now) <= harvest.date == shown.date
+    and every key: (Text, Text) {
+      if key.0 == shown.harvest_id
+          and db.entries.row(key) is some(stored)
+          and access.contents(stored) is some(entry) {
+        (entry.host_word?.hands else 0) + (entry.helper_word?.hands else 0) == 0
+      }
+    }
 }
 
 spec fn is_reset_if(

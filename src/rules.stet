@@ -104,7 +104,8 @@ pub fn past_harvests_are_final(before: State, after: State, tx: Tx) -> Bool {
   after.harvests.all_old_rows(before.harvests, harvest => harvest.date >= calendar.today(tx.now))
 }
 
-pub fn worked_harvests_stay(before: State, after: State) -> Bool {
+// An entry that records work is never removed, so it keeps its harvest where it is.
+pub fn rescheduling_leaves_no_entry(before: State, after: State) -> Bool {
   after.harvests.all_changes(before.harvests, (id, was, now) => {
     was is none
       or (was?.date == now?.date and was?.is_called_off == now?.is_called_off)

@@ -206,8 +206,8 @@ pub State is saved_state.Stored {
     proved require kept_past
 
     kept_worked = tx.keeps_rule(
-      "a harvest is never moved or called off once work is recorded",
-      rules.worked_harvests_stay(before, after),
+      "no entry stays at a harvest that's moved or called off",
+      rules.rescheduling_leaves_no_entry(before, after),
     )
     proved require kept_worked
 
@@ -287,6 +287,12 @@ pub State is saved_state.Stored {
     )
     proved require kept_days
 
+    kept_entries = tx.keeps_rule(
+      "an entry is only removed if nobody came, and its harvest is moved or called off",
+      only_empty_entries_go(before, after),
+    )
+    proved require kept_entries
+
     kept_time = tx.keeps_rule(
       "work is only recorded at a harvest whose date has come",
       all_entries(before, after, (was, now) => entry_rules.work_has_happened(before, tx, was, now)),
@@ -334,23 +340,30 @@ pub State is saved_state.Stored {
   }
 }
 
-// Whether every entry that has changed passes `rule`. One that has been removed never does.
+// Whether every entry that has been added or edited passes `rule`.
 fn all_entries(before: State, after: State, rule: fn(Entry?, Entry) -> Bool) -> Bool {
   after.entries.all_changes(before.entries, (_, was, now) => {
-    opened(now) is some(entry) and rule(opened(was), entry)
+    now is none or (opened(now) is some(entry) and rule(opened(was), entry))
+  })
+}
+
+fn only_empty_entries_go(before: State, after: State) -> Bool {
+  after.entries.all_changes(before.entries, (key, was, now) => {
+    now is not none
+      or (opened(was) is some(entry) and entry_rules.may_be_removed(before, after, key.0, entry))
   })
 }
 
 // A second entry for the same work, under another key, would count its days twice.
 fn entries_have_own_keys(before: State, after: State) -> Bool {
   after.entries.all_changes(before.entries, (key, _, now) => {
-    opened(now) is some(entry) and key == (entry.harvest_id, entry.helper_id)
+    now is none or (opened(now) is some(entry) and key == (entry.harvest_id, entry.helper_id))
   })
 }
 
 fn places_fit_counted_days(before: State, after: State) -> Bool {
   after.places.all_changes(before.places, (key, was, now) => {
-    worked = opened(before.entries.get(key))?.counted_days() else return true
+    worked = opened(after.entries.get(key))?.counted_days() else return true
     rules.place_fits_counted_day(worked, was, now)
   })
 }

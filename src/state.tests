@@ -399,15 +399,38 @@ test "work is only recorded at a harvest whose date has come" {
   expect broken_rule(before, "rosa", db => set_entry(edit db, entry)).contains("has come")
 }
 
-test "a harvest is never moved or called off once work is recorded" {
+test "no entry stays at a harvest that's moved or called off" {
   var before = village()
   set_entry(edit before, recorded)
   (id, broken) =
-    each(("loma", ""), ("pampa", "a harvest is never moved or called off once work is recorded"))
+    each(("loma", ""), ("pampa", "no entry stays at a harvest that's moved or called off"))
   later = harvest_day.with_day(20)
   expect broken_rule(before, "rosa", db => call_off(edit db, id)) == broken
   expect broken_rule(before, "rosa", db => set_harvest(edit db, id, 4, later)) == broken
   expect broken_rule(before, "rosa", db => set_harvest(edit db, id, 9)) == ""
+}
+
+test "an entry is only removed if nobody came, and its harvest is moved or called off" {
+  (host, helper) = (each(none, some(0), some(2)), each(none, some(0), some(2)))
+  var before = village()
+  set_entry(edit before, Entry {
+    ..blank_entry,
+    host_word: host.map(hands => Word { hands, person_id: "rosa" }),
+    helper_word: helper.map(hands => Word { hands, person_id: "mario" }),
+  })
+
+  rule = "an entry is only removed if nobody came, and its harvest is moved or called off"
+  expect broken_rule(before, "rosa", db => set_entry(edit db, none)) == rule
+  is_moved = each(true, false)
+  expect broken_rule(before, "rosa", db => {
+    if is_moved {
+      set_harvest(edit db, "pampa", 4, harvest_day.with_day(20))
+    } else {
+      call_off(edit db, "pampa")
+    }
+
+    set_entry(edit db, none)
+  }) == if host == 2 or helper == 2 { rule } else { "" }
 }
 
 test "no work is recorded at a harvest that's called off" {
