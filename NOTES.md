@@ -3,7 +3,6 @@
 ## Open questions
 - **Should a request at a full crew still have first call?** It does, since it's still waiting and a place may open. So if others fill Pampa while Mamani hasn't answered there, the host can't ask for those hands at Loma until Mamani turns Pampa down, though Mamani can sign up at Loma itself. The alternative is that a host can withdraw a request.
 - **What if more hands come after the day has been confirmed?** A confirmed entry is final, so we stop asking for them (rule 17). The host can post a second harvest for them. The alternative is that a day can't be confirmed until it has ended.
-- **Should any neighbor's report stop a move for rain?** One press of "We came" on the day fixes the harvest there, even if both then agree that nobody came. The alternative is that only entries with some work in them stop a move.
 - **Should there be a limit on made-up entries and harvests?** A household can add any number, and nobody can remove them. They stay on the desk and on its neighbors' screens even after its accounts are disabled. The alternative is that a secretary can strike out an entry that hasn't counted.
 - **May a household earn more days on one date than it has hands?** Only promises are limited, so a household of 3 can be confirmed for 3 at each of two harvests. A limit would have to read other pairs' entries, and its refusal would give them away.
 - **May a debtor that has answered one request be asked again?** Not today. If it was asked for 1 of the 3 days that it owes and the host then needs more, those places go to neighbors who owe nothing.
@@ -15,7 +14,7 @@
 Days
 1. A day counts only after the host and the helper have both confirmed the same number of hands, even if a secretary has corrected it.
 2. Nobody confirms for another household, and no one person confirms for both.
-3. A day that has counted is never changed or removed, not even by a secretary.
+3. A day that has counted is never changed or removed, not even by a secretary. An entry in which neither household's number is above 0 holds no day, and is the only kind that's ever removed.
 4. A day repays the oldest day owed between those two households, and no day is lost or repaid twice.
 5. Nobody records work for a date that hasn't come, or at a harvest that's called off. A host is never its own helper, and a helper has just one entry at a harvest.
 6. Only a secretary corrects an entry, only while it's disputed, and never one of their own household's or one in which their own number stands.
@@ -30,7 +29,7 @@ Crews
 12. A host is never told that a place is covered by a household that has no hand free for it. Its requests to a household for one date never cover more than that household's free hands.
 13. After a harvest's day has ended, nothing that its host does stops a helper from reporting a day there.
 14. Asking never changes what a household has promised.
-15. A harvest is never moved or called off once work is recorded at it, and one that's called off never comes back.
+15. A harvest is never moved or called off once work is recorded at it, and one that's called off never comes back. So no move or call-off removes an entry in which either household says that someone came.
 16. No reply or refusal gives an entry, a debt or a request for more away to anyone whom the table below doesn't allow, even after a move or a call-off.
 17. Once a household's day at a harvest has counted, it isn't suggested, asked or signed up for more hands there, since they couldn't be recorded. It can only take back the hands that didn't work.
 
@@ -61,6 +60,7 @@ Who may see and do what
 - A harvest and its crew can change until the end of its day.
 - Moving a harvest frees every promise and asks those households again, even ones that had declined.
 - A harvest can't be moved or called off once its day has ended, even if it was posted as having already happened. On the day itself it can be, until anyone has recorded work at it.
+- An entry in which neither household's number is above 0 records no work, whatever a secretary has corrected it to. It goes when its harvest is moved or called off, even if it was confirmed, and that household starts afresh on the new date.
 - The host may record a household that never signed up, and a helper may report a day that the host left out. Either may give more hands than were promised, and 0 means that nobody came.
 - Either side may change its number until the entry counts, so they can settle a dispute between themselves.
 - A correction needs a reason. If either side then gives another number, the entry is disputed again. A household that never agrees can keep a day from counting, and the entry stays on the secretary's desk.

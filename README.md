@@ -2,7 +2,7 @@
 
 A work party planner for a quinoa village that practices ayni, where a day in a neighbor's field is returned with a day's work. A household posts a harvest, and is shown whom to ask, starting with the oldest days that it's owed. Neighbors sign up, the host records who came, the helpers confirm it, and the village secretary corrects disputes. Each household has an ayni book, which shows which day repaid which.
 
-A host can move a harvest or call it off until its day ends in the village. That includes the day itself, because of rain, but only until work is recorded.
+A host can move a harvest or call it off until its day ends in the village. That includes the day itself, because of rain, but only until a host or a helper says that someone came.
 
 ## Starting it
     ADMIN_EMAIL=you@example.com ADMIN_PASSWORD=… stet run --watch
@@ -22,20 +22,23 @@ For every mutation, including any that's added later. None may skip its proof:
 - Only a household's own people promise its hands, or change its details, days away and harvests. A promise never follows a harvest to another date, and a request always does.
 - Asking never changes how many hands a household has promised. Only that household does, or the harvest's being moved or called off.
 - Once a household's day at a harvest has counted, it's asked for no more hands there, promises no more, and can't take back those that worked.
-- Once its day has ended, neither a harvest nor its crew changes. Once work is recorded, it isn't moved or called off.
+- Once its day has ended, neither a harvest nor its crew changes. While either household in one of its entries says that someone came, it isn't moved or called off.
+- An entry is only removed if neither household's number is above 0, and its harvest is being moved or called off. No entry stays at a harvest through either.
 - A harvest that's called off stays so, holds nobody's hands, and has no work recorded at it.
 - A host is never in its own crew or its own helper, and a helper has just one entry at a harvest.
-- Nobody gives another household's number in an entry, and no one account gives both. Work isn't recorded before its date in Bolivia, and a day that has counted is never changed or removed.
+- Nobody gives another household's number in an entry, and no one account gives both. Work isn't recorded before its date in Bolivia, and an entry that has counted is never changed.
 - Nobody joins a household that's already there, or leaves one, on the word of one outsider. It takes a secretary who is in it, or a secretary's proposal of just that step and then another account that's in the household or is a secretary's. Only a secretary puts someone in a new household.
 - Nobody lets their own account into a household that's already there, or takes it out unless another secretary has proposed that. A proposal ends when its person's request or household changes.
 - Only a secretary corrects an entry, and only while the two households disagree. It can't be their own household's, or have a number that they gave for either side.
 
 What's accepted:
-- Disabling an account that's in a household is accepted only from an admin, and no other code disables one.
 - A promise is accepted just when a neighbor has the hands, the crew is open and has room, and their screen isn't behind. Once their day there has counted, they can only take back hands that didn't work.
 - A host's record of a neighbor, and a neighbor's own report, are accepted just when the harvest's date has come, it isn't called off, that household has yet to give a number, and this account didn't give the other's. So a host can't stop a report by what it records.
 - Either household's answer is accepted just when the entry hasn't counted, their screen isn't behind, and this account didn't speak for the other.
-- Each of these saves the number that was sent. That any other mutation accepts what it should is only tested.
+- Each of those three saves the number that was sent.
+- A move or a call-off is accepted just when it's the host's, the harvest's day hasn't ended, it isn't called off already, their screen isn't behind, and neither household in any of its entries says that someone came. A move also needs another date, from today to the end of next year.
+- Disabling an account that's in a household is accepted only from an admin, and no other code disables one.
+- That any other mutation accepts what it should is only tested.
 
 The ayni book:
 - An entry counts exactly when host and helper have given the same number, and a correction alone never makes it count.

@@ -191,6 +191,18 @@ pub fn entries_of_harvest(db: State, viewer: Viewer, id: Str) -> List<Entry> {
   rows.filter_map(row => read_entry(viewer, row.1))
 }
 
+// The viewer has to be its host, who may see every entry there.
+pub fn has_recorded_work(db: State, viewer: Viewer, harvest_id: Text) -> Bool {
+  claim result == any key: (Text, Text) {
+    key.0 == harvest_id
+      and db.entries.row(key) is some(stored)
+      and seen_by(viewer, stored)?.records_work() != false
+  }
+
+  rows = db.entries.all().under(harvest_id).to_list()
+  rows.any(row => read_entry(viewer, row.1)?.records_work() != false)
+}
+
 pub fn own_entries(db: State, viewer: Viewer) -> List<Entry> {
   // The index finds each of the household's entries once, and no others.
   claim result == saved_entries(db).filter(it => is_party(viewer, it))

@@ -14,8 +14,16 @@ import ./rows { Harvest }
 import ./rules { entries_are_in_place }
 import ./state { State }
 
-// The numbers that someone saw when they answered.
-pub data Figures { harvest_id: Text, helper_id: Text, host: Int?, helper: Int?, correction: Int? }
+// The numbers that someone saw when they answered. After a move, the same two households may have
+// a new entry there, which `date` tells apart.
+pub data Figures {
+  harvest_id: Text,
+  helper_id: Text,
+  date: Date,
+  host: Int?,
+  helper: Int?,
+  correction: Int?,
+}
 
 // `role` is a household's name, or says that the speaker is the secretary.
 pub data Remark { role: Text, speaker: Text, hands: Int, note: Text }
@@ -27,6 +35,7 @@ pub data ShownEntry {
   host: Text,
   helper: Text,
   status: EntryStatus,
+  records_work: Bool,
   remarks: List<Remark>,
   our_side: Side?,
   put_to_us: HandsOrNone?,
@@ -36,6 +45,7 @@ pub fn figures(entry: Entry) -> Figures {
   Figures {
     harvest_id: entry.harvest_id,
     helper_id: entry.helper_id,
+    date: entry.date,
     host: entry.host_word?.hands,
     helper: entry.helper_word?.hands,
     correction: entry.correction?.hands,
@@ -58,6 +68,7 @@ pub fn shown(db: State, viewer: Viewer, entry: Entry) -> ShownEntry {
     host,
     helper,
     status: entry.status(),
+    records_work: entry.records_work(),
     remarks: remarks.filter_map(it => it),
     our_side,
     put_to_us: if our_side is some(side) { entry.put_to(side) } else { none },

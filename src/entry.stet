@@ -35,6 +35,11 @@ pub fn Entry.sides_differ(self) -> Bool {
   @host_word is not none and @helper_word is not none and @counted_days() is none
 }
 
+// A secretary's correction isn't either household's number, so it records none.
+pub fn Entry.records_work(self) -> Bool {
+  (@host_word?.hands else 0) > 0 or (@helper_word?.hands else 0) > 0
+}
+
 pub fn Entry.status(self) -> EntryStatus {
   if @counted_days() is not none { return :counted }
   if not @sides_differ() { return :waiting }

@@ -19,6 +19,14 @@ export mutation move(user: User, edit db: State, now: Now, seen: Seen<Occasion>,
     succeeds == (may_reschedule(old db, user, now, seen.value) and is_new_date)
   }
 
+  // It moves that harvest alone, and asks its whole crew again.
+  spec id = seen.value.harvest_id
+  claim if succeeds {
+    db.harvests.row(id)?.date == date
+      and db.harvests.differs_only_at(old db.harvests, id)
+      and every key: (Text, Text) { is_reset_if(key.0 == id, old db, db, key, date, :asked) }
+  }
+
   harvest = changeable_harvest(db, user, now, seen)
   harvests.check_coming_date(date, calendar.today(now))
   if date == harvest.date {
@@ -26,14 +34,18 @@ export mutation move(user: User, edit db: State, now: Now, seen: Seen<Occasion>,
   }
 
   db.harvests.put(seen.value.harvest_id, Harvest { ..harvest, date, moved_from: harvest.date })
+  remove_entries(edit db, seen.value.harvest_id)
   reset_crew(edit db, seen.value.harvest_id, date, :asked)
 }
 
 export mutation call_off(user: User, edit db: State, now: Now, seen: Seen<Occasion>) {
-  claim if entries_are_in_place(old db) { succeeds == may_reschedule(old db, user, now, seen.value) }
+  claim if entries_are_in_place(old db) {
+    succeeds == may_reschedule(old db, user, now, seen.value)
+  }
 
   harvest = changeable_harvest(db, user, now, seen)
   db.harvests.put(seen.value.harvest_id, Harvest { ..harvest, is_called_off: true })
+  remove_entries(edit db, seen.value.harvest_id)
   reset_crew(edit db, seen.value.harvest_id, harvest.date, :released)
 }
 
@@ -41,12 +53,17 @@ fn changeable_harvest(db: State, user: User, now: Moment, seen: Seen<Occasion>) 
   harvest_id = seen.value.harvest_id
   harvest = access.hosted_harvest(db, user, harvest_id)
   harvests.check_is_open(harvest, now)
-  if db.entries.count_under(harvest_id) > 0 {
+  if access.has_recorded_work(db, access.viewer(db, user), harvest_id) {
     fail calls.invalid("Work has already been recorded at that harvest.")
   }
 
   seen.check_unchanged(Occasion { harvest_id, date: harvest.date })
   harvest
+}
+
+// They all say that nobody came, and one that stayed would stand in the way of the new date's.
+fn remove_entries(edit db: State, harvest_id: Text) {
+  _ = db.entries.remove_range(:under(harvest_id))
 }
 
 // Takes every promise out of a crew. The claims say what the rules' proofs need to know of that.

@@ -1,3 +1,4 @@
+import tasks
 import test_tabs { css }
 import server/scenarios
 import ./main { play }
@@ -153,5 +154,71 @@ test "a host who has recorded that nobody came still has the buttons to move and
     tab.click("Call it off")
     expect tab.is_visible("This harvest has been called off.")
     expect mamani.client.open_tab("/").is_visible("Nothing needs your answer.")
+  })
+}
+
+test "a crew whose entries say that nobody came is asked again, and the others keep their entries" {
+  play(() => {
+    (quispe, mamani) = (household("Quispe"), household("Mamani"))
+    (id, loma) = (post_harvest(quispe, march(1)), post_harvest(quispe, march(1), field: "Loma"))
+    sign_up(mamani, id, 2)
+    for harvest_id in [id, loma] {
+      record_hands(quispe, harvest_id, mamani, 0)
+      reply(mamani, harvest_id, 0)
+    }
+
+    quispe.client.send(Server.rescheduling.move(occasion(quispe, id), march(3)))
+    expect entry_at(mamani, loma).status is :counted
+    expect mamani.client.open_tab("/").texts(css("#asked .badge")) == ["You're asked"]
+    sign_up(mamani, id, 3)
+  })
+}
+
+test "a secretary's number doesn't stop a move once both households say that nobody came" {
+  play(() => {
+    (quispe, mamani) = (household("Quispe"), household("Mamani"))
+    id = post_harvest(quispe, march(1))
+    record_hands(quispe, id, mamani, 2)
+    reply(mamani, id, 0)
+    secretary().send(Server.desk.correct(Seen.of(entry_at(quispe, id).figures), 1, "I saw one."))
+    moving = Server.rescheduling.move(occasion(quispe, id), march(3))
+    expect quispe.client.send(moving) fails e and e.message.contains("already been recorded")
+    reply(quispe, id, 0)
+    quispe.client.send(moving)
+  })
+}
+
+test "of a move and a report at once, just the first is taken" {
+  play(() => {
+    (quispe, mamani) = (household("Quispe"), household("Mamani"))
+    id = post_harvest(quispe, march(1))
+    record_hands(quispe, id, mamani, 0)
+    moving = Server.rescheduling.move(occasion(quispe, id), march(3))
+    simulate(only: [], () => {
+      replies = tasks.map_index(2, i => {
+        if i == 0 {
+          mamani.client.post_call(Server.entries.report(id, 2))
+        } else {
+          quispe.client.post_call(moving)
+        }
+      })
+
+      expect replies.map(it => it.status()).sorted() == [200, 400]
+      kept = quispe.client.send(Server.entries.of_harvest(id))
+      expect kept.size == if replies[0].status() == 200 { 1 } else { 0 }
+    })
+  })
+}
+
+test "an answer about the old date doesn't confirm an entry for the new one" {
+  play(() => {
+    (quispe, mamani) = (household("Quispe"), household("Mamani"))
+    id = post_harvest(quispe, march(1))
+    record_hands(quispe, id, mamani, 0)
+    confirming = Server.entries.answer(Seen.of(entry_at(mamani, id).figures), 0)
+    quispe.client.send(Server.rescheduling.move(occasion(quispe, id), march(2)))
+    scenarios.wait(24h)
+    record_hands(quispe, id, mamani, 0)
+    expect mamani.client.send(confirming) fails e and e.code == "changed_elsewhere"
   })
 }

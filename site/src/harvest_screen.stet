@@ -24,7 +24,7 @@ view HarvestScreen(id: Text) at "/harvests/{id}" in Shell {
   <header>
     <Heading harvest={@harvest}/>
     if @harvest.is_ours and @is_open { <a class="button" href="/harvests/{id}/edit">"Edit"</a> }
-    if @harvest.is_ours and @is_open and @recorded.is_empty() {
+    if @harvest.is_ours and @is_open and not @recorded.any(entry => entry.records_work) {
       <RescheduleButtons harvest={@harvest}/>
     }
   </header>

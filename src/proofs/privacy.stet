@@ -42,7 +42,7 @@ proof fn same_work(db: State, other: State, viewer: Viewer, id: Text) {
     entries_are_in_place(other)
   require identical(db.harvests, other.harvests)
   claim if db.harvests.row(id) is some(harvest) and viewer.household_id == harvest.host_id {
-    (db.entries.count_in(:under(id)) == 0) == (other.entries.count_in(:under(id)) == 0)
+    access.has_recorded_work(db, viewer, id) == access.has_recorded_work(other, viewer, id)
   }
 
   harvest = db.harvests.row(id) else return
