@@ -94,3 +94,14 @@ test "a request where the day has counted leaves its hands for the host's other 
     ask_for(quispe, loma, mamani, 2)
   })
 }
+
+// ## Requests that were never answered
+
+test "a household that came without answering isn't asked for an answer once its day has counted" {
+  play(() => {
+    (quispe, mamani, id) = morning(promised: none)
+    ask_for(quispe, id, mamani, 2)
+    confirm(quispe, id, mamani, 2)
+    expect mamani.client.open_tab("/").is_visible("Nothing needs your answer.")
+  })
+}
