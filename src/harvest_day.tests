@@ -5,7 +5,8 @@ import ../share/values { Hands, HandsOrNone }
 import ./crews
 import ./main { play }
 import ./village {
-  Family, ask_for, household, march, offer, post_harvest, record_hands, reply, sign_up, work_for,
+  Family, ask_for, household, march, offer, post_harvest, record_hands, reply, secretary, sign_up,
+  work_for,
 }
 
 with scenarios, test_tabs
@@ -103,5 +104,31 @@ test "a household that came without answering isn't asked for an answer once its
     ask_for(quispe, id, mamani, 2)
     confirm(quispe, id, mamani, 2)
     expect mamani.client.open_tab("/").is_visible("Nothing needs your answer.")
+  })
+}
+
+// Whether any screen of theirs that shows the harvest has a word about a request.
+fn sees_request(client: scenarios.TestClient, id: Text) -> Bool {
+  ["/", "/harvests", "/harvests/{id}"].any(address => {
+    text = client.open_tab(address).screen()
+    ["asking for you", "You're asked", "asks you for", "Asked for", "We can't send more"].any(
+      words => text.contains(words)
+    )
+  })
+}
+
+test "both households see any request until its day has counted, and outsiders see no change" {
+  play(() => {
+    (quispe, mamani, id) = morning(promised: each(none, some(1)))
+    ask_for(quispe, id, mamani, 2)
+    outsiders = [household("Huanca").client, secretary()]
+    earlier = outsiders.map(it => it.send(Server.crews.of_harvest(id)))
+    hands: HandsOrNone = each(0, 1, 3)
+    record_hands(quispe, id, mamani, hands)
+    expect sees_request(quispe.client, id) and sees_request(mamani.client, id)
+
+    reply(mamani, id, hands)
+    expect not sees_request(quispe.client, id) and not sees_request(mamani.client, id)
+    expect outsiders.map(it => it.send(Server.crews.of_harvest(id))) == earlier
   })
 }
