@@ -73,6 +73,7 @@ Who may see and do what
 - A waiting request covers only the places that its household could still fill: none if it's busy or its day there has counted, and otherwise the hands asked for or its free hands, whichever is fewer. The other places are suggested as usual.
 - A host's waiting requests to one household on one date share its free hands, and the harvest that was posted first has first call, even if it was moved to that date. Other hosts' requests take nothing off.
 - A host is suggested, shown as free, and may ask for only the hands that its requests don't yet cover. If that leaves a household none for a harvest, it's listed there under "Busy that day", with that reason.
+- Once a household's day at a harvest has counted, neither it nor the host sees its request there any more. The rest of the village still does, since it may not learn of the entry (rule 16).
 - A household that's busy while its request waits is listed under "Busy that day", with the reason. The request stays, so it still learns of a move, and covers places again if it becomes free.
 - A household that has promised hands without ever being asked for that harvest stays in the suggestions, but only for the days that it owes beyond those hands, as far as it has hands free and isn't busy. The promised hands stand for its oldest days.
 - The host may ask it once for more, up to those days. The request waits like any other. The household ends it by changing its promise to another number, by backing out, or by saying that it can't send more, which keeps the promise.

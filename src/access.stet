@@ -175,6 +175,12 @@ pub fn hands_worked(db: State, viewer: Viewer, harvest_id: Text, helper_id: Text
   try found.counted_days()
 }
 
+// This is false of an entry that the viewer may not see.
+pub fn sees_counted(db: State, viewer: Viewer, key: (Text, Text)) -> Bool {
+  stored = db.entries.get(key) else return false
+  read_entry(viewer, stored)?.counted_days() is not none
+}
+
 pub spec fn counted_at(db: State, key: (Text, Text)) -> Int? {
   stored = try db.entries.row(key)
   try contents(stored)?.counted_days()

@@ -31,7 +31,13 @@ pub data Crew { harvest: ListedHarvest, members: List<CrewMember>, our_day: OurD
 export query of_harvest(user: User, db: State, now: Now, id: Text) -> Crew {
   viewer = access.viewer(db, user)
   harvest = access.harvest(db, viewer, id)
-  members = access.crew(db, viewer, id).map(place => CrewMember {
+
+  // Anyone who may not see an entry goes on seeing the request, or its going would give that away.
+  counted = access.entries_of_harvest(db, viewer, id).filter(it => it.status() is :counted)
+  finished = Set.of(counted.map(it => it.helper_id))
+  places = access.crew(db, viewer, id)
+    .filter_map(it => if finished.has(it.household_id) { it.without_request() } else { some(it) })
+  members = places.map(place => CrewMember {
     household_id: place.household_id,
     name: db.household(place.household_id).name,
     hands: place.stated_hands(),

@@ -54,7 +54,6 @@ test "a request covers no place once its household's day has counted" {
     reply(mamani, id, 1)
     scenarios.wait(5s)
     expect tab.texts(css(".chosen li")) == ["Condori You're even 3 hands free Ask for 2"]
-    mamani.client.open_tab("/harvests/{id}").click("We can't send more")
     expect mamani.client.open_tab("/").is_visible("Nothing needs your answer.")
   })
 }

@@ -3,9 +3,10 @@ import calls { Edit }
 import time { Date, YearMonth }
 import server/backend { Now, Tx, User }
 import ../share/values { Answer, HarvestDetails }
+import ./access
 import ./access { Viewer }
 import ./calendar
-import ./rows { Harvest }
+import ./rows { Harvest, Place }
 import ./state { State }
 
 pub type Stage = coming | today | past | called_off
@@ -36,7 +37,6 @@ pub fn stage(harvest: Harvest, now: Moment) -> Stage {
 
 pub fn listed(db: State, viewer: Viewer, now: Moment, id: Str) -> ListedHarvest {
   harvest = db.harvest(id)
-  place = if viewer.household_id is some(own_id) { db.places.get((id, own_id)) } else { none }
   ListedHarvest {
     id,
     host_id: harvest.host_id,
@@ -47,12 +47,18 @@ pub fn listed(db: State, viewer: Viewer, now: Moment, id: Str) -> ListedHarvest 
     stage: stage(harvest, now),
     promised: db.crew_size(id),
     is_ours: viewer.household_id == harvest.host_id,
-    our_place: place.map(it => OurPlace {
+    our_place: own_place(db, viewer, id).map(it => OurPlace {
       hands: it.stated_hands(),
       answer: it.answer,
       more_asked: it.more_asked(),
     }),
   }
+}
+
+fn own_place(db: State, viewer: Viewer, id: Str) -> Place? {
+  key: (Text, Text) = (id, try viewer.household_id)
+  saved = try db.places.get(key)
+  if access.sees_counted(db, viewer, key) { saved.without_request() } else { saved }
 }
 
 pub data Month { month: YearMonth, today: Date, harvests: List<ListedHarvest>, may_host: Bool }

@@ -102,7 +102,11 @@ pub fn queries_hide_entries(
 
   if access.find_viewer(db, user) is some(viewer) {
     proof same_own_entries(db, other, viewer)
-    if query is :entries_at(id) {
+    prove every key: (Text, Text) {
+      access.sees_counted(db, viewer, key) == access.sees_counted(other, viewer, key)
+    }
+
+    if query is :entries_at(id) | :crew(id) {
       proof same_rows(db, other, viewer, row => access.is_seen_at(viewer, id, row))
     }
   }

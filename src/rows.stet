@@ -109,6 +109,12 @@ pub fn Place.more_asked(self) -> Int {
   if @answer is :promised and @more is :asked(hands) { hands } else { 0 }
 }
 
+// What's shown of a place once its household's day has counted, and no request can be accepted.
+pub fn Place.without_request(self) -> Place? {
+  if @answer is :asked { return none }
+  if @more_asked() > 0 { Place { ..self, more: :closed } } else { self }
+}
+
 pub fn Place.is_unasked_promise(self) -> Bool { @answer is :promised and @more is :unasked }
 
 // `household` has both sides of each entry, and `open` has the dates of those that don't count yet.
