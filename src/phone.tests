@@ -2,8 +2,13 @@
 import test_tabs { css }
 import server/scenarios
 import ../share/values { Name }
+import ./account { joined }
 import ./main { play }
-import ./village { household, march, post_harvest }
+import ./newcomers
+import ./village {
+  apply, ask_for, household, march, post_harvest, record_hands, secretary, secretarys_household,
+  work_for,
+}
 
 with scenarios, test_tabs
 
@@ -16,5 +21,40 @@ test "a field's long name wraps in its harvest's heading" {
     tab.resize(390, 800)
     expect not tab.overflows_horizontally(css("html"))
     expect not tab.overflows_horizontally(css("h1"))
+  })
+}
+
+test "no screen scrolls sideways, whichever names are on it" {
+  set_time_limit(2m)
+  play(() => {
+    (host, helper) = (secretarys_household(longest("q")), household(longest("w")))
+    (other, _) = (household(longest("o")), household(longest("d")))
+    work_for(host, host: helper, march(-5), 2)
+    id = post_harvest(host, march(1), field: longest("m"))
+    _ = post_harvest(other, march(1))
+    ask_for(host, id, helper, 1)
+    record_hands(host, id, helper, 1)
+    newcomer = joined(longest("n"))
+    secretary().send(Server.newcomers.let_in(apply(newcomer, longest("w")), helper.id))
+    _ = apply(joined(longest("u")), longest("u"))
+
+    shared: List<Text> = ["/", "/harvests", "/harvests/{id}", "/book", "/household"]
+    visits: List<(scenarios.TestClient, List<Text>)> = [
+      (host.client, shared + ["/book/{helper.id}", "/desk", "/people"]),
+      (helper.client, shared),
+      (newcomer, ["/"]),
+    ]
+
+    var too_wide = List<Text>()
+    for (client, addresses) in visits {
+      tab = client.open_tab("/")
+      tab.resize(390, 800)
+      for address in addresses {
+        tab.visit(address)
+        if tab.overflows_horizontally(css("html")) { too_wide.push(address) }
+      }
+    }
+
+    expect too_wide == []
   })
 }
