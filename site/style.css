@@ -36,6 +36,11 @@ h2 { font-family: var(--font-heading); font-size: 1.4rem }
 .cards { display: grid; grid-template-columns: repeat(auto-fill, minmax(min(20rem, 100%), 1fr)); gap: .75rem }
 .cards.roomy { grid-template-columns: repeat(auto-fill, minmax(min(28rem, 100%), 1fr)); align-items: start }
 .stack:empty { display: none }
+
+/* A name may be 60 letters with no space. */
+h1, h2, h3, p, .list > li > div, .debt, .member { overflow-wrap: anywhere }
+#newcomers li > div { min-width: 12rem }
+
 .lone-form { max-width: 38rem }
 .credit { color: var(--credit) }
 .debt { color: var(--debt) }
