@@ -2,13 +2,6 @@
 
 ## Open questions
 - **Should a request at a full crew still have first call?** It does, since it's still waiting and a place may open. So if others fill Pampa while Mamani hasn't answered there, the host can't ask for those hands at Loma until Mamani turns Pampa down, though Mamani can sign up at Loma itself. The alternative is that a host can withdraw a request.
-- **What if more hands come after the day has been confirmed?** A confirmed entry is final, so we stop asking for them (rule 17). The host can post a second harvest for them. The alternative is that a day can't be confirmed until it has ended.
-- **Should there be a limit on made-up entries and harvests?** A household can add any number, and nobody can remove them. They stay on the desk and on its neighbors' screens even after its accounts are disabled. The alternative is that a secretary can strike out an entry that hasn't counted.
-- **May a household earn more days on one date than it has hands?** Only promises are limited, so a household of 3 can be confirmed for 3 at each of two harvests. A limit would have to read other pairs' entries, and its refusal would give them away.
-- **May a debtor that has answered one request be asked again?** Not today. If it was asked for 1 of the 3 days that it owes and the host then needs more, those places go to neighbors who owe nothing.
-- **Should a secretary approve a household's new name?** Today it renames itself, and with a Cyrillic letter its name can look just like a neighbor's.
-- **Was a promise that an earlier version saved made unasked?** That wasn't recorded. We take it as unasked, so that no debtor is passed over. A debtor who had in fact answered a request may then be asked once more.
-- **What does a move do to a waiting request for more?** We ask again for both together, so a household that promised 1 and was asked for 2 more is asked for 3 on the new date. Only those two households see the 3. The rest of the village sees it asked for 1, since the difference would give a debt away.
 
 ## Rules that must always hold
 Days
@@ -77,4 +70,6 @@ Who may see and do what
 - A household that's busy while its request waits is listed under "Busy that day", with the reason. The request stays, so it still learns of a move, and covers places again if it becomes free.
 - A household that has promised hands without ever being asked for that harvest stays in the suggestions, but only for the days that it owes beyond those hands, as far as it has hands free and isn't busy. The promised hands stand for its oldest days.
 - The host may ask it once for more, up to those days. The request waits like any other. The household ends it by changing its promise to another number, by backing out, or by saying that it can't send more, which keeps the promise.
-- A household that was asked and has answered, or that has backed out, isn't suggested again, even if it then signs up. A move counts as asking.
+- A household that was asked and has answered, or that has backed out, isn't suggested again, even if it then signs up or the host needs more. A move counts as asking.
+- A promise that was saved before the app recorded who had been asked counts as unasked.
+- A move asks for a promise and its waiting request for more together, so a household that promised 1 and was asked for 2 more is asked for 3 on the new date. Only those two households see the 3, and the rest of the village sees 1.

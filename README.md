@@ -65,6 +65,12 @@ Each change is checked against the store's rules again before it's saved. One ru
 ## What's only tested
 The wording of refusals, races, lost replies and restarts, that newcomers see nothing, who sees a proposal, that a request stops showing once its day has counted, that a household can't mark itself away on a date that it has promised, that no two households' names read the same, which rank each role has, accounts, and everything on the page. The suggestions are also compared with a plain model, in src/asking_model.tests. src/access.tests plays the whole server in two worlds, to see that no debt, request for more or proposal shows.
 
+## Limits
+- A confirmed entry is final, so hands that come after the day is confirmed need a second harvest.
+- Made-up entries and harvests have no limit. They stay on the desk and on neighbors' screens, even after the accounts that made them are disabled.
+- A household can earn more days on one date than it has hands, since relatives come along. Only its promises are limited.
+- A household renames itself, even to a name that looks like a neighbor's, as it can with a Cyrillic letter.
+
 ## Worth knowing
 - **We still trust admins.** An admin can disable anyone, and so shut a helper out before it reports. They also name secretaries, so one could make a second account of their own a secretary, and be both of the two people who let someone in. Admins can demote or disable each other.
 - Two secretaries who act together can change any household without its say, and one can change their own. The app counts accounts, and can't tell that two belong to one person. Each household sees who can sign in for it, and each entry shows who spoke.
