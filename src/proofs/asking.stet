@@ -96,6 +96,7 @@ proof fn debts_are_in_order(db: State, harvest_id: Text, tallies: Map<Text, Tall
   }
 }
 
+// What a request gets of a household's `free` hands, after the earlier ones.
 spec fn share_of(requests: [Row], id: Text, free: Int, row: Row) -> Int {
   left = max(0, free - hosts_day.asked_before(requests, row.0.0, id))
   if row.0.1 == id { min(requested(row.1), left) } else { 0 }
@@ -108,14 +109,16 @@ proof fn shares_add_up(requests: [Row], count: Int, id: Text, free: Int) {
 
   if count == 0 { return }
   shares_add_up(requests, count - 1, id, free)
-  (last, earlier, rest) = (requests[count - 1], requests[..count - 1], requests[count - 1..])
+  (last, earlier) = (requests[count - 1], requests[..count - 1])
+
+  // A household has one place at a harvest, so all its requests ahead of this one are at earlier
+  // ones.
   if last.0.1 == id {
     prove hosts_day.asked_before(earlier, last.0.0, id) == hosts_day.asked_of(earlier, id)
-    prove hosts_day.asked_before(rest, last.0.0, id) == 0
-    prove hosts_day.asked_before(requests, last.0.0, id) == hosts_day.asked_of(earlier, id)
   }
 }
 
+// No place covers more than its share, and one with no waiting request covers nothing.
 proof fn all_are_within_shares(db: State, host_id: Text, date: Date, id: Text) {
   require crews_are_in_place(db)
 
@@ -132,12 +135,6 @@ proof fn all_are_within_shares(db: State, host_id: Text, date: Date, id: Text) {
     hosts_day.is_waiting(db, row) or covered_by(db, id, row) == 0
   }
 
-  prove every row in requests { covered_by(db, id, row) <= share_of(requests, id, free, row) }
   sum_le(requests, row => covered_by(db, id, row), row => share_of(requests, id, free, row))
   filter_sum(places, row => hosts_day.is_waiting(db, row), row => covered_by(db, id, row))
-  sum_same(
-    places,
-    row => covered_by(db, id, row),
-    row => if hosts_day.is_waiting(db, row) { covered_by(db, id, row) } else { 0 },
-  )
 }
