@@ -1,6 +1,7 @@
 # Notes
 
 ## Open questions
+- **Should only an admin enable an account that's in a household?** A secretary still can, so one can undo an admin's disabling of it. The alternative is that enabling needs an admin too.
 - **Should a request at a full crew still have first call?** It does, since it's still waiting and a place may open. So if others fill Pampa while Mamani hasn't answered there, the host can't ask for those hands at Loma until Mamani turns Pampa down, though Mamani can sign up at Loma itself. The alternative is that a host can withdraw a request.
 
 ## Rules that must always hold

@@ -27,7 +27,7 @@ For every mutation, including any that's added later. None may skip its proof:
 - A harvest that's called off stays so, holds nobody's hands, and has no work recorded at it.
 - A host is never in its own crew or its own helper, and a helper has just one entry at a harvest.
 - Nobody gives another household's number in an entry, and no one account gives both. Work isn't recorded before its date in Bolivia, and an entry that has counted is never changed.
-- Nobody joins a household that's already there, or leaves one, on the word of one outsider. It takes a secretary who is in it, or a secretary's proposal of just that step and then another account that's in the household or is a secretary's. Only a secretary puts someone in a new household.
+- Nobody joins a household that's already there, or leaves one, on the word of one outsider. It takes a secretary who is in it, or else a secretary's proposal of just that step, and then a yes from another secretary or someone else in the household. Only a secretary puts someone in a new household.
 - Nobody lets their own account into a household that's already there, or takes it out unless another secretary has proposed that. A proposal ends when its person's request or household changes.
 - Only a secretary corrects an entry, and only while the two households disagree. It can't be their own household's, or have a number that they gave for either side.
 
@@ -46,10 +46,10 @@ The ayni book:
 
 A host's plan:
 - A household is busy just when it hosts a harvest that date, is away or has no hands free.
-- Each waiting request covers the hands asked for or its own household's free hands, whichever is fewer, and none if that household is busy or its day there has counted. The host's requests at harvests that it posted earlier for that date are taken off those hands first, and no other host's are. So together they never cover more than the household's free hands.
-- A request is accepted only for free hands that the host's waiting requests that date don't ask for.
-- Every household that can be asked is suggested, once, and no other. None is given more hands than those, or, if it has promised some, than it owes beyond those. Every uncovered place is given out, unless the village runs out of hands.
-- Suggestions start with the oldest unreturned day, and no place returns a later day, or none, while a suggested household has one of those hands that could return an older one. A household that has already been asked isn't suggested, whatever it still owes. The function that shares places out is also proved to spread the rest in turn, starting with those whom the host owes least.
+- Each waiting request covers the hands asked for or its own household's free hands, whichever is fewer, and none if that household is busy or its day there has counted. The host's requests at harvests that it posted earlier for that date are taken off those hands first, and no other host's are. So together they never cover more than the household's free hands. The proof orders harvests by their ids, and that this is the order of posting is only tested.
+- A household's hands are left over if they're free and none of the host's waiting requests that date asks for them. A new request is accepted only for those.
+- Every household that can be asked is suggested, once, and no other. None is given more hands than it has left over, or, if it has promised some, than it owes beyond those. Every uncovered place is given out, unless the village runs out of hands.
+- Suggestions start with the oldest unreturned day, and no place returns a later day, or none, while a suggested household has a hand left over that could return an older one. A household that has already been asked isn't suggested, whatever it still owes. The function that shares places out is also proved to spread the rest in turn, starting with those whom the host owes least.
 - That the host is sent a plan at all, and the list of who is busy or is asked at another field, are only tested.
 
 What stays private. src/privacy.stet and src/request_privacy.stet call each export on two villages that differ only in what its caller may not see, and prove that the reply or the refusal is the same:
