@@ -1,8 +1,8 @@
 # Notes
 
 ## Open questions
-- **Should only an admin enable an account that's in a household?** A secretary still can, so one can undo an admin's disabling of it. The alternative is that enabling needs an admin too.
-- **Should a request at a full crew still have first call?** It does, since it's still waiting and a place may open. So if others fill Pampa while Mamani hasn't answered there, the host can't ask for those hands at Loma until Mamani turns Pampa down, though Mamani can sign up at Loma itself. The alternative is that a host can withdraw a request.
+- **Should a move ask again for a request that the host took back?** It does, since taking back works like the household's own no, and a move asks those households again. So that request keeps places for the new date until the host takes it back again. The alternative is that it stays taken back.
+- **Should a host be able to ask for more when the open places are all kept for others?** It can, as it can ask anyone in reserve. But a request for more gives no right to a kept place, so that household is refused until one is freed. The alternative is to refuse the request.
 
 ## Rules that must always hold
 Days
@@ -19,7 +19,7 @@ Crews
 8. Only a household itself promises its hands, and a promise is for one date. It never follows a harvest to another.
 9. No crew has more hands than its host asked for.
 10. Only its host posts, changes or calls off a harvest.
-11. Suggestions start with the oldest unreturned days, and skip households that are busy that date.
+11. Suggestions start with the oldest unreturned days that aren't spoken for, and skip households that are busy that date.
 12. A host is never told that a place is covered by a household that has no hand free for it. Its requests to a household for one date never cover more than that household's free hands.
 13. After a harvest's day has ended, nothing that its host does stops a helper from reporting a day there.
 14. Asking never changes what a household has promised.
@@ -30,7 +30,13 @@ Crews
 Households
 
 18. Nobody joins or leaves a household on the word of one outsider. It takes a secretary, and then someone already in that household or another secretary. A secretary who is in it needs no second, but can't take themselves out. The person being let in is never one of the two.
-19. Only an admin disables an account that's in a household.
+19. Only an admin disables or enables an account that's in a household.
+
+Calling days in
+
+20. No owed day is called in twice: a place is never suggested as returning a day that's already spoken for.
+21. No household takes a place that's kept for another, beyond what it was itself asked for.
+22. Keeping places and taking requests back never change a promise, or give away a debt, an entry or a request for more.
 
 Who may see and do what
 
@@ -38,9 +44,9 @@ Who may see and do what
 |-|-|-|
 | A visitor | Nothing | Create an account |
 | A newcomer | Their own request, and not whether anyone has proposed them | Ask to be let in with their household |
-| Someone in a household | Households, harvests and who has signed up. Entries, debts and requests for more only if their household is one of the two. Proposals about their own household, with the person's email address | Act for their household: host, ask, sign up, record, confirm, dispute, answer a proposal, and change its details and days away |
-| A secretary | Also newcomers, accounts, proposals, and every entry that hasn't counted yet | Add a household, propose letting someone in or taking them out, answer a proposal, correct disputes, invite and enable members, and disable those who have no household |
-| An admin | The same as a secretary | Also name secretaries, and disable anyone else |
+| Someone in a household | Households, harvests and who has signed up. Entries, debts and requests for more only if their household is one of the two. Proposals about their own household, with the person's email address | Act for their household: host, ask, take a request back, sign up, record, confirm, dispute, answer a proposal, and change its details and days away |
+| A secretary | Also newcomers, accounts, proposals, and every entry that hasn't counted yet | Add a household, propose letting someone in or taking them out, answer a proposal, correct disputes, invite members, and disable or enable those who have no household |
+| An admin | The same as a secretary | Also name secretaries, and disable or enable anyone else |
 
 ## Other rules
 - A day is one person for one day, so a household that sends three hands is owed three days.
@@ -61,16 +67,24 @@ Who may see and do what
 - Days are matched by the dates on which they were worked, so one that's confirmed late takes its place in that order.
 - A household can't mark itself away on a date for which it has promised hands.
 - A household is busy on a date if it hosts a harvest, is away, or has promised all its hands. It can't be asked then, but may still offer any hands that it hasn't promised.
-- Each open place goes to the oldest day still owed. A day that's promised but not yet confirmed is still owed. Places that are left over are spread among the rest, starting with those whom the host owes least.
-- Places aren't held for neighbors who owe a day. They're suggested first, but any neighbor may take an open place.
-- Asking holds no place, and doesn't stop the neighbor from promising its free hands anywhere. A household is asked just once for a harvest, unless that's moved.
+- Across all of a host's harvests that aren't called off, a neighbor's hands speak for its oldest owed days. Until a harvest's day ends, those are its promise there and the places that its waiting request covers. Once the host has recorded it there, the host's number stands in place of both, with no time limit. Once its day there has counted, there are none.
+- A day that's spoken for is still owed, and the ayni book shows it so. Each suggestion says how many of that household's days are spoken for.
+- Each open place goes to the oldest owed day that isn't spoken for. Places that are left over are spread among the rest, starting with those whom the host owes least. For that, hands spoken for beyond a household's debt count as days that the host owes it.
+- A waiting request keeps places for its household, whether or not that owes anything: the number that the whole village sees asked, or its free hands if fewer, and none if it's busy. So a request for more keeps none. The host's requests at its other fields take nothing off.
+- Keeping ends when the day before the harvest begins. A move keeps places afresh for the new date.
+- While its request waits, a household may promise up to the number that the village sees it asked for, if it has the hands and the crew has room. Any other new or raised promise has to fit in places that are neither promised nor kept for others.
+- A harvest's page shows everyone how many of its open places are kept, and until when. "Chances to return a day" leaves out a harvest whose open places are all kept for others.
+- Asking doesn't stop the neighbor from promising its free hands anywhere.
+- Until a harvest's day ends, its host can take back any waiting request, even at a full crew. That works like the household's own no, but the harvest's page says that the host took it back. The household may still sign up.
+- Taking back is refused if the household has answered meanwhile, or its day there has counted. Taking back a request for more keeps the promise, and shows only to those two households.
 - A waiting request covers only the places that its household could still fill: none if it's busy or its day there has counted, and otherwise the hands asked for or its free hands, whichever is fewer. The other places are suggested as usual.
-- A host's waiting requests to one household on one date share its free hands, and the harvest that was posted first has first call, even if it was moved to that date. Other hosts' requests take nothing off.
+- A host's waiting requests to one household on one date share its free hands, and the harvest that was posted first has first call, even if it was moved to that date or its crew is full. Other hosts' requests take nothing off.
 - A host is suggested, shown as free, and may ask for only the hands that its requests don't yet cover. If that leaves a household none for a harvest, it's listed there under "Busy that day", with that reason.
 - Once a household's day at a harvest has counted, neither it nor the host sees its request there any more. The rest of the village still does, since it may not learn of the entry (rule 16).
 - A household that's busy while its request waits is listed under "Busy that day", with the reason. The request stays, so it still learns of a move, and covers places again if it becomes free.
-- A household that has promised hands without ever being asked for that harvest stays in the suggestions, but only for the days that it owes beyond those hands, as far as it has hands free and isn't busy. The promised hands stand for its oldest days.
-- The host may ask it once for more, up to those days. The request waits like any other. The household ends it by changing its promise to another number, by backing out, or by saying that it can't send more, which keeps the promise.
-- A household that was asked and has answered, or that has backed out, isn't suggested again, even if it then signs up or the host needs more. A move counts as asking.
-- A promise that was saved before the app recorded who had been asked counts as unasked.
+- A household that has signed up unasked stays in the suggestions, but only for its owed days that aren't spoken for, as far as it has hands free and isn't busy.
+- The host may ask it for more, up to those days. The request waits like any other. The household ends it by changing its promise to another number, by backing out, or by saying that it can't send more, which keeps the promise.
+- A household that answers a request by promising at least all that it was asked for counts as having signed up unasked. That goes for a request for more too, and for a move, which counts as asking.
+- After any other answer, backing out or a request's being taken back, a household isn't suggested or asked again for that harvest, even if it then signs up or the host needs more. Only a move asks it again.
+- A promise that was saved before the app recorded who had been asked counts as unasked. One that answered a request before promising in full counted as unasked still ends the asking, since the number asked for wasn't kept.
 - A move asks for a promise and its waiting request for more together, so a household that promised 1 and was asked for 2 more is asked for 3 on the new date. Only those two households see the 3, and the rest of the village sees 1.
