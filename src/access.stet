@@ -45,8 +45,9 @@ pub fn check_may_take_out(secretary_id: Str, person_id: Str) {
   }
 }
 
-// Disabling a household's people would shut it out, just as taking them out does.
-pub fn may_disable(db: State, rank: Int, person_id: Str) -> Bool {
+// Disabling a household's people would shut it out, just as taking them out does, and enabling one
+// would let them back in.
+pub fn may_disable_or_enable(db: State, rank: Int, person_id: Str) -> Bool {
   rank >= Role.admin.rank() or db.household_of(person_id) is none
 }
 

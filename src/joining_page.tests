@@ -2,14 +2,16 @@
 import test_tabs { css, open_tab }
 import server/scenarios { wait }
 import ../share/values { Name }
-import ./account { join_by_form, joined }
+import ./account { join_by_form, joined, signed_in }
 import ./main { play }
 import ./village {
-  agree_to_question, apply, questions_for, household, rename, secretary, secretarys_household,
+  agree_to_question, apply, person_of, questions_for, household, rename, secretary,
+  secretarys_household,
 }
 import ./households
 import ./newcomers
 import ./proposals
+import ./people
 
 with scenarios, test_tabs
 
@@ -159,5 +161,21 @@ test "a second secretary agrees at the desk to take someone out, who can then be
     desk.reload()
     desk.click("Disable Mamani@example.com")
     expect desk.is_visible("Enable Mamani@example.com")
+  })
+}
+
+test "only an admin enables someone who is in a household" {
+  play(() => {
+    (clerk, huanca) = (secretarys_household("Quispe").client, household("Huanca"))
+    person_id = person_of(huanca)
+    office = secretary().open_tab("/people")
+    office.click("Disable Huanca@example.com")
+    expect clerk.open_tab("/people").count(css(".list button")) == 0
+    expect clerk.send(Server.people.set_disabled(person_id, false)) fails e
+      and e.message == "Only an admin can enable someone who is in a household."
+    expect clerk.send(Server.people.list()).any(it => it.id == person_id and it.is_disabled)
+
+    office.click("Enable Huanca@example.com")
+    expect signed_in("Huanca").send(Server.households.ours()).id == huanca.id
   })
 }

@@ -23,8 +23,9 @@ import ./state { database }
 // Only these can look inside a saved entry. This doesn't cover a copy of one.
 claim never uses private_rows.read_as except [access.read_entry, state.State.rules]
 
-// And only this can shut an account out.
+// And only this can shut an account out, or let it back in.
 claim never uses members.disable except [people.set_disabled]
+claim never uses members.enable except [people.set_disabled]
 
 fn main() {
   system.private_file_modes()  // so that this machine's other users can't read what it saves

@@ -36,7 +36,7 @@ pub data Person {
   is_invited: Bool,
   is_disabled: Bool,
   may_change: Bool,
-  may_disable: Bool,
+  may_disable_or_enable: Bool,
 }
 
 export query list(staff: Staff) -> List<Person> {
@@ -49,7 +49,7 @@ export query list(staff: Staff) -> List<Person> {
     is_disabled: member.disabled,
     may_change: member.role < staff.role
       or (member.role == staff.role and staff.role >= Role.admin.rank() and member.id != staff.id),
-    may_disable: access.may_disable(database.state(), staff.role, member.id),
+    may_disable_or_enable: access.may_disable_or_enable(database.state(), staff.role, member.id),
   })
 }
 
@@ -91,16 +91,15 @@ export mutation set_disabled(
   id: Text,
   is_disabled: Bool,
 ) {
-  // Only an admin can keep someone from speaking for their household.
-  claim if succeeds and is_disabled and (old db).residents.row(id) is not none {
-    staff.role >= Role.admin.rank()
+  // Only an admin can keep someone from speaking for their household, or let them do so again.
+  claim if succeeds and (old db).residents.row(id) is not none { staff.role >= Role.admin.rank() }
+
+  if not access.may_disable_or_enable(db, staff.role, id) {
+    verb = if is_disabled { "disable" } else { "enable" }
+    fail calls.forbidden("Only an admin can {verb} someone who is in a household.")
   }
 
   if is_disabled {
-    if not access.may_disable(db, staff.role, id) {
-      fail calls.forbidden("Only an admin can disable someone who is in a household.")
-    }
-
     members.disable(edit tx, id, members.as_staff(staff), database)
   } else {
     members.enable(edit tx, id, members.as_staff(staff), database)

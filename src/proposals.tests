@@ -196,6 +196,7 @@ test "a question about taking someone out outlasts a restart, and another secret
     huanca.client.send(Server.proposals.agree(Seen.of(question)))
     expect home_of(mamani.client) is none
     quispe.client.send(Server.people.set_disabled(person_id, true))
+    quispe.client.send(Server.people.set_disabled(person_id, false))
   })
 }
 

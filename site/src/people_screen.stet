@@ -11,7 +11,7 @@ view PeopleScreen() at "/people" in Shell {
   <title>"People"</title>
   <h1>"People"</h1>
   if not @is_admin {
-    <p class="muted">"Only an admin can disable someone who is in a household."</p>
+    <p class="muted">"Only an admin can disable or enable someone who is in a household."</p>
   }
   <ul class="list">
     for person in @everyone { <PersonRow person={person} is_admin={@is_admin}/> }
@@ -60,7 +60,7 @@ view PersonRow(person: Person, is_admin: Bool) {
         </button>
       }
       verb = if person.is_disabled { "Enable" } else { "Disable" }
-      if person.is_disabled or person.may_disable {
+      if person.may_disable_or_enable {
         <button
           aria-label="{verb} {person.email}"
           on.click={await Server.people.set_disabled(person.id, not person.is_disabled)}
