@@ -309,7 +309,7 @@ export mutation ask(
   }
 }
 
-// The promise has to have been made unasked, and the hands have to be owed beyond it.
+// The promise has to count as made unasked, and the hands have to be owed beyond it.
 fn check_can_be_asked_for_more(db: State, host: User, place: Place, hands: Hands) {
   name = db.household(place.household_id).name
   owes = book.tallies(db, access.viewer(db, host)).get(place.household_id)?.they_owe.size else 0

@@ -277,6 +277,41 @@ test "a debtor who has backed out isn't suggested again, even if it signs up ane
   })
 }
 
+test "a household that promises all that it was asked for is asked for more, until it gives less" {
+  play(() => {
+    (condori, _, mamani, quispe) = four_households()
+    work_for(quispe, host: condori, Date { year: 2026, month: 4, day: 10 }, 2)
+    work_for(quispe, host: mamani, Date { year: 2026, month: 5, day: 10 }, 3)
+    id = post_harvest(quispe, march(6), hands: 3)
+    tab = quispe.client.open_tab("/harvests/{id}")
+    expect suggested(tab) == ["Condori: Ask for 2", "Mamani: Ask for 1"]
+    tab.click("Ask them all")
+    sign_up(mamani, id, 1)
+    condori.client.send(Server.crews.decline(offer(condori, id)))
+    scenarios.wait(5s)
+    tab.click("Ask for 2 more from Mamani")
+
+    sign_up(mamani, id, 2)
+    scenarios.wait(5s)
+    expect suggested(tab) == ["Huanca: Ask for 1"]
+    expect ask_for(quispe, id, mamani, 1) fails e and e.message.contains("has answered")
+  })
+}
+
+test "a request for more that's met in full can be followed by another, even after a move" {
+  play(() => {
+    (quispe, mamani, id) = one_of_three()
+    ask_for(quispe, id, mamani, 1)
+    if each(false, true) {
+      quispe.client.send(Server.rescheduling.move(occasion(quispe, id), march(8)))
+    }
+
+    sign_up(mamani, id, 2)
+    expect suggested(quispe.client.open_tab("/harvests/{id}")) == ["Mamani: Ask for 1 more"]
+    ask_for(quispe, id, mamani, 1)
+  })
+}
+
 test "no neighbor or secretary sees a request for more, which would give a debt away" {
   play(() => {
     (quispe, mamani, id) = one_of_three()
@@ -318,13 +353,14 @@ fn hands_seen_by(viewers: [scenarios.TestClient], harvest_id: Text) -> List<Int>
 test "of two requests for more at once just one is taken, and a promise that crosses them stands" {
   play(() => {
     (quispe, mamani, id) = one_of_three()
+    work_for(quispe, host: mamani, march(-4), 1)
     (seen, offered) = (occasion(quispe, id), offer(mamani, id))
     simulate(only: [], () => {
       replies = tasks.map_index(3, i => {
         if i == 0 {
           mamani.client.post_call(Server.crews.promise(offered, 2))
         } else {
-          quispe.client.post_call(Server.asking.ask(seen, mamani.id, 1))
+          quispe.client.post_call(Server.asking.ask(seen, mamani.id, 2))
         }
       })
 

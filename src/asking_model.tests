@@ -58,8 +58,7 @@ data Neighbor {
   promised: Int = 0,
   waiting: Int = 0,
   turned_down: Int = 0,
-  was_asked: Bool = false,
-  has_backed_out: Bool = false,
+  is_done_with_asking: Bool = false,
   day: Day = Day {},
   other_day: Day = Day {},
 }
@@ -87,7 +86,7 @@ fn Neighbor.left_over(self) -> Int { @could_send() - @covers().sum() }
 
 // This is if it has that many `hands` to be asked for.
 fn Neighbor.most_of(self, hands: Int) -> Int {
-  if @was_asked or @has_backed_out { return 0 }
+  if @waiting > 0 or @is_done_with_asking { return 0 }
   if @promised == 0 { hands } else { min(hands, @owes.size - @promised) }
 }
 
@@ -104,7 +103,6 @@ fn Neighbor.after_move(self) -> Neighbor {
     promised: 0,
     waiting: @promised + @waiting + @turned_down,
     turned_down: 0,
-    was_asked: not @is_new(),
     day: @other_day,
     other_day: @day,
   }
@@ -178,23 +176,24 @@ fn act(edit db: State, harvest_id: Text, edit it: Neighbor, deed: Deed) {
     :is_asked(hands) => {
       occasion = Seen.of(Occasion { harvest_id, date })
       asking.ask(fake_user("quispe"), edit db, now(), occasion, it.name, hands)
-      it = Neighbor { ..it, waiting: hands, was_asked: true }
+      it.waiting = hands
     }
     :promises(hands) => {
       crews.promise(user, edit db, now(), offer, hands)
       if hands != it.promised {
+        if it.waiting > 0 { it.is_done_with_asking = hands < it.promised + it.waiting }
         it = Neighbor { ..it, promised: hands, waiting: 0, turned_down: 0 }
       }
     }
     :declines => {
       crews.decline(user, edit db, now(), offer)
       turned_down = if it.promised > 0 { it.promised } else { it.waiting + it.turned_down }
-      it = Neighbor { ..it, promised: 0, waiting: 0, turned_down, has_backed_out: true }
+      it = Neighbor { ..it, promised: 0, waiting: 0, turned_down, is_done_with_asking: true }
     }
     :declines_more => {
       crews.decline_more(user, edit db, now(), offer)
       expect it.promised > 0 and it.waiting > 0
-      it.waiting = 0
+      it = Neighbor { ..it, waiting: 0, is_done_with_asking: true }
     }
     :is_asked_at(other, hands) => {
       occasion = Seen.of(Occasion { harvest_id: other_field(db, harvest_id, other), date })

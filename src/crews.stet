@@ -135,10 +135,12 @@ fn check_fits_counted_day(db: State, user: User, offer: Offer, hands: Int) {
   }
 }
 
-// A promise answers any request, unless it only repeats the promise that stands.
+// A promise answers any request, unless it only repeats the promise that stands. Only one that gives
+// all that was asked for leaves the host free to ask for more.
 fn more_after_promise(earlier: Place?, hands: Hands) -> More {
   place = earlier else return :unasked
-  if place.is_unasked_promise() or place.promised() == hands { place.more } else { :closed }
+  if place.is_unasked_promise() or place.promised() == hands { return place.more }
+  if 0 < place.awaited() <= hands - place.promised() { :unasked } else { :closed }
 }
 
 fn check_household_has(hands: Hands, left: Int) {

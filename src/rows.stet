@@ -72,7 +72,7 @@ pub HarvestIndexes is store.Indexes<Text, Harvest> {
 }
 
 // Whether the host has asked for hands on top of a promise. It's `closed` once the household has
-// answered a request by promising, has said that it can't send more, or has backed out.
+// answered a request with less than it was asked for, or has backed out.
 pub type More = unasked | asked(Hands) | closed
 
 // A household's place in a crew. `hands` is how many it promised, or was asked for. The whole
