@@ -95,7 +95,7 @@ test "no neighbor or secretary can tell of a request for more, whatever becomes 
   set_time_limit(5m)
   two_worlds.run(play, worlds => {
     (quispe, mamani, condori) = (household("quispe"), household("mamani"), household("condori"))
-    work_for(quispe, host: mamani, march(-5), 3)
+    work_for(quispe, host: mamani, march(-5), 12)
     ids = [5, 6, 7, 8].map(day => post_harvest(quispe, march(day)))
     for id in ids { sign_up(mamani, id, 1) }
     _ = worlds.secretly(

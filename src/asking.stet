@@ -7,26 +7,30 @@ import server/backend { Now, User }
 import ../share/values { Hands }
 import ./absences
 import ./absences { why_busy }
-import ./access
+import ./access { Viewer }
 import ./ayni { Tally }
 import ./book
+import ./calendar
 import ./harvests { Occasion }
 import ./hosts_day
-import ./hosts_day { HostsDay, Row, has_counted, hosts_requests, requested }
+import ./hosts_day { HostsDay, Row, covered_by, has_counted, hosts_requests, might_come, requested }
 import ./households
 import ./lineup
 import ./proofs/walks
 import ./rows { Harvest, Place }
 import ./rules { crews_are_in_place }
+import ./spoken_for { SpokenFor }
 import ./state { State }
 
 // `hands` is how many of the open places fall to this household, on top of any that it has
 // `promised`. `free_hands` leaves out those that the host has asked for at its other harvests.
+// `spoken_for` is how many of the days that it `owes` have been called in already.
 pub data Suggestion {
   key id: Text,
   name: Text,
   phone: Text,
   owes: Int,
+  spoken_for: Int,
   since: Date?,
   is_owed: Int,
   free_hands: Int,
@@ -49,7 +53,17 @@ export query plan(user: User, db: State, now: Now, id: Text) -> Plan? {
 
   rows = db.places.all().under(id).to_list()
   proof walks.is_table_filtered(rows, db.places.entries(), row => row.0.0 == id)
-  make_plan(db, id, book.tallies(db, viewer), hosts_day.of(db, viewer, harvest), rows)
+  today = calendar.today(now)
+  spoken = spoken_for.count(db, viewer, harvest.host_id, today, db.households.all().keys())
+  make_plan(
+    db,
+    id,
+    today,
+    book.tallies(db, viewer),
+    spoken,
+    hosts_day.of(db, viewer, harvest),
+    rows,
+  )
 }
 
 type Crew = Map<(Text, Text), Place>
@@ -57,12 +71,15 @@ type Crew = Map<(Text, Text), Place>
 fn make_plan(
   db: State,
   harvest_id: Text,
+  today: Date,
   tallies: Map<Text, Tally>,
+  spoken: SpokenFor,
   day: HostsDay,
   rows: [Row],
 ) -> Plan {
   proved require identical(rows, db.places.entries().filter(row => row.0.0 == harvest_id))
   proved require are_hosts_tallies(db, harvest_id, tallies), is_day_of(db, harvest_id, day)
+  proved require are_hosts_counts(db, harvest_id, today, spoken)
 
   // The host is never told that more places are covered than there are hands to cover them.
   claim db.open_places(harvest_id) - result.unasked
@@ -78,17 +95,28 @@ fn make_plan(
 
   // Every household that can be asked is suggested, and no other. So nobody who is busy is.
   claim every id: Text {
-    result.suggestions.any(it => it.id == id) == (hands_to_spare(db, harvest_id, tallies, id) > 0)
+    result.suggestions.any(it => it.id == id)
+      == (hands_to_spare(db, harvest_id, tallies, spoken, id) > 0)
   }
 
-  claim every it in result.suggestions { is_true_suggestion(db, harvest_id, tallies, it) }
+  claim every it in result.suggestions { is_true_suggestion(db, harvest_id, tallies, spoken, it) }
 
   // A place is only left over if everyone has been given all that they can take.
   claim result.suggestions.sum(it => it.hands) <= result.unasked
-  claim result.suggestions.sum(it => it.hands) == result.unasked
-    or every it in result.suggestions { it.hands == hands_to_spare(db, harvest_id, tallies, it.id) }
+  claim result.suggestions.sum(it => it.hands) == result.unasked or every it in result.suggestions {
+    it.hands == hands_to_spare(db, harvest_id, tallies, spoken, it.id)
+  }
 
-  claim starts_with_oldest_days(result.suggestions, tallies)
+  claim starts_with_oldest_days(result.suggestions, tallies, spoken)
+
+  // No owed day is called in twice: nobody is given a place beyond its days that aren't spoken for,
+  // while another has both a hand and such a day left.
+  claim every it in result.suggestions {
+    every other in result.suggestions {
+      it.hands <= it.owes - it.spoken_for
+        or other.hands >= min(other.free_hands, other.owes - other.spoken_for)
+    }
+  }
 
   host_id = db.harvest(harvest_id).host_id
   others = db.households.all_by(it => it.name).keys().filter(id => id != host_id)
@@ -96,10 +124,10 @@ fn make_plan(
   prove is_crew(db, harvest_id, crew)
   covered = rows.sum(row => places_covered(db, harvest_id, day, row.1))
   unasked = max(0, db.open_places(harvest_id) - covered)
-  neighbors = unasked_neighbors(db, harvest_id, tallies, day, crew, others)
+  neighbors = unasked_neighbors(db, harvest_id, tallies, spoken, day, crew, others)
   proof debts_are_in_order(db, harvest_id, tallies)
   suggestions = suggest(db, neighbors, unasked)
-  proof line_starts_with_oldest_days(db, harvest_id, tallies, neighbors, suggestions)
+  proof line_starts_with_oldest_days(db, harvest_id, tallies, spoken, neighbors, suggestions)
   Plan {
     unasked,
     suggestions,
@@ -112,13 +140,14 @@ fn unasked_neighbors(
   db: State,
   harvest_id: Text,
   tallies: Map<Text, Tally>,
+  spoken: SpokenFor,
   day: HostsDay,
   crew: Crew,
   others: [Text],
 ) -> Map<Text, lineup.Neighbor> {
   proved require is_crew(db, harvest_id, crew), are_the_others(db, harvest_id, others)
   proved require is_day_of(db, harvest_id, day)
-  claim are_true_neighbors(db, harvest_id, tallies, result)
+  claim are_true_neighbors(db, harvest_id, tallies, spoken, result)
 
   date = db.harvest(harvest_id).date
   unasked = others.filter(
@@ -129,11 +158,19 @@ fn unasked_neighbors(
     unasked,
     id => (
       id,
-      neighbor(db, day, id, crew.get((harvest_id, id)), date, tallies.get(id) else Tally {}),
+      neighbor(
+        db,
+        day,
+        id,
+        crew.get((harvest_id, id)),
+        date,
+        tallies.get(id) else Tally {},
+        spoken[id],
+      ),
     ),
   )
   prove every id: Text {
-    unasked.has(id) or hands_to_spare(db, harvest_id, tallies, id) == 0
+    unasked.has(id) or hands_to_spare(db, harvest_id, tallies, spoken, id) == 0
   }
 
   prove every id: Text { found.has(id) == unasked.has(id) }
@@ -147,7 +184,7 @@ fn unasked_neighbors(
   }
 
   prove every id, it in found {
-    it.most_to_ask() == hands_to_spare(db, harvest_id, tallies, id)
+    it.most_to_ask() == hands_to_spare(db, harvest_id, tallies, spoken, id)
   }
 
   found
@@ -246,6 +283,7 @@ fn neighbor(
   place: Place?,
   date: Date,
   tally: Tally,
+  spoken: Int,
 ) -> lineup.Neighbor {
   lineup.Neighbor {
     id,
@@ -254,6 +292,7 @@ fn neighbor(
     owes: tally.they_owe,
     is_owed: tally.we_owe.size,
     promised: place?.promised() else 0,
+    spoken_for: spoken,
   }
 }
 
@@ -264,6 +303,7 @@ fn suggestion(db: State, other: lineup.Neighbor, hands: Int) -> Suggestion {
     name: household.name,
     phone: household.phone,
     owes: other.owes.size,
+    spoken_for: min(other.spoken_for, other.owes.size),
     since: other.owes.first(),
     is_owed: other.is_owed,
     free_hands: other.free_hands,
@@ -300,7 +340,7 @@ export mutation ask(
   place = Place { harvest_id, household_id, date: harvest.date, hands, answer: :asked }
   day = hosts_day.of(db, viewer, harvest)
   if db.places.get((harvest_id, household_id)) is some(earlier) {
-    check_can_be_asked_for_more(db, user, earlier, hands)
+    check_can_be_asked_for_more(db, viewer, harvest.host_id, now, earlier, hands)
     check_is_free(db, day, place)
     db.set_more(harvest_id, household_id, :asked(hands))
   } else {
@@ -309,17 +349,32 @@ export mutation ask(
   }
 }
 
-// The promise has to count as made unasked, and the hands have to be owed beyond it.
-fn check_can_be_asked_for_more(db: State, host: User, place: Place, hands: Hands) {
-  name = db.household(place.household_id).name
-  owes = book.tallies(db, access.viewer(db, host)).get(place.household_id)?.they_owe.size else 0
-  if not place.is_unasked_promise() or owes <= place.hands {
+// The promise has to count as made unasked, and the hands have to be for owed days that aren't
+// spoken for.
+fn check_can_be_asked_for_more(
+  db: State,
+  host: Viewer,
+  host_id: Text,
+  now: Moment,
+  place: Place,
+  hands: Hands,
+) {
+  proved require host.household_id == host_id
+
+  id = place.household_id
+  name = db.household(id).name
+  owes = book.tallies(db, host).get(id)?.they_owe.size else 0
+  spoken = spoken_for.count(db, host, host_id, calendar.today(now), [id])[id]
+  if not place.is_unasked_promise() or owes <= min(spoken, place.hands) {
     fail calls.invalid("{name} has already been asked, or has answered.")
   }
 
+  if hands <= owes - spoken { return }
   if hands > owes - place.hands {
     fail calls.invalid("{name} doesn't owe you that many more days.")
   }
+
+  fail calls.invalid("Too many of the days that {name} owes you are already spoken for.")
 }
 
 fn check_is_free(db: State, day: HostsDay, place: Place) {
@@ -357,12 +412,14 @@ pub proof fn requests_fit_free_hands(db: State, host_id: Text, date: Date, id: T
   shares_add_up(requests, requests.size, id, free)
 }
 
-spec fn covered_by(db: State, id: Text, row: Row) -> Int {
-  if row.0.1 == id { min(requested(row.1), might_come(db, row.0.0, row.1)) } else { 0 }
-}
-
 // The most hands that a household may be suggested for.
-spec fn hands_to_spare(db: State, harvest_id: Text, tallies: Map<Text, Tally>, id: Text) -> Int {
+spec fn hands_to_spare(
+  db: State,
+  harvest_id: Text,
+  tallies: Map<Text, Tally>,
+  spoken: SpokenFor,
+  id: Text,
+) -> Int {
   harvest = db.harvests.row(harvest_id) else return 0
   if db.households.row(id) is none
       or id == harvest.host_id
@@ -373,7 +430,7 @@ spec fn hands_to_spare(db: State, harvest_id: Text, tallies: Map<Text, Tally>, i
 
   place = db.places.row((harvest_id, id)) else return hands_left(db, harvest_id, id)
   if place.answer != :promised or place.more != :unasked { return 0 }
-  min(hands_left(db, harvest_id, id), max(0, days_owed(tallies, id).size - place.hands))
+  min(hands_left(db, harvest_id, id), max(0, days_owed(tallies, id).size - (spoken.get(id) else 0)))
 }
 
 // The household's free hands that none of the host's requests that date asks for.
@@ -391,24 +448,30 @@ spec fn is_true_suggestion(
   db: State,
   harvest_id: Text,
   tallies: Map<Text, Tally>,
+  spoken: SpokenFor,
   it: Suggestion,
 ) -> Bool {
   owed = days_owed(tallies, it.id)
-  0 <= it.hands <= hands_to_spare(db, harvest_id, tallies, it.id)
+  0 <= it.hands <= hands_to_spare(db, harvest_id, tallies, spoken, it.id)
     and it.owes == owed.size
+    and it.spoken_for == min(spoken.get(it.id) else 0, owed.size)
     and it.since == owed.first()
     and it.is_owed == (tallies.get(it.id) else Tally {}).we_owe.size
     and it.promised == (db.places.row((harvest_id, it.id))?.promised() else 0)
     and it.free_hands == hands_left(db, harvest_id, it.id)
 }
 
-spec fn starts_with_oldest_days(suggestions: [Suggestion], tallies: Map<Text, Tally>) -> Bool {
+spec fn starts_with_oldest_days(
+  suggestions: [Suggestion],
+  tallies: Map<Text, Tally>,
+  spoken: SpokenFor,
+) -> Bool {
   is_in_order = every later in 0..suggestions.size {
     every earlier in 0..later {
       suggestions[earlier].id != suggestions[later].id
         and not lineup.is_older(
-          day_returned(tallies, suggestions[later], 0),
-          day_returned(tallies, suggestions[earlier], 0),
+          day_returned(tallies, spoken, suggestions[later], 0),
+          day_returned(tallies, spoken, suggestions[earlier], 0),
         )
     }
   }
@@ -419,8 +482,8 @@ spec fn starts_with_oldest_days(suggestions: [Suggestion], tallies: Map<Text, Ta
       given.hands == 0
         or other.hands >= other.free_hands
         or not lineup.is_older(
-          day_returned(tallies, other, other.hands),
-          day_returned(tallies, given, given.hands - 1),
+          day_returned(tallies, spoken, other, other.hands),
+          day_returned(tallies, spoken, given, given.hands - 1),
         )
     }
   }
@@ -428,9 +491,15 @@ spec fn starts_with_oldest_days(suggestions: [Suggestion], tallies: Map<Text, Ta
   is_in_order and none_is_passed_over
 }
 
-// The day that a household would return with its next hand, after its promise and `taken` more.
-spec fn day_returned(tallies: Map<Text, Tally>, it: Suggestion, taken: Int) -> Date? {
-  days_owed(tallies, it.id).get(it.promised + taken)
+// The day that a household would return with its next hand, after those that are spoken for and
+// `taken` more.
+spec fn day_returned(
+  tallies: Map<Text, Tally>,
+  spoken: SpokenFor,
+  it: Suggestion,
+  taken: Int,
+) -> Date? {
+  days_owed(tallies, it.id).get((spoken.get(it.id) else 0) + taken)
 }
 
 spec fn are_hosts_tallies(db: State, harvest_id: Text, tallies: Map<Text, Tally>) -> Bool {
@@ -440,20 +509,9 @@ spec fn are_hosts_tallies(db: State, harvest_id: Text, tallies: Map<Text, Tally>
   }
 }
 
-// The hands that a household has to spare, if it has yet to answer its request.
-spec fn might_come(db: State, harvest_id: Text, place: Place) -> Int {
-  Place { household_id, date, .. } = place
-  is_waiting = place.answer is :asked or (place.answer is :promised and place.more is :asked(_))
-  if is_waiting
-      and not absences.is_busy(db, household_id, date)
-      and not has_counted(db, harvest_id, household_id) {
-    max(0, db.spare_hands(household_id, date) - asked_earlier(db, harvest_id, household_id))
-  } else {
-    0
+spec fn are_hosts_counts(db: State, harvest_id: Text, today: Date, spoken: SpokenFor) -> Bool {
+  db.harvests.row(harvest_id) is some(harvest) and every id: Text {
+    db.households.row(id) is none
+      or spoken_for.is_true_count(spoken, db, harvest.host_id, today, id)
   }
-}
-
-spec fn asked_earlier(db: State, harvest_id: Text, id: Text) -> Int {
-  harvest = db.harvests.row(harvest_id) else return 0
-  hosts_day.asked_before(hosts_requests(db, harvest.host_id, harvest.date), harvest_id, id)
 }

@@ -103,7 +103,7 @@ test "a debt is dated from its oldest day, and those whom the host owes are aske
 // ## Requests that are waiting
 
 // Each suggested household, with the words on its button.
-fn suggested(tab: BrowserTab) -> List<Text> {
+pub fn suggested(tab: BrowserTab) -> List<Text> {
   (names, buttons) = (tab.texts(css(".chosen strong")), tab.texts(css(".chosen button")))
   List.filled_by(names.size, i => "{names[i]}: {buttons[i]}")
 }
@@ -202,7 +202,7 @@ test "the hands that a debtor has promised stand for its oldest days" {
     tab.click("Save")
     expect tab.texts(css(".chosen li")) == [
       "Condori Owes you 1 day, since Apr 10, 2026 3 hands free Ask for 1",
-      "Mamani Owes you 2 days, since Apr 1, 2026 Promised 1 · 2 hands free Ask for 1 more",
+      "Mamani Owes you 2 days, since Apr 1, 2026 1 day already spoken for Promised 1 · 2 hands free Ask for 1 more",
       "Huanca You're even 3 hands free Ask for 1",
     ]
   })

@@ -35,6 +35,7 @@ type Deed =
   | is_asked_at(Other, Few)
   | declines_at(Other)
   | promises_elsewhere(Few)
+  | is_recorded_yesterday(Few)
   | keeps_hands(Few)
   | posts_or_calls_off
   | leaves_or_returns
@@ -58,6 +59,7 @@ data Neighbor {
   promised: Int = 0,
   waiting: Int = 0,
   turned_down: Int = 0,
+  recorded: Int = 0,
   is_done_with_asking: Bool = false,
   day: Day = Day {},
   other_day: Day = Day {},
@@ -84,17 +86,27 @@ fn Neighbor.covers(self) -> [Int; 3] {
 
 fn Neighbor.left_over(self) -> Int { @could_send() - @covers().sum() }
 
-// This is if it has that many `hands` to be asked for.
-fn Neighbor.most_of(self, hands: Int) -> Int {
-  if @waiting > 0 or @is_done_with_asking { return 0 }
-  if @promised == 0 { hands } else { min(hands, @owes.size - @promised) }
+// Every harvest that a neighbor promises to is Quispe's.
+fn Neighbor.spoken_for(self) -> Int {
+  on_other_day = Neighbor { ..self, promised: 0, waiting: 0, day: @other_day }
+  @recorded + [self, on_other_day].sum(it => it.promised + it.day.elsewhere + it.covers().sum())
 }
 
-fn Neighbor.may_be_asked_for(self) -> Int { @most_of(@left_over()) }
+// This is if it has that many `hands` to be asked for, and that many days are `called_in`.
+fn Neighbor.most_of(self, hands: Int, called_in: Int) -> Int {
+  if @waiting > 0 or @is_done_with_asking { return 0 }
+  if @promised == 0 { hands } else { min(hands, @owes.size - called_in) }
+}
+
+fn Neighbor.may_be_asked_for(self) -> Int { @most_of(@left_over(), @spoken_for()) }
 
 fn Neighbor.is_listed_as_busy(self) -> Bool {
   if @could_send() == 0 { return @is_new() or @waiting > 0 }
-  if @waiting > 0 { @covers()[1] == 0 } else { @most_of(@could_send()) > 0 and @left_over() == 0 }
+  if @waiting > 0 {
+    @covers()[1] == 0
+  } else {
+    @most_of(@could_send(), @promised) > 0 and @left_over() == 0
+  }
 }
 
 fn Neighbor.after_move(self) -> Neighbor {
@@ -108,14 +120,16 @@ fn Neighbor.after_move(self) -> Neighbor {
   }
 }
 
-// Gives the places out one at a time, each to the oldest day still owed, and otherwise in turn.
+// Gives the places out one at a time, each to the oldest owed day that isn't spoken for, and
+// otherwise in turn, starting with those whom Quispe will owe least.
 fn share_out(places: Int, model: [Neighbor]) -> List<Int> {
   var shares = List.filled(model.size, 0)
   for _ in 0..places {
     able = Who.all.map(who => Int(who)).filter(i => shares[i] < model[i].may_be_asked_for())
     next = able.min_by(i => {
-      turn = model[i].promised + shares[i]
-      (model[i].owes.get(turn) else Int.max_value(), turn)
+      it = model[i]
+      day = it.owes.get(it.spoken_for() + shares[i]) else Int.max_value()
+      (day, it.promised + shares[i], max(0, it.spoken_for() - it.owes.size))
     })
 
     if next is some(i) { shares[i] += 1 }
@@ -211,6 +225,11 @@ fn act(edit db: State, harvest_id: Text, edit it: Neighbor, deed: Deed) {
       crews.promise(user, edit db, now(), Seen.of(rival), hands)
       it.day.elsewhere += hands
     }
+    :is_recorded_yesterday(hands) => {
+      id = post(edit db, "quispe", march(0), hands)
+      entries.record(fake_user("quispe"), edit db, now(), id, it.name, hands)
+      it.recorded += hands
+    }
     :keeps_hands(hands) => {
       saved = db.household(it.name)
       change = Edit.of(saved, HouseholdDetails { ..saved, hands })
@@ -259,8 +278,9 @@ fn compare_plan(db: State, harvest_id: Text, need: Int, model: [Neighbor]) {
   expect plan.skipped.map(it => it.name)
     == model.filter(it => it.is_listed_as_busy()).map(it => it.name)
   for i, share in share_out(uncovered, model) {
-    suggested = plan.suggestions.first_where(it => it.name == model[i].name)?.hands
-    expect suggested == if model[i].may_be_asked_for() > 0 { some(share) } else { none }
+    suggested = plan.suggestions.first_where(it => it.name == model[i].name)
+    expect suggested?.hands == if model[i].may_be_asked_for() > 0 { some(share) } else { none }
+    if suggested is some(it) { expect it.spoken_for == min(model[i].spoken_for(), it.owes) }
   }
 
   for other in Other.all {

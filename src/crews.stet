@@ -135,8 +135,8 @@ fn check_fits_counted_day(db: State, user: User, offer: Offer, hands: Int) {
   }
 }
 
-// A promise answers any request, unless it only repeats the promise that stands. Only one that gives
-// all that was asked for leaves the host free to ask for more.
+// A promise answers any request, unless it only repeats the promise that stands. Only one that
+// gives all that was asked for leaves the host free to ask for more.
 fn more_after_promise(earlier: Place?, hands: Hands) -> More {
   place = earlier else return :unasked
   if place.is_unasked_promise() or place.promised() == hands { return place.more }

@@ -1,5 +1,6 @@
 // A host's requests at all of its harvests on one date, which share each household's free hands.
 import time { Date }
+import ./absences
 import ./access
 import ./access { Viewer }
 import ./proofs/walks
@@ -41,7 +42,36 @@ fn finished_helpers(db: State, host: Viewer, host_id: Text) -> Set<Key> {
 fn places_on(db: State, host_id: Text, date: Date) -> List<Row> {
   claim identical(result, hosts_places(db, host_id, date))
 
-  ids = db.harvests.all_with_key(it => it.hosting, (host_id, date)).keys()
+  rows = places_at(db, db.harvests.all_with_key(it => it.hosting, (host_id, date)).keys())
+  proof walks.is_table_filtered(
+    rows,
+    db.places.entries(),
+    row => is_hosted(db, row.0.0, host_id, date),
+  )
+  rows
+}
+
+pub fn places_from(db: State, host_id: Text, first: Date) -> List<Row> {
+  claim identical(result, places_ahead(db, host_id, first))
+
+  ids = db.harvests.all_by(it => it.hosting).under(host_id).from((host_id, first)).keys()
+  rows = places_at(db, ids.sorted())
+  proof walks.is_table_filtered(
+    rows,
+    db.places.entries(),
+    row => is_ahead(db, row.0.0, host_id, first),
+  )
+  rows
+}
+
+fn places_at(db: State, ids: [Text]) -> List<Row> {
+  proved require ids.strictly_sorted((a, b) => a < b)
+  claim result.strictly_sorted((a, b) => a.0 < b.0)
+  claim every row in result { ids.has(row.0.0) and db.places.row(row.0) == row.1 }
+  claim every row in db.places.entries() {
+    if ids.has(row.0.0) { result.has(row) }
+  }
+
   var rows = List<Row>()
   for done, id in ids {
     invariant rows.strictly_sorted((a, b) => a.0 < b.0)
@@ -53,11 +83,6 @@ fn places_on(db: State, host_id: Text, date: Date) -> List<Row> {
     rows.append(db.places.all().under(id).to_list())
   }
 
-  proof walks.is_table_filtered(
-    rows,
-    db.places.entries(),
-    row => is_hosted(db, row.0.0, host_id, date),
-  )
   rows
 }
 
@@ -112,6 +137,18 @@ pub spec fn is_hosted(db: State, harvest_id: Text, host_id: Text, date: Date) ->
     and not harvest.is_called_off
 }
 
+// The places at the host's harvests that are on `first` or later, and aren't called off.
+pub spec fn places_ahead(db: State, host_id: Text, first: Date) -> [Row] {
+  db.places.entries().filter(row => is_ahead(db, row.0.0, host_id, first))
+}
+
+pub spec fn is_ahead(db: State, harvest_id: Text, host_id: Text, first: Date) -> Bool {
+  db.harvests.row(harvest_id) is some(harvest)
+    and harvest.host_id == host_id
+    and harvest.date >= first
+    and not harvest.is_called_off
+}
+
 // Whether the household's entry at this harvest has counted, and so is final.
 pub spec fn has_counted(db: State, harvest_id: Text, id: Text) -> Bool {
   any it in access.saved_entries(db) {
@@ -138,4 +175,27 @@ pub spec fn asked_of(requests: [Row], id: Text) -> Int {
 // A harvest that was posted earlier has a lower id.
 pub spec fn asked_before(requests: [Row], harvest_id: Text, id: Text) -> Int {
   requests.sum(row => if row.0.1 == id and row.0.0 < harvest_id { requested(row.1) } else { 0 })
+}
+
+// The places that a request to this household covers.
+pub spec fn covered_by(db: State, id: Text, row: Row) -> Int {
+  if row.0.1 == id { min(requested(row.1), might_come(db, row.0.0, row.1)) } else { 0 }
+}
+
+// The hands that a household has to spare, if it has yet to answer its request.
+pub spec fn might_come(db: State, harvest_id: Text, place: Place) -> Int {
+  Place { household_id, date, .. } = place
+  is_waiting = place.answer is :asked or (place.answer is :promised and place.more is :asked(_))
+  if is_waiting
+      and not absences.is_busy(db, household_id, date)
+      and not has_counted(db, harvest_id, household_id) {
+    max(0, db.spare_hands(household_id, date) - asked_earlier(db, harvest_id, household_id))
+  } else {
+    0
+  }
+}
+
+spec fn asked_earlier(db: State, harvest_id: Text, id: Text) -> Int {
+  harvest = db.harvests.row(harvest_id) else return 0
+  asked_before(hosts_requests(db, harvest.host_id, harvest.date), harvest_id, id)
 }

@@ -5,7 +5,8 @@ part proofs/lineup
 import time { Date }
 
 // `owes` has the days that they owe the host, oldest first, and `is_owed` counts the host's debt to
-// them. `promised` counts the hands that they've promised to this harvest.
+// them. `promised` counts the hands that they've promised to this harvest, and `spoken_for` all
+// those that the host already has coming from them, here or at its other harvests.
 pub data Neighbor {
   id: Text,
   free_hands: Size,
@@ -13,27 +14,29 @@ pub data Neighbor {
   owes: List<Date> = [],
   is_owed: Size = 0,
   promised: Size = 0,
+  spoken_for: Size = 0,
 }
 
-// A household that has promised hands is only asked for the days that it owes beyond them.
+// A household that has promised hands is only asked for the owed days that aren't spoken for.
 fn Neighbor.hands_to_ask(self) -> Size {
   if @is_busy { return 0 }
-  if @promised == 0 { @free_hands } else { min(@free_hands, max(0, @owes.size - @promised)) }
+  if @promised == 0 { @free_hands } else { min(@free_hands, max(0, @owes.size - @spoken_for)) }
 }
 
 // One person who could come. `turn` is 0 for a household's first, and `repays` is the day that
 // their work would return.
-data Hand { household_id: Text, turn: Int, repays: Date?, is_owed: Size }
+data Hand { household_id: Text, turn: Int, repays: Date?, is_owed: Int }
 
-// The hands that it has promised took its first turns, and so stand for its oldest days.
+// The hands that it has promised took its first turns. Those that are spoken for stand for its
+// oldest days, and any beyond its debt will put the host in debt.
 fn free_hands(neighbor: Neighbor) -> List<Hand> {
   claim are_hands_of(neighbor, result)
 
   List.filled_by(neighbor.hands_to_ask(), i => Hand {
     household_id: neighbor.id,
     turn: neighbor.promised + i,
-    repays: neighbor.owes.get(neighbor.promised + i),
-    is_owed: neighbor.is_owed,
+    repays: neighbor.owes.get(neighbor.spoken_for + i),
+    is_owed: neighbor.is_owed + max(0, neighbor.spoken_for - neighbor.owes.size),
   })
 }
 
@@ -54,13 +57,14 @@ fn line_up(neighbors: [Neighbor]) -> List<Hand> {
   }
 
   // Nobody who is busy is in the line, and no household is asked for a hand that it can't spare.
-  // One that has promised hands is there only to return the days that come after those.
+  // Each returns a day after those that are spoken for, and one that has promised hands is there
+  // only for that.
   claim every hand in result {
     any it in neighbors {
       it.id == hand.household_id
         and not it.is_busy
         and it.promised <= hand.turn < it.promised + it.free_hands
-        and hand.repays == it.owes.get(hand.turn)
+        and hand.repays == it.owes.get(it.spoken_for + hand.turn - it.promised)
         and (it.promised == 0 or hand.repays is not none)
     }
   }
@@ -71,7 +75,7 @@ fn line_up(neighbors: [Neighbor]) -> List<Hand> {
   } else if it.promised == 0 {
     it.free_hands
   } else {
-    min(it.free_hands, max(0, it.owes.size - it.promised))
+    min(it.free_hands, max(0, it.owes.size - it.spoken_for))
   })
 
   // Each of a household's hands stands there just once, and in turn.
@@ -175,16 +179,20 @@ pub spec fn Neighbor.most_to_ask(self) -> Int {
   } else if @promised == 0 {
     @free_hands
   } else {
-    min(@free_hands, max(0, @owes.size - @promised))
+    min(@free_hands, max(0, @owes.size - @spoken_for))
   }
 }
+
+// Hands that are spoken for beyond its debt count as days that the host owes.
+spec fn Neighbor.will_be_owed(self) -> Int { @is_owed + max(0, @spoken_for - @owes.size) }
 
 // Whether `it` should be asked before `other`, when each already has these shares of the places.
 pub spec fn comes_first(it: Neighbor, share: Int, other: Neighbor, other_share: Int) -> Bool {
   (turn, other_turn) = (it.promised + share, other.promised + other_share)
-  (day, other_day) = (it.owes.get(turn), other.owes.get(other_turn))
+  (day, other_day) =
+    (it.owes.get(it.spoken_for + share), other.owes.get(other.spoken_for + other_share))
   if day != other_day { return is_older(day, other_day) }
-  turn < other_turn or (turn == other_turn and it.is_owed < other.is_owed)
+  turn < other_turn or (turn == other_turn and it.will_be_owed() < other.will_be_owed())
 }
 
 // Any day that's owed comes before none.
@@ -203,8 +211,8 @@ spec fn are_hands_of(neighbor: Neighbor, hands: [Hand]) -> Bool {
   hands.size == neighbor.most_to_ask() and every i in 0..hands.size {
     hands[i].household_id == neighbor.id
       and hands[i].turn == neighbor.promised + i
-      and hands[i].repays == neighbor.owes.get(neighbor.promised + i)
-      and hands[i].is_owed == neighbor.is_owed
+      and hands[i].repays == neighbor.owes.get(neighbor.spoken_for + i)
+      and hands[i].is_owed == neighbor.will_be_owed()
   }
 }
 

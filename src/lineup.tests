@@ -42,12 +42,23 @@ test "days from one date are shared out in turn" {
 
 test "a promise uses up a household's first turns, and it's asked only for what it still owes" {
   neighbors = [
-    Neighbor { id: "a", free_hands: 5, owes: april([5, 5]), promised: 1 },
+    Neighbor { id: "a", free_hands: 5, owes: april([5, 5]), promised: 1, spoken_for: 1 },
     Neighbor { id: "b", free_hands: 1, owes: april([5]) },
-    Neighbor { id: "repaid", free_hands: 5, owes: april([1]), promised: 2 },
+    Neighbor { id: "repaid", free_hands: 5, owes: april([1]), promised: 2, spoken_for: 2 },
   ]
   expect plan(1, neighbors) == "b 1, a 0"
   expect plan(9, neighbors) == "b 1, a 1"
+}
+
+test "days that are spoken for aren't called in again, and hands beyond them count as owed" {
+  neighbors = [
+    Neighbor { id: "beyond", free_hands: 3, owes: april([1]), spoken_for: 3 },
+    Neighbor { id: "owed", free_hands: 3, is_owed: 1 },
+    Neighbor { id: "old", free_hands: 3, owes: april([2, 20]), spoken_for: 1 },
+    Neighbor { id: "new", free_hands: 1, owes: april([10]) },
+  ]
+  expect plan(3, neighbors) == "new 1, old 1, owed 1, beyond 0"
+  expect plan(4, neighbors) == "new 1, old 1, owed 1, beyond 1"
 }
 
 expect plan(3, []) == ""

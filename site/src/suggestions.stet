@@ -17,7 +17,7 @@ pub view Suggestions(harvest: ListedHarvest, plan: Plan) {
         if plan.unasked == 0 {
           "You've asked for enough hands. If an answer is slow, you can ask someone else too."
         } else {
-          "The oldest unreturned days come first."
+          "The oldest unreturned days come first, unless they're already spoken for."
         }
       </p>
     </hgroup>
@@ -73,6 +73,9 @@ view SuggestionRow(neighbor: Suggestion, on.ask) {
     <div>
       <strong>{neighbor.name}</strong>
       <small class.credit={neighbor.owes > 0}>{debt_text(neighbor)}</small>
+      if neighbor.spoken_for > 0 {
+        <small>"{words.days(neighbor.spoken_for)} already spoken for"</small>
+      }
       <small>
         {words.dotted([@promise, "{words.hands(neighbor.free_hands)} free", neighbor.phone])}
       </small>

@@ -22,6 +22,7 @@ spec fn are_true_neighbors(
   db: State,
   harvest_id: Text,
   tallies: Map<Text, Tally>,
+  spoken: SpokenFor,
   neighbors: Map<Text, lineup.Neighbor>,
 ) -> Bool {
   harvest = db.harvests.row(harvest_id) else return false
@@ -32,10 +33,11 @@ spec fn are_true_neighbors(
         and it.owes == days_owed(tallies, id)
         and it.is_owed == (tallies.get(id) else Tally {}).we_owe.size
         and it.promised == (db.places.row((harvest_id, id))?.promised() else 0)
+        and it.spoken_for == spoken.get(id)
         and it.free_hands == hands_left(db, harvest_id, id)
-        and it.most_to_ask() == hands_to_spare(db, harvest_id, tallies, id)
+        and it.most_to_ask() == hands_to_spare(db, harvest_id, tallies, spoken, id)
     } else {
-      hands_to_spare(db, harvest_id, tallies, id) == 0
+      hands_to_spare(db, harvest_id, tallies, spoken, id) == 0
     }
   }
 }
@@ -49,6 +51,7 @@ spec fn are_of_neighbors(suggestions: [Suggestion], neighbors: Map<Text, lineup.
       and it.since == other.owes.first()
       and it.is_owed == other.is_owed
       and it.promised == other.promised
+      and it.spoken_for == min(other.spoken_for, other.owes.size)
       and it.free_hands == other.free_hands
   }
 }
@@ -79,13 +82,14 @@ proof fn line_starts_with_oldest_days(
   db: State,
   harvest_id: Text,
   tallies: Map<Text, Tally>,
+  spoken: SpokenFor,
   neighbors: Map<Text, lineup.Neighbor>,
   suggestions: [Suggestion],
 ) {
-  require are_true_neighbors(db, harvest_id, tallies, neighbors)
+  require are_true_neighbors(db, harvest_id, tallies, spoken, neighbors)
   require are_of_neighbors(suggestions, neighbors), are_in_line(suggestions, neighbors)
-  claim starts_with_oldest_days(suggestions, tallies)
-  claim every it in suggestions { is_true_suggestion(db, harvest_id, tallies, it) }
+  claim starts_with_oldest_days(suggestions, tallies, spoken)
+  claim every it in suggestions { is_true_suggestion(db, harvest_id, tallies, spoken, it) }
 }
 
 proof fn debts_are_in_order(db: State, harvest_id: Text, tallies: Map<Text, Tally>) {
