@@ -42,8 +42,9 @@ pub fn HarvestDetails.title(self) -> Text { "{@work.label} at {@field}" }
 // What a secretary proposes to do with someone and a household.
 pub type Step = let_in | take_out
 
-// Where a household stands with a crew. It's `released` if the harvest is called off.
-pub type Answer = promised | asked | declined | released
+// Where a household stands with a crew. It's `released` if the harvest is called off, and
+// `taken_back` if the host has ended its request.
+pub type Answer = promised | asked | declined | released | taken_back
 
 pub type Side = host | helper
 

@@ -16,7 +16,7 @@ import ./main { play }
 import ./people { invited }
 import ./village {
   Family, apply, ask_for, entry_at, household, housemate, person_of, questions_for, march, occasion,
-  offer, post_harvest, record_hands, reply, sign_up, work_for,
+  offer, post_harvest, record_hands, reply, request_to, sign_up, take_back, work_for,
 }
 import ./households
 
@@ -114,6 +114,25 @@ test "no neighbor or secretary can tell of a request for more, whatever becomes 
   })
 }
 
+test "no neighbor or secretary can tell that a request for more was made and taken back"
+    with scenarios {
+  set_time_limit(5m)
+  two_worlds.run(play, worlds => {
+    (quispe, mamani, condori) = (household("quispe"), household("mamani"), household("condori"))
+    work_for(quispe, host: mamani, march(-5), 3)
+    id = post_harvest(quispe, march(6))
+    sign_up(mamani, id, 1)
+    _ = worlds.secretly(
+      owner: quispe.client,
+      outsiders: [copy condori.client, signed_in("admin")],
+      () => {
+        ask_for(quispe, id, mamani, 2)
+        quispe.client.post_call(Server.asking.take_back(request_to(quispe, id, mamani)))
+      },
+    )
+  })
+}
+
 test "neither a neighbor nor the newcomer can tell that a secretary has proposed them"
     with scenarios {
   set_time_limit(5m)
@@ -191,6 +210,8 @@ fn work_together(family: Family, neighbor: Family, admin: scenarios.TestClient) 
   _ = family.client.send(Server.harvests.update(coming, Edit.of(details, details)))
   family.client.send(Server.asking.ask(occasion(family, coming), neighbor.id, 1))
   family.client.send(Server.rescheduling.move(occasion(family, coming), march(6)))
+  ask_for(family, rained_out, neighbor, 1)
+  take_back(family, rained_out, neighbor)
   family.client.send(Server.rescheduling.call_off(occasion(family, rained_out)))
 
   record_hands(family, today, neighbor, 1)

@@ -209,7 +209,7 @@ test "the hands that a debtor has promised stand for its oldest days" {
 }
 
 // Mamani owes Quispe 3 days, and has promised 1 of the 3 hands that Quispe needs on March 5.
-fn one_of_three() -> (Family, Family, Text) {
+pub fn one_of_three() -> (Family, Family, Text) {
   (quispe, mamani) = (household("Quispe"), household("Mamani", hands: 4))
   work_for(quispe, host: mamani, march(-5), 3)
   id = post_harvest(quispe, march(5), hands: 3)
@@ -258,7 +258,7 @@ test "a move asks again for both the promise and the request, and calling off en
     ask_for(quispe, id, mamani, 2)
     seen = occasion(quispe, id)
     (call, in_crew, at_home) = each(
-      (Server.rescheduling.move(seen, march(8)), "Asked for 3", "You're asked"),
+      (Server.rescheduling.move(seen, march(8)), "Asked for 3 Take back", "You're asked"),
       (Server.rescheduling.call_off(seen), "Not needed", "Called off"),
     )
     quispe.client.send(call)

@@ -8,6 +8,7 @@ import server/saved_state { fake_tx }
 import ../share/values { HarvestDetails, HouseholdDetails }
 import ./absences
 import ./asking
+import ./asking { WaitingRequest }
 import ./crews
 import ./crews { Offer }
 import ./entries
@@ -32,6 +33,7 @@ type Deed =
   | promises(Few)
   | declines
   | declines_more
+  | has_request_taken_back
   | is_asked_at(Other, Few)
   | declines_at(Other)
   | promises_elsewhere(Few)
@@ -209,6 +211,18 @@ fn act(edit db: State, harvest_id: Text, edit it: Neighbor, deed: Deed) {
       expect it.promised > 0 and it.waiting > 0
       it = Neighbor { ..it, waiting: 0, is_done_with_asking: true }
     }
+    :has_request_taken_back => {
+      request = WaitingRequest {
+        occasion: Occasion { harvest_id, date },
+        household_id: it.name,
+        promised: it.promised,
+        hands: it.waiting,
+      }
+
+      asking.take_back(fake_user("quispe"), edit db, now(), Seen.of(request))
+      turned_down = if it.promised > 0 { 0 } else { it.waiting }
+      it = Neighbor { ..it, waiting: 0, turned_down, is_done_with_asking: true }
+    }
     :is_asked_at(other, hands) => {
       occasion = Seen.of(Occasion { harvest_id: other_field(db, harvest_id, other), date })
       asking.ask(fake_user("quispe"), edit db, now(), occasion, it.name, hands)
@@ -306,9 +320,10 @@ test "the plan agrees with a plain model, whatever the neighbors do" (
   post_other_fields(edit db)
   for round in rounds {
     for (who, deed) in round {
-      most = model[Int(who)].may_be_asked_for()
+      (most, is_waiting) = (model[Int(who)].may_be_asked_for(), model[Int(who)].waiting > 0)
       was_accepted = is_accepted(edit db, id, edit model[Int(who)], deed)
       if deed is :is_asked(hands) { expect was_accepted == (hands <= most) }
+      if deed is :has_request_taken_back { expect was_accepted == is_waiting }
       compare_plan(db, id, need, model)
     }
 

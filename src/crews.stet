@@ -19,6 +19,7 @@ pub data CrewMember {
   hands: Int,
   answer: Answer,
   more_asked: Int,
+  is_more_taken_back: Bool,
 }
 
 // How the viewer's household stands on the harvest's date. `owes` is its debt to the host, and
@@ -43,6 +44,7 @@ export query of_harvest(user: User, db: State, now: Now, id: Text) -> Crew {
     hands: place.stated_hands(),
     answer: place.answer,
     more_asked: place.more_asked(),
+    is_more_taken_back: place.answer is :promised and place.more is :taken_back,
   })
 
   Crew {

@@ -164,7 +164,7 @@ pub spec fn requested(place: Place) -> Int {
   match place.answer {
     :asked => place.hands + more
     :promised => more
-    :declined | :released => 0
+    :declined | :released | :taken_back => 0
   }
 }
 

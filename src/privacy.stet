@@ -12,6 +12,7 @@ import ./absences
 import ./access
 import ./access { Row, Viewer }
 import ./asking
+import ./asking { WaitingRequest }
 import ./book
 import ./crews
 import ./crews { Offer }
@@ -166,6 +167,7 @@ pub type Mutation =
   | promise(Seen<Offer>, Hands)
   | decline(Seen<Offer>)
   | ask(Seen<Occasion>, Text, Hands)
+  | take_back(Seen<WaitingRequest>)
   | move(Seen<Occasion>, Date)
   | call_off(Seen<Occasion>)
   | record(Text, Text, HandsOrNone)
@@ -197,6 +199,8 @@ pub fn mutations_hide_entries(
       answer_alike(edit db, edit other, it => crews.decline(user, edit it, now, seen))
     :ask(seen, id, hands) =>
       answer_alike(edit db, edit other, it => asking.ask(user, edit it, now, seen, id, hands))
+    :take_back(seen) =>
+      answer_alike(edit db, edit other, it => asking.take_back(user, edit it, now, seen))
     :move(seen, date) =>
       answer_alike(edit db, edit other, it => rescheduling.move(user, edit it, now, seen, date))
     :call_off(seen) =>

@@ -9,6 +9,7 @@ import ../share/values { Hands }
 import ./access
 import ./access { Viewer }
 import ./asking
+import ./asking { WaitingRequest }
 import ./crews
 import ./crews { Offer }
 import ./harvests
@@ -132,6 +133,7 @@ pub type Mutation =
   | decline(Seen<Offer>)
   | decline_more(Seen<Offer>)
   | ask(Seen<Occasion>, Text, Hands)
+  | take_back(Seen<WaitingRequest>)
   | move(Seen<Occasion>, Date)
   | call_off(Seen<Occasion>)
 
@@ -160,6 +162,8 @@ pub fn mutations_hide_requests(
       answer_alike(edit db, edit other, it => crews.decline_more(user, edit it, now, seen))
     :ask(seen, id, hands) =>
       answer_alike(edit db, edit other, it => asking.ask(user, edit it, now, seen, id, hands))
+    :take_back(seen) =>
+      answer_alike(edit db, edit other, it => asking.take_back(user, edit it, now, seen))
     :move(seen, date) =>
       answer_alike(edit db, edit other, it => rescheduling.move(user, edit it, now, seen, date))
     :call_off(seen) =>

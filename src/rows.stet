@@ -72,8 +72,9 @@ pub HarvestIndexes is store.Indexes<Text, Harvest> {
 }
 
 // Whether the host has asked for hands on top of a promise. It's `closed` once the household has
-// answered a request with less than it was asked for, or has backed out.
-pub type More = unasked | asked(Hands) | closed
+// answered a request with less than it was asked for, or has backed out, and `taken_back` if the
+// host has ended the request.
+pub type More = unasked | asked(Hands) | closed | taken_back
 
 // A household's place in a crew. `hands` is how many it promised, or was asked for. The whole
 // village sees that, so a request for more is kept apart in `more`, even once a move has freed the
@@ -90,7 +91,7 @@ pub data Place {
 pub fn Place.promised(self) -> Int {
   // The totals and the rules about them both call this, so only this claim would notice a mistake.
   claim if @answer is :promised { result == @hands }
-  claim if @answer is :asked | :declined | :released { result == 0 }
+  claim if @answer is :asked | :declined | :released | :taken_back { result == 0 }
 
   if @answer is :promised { @hands } else { 0 }
 }
@@ -107,6 +108,16 @@ pub fn Place.stated_hands(self) -> Int {
 
 pub fn Place.more_asked(self) -> Int {
   if @answer is :promised and @more is :asked(hands) { hands } else { 0 }
+}
+
+// The place once the host has taken its waiting request back. As after the household's own no, a
+// later move asks again for the whole of a request, but only for the promise if more was asked.
+pub fn Place.taken_back(self) -> Place {
+  if @answer is :promised {
+    Place { ..self, more: :taken_back }
+  } else {
+    Place { ..self, answer: :taken_back }
+  }
 }
 
 // What's shown of a place once its household's day has counted, and no request can be accepted.

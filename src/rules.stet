@@ -137,12 +137,16 @@ pub fn hosts_stay_out_of_crews(before: State, after: State) -> Bool {
   })
 }
 
-// A host may ask for hands or let them go, but only a household itself promises or declines.
+// A host may ask for hands, take a request back or let hands go, but only a household itself
+// promises or declines.
 pub fn answers_are_own(before: State, after: State, tx: Tx) -> Bool {
   after.places.all_changes(before.places, (key, was, now) => {
     place = now else return false
     if key != (place.harvest_id, place.household_id) { return false }
-    if place.answer is :asked | :released or only_asks_for_more(was, place) {
+    if place.answer is :taken_back and not only_takes_back(was, place) { return false }
+    if place.answer is :asked | :released
+        or only_asks_for_more(was, place)
+        or only_takes_back(was, place) {
       before.harvests.get(place.harvest_id) is some(harvest)
         and acts_for(before, tx, harvest.host_id)
     } else {
@@ -155,7 +159,17 @@ fn only_asks_for_more(was: Place?, now: Place) -> Bool {
   now.answer is :promised and now.more is :asked(_) and was == Place { ..now, more: :unasked }
 }
 
-// So asking never changes what a household has promised.
+// A request was waiting, and nothing else about the place has changed.
+fn only_takes_back(was: Place?, now: Place) -> Bool {
+  earlier = was else return false
+  match earlier.answer {
+    :asked => now == Place { ..earlier, answer: :taken_back }
+    :promised => earlier.more is :asked(_) and now == Place { ..earlier, more: :taken_back }
+    :declined | :released | :taken_back => false
+  }
+}
+
+// So asking, or taking a request back, never changes what a household has promised.
 pub fn promises_stand(before: State, after: State, tx: Tx) -> Bool {
   after.places.all_changes(before.places, (key, was, now) => {
     (harvest_id, household_id) = key

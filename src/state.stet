@@ -110,13 +110,21 @@ pub fn State.put_place(edit self, place: Place) {
 
 // Opens or ends a request for more hands, and leaves the promise as it is.
 pub fn State.set_more(edit self, harvest_id: Text, household_id: Text, more: More) {
+  @put_place(Place { ..@saved_place(harvest_id, household_id), more })
+}
+
+pub fn State.take_request_back(edit self, harvest_id: Text, household_id: Text) {
+  @put_place(@saved_place(harvest_id, household_id).taken_back())
+}
+
+fn State.saved_place(self, harvest_id: Text, household_id: Text) -> Place {
   key = (harvest_id, household_id)
-  place = @places.get(key) else panic("more is only asked on top of a promise")
+  place = @places.get(key) else panic("the caller has found this place")
   if (place.harvest_id, place.household_id) != key or place.date != @harvest(harvest_id).date {
-    panic("a promise is saved under its own key, with its harvest's date")
+    panic("a place is saved under its own key, with its harvest's date")
   }
 
-  @put_place(Place { ..place, more })
+  place
 }
 
 fn State.add_to_totals(edit self, place: Place, hands: Int) {

@@ -259,6 +259,25 @@ test "only the host asks for more, just once, and only the household answers" {
   expect broken_rule(before, "rosa", db => db.put_place(asked)).contains("itself")
 }
 
+test "only the host takes a request back, only while it's waiting, and changes nothing else" {
+  var before = village()
+  (answer, more, is_waiting) = each(
+    (Answer.asked, More.unasked, true),
+    (Answer.promised, More.asked(2), true),
+    (Answer.promised, More.unasked, false),
+    (Answer.declined, More.unasked, false),
+  )
+  set_place(edit before, "pampa", 1, answer)
+  before.set_more("pampa", "mamani", more)
+  ended = (before.places.get(("pampa", "mamani")) else never).taken_back()
+  expect (broken_rule(before, "rosa", db => db.put_place(ended)) == "") == is_waiting
+  expect broken_rule(before, "rosa", db => db.put_place(Place { ..ended, hands: 2 })) != ""
+  expect broken_rule(before, "celia", :admin, db => db.put_place(ended)).contains("itself")
+  if is_waiting {
+    expect broken_rule(before, "mario", db => db.put_place(ended)).contains("itself")
+  }
+}
+
 test "no call-off, move or refusal adds a request for more to the hands that the village sees" {
   var before = village()
   set_place(edit before, "pampa", 1)

@@ -6,6 +6,7 @@ import ../share/values { Hands, HandsOrNone, HarvestDetails, HouseholdDetails, N
 import ./account { joined, signed_in }
 import ./newcomers { Applicant }
 import ./asking
+import ./asking { WaitingRequest }
 import ./crews { Offer }
 import ./entries { ShownEntry }
 import ./harvests { Occasion }
@@ -102,6 +103,23 @@ pub fn sign_up(helper: Family, harvest_id: Text, hands: Hands) {
 
 pub fn ask_for(host: Family, harvest_id: Text, helper: Family, hands: Hands) {
   host.client.send(Server.asking.ask(occasion(host, harvest_id), helper.id, hands))
+}
+
+// The request to `helper`, as the host sees it.
+pub fn request_to(host: Family, harvest_id: Text, helper: Family) -> Seen<WaitingRequest> {
+  members = host.client.send(Server.crews.of_harvest(harvest_id)).members
+  it = members.first_where(member => member.household_id == helper.id) else never
+  (promised, hands) = if it.answer is :promised { (it.hands, it.more_asked) } else { (0, it.hands) }
+  Seen.of(WaitingRequest {
+    occasion: occasion(host, harvest_id).value,
+    household_id: helper.id,
+    promised,
+    hands,
+  })
+}
+
+pub fn take_back(host: Family, harvest_id: Text, helper: Family) {
+  host.client.send(Server.asking.take_back(request_to(host, harvest_id, helper)))
 }
 
 pub fn record_hands(host: Family, harvest_id: Text, helper: Family, hands: HandsOrNone) {

@@ -1,10 +1,13 @@
 // One harvest and its crew.
 import avatar { Avatar }
+import calls
 import locale
+import widgets/dialog
 import ../../src/asking
+import ../../src/asking { WaitingRequest }
 import ../../src/crews { Crew, CrewMember }
 import ../../src/entries
-import ../../src/harvests { ListedHarvest }
+import ../../src/harvests { ListedHarvest, Occasion }
 import ./attendance { Attendance }
 import ./harvest_parts { CrewMeter }
 import ./layout { Shell }
@@ -65,24 +68,62 @@ view CrewList(crew: Crew) {
       <p class="muted">"Nobody has signed up."</p>
     } else {
       <ul class="list">
-        for member in crew.members { <CrewRow member={member}/> }
+        for member in crew.members { <CrewRow harvest={crew.harvest} member={member}/> }
       </ul>
     }
   </section>
 }
 
-view CrewRow(member: CrewMember) {
+view CrewRow(harvest: ListedHarvest, member: CrewMember) {
+  live is_waiting = member.answer is :asked or member.more_asked > 0
+
   <li>
     <Avatar name={member.name}/>
     <div>
       {member.name}
       if member.more_asked > 0 { <small>"Asked for {member.more_asked} more"</small> }
+      if member.is_more_taken_back {
+        <small>"{harvest.host} took back its request for more"</small>
+      }
+      if member.answer is :taken_back { <small>"{harvest.host} took its request back"</small> }
     </div>
     match member.answer {
       :promised => <span class="badge success">"Promised {member.hands}"</span>
       :asked => <span class="badge warning">"Asked for {member.hands}"</span>
       :declined => <span class="badge">"Can't come"</span>
       :released => <span class="badge">"Not needed"</span>
+      :taken_back => <span class="badge">"No longer asked"</span>
+    }
+    if @is_waiting and harvest.is_ours and harvest.stage is :coming | :today {
+      <TakeBackButton harvest={harvest} member={member}/>
     }
   </li>
+}
+
+view TakeBackButton(harvest: ListedHarvest, member: CrewMember) {
+  live is_for_more = member.more_asked > 0
+  live decision = calls.deciding_on(WaitingRequest {
+    occasion: Occasion { harvest_id: harvest.id, date: harvest.date },
+    household_id: member.household_id,
+    promised: if @is_for_more { member.hands } else { 0 },
+    hands: if @is_for_more { member.more_asked } else { member.hands },
+  })
+
+  <button
+    class="small"
+    aria-label="Take back the request to {member.name}"
+    on.click={
+      detail = "You won't be able to ask them again for this harvest. They may still offer hands."
+      if await dialog.confirm(
+        "Take back your request to {member.name}?",
+        detail,
+        accept: "Take it back",
+        decline: "Keep asking",
+      ) {
+        await Server.asking.take_back(@decision.seen)
+      }
+    }
+  >
+    "Take back"
+  </button>
 }
