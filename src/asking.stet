@@ -312,7 +312,7 @@ fn suggestion(db: State, other: lineup.Neighbor, hands: Int) -> Suggestion {
   }
 }
 
-// Asking doesn't hold a place, or keep the neighbor from promising its hands anywhere.
+// Asking may keep places for the neighbor, but doesn't stop it from promising its hands anywhere.
 export mutation ask(
   user: User,
   edit db: State,

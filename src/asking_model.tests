@@ -61,6 +61,7 @@ data Neighbor {
   promised: Int = 0,
   waiting: Int = 0,
   turned_down: Int = 0,
+  shown: Int = 0,  // The number that the village sees it has promised, or was asked for.
   recorded: Int = 0,
   is_done_with_asking: Bool = false,
   day: Day = Day {},
@@ -70,6 +71,13 @@ data Neighbor {
 fn Neighbor.could_send(self) -> Int {
   if @day.own_harvest is not none or @day.absence is not none { return 0 }
   @hands - @promised - @day.elsewhere
+}
+
+// Both of the harvest's dates are far enough off for places to be kept.
+fn Neighbor.keeps(self) -> Int { min(@seen_asked(), @could_send()) }
+
+fn Neighbor.seen_asked(self) -> Int {
+  if @promised == 0 and @waiting > 0 { @shown } else { 0 }
 }
 
 fn Neighbor.is_new(self) -> Bool { @promised + @waiting + @turned_down == 0 }
@@ -120,6 +128,15 @@ fn Neighbor.after_move(self) -> Neighbor {
     day: @other_day,
     other_day: @day,
   }
+}
+
+fn may_promise(need: Int, model: [Neighbor], it: Neighbor, hands: Int) -> Bool {
+  others = model.filter(other => other.name != it.name)
+  left = need - others.sum(other => other.promised)
+  hands <= min(left, it.hands - it.day.elsewhere)
+    and (hands <= it.promised
+      or hands <= it.seen_asked()
+      or hands <= left - others.sum(other => other.keeps()))
 }
 
 // Gives the places out one at a time, each to the oldest owed day that isn't spoken for, and
@@ -192,13 +209,14 @@ fn act(edit db: State, harvest_id: Text, edit it: Neighbor, deed: Deed) {
     :is_asked(hands) => {
       occasion = Seen.of(Occasion { harvest_id, date })
       asking.ask(fake_user("quispe"), edit db, now(), occasion, it.name, hands)
+      if it.is_new() { it.shown = hands }
       it.waiting = hands
     }
     :promises(hands) => {
       crews.promise(user, edit db, now(), offer, hands)
       if hands != it.promised {
         if it.waiting > 0 { it.is_done_with_asking = hands < it.promised + it.waiting }
-        it = Neighbor { ..it, promised: hands, waiting: 0, turned_down: 0 }
+        it = Neighbor { ..it, promised: hands, shown: hands, waiting: 0, turned_down: 0 }
       }
     }
     :declines => {
@@ -321,8 +339,10 @@ test "the plan agrees with a plain model, whatever the neighbors do" (
   for round in rounds {
     for (who, deed) in round {
       (most, is_waiting) = (model[Int(who)].may_be_asked_for(), model[Int(who)].waiting > 0)
+      is_allowed = deed is :promises(hands) and may_promise(need, model, model[Int(who)], hands)
       was_accepted = is_accepted(edit db, id, edit model[Int(who)], deed)
       if deed is :is_asked(hands) { expect was_accepted == (hands <= most) }
+      if deed is :promises(_) { expect was_accepted == is_allowed }
       if deed is :has_request_taken_back { expect was_accepted == is_waiting }
       compare_plan(db, id, need, model)
     }

@@ -9,6 +9,7 @@ import ./book
 import ./calendar
 import ./harvests
 import ./harvests { ListedHarvest }
+import ./kept_places
 import ./rows { Harvest, More, Place }
 import ./rules { crews_are_in_place }
 import ./state { State }
@@ -100,26 +101,37 @@ export mutation promise(user: User, edit db: State, now: Now, seen: Seen<Offer>,
   offer = check_offer(db, user, now, seen)
   check_fits_counted_day(db, user, offer, hands)
   Offer { harvest_id, date, .. } = offer
-  more = more_after_promise(db.places.get((harvest_id, household_id)), hands)
+  earlier = db.places.get((harvest_id, household_id))
+  more = more_after_promise(earlier, hands)
+  kept = kept_places.for_others(db, harvest_id, household_id, calendar.today(now))
+  room = kept_places.room_for(earlier, db.open_places(harvest_id), kept)
 
   // A refusal below undoes this.
   db.put_place(Place { harvest_id, household_id, date, hands, answer: :promised, more })
   check_household_has(hands, left: db.free_hands(household_id, date))
   check_crew_takes(hands, left: db.open_places(harvest_id))
+  check_leaves_kept_places(offer, hands, room)
 }
 
 // A neighbor who sees how things stand may promise any hands that it has, if the crew has room.
+// Beyond what it's asked for, it has to leave the places that are kept for others.
 // Once its day has counted, it may only take back hands that didn't work.
 spec fn may_promise(db: State, user: User, now: Moment, offer: Offer, hands: Int) -> Bool {
   harvest = db.harvests.row(offer.harvest_id) else return false
   own_id = db.residents.row(user.id)?.household_id else return false
   promised = db.places.row((offer.harvest_id, own_id))?.promised() else 0
+  open = harvest.details.hands - (db.crew_sizes.row(offer.harvest_id) else 0)
+  kept = kept_places.kept_for_others(db, offer.harvest_id, own_id, calendar.today(now))
+  is_asked_for = db.places.row((offer.harvest_id, own_id)) is some(place)
+    and place.answer is :asked
+    and hands <= place.hands
   own_id != harvest.host_id
     and not harvest.is_called_off
     and harvest.date >= calendar.today(now)
     and (offer.date, offer.promised) == (harvest.date, promised)
     and hands - promised <= db.spare_hands(own_id, harvest.date)
-    and hands - promised <= harvest.details.hands - (db.crew_sizes.row(offer.harvest_id) else 0)
+    and hands - promised <= open
+    and (hands <= promised or is_asked_for or hands - promised <= open - kept)
     and if access.counted_at(db, (offer.harvest_id, own_id)) is some(worked) {
       hands == promised or worked <= hands < promised
     }
@@ -160,6 +172,15 @@ fn check_crew_takes(hands: Hands, left: Int) {
   most = hands + left
   if most <= 0 { fail calls.invalid("That crew is already full.") }
   fail calls.invalid("That crew has room for only {most} of your hands.")
+}
+
+fn check_leaves_kept_places(offer: Offer, hands: Hands, room: Int) {
+  if hands <= offer.promised + max(0, room) { return }
+  why = "kept for households that the host has asked, through {calendar.in_words(kept_places.last_day(offer.date))}"
+  if room <= 0 { fail calls.invalid("That crew's open places are {why}.") }
+  fail calls.invalid(
+    "That crew has room for only {offer.promised + room} of your hands. Its other places are {why}."
+  )
 }
 
 // Turns down the host's request, or takes back a promise.

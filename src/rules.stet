@@ -5,6 +5,7 @@ import server/saved_state { Tx }
 import ../share/values { Answer, Step }
 import ./access
 import ./calendar
+import ./kept_places
 import ./roles { Role }
 import ./rows { Place }
 import ./state { State }
@@ -260,6 +261,19 @@ pub fn crews_fit_harvests(before: State, after: State) -> Bool {
   })
 
   new_hands_fit and old_hands_fit
+}
+
+// A promise may rise to what its waiting request asked for. Beyond that, it has to leave open all
+// the places that were kept for others.
+pub fn promises_leave_kept_places(before: State, after: State, tx: Tx) -> Bool {
+  after.places.all_changes(before.places, (key, was, now) => {
+    (harvest_id, household_id) = key
+    hands = now?.promised() else 0
+    if hands <= (was?.promised() else 0) { return true }
+    if was is some(request) and request.answer is :asked and hands <= request.hands { return true }
+    kept = kept_places.for_others(before, harvest_id, household_id, calendar.today(tx.now))
+    kept == 0 or kept <= after.open_places(harvest_id)
+  })
 }
 
 pub fn totals_add_up(before: State, after: State) -> Bool {

@@ -279,6 +279,12 @@ pub State is saved_state.Stored {
     )
     proved require kept_crews
 
+    kept_places = tx.keeps_rule(
+      "no household takes a place that's kept for another, beyond what it was asked for",
+      rules.promises_leave_kept_places(before, after, tx),
+    )
+    proved require kept_places
+
     kept_words = tx.keeps_rule(
       "nobody confirms for another household, or for both",
       all_entries(

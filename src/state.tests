@@ -325,6 +325,28 @@ test "no crew has more hands than its host asked for" {
   expect broken_rule(before, "rosa", db => db.crew_sizes.remove("pampa")).contains("sums")
 }
 
+test "no household takes a place that's kept for another, beyond what it was asked for" {
+  (day, is_kept) = each((12, true), (11, false))
+  date = harvest_day.with_day(day)
+  var before = village()
+  set_harvest(edit before, "pampa", 4, date)
+  before.put_place(Place {
+    harvest_id: "pampa",
+    household_id: "condori",
+    date,
+    hands: 3,
+    answer: :asked,
+  })
+
+  (own, allowed) =
+    each((none, 1), (some(Answer.asked), 2), (some(Answer.promised), 2), (some(Answer.declined), 1))
+  if own is some(answer) { set_place(edit before, "pampa", 2, answer, date) }
+  hands = each(1, 2, 3)
+  expect broken_rule(before, "mario", db => set_place(edit db, "pampa", hands, :promised, date))
+      .contains("kept for another")
+    == (is_kept and hands > allowed)
+}
+
 test "a promise is for its harvest's date" {
   (later, wrong_date) = (harvest_day.with_day(20), "harvest's date")
   var before = village()
