@@ -24,11 +24,15 @@ pub data CrewMember {
 }
 
 // How the viewer's household stands on the harvest's date. `owes` is its debt to the host, and
-// `worked` is the hands in its entry here, once that has counted.
-pub data OurDay { free_hands: Int, owes: Int, why_busy: Text?, worked: Int? }
+// `worked` is the hands in its entry here, once that has counted. `room` is how many more of its
+// hands the crew would take.
+pub data OurDay { free_hands: Int, room: Int, owes: Int, why_busy: Text?, worked: Int? }
+
+// The open places that are kept for households that have been asked, and the last day of that.
+pub data Kept { places: Int, through: Date }
 
 // `our_day` is none for the host, and for a secretary who has no household.
-pub data Crew { harvest: ListedHarvest, members: List<CrewMember>, our_day: OurDay? }
+pub data Crew { harvest: ListedHarvest, members: List<CrewMember>, kept: Kept?, our_day: OurDay? }
 
 export query of_harvest(user: User, db: State, now: Now, id: Text) -> Crew {
   viewer = access.viewer(db, user)
@@ -48,18 +52,26 @@ export query of_harvest(user: User, db: State, now: Now, id: Text) -> Crew {
     is_more_taken_back: place.answer is :promised and place.more is :taken_back,
   })
 
+  today = calendar.today(now)
+  kept = min(db.open_places(id), kept_places.for_others(db, id, none, today))
   Crew {
     harvest: harvests.listed(db, viewer, now, id),
     members: members.sorted_by(member => (Int(member.answer), member.name[..])),
-    our_day: our_day(db, viewer, id, harvest),
+    kept: if kept > 0 {
+      Kept { places: kept, through: kept_places.last_day(harvest.date) }
+    } else {
+      none
+    },
+    our_day: our_day(db, viewer, today, id, harvest),
   }
 }
 
-fn our_day(db: State, viewer: Viewer, id: Text, harvest: Harvest) -> OurDay? {
+fn our_day(db: State, viewer: Viewer, today: Date, id: Text, harvest: Harvest) -> OurDay? {
   own_id = try viewer.household_id
   if own_id == harvest.host_id { return none }
   OurDay {
     free_hands: db.free_hands(own_id, harvest.date),
+    room: kept_places.room_for(db, id, own_id, today),
     owes: book.tallies(db, viewer).get(harvest.host_id)?.we_owe.size else 0,
     why_busy: absences.why_busy(db, own_id, harvest.date),
     worked: access.hands_worked(db, viewer, id, own_id),
@@ -101,10 +113,8 @@ export mutation promise(user: User, edit db: State, now: Now, seen: Seen<Offer>,
   offer = check_offer(db, user, now, seen)
   check_fits_counted_day(db, user, offer, hands)
   Offer { harvest_id, date, .. } = offer
-  earlier = db.places.get((harvest_id, household_id))
-  more = more_after_promise(earlier, hands)
-  kept = kept_places.for_others(db, harvest_id, household_id, calendar.today(now))
-  room = kept_places.room_for(earlier, db.open_places(harvest_id), kept)
+  more = more_after_promise(db.places.get((harvest_id, household_id)), hands)
+  room = kept_places.room_for(db, harvest_id, household_id, calendar.today(now))
 
   // A refusal below undoes this.
   db.put_place(Place { harvest_id, household_id, date, hands, answer: :promised, more })
@@ -175,9 +185,9 @@ fn check_crew_takes(hands: Hands, left: Int) {
 }
 
 fn check_leaves_kept_places(offer: Offer, hands: Hands, room: Int) {
-  if hands <= offer.promised + max(0, room) { return }
+  if hands <= offer.promised + room { return }
   why = "kept for households that the host has asked, through {calendar.in_words(kept_places.last_day(offer.date))}"
-  if room <= 0 { fail calls.invalid("That crew's open places are {why}.") }
+  if room == 0 { fail calls.invalid("That crew's open places are {why}.") }
   fail calls.invalid(
     "That crew has room for only {offer.promised + room} of your hands. Its other places are {why}."
   )

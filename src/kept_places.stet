@@ -32,10 +32,11 @@ fn kept_by(db: State, place: Place, today: Date) -> Int {
   min(hands, db.free_hands(household_id, date))
 }
 
-// How many hands a household may add to the crew, if it has them. `own` is its place there.
-pub fn room_for(own: Place?, open_places: Int, kept_for_others: Int) -> Int {
+// How many hands a household may add to the crew, if it has them.
+pub fn room_for(db: State, harvest_id: Text, own_id: Text, today: Date) -> Int {
+  (own, open) = (db.places.get((harvest_id, own_id)), db.open_places(harvest_id))
   asked = if own is some(place) and place.answer is :asked { place.hands } else { 0 }
-  min(open_places, max(asked, open_places - kept_for_others))
+  max(0, min(open, max(asked, open - for_others(db, harvest_id, own_id, today))))
 }
 
 // ## What the claims mean

@@ -1,5 +1,5 @@
 import tasks
-import test_tabs
+import test_tabs { css }
 import server/scenarios
 import ../share/values { Hands }
 import ./absences
@@ -7,8 +7,8 @@ import ./crews
 import ./main { play }
 import ./rescheduling
 import ./village {
-  Family, ask_for, four_households, march, occasion, offer, post_harvest, sign_up, take_back,
-  work_for,
+  Family, ask_for, four_households, march, occasion, offer, post_harvest, secretary, sign_up,
+  take_back, work_for,
 }
 
 with scenarios, test_tabs
@@ -26,6 +26,10 @@ fn asked_for_three(need: Hands) -> Scene {
 const kept_through = "kept for households that the host has asked, through March 4."
 const all_kept = "That crew's open places are {kept_through}"
 
+fn kept_shown(client: scenarios.TestClient, id: Text) -> List<Text> {
+  client.open_tab("/harvests/{id}").texts(css("#kept"))
+}
+
 // It's refused one more than `hands` because of the kept places, and then promises that many.
 fn promises_at_most(family: Family, id: Text, hands: Hands) {
   expect sign_up(family, id, hands + 1) fails e and e.message.contains("Its other places are kept")
@@ -34,13 +38,19 @@ fn promises_at_most(family: Family, id: Text, hands: Hands) {
 
 test "others may take only the places that aren't kept, until the request is answered" {
   play(() => {
-    Scene { condori, huanca, mamani, id, .. } = asked_for_three(need: 4)
+    Scene { condori, huanca, mamani, quispe, id } = asked_for_three(need: 4)
+    for client in [huanca.client, mamani.client, quispe.client, secretary()] {
+      expect kept_shown(client, id)
+        == ["3 open places are kept for those who have been asked, through Mar 4, 2027."]
+    }
+
     expect sign_up(huanca, id, 2) fails e
       and e.message
         == "That crew has room for only 1 of your hands. Its other places are {kept_through}"
     sign_up(huanca, id, 1)
     expect sign_up(huanca, id, 2) fails e and e.message == all_kept
     sign_up(mamani, id, 2)
+    expect kept_shown(condori.client, id) == []
     sign_up(condori, id, 1)
   })
 }
@@ -55,6 +65,7 @@ test "places are kept through a restart, until the day before the harvest begins
     scenarios.wait(midnight - 30s - Clock.now())
     expect sign_up(huanca, id, 1) fails e and e.message == all_kept
     scenarios.wait(midnight - Clock.now())
+    expect kept_shown(huanca.client, id) == []
     sign_up(huanca, id, 3)
   })
 }
@@ -103,8 +114,11 @@ test "a request for more keeps no places, and after a move just the number that 
     ask_for(quispe, id, mamani, 2)
     if each(false, true) {
       quispe.client.send(Server.rescheduling.move(occasion(quispe, id), march(9)))
+      expect kept_shown(huanca.client, id)
+        == ["1 open place is kept for those who have been asked, through Mar 7, 2027."]
       promises_at_most(huanca, id, 2)
     } else {
+      expect kept_shown(huanca.client, id) == []
       sign_up(huanca, id, 2)
     }
   })
@@ -130,5 +144,37 @@ test "of two neighbors who go for the one place that isn't kept, just one gets i
     })
 
     sign_up(mamani, id, 3)
+  })
+}
+
+test "the page offers a household just the places that it may take, and says why" {
+  play(() => {
+    Scene { condori, huanca, mamani, quispe, id } = asked_for_three(need: 3)
+    ask_for(quispe, id, huanca, 1)
+    unasked = condori.client.open_tab("/harvests/{id}")
+    expect unasked.has_text(css("#kept"), "3 open places")
+    expect unasked.is_visible("The open places are kept for households that Quispe has asked.")
+    expect unasked.count(css("#sign-up button")) == 0
+    own = mamani.client.open_tab("/harvests/{id}")
+    expect own.value("Hands") == "3" and own.count(css("#sign-up .alert")) == 0
+
+    asked = huanca.client.open_tab("/harvests/{id}")
+    expect asked.is_visible(
+      "There's room for 1 more of your hands. The other open places are kept."
+    )
+    asked.click("Sign up")
+    expect asked.is_visible("You've promised 1 hand")
+      and asked.has_text(css("#kept"), "2 open places")
+  })
+}
+
+test "a harvest is no chance to return a day while its open places are all kept for others" {
+  play(() => {
+    (need, chances) = each((3, 0), (4, 1))
+    Scene { huanca, quispe, .. } = asked_for_three(need)
+    work_for(quispe, host: huanca, march(-5), 1)
+    expect huanca.client.open_tab("/").count(css("#chances a")) == chances
+    scenarios.wait(96h)
+    expect huanca.client.open_tab("/").count(css("#chances a")) == 1
   })
 }

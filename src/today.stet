@@ -11,6 +11,7 @@ import ./entries
 import ./entries { ShownEntry }
 import ./harvests
 import ./harvests { ListedHarvest }
+import ./kept_places
 import ./proposals
 import ./proposals { Question }
 import ./rows { Place }
@@ -33,13 +34,15 @@ pub data Overview {
 export query overview(user: User, db: State, now: Now) -> Overview? {
   viewer = try access.find_viewer(db, user)
   (own_id, date) = (try viewer.household_id, calendar.today(now))
+  (balances, ahead) = (book.balances(db, viewer), harvests_ahead(db, viewer, now))
   sort_out(db, viewer, Affairs {
     own_id,
     date,
-    balances: book.balances(db, viewer),
+    openings: openings(db, own_id, date, could_repay_at(db, own_id, balances, ahead)),
+    balances,
     questions: proposals.questions(db, user),
     entries: access.own_entries(db, viewer),
-    ahead: harvests_ahead(db, viewer, now),
+    ahead,
     hosted: hosted_harvests(db, viewer, now, own_id),
   })
 }
@@ -52,10 +55,30 @@ data Affairs {
   questions: List<Question>,
   entries: List<Entry>,
   ahead: List<ListedHarvest>,
+  openings: List<Opening>,
   hosted: List<Hosted>,
 }
 
 pub data Hosted { harvest: ListedHarvest, crew: List<Place> }
+
+// `places` are those that are neither promised nor kept for other households.
+pub data Opening { harvest: ListedHarvest, places: Int }
+
+pub fn could_repay_at(
+  db: State,
+  own_id: Text,
+  balances: [Balance],
+  ahead: [ListedHarvest],
+) -> List<ListedHarvest> {
+  ahead.filter(it => could_join(db, own_id, it) and is_owed(balances, it.host_id))
+}
+
+pub fn openings(db: State, own_id: Text, today: Date, listed: [ListedHarvest]) -> List<Opening> {
+  listed.map(harvest => Opening {
+    harvest,
+    places: kept_places.room_for(db, harvest.id, own_id, today),
+  })
+}
 
 pub fn harvests_ahead(db: State, viewer: Viewer, now: Moment) -> List<ListedHarvest> {
   ids = db.harvests.all_by(it => it.date).from(calendar.today(now)).keys()
@@ -86,9 +109,9 @@ fn sort_out(db: State, viewer: Viewer, affairs: Affairs) -> Overview {
     to_record: hosted.filter(it => needs_roll_call(it, recorded, date)).map(it => it.harvest),
     asked: ahead.filter(needs_our_answer),
     coming: ahead.filter(is_on_our_calendar),
-    chances: ahead.filter(
-      it => could_join(db, own_id, it) and not finished.has(it.id) and is_owed(balances, it.host_id)
-    ),
+    chances: affairs.openings
+      .filter(it => it.places > 0 and not finished.has(it.harvest.id))
+      .map(it => it.harvest),
   }
 }
 

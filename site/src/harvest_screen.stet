@@ -64,6 +64,12 @@ view CrewList(crew: Crew) {
   <section class="card stack" id="crew">
     <h2>"The crew"</h2>
     <div class="large"><CrewMeter harvest={crew.harvest}/></div>
+    if crew.kept is some(kept) {
+      <p id="kept" class="muted">
+        "{kept.places.with_noun("open place is", "open places are")} kept for those who have been "
+        "asked, through {words.date(kept.through)}."
+      </p>
+    }
     if crew.members.is_empty() {
       <p class="muted">"Nobody has signed up."</p>
     } else {

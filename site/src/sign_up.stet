@@ -21,7 +21,7 @@ pub view SignUp(harvest: ListedHarvest, day: OurDay) {
   live on_offer = if day.worked is some(worked) {
     if worked < @promised { max(1, worked) } else { 0 }
   } else {
-    min(day.free_hands, @open_places) + @promised
+    min(day.free_hands, day.room) + @promised
   }
 
   live may_decline = @is_asked or (@is_promised and (day.worked else 0) == 0)
@@ -49,6 +49,15 @@ pub view SignUp(harvest: ListedHarvest, day: OurDay) {
     }
     if day.worked is not none {
       <p class="alert">"Your day here is confirmed, so no more of your hands can be counted."</p>
+    }
+    if day.room < @open_places {
+      <p class="alert">
+        if day.room == 0 {
+          "The open places are kept for households that {harvest.host} has asked."
+        } else {
+          "There's room for {day.room} more of your hands. The other open places are kept."
+        }
+      </p>
     }
     if day.owes > 0 {
       <a class="debt" href="/book/{harvest.host_id}">
