@@ -54,14 +54,29 @@ fn places_on(db: State, host_id: Text, date: Date) -> List<Row> {
 pub fn places_from(db: State, host_id: Text, first: Date) -> List<Row> {
   claim identical(result, places_ahead(db, host_id, first))
 
-  ids = db.harvests.all_by(it => it.hosting).under(host_id).from((host_id, first)).keys()
-  rows = places_at(db, ids.sorted())
+  rows = places_at(db, harvests_from(db, host_id, first))
   proof walks.is_table_filtered(
     rows,
     db.places.entries(),
     row => is_ahead(db, row.0.0, host_id, first),
   )
   rows
+}
+
+fn harvests_from(db: State, host_id: Text, first: Date) -> List<Text> {
+  claim result.strictly_sorted((a, b) => a < b)
+  claim every id: Text { result.has(id) == is_ahead(db, id, host_id, first) }
+
+  hosted = db.harvests.all_by(it => it.hosting).under(host_id).keys()
+  prove every id: Text { hosted.has(id) or not is_ahead(db, id, host_id, first) }
+  coming = hosted.filter(
+    id => db.harvests.get(id) is some(it)
+      and it.host_id == host_id
+      and it.date >= first
+      and not it.is_called_off
+  )
+  prove every id: Text { coming.has(id) == is_ahead(db, id, host_id, first) }
+  Set.of(coming).keys().sorted()
 }
 
 fn places_at(db: State, ids: [Text]) -> List<Row> {
@@ -110,7 +125,7 @@ pub spec fn is_true_day(day: HostsDay, db: State, harvest: Harvest) -> Bool {
     and identical(day.requests, hosts_requests(db, harvest.host_id, harvest.date))
 }
 
-spec fn are_finished(db: State, host_id: Text, finished: Set<Key>) -> Bool {
+pub spec fn are_finished(db: State, host_id: Text, finished: Set<Key>) -> Bool {
   every key: Key {
     if db.harvests.row(key.0)?.host_id == host_id {
       finished.has(key) == has_counted(db, key.0, key.1)

@@ -44,11 +44,15 @@ pub fn room_for(db: State, harvest_id: Text, own_id: Text, today: Date) -> Int {
 pub spec fn kept_for_others(db: State, harvest_id: Text, own_id: Text?, today: Date) -> Int {
   db.places.entries()
     .filter(row => row.0.0 == harvest_id)
-    .sum(row => if own_id == row.1.household_id { 0 } else { keeps(db, row.1, today) })
+    .sum(row => keeps_from(db, row.1, own_id, today))
+}
+
+pub spec fn keeps_from(db: State, place: Place, own_id: Text?, today: Date) -> Int {
+  if own_id == place.household_id { 0 } else { keeps(db, place, today) }
 }
 
 // Keeping ends when the day before the harvest begins.
-pub spec fn keeps(db: State, place: Place, today: Date) -> Int {
+spec fn keeps(db: State, place: Place, today: Date) -> Int {
   if place.answer is :asked
       and today.day_number() < place.date.day_number() - 1
       and not absences.is_busy(db, place.household_id, place.date) {

@@ -14,6 +14,7 @@ import ./access { Row, Viewer }
 import ./asking
 import ./asking { WaitingRequest }
 import ./book
+import ./calendar
 import ./crews
 import ./crews { Offer }
 import ./desk
@@ -77,7 +78,8 @@ pub fn reply_alike<T, E>(
 
 // ## Queries
 
-// Every query that reads the State for a villager. Add a case for each new one.
+// Every query that reads the State for a villager, but for the overview. Add a case for each new
+// one.
 pub type Query =
   | days_away
   | plan(Text)
@@ -89,7 +91,6 @@ pub type Query =
   | all_households
   | own_household
   | standing
-  | overview
 
 pub fn queries_hide_entries(
   user: User,
@@ -123,8 +124,44 @@ pub fn queries_hide_entries(
     :all_households => reply_alike(db, other, it => households.list(user, it))
     :own_household => reply_alike(db, other, it => households.ours(user, it))
     :standing => reply_alike(db, other, it => newcomers.standing(user, it))
-    :overview => reply_alike(db, other, it => today.overview(user, it, now))
   }
+}
+
+pub fn overview_hides_entries(user: User, db: State, other: State, now: Now) -> ProofOnly<Bool>
+    fails nothing {
+  proved require look_alike(user, db, other)
+  claim result
+
+  if access.find_viewer(db, user) is some(viewer) and viewer.household_id is some(own_id) {
+    proof same_own_entries(db, other, viewer)
+    prove every key: (Text, Text) {
+      access.sees_counted(db, viewer, key) == access.sees_counted(other, viewer, key)
+    }
+
+    (ahead, other_ahead) =
+      (today.harvests_ahead(db, viewer, now), today.harvests_ahead(other, viewer, now))
+    prove ahead.size == other_ahead.size
+    prove every i in 0..ahead.size { ahead[i] == other_ahead[i] }
+    prove identical(ahead, other_ahead)
+    (balances, other_balances) = (book.balances(db, viewer), book.balances(other, viewer))
+    prove identical(balances, other_balances)
+    date = calendar.today(now)
+    listed = today.could_repay_at(db, own_id, balances, ahead)
+    other_listed = today.could_repay_at(other, own_id, other_balances, other_ahead)
+    prove identical(listed, other_listed)
+    (openings, other_openings) =
+      (today.openings(db, own_id, date, listed), today.openings(other, own_id, date, other_listed))
+    prove openings.size == other_openings.size
+    prove every i in 0..openings.size { openings[i] == other_openings[i] }
+    prove identical(openings, other_openings)
+    hosted = today.hosted_harvests(db, viewer, now, own_id)
+    other_hosted = today.hosted_harvests(other, viewer, now, own_id)
+    prove hosted.size == other_hosted.size
+    prove every i in 0..hosted.size { hosted[i] == other_hosted[i] }
+    prove identical(hosted, other_hosted)
+  }
+
+  reply_alike(db, other, it => today.overview(user, it, now))
 }
 
 // The desk shows nothing of any entry but those that `access.open_entries` gives it, which are

@@ -10,11 +10,14 @@ import ./access
 import ./access { Viewer }
 import ./asking
 import ./asking { WaitingRequest }
+import ./book
+import ./calendar
 import ./crews
 import ./crews { Offer }
 import ./harvests
 import ./harvests { Occasion }
 import ./hosts_day
+import ./kept_places
 import ./privacy { answer_alike, reply_alike }
 import ./proofs/walks
 import ./rescheduling
@@ -59,6 +62,8 @@ pub fn crew_hides_requests(
 
   if access.find_viewer(db, user) is some(viewer) {
     proof same_crews(db, other, viewer)
+    proof same_kept_places(db, other, viewer, id, none, calendar.today(now))
+    proof same_kept_places(db, other, viewer, id, viewer.household_id, calendar.today(now))
   }
 
   reply_alike(db, other, it => crews.of_harvest(user, it, now, id))
@@ -77,6 +82,7 @@ pub fn plan_hides_requests(
   // Only the host gets a plan, and it may see the whole of each of its crews.
   if db.harvests.get(id) is some(harvest) and db.household_of(user.id) == harvest.host_id {
     proof same_hosts_places(db, other, harvest.host_id, harvest.date)
+    proof same_places_ahead(db, other, harvest.host_id, calendar.today(now))
     (rows, other_rows) =
       (db.places.all().under(id).to_list(), other.places.all().under(id).to_list())
     prove every key: (Text, Text) {
@@ -119,6 +125,22 @@ pub fn overview_hides_requests(user: User, db: State, other: State, now: Now) ->
     (ahead, other_ahead) =
       (today.harvests_ahead(db, viewer, now), today.harvests_ahead(other, viewer, now))
     prove identical(ahead, other_ahead)
+    date = calendar.today(now)
+    prove every id: Text {
+      db.harvests.row(id) is none
+        or kept_places.kept_for_others(db, id, own_id, date)
+          == kept_places.kept_for_others(other, id, own_id, date)
+    } by {
+      same_kept_places(db, other, viewer, id, own_id, date)
+    }
+
+    listed = today.could_repay_at(db, own_id, book.balances(db, viewer), ahead)
+    (openings, other_openings) =
+      (today.openings(db, own_id, date, listed), today.openings(other, own_id, date, listed))
+    prove openings.size == other_openings.size
+    prove every i in 0..openings.size { openings[i].harvest == other_openings[i].harvest }
+    prove every i in 0..openings.size { openings[i].places == other_openings[i].places }
+    prove identical(openings, other_openings)
   }
 
   reply_alike(db, other, it => today.overview(user, it, now))
@@ -151,6 +173,12 @@ pub fn mutations_hide_requests(
       and db.harvests.get(seen.value.harvest_id) is some(harvest)
       and db.household_of(user.id) == harvest.host_id {
     proof same_hosts_places(db, other, harvest.host_id, harvest.date)
+    proof same_places_ahead(db, other, harvest.host_id, calendar.today(now))
+  }
+
+  if mutation is :promise(seen, _) and access.find_viewer(db, user) is some(viewer) {
+    id = seen.value.harvest_id
+    proof same_kept_places(db, other, viewer, id, viewer.household_id, calendar.today(now))
   }
 
   match mutation {

@@ -269,10 +269,12 @@ pub fn promises_leave_kept_places(before: State, after: State, tx: Tx) -> Bool {
   after.places.all_changes(before.places, (key, was, now) => {
     (harvest_id, household_id) = key
     hands = now?.promised() else 0
-    if hands <= (was?.promised() else 0) { return true }
+    added = hands - (was?.promised() else 0)
+    if added <= 0 { return true }
     if was is some(request) and request.answer is :asked and hands <= request.hands { return true }
     kept = kept_places.for_others(before, harvest_id, household_id, calendar.today(tx.now))
-    kept == 0 or kept <= after.open_places(harvest_id)
+    needed = before.harvests.get(harvest_id)?.details.hands else 0
+    kept == 0 or before.crew_size(harvest_id) + added + kept <= needed
   })
 }
 

@@ -44,6 +44,82 @@ proof fn same_crew(db: State, other: State, viewer: Viewer, id: Text, host_id: T
   same_members_sorted(keys, other_keys, (a, b) => a < b)
 }
 
+// A request keeps places by the number that everyone sees.
+proof fn same_kept_places(
+  db: State,
+  other: State,
+  viewer: Viewer,
+  id: Text,
+  own_id: Text?,
+  today: Date,
+) {
+  require agree_for(viewer.household_id, db, other)
+  claim if db.harvests.row(id) is not none {
+    kept_places.kept_for_others(db, id, own_id, today)
+      == kept_places.kept_for_others(other, id, own_id, today)
+  }
+
+  host_id = db.harvests.row(id)?.host_id else return
+  same_crew(db, other, viewer, id, host_id)
+  keeps_as_seen(
+    db,
+    db.places.entries().filter(row => row.0.0 == id),
+    viewer,
+    host_id,
+    own_id,
+    today,
+  )
+  keeps_as_seen(
+    other,
+    other.places.entries().filter(row => row.0.0 == id),
+    viewer,
+    host_id,
+    own_id,
+    today,
+  )
+  sum_same(
+    access.visible_crew(db, viewer, id, host_id),
+    it => kept_places.keeps_from(db, it, own_id, today),
+    it => kept_places.keeps_from(other, it, own_id, today),
+  )
+}
+
+proof fn keeps_as_seen(
+  db: State,
+  rows: [hosts_day.Row],
+  viewer: Viewer,
+  host_id: Text,
+  own_id: Text?,
+  today: Date,
+) {
+  claim rows.sum(row => kept_places.keeps_from(db, row.1, own_id, today))
+    == rows
+      .map(row => access.visible_place(viewer, host_id, row.1))
+      .sum(it => kept_places.keeps_from(db, it, own_id, today))
+
+  if rows.size > 0 {
+    keeps_as_seen(db, rows[..rows.size - 1], viewer, host_id, own_id, today)
+  }
+}
+
+proof fn same_places_ahead(db: State, other: State, host_id: Text, today: Date) {
+  require agree_for(host_id, db, other)
+  claim identical(
+    hosts_day.places_ahead(db, host_id, today),
+    hosts_day.places_ahead(other, host_id, today),
+  )
+
+  prove every key: (Text, Text) {
+    if hosts_day.is_ahead(db, key.0, host_id, today) { db.places.row(key) == other.places.row(key) }
+  }
+
+  walks.is_table_filtered(
+    hosts_day.places_ahead(db, host_id, today),
+    other.places.entries(),
+    row => hosts_day.is_ahead(other, row.0.0, host_id, today),
+  )
+}
+
 proof fn same_hosts_places(db: State, other: State, host_id: Text, date: Date) {
   require agree_for(host_id, db, other)
   claim identical(
