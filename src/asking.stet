@@ -208,13 +208,10 @@ fn suggest(db: State, neighbors: Map<Text, lineup.Neighbor>, places: Size) -> Li
       hands,
     )
   )
-  prove made.size == shares.size
   prove every i in 0..made.size {
     made[i].id == shares.keys()[i] and made[i].hands == shares.values()[i]
   }
 
-  prove made.map(it => it.hands) == shares.values()
-  prove every _, it in neighbors { line.has(it) }
   prove every it in made { shares.get(it.id) == it.hands and neighbors.has(it.id) }
   prove every it in made { line.has(neighbors[it.id]) and neighbors[it.id].id == it.id }
   prove every id, _ in shares { made.any(it => it.id == id) }

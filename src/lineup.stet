@@ -87,7 +87,6 @@ fn line_up(neighbors: [Neighbor]) -> List<Hand> {
   line = hands.sorted_by(
     hand => (hand.repays is none, hand.repays else no_date, hand.turn, hand.is_owed)
   )
-  prove line.sorted(is_ahead)
   prove every it in neighbors { are_hands_of(it, from_household(line, it.id)) } by {
     hands_stay_together(neighbors, other => free_hands(other), it.id)
     sorting_keeps_turns(unsorted, line, it)

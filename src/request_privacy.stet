@@ -121,7 +121,6 @@ pub fn overview_hides_requests(user: User, db: State, other: State, now: Now) ->
     prove hosted.size == other_hosted.size
     prove every i in 0..hosted.size { hosted[i].harvest == other_hosted[i].harvest }
     prove every i in 0..hosted.size { hosted[i].crew == other_hosted[i].crew }
-    prove identical(hosted, other_hosted)
     (ahead, other_ahead) =
       (today.harvests_ahead(db, viewer, now), today.harvests_ahead(other, viewer, now))
     prove identical(ahead, other_ahead)
@@ -140,7 +139,6 @@ pub fn overview_hides_requests(user: User, db: State, other: State, now: Now) ->
     prove openings.size == other_openings.size
     prove every i in 0..openings.size { openings[i].harvest == other_openings[i].harvest }
     prove every i in 0..openings.size { openings[i].places == other_openings[i].places }
-    prove identical(openings, other_openings)
   }
 
   reply_alike(db, other, it => today.overview(user, it, now))

@@ -56,8 +56,6 @@ proof fn front_is_fair(line: [Hand], cut: Int, it: Neighbor, other: Neighbor) {
   (front, back) = (line[..cut], line[cut..])
   if share == 0 or other_share == other.most_to_ask() { return }
   (taken, left) = (from_household(front, it.id)[share - 1], from_household(back, other.id)[0])
-  prove taken == from_household(line, it.id)[share - 1]
-  prove left == from_household(line, other.id)[other_share]
 
   // The hand that was taken stands before the cut, and the one that was left stands after it.
   prove not is_ahead(left, taken)

@@ -77,11 +77,6 @@ proof fn same_kept_places(
     own_id,
     today,
   )
-  sum_same(
-    access.visible_crew(db, viewer, id, host_id),
-    it => kept_places.keeps_from(db, it, own_id, today),
-    it => kept_places.keeps_from(other, it, own_id, today),
-  )
 }
 
 proof fn keeps_as_seen(

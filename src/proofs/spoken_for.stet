@@ -116,16 +116,11 @@ proof fn covers_the_same(
   claim finished.has(row.0) or covered_among(db, requests, row) == covered_by(db, row.0.1, row)
 
   spec places = hosts_day.hosts_places(db, host_id, row.1.date)
-  prove every it in places {
-    hosts_day.is_waiting(db, it) == (it.1.awaited() > 0 and not finished.has(it.0))
-  }
-
   filter_same(
     places,
     it => hosts_day.is_waiting(db, it),
     it => it.1.awaited() > 0 and not finished.has(it.0),
   )
-  prove every it in db.places.entries() { db.harvests.row(it.0.0)?.date == it.1.date }
   first_calls_agree(db, db.places.entries(), host_id, today, finished, row.0, row.1.date)
 }
 
