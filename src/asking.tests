@@ -258,7 +258,11 @@ test "a move asks again for both the promise and the request, and calling off en
     ask_for(quispe, id, mamani, 2)
     seen = occasion(quispe, id)
     (call, in_crew, at_home) = each(
-      (Server.rescheduling.move(seen, march(8)), "Asked for 3 Take back", "You're asked"),
+      (
+        Server.rescheduling.move(seen, march(8)),
+        "Take back the request Asked for 3",
+        "You're asked",
+      ),
       (Server.rescheduling.call_off(seen), "Not needed", "Called off"),
     )
     quispe.client.send(call)

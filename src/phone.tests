@@ -7,7 +7,7 @@ import ./main { play }
 import ./newcomers
 import ./village {
   apply, ask_for, household, march, post_harvest, record_hands, secretary, secretarys_household,
-  work_for,
+  take_back, work_for,
 }
 
 with scenarios, test_tabs
@@ -38,7 +38,18 @@ test "no screen scrolls sideways, whichever names are on it" {
     secretary().send(Server.newcomers.let_in(apply(newcomer, longest("w")), helper.id))
     _ = apply(joined(longest("u")), longest("u"))
 
-    shared: List<Text> = ["/", "/harvests", "/harvests/{id}", "/book", "/household"]
+    later = post_harvest(host, march(6), hands: 2)
+    for family in [helper, other] { ask_for(host, later, family, 2) }
+    take_back(host, later, helper)
+
+    shared: List<Text> = [
+      "/",
+      "/harvests",
+      "/harvests/{id}",
+      "/harvests/{later}",
+      "/book",
+      "/household",
+    ]
     visits: List<(scenarios.TestClient, List<Text>)> = [
       (host.client, shared + ["/book/{helper.id}", "/desk", "/people"]),
       (helper.client, shared),

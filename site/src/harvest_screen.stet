@@ -92,6 +92,9 @@ view CrewRow(harvest: ListedHarvest, member: CrewMember) {
         <small>"{harvest.host} took back its request for more"</small>
       }
       if member.answer is :taken_back { <small>"{harvest.host} took its request back"</small> }
+      if @is_waiting and harvest.is_ours and harvest.stage is :coming | :today {
+        <small><TakeBackButton harvest={harvest} member={member}/></small>
+      }
     </div>
     match member.answer {
       :promised => <span class="badge success">"Promised {member.hands}"</span>
@@ -99,9 +102,6 @@ view CrewRow(harvest: ListedHarvest, member: CrewMember) {
       :declined => <span class="badge">"Can't come"</span>
       :released => <span class="badge">"Not needed"</span>
       :taken_back => <span class="badge">"No longer asked"</span>
-    }
-    if @is_waiting and harvest.is_ours and harvest.stage is :coming | :today {
-      <TakeBackButton harvest={harvest} member={member}/>
     }
   </li>
 }
@@ -116,7 +116,7 @@ view TakeBackButton(harvest: ListedHarvest, member: CrewMember) {
   })
 
   <button
-    class="small"
+    class="link"
     aria-label="Take back the request to {member.name}"
     on.click={
       detail = "You won't be able to ask them again for this harvest. They may still offer hands."
@@ -130,6 +130,6 @@ view TakeBackButton(harvest: ListedHarvest, member: CrewMember) {
       }
     }
   >
-    "Take back"
+    "Take back the request"
   </button>
 }
