@@ -86,5 +86,5 @@ Who may see and do what
 - The host may ask it for more, up to those days. The request waits like any other. The household ends it by changing its promise to another number, by backing out, or by saying that it can't send more, which keeps the promise.
 - A household that answers a request by promising at least all that it was asked for counts as having signed up unasked. That goes for a request for more too, and for a move, which counts as asking.
 - After any other answer, backing out or a request's being taken back, a household isn't suggested or asked again for that harvest, even if it then signs up or the host needs more. Only a move asks it again.
-- A promise that was saved before the app recorded who had been asked counts as unasked. One that answered a request before promising in full counted as unasked still ends the asking, since the number asked for wasn't kept.
+- A promise that was saved before the app recorded who had been asked counts as unasked.
 - A move asks for a promise and its waiting request for more together, so a household that promised 1 and was asked for 2 more is asked for 3 on the new date. Only those two households see the 3, and the rest of the village sees 1.
