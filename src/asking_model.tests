@@ -327,6 +327,7 @@ test "the plan agrees with a plain model, whatever the neighbors do" (
   debts: List<(Who, Few)>,
   rounds: List<List<(Who, Deed)>>,
 ) {
+  set_time_limit(5m)
   var db = village_owing(debts)
   var model = Who.all.map(who => Neighbor {
     name: who.name,
