@@ -1,8 +1,7 @@
 # Notes
 
 ## Open questions
-- **Should a move ask again for a request that the host took back?** It does, since taking back works like the household's own no, and a move asks those households again. So that request keeps places for the new date until the host takes it back again. The alternative is that it stays taken back.
-- **Should a host be able to ask for more when the open places are all kept for others?** It can, as it can ask anyone in reserve. But a request for more gives no right to a kept place, so that household is refused until one is freed. The alternative is to refuse the request.
+- **Should "Also asked by" count another host's request for more?** It doesn't, although that host is waiting for an answer too. Only a debtor is asked for more, so the line would give that request and a debt away, which rule 16 forbids. For the same reason, a line stays once the household's day has counted at the other harvest. The alternative is to loosen rule 16.
 
 ## Rules that must always hold
 Days
@@ -38,6 +37,11 @@ Calling days in
 21. No household takes a place that's kept for another, beyond what it was itself asked for.
 22. Keeping places and taking requests back never change a promise, or give away a debt, an entry or a request for more.
 
+Who else is asking
+
+23. Another host's request never changes whom a host is suggested, in what order or for how many hands, or what it may ask for.
+24. An "Also asked by" line is only ever about another host's request to that household, for that date.
+
 Who may see and do what
 
 | Who | May see | May do |
@@ -58,7 +62,7 @@ Who may see and do what
 - There's one proposal about a person at a time. It doesn't expire, and still stands if its secretary is demoted or disabled.
 - A harvest is posted for this year or next. To bring in days that are already owed, a host can also post one from the last 20 years, by saying that it has already happened.
 - A harvest and its crew can change until the end of its day.
-- Moving a harvest frees every promise and asks those households again, even ones that had declined.
+- Moving a harvest frees every promise and asks those households again, even ones that had declined or whose request was taken back.
 - A harvest can't be moved or called off once its day has ended, even if it was posted as having already happened. On the day itself it can be, until anyone has recorded work at it.
 - An entry in which neither household's number is above 0 records no work, whatever a secretary has corrected it to. It goes when its harvest is moved or called off, even if it was confirmed, and that household starts afresh on the new date.
 - The host may record a household that never signed up, and a helper may report a day that the host left out. Either may give more hands than were promised, and 0 means that nobody came.
@@ -71,11 +75,12 @@ Who may see and do what
 - A day that's spoken for is still owed, and the ayni book shows it so. Each suggestion says how many of that household's days are spoken for.
 - Each open place goes to the oldest owed day that isn't spoken for. Places that are left over are spread among the rest, starting with those whom the host owes least. For that, hands spoken for beyond a household's debt count as days that the host owes it.
 - A waiting request keeps places for its household, whether or not that owes anything: the number that the whole village sees asked, or its free hands if fewer, and none if it's busy. So a request for more keeps none. The host's requests at its other fields take nothing off.
+- A host may ask for more while the open places are all kept for others. That household can't raise its promise until a place is freed.
 - Keeping ends when the day before the harvest begins. A move keeps places afresh for the new date.
 - While its request waits, a household may promise up to the number that the village sees it asked for, if it has the hands and the crew has room. Any other new or raised promise has to fit in places that are neither promised nor kept for others.
 - A harvest's page shows everyone how many of its open places are kept, and until when. "Chances to return a day" leaves out a harvest whose open places are all kept for others.
 - Asking doesn't stop the neighbor from promising its free hands anywhere.
-- Until a harvest's day ends, its host can take back any waiting request, even at a full crew. That works like the household's own no, but the harvest's page says that the host took it back. The household may still sign up.
+- Until a harvest's day ends, its host can take back any waiting request, even at a full crew. That works like the household's own no, but the harvest's page says that the host took it back. The household may still sign up. The host is first warned that it can't ask them again unless it moves the harvest.
 - Taking back is refused if the household has answered meanwhile, or its day there has counted. Taking back a request for more keeps the promise, and shows only to those two households.
 - A waiting request covers only the places that its household could still fill: none if it's busy or its day there has counted, and otherwise the hands asked for or its free hands, whichever is fewer. The other places are suggested as usual.
 - A host's waiting requests to one household on one date share its free hands, and the harvest that was posted first has first call, even if it was moved to that date or its crew is full. Other hosts' requests take nothing off.
@@ -88,3 +93,5 @@ Who may see and do what
 - After any other answer, backing out or a request's being taken back, a household isn't suggested or asked again for that harvest, even if it then signs up or the host needs more. Only a move asks it again.
 - A promise that was saved before the app recorded who had been asked counts as unasked.
 - A move asks for a promise and its waiting request for more together, so a household that promised 1 and was asked for 2 more is asked for 3 on the new date. Only those two households see the 3, and the rest of the village sees 1.
+- On its own harvest's page, a host sees a line such as "Also asked by Condori for 2" under a household, for each other host whose request to it is waiting on that date. The lines are in the suggestions, under "Also free that day", and in the crew where the host's own request is waiting, even one for more. They aren't under "Busy that day", and they show only until the crew can no longer change.
+- A line has the hands that the whole village sees asked, however few the household has free, added up over that host's fields. So it leaves out a request for more, even after a move. Lines are in the order of the hosts' names, whatever their case.
