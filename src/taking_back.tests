@@ -30,6 +30,7 @@ test "only the host takes a request back, even at a full crew, which frees it fo
 
     host = quispe.client.open_tab("/harvests/{pampa}")
     host.click("Take back the request to Mamani")
+    expect host.has_text(css("dialog"), "You can't ask them again unless you move the harvest.")
     host.click("Take it back")
     for tab in [host, huanca.client.open_tab("/harvests/{pampa}")] {
       expect tab.texts(css("#crew li"))

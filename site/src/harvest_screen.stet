@@ -119,7 +119,7 @@ view TakeBackButton(harvest: ListedHarvest, member: CrewMember) {
     class="link"
     aria-label="Take back the request to {member.name}"
     on.click={
-      detail = "You won't be able to ask them again for this harvest. They may still offer hands."
+      detail = "You can't ask them again unless you move the harvest. They may still offer hands."
       if await dialog.confirm(
         "Take back your request to {member.name}?",
         detail,
