@@ -88,6 +88,8 @@ pub fn harvest(db: State, _viewer: Viewer, id: Str) -> Harvest {
   db.harvests.get(id) else fail calls.not_found("There's no such harvest.")
 }
 
+pub fn is_host(viewer: Viewer, harvest: Harvest) -> Bool { viewer.household_id == harvest.host_id }
+
 pub fn hosted_harvest(db: State, user: User, id: Str) -> Harvest {
   found = harvest(db, viewer(db, user), id)
   if db.household_of(user.id) != found.host_id {

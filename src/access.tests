@@ -34,6 +34,7 @@ test "each route keeps users apart" with scenarios {
     :shared("/_calls/book/*"),       // It lists every neighbor.
     :shared("/_calls/crews/*"),      // Anyone in the village may see a crew and sign up for it.
     :shared_reply("/_calls/harvests/in_month"),
+    :shared_reply("/_calls/also_asked/other_hosts"),  // It has requests that any crew shows.
     // A host may ask or record any neighbor, and any neighbor may say that they came.
     :shared_input("/_calls/asking/ask", "household_id"),
     :shared_input("/_calls/entries/record", "helper_id"),

@@ -39,7 +39,7 @@ fn finished_helpers(db: State, host: Viewer, host_id: Text) -> Set<Key> {
   Set.of(counted.map(it => (it.harvest_id, it.helper_id)))
 }
 
-fn places_on(db: State, host_id: Text, date: Date) -> List<Row> {
+pub fn places_on(db: State, host_id: Text, date: Date) -> List<Row> {
   claim identical(result, hosts_places(db, host_id, date))
 
   rows = places_at(db, db.harvests.all_with_key(it => it.hosting, (host_id, date)).keys())

@@ -4,6 +4,7 @@ import server/http
 import ./absences
 import ./account
 import ./account_mail
+import ./also_asked
 import ./asking
 import ./book
 import ./crews
@@ -30,6 +31,7 @@ pub fn config() -> http.Config {
 pub fn add(edit router: backend.Router) {
   absences.add_routes(edit router)
   account.add_routes(edit router)
+  also_asked.add_routes(edit router)
   asking.add_routes(edit router)
   book.add_routes(edit router)
   crews.add_routes(edit router)

@@ -3,11 +3,14 @@ import avatar { Avatar }
 import calls
 import locale
 import widgets/dialog
+import ../../src/also_asked
+import ../../src/also_asked { OtherHost }
 import ../../src/asking
 import ../../src/asking { WaitingRequest }
 import ../../src/crews { Crew, CrewMember }
 import ../../src/entries
 import ../../src/harvests { ListedHarvest, Occasion }
+import ./also_asked_lines { AlsoAskedLines }
 import ./attendance { Attendance }
 import ./harvest_parts { CrewMeter }
 import ./layout { Shell }
@@ -20,6 +23,7 @@ view HarvestScreen(id: Text) at "/harvests/{id}" in Shell {
   live crew = await Server.crews.of_harvest(id)
   live recorded = await Server.entries.of_harvest(id)
   live plan = await Server.asking.plan(id)
+  live other_hosts = await Server.also_asked.other_hosts(id)
   live harvest = @crew.harvest
   live is_open = @harvest.stage is :coming | :today
 
@@ -40,14 +44,14 @@ view HarvestScreen(id: Text) at "/harvests/{id}" in Shell {
       <div class="stack wide">
         if @harvest.stage != :coming { <Attendance crew={@crew} recorded={@recorded}/> }
         if @plan is some(plan) and @harvest.promised < @harvest.details.hands {
-          <Suggestions harvest={@harvest} plan={plan}/>
+          <Suggestions harvest={@harvest} plan={plan} other_hosts={@other_hosts}/>
         }
         if @is_open and @crew.our_day is some(day) {
           <SignUp harvest={@harvest} day={day}/>
         }
       </div>
     }
-    <CrewList crew={@crew}/>
+    <CrewList crew={@crew} other_hosts={@other_hosts}/>
   </div>
 }
 
@@ -60,7 +64,7 @@ view Heading(harvest: ListedHarvest) {
   </hgroup>
 }
 
-view CrewList(crew: Crew) {
+view CrewList(crew: Crew, other_hosts: List<OtherHost>) {
   <section class="card stack" id="crew">
     <h2>"The crew"</h2>
     <div class="large"><CrewMeter harvest={crew.harvest}/></div>
@@ -74,13 +78,13 @@ view CrewList(crew: Crew) {
       <p class="muted">"Nobody has signed up."</p>
     } else {
       <ul class="list">
-        for member in crew.members { <CrewRow harvest={crew.harvest} member={member}/> }
+        for member in crew.members { <CrewRow harvest={crew.harvest} member={member} other_hosts={other_hosts}/> }
       </ul>
     }
   </section>
 }
 
-view CrewRow(harvest: ListedHarvest, member: CrewMember) {
+view CrewRow(harvest: ListedHarvest, member: CrewMember, other_hosts: List<OtherHost>) {
   live is_waiting = member.answer is :asked or member.more_asked > 0
 
   <li>
@@ -93,6 +97,7 @@ view CrewRow(harvest: ListedHarvest, member: CrewMember) {
       }
       if member.answer is :taken_back { <small>"{harvest.host} took its request back"</small> }
       if @is_waiting and harvest.is_ours and harvest.stage is :coming | :today {
+        <AlsoAskedLines household_id={member.household_id} other_hosts={other_hosts}/>
         <small><TakeBackButton harvest={harvest} member={member}/></small>
       }
     </div>

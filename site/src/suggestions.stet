@@ -1,10 +1,12 @@
 // Whom the host should ask.
 import calls { Seen }
+import ../../src/also_asked { OtherHost }
 import ../../src/asking { Plan, Skipped, Suggestion }
 import ../../src/harvests { ListedHarvest, Occasion }
+import ./also_asked_lines { AlsoAskedLines }
 import ./words
 
-pub view Suggestions(harvest: ListedHarvest, plan: Plan) {
+pub view Suggestions(harvest: ListedHarvest, plan: Plan, other_hosts: List<OtherHost>) {
   live decision = calls.deciding_on(Occasion { harvest_id: harvest.id, date: harvest.date })
   live chosen = plan.suggestions.filter(it => it.hands > 0)
   live reserve = plan.suggestions.filter(it => it.hands == 0)
@@ -24,7 +26,7 @@ pub view Suggestions(harvest: ListedHarvest, plan: Plan) {
     if not @chosen.is_empty() {
       <ul class="list chosen">
         for neighbor in @chosen {
-          <SuggestionRow neighbor={neighbor} on.ask={await ask(copy @decision.seen, [neighbor])}/>
+          <SuggestionRow neighbor={neighbor} other_hosts={other_hosts} on.ask={await ask(copy @decision.seen, [neighbor])}/>
         }
       </ul>
       if @chosen.size > 1 {
@@ -45,7 +47,7 @@ pub view Suggestions(harvest: ListedHarvest, plan: Plan) {
         <summary>"Also free that day ({@reserve.size})"</summary>
         <ul class="list">
           for neighbor in @reserve {
-            <SuggestionRow neighbor={neighbor} on.ask={await ask(copy @decision.seen, [neighbor])}/>
+            <SuggestionRow neighbor={neighbor} other_hosts={other_hosts} on.ask={await ask(copy @decision.seen, [neighbor])}/>
           }
         </ul>
       </details>
@@ -64,7 +66,7 @@ fn ask(take occasion: Seen<Occasion>, take neighbors: List<Suggestion>) {
 // Someone in reserve has no share of the plan, and is asked for one.
 fn hands_to_ask(neighbor: Suggestion) -> Int { max(1, neighbor.hands) }
 
-view SuggestionRow(neighbor: Suggestion, on.ask) {
+view SuggestionRow(neighbor: Suggestion, other_hosts: List<OtherHost>, on.ask) {
   live request =
     "Ask for {hands_to_ask(neighbor)}{if neighbor.promised > 0 { " more" } else { "" }}"
   live promise = if neighbor.promised > 0 { "Promised {neighbor.promised}" } else { "" }
@@ -79,6 +81,7 @@ view SuggestionRow(neighbor: Suggestion, on.ask) {
       <small>
         {words.dotted([@promise, "{words.hands(neighbor.free_hands)} free", neighbor.phone])}
       </small>
+      <AlsoAskedLines household_id={neighbor.id} other_hosts={other_hosts}/>
     </div>
     <button aria-label="{@request} from {neighbor.name}" on.click={await on.ask()}>
       {@request}
