@@ -99,6 +99,9 @@ test "no neighbor or secretary can tell of a request for more, whatever becomes 
     work_for(quispe, host: mamani, march(-5), 12)
     ids = [5, 6, 7, 8].map(day => post_harvest(quispe, march(day)))
     for id in ids { sign_up(mamani, id, 1) }
+
+    // A host is told who else is asking on its own dates.
+    for day in [5, 17] { _ = post_harvest(condori, march(day)) }
     _ = worlds.secretly(
       owner: quispe.client,
       outsiders: [copy condori.client, signed_in("admin")],

@@ -1,4 +1,5 @@
 // A host is shown who else is asking the same households for the same date.
+import tasks
 import test_tabs { BrowserTab, css }
 import server/scenarios
 import ./asking { suggested }
@@ -6,8 +7,8 @@ import ./crews
 import ./main { play }
 import ./rescheduling
 import ./village {
-  Family, ask_for, four_households, household, march, occasion, offer, post_harvest, secretary,
-  sign_up, take_back, work_for,
+  Family, ask_for, four_households, household, march, occasion, offer, post_harvest, record_hands,
+  rename, reply, secretary, sign_up, take_back, work_for,
 }
 
 with scenarios, test_tabs
@@ -83,7 +84,7 @@ test "two hosts may ask for the same hands, and only they see it in their crews"
     for (host, id, other) in [(quispe, quispes, "Condori"), (condori, condoris, "Quispe")] {
       tab = page(host, id)
       expect tab.texts(css("#crew li"))
-        == ["M Mamani Also asked by {other} for 2 Take back the request Asked for 2"]
+        == ["M Mamani Take back the request Also asked by {other} for 2 Asked for 2"]
       expect tab.has_text(css("#kept"), "2 open places")
       for client in [huanca.client, mamani.client, secretary()] {
         expect lines(client.open_tab("/harvests/{id}")) == []
@@ -156,5 +157,97 @@ test "a line has the hands asked for, however few are free, and a busy household
     sign_up(mamani, apazas, 3)
     expect lines(tab) == []
     expect tab.is_visible("Mamani has no hands free, and still owes you 2 days.")
+  })
+}
+
+test "lines are in the order of the hosts' names as they are now, whatever their case" {
+  play(() => {
+    Scene { apaza, condori, mamani, quispe, quispes, .. } = both_ask_mamani()
+    ask_for(apaza, post_harvest(apaza, march(6)), mamani, 1)
+    tab = page(quispe, quispes)
+    rename(apaza, "Vilca")
+    rename(condori, "de la Cruz")
+    expect lines(tab) == ["Also asked by de la Cruz for 2", "Also asked by Vilca for 1"]
+  })
+}
+
+test "a crew has lines where the host's own request waits, even one for more or at a full crew" {
+  play(() => {
+    Scene { condori, huanca, mamani, quispe, quispes, condoris, .. } = two_harvests()
+    for helper in [huanca, mamani] {
+      ask_for(condori, condoris, helper, 2)
+      sign_up(helper, quispes, 1)
+    }
+
+    tab = page(quispe, quispes)
+    expect lines(tab) == []
+    ask_for(quispe, quispes, mamani, 1)
+    scenarios.wait(5s)
+    expect tab.texts(css("#crew li")) == [
+      "H Huanca Promised 1",
+      "M Mamani Asked for 1 more Take back the request Also asked by Condori for 2 Promised 1",
+    ]
+
+    take_back(quispe, quispes, mamani)
+    expect lines(tab) == []
+  })
+}
+
+test "a host sees no lines once its harvest is called off, or its day has ended in Bolivia" {
+  play(() => {
+    Scene { quispe, quispes, .. } = both_ask_mamani()
+    if each(false, true) {
+      quispe.client.send(Server.rescheduling.call_off(occasion(quispe, quispes)))
+    } else {
+      scenarios.wait(138h)  // to just after 23:00 on March 6
+      expect lines(page(quispe, quispes)) == ["Also asked by Condori for 2"]
+      scenarios.wait(1h)
+    }
+
+    expect lines(page(quispe, quispes)) == []
+    expect quispe.client.send(Server.also_asked.other_hosts(quispes)) == []
+  })
+}
+
+test "another host's request for more has no line, and a move shows just what the village sees" {
+  play(() => {
+    Scene { condori, mamani, quispe, quispes, condoris, .. } = two_harvests()
+    work_for(condori, host: mamani, march(-4), 3)
+    sign_up(mamani, condoris, 1)
+    ask_for(condori, condoris, mamani, 2)
+    tab = page(quispe, quispes)
+    expect suggested(tab) == ["Mamani: Ask for 2"] and lines(tab) == []
+    expect quispe.client.send(Server.also_asked.other_hosts(quispes)) == []
+
+    move_to(condori, condoris, 7)
+    move_to(condori, condoris, 6)
+    expect page(mamani, condoris).is_visible("Condori asks you for 3 hands")
+    expect lines(tab) == ["Also asked by Condori for 1"]
+  })
+}
+
+test "a line stays when its household's day counts at the other harvest, which is private" {
+  play(() => {
+    Scene { condori, mamani, quispe, quispes, condoris, .. } = both_ask_mamani()
+    scenarios.wait(120h)
+    record_hands(condori, condoris, mamani, 2)
+    reply(mamani, condoris, 2)
+    expect lines(page(quispe, quispes)) == ["Also asked by Condori for 2"]
+    expect lines(page(condori, condoris)) == []
+  })
+}
+
+test "two hosts who ask for the same hands at once are both accepted, and each sees the other" {
+  play(() => {
+    Scene { condori, mamani, quispe, quispes, condoris, .. } = two_harvests()
+    (hosts, seen) = ([quispe, condori], [occasion(quispe, quispes), occasion(condori, condoris)])
+    simulate(only: [], () => {
+      replies =
+        tasks.map_index(2, i => hosts[i].client.post_call(Server.asking.ask(seen[i], mamani.id, 3)))
+      expect replies.all(it => it.status() == 200)
+    })
+
+    expect lines(page(quispe, quispes)) == ["Also asked by Condori for 3"]
+    expect lines(page(condori, condoris)) == ["Also asked by Quispe for 3"]
   })
 }

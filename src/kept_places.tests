@@ -124,6 +124,18 @@ test "a request for more keeps no places, and after a move just the number that 
   })
 }
 
+test "a host may ask for more while the open places are all kept for others" {
+  play(() => {
+    Scene { huanca, mamani, quispe, id, .. } = asked_for_three(need: 4)
+    work_for(quispe, host: huanca, march(-5), 2)
+    sign_up(huanca, id, 1)
+    ask_for(quispe, id, huanca, 1)
+    expect sign_up(huanca, id, 2) fails e and e.message == all_kept
+    take_back(quispe, id, mamani)
+    sign_up(huanca, id, 2)
+  })
+}
+
 test "a move keeps places afresh, even once keeping had ended" {
   play(() => {
     Scene { huanca, quispe, id, .. } = asked_for_three(need: 3)

@@ -69,3 +69,32 @@ test "no screen scrolls sideways, whichever names are on it" {
     expect too_wide == []
   })
 }
+
+test "the lines about who else is asking can be read, however long the names are" {
+  play(() => {
+    (apaza, condori) = (household(longest("a")), household(longest("c")))
+    (mamani, quispe) = (household(longest("m")), household(longest("q")))
+    _ = household(longest("h"))
+    work_for(quispe, host: mamani, march(-5), 2)
+    id = post_harvest(quispe, march(6), hands: 2)
+    for hands in [2, 1] {
+      ask_for(condori, post_harvest(condori, march(6)), mamani, hands)
+    }
+
+    ask_for(apaza, post_harvest(apaza, march(6)), mamani, 3)
+
+    // The lines are in the suggestions until Quispe asks too, and then in the crew.
+    if each(false, true) { ask_for(quispe, id, mamani, 2) }
+    tab = quispe.client.open_tab("/harvests/{id}")
+    tab.resize(390, 800)
+    expect tab.texts(css(".also-asked"))
+      == ["Also asked by {longest("a")} for 3", "Also asked by {longest("c")} for 3"]
+    expect not tab.overflows_horizontally(css("html"))
+    for letter in ["a", "c"] {
+      line = css(".also-asked", showing: longest(letter))
+      expect not tab.overflows_horizontally(line)
+      box = tab.bounding_box(line)
+      expect box.x >= 0 and box.x + box.width <= 390 and box.width >= 130
+    }
+  })
+}

@@ -97,8 +97,8 @@ view CrewRow(harvest: ListedHarvest, member: CrewMember, other_hosts: List<Other
       }
       if member.answer is :taken_back { <small>"{harvest.host} took its request back"</small> }
       if @is_waiting and harvest.is_ours and harvest.stage is :coming | :today {
-        <AlsoAskedLines household_id={member.household_id} other_hosts={other_hosts}/>
         <small><TakeBackButton harvest={harvest} member={member}/></small>
+        <AlsoAskedLines household_id={member.household_id} other_hosts={other_hosts}/>
       }
     </div>
     match member.answer {
