@@ -7,6 +7,7 @@ import server/backend { Tx, fake_user }
 import server/saved_state { fake_tx }
 import ../share/values { HarvestDetails, HouseholdDetails }
 import ./absences
+import ./also_asked
 import ./asking
 import ./asking { WaitingRequest }
 import ./crews
@@ -28,6 +29,9 @@ type Need = Int where 1 <= it <= 9
 // Quispe's other fields on each date, which were posted before and after the harvest that moves.
 type Other = earlier | later
 
+// Two more hosts, who each have two fields on each date.
+type Rival = apaza | vilca
+
 type Deed =
   | is_asked(Few)
   | promises(Few)
@@ -36,6 +40,8 @@ type Deed =
   | has_request_taken_back
   | is_asked_at(Other, Few)
   | declines_at(Other)
+  | is_asked_by(Rival, Other, Few)
+  | declines_for(Rival, Other)
   | promises_elsewhere(Few)
   | is_recorded_yesterday(Few)
   | keeps_hands(Few)
@@ -45,12 +51,14 @@ type Deed =
 // ## The model
 
 // A household's other plans for one date. The optionals hold the server's ids, and `waiting_at`
-// has the hands that it's asked for at each of the other fields.
+// has the hands that it's asked for at each of the other fields. `asked_by` has those at each
+// rival's fields, and nothing in the model of Quispe's plan reads it.
 data Day {
   elsewhere: Int = 0,
   own_harvest: Text? = none,
   absence: Text? = none,
   waiting_at: [Int; 2] = [0, 0],
+  asked_by: [[Int; 2]; 2] = [[0, 0], [0, 0]],
 }
 
 // The harvest moves between two dates, and `day` is the one that it's on.
@@ -176,18 +184,20 @@ fn post(edit db: State, host: Str, date: Date, hands: Int) -> Text {
 const other_need = 9
 
 fn post_other_fields(edit db: State) {
-  for day in [5, 8] { _ = post(edit db, "quispe", march(day), other_need) }
+  for host in ["vilca", "quispe", "apaza"] {
+    for day in [5, 8] { _ = post(edit db, host, march(day), other_need) }
+  }
 }
 
 // The harvests that a neighbor promises to elsewhere are posted after both of these.
-fn other_field(db: State, harvest_id: Text, other: Other) -> Text {
-  ids = db.harvests.all_with_key(it => it.hosting, ("quispe", db.harvest(harvest_id).date)).keys()
+fn other_field(db: State, harvest_id: Text, other: Other, host: Text = "quispe") -> Text {
+  ids = db.harvests.all_with_key(it => it.hosting, (host, db.harvest(harvest_id).date)).keys()
   copy ids.filter(id => id != harvest_id)[Int(other)]
 }
 
 fn village_owing(debts: [(Who, Few)]) -> State {
   var db = State {}
-  for id in ["condori", "huanca", "mamani", "quispe"] {
+  for id in ["apaza", "condori", "huanca", "mamani", "quispe", "vilca"] {
     db.households.put(id, Household { details: HouseholdDetails { name: id, hands: 3 } })
     db.residents.put(id, Resident { household_id: id })
   }
@@ -252,6 +262,16 @@ fn act(edit db: State, harvest_id: Text, edit it: Neighbor, deed: Deed) {
       crews.decline(user, edit db, now(), Seen.of(there))
       it.day.waiting_at[Int(other)] = 0
     }
+    :is_asked_by(rival, other, hands) => {
+      there = Occasion { harvest_id: other_field(db, harvest_id, other, host: rival.name), date }
+      asking.ask(fake_user(rival.name), edit db, now(), Seen.of(there), it.name, hands)
+      it.day.asked_by[Int(rival)][Int(other)] = hands
+    }
+    :declines_for(rival, other) => {
+      there = other_field(db, harvest_id, other, host: rival.name)
+      crews.decline(user, edit db, now(), Seen.of(Offer { harvest_id: there, date, promised: 0 }))
+      it.day.asked_by[Int(rival)][Int(other)] = 0
+    }
     :promises_elsewhere(hands) => {
       rival = Offer { harvest_id: post(edit db, "quispe", date, hands), date, promised: 0 }
       crews.promise(user, edit db, now(), Seen.of(rival), hands)
@@ -307,8 +327,8 @@ fn compare_plan(db: State, harvest_id: Text, need: Int, model: [Neighbor]) {
   uncovered = max(0, need - model.sum(it => it.promised + it.covers()[1]))
   expect db.crew_size(harvest_id) == model.sum(it => it.promised)
   expect plan.unasked == uncovered
-  expect plan.skipped.map(it => it.name)
-    == model.filter(it => it.is_listed_as_busy()).map(it => it.name)
+  busy = model.filter(it => it.is_listed_as_busy()).map(it => it.name)
+  expect plan.skipped.map(it => it.name) == ["apaza"] + busy + ["vilca"]
   for i, share in share_out(uncovered, model) {
     suggested = plan.suggestions.first_where(it => it.name == model[i].name)
     expect suggested?.hands == if model[i].may_be_asked_for() > 0 { some(share) } else { none }
@@ -318,6 +338,15 @@ fn compare_plan(db: State, harvest_id: Text, need: Int, model: [Neighbor]) {
   for other in Other.all {
     there = asking.plan(fake_user("quispe"), db, now(), other_field(db, harvest_id, other))
     expect there?.unasked == other_need - model.sum(it => it.covers()[2 * Int(other)])
+  }
+}
+
+fn compare_lines(db: State, harvest_id: Text, model: [Neighbor]) {
+  hosts = also_asked.other_hosts(fake_user("quispe"), db, now(), harvest_id)
+  for it in model {
+    asked = Rival.all.map(rival => (Text(rival.name), it.day.asked_by[Int(rival)].sum()))
+    expect hosts.filter_map(host => host.asked.get(it.name).map(hands => (copy host.name, hands)))
+      == asked.filter(line => line.1 > 0)
   }
 }
 
@@ -346,10 +375,12 @@ test "the plan agrees with a plain model, whatever the neighbors do" (
       if deed is :promises(_) { expect was_accepted == is_allowed }
       if deed is :has_request_taken_back { expect was_accepted == is_waiting }
       compare_plan(db, id, need, model)
+      compare_lines(db, id, model)
     }
 
     move(edit db, id)
     model = model.map(it => it.after_move())
     compare_plan(db, id, need, model)
+    compare_lines(db, id, model)
   }
 }
