@@ -78,7 +78,9 @@ view CrewList(crew: Crew, other_hosts: List<OtherHost>) {
       <p class="muted">"Nobody has signed up."</p>
     } else {
       <ul class="list">
-        for member in crew.members { <CrewRow harvest={crew.harvest} member={member} other_hosts={other_hosts}/> }
+        for member in crew.members {
+          <CrewRow harvest={crew.harvest} member={member} other_hosts={other_hosts}/>
+        }
       </ul>
     }
   </section>

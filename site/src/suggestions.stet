@@ -26,7 +26,11 @@ pub view Suggestions(harvest: ListedHarvest, plan: Plan, other_hosts: List<Other
     if not @chosen.is_empty() {
       <ul class="list chosen">
         for neighbor in @chosen {
-          <SuggestionRow neighbor={neighbor} other_hosts={other_hosts} on.ask={await ask(copy @decision.seen, [neighbor])}/>
+          <SuggestionRow
+            neighbor={neighbor}
+            other_hosts={other_hosts}
+            on.ask={await ask(copy @decision.seen, [neighbor])}
+          />
         }
       </ul>
       if @chosen.size > 1 {
@@ -47,7 +51,11 @@ pub view Suggestions(harvest: ListedHarvest, plan: Plan, other_hosts: List<Other
         <summary>"Also free that day ({@reserve.size})"</summary>
         <ul class="list">
           for neighbor in @reserve {
-            <SuggestionRow neighbor={neighbor} other_hosts={other_hosts} on.ask={await ask(copy @decision.seen, [neighbor])}/>
+            <SuggestionRow
+              neighbor={neighbor}
+              other_hosts={other_hosts}
+              on.ask={await ask(copy @decision.seen, [neighbor])}
+            />
           }
         </ul>
       </details>
