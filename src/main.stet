@@ -14,6 +14,7 @@ import server/members
 import server/private_rows
 import server/saved_state
 import ./access
+import ./independence
 import ./people
 import ./privacy
 import ./request_privacy

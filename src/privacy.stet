@@ -11,6 +11,7 @@ import ../share/values { Hands, HandsOrNone, Note }
 import ./absences
 import ./access
 import ./access { Row, Viewer }
+import ./also_asked
 import ./asking
 import ./asking { WaitingRequest }
 import ./book
@@ -78,8 +79,8 @@ pub fn reply_alike<T, E>(
 
 // ## Queries
 
-// Every query that reads the State for a villager, but for the overview. Add a case for each new
-// one.
+// Every query that reads the State for a villager, but for the two that have proofs of their own
+// below. Add a case for each new one.
 pub type Query =
   | days_away
   | plan(Text)
@@ -162,6 +163,19 @@ pub fn overview_hides_entries(user: User, db: State, other: State, now: Now) -> 
   }
 
   reply_alike(db, other, it => today.overview(user, it, now))
+}
+
+pub fn other_hosts_hide_entries(
+  user: User,
+  db: State,
+  other: State,
+  now: Now,
+  id: Text,
+) -> ProofOnly<Bool> fails nothing {
+  proved require differ_only_in_entries(db, other)
+  claim result
+
+  reply_alike(db, other, it => also_asked.other_hosts(user, it, now, id))
 }
 
 // The desk shows nothing of any entry but those that `access.open_entries` gives it, which are

@@ -8,6 +8,7 @@ import server/backend { Now, User }
 import ../share/values { Hands }
 import ./access
 import ./access { Viewer }
+import ./also_asked
 import ./asking
 import ./asking { WaitingRequest }
 import ./book
@@ -94,6 +95,36 @@ pub fn plan_hides_requests(
   }
 
   reply_alike(db, other, it => asking.plan(user, it, now, id))
+}
+
+pub fn other_hosts_hide_requests(
+  user: User,
+  db: State,
+  other: State,
+  now: Now,
+  id: Text,
+) -> ProofOnly<Bool> fails nothing {
+  proved require look_alike(user, db, other)
+  claim result
+
+  if db.harvests.get(id) is some(harvest) {
+    prove every host_id: Text {
+      identical(
+        hosts_day.hosts_places(db, host_id, harvest.date).filter_map(also_asked.seen_request),
+        hosts_day.hosts_places(other, host_id, harvest.date).filter_map(also_asked.seen_request),
+      )
+    } by {
+      same_seen_requests(db, other, db.household_of(user.id), host_id, harvest.date)
+    }
+
+    (hosts, other_hosts) =
+      (also_asked.all_but_host(db, harvest), also_asked.all_but_host(other, harvest))
+    prove hosts.size == other_hosts.size
+    prove every i in 0..hosts.size { identical(hosts[i], other_hosts[i]) }
+    prove identical(hosts, other_hosts)
+  }
+
+  reply_alike(db, other, it => also_asked.other_hosts(user, it, now, id))
 }
 
 pub fn month_hides_requests(

@@ -132,3 +132,54 @@ proof fn same_hosts_places(db: State, other: State, host_id: Text, date: Date) {
     row => hosts_day.is_hosted(other, row.0.0, host_id, date),
   )
 }
+
+// Any host's requests are the same in both, as the village sees them.
+proof fn same_seen_requests(db: State, other: State, own_id: Text?, host_id: Text, date: Date) {
+  require agree_for(own_id, db, other)
+
+  spec rows = hosts_day.hosts_places(db, host_id, date)
+  spec other_rows = hosts_day.hosts_places(other, host_id, date)
+  claim identical(
+    rows.filter_map(also_asked.seen_request),
+    other_rows.filter_map(also_asked.seen_request),
+  )
+
+  (keys, other_keys) = (rows.map(row => row.0), other_rows.map(row => row.0))
+  prove every key: (Text, Text) {
+    (db.places.row(key) is none) == (other.places.row(key) is none)
+  }
+
+  prove every key: (Text, Text) {
+    keys.has(key)
+      == (hosts_day.is_hosted(db, key.0, host_id, date) and db.places.row(key) is not none)
+  }
+
+  prove every key: (Text, Text) {
+    other_keys.has(key)
+      == (hosts_day.is_hosted(db, key.0, host_id, date) and other.places.row(key) is not none)
+  }
+
+  same_members_sorted(keys, other_keys, (a, b) => a < b)
+  prove every i in 0..rows.size { rows[i].0 == other_rows[i].0 }
+  prove every i in 0..rows.size {
+    known(own_id, db, rows[i].0) == known(own_id, other, rows[i].0)
+  }
+
+  rows_are_seen_alike(rows, other_rows)
+}
+
+proof fn rows_are_seen_alike(rows: [hosts_day.Row], others: [hosts_day.Row]) {
+  require rows.size == others.size
+  require every i in 0..rows.size {
+    also_asked.seen_request(rows[i]) == also_asked.seen_request(others[i])
+  }
+
+  claim identical(
+    rows.filter_map(also_asked.seen_request),
+    others.filter_map(also_asked.seen_request),
+  )
+
+  if rows.size > 0 {
+    rows_are_seen_alike(rows[..rows.size - 1], others[..rows.size - 1])
+  }
+}
