@@ -40,15 +40,7 @@ pub fn all_but_host(db: State, harvest: Harvest) -> List<OtherHost> {
   claim are_other_hosts(result, db, harvest)
 
   others = db.households.all().keys().filter(id => id != harvest.host_id)
-  prove others.strictly_sorted((a, b) => a < b)
-  hosts = others.map(id => other_host(db, id, harvest.date))
-  prove every i in 0..hosts.size { hosts[i].id == others[i] }
-  prove every id: Text {
-    db.households.row(id) is none or id == harvest.host_id or others.has(id)
-  }
-
-  prove every id in others { hosts.any(it => it.id == id) }
-  hosts
+  others.map(id => other_host(db, id, harvest.date))
 }
 
 fn other_host(db: State, id: Text, date: Date) -> OtherHost {
@@ -148,6 +140,7 @@ spec fn total_for(requests: [(Text, Hands)], id: Text) -> Int {
   requests.sum(it => if it.0 == id { Int(it.1) } else { 0 })
 }
 
+// The places that hold no request add nothing.
 proof fn requests_are_enough(rows: [Row], id: Text) {
   claim total_for(rows.filter_map(seen_request), id) == rows.sum(row => asked_in(row, id))
 

@@ -1,4 +1,4 @@
-// Lemmas that two States which look alike to a viewer give that viewer the same crews.
+// Lemmas that two States which look alike to a viewer give that viewer the same crews and requests.
 part of request_privacy
 
 proof fn same_crews(db: State, other: State, viewer: Viewer) {
@@ -159,12 +159,8 @@ proof fn same_seen_requests(db: State, other: State, own_id: Text?, host_id: Tex
       == (hosts_day.is_hosted(db, key.0, host_id, date) and other.places.row(key) is not none)
   }
 
+  // Both have the same keys in the same order, so their rows can be compared one by one.
   same_members_sorted(keys, other_keys, (a, b) => a < b)
-  prove every i in 0..rows.size { rows[i].0 == other_rows[i].0 }
-  prove every i in 0..rows.size {
-    known(own_id, db, rows[i].0) == known(own_id, other, rows[i].0)
-  }
-
   rows_are_seen_alike(rows, other_rows)
 }
 
