@@ -1,6 +1,6 @@
 # Harvest Days Returned
 
-A work party planner for a quinoa village that practices ayni, where a day in a neighbor's field is returned with a day's work. A household posts a harvest, and is shown whom to ask, starting with the oldest days that it's owed and hasn't already called in. A request keeps its places until the day before the harvest begins, and the host can take it back. Neighbors sign up, the host records who came, the helpers confirm it, and the village secretary corrects disputes. Each household has an ayni book, which shows which day repaid which.
+A work party planner for a quinoa village that practices ayni, where a day in a neighbor's field is returned with a day's work. A household posts a harvest, and is shown whom to ask, starting with the oldest days that it's owed and hasn't already called in. It also sees which other hosts are asking those households for the same date. A request keeps its places until the day before the harvest begins, and the host can take it back. Neighbors sign up, the host records who came, the helpers confirm it, and the village secretary corrects disputes. Each household has an ayni book, which shows which day repaid which.
 
 A host can move a harvest or call it off until its day ends in the village. That includes the day itself, because of rain, but only until a host or a helper says that someone came.
 
@@ -12,7 +12,7 @@ That needs Node 22.15 or later. Open http://127.0.0.1:8081 and sign in as the ad
     stet prove --thorough
     stet test --thorough --scripts
 
-NOTES.md has the rules and the open questions. The server is in src/, where state.stet lists what every change has to obey, access.stet says who sees what, and entry.stet, ayni.stet, lineup.stet, hosts_day.stet, spoken_for.stet and kept_places.stet hold the idea. The longer proofs' lemmas are in src/proofs/. The page is in site/.
+NOTES.md has the rules and the open questions. The server is in src/, where state.stet lists what every change has to obey, access.stet says who sees what, and entry.stet, ayni.stet, lineup.stet, hosts_day.stet, spoken_for.stet, kept_places.stet and also_asked.stet hold the idea. The longer proofs' lemmas are in src/proofs/. The page is in site/.
 
 ## What's proved
 The proofs take Stet's store on trust, and say nothing of a call that panics. They cover this build's changes, and not rows that an earlier one saved.
@@ -55,9 +55,14 @@ A host's plan:
 - Suggestions start with the oldest unreturned day that isn't spoken for, and no place returns a later day, or none, while a suggested household has a hand left over that could return an older one. So a day that's spoken for earns nobody a place. A household whose request is waiting, or whose asking has ended, isn't suggested, whatever it still owes. The function that shares places out is also proved to spread the rest in turn, starting with those whom the host owes least, counting hands that are spoken for beyond a debt.
 - That the host is sent a plan at all, and the list of who is busy or is asked at another field, are only tested.
 
+Who else is asking:
+- Only a harvest's host is sent the other hosts' requests, and only while its crew can change. It's sent every other host that the village sees waiting for an answer on that date, once each, in the order of their names.
+- Each number is the sum of what the village sees that host ask of that household, at its harvests on that date that aren't called off. No line is sent without such a request. Where the page puts the lines, and that it keeps up, are only tested.
+- A host's plan, and whether its request is accepted, are the same whatever requests other hosts have made. src/independence.stet proves that for two villages whose saved totals of promises are identical. A request can also save a total of 0 where there was none, and that this changes nothing is only tested.
+
 What stays private. src/privacy.stet and src/request_privacy.stet call each export on two villages that differ only in what its caller may not see, and prove that the reply or the refusal is the same:
 - Nothing depends on another pair's entries, and so on their debts. A secretary may see those that haven't counted. Recording, reporting, answering and correcting write to the entries alone.
-- Nothing depends on another pair's request for more, or on its having been taken back. That includes the kept places. No move, call-off or refusal can add one to the hands that the village sees in that place, since those change only when the household promises.
+- Nothing depends on another pair's request for more, or on its having been taken back. That includes the kept places, and who else is asking. No move, call-off or refusal can add one to the hands that the village sees in that place, since those change only when the household promises.
 - These cover the exports that they list, which are all that read an entry or a place today. A new one has to be added by hand. Until then only tests keep it from counting entries, though it can only open one through the function that's proved to check who is asking.
 - The secretary's desk is proved to list every entry that hasn't counted, and no other. That its order doesn't depend on the rest is only tested.
 - They say nothing of how long a reply takes, or of an open page's learning that something has changed. Nor can they stop a guess: the village sees ordinary requests and promises, which tend to follow debts.
@@ -66,7 +71,7 @@ What stays private. src/privacy.stet and src/request_privacy.stet call each expo
 Each change is checked against the store's rules again before it's saved. One rule has only that check: nobody but a secretary sets someone else's name. When a new build starts on saved data, it checks that the totals are the sums of the promises.
 
 ## What's only tested
-The wording of refusals, races, lost replies and restarts, that newcomers see nothing, who sees a proposal, that a request stops showing once its day has counted, the kept places that a harvest shows, which harvests are chances to return a day, that a household can't mark itself away on a date that it has promised, that no two households' names read the same, which rank each role has, accounts, and everything on the page. The suggestions, and which promises the kept places allow, are also compared with a plain model, in src/asking_model.tests. src/access.tests plays the whole server in two worlds, to see that no debt, request for more or proposal shows.
+The wording of refusals, races, lost replies and restarts, that newcomers see nothing, who sees a proposal, that a request stops showing once its day has counted, the kept places that a harvest shows, which harvests are chances to return a day, that a household can't mark itself away on a date that it has promised, that no two households' names read the same, which rank each role has, accounts, and everything on the page. The suggestions, who else is asking, and which promises the kept places allow, are also compared with a plain model, in src/asking_model.tests. src/access.tests plays the whole server in two worlds, to see that no debt, request for more or proposal shows.
 
 ## Limits
 - A confirmed entry is final, so hands that come after the day is confirmed need a second harvest.
