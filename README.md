@@ -15,56 +15,61 @@ That needs Node 22.15 or later. Open http://127.0.0.1:8081 and sign in as the ad
 NOTES.md has the rules and the open questions. The server is in src/, where state.stet lists what every change has to obey, access.stet says who sees what, and entry.stet, ayni.stet, lineup.stet, hosts_day.stet, spoken_for.stet, kept_places.stet and also_asked.stet hold the idea. The longer proofs' lemmas are in src/proofs/. The page is in site/.
 
 ## What's proved
-The proofs take Stet's store on trust, and say nothing of a call that panics. They cover this build's changes, and not rows that an earlier one saved.
+The proofs are about the server, so what the page shows is only tested. They take Stet's store on trust, and say nothing of a call that panics. They cover this build's changes, and not rows that an earlier one saved.
 
-For every mutation, including any that's added later. None may skip its proof:
-- No household's promises for a date rise above its hands, and it can't lower its hands below what it has promised for today or later. No crew grows beyond what its host needs. The saved totals that these go by stay the sums of the promises.
+An *entry* says how many hands one household sent to one harvest, and has a number from each side. A *request* is a host's asking a household for hands. A *request for more* asks a debtor for hands on top of its promise, and only those two households see it.
+
+These hold for every change to the data, including any kind that's added later:
+- No household's promises for a date rise above its hands, and it can't lower its hands below what it has promised for today or later. No crew grows beyond what its host needs. The saved totals of promises always add up.
 - Only a household's own people promise its hands, or change its details, days away and harvests. A promise never follows a harvest to another date, and a request always does.
 - Asking, or taking a request back, never changes how many hands a household has promised. Only that household does, or the harvest's being moved or called off.
-- No promise rises into places that are kept for another household, beyond the number that the village sees its own waiting request ask for. A waiting request keeps that number or its household's free hands, whichever is fewer, and none if that household is busy, if it's a request for more, or once the day before the harvest has begun.
+- No household takes a place that's kept for another, beyond what it's itself being asked for. A waiting request keeps the places asked for, or its household's free hands if fewer. It keeps none if that household is busy, or once the day before the harvest has begun. A request for more doesn't count for any of this.
 - Once a household's day at a harvest has counted, it's asked for no more hands there, promises no more, and can't take back those that worked.
 - Once its day has ended, neither a harvest nor its crew changes. While either household in one of its entries says that someone came, it isn't moved or called off.
 - An entry is only removed if neither household's number is above 0, and its harvest is being moved or called off. No entry stays at a harvest through either.
 - A harvest that's called off stays so, holds nobody's hands, and has no work recorded at it.
 - A host is never in its own crew or its own helper, and a helper has just one entry at a harvest.
 - Nobody gives another household's number in an entry, and no one account gives both. Work isn't recorded before its date in Bolivia, and an entry that has counted is never changed.
-- Nobody joins a household that's already there, or leaves one, on the word of one outsider. It takes a secretary who is in it, or else a secretary's proposal of just that step, and then a yes from another secretary or someone else in the household. Only a secretary puts someone in a new household.
-- Nobody lets their own account into a household that's already there, or takes it out unless another secretary has proposed that. A proposal ends when its person's request or household changes.
+- Nobody joins a household that's already there, or leaves one, on the word of one outsider. It takes a secretary who is in it, or else one secretary to propose it and then another, or someone in the household, to carry it out. That a refusal doesn't carry it out is only tested. Only a secretary puts someone in a new household.
+- Nobody lets their own account into a household that's already there, or takes it out unless another secretary has proposed that. A proposal ends when its person changes what they asked to join as, or joins or leaves a household.
 - Only a secretary corrects an entry, and only while the two households disagree. It can't be their own household's, or have a number that they gave for either side.
 
 What's accepted:
-- A promise is accepted just when a neighbor has the hands, the crew is open and has room, and their screen isn't behind. A new or raised one also has to be within what their waiting request asks for, or else leave the places that are kept for others. Once their day there has counted, they can only take back hands that didn't work.
-- A host's record of a neighbor, and a neighbor's own report, are accepted just when the harvest's date has come, it isn't called off, that household has yet to give a number, and this account didn't give the other's. So a host can't stop a report by what it records.
-- Either household's answer is accepted just when the entry hasn't counted, their screen isn't behind, and this account didn't speak for the other.
+- A promise is accepted just when a neighbor has the hands, the crew is open and has room, and their screen is up to date. A new or raised one also has to leave the places that are kept for others, as above. Once their day there has counted, they can only take back hands that didn't work.
+- A host's record of a neighbor, or a neighbor's own report, is accepted just when the harvest's date has come, it isn't called off, their side has yet to give a number, and they didn't give the other side's. So a host can't stop a report by what it records.
+- Either household's answer to an entry is accepted just when the entry hasn't counted, their screen is up to date, and they didn't give the other side's number.
 - Each of those three saves the number that was sent.
-- A move or a call-off is accepted just when it's the host's, the harvest's day hasn't ended, it isn't called off already, their screen isn't behind, and neither household in any of its entries says that someone came. A move also needs another date, from today to the end of next year.
+- A move or a call-off is accepted just when it's the host's, the harvest's day hasn't ended, it isn't called off already, their screen is up to date, and neither household in any of its entries says that someone came. A move also needs another date, from today to the end of next year.
 - Taking a request back is accepted just when it's the host's, the harvest's day hasn't ended, it isn't called off, the request is still waiting as they saw it, and that household's day there hasn't counted. It ends that request, leaves the promise as it was, and changes no other place.
-- Disabling or enabling an account that's in a household is accepted only from an admin, and no other code does either.
-- That any other mutation accepts what it should is only tested.
+- Only an admin can disable or enable an account that's in a household.
+- That anything else is accepted when it should be is only tested. That includes asking a household for the hands that were suggested.
 
 The ayni book:
 - An entry counts exactly when host and helper have given the same number, and a correction alone never makes it count.
-- Each day that has counted between two households is in their tally just once, on the side that worked it, and no other day is. The oldest are repaid first, and only one of the two is left owing. That goes from the saved entries to the reply for a neighbor's page, and to the debts that the plan uses. Turning a tally into the counts on the other screens is only tested.
+- Each day that has counted between two households is in their tally just once, on the side that worked it, and no other day is. The oldest are repaid first, and only one of the two is left owing. That's proved for a neighbor's page of the book, and for the debts that the suggestions go by. The counts on the other screens are only tested.
 
-A host's plan:
-- A household is busy just when it hosts a harvest that date, is away or has no hands free.
-- Each waiting request covers the hands asked for or its own household's free hands, whichever is fewer, and none if that household is busy or its day there has counted. The host's requests at harvests that it posted earlier for that date are taken off those hands first, and no other host's are. So together they never cover more than the household's free hands. The proof orders harvests by their ids, and that this is the order of posting is only tested.
-- A household's hands are left over if they're free and none of the host's waiting requests that date asks for them. A new request is accepted only for those.
-- The hands that a neighbor has spoken for are its promises and covered requests at the host's harvests whose day hasn't ended, with the host's number in their place where there is one, and none where its day has counted or the harvest is called off. Each suggestion says how many owed days those stand for. That the plan is given the village's date is only tested.
-- Every household that can be asked is suggested, once, and no other. None is given more hands than it has left over, or, if it has promised some, than its owed days that aren't spoken for. That a request for more is refused beyond those days, and which answers end the asking, are only tested. Every uncovered place is given out, unless the village runs out of hands.
-- Suggestions start with the oldest unreturned day that isn't spoken for, and no place returns a later day, or none, while a suggested household has a hand left over that could return an older one. So a day that's spoken for earns nobody a place. A household whose request is waiting, or whose asking has ended, isn't suggested, whatever it still owes. The function that shares places out is also proved to spread the rest in turn, starting with those whom the host owes least, counting hands that are spoken for beyond a debt.
-- That the host is sent a plan at all, and the list of who is busy or is asked at another field, are only tested.
+Whom a host should ask. The suggestions include those under "Also free that day":
+- A household is *busy* just when it hosts a harvest that date, is away or has no hands free. It's never suggested then. That a request to it is refused while it hosts or is away is only tested.
+- A waiting request *covers* the places that it could fill: the hands asked for, or its household's free hands if fewer. It covers none if that household is busy or its day there has counted.
+- A host's requests to a household for one date never cover more than its free hands between them, and other hosts' requests take nothing off. The harvest with the lowest id has first call, and that this is the one posted first is only tested.
+- A host is suggested, and may ask for, only the free hands that it isn't already asking for that date.
+- A neighbor's owed days are *spoken for* by its promises and covered places at the host's harvests whose day hasn't ended. Once the host has recorded it at a harvest, the host's number stands in place of those until the day counts. Each suggestion says how many of its days are spoken for. That this goes by the village's date is only tested.
+- Every other household with such a free hand is suggested, once, unless it's busy, its day there has counted, its request is waiting, or it has turned the host down, backed out or had its request taken back. One that has promised hands is suggested only for its owed days that aren't spoken for. Which answers count as turning the host down, and that a request for more is refused beyond those days, are only tested.
+- Every open place that no request covers is given out, unless the suggested households have been given all that they may be. The village can still have free hands then, so the page's "The village is short" isn't proved, and can be wrong (REVIEWS.md).
+- Among the suggested households, places go to the oldest owed days that aren't spoken for, so a day that's spoken for earns nobody a place. The step that shares them out is also proved to spread the rest in turn, starting with those whom the host owes least. Hands that are spoken for beyond a debt count as days that the host owes.
+- That the host is sent the suggestions at all, and the list under "Busy that day", are only tested.
 
 Who else is asking:
-- Only a harvest's host is sent the other hosts' requests, and only while its crew can change. It's sent every other host that the village sees waiting for an answer on that date, once each, in the order of their names.
-- Each number is the sum of what the village sees that host ask of that household, at its harvests on that date that aren't called off. No line is sent without such a request. Where the page puts the lines, and that it keeps up, are only tested.
-- A host's plan, and whether its request is accepted, are the same whatever requests other hosts have made. src/independence.stet proves that for two villages whose saved totals of promises are identical. A request can also save a total of 0 where there was none, and that this changes nothing is only tested.
+- Only a harvest's host is told, and only while its crew can change. It's told of every other host that has a request waiting on that date, once each, and of no request that isn't there.
+- Each number is the sum of that host's requests to that household for that date. It leaves out requests for more, and still has a request whose household's day has counted, since both facts are private.
+- The hosts are sorted by name, whatever the case. That isn't always alphabetical, since Á and Ñ come after Z (REVIEWS.md).
+- That another host's request never changes a host's suggestions, or what it may ask for, is only partly proved. The proof, in src/independence.stet, leaves out the usual case: a harvest's first request, or the first to a household for a date, which also saves a total of 0. That case is only tested.
 
-What stays private. src/privacy.stet and src/request_privacy.stet call each export on two villages that differ only in what its caller may not see, and prove that the reply or the refusal is the same:
-- Nothing depends on another pair's entries, and so on their debts. A secretary may see those that haven't counted. Recording, reporting, answering and correcting write to the entries alone.
-- Nothing depends on another pair's request for more, or on its having been taken back. That includes the kept places, and who else is asking. No move, call-off or refusal can add one to the hands that the village sees in that place, since those change only when the household promises.
-- These cover the exports that they list, which are all that read an entry or a place today. A new one has to be added by hand. Until then only tests keep it from counting entries, though it can only open one through the function that's proved to check who is asking.
-- The secretary's desk is proved to list every entry that hasn't counted, and no other. That its order doesn't depend on the rest is only tested.
+What stays private:
+- No reply or refusal depends on two other households' entries, and so on their debts. A secretary may see those that haven't counted. Recording, reporting, answering and correcting change nothing but entries.
+- None depends on another pair's request for more, or on its having been taken back. That includes the kept places, and who else is asking. No move, call-off or refusal can add such a request to the number that the village sees.
+- The secretary's desk has no entry that has counted. It's given every other entry, but that it then lists them all, in an order that gives nothing away, is only tested.
+- These cover the calls that src/privacy.stet and src/request_privacy.stet list, which are all that read an entry or a crew today. A new call has to be added there by hand. Until then it still can't open an entry that its caller may not see, but only tests keep it from counting entries or showing a request for more.
 - They say nothing of how long a reply takes, or of an open page's learning that something has changed. Nor can they stop a guess: the village sees ordinary requests and promises, which tend to follow debts.
 
 ## What's checked as it runs
