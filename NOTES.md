@@ -42,6 +42,10 @@ Who else is asking
 23. Another host's request never changes whom a host is suggested, in what order or for how many hands, or what it may ask for.
 24. An "Also asked by" line is only ever about another host's request to that household, for that date.
 
+Slips
+
+25. A tap that was meant for one entry never confirms another within 2 seconds of the first answer's showing.
+
 Who may see and do what
 
 | Who | May see | May do |
@@ -67,6 +71,7 @@ Who may see and do what
 - An entry in which neither household's number is above 0 records no work, whatever a secretary has corrected it to. It goes when its harvest is moved or called off, even if it was confirmed, and that household starts afresh on the new date.
 - The host may record a household that never signed up, and a helper may report a day that the host left out. Either may give more hands than were promised, and 0 means that nobody came.
 - Either side may change its number until the entry counts, so they can settle a dispute between themselves.
+- From when an entry is answered or corrected until 2 seconds after the reply shows, even a refusal, no other entry's "Yes" in that tab can be pressed, and it looks so. A tap on it is dropped, and never sent later. That goes for every screen that has entries.
 - A correction needs a reason. If either side then gives another number, the entry is disputed again. A household that never agrees can keep a day from counting, and the entry stays on the secretary's desk.
 - Days are matched by the dates on which they were worked, so one that's confirmed late takes its place in that order.
 - A household can't mark itself away on a date for which it has promised hands.

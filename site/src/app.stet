@@ -4,6 +4,7 @@ import calls { CallError }
 import site
 import ./layout { Layout }
 import ./account_screen
+import ./answer_pause
 import ./book_screen
 import ./desk_screen
 import ./harvest_forms
@@ -15,9 +16,15 @@ import ./neighbor_screen
 import ./people_screen
 import ./reset_screens
 import ./welcome { Welcome }
+import ../../src/entries
+import ../../src/desk
 
 // The page's settings, which an ordinary app leaves as they are.
 const config = site.Config {}
+
+// No screen answers or corrects an entry without holding the others up.
+claim before Server.entries.answer(_, _, _) { answer_pause.begin called }
+claim before Server.desk.correct(_, _, _) { answer_pause.begin called }
 
 // This takes a screen's place if there's no such address, or if a query that the screen awaits is
 // refused.

@@ -3,6 +3,7 @@ import calls
 import widgets/tabs
 import ../../share/values { EntryStatus }
 import ../../src/desk { OpenEntry }
+import ./answer_pause
 import ./entry_card { EntryCard }
 import ./layout { Field }
 
@@ -47,6 +48,7 @@ view CorrectionForm(item: OpenEntry) {
   <form
     class="inline"
     on.submit={
+      _pause = answer_pause.begin(item.entry.figures)
       await Server.desk.correct(@decision.seen, form)
       form.reset()
     }

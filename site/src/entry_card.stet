@@ -2,6 +2,7 @@
 import calls
 import ../../share/values { EntryStatus }
 import ../../src/entries { Remark, ShownEntry }
+import ./answer_pause
 import ./layout { Field }
 import ./words
 
@@ -54,6 +55,7 @@ view Answering(entry: ShownEntry) {
     <form
       class="inline"
       on.submit={
+        _pause = answer_pause.begin(entry.figures)
         await Server.entries.answer(@decision.seen, form)
         @is_differing = false
       }
@@ -73,7 +75,11 @@ view Answering(entry: ShownEntry) {
       if entry.put_to_us is some(hands) {
         <button
           class.primary={entry.status != :disputed}
-          on.click={await Server.entries.answer(@decision.seen, hands)}
+          disabled={answer_pause.holds_up(entry.figures)}
+          on.click={
+            _pause = answer_pause.begin(entry.figures)
+            await Server.entries.answer(@decision.seen, hands)
+          }
         >
           "Yes, {words.attendance(hands)}"
         </button>
