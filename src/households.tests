@@ -1,3 +1,4 @@
+import test_tabs
 import server/backend
 import server/scenarios
 import ../share/values { Name }
@@ -54,6 +55,21 @@ test "a name that only differs in its spacing or an invisible character is the s
     expect request.value.namesake_id == choque.id
     expect secretary().send(Server.newcomers.let_in(request, none)) fails e
       and e.message.contains("already a household")
+  })
+}
+
+test "a newcomer from Ch'uqi is offered that household, whichever mark they typed" with test_tabs {
+  play(() => {
+    (mamani, chuqi) = (household("Mamani"), settle(joined("Juana"), "Ch'uqi"))
+    name: Name = each("Ch´uqi", "Ch`uqi", "Chʻuqi", "Chꞌuqi", "Ch′uqi", "Ch＇uqi")
+    request = apply(joined("Rosa"), name)
+    desk = secretary().open_tab("/desk")
+    expect desk.value("Household for Rosa") == chuqi.id
+    expect secretary().send(Server.newcomers.let_in(request, none)) fails e
+      and e.message == "There's already a household called {name}."
+    expect rename(mamani, name) fails e
+      and e.message == "There's already a household called {name}."
+    expect settle(joined("Luis"), "Chuqi").id != chuqi.id
   })
 }
 
