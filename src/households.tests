@@ -1,4 +1,6 @@
+import calls { Seen }
 import test_tabs
+import unicode
 import server/backend
 import server/scenarios
 import ../share/values { Name }
@@ -110,6 +112,35 @@ test "a name finds a household just when it reads the same, however either was t
   db.households.put("first", Household { details: HouseholdDetails { name, hands: 3 } })
   wanted = List.filled_by(3, i => disguised(letters[i], typed[i].1)).join("")
   expect db.households_named("q{wanted}").has("first") == (letters == saved.map(it => it.0))
+}
+
+const marks = ["'", "‘", "’", "ʼ", "´", "`", "ʻ", "ꞌ", "′", "＇"]
+
+// The saltillo, ꞌ, is a letter, and has a capital of its own.
+fn spellings(mark: Str) -> List<Name> {
+  name = "Ch{mark}uqi Peña"
+  [copy name, unicode.upper(name)].map(it => Name.of(it) else never)
+}
+
+test "no household is added or renamed with another's name, whatever the mark and case of either" {
+  set_time_limit(2m)
+  play(() => {
+    mark = each(marks)
+    chuqi = settle(joined("Juana"), each(spellings(mark)))
+    (mamani, rosa, desk) = (household("Mamani"), joined("Rosa"), secretary())
+    for name in marks.flat_map(spellings) {
+      expect rename(mamani, name) fails e and e.message.contains("already a household")
+      rosa.send(Server.newcomers.ask(HouseholdDetails { name, hands: 3 }))
+      request = Seen.of(desk.send(Server.newcomers.waiting())[0].applicant)
+      expect request.value.namesake_id == chuqi.id
+      expect desk.send(Server.newcomers.let_in(request, none)) fails e
+        and e.message.contains("already a household")
+    }
+
+    // An accent, or an apostrophe's being there at all, still makes another name.
+    rename(mamani, Name.of("Ch{mark}uqi Pena") else never)
+    expect settle(rosa, "Chuqi Peña").id != chuqi.id
+  })
 }
 
 test "saved households whose names read the same can still change their other details" {
