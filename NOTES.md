@@ -45,6 +45,7 @@ Who else is asking
 Slips
 
 25. A tap that was meant for one entry never confirms another within 2 seconds of the first answer's showing.
+26. No household is added or renamed with another's name, whatever its apostrophe.
 
 Who may see and do what
 
@@ -59,7 +60,9 @@ Who may see and do what
 ## Other rules
 - A day is one person for one day, so a household that sends three hands is owed three days.
 - The village's date changes at midnight in Bolivia (UTC−4).
-- Several people may sign in for one household, and each belongs to just one. No two households share a name, whatever its case, spacing, kind of apostrophe or invisible characters.
+- Several people may sign in for one household, and each belongs to just one.
+- Two names are the same whatever their case, spacing, kind of apostrophe or invisible characters. The apostrophes are ', ‘, ’, ʼ, ´, \`, ʻ, ꞌ, ′ and ＇.
+- Households that were saved with the same name keep it, and can change their other details. The desk offers a newcomer the one that's spelled as they typed it, or else the oldest.
 - One secretary can add a new household, even for themselves. For them to join one that exists, or to leave their own, another secretary has to propose it.
 - A proposal changes nothing until a second person agrees. Someone who is to be taken out may be that second, even a secretary, and may also refuse.
 - Anyone in the household, or any secretary, can refuse a proposal, including the one who made it. It can then be made again. It also ends if its newcomer changes their request, is turned away or is let in elsewhere.

@@ -82,6 +82,7 @@ The wording of refusals, races, lost replies and restarts, that newcomers see no
 - A confirmed entry is final, so hands that come after the day is confirmed need a second harvest.
 - Made-up entries and harvests have no limit. They stay on the desk and on neighbors' screens, even after the accounts that made them are disabled.
 - A household can earn more days on one date than it has hands, since relatives come along. Only its promises are limited.
+- Accents tell names apart, so Peña and Pena are two households, and the desk doesn't offer one to a newcomer who typed the other. Nothing merges two households.
 - A household renames itself, even to a name that looks like a neighbor's, as it can with a Cyrillic letter.
 
 ## Worth knowing

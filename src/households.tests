@@ -144,14 +144,16 @@ test "no household is added or renamed with another's name, whatever the mark an
 }
 
 test "saved households whose names read the same can still change their other details" {
+  names: [Name; 2] = each(["Quispe Alto", "Quispe  Alto"], ["Ch'uqi", "Ch´uqi"])
   var db = State {}
-  saved = HouseholdDetails { name: "Quispe  Alto", hands: 3 }
-  db.households.put("first", Household {
-    details: HouseholdDetails { ..saved, name: "Quispe Alto" },
-  })
+  for name in names {
+    db.households.put(name, Household { details: HouseholdDetails { name, hands: 3 } })
+    db.residents.put(name, Resident { household_id: name })
+  }
 
-  db.households.put("second", Household { details: saved })
-  db.residents.put("rosa", Resident { household_id: "second" })
-  change = Edit.of(saved, HouseholdDetails { ..saved, hands: 5 })
-  expect update(backend.fake_user("rosa"), edit db, Clock.now(), change).hands == 5
+  for name in names {
+    saved = db.household(name)
+    changed = HouseholdDetails { ..saved, hands: 5, phone: "71234567" }
+    expect update(backend.fake_user(name), edit db, Clock.now(), Edit.of(saved, changed)) == changed
+  }
 }

@@ -1,5 +1,6 @@
 // Anyone can create an account, and then waits for a secretary to let them into a household.
 import calls { Seen }
+import unicode
 import server/backend { Staff, Tx, User }
 import ../share/values { HouseholdDetails }
 import ./access
@@ -53,8 +54,14 @@ fn applicant(db: State, person_id: Str) -> Applicant {
     person_id,
     name: account.name_of(db, person_id),
     details: request.details,
-    namesake_id: db.households_named(request.details.name).first(),
+    namesake_id: namesake(db, request.details.name),
   }
+}
+
+// Households that an earlier build saved may read the same, and then the spelling decides.
+fn namesake(db: State, name: Str) -> Text? {
+  if db.households.find(it => it.name, unicode.name_key(name)) is some((id, _)) { return id }
+  db.households_named(name).first()
 }
 
 export query waiting(_: Staff, db: State) -> List<Newcomer> {

@@ -1,4 +1,5 @@
 import server/scenarios
+import ../share/values { Name }
 import ./account { joined }
 import ./main { play }
 import ./village { agree_to_question, apply, household, secretary, settle }
@@ -45,4 +46,14 @@ test "a secretary can add their own household, but can't walk into another" {
     expect secretary().send(walking_in) fails e and e.kind is :forbidden
     expect settle(secretary(), "Ticona").id != quispe.id
   })
+}
+
+test "of two saved households that read the same, the desk offers the one that's spelled as typed" {
+  names: List<Name> = ["Ch'uqi", "Ch´uqi"]
+  var db = State {}
+  for name in names {
+    db.households.put(name, Household { details: HouseholdDetails { name, hands: 3 } })
+  }
+
+  for name in names { expect namesake(db, name) == name }
 }

@@ -18,19 +18,22 @@ pub HouseholdIndexes is store.Indexes<Text, Household> {
   }
 }
 
-// Phones type these in place of the apostrophe that many Quechua and Aymara names have.
-const other_apostrophes = "\u{2018}\u{2019}\u{2bc}"
+// People type these in place of the apostrophe that many Quechua and Aymara names have.
+const other_apostrophes = "\u{2018}\u{2019}\u{2bc}\u{b4}\u{60}\u{2bb}\u{a78c}\u{2032}\u{ff07}"
 
 // What a name reads as on a screen, which shows no invisible character and no second space.
 pub fn reading_of(name: Str) -> Text {
   var visible = ""
   for char in name.chars {
     is_hidden = unicode.is_default_ignorable(char) or unicode.category(char) is :control
-    if is_hidden and not char.is_space() { continue }
-    if other_apostrophes.contains("{char}") { visible.add("'") } else { visible.push_char(char) }
+    if not is_hidden or char.is_space() { visible.push_char(char) }
   }
 
-  unicode.name_key(unicode.words(visible).join(" "))
+  // The case goes first, since U+A78C is a letter that has a capital.
+  var reading = unicode.name_key(unicode.words(visible).join(" "))
+  for mark in other_apostrophes.chars { reading = reading.replace("{mark}", "'") }
+
+  reading
 }
 
 // Someone who signs in for a household.
