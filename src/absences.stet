@@ -42,7 +42,7 @@ pub fn why_busy(db: State, id: Text, date: Date) -> Text? {
   // The reason that's given is true.
   claim if result == "has its own harvest" { hosts_on(db, id, date) }
   claim if result == "is away" { has_absence_on(db, id, date) }
-  claim if result == "has no hands free" { db.spare_hands(id, date) <= 0 }
+  claim if result == "has no hands free" { db.unpromised_hands(id, date) <= 0 }
 
   if db.harvests.count_by(it => it.hosting, (id, date)) > 0 { return "has its own harvest" }
   if is_away(db, id, date) { return "is away" }
@@ -58,7 +58,7 @@ fn is_away(db: State, household_id: Str, date: Date) -> Bool {
 pub spec fn is_busy(db: State, household_id: Text, date: Date) -> Bool {
   hosts_on(db, household_id, date)
     or has_absence_on(db, household_id, date)
-    or db.spare_hands(household_id, date) <= 0
+    or db.unpromised_hands(household_id, date) <= 0
 }
 
 spec fn hosts_on(db: State, household_id: Text, date: Date) -> Bool {

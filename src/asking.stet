@@ -96,7 +96,7 @@ fn make_plan(
   // Every household that can be asked is suggested, and no other. So nobody who is busy is.
   claim every id: Text {
     result.suggestions.any(it => it.id == id)
-      == (hands_to_spare(db, harvest_id, tallies, spoken, id) > 0)
+      == (most_to_suggest(db, harvest_id, tallies, spoken, id) > 0)
   }
 
   claim every it in result.suggestions { is_true_suggestion(db, harvest_id, tallies, spoken, it) }
@@ -104,7 +104,7 @@ fn make_plan(
   // A place is only left over if everyone has been given all that they can take.
   claim result.suggestions.sum(it => it.hands) <= result.unasked
   claim result.suggestions.sum(it => it.hands) == result.unasked or every it in result.suggestions {
-    it.hands == hands_to_spare(db, harvest_id, tallies, spoken, it.id)
+    it.hands == most_to_suggest(db, harvest_id, tallies, spoken, it.id)
   }
 
   claim starts_with_oldest_days(result.suggestions, tallies, spoken)
@@ -170,7 +170,7 @@ fn unasked_neighbors(
     ),
   )
   prove every id: Text {
-    unasked.has(id) or hands_to_spare(db, harvest_id, tallies, spoken, id) == 0
+    unasked.has(id) or most_to_suggest(db, harvest_id, tallies, spoken, id) == 0
   }
 
   prove every id: Text { found.has(id) == unasked.has(id) }
@@ -184,7 +184,7 @@ fn unasked_neighbors(
   }
 
   prove every id, it in found {
-    it.most_to_ask() == hands_to_spare(db, harvest_id, tallies, spoken, id)
+    it.most_to_ask() == most_to_suggest(db, harvest_id, tallies, spoken, id)
   }
 
   found
@@ -452,15 +452,15 @@ spec fn may_take_back(db: State, user: User, now: Moment, shown: WaitingRequest)
 pub proof fn requests_fit_free_hands(db: State, host_id: Text, date: Date, id: Text) {
   require crews_are_in_place(db)
   claim hosts_day.hosts_places(db, host_id, date).sum(row => covered_by(db, id, row))
-    <= max(0, db.spare_hands(id, date))
+    <= max(0, db.unpromised_hands(id, date))
 
   all_are_within_shares(db, host_id, date, id)
-  (requests, free) = (hosts_requests(db, host_id, date), db.spare_hands(id, date))
+  (requests, free) = (hosts_requests(db, host_id, date), db.unpromised_hands(id, date))
   shares_add_up(requests, requests.size, id, free)
 }
 
 // The most hands that a household may be suggested for.
-spec fn hands_to_spare(
+spec fn most_to_suggest(
   db: State,
   harvest_id: Text,
   tallies: Map<Text, Tally>,
@@ -484,7 +484,7 @@ spec fn hands_to_spare(
 spec fn hands_left(db: State, harvest_id: Text, id: Text) -> Int {
   harvest = db.harvests.row(harvest_id) else return 0
   asked = hosts_day.asked_of(hosts_requests(db, harvest.host_id, harvest.date), id)
-  max(0, db.spare_hands(id, harvest.date) - asked)
+  max(0, db.unpromised_hands(id, harvest.date) - asked)
 }
 
 spec fn days_owed(tallies: Map<Text, Tally>, id: Text) -> [Date] {
@@ -499,7 +499,7 @@ spec fn is_true_suggestion(
   it: Suggestion,
 ) -> Bool {
   owed = days_owed(tallies, it.id)
-  0 <= it.hands <= hands_to_spare(db, harvest_id, tallies, spoken, it.id)
+  0 <= it.hands <= most_to_suggest(db, harvest_id, tallies, spoken, it.id)
     and it.owes == owed.size
     and it.spoken_for == min(spoken.get(it.id) else 0, owed.size)
     and it.since == owed.first()

@@ -139,7 +139,7 @@ spec fn may_promise(db: State, user: User, now: Moment, offer: Offer, hands: Int
     and not harvest.is_called_off
     and harvest.date >= calendar.today(now)
     and (offer.date, offer.promised) == (harvest.date, promised)
-    and hands - promised <= db.spare_hands(own_id, harvest.date)
+    and hands - promised <= db.unpromised_hands(own_id, harvest.date)
     and hands - promised <= open
     and (hands <= promised or is_asked_for or hands - promised <= open - kept)
     and if access.counted_at(db, (offer.harvest_id, own_id)) is some(worked) {

@@ -197,14 +197,14 @@ pub spec fn covered_by(db: State, id: Text, row: Row) -> Int {
   if row.0.1 == id { min(requested(row.1), might_come(db, row.0.0, row.1)) } else { 0 }
 }
 
-// The hands that a household has to spare, if it has yet to answer its request.
+// The hands that a household could send, if it has yet to answer its request.
 pub spec fn might_come(db: State, harvest_id: Text, place: Place) -> Int {
   Place { household_id, date, .. } = place
   is_waiting = place.answer is :asked or (place.answer is :promised and place.more is :asked(_))
   if is_waiting
       and not absences.is_busy(db, household_id, date)
       and not has_counted(db, harvest_id, household_id) {
-    max(0, db.spare_hands(household_id, date) - asked_earlier(db, harvest_id, household_id))
+    max(0, db.unpromised_hands(household_id, date) - asked_earlier(db, harvest_id, household_id))
   } else {
     0
   }

@@ -56,7 +56,7 @@ spec fn keeps(db: State, place: Place, today: Date) -> Int {
   if place.answer is :asked
       and today.day_number() < place.date.day_number() - 1
       and not absences.is_busy(db, place.household_id, place.date) {
-    min(place.hands, db.spare_hands(place.household_id, place.date))
+    min(place.hands, db.unpromised_hands(place.household_id, place.date))
   } else {
     0
   }

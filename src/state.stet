@@ -77,13 +77,13 @@ pub fn State.promised_on(self, household_id: Str, date: Date) -> Int {
 }
 
 pub fn State.free_hands(self, household_id: Str, date: Date) -> Int {
-  claim result == @spare_hands(household_id, date)
+  claim result == @unpromised_hands(household_id, date)
 
   @household(household_id).hands - @promised_on(household_id, date)
 }
 
 // Only a household's promises for that very date take its hands.
-pub spec fn State.spare_hands(self, household_id: Str, date: Date) -> Int {
+pub spec fn State.unpromised_hands(self, household_id: Str, date: Date) -> Int {
   (@households.row(household_id)?.details.hands else 0)
     - (@promised.row((household_id, date)) else 0)
 }

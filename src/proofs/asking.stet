@@ -35,9 +35,9 @@ spec fn are_true_neighbors(
         and it.promised == (db.places.row((harvest_id, id))?.promised() else 0)
         and it.spoken_for == spoken.get(id)
         and it.free_hands == hands_left(db, harvest_id, id)
-        and it.most_to_ask() == hands_to_spare(db, harvest_id, tallies, spoken, id)
+        and it.most_to_ask() == most_to_suggest(db, harvest_id, tallies, spoken, id)
     } else {
-      hands_to_spare(db, harvest_id, tallies, spoken, id) == 0
+      most_to_suggest(db, harvest_id, tallies, spoken, id) == 0
     }
   }
 }
@@ -128,7 +128,7 @@ proof fn all_are_within_shares(db: State, host_id: Text, date: Date, id: Text) {
 
   spec places = hosts_day.hosts_places(db, host_id, date)
   spec requests = hosts_requests(db, host_id, date)
-  spec free = db.spare_hands(id, date)
+  spec free = db.unpromised_hands(id, date)
   claim requests.strictly_sorted((a, b) => a.0 < b.0)
   claim places.sum(row => covered_by(db, id, row))
     <= requests.sum(row => share_of(requests, id, free, row))

@@ -35,7 +35,7 @@ spec fn covered_among(db: State, requests: [Row], row: Row) -> Int {
   if row.1.awaited() == 0 or absences.is_busy(db, row.0.1, row.1.date) { return 0 }
   min(
     row.1.awaited(),
-    max(0, db.spare_hands(row.0.1, row.1.date) - asked_first(requests, row.0.0, row.1.date)),
+    max(0, db.unpromised_hands(row.0.1, row.1.date) - asked_first(requests, row.0.0, row.1.date)),
   )
 }
 
