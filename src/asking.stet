@@ -19,6 +19,7 @@ import ./lineup
 import ./proofs/walks
 import ./rows { Harvest, Place }
 import ./rules { crews_are_in_place }
+import ./spare_hands
 import ./spoken_for { SpokenFor }
 import ./state { State }
 
@@ -40,8 +41,14 @@ pub data Suggestion {
 
 pub data Skipped { key id: Text, name: Text, owes: Int, reason: Text }
 
-// `unasked` is how many places are neither promised nor covered by a waiting request.
-pub data Plan { unasked: Int, suggestions: List<Suggestion> = [], skipped: List<Skipped> = [] }
+// `unasked` is how many places are neither promised nor covered by a waiting request, and
+// `shortfall` is how many of those the village can't fill.
+pub data Plan {
+  unasked: Int,
+  suggestions: List<Suggestion> = [],
+  skipped: List<Skipped> = [],
+  shortfall: Int = 0,
+}
 
 // Only the host gets a plan, and only while the crew can change.
 export query plan(user: User, db: State, now: Now, id: Text) -> Plan? {
@@ -55,15 +62,9 @@ export query plan(user: User, db: State, now: Now, id: Text) -> Plan? {
   proof walks.is_table_filtered(rows, db.places.entries(), row => row.0.0 == id)
   today = calendar.today(now)
   spoken = spoken_for.count(db, viewer, harvest.host_id, today, db.households.all().keys())
-  make_plan(
-    db,
-    id,
-    today,
-    book.tallies(db, viewer),
-    spoken,
-    hosts_day.of(db, viewer, harvest),
-    rows,
-  )
+  (tallies, day) = (book.tallies(db, viewer), hosts_day.of(db, viewer, harvest))
+  made = make_plan(db, id, today, tallies, spoken, day, rows)
+  spare_hands.weigh(db, id, day, rows, made)
 }
 
 type Crew = Map<(Text, Text), Place>
@@ -481,7 +482,7 @@ spec fn most_to_suggest(
 }
 
 // The household's free hands that none of the host's requests that date asks for.
-spec fn hands_left(db: State, harvest_id: Text, id: Text) -> Int {
+pub spec fn hands_left(db: State, harvest_id: Text, id: Text) -> Int {
   harvest = db.harvests.row(harvest_id) else return 0
   asked = hosts_day.asked_of(hosts_requests(db, harvest.host_id, harvest.date), id)
   max(0, db.unpromised_hands(id, harvest.date) - asked)

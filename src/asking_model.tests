@@ -118,6 +118,15 @@ fn Neighbor.most_of(self, hands: Int, called_in: Int) -> Int {
 
 fn Neighbor.may_be_asked_for(self) -> Int { @most_of(@left_over(), @spoken_for()) }
 
+// This is once it has been suggested for its `share`.
+fn Neighbor.spare(self, share: Int) -> Int {
+  if @waiting > 0 or (@promised > 0 and not @is_done_with_asking) {
+    @left_over() - share
+  } else {
+    0
+  }
+}
+
 fn Neighbor.is_listed_as_busy(self) -> Bool {
   if @could_send() == 0 { return @is_new() or @waiting > 0 }
   if @waiting > 0 {
@@ -329,11 +338,15 @@ fn compare_plan(db: State, harvest_id: Text, need: Int, model: [Neighbor]) {
   expect plan.unasked == uncovered
   busy = model.filter(it => it.is_listed_as_busy()).map(it => it.name)
   expect plan.skipped.map(it => it.name) == ["apaza"] + busy + ["vilca"]
-  for i, share in share_out(uncovered, model) {
+  shares = share_out(uncovered, model)
+  for i, share in shares {
     suggested = plan.suggestions.first_where(it => it.name == model[i].name)
     expect suggested?.hands == if model[i].may_be_asked_for() > 0 { some(share) } else { none }
     if suggested is some(it) { expect it.spoken_for == min(model[i].spoken_for(), it.owes) }
   }
+
+  spare = List.filled_by(model.size, i => (copy model[i].name, model[i].spare(shares[i])))
+  expect plan.shortfall == max(0, uncovered - shares.sum() - spare.sum(it => it.1))
 
   for other in Other.all {
     there = asking.plan(fake_user("quispe"), db, now(), other_field(db, harvest_id, other))

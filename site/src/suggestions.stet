@@ -10,7 +10,6 @@ pub view Suggestions(harvest: ListedHarvest, plan: Plan, other_hosts: List<Other
   live decision = calls.deciding_on(Occasion { harvest_id: harvest.id, date: harvest.date })
   live chosen = plan.suggestions.filter(it => it.hands > 0)
   live reserve = plan.suggestions.filter(it => it.hands == 0)
-  live shortfall = plan.unasked - @chosen.sum(it => it.hands)
 
   <section class="card stack" id="suggestions">
     <hgroup>
@@ -41,9 +40,9 @@ pub view Suggestions(harvest: ListedHarvest, plan: Plan, other_hosts: List<Other
         </div>
       }
     }
-    if @shortfall > 0 {
+    if plan.shortfall > 0 {
       <p class="alert warning">
-        "The village is {words.hands(@shortfall)} short that day. Another date may suit better."
+        "The village is {words.hands(plan.shortfall)} short that day. Another date may suit better."
       </p>
     }
     if not @reserve.is_empty() {

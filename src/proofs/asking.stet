@@ -7,7 +7,7 @@ spec fn is_crew(db: State, harvest_id: Text, crew: Crew) -> Bool {
   }
 }
 
-spec fn is_day_of(db: State, harvest_id: Text, day: HostsDay) -> Bool {
+pub spec fn is_day_of(db: State, harvest_id: Text, day: HostsDay) -> Bool {
   db.harvests.row(harvest_id) is some(harvest) and hosts_day.is_true_day(day, db, harvest)
 }
 
