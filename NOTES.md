@@ -47,6 +47,10 @@ Slips
 25. A tap that was meant for one entry never confirms another within 2 seconds of the first answer's showing.
 26. No household is added or renamed with another's name, whatever its apostrophe.
 
+Spare hands
+
+27. A host is never told that the village is short while spare hands could fill its crew.
+
 Who may see and do what
 
 | Who | May see | May do |
@@ -99,6 +103,9 @@ Who may see and do what
 - The host may ask it for more, up to those days. The request waits like any other. The household ends it by changing its promise to another number, by backing out, or by saying that it can't send more, which keeps the promise.
 - A household that answers a request by promising at least all that it was asked for counts as having signed up unasked. That goes for a request for more too, and for a move, which counts as asking.
 - After any other answer, backing out or a request's being taken back, a household isn't suggested or asked again for that harvest, even if it then signs up or the host needs more. Only a move asks it again.
+- A household's spare hands at a harvest are its free hands that are neither suggested there nor covered by that host's requests that date. It has any only if its request there is waiting or it counts as having signed up unasked, and not if it's busy or its day there has counted.
+- When the suggestions leave places over, the host sees each household that has spare hands, in the order of their names, with how many and its phone number. The host can't ask for them there, and is told that the household can offer them itself.
+- The village is short by the leftover places beyond all the spare hands. If that's none, there's no warning and no advice to move.
 - A promise that was saved before the app recorded who had been asked counts as unasked.
 - A move asks for a promise and its waiting request for more together, so a household that promised 1 and was asked for 2 more is asked for 3 on the new date. Only those two households see the 3, and the rest of the village sees 1.
 - On its own harvest's page, a host sees a line such as "Also asked by Condori for 2" under a household, for each other host whose request to it is waiting on that date. The lines are in the suggestions, under "Also free that day", and in the crew where the host's own request is waiting, even one for more. They aren't under "Busy that day", and they show only until the crew can no longer change.

@@ -12,7 +12,7 @@ That needs Node 22.15 or later. Open http://127.0.0.1:8081 and sign in as the ad
     stet prove --thorough
     stet test --thorough --scripts
 
-NOTES.md has the rules and the open questions. The server is in src/, where state.stet lists what every change has to obey, access.stet says who sees what, and entry.stet, ayni.stet, lineup.stet, hosts_day.stet, spoken_for.stet, kept_places.stet and also_asked.stet hold the idea. The longer proofs' lemmas are in src/proofs/. The page is in site/.
+NOTES.md has the rules and the open questions. The server is in src/, where state.stet lists what every change has to obey, access.stet says who sees what, and entry.stet, ayni.stet, lineup.stet, hosts_day.stet, spoken_for.stet, spare_hands.stet, kept_places.stet and also_asked.stet hold the idea. The longer proofs' lemmas are in src/proofs/. The page is in site/.
 
 ## What's proved
 The proofs are about the server, so what the page shows is only tested. They take Stet's store on trust, and say nothing of a call that panics. They cover this build's changes, and not rows that an earlier one saved.
@@ -55,7 +55,9 @@ Whom a host should ask. The suggestions include those under "Also free that day"
 - A host is suggested, and may ask for, only the free hands that it isn't already asking for that date.
 - A neighbor's owed days are *spoken for* by its promises and covered places at the host's harvests whose day hasn't ended. Once the host has recorded it at a harvest, the host's number stands in place of those until the day counts. Each suggestion says how many of its days are spoken for. That this goes by the village's date is only tested.
 - Every other household with such a free hand is suggested, once, unless it's busy, its day there has counted, its request is waiting, or it has turned the host down, backed out or had its request taken back. One that has promised hands is suggested only for its owed days that aren't spoken for. Which answers count as turning the host down, and that a request for more is refused beyond those days, are only tested.
-- Every open place that no request covers is given out, unless the suggested households have been given all that they may be. The village can still have free hands then, so the page's "The village is short" isn't proved, and can be wrong (REVIEWS.md).
+- Every open place that no request covers is given out, unless the suggested households have been given all that they may be.
+- A household's *spare* hands are its free hands that are neither suggested nor covered by the host's requests that date. It has any only if its request here is waiting or it counts as having signed up unasked, and not if it's busy or its day here has counted.
+- The village is short by just the leftover places beyond all the spare hands. When places are left over, each household that has spare hands is listed with how many, and no other is. Their names, phone numbers and order are only tested.
 - Among the suggested households, places go to the oldest owed days that aren't spoken for, so a day that's spoken for earns nobody a place. The step that shares them out is also proved to spread the rest in turn, starting with those whom the host owes least. Hands that are spoken for beyond a debt count as days that the host owes.
 - That the host is sent the suggestions at all, and the list under "Busy that day", are only tested.
 
@@ -76,7 +78,7 @@ What stays private:
 Each change is checked against the store's rules again before it's saved. One rule has only that check: nobody but a secretary sets someone else's name. When a new build starts on saved data, it checks that the totals are the sums of the promises.
 
 ## What's only tested
-The wording of refusals, races, lost replies and restarts, that newcomers see nothing, who sees a proposal, that a request stops showing once its day has counted, the kept places that a harvest shows, which harvests are chances to return a day, that a household can't mark itself away on a date that it has promised, that no two households' names read the same, which rank each role has, accounts, and everything on the page. The suggestions, who else is asking, and which promises the kept places allow, are also compared with a plain model, in src/asking_model.tests. src/access.tests plays the whole server in two worlds, to see that no debt, request for more or proposal shows.
+The wording of refusals, races, lost replies and restarts, that newcomers see nothing, who sees a proposal, that a request stops showing once its day has counted, the kept places that a harvest shows, which harvests are chances to return a day, that a household can't mark itself away on a date that it has promised, that no two households' names read the same, which rank each role has, accounts, and everything on the page. The suggestions, the spare hands, who else is asking, and which promises the kept places allow, are also compared with a plain model, in src/asking_model.tests. src/access.tests plays the whole server in two worlds, to see that no debt, request for more or proposal shows.
 
 ## Limits
 - A confirmed entry is final, so hands that come after the day is confirmed need a second harvest.

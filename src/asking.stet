@@ -20,6 +20,7 @@ import ./proofs/walks
 import ./rows { Harvest, Place }
 import ./rules { crews_are_in_place }
 import ./spare_hands
+import ./spare_hands { Spare }
 import ./spoken_for { SpokenFor }
 import ./state { State }
 
@@ -42,11 +43,12 @@ pub data Suggestion {
 pub data Skipped { key id: Text, name: Text, owes: Int, reason: Text }
 
 // `unasked` is how many places are neither promised nor covered by a waiting request, and
-// `shortfall` is how many of those the village can't fill.
+// `shortfall` is how many of those neither the suggestions nor the `spare` hands could fill.
 pub data Plan {
   unasked: Int,
   suggestions: List<Suggestion> = [],
   skipped: List<Skipped> = [],
+  spare: List<Spare> = [],
   shortfall: Int = 0,
 }
 

@@ -346,7 +346,10 @@ fn compare_plan(db: State, harvest_id: Text, need: Int, model: [Neighbor]) {
   }
 
   spare = List.filled_by(model.size, i => (copy model[i].name, model[i].spare(shares[i])))
-  expect plan.shortfall == max(0, uncovered - shares.sum() - spare.sum(it => it.1))
+  left_over = uncovered - shares.sum()
+  expect plan.shortfall == max(0, left_over - spare.sum(it => it.1))
+  expect plan.spare.map(it => (copy it.name, it.hands))
+    == spare.filter(it => left_over > 0 and it.1 > 0)
 
   for other in Other.all {
     there = asking.plan(fake_user("quispe"), db, now(), other_field(db, harvest_id, other))

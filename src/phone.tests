@@ -98,3 +98,16 @@ test "the lines about who else is asking can be read, however long the names are
     }
   })
 }
+
+test "a household that has spare hands can be read, however long its name is" {
+  play(() => {
+    (mamani, quispe) = (household(longest("m")), household("Quispe"))
+    id = post_harvest(quispe, march(6), hands: 5)
+    ask_for(quispe, id, mamani, 1)
+    tab = quispe.client.open_tab("/harvests/{id}")
+    tab.resize(390, 800)
+    expect tab.texts(css(".spare li")) == ["{longest("m")} 2 spare hands"]
+    expect not tab.overflows_horizontally(css("html"))
+    expect not tab.overflows_horizontally(css(".spare"))
+  })
+}

@@ -3,6 +3,7 @@ import calls { Seen }
 import ../../src/also_asked { OtherHost }
 import ../../src/asking { Plan, Skipped, Suggestion }
 import ../../src/harvests { ListedHarvest, Occasion }
+import ../../src/spare_hands { Spare }
 import ./also_asked_lines { AlsoAskedLines }
 import ./words
 
@@ -40,6 +41,7 @@ pub view Suggestions(harvest: ListedHarvest, plan: Plan, other_hosts: List<Other
         </div>
       }
     }
+    if not plan.spare.is_empty() { <SpareList spare={plan.spare}/> }
     if plan.shortfall > 0 {
       <p class="alert warning">
         "The village is {words.hands(plan.shortfall)} short that day. Another date may suit better."
@@ -106,6 +108,27 @@ fn debt_text(neighbor: Suggestion) -> Text {
   } else {
     "You're even"
   }
+}
+
+view SpareList(spare: List<Spare>) {
+  <div class="spare">
+    <hgroup>
+      <h3>"Hands to spare"</h3>
+      <p>"You can't ask for these here, but each household can offer them itself."</p>
+    </hgroup>
+    <ul class="list">
+      for neighbor in spare {
+        <li>
+          <div>
+            <strong>{neighbor.name}</strong>
+            <small>
+              {words.dotted([neighbor.hands.with_noun("spare hand", "spare hands"), neighbor.phone])}
+            </small>
+          </div>
+        </li>
+      }
+    </ul>
+  </div>
 }
 
 view SkippedList(skipped: List<Skipped>) {
