@@ -1,0 +1,69 @@
+// A household learns of a move, whatever the host does next.
+import test_tabs { css }
+import server/scenarios
+import ./main { play }
+import ./rescheduling
+import ./village {
+  ask_for, four_households, march, occasion, post_harvest, secretary, sign_up, take_back,
+}
+
+with scenarios, test_tabs
+
+test "a moved harvest stays on the first screen of a household whose request is then taken back" {
+  play(() => {
+    (condori, huanca, mamani, quispe) = four_households()
+    id = post_harvest(quispe, march(6), hands: 3)
+    sign_up(mamani, id, 2)
+    quispe.client.send(Server.rescheduling.move(occasion(quispe, id), march(8)))
+    take_back(quispe, id, mamani)
+    if each(false, true) {
+      scenarios.kill()
+      scenarios.start([])
+    }
+
+    tab = mamani.client.open_tab("/")
+    expect tab.texts(css("#coming .harvest"))
+      == ["Mar 8 Mon Quispe Cutting at Pampa Moved from Mar 6, 2027 0 of 3 hands No longer asked"]
+    expect tab.is_visible("Nothing needs your answer.")
+    expect huanca.client.open_tab("/").count(css(".harvest")) == 0
+
+    // It holds neither hands nor places.
+    sign_up(mamani, post_harvest(condori, march(8)), 3)
+    sign_up(huanca, id, 3)
+
+    // The scene began at 05:00 in the village, so this is 23:00 on March 8.
+    scenarios.wait(7 * 24h + 18h)
+    expect mamani.client.open_tab("/").texts(css("#coming .badge"))
+      == ["No longer asked", "You promised 3 hands"]
+    scenarios.wait(1h)
+    expect mamani.client.open_tab("/").count(css("#coming .harvest")) == 0
+  })
+}
+
+test "a harvest's page tells everyone the date that it last moved from" {
+  play(() => {
+    (_, huanca, _, quispe) = four_households()
+    id = post_harvest(quispe, march(6))
+    expect not huanca.client.open_tab("/harvests/{id}").screen().contains("Moved from")
+    for day in [8, 4] {
+      quispe.client.send(Server.rescheduling.move(occasion(quispe, id), march(day)))
+    }
+
+    for client in [huanca.client, quispe.client, secretary()] {
+      expect client.open_tab("/harvests/{id}").is_visible("Moved from Mar 8, 2027")
+    }
+  })
+}
+
+test "a request that's taken back at a harvest that never moved leaves no card or mark" {
+  play(() => {
+    (_, _, mamani, quispe) = four_households()
+    id = post_harvest(quispe, march(6))
+    ask_for(quispe, id, mamani, 2)
+    take_back(quispe, id, mamani)
+    tab = mamani.client.open_tab("/")
+    expect tab.count(css(".harvest")) == 0
+    tab.visit("/harvests")
+    expect tab.count(css(".harvest")) == 1 and tab.count(css(".harvest .badge")) == 0
+  })
+}
