@@ -94,6 +94,18 @@ pub fn hosted_harvests(db: State, viewer: Viewer, now: Moment, own_id: Text) -> 
 }
 
 fn sort_out(db: State, viewer: Viewer, affairs: Affairs) -> Overview {
+  // No household misses a move. A move asks its whole crew again, so one that has declined has seen
+  // the new date. Any other that has a place is shown the harvest, whatever the host has done
+  // since.
+  claim every it in affairs.ahead {
+    if it.moved_from is not none
+        and not it.is_ours
+        and it.our_place is some(place)
+        and place.answer != :declined {
+      result.asked.has(it) or result.coming.has(it)
+    }
+  }
+
   Affairs { own_id, date, balances, ahead, hosted, .. } = affairs
   recorded = Set.of(affairs.entries.map(entry => (entry.harvest_id, entry.helper_id)))
   counted = affairs.entries.filter(entry => entry.status() is :counted)

@@ -122,7 +122,10 @@ view SpareList(spare: List<Spare>) {
           <div>
             <strong>{neighbor.name}</strong>
             <small>
-              {words.dotted([neighbor.hands.with_noun("spare hand", "spare hands"), neighbor.phone])}
+              {words.dotted([
+                neighbor.hands.with_noun("spare hand", "spare hands"),
+                neighbor.phone,
+              ])}
             </small>
           </div>
         </li>
