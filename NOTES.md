@@ -74,6 +74,7 @@ Who may see and do what
 - A harvest is posted for this year or next. To bring in days that are already owed, a host can also post one from the last 20 years, by saying that it has already happened.
 - A harvest and its crew can change until the end of its day.
 - Moving a harvest frees every promise and asks those households again, even ones that had declined or whose request was taken back.
+- If a harvest has moved, a household whose request there was taken back keeps it under "Your coming days" until its day ends, marked "Moved from" the last date and "No longer asked". It needs no answer, and holds no hands or places. The harvest's own page tells everyone the date that it last moved from.
 - A harvest can't be moved or called off once its day has ended, even if it was posted as having already happened. On the day itself it can be, until anyone has recorded work at it.
 - An entry in which neither household's number is above 0 records no work, whatever a secretary has corrected it to. It goes when its harvest is moved or called off, even if it was confirmed, and that household starts afresh on the new date.
 - The host may record a household that never signed up, and a helper may report a day that the host left out. Either may give more hands than were promised, and 0 means that nobody came.

@@ -67,6 +67,9 @@ Who else is asking:
 - The hosts are sorted by name, whatever the case. That isn't always alphabetical, since Á and Ñ come after Z (REVIEWS.md).
 - That another host's request never changes a host's suggestions, or what it may ask for, is only partly proved. The proof, in src/independence.stet, leaves out the usual case: a harvest's first request, or the first to a household for a date, which also saves a total of 0. That case is only tested.
 
+The first screen:
+- Of the coming harvests that it's given, it lists each moved one in which the household has a place that it hasn't declined, even if its request was taken back. Finding those harvests and places, which heading each goes under, and how it's marked, are only tested.
+
 What stays private:
 - No reply or refusal depends on two other households' entries, and so on their debts. A secretary may see those that haven't counted. Recording, reporting, answering and correcting change nothing but entries.
 - None depends on another pair's request for more, or on its having been taken back. That includes the kept places, and who else is asking. No move, call-off or refusal can add such a request to the number that the village sees.

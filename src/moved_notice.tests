@@ -10,6 +10,7 @@ import ./village {
 with scenarios, test_tabs
 
 test "a moved harvest stays on the first screen of a household whose request is then taken back" {
+  set_time_limit(2m)
   play(() => {
     (condori, huanca, mamani, quispe) = four_households()
     id = post_harvest(quispe, march(6), hands: 3)

@@ -141,10 +141,16 @@ fn needs_our_answer(harvest: ListedHarvest) -> Bool {
   harvest.our_place is some(place) and (place.answer is :asked or place.more_asked > 0)
 }
 
-// A harvest that's called off stays there for its crew, so that nobody walks to the field.
+// A harvest that's called off stays there for its crew, so that nobody walks to the field. So does
+// one that has moved, for a household whose request was taken back, which may not have seen it.
 fn is_on_our_calendar(harvest: ListedHarvest) -> Bool {
   if harvest.is_ours { return harvest.stage != :called_off }
-  harvest.our_place is some(place) and place.answer is :promised | :released
+  place = harvest.our_place else return false
+  match place.answer {
+    :promised | :released => true
+    :taken_back => harvest.moved_from is not none
+    :asked | :declined => false
+  }
 }
 
 fn could_join(db: State, own_id: Str, harvest: ListedHarvest) -> Bool {

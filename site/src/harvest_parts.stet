@@ -11,13 +11,17 @@ pub view HarvestCard(harvest: ListedHarvest) {
     <div>
       <h3>{harvest.host}</h3>
       <p class="muted">{harvest.details.title()}</p>
-      if harvest.moved_from is some(date) {
-        <small class="debt">"Moved from {words.date(date)}"</small>
-      }
+      <MovedFrom harvest={harvest}/>
       if harvest.stage is :coming | :today { <CrewMeter harvest={harvest}/> }
       <OurPart harvest={harvest}/>
     </div>
   </a>
+}
+
+pub view MovedFrom(harvest: ListedHarvest) {
+  if harvest.moved_from is some(date) {
+    <small class="debt">"Moved from {words.date(date)}"</small>
+  }
 }
 
 // A leaf from a wall calendar.
@@ -49,5 +53,7 @@ view OurPart(harvest: ListedHarvest) {
     }
   } else if harvest.our_place?.answer == Answer.asked and harvest.stage != :past {
     <span class="badge warning">"You're asked"</span>
+  } else if harvest.our_place?.answer == Answer.taken_back and harvest.moved_from is not none and harvest.stage != :past {
+    <span class="badge">"No longer asked"</span>
   }
 }

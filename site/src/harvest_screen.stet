@@ -12,7 +12,7 @@ import ../../src/entries
 import ../../src/harvests { ListedHarvest, Occasion }
 import ./also_asked_lines { AlsoAskedLines }
 import ./attendance { Attendance }
-import ./harvest_parts { CrewMeter }
+import ./harvest_parts { CrewMeter, MovedFrom }
 import ./layout { Shell }
 import ./reschedule { RescheduleButtons }
 import ./sign_up { SignUp }
@@ -61,6 +61,7 @@ view Heading(harvest: ListedHarvest) {
   <hgroup>
     <h1>{harvest.details.title()}</h1>
     <p>{words.dotted(["Hosted by {harvest.host}", words.long_date(harvest.date), @starts])}</p>
+    <MovedFrom harvest={harvest}/>
   </hgroup>
 }
 
