@@ -114,7 +114,7 @@ test "a name finds a household just when it reads the same, however either was t
   expect db.households_named("q{wanted}").has("first") == (letters == saved.map(it => it.0))
 }
 
-const marks = ["'", "‘", "’", "ʼ", "´", "`", "ʻ", "ꞌ", "′", "＇"]
+pub const marks = ["'", "‘", "’", "ʼ", "´", "`", "ʻ", "ꞌ", "′", "＇"]
 
 // The saltillo, ꞌ, is a letter, and has a capital of its own.
 fn spellings(mark: Str) -> List<Name> {

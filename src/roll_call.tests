@@ -1,9 +1,11 @@
 // Finding a household in the roll call.
 import test_tabs { BrowserTab, role }
 import server/scenarios
+import ../share/values { Name }
 import ./account { joined }
+import ./households { marks }
 import ./main { play }
-import ./village { entry_at, four_households, march, post_harvest, settle }
+import ./village { entry_at, four_households, household, march, post_harvest, settle }
 
 with scenarios, test_tabs
 
@@ -26,5 +28,29 @@ test "a household is found with the spaces and the apostrophe that a phone types
     tab.click(role(:option, "Mamani"))
     tab.click("Add")
     expect entry_at(mamani, id).figures.host == 1
+  })
+}
+
+// Each way of typing these three words that reads as "Ch'uqi Peña Alta".
+fn ways_to_type(mark: Str) -> List<Text> {
+  [" ", "  ", "\u{a0}"].flat_map(gap => {
+    name = "Ch{mark}uqi{gap}Peña{gap}Alta"
+    ["{name}{gap}", "{gap}{name}", name]
+  })
+}
+
+test "however a name was saved and is typed, the search offers that household and no other" {
+  set_time_limit(2m)
+  play(() => {
+    saved =
+      Name.of(each("Ch'uqi Peña Alta", " Ch´uqi  Peña\u{a0}Alta ", "CHꞋUQI PEÑA ALTA")) else never
+    _ = (settle(joined("Juana"), saved), settle(joined("Luis"), "Chuqi Peña Alta"))
+    quispe = household("Quispe")
+    tab = quispe.client.open_tab("/harvests/{post_harvest(quispe, march(1))}")
+
+    // The search has always ignored accents, and offers what a part of a name could be.
+    found = offered(tab, "'uqi")
+    expect found.size == 1 and offered(tab, "pena").size == 2
+    for typed in marks.flat_map(ways_to_type) { expect offered(tab, typed) == found }
   })
 }
