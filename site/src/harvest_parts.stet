@@ -53,7 +53,9 @@ view OurPart(harvest: ListedHarvest) {
     }
   } else if harvest.our_place?.answer == Answer.asked and harvest.stage != :past {
     <span class="badge warning">"You're asked"</span>
-  } else if harvest.our_place?.answer == Answer.taken_back and harvest.moved_from is not none and harvest.stage != :past {
+  } else if harvest.our_place?.answer == Answer.taken_back
+      and harvest.moved_from is not none
+      and harvest.stage != :past {
     <span class="badge">"No longer asked"</span>
   }
 }
