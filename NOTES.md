@@ -78,6 +78,7 @@ Who may see and do what
 - A harvest can't be moved or called off once its day has ended, even if it was posted as having already happened. On the day itself it can be, until anyone has recorded work at it.
 - An entry in which neither household's number is above 0 records no work, whatever a secretary has corrected it to. It goes when its harvest is moved or called off, even if it was confirmed, and that household starts afresh on the new date.
 - The host may record a household that never signed up, and a helper may report a day that the host left out. Either may give more hands than were promised, and 0 means that nobody came.
+- The roll call's "Another household" finds any part of a name, and ignores case, accents, extra spaces and the kind of apostrophe.
 - Either side may change its number until the entry counts, so they can settle a dispute between themselves.
 - From when an entry is answered or corrected until 2 seconds after the reply shows, even a refusal, no other entry's "Yes" in that tab can be pressed, and it looks so. A tap on it is dropped, and never sent later. That goes for every screen that has entries.
 - A correction needs a reason. If either side then gives another number, the entry is disputed again. A household that never agrees can keep a day from counting, and the entry stays on the secretary's desk.

@@ -48,7 +48,7 @@ test "however a name was saved and is typed, the search offers that household an
     quispe = household("Quispe")
     tab = quispe.client.open_tab("/harvests/{post_harvest(quispe, march(1))}")
 
-    // The search has always ignored accents, and offers what a part of a name could be.
+    // A part of a name finds it too, with or without its accents.
     found = offered(tab, "'uqi")
     expect found.size == 1 and offered(tab, "pena").size == 2
     for typed in marks.flat_map(ways_to_type) { expect offered(tab, typed) == found }

@@ -3,6 +3,7 @@ import time { Date }
 import unicode
 import server/private_rows { Private }
 import server/store
+import ../share/names
 import ../share/values { Answer, Hands, HarvestDetails, HouseholdDetails, Step }
 import ./entry { Entry }
 
@@ -18,9 +19,6 @@ pub HouseholdIndexes is store.Indexes<Text, Household> {
   }
 }
 
-// People type these in place of the apostrophe that many Quechua and Aymara names have.
-const other_apostrophes = "\u{2018}\u{2019}\u{2bc}\u{b4}\u{60}\u{2bb}\u{a78c}\u{2032}\u{ff07}"
-
 // What a name reads as on a screen, which shows no invisible character and no second space.
 pub fn reading_of(name: Str) -> Text {
   var visible = ""
@@ -29,11 +27,7 @@ pub fn reading_of(name: Str) -> Text {
     if not is_hidden or char.is_space() { visible.push_char(char) }
   }
 
-  // The case goes first, since U+A78C is a letter that has a capital.
-  var reading = unicode.name_key(unicode.words(visible).join(" "))
-  for mark in other_apostrophes.chars { reading = reading.replace("{mark}", "'") }
-
-  reading
+  names.tidy(unicode.name_key(visible))
 }
 
 // Someone who signs in for a household.

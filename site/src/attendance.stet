@@ -1,6 +1,7 @@
 // Who came to a harvest, from its day on.
 import text_search
 import widgets/combobox
+import ../../share/names
 import ../../share/values { Answer }
 import ../../src/crews { Crew, CrewMember }
 import ../../src/entries { ShownEntry }
@@ -66,7 +67,7 @@ view OtherHelperForm(harvest_id: Text, left_out: List<Text>) {
   live village = Server.households.list()
   live options = @village.map(
     all => all
-      .filter(it => not left_out.has(it.id) and text_search.contains(it.details.name, @search))
+      .filter(it => not left_out.has(it.id) and is_match(it.details.name, @search))
       .map(it => combobox.Option { value: it.id, label: it.details.name })
   )
 
@@ -93,6 +94,10 @@ view OtherHelperForm(harvest_id: Text, left_out: List<Text>) {
     <Field label="How many" name="hands" type="number" min="1" value="1" required/>
     <button>"Add"</button>
   </form>
+}
+
+fn is_match(name: Str, typed: Str) -> Bool {
+  text_search.contains(names.tidy(name), names.tidy(typed))
 }
 
 view ReportForm(crew: Crew) {
