@@ -1,7 +1,8 @@
 # Notes
 
 ## Open questions
-- **Should "Also asked by" count another host's request for more?** It doesn't, although that host is waiting for an answer too. Only a debtor is asked for more, so the line would give that request and a debt away, which rule 16 forbids. For the same reason, a line stays once the household's day has counted at the other harvest. The alternative is to loosen rule 16.
+- **Should a harvest that moved to an earlier date stay on its crew's first screen until the old date?** It doesn't: its card goes when the new day ends. A household that hasn't looked by then could still walk to the field on the old date.
+- **Should "Agree" and "Refuse" hold up the entries' "Yes" too?** They don't, since only an entry's answer or correction starts the 2 seconds. But a question about who is in the household is just above the entries on the first screen, and they move up when it goes.
 
 ## Rules that must always hold
 Days
@@ -111,4 +112,4 @@ Who may see and do what
 - A promise that was saved before the app recorded who had been asked counts as unasked.
 - A move asks for a promise and its waiting request for more together, so a household that promised 1 and was asked for 2 more is asked for 3 on the new date. Only those two households see the 3, and the rest of the village sees 1.
 - On its own harvest's page, a host sees a line such as "Also asked by Condori for 2" under a household, for each other host whose request to it is waiting on that date. The lines are in the suggestions, under "Also free that day", and in the crew where the host's own request is waiting, even one for more. They aren't under "Busy that day", and they show only until the crew can no longer change.
-- A line has the hands that the whole village sees asked, however few the household has free, added up over that host's fields. So it leaves out a request for more, even after a move. Lines are in the order of the hosts' names, whatever their case.
+- A line has the hands that the whole village sees asked, however few the household has free, added up over that host's fields. So it leaves out a request for more, even after a move, and stays once the household's day has counted at the other harvest. Lines are in the order of the hosts' names, whatever their case.

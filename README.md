@@ -1,6 +1,6 @@
 # Harvest Days Returned
 
-A work party planner for a quinoa village that practices ayni, where a day in a neighbor's field is returned with a day's work. A household posts a harvest, and is shown whom to ask, starting with the oldest days that it's owed and hasn't already called in. It also sees which other hosts are asking those households for the same date. A request keeps its places until the day before the harvest begins, and the host can take it back. Neighbors sign up, the host records who came, the helpers confirm it, and the village secretary corrects disputes. Each household has an ayni book, which shows which day repaid which.
+A work party planner for a quinoa village that practices ayni, where a day in a neighbor's field is returned with a day's work. A household posts a harvest, and is shown whom to ask, starting with the oldest days that it's owed and hasn't already called in. It also sees which other hosts are asking those households for the same date, and who has hands to spare if places are left over. A request keeps its places until the day before the harvest begins, and the host can take it back. Neighbors sign up, the host records who came, the helpers confirm it, and the village secretary corrects disputes. Each household has an ayni book, which shows which day repaid which.
 
 A host can move a harvest or call it off until its day ends in the village. That includes the day itself, because of rain, but only until a host or a helper says that someone came.
 
@@ -15,7 +15,7 @@ That needs Node 22.15 or later. Open http://127.0.0.1:8081 and sign in as the ad
 NOTES.md has the rules and the open questions. The server is in src/, where state.stet lists what every change has to obey, access.stet says who sees what, and entry.stet, ayni.stet, lineup.stet, hosts_day.stet, spoken_for.stet, spare_hands.stet, kept_places.stet and also_asked.stet hold the idea. The longer proofs' lemmas are in src/proofs/. The page is in site/.
 
 ## What's proved
-The proofs are about the server, so what the page shows is only tested. They take Stet's store on trust, and say nothing of a call that panics. They cover this build's changes, and not rows that an earlier one saved.
+The proofs are about the server, so what the page shows is only tested. The one exception is that the page never answers or corrects an entry without starting the pause for the other entries' "Yes". That those are then held for 2 seconds is only tested. They take Stet's store on trust, and say nothing of a call that panics. They cover this build's changes, and not rows that an earlier one saved.
 
 An *entry* says how many hands one household sent to one harvest, and has a number from each side. A *request* is a host's asking a household for hands. A *request for more* asks a debtor for hands on top of its promise, and only those two households see it.
 
@@ -81,13 +81,14 @@ What stays private:
 Each change is checked against the store's rules again before it's saved. One rule has only that check: nobody but a secretary sets someone else's name. When a new build starts on saved data, it checks that the totals are the sums of the promises.
 
 ## What's only tested
-The wording of refusals, races, lost replies and restarts, that newcomers see nothing, who sees a proposal, that a request stops showing once its day has counted, the kept places that a harvest shows, which harvests are chances to return a day, that a household can't mark itself away on a date that it has promised, that no two households' names read the same, which rank each role has, accounts, and everything on the page. The suggestions, the spare hands, who else is asking, and which promises the kept places allow, are also compared with a plain model, in src/asking_model.tests. src/access.tests plays the whole server in two worlds, to see that no debt, request for more or proposal shows.
+The wording of refusals, races, lost replies and restarts, that newcomers see nothing, who sees a proposal, that a request stops showing once its day has counted, the kept places that a harvest shows, which harvests are chances to return a day, that a household can't mark itself away on a date that it has promised, that no household is added or renamed with a name that reads as another's, which rank each role has, accounts, and everything on the page. The suggestions, the spare hands, who else is asking, and which promises the kept places allow, are also compared with a plain model, in src/asking_model.tests. src/access.tests plays the whole server in two worlds, to see that no debt, request for more or proposal shows.
 
 ## Limits
 - A confirmed entry is final, so hands that come after the day is confirmed need a second harvest.
 - Made-up entries and harvests have no limit. They stay on the desk and on neighbors' screens, even after the accounts that made them are disabled.
 - A household can earn more days on one date than it has hands, since relatives come along. Only its promises are limited.
 - Accents tell names apart, so Peña and Pena are two households, and the desk doesn't offer one to a newcomer who typed the other. Nothing merges two households.
+- The ayni book's "Find a neighbor" is the data table's own search, which tells one kind of apostrophe from another.
 - A household renames itself, even to a name that looks like a neighbor's, as it can with a Cyrillic letter.
 
 ## Worth knowing
