@@ -2,6 +2,8 @@
 // import that file here.
 import calls { CallError }
 import site
+import ../../src/desk
+import ../../src/entries
 import ./layout { Layout }
 import ./account_screen
 import ./answer_pause
@@ -16,8 +18,6 @@ import ./neighbor_screen
 import ./people_screen
 import ./reset_screens
 import ./welcome { Welcome }
-import ../../src/entries
-import ../../src/desk
 
 // The page's settings, which an ordinary app leaves as they are.
 const config = site.Config {}
