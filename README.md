@@ -12,7 +12,7 @@ That needs Node 22.15 or later. Open http://127.0.0.1:8081 and sign in as the ad
     stet prove --thorough
     stet test --thorough --scripts
 
-NOTES.md has the rules and the open questions. The server is in src/, where state.stet lists what every change has to obey, access.stet says who sees what, and entry.stet, ayni.stet, lineup.stet, hosts_day.stet, spoken_for.stet, spare_hands.stet, kept_places.stet and also_asked.stet hold the idea. The longer proofs' lemmas are in src/proofs/. The page is in site/.
+NOTES.md has the rules. The server is in src/, where state.stet lists what every change has to obey, access.stet says who sees what, and entry.stet, ayni.stet, lineup.stet, hosts_day.stet, spoken_for.stet, spare_hands.stet, kept_places.stet and also_asked.stet hold the idea. The longer proofs' lemmas are in src/proofs/. The page is in site/.
 
 ## What's proved
 The proofs are about the server, so what the page shows is only tested. The one exception is that the page never answers or corrects an entry without starting the pause for the other entries' "Yes". That those are then held for 2 seconds is only tested. They take Stet's store on trust, and say nothing of a call that panics. They cover this build's changes, and not rows that an earlier one saved.
@@ -64,7 +64,7 @@ Whom a host should ask. The suggestions include those under "Also free that day"
 Who else is asking:
 - Only a harvest's host is told, and only while its crew can change. It's told of every other host that has a request waiting on that date, once each, and of no request that isn't there.
 - Each number is the sum of that host's requests to that household for that date. It leaves out requests for more, and still has a request whose household's day has counted, since both facts are private.
-- The hosts are sorted by name, whatever the case. That isn't always alphabetical, since Á and Ñ come after Z (REVIEWS.md).
+- The hosts are sorted by name, whatever the case. That isn't always alphabetical, since Á and Ñ come after Z.
 - That another host's request never changes a host's suggestions, or what it may ask for, is only partly proved. The proof, in src/independence.stet, leaves out the usual case: a harvest's first request, or the first to a household for a date, which also saves a total of 0. That case is only tested.
 
 The first screen:
@@ -90,6 +90,15 @@ The wording of refusals, races, lost replies and restarts, that newcomers see no
 - Accents tell names apart, so Peña and Pena are two households, and the desk doesn't offer one to a newcomer who typed the other. Nothing merges two households.
 - The ayni book's "Find a neighbor" is the data table's own search, which tells one kind of apostrophe from another.
 - A household renames itself, even to a name that looks like a neighbor's, as it can with a Cyrillic letter.
+- Á and Ñ sort after Z.
+- On a weak signal, "Ask for 2" can become a request for 2 more.
+- A household with nobody left in it is still suggested.
+- Any neighbor's report stops a move, even once it's corrected to 0.
+- A household can host on a date for which it has promised hands, unwarned.
+- A day that only the helper has reported isn't spoken for after midnight.
+- Kept places can block an offer of spare hands, when a host has two fields on one date.
+- A harvest that moved earlier leaves the first screen when its new day ends, so someone who hasn't looked could still come on the old date.
+- "Agree" and "Refuse" start no pause, so a second tap can land on an entry's "Yes".
 
 ## Worth knowing
 - **We still trust admins.** An admin can disable anyone, and so shut a helper out before it reports. They also name secretaries, so one could make a second account of their own a secretary, and be both of the two people who let someone in. Admins can demote or disable each other.
@@ -100,7 +109,7 @@ The wording of refusals, races, lost replies and restarts, that newcomers see no
 - The page uses Stet's look, data table, dialogs, tabs, toasts and combobox. The month calendar and the knotted cords are drawn by hand, since Stet has no part for them. The desk picks a newcomer's household with a plain select, since the right one is usually chosen already.
 
 ## Putting it online
-Stet's pages are experimental, and `stet doc KNOWN.pages` lists their known bugs.
+Stet's pages are experimental.
 
 For a hosting service, run `stet release --verify --target x86_64-linux-gnu` and then `stet deploy docker`, which adds a Dockerfile and out/backup. Ship everything in out/, and give it these settings. `stet doc DEPLOY BACKUPS` has the rest.
 - HOST=0.0.0.0 serves other machines, and PORT is 8080 by default. HOSTS lists the names that people call it by, separated by commas, such as notes.example.com or a router's nas.lan or nas.fritz.box. The server refuses any other, apart from an address or a local name such as localhost.
