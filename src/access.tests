@@ -11,12 +11,12 @@ import ./entries
 import ./harvests
 import ./newcomers
 import ./proposals
-import ./rescheduling
 import ./main { play }
 import ./people { invited }
 import ./village {
-  Family, apply, ask_for, entry_at, household, housemate, person_of, questions_for, march, occasion,
-  offer, post_harvest, record_hands, reply, request_to, sign_up, take_back, work_for,
+  Family, apply, ask_for, call_off, decline, entry_at, household, housemate, march, move_to,
+  occasion, offer, person_of, post_harvest, questions_for, record_hands, reply, request_to, sign_up,
+  take_back, work_for,
 }
 import ./households
 
@@ -111,10 +111,10 @@ test "no neighbor or secretary can tell of a request for more, whatever becomes 
       },
     )
 
-    quispe.client.send(Server.rescheduling.call_off(occasion(quispe, ids[1])))
-    quispe.client.send(Server.rescheduling.move(occasion(quispe, ids[2]), march(17)))
-    quispe.client.send(Server.rescheduling.move(occasion(quispe, ids[3]), march(18)))
-    mamani.client.send(Server.crews.decline(offer(mamani, ids[3])))
+    call_off(quispe, ids[1])
+    move_to(quispe, ids[2], march(17))
+    move_to(quispe, ids[3], march(18))
+    decline(mamani, ids[3])
   })
 }
 
@@ -212,11 +212,11 @@ fn work_together(family: Family, neighbor: Family, admin: scenarios.TestClient) 
     (post_harvest(family, march(5)), post_harvest(family, march(1)), post_harvest(family, march(7)))
   details = HarvestDetails { field: "Pampa", hands: 4 }
   _ = family.client.send(Server.harvests.update(coming, Edit.of(details, details)))
-  family.client.send(Server.asking.ask(occasion(family, coming), neighbor.id, 1))
-  family.client.send(Server.rescheduling.move(occasion(family, coming), march(6)))
+  ask_for(family, coming, neighbor, 1)
+  move_to(family, coming, march(6))
   ask_for(family, rained_out, neighbor, 1)
   take_back(family, rained_out, neighbor)
-  family.client.send(Server.rescheduling.call_off(occasion(family, rained_out)))
+  call_off(family, rained_out)
 
   record_hands(family, today, neighbor, 1)
   neighbor.client.send(Server.entries.report(today, 3))
@@ -225,7 +225,7 @@ fn work_together(family: Family, neighbor: Family, admin: scenarios.TestClient) 
 
   theirs = post_harvest(neighbor, march(1))
   sign_up(family, theirs, 1)
-  family.client.send(Server.crews.decline(offer(family, theirs)))
+  decline(family, theirs)
   family.client.send(Server.entries.report(theirs, 1))
 
   (worked, owed) = (post_harvest(family, march(-5)), post_harvest(neighbor, march(9)))

@@ -2,14 +2,12 @@
 import tasks
 import test_tabs { BrowserTab, css }
 import server/scenarios
-import ./asking { suggested }
-import ./crews
 import ./main { play }
-import ./rescheduling
 import ./village {
-  Family, ask_for, four_households, household, march, occasion, offer, post_harvest, record_hands,
-  rename, reply, secretary, sign_up, take_back, work_for,
+  Family, ask_for, call_off, decline, four_households, household, march, move_to, occasion, page,
+  post_harvest, record_hands, rename, reply, secretary, sign_up, suggested, take_back, work_for,
 }
+import ./asking
 
 with scenarios, test_tabs
 
@@ -41,16 +39,10 @@ fn both_ask_mamani() -> Scene {
   scene
 }
 
-fn page(family: Family, id: Text) -> BrowserTab { family.client.open_tab("/harvests/{id}") }
-
 // Every line that shows, once an open page has had time to hear of a change.
 fn lines(tab: BrowserTab) -> List<Text> {
   scenarios.wait(5s)
   tab.texts(css(".also-asked"))
-}
-
-fn move_to(host: Family, id: Text, day: Int) {
-  host.client.send(Server.rescheduling.move(occasion(host, id), march(day)))
 }
 
 test "a suggestion, or a household that's also free, has a line once another host asks it" {
@@ -103,9 +95,9 @@ test "a line goes from an open page when its request is answered, taken back or 
     expect lines(tab) == ["Also asked by Condori for 2"]
     match each(0..4) {
       0 => sign_up(mamani, condoris, 1)
-      1 => mamani.client.send(Server.crews.decline(offer(mamani, condoris)))
+      1 => decline(mamani, condoris)
       2 => take_back(condori, condoris, mamani)
-      else => condori.client.send(Server.rescheduling.call_off(occasion(condori, condoris)))
+      else => call_off(condori, condoris)
     }
 
     expect lines(tab) == []
@@ -135,11 +127,11 @@ test "a line is only for the same date, and follows a move" {
     tab = page(quispe, quispes)
     expect lines(tab) == []
     sign_up(mamani, condoris, 2)
-    move_to(condori, condoris, 6)
+    move_to(condori, condoris, march(6))
     expect lines(tab) == ["Also asked by Condori for 2"]
-    move_to(condori, condoris, 8)
+    move_to(condori, condoris, march(8))
     expect lines(tab) == []
-    move_to(quispe, quispes, 8)
+    move_to(quispe, quispes, march(8))
     expect lines(tab) == ["Also asked by Condori for 2"]
   })
 }
@@ -197,7 +189,7 @@ test "a host sees no lines once its harvest is called off, or its day has ended 
   play(() => {
     Scene { quispe, quispes, .. } = both_ask_mamani()
     if each(false, true) {
-      quispe.client.send(Server.rescheduling.call_off(occasion(quispe, quispes)))
+      call_off(quispe, quispes)
     } else {
       scenarios.wait(138h)  // to just after 23:00 on March 6
       expect lines(page(quispe, quispes)) == ["Also asked by Condori for 2"]
@@ -219,8 +211,8 @@ test "another host's request for more has no line, and a move shows just what th
     expect suggested(tab) == ["Mamani: Ask for 2"] and lines(tab) == []
     expect quispe.client.send(Server.also_asked.other_hosts(quispes)) == []
 
-    move_to(condori, condoris, 7)
-    move_to(condori, condoris, 6)
+    move_to(condori, condoris, march(7))
+    move_to(condori, condoris, march(6))
     expect page(mamani, condoris).is_visible("Condori asks you for 3 hands")
     expect lines(tab) == ["Also asked by Condori for 1"]
   })

@@ -4,8 +4,8 @@ import server/scenarios
 import ./crews
 import ./main { play }
 import ./village {
-  Family, secretary, ask_for, four_households, household, march, occasion, offer, post_harvest,
-  record_hands, sign_up, work_for,
+  Family, ask_for, call_off, decline, four_households, household, march, move_to, occasion, offer,
+  one_of_three, page, post_harvest, record_hands, secretary, sign_up, suggested, work_for,
 }
 import ./rescheduling
 
@@ -31,7 +31,7 @@ test "the host is shown the oldest unreturned days first, and who is busy" {
     id = post_harvest(quispe, march(5), hands: 4)
     sign_up(yucra, id, 1)
 
-    tab = quispe.client.open_tab("/harvests/{id}")
+    tab = page(quispe, id)
     expect tab.texts(css(".chosen li")) == [
       "Mamani Owes you 3 days, since Feb 18, 2027 2 hands free Ask for 2",
       "Condori Owes you 3 days, since Feb 23, 2027 3 hands free Ask for 1",
@@ -47,7 +47,7 @@ test "the host is shown the oldest unreturned days first, and who is busy" {
     expect tab.texts(css("#crew .badge")) == ["Promised 1", "Asked for 1", "Asked for 2"]
     expect tab.count(css(".chosen li")) == 0
 
-    mamani.client.send(Server.crews.decline(offer(mamani, id)))
+    decline(mamani, id)
     scenarios.wait(5s)
     expect tab.texts(css(".chosen li")) == ["Apaza You're even 3 hands free Ask for 2"]
   })
@@ -56,10 +56,8 @@ test "the host is shown the oldest unreturned days first, and who is busy" {
 test "a household whose harvest is called off is free again, and a shortfall is shown" {
   play(() => {
     (quispe, mamani) = (household("Quispe"), household("Mamani"))
-    mamani.client.send(
-      Server.rescheduling.call_off(occasion(mamani, post_harvest(mamani, march(5))))
-    )
-    tab = quispe.client.open_tab("/harvests/{post_harvest(quispe, march(5), hands: 5)}")
+    call_off(mamani, post_harvest(mamani, march(5)))
+    tab = page(quispe, post_harvest(quispe, march(5), hands: 5))
     tab.click("Ask for 3 from Mamani")
     expect tab.has_text(css(".alert"), "The village is 2 hands short that day.")
   })
@@ -89,7 +87,7 @@ test "a debt is dated from its oldest day, and those whom the host owes are aske
     work_for(quispe, host: mamani, march(-2), 1)
     work_for(quispe, host: mamani, march(-20), 1)
     work_for(apaza, host: quispe, march(-1), 1)
-    tab = quispe.client.open_tab("/harvests/{post_harvest(quispe, march(5), hands: 5)}")
+    tab = page(quispe, post_harvest(quispe, march(5), hands: 5))
     expect tab.texts(css(".chosen li")) == [
       "Mamani Owes you 2 days, since Feb 8, 2027 3 hands free Ask for 2",
       "Yucra You're even 3 hands free Ask for 2",
@@ -102,12 +100,6 @@ test "a debt is dated from its oldest day, and those whom the host owes are aske
 
 // ## Requests that are waiting
 
-// Each suggested household, with the words on its button.
-pub fn suggested(tab: BrowserTab) -> List<Text> {
-  (names, buttons) = (tab.texts(css(".chosen strong")), tab.texts(css(".chosen button")))
-  List.filled_by(names.size, i => "{names[i]}: {buttons[i]}")
-}
-
 fn has_asked_enough(tab: BrowserTab) -> Bool {
   tab.screen().contains("You've asked for enough hands.")
 }
@@ -119,14 +111,14 @@ test "a request covers no place while its household is busy, and covers them aga
     id = post_harvest(quispe, march(5), hands: 3)
     sign_up(mamani, id, 3)
     own = post_harvest(mamani, march(8))
-    quispe.client.send(Server.rescheduling.move(occasion(quispe, id), march(8)))
-    tab = quispe.client.open_tab("/harvests/{id}")
+    move_to(quispe, id, march(8))
+    tab = page(quispe, id)
     expect not has_asked_enough(tab)
     expect suggested(tab) == ["Condori: Ask for 2", "Huanca: Ask for 1"]
     expect tab.texts(css(".skipped p")) == ["Mamani has its own harvest."]
     expect mamani.client.open_tab("/").has_text(css("#asked"), "Moved from Mar 5, 2027")
 
-    mamani.client.send(Server.rescheduling.call_off(occasion(mamani, own)))
+    call_off(mamani, own)
     scenarios.wait(5s)
     expect has_asked_enough(tab) and suggested(tab).is_empty() and tab.count(css(".skipped")) == 0
   })
@@ -140,7 +132,7 @@ test "a request covers only the hands that its household hasn't promised elsewhe
     ask_for(quispe, id, mamani, 3)
     rival = post_harvest(huanca, march(5), hands: 4)
     sign_up(mamani, rival, 2)
-    tab = quispe.client.open_tab("/harvests/{id}")
+    tab = page(quispe, id)
     expect suggested(tab) == ["Condori: Ask for 2"]
 
     sign_up(mamani, rival, 3)
@@ -159,7 +151,7 @@ test "a debtor who offers one hand is asked once for the rest, and may say no to
     work_for(quispe, host: mamani, march(-5), 3)
     id = post_harvest(quispe, march(5), hands: 3)
     sign_up(mamani, id, 1)
-    host = quispe.client.open_tab("/harvests/{id}")
+    host = page(quispe, id)
     expect suggested(host) == ["Mamani: Ask for 2 more"]
     host.click("Also free that day (2)")
     expect host.texts(css("#suggestions details strong")) == ["Condori", "Huanca"]
@@ -195,7 +187,7 @@ test "the hands that a debtor has promised stand for its oldest days" {
     work_for(quispe, host: condori, april.with_day(10), 1)
     id = post_harvest(quispe, march(5), hands: 2)
     sign_up(mamani, id, 1)
-    tab = quispe.client.open_tab("/harvests/{id}")
+    tab = page(quispe, id)
     expect suggested(tab) == ["Condori: Ask for 1"]
     tab.click("Edit")
     tab.type("Hands needed", "4")
@@ -208,15 +200,6 @@ test "the hands that a debtor has promised stand for its oldest days" {
   })
 }
 
-// Mamani owes Quispe 3 days, and has promised 1 of the 3 hands that Quispe needs on March 5.
-pub fn one_of_three() -> (Family, Family, Text) {
-  (quispe, mamani) = (household("Quispe"), household("Mamani", hands: 4))
-  work_for(quispe, host: mamani, march(-5), 3)
-  id = post_harvest(quispe, march(5), hands: 3)
-  sign_up(mamani, id, 1)
-  (quispe, mamani, id)
-}
-
 test "a request for more outlasts a restart, and ends when the promise changes" {
   play(() => {
     (quispe, mamani, id) = one_of_three()
@@ -226,14 +209,14 @@ test "a request for more outlasts a restart, and ends when the promise changes" 
     scenarios.kill()
     scenarios.start([])
     sign_up(mamani, id, 1)
-    tab = mamani.client.open_tab("/harvests/{id}")
+    tab = page(mamani, id)
     expect tab.value("Hands") == "3"
     tab.type("Hands", "2")
     tab.click("Change")
     expect tab.is_visible("You've promised 2 hands") and not tab.is_visible("We can't send more")
     expect mamani.client.send(Server.crews.decline_more(offer(mamani, id))) fails e
       and e.message == "You aren't being asked for more."
-    expect suggested(quispe.client.open_tab("/harvests/{id}")).is_empty()
+    expect suggested(page(quispe, id)).is_empty()
   })
 }
 
@@ -243,7 +226,7 @@ test "a request for more covers only free hands, and its household is listed onc
     ask_for(quispe, id, mamani, 2)
     rival = post_harvest(quispe, march(5))
     sign_up(mamani, rival, 2)
-    tab = quispe.client.open_tab("/harvests/{id}")
+    tab = page(quispe, id)
     expect tab.has_text(css(".alert"), "1 hand short") and tab.count(css(".skipped")) == 0
     sign_up(mamani, rival, 3)
     scenarios.wait(5s)
@@ -266,7 +249,7 @@ test "a move asks again for both the promise and the request, and calling off en
       (Server.rescheduling.call_off(seen), "Not needed", "Called off"),
     )
     quispe.client.send(call)
-    expect quispe.client.open_tab("/harvests/{id}").texts(css("#crew li")) == ["M Mamani {in_crew}"]
+    expect page(quispe, id).texts(css("#crew li")) == ["M Mamani {in_crew}"]
     expect mamani.client.open_tab("/").texts(css(".badge")) == [at_home]
   })
 }
@@ -274,9 +257,9 @@ test "a move asks again for both the promise and the request, and calling off en
 test "a debtor who has backed out isn't suggested again, even if it signs up anew" {
   play(() => {
     (quispe, mamani, id) = one_of_three()
-    mamani.client.send(Server.crews.decline(offer(mamani, id)))
+    decline(mamani, id)
     sign_up(mamani, id, 1)
-    expect suggested(quispe.client.open_tab("/harvests/{id}")).is_empty()
+    expect suggested(page(quispe, id)).is_empty()
     expect ask_for(quispe, id, mamani, 1) fails e and e.message.contains("has answered")
   })
 }
@@ -287,11 +270,11 @@ test "a household that promises all that it was asked for is asked for more, unt
     work_for(quispe, host: condori, Date { year: 2026, month: 4, day: 10 }, 2)
     work_for(quispe, host: mamani, Date { year: 2026, month: 5, day: 10 }, 3)
     id = post_harvest(quispe, march(6), hands: 3)
-    tab = quispe.client.open_tab("/harvests/{id}")
+    tab = page(quispe, id)
     expect suggested(tab) == ["Condori: Ask for 2", "Mamani: Ask for 1"]
     tab.click("Ask them all")
     sign_up(mamani, id, 1)
-    condori.client.send(Server.crews.decline(offer(condori, id)))
+    decline(condori, id)
     scenarios.wait(5s)
     tab.click("Ask for 2 more from Mamani")
 
@@ -306,12 +289,10 @@ test "a request for more that's met in full can be followed by another, even aft
   play(() => {
     (quispe, mamani, id) = one_of_three()
     ask_for(quispe, id, mamani, 1)
-    if each(false, true) {
-      quispe.client.send(Server.rescheduling.move(occasion(quispe, id), march(8)))
-    }
+    if each(false, true) { move_to(quispe, id, march(8)) }
 
     sign_up(mamani, id, 2)
-    expect suggested(quispe.client.open_tab("/harvests/{id}")) == ["Mamani: Ask for 1 more"]
+    expect suggested(page(quispe, id)) == ["Mamani: Ask for 1 more"]
     ask_for(quispe, id, mamani, 1)
   })
 }
@@ -331,7 +312,7 @@ test "calling a harvest off doesn't give a request for more away" {
     (quispe, mamani, id) = one_of_three()
     outsider = each(household("Condori").client, secretary())
     ask_for(quispe, id, mamani, 2)
-    quispe.client.send(Server.rescheduling.call_off(occasion(quispe, id)))
+    call_off(quispe, id)
     expect outsider.send(Server.crews.of_harvest(id)).members.map(it => it.hands) == [1]
   })
 }
@@ -342,9 +323,9 @@ test "after a move, only its two households see a request for more added to the 
     viewers = [quispe.client, mamani.client, household("Condori").client, secretary()]
     ask_for(quispe, id, mamani, 2)
     for day in [8, 9] {
-      quispe.client.send(Server.rescheduling.move(occasion(quispe, id), march(day)))
+      move_to(quispe, id, march(day))
       expect hands_seen_by(viewers, id) == [3, 3, 1, 1]
-      mamani.client.send(Server.crews.decline(offer(mamani, id)))
+      decline(mamani, id)
       expect hands_seen_by(viewers, id) == [3, 3, 1, 1]
     }
   })
@@ -405,8 +386,7 @@ test "a host is suggested, and may ask for, only the hands that its other reques
   play(() => {
     TwoFields { quispe, mamani, huanca, pampa, loma, rival } = two_fields()
     ask_for(quispe, pampa, mamani, 2)
-    expect suggested(quispe.client.open_tab("/harvests/{loma}"))
-      == ["Mamani: Ask for 1", "Condori: Ask for 2"]
+    expect suggested(page(quispe, loma)) == ["Mamani: Ask for 1", "Condori: Ask for 2"]
     expect ask_for(quispe, loma, mamani, 2) fails e
       and e.message == "Mamani has only 1 hand that you haven't already asked for that day."
     ask_for(huanca, rival, mamani, 3)
@@ -422,7 +402,7 @@ test "the harvest that was posted first has first call on a household's free han
     expect uncovered(quispe, [pampa, loma]) == [1, 2]
     sign_up(mamani, rival, 1)
     expect uncovered(quispe, [pampa, loma]) == [1, 3]
-    mamani.client.send(Server.crews.decline(offer(mamani, pampa)))
+    decline(mamani, pampa)
     expect uncovered(quispe, [pampa, loma]) == [3, 2]
   })
 }
@@ -432,7 +412,7 @@ test "a host whose other requests leave a household no hands is told why" {
     TwoFields { quispe, mamani, pampa, loma, .. } = two_fields()
     (asked_at, other) = each((copy pampa, copy loma), (copy loma, copy pampa))
     ask_for(quispe, asked_at, mamani, 3)
-    tab = quispe.client.open_tab("/harvests/{other}")
+    tab = page(quispe, other)
     expect suggested(tab) == ["Condori: Ask for 3"]
     expect tab.texts(css(".skipped p")) == [
       "Huanca has its own harvest.",

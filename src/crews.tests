@@ -3,22 +3,15 @@ import tasks
 import server/scenarios { kill, start, wait }
 import ../share/values { HarvestDetails, HouseholdDetails }
 import ./account { joined }
-import ./households
 import ./main { play }
-import ./village { Family, household, housemate, march, offer, post_harvest, sign_up }
+import ./village {
+  Family, decline, household, housemate, march, offer, post_harvest, set_hands, sign_up,
+}
 
 with scenarios
 
 fn crew_size(family: Family, id: Text) -> Int {
   family.client.send(Server.crews.of_harvest(id)).harvest.promised
-}
-
-fn set_hands(family: Family, hands: Int) {
-  saved = family.client.send(Server.households.ours()).details
-  _ = family.client.send(Server.households.update(Edit.of(saved, HouseholdDetails {
-    ..saved,
-    hands,
-  })))
 }
 
 test "a household's hands are shared among the harvests of one date" {
@@ -33,7 +26,7 @@ test "a household's hands are shared among the harvests of one date" {
       and e.message == "Your household has no hands free that day."
     sign_up(mamani, post_harvest(condori, march(6)), 3)
 
-    mamani.client.send(Server.crews.decline(offer(mamani, first)))
+    decline(mamani, first)
     sign_up(mamani, second, 3)
     expect (crew_size(quispe, first), crew_size(quispe, second)) == (0, 3)
   })
@@ -75,8 +68,7 @@ test "nobody signs up as the host, as a stranger or after the day" {
     sign_up(mamani, id, 1)
     wait(24h)
     expect sign_up(mamani, id, 2) fails e and e.message == "That harvest's date has passed."
-    expect mamani.client.send(Server.crews.decline(offer(mamani, id))) fails e
-      and e.message == "That harvest's date has passed."
+    expect decline(mamani, id) fails e and e.message == "That harvest's date has passed."
   })
 }
 

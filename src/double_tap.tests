@@ -6,7 +6,7 @@ import ./book
 import ./entries
 import ./main { play }
 import ./village {
-  entry_at, four_households, household, march, post_harvest, record_hands, reply,
+  entry_at, four_households, household, march, page, post_harvest, record_hands, reply,
   secretarys_household,
 }
 
@@ -14,8 +14,8 @@ with scenarios, test_tabs
 
 // Touches the spot where the button is. A step that named it would wait until it could be pressed.
 fn try_to_press(tab: BrowserTab, button: Str) {
-  (page, box) = (tab.bounding_box(css("main")), tab.bounding_box(button))
-  tab.finger_down(css("main"), box.x - page.x + 10.0, box.y - page.y + 10.0)
+  (screen, box) = (tab.bounding_box(css("main")), tab.bounding_box(button))
+  tab.finger_down(css("main"), box.x - screen.x + 10.0, box.y - screen.y + 10.0)
   tab.finger_up()
 }
 
@@ -47,7 +47,7 @@ test "a host's slow double tap confirms only one of two reports" {
     id = post_harvest(quispe, march(-2))
     condori.client.send(Server.entries.report(id, 2))
     mamani.client.send(Server.entries.report(id, 3))
-    tab = quispe.client.open_tab("/harvests/{id}")
+    tab = page(quispe, id)
     tab.resize(390, 800)
     tab.click("Yes, 2 hands came")
     wait(600ms)

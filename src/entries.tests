@@ -5,7 +5,7 @@ import ./main { play }
 import ./newcomers
 import ./rescheduling
 import ./village {
-  agree_to_question, apply, entry_at, household, housemate, march, occasion, post_harvest,
+  agree_to_question, apply, call_off, entry_at, household, housemate, march, occasion, post_harvest,
   record_hands, reply, secretary,
 }
 
@@ -38,7 +38,7 @@ test "nothing is recorded before the day, for the host itself, or by anyone but 
     expect record_hands(quispe, today, quispe, 1) fails e
       and e.message == "Your own hands don't earn a day."
     expect record_hands(mamani, today, mamani, 1) fails e and e.kind is :forbidden
-    quispe.client.send(Server.rescheduling.call_off(occasion(quispe, today)))
+    call_off(quispe, today)
     expect record_hands(quispe, today, mamani, 1) fails e and e.message.contains("called off")
   })
 }

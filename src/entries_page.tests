@@ -2,7 +2,7 @@
 import test_tabs { css }
 import server/scenarios { wait }
 import ./main { play }
-import ./village { household, march, post_harvest, secretary, sign_up }
+import ./village { household, march, page, post_harvest, secretary, sign_up }
 
 with scenarios, test_tabs
 
@@ -11,13 +11,13 @@ test "a dispute goes from the roll call to the secretary, and back to both house
     (quispe, mamani) = (household("Quispe"), household("Mamani"))
     id = post_harvest(quispe, march(1))
     sign_up(mamani, id, 3)
-    host = quispe.client.open_tab("/harvests/{id}")
+    host = page(quispe, id)
     expect host.value("Hands from Mamani") == "3"
     host.type("Hands from Mamani", "1")
     host.click("Record Mamani")
     expect host.is_visible("Waiting for Mamani") and not host.is_visible("Call off")
 
-    helper = mamani.client.open_tab("/harvests/{id}")
+    helper = page(mamani, id)
     helper.click("Give another number")
     helper.type(css(".entry [name=hands]"), "3")
     helper.type("What happened?", "Two came late.")

@@ -5,8 +5,8 @@ import ../share/values { Hands, HandsOrNone }
 import ./crews
 import ./main { play }
 import ./village {
-  Family, ask_for, household, march, offer, post_harvest, record_hands, reply, secretary, sign_up,
-  work_for,
+  Family, ask_for, decline, household, march, page, post_harvest, record_hands, reply, secretary,
+  sign_up, work_for,
 }
 
 with scenarios, test_tabs
@@ -30,7 +30,7 @@ test "a household whose day has counted isn't suggested, asked or signed up for 
     promised = each(some(1), none)
     (quispe, mamani, id) = morning(promised)
     confirm(quispe, id, mamani, 1)
-    expect quispe.client.open_tab("/harvests/{id}").texts(css("#suggestions strong")) == ["Condori"]
+    expect page(quispe, id).texts(css("#suggestions strong")) == ["Condori"]
     expect ask_for(quispe, id, mamani, 1) fails e
       and e.message == "Mamani's day here is confirmed, so no more of its hands can be counted."
     expect sign_up(mamani, id, 2) fails e
@@ -49,7 +49,7 @@ test "a request covers no place once its household's day has counted" {
     (quispe, mamani, id) = morning(promised: 1)
     ask_for(quispe, id, mamani, 2)
     record_hands(quispe, id, mamani, 1)
-    tab = quispe.client.open_tab("/harvests/{id}")
+    tab = page(quispe, id)
     expect tab.count(css(".chosen")) == 0
     reply(mamani, id, 1)
     scenarios.wait(5s)
@@ -63,11 +63,10 @@ test "hands that have worked can't be taken back and promised again, though the 
     (quispe, mamani, id) = morning(promised: 3)
     confirm(quispe, id, mamani, 2)
     too_few = "Your day here is confirmed, so you can't take back hands that have worked."
-    expect mamani.client.send(Server.crews.decline(offer(mamani, id))) fails e
-      and e.message == too_few
+    expect decline(mamani, id) fails e and e.message == too_few
     expect sign_up(mamani, id, 1) fails e and e.message == too_few
 
-    tab = mamani.client.open_tab("/harvests/{id}")
+    tab = page(mamani, id)
     expect tab.texts(css("#sign-up button")) == ["Change"] and tab.value("Hands") == "2"
     tab.click("Change")
     expect sign_up(mamani, post_harvest(quispe, march(1)), 2) fails e
@@ -79,8 +78,8 @@ test "a household that agrees that nobody came can still back out" {
   play(() => {
     (quispe, mamani, id) = morning(promised: 3)
     confirm(quispe, id, mamani, 0)
-    mamani.client.open_tab("/harvests/{id}").click("We can't come")
-    expect quispe.client.open_tab("/harvests/{id}").texts(css("#suggestions strong")) == ["Condori"]
+    page(mamani, id).click("We can't come")
+    expect page(quispe, id).texts(css("#suggestions strong")) == ["Condori"]
   })
 }
 

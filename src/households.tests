@@ -7,7 +7,9 @@ import ../share/values { Name }
 import ./account { joined }
 import ./main { play }
 import ./rows { Resident }
-import ./village { agree_to_question, apply, household, housemate, rename, secretary, settle }
+import ./village {
+  agree_to_question, apply, household, housemate, marks, rename, secretary, settle,
+}
 import ./newcomers
 
 with scenarios
@@ -24,10 +26,7 @@ test "neighbors see the households in order, and a stranger sees none" {
 test "a household can't take another's name, however it's capitalized" {
   play(() => {
     (quispe, _) = (household("Quispe"), household("Condori"))
-    saved = quispe.client.send(Server.households.ours()).details
-    renaming =
-      Server.households.update(Edit.of(saved, HouseholdDetails { ..saved, name: "CONDORI" }))
-    expect quispe.client.send(renaming) fails e
+    expect rename(quispe, "CONDORI") fails e
       and e.message == "There's already a household called CONDORI."
   })
 }
@@ -113,8 +112,6 @@ test "a name finds a household just when it reads the same, however either was t
   wanted = List.filled_by(3, i => disguised(letters[i], typed[i].1)).join("")
   expect db.households_named("q{wanted}").has("first") == (letters == saved.map(it => it.0))
 }
-
-pub const marks = ["'", "‘", "’", "ʼ", "´", "`", "ʻ", "ꞌ", "′", "＇"]
 
 // The saltillo, ꞌ, is a letter, and has a capital of its own.
 fn spellings(mark: Str) -> List<Name> {

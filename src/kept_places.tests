@@ -5,10 +5,9 @@ import ../share/values { Hands }
 import ./absences
 import ./crews
 import ./main { play }
-import ./rescheduling
 import ./village {
-  Family, ask_for, four_households, march, occasion, offer, post_harvest, secretary, sign_up,
-  take_back, work_for,
+  Family, ask_for, decline, four_households, march, move_to, offer, page, post_harvest, secretary,
+  sign_up, take_back, work_for,
 }
 
 with scenarios, test_tabs
@@ -76,7 +75,7 @@ test "nothing is kept for a household that's busy, has said no or is no longer a
     match each(0..4) {
       0 => mamani.client.send(Server.absences.add(march(6), none))
       1 => _ = post_harvest(mamani, march(6))
-      2 => mamani.client.send(Server.crews.decline(offer(mamani, id)))
+      2 => decline(mamani, id)
       else => take_back(quispe, id, mamani)
     }
 
@@ -113,7 +112,7 @@ test "a request for more keeps no places, and after a move just the number that 
     sign_up(mamani, id, 1)
     ask_for(quispe, id, mamani, 2)
     if each(false, true) {
-      quispe.client.send(Server.rescheduling.move(occasion(quispe, id), march(9)))
+      move_to(quispe, id, march(9))
       expect kept_shown(huanca.client, id)
         == ["1 open place is kept for those who have been asked, through Mar 7, 2027."]
       promises_at_most(huanca, id, 2)
@@ -140,7 +139,7 @@ test "a move keeps places afresh, even once keeping had ended" {
   play(() => {
     Scene { huanca, quispe, id, .. } = asked_for_three(need: 3)
     scenarios.wait(96h)
-    quispe.client.send(Server.rescheduling.move(occasion(quispe, id), march(7)))
+    move_to(quispe, id, march(7))
     expect sign_up(huanca, id, 1) fails e and e.message.ends_with("through March 5.")
   })
 }
@@ -163,14 +162,14 @@ test "the page offers a household just the places that it may take, and says why
   play(() => {
     Scene { condori, huanca, mamani, quispe, id } = asked_for_three(need: 3)
     ask_for(quispe, id, huanca, 1)
-    unasked = condori.client.open_tab("/harvests/{id}")
+    unasked = page(condori, id)
     expect unasked.has_text(css("#kept"), "3 open places")
     expect unasked.is_visible("The open places are kept for households that Quispe has asked.")
     expect unasked.count(css("#sign-up button")) == 0
-    own = mamani.client.open_tab("/harvests/{id}")
+    own = page(mamani, id)
     expect own.value("Hands") == "3" and own.count(css("#sign-up .alert")) == 0
 
-    asked = huanca.client.open_tab("/harvests/{id}")
+    asked = page(huanca, id)
     expect asked.is_visible(
       "There's room for 1 more of your hands. The other open places are kept."
     )

@@ -2,9 +2,8 @@
 import test_tabs { css }
 import server/scenarios
 import ./main { play }
-import ./rescheduling
 import ./village {
-  ask_for, four_households, march, occasion, post_harvest, secretary, sign_up, take_back,
+  ask_for, four_households, march, move_to, page, post_harvest, secretary, sign_up, take_back,
 }
 
 with scenarios, test_tabs
@@ -15,7 +14,7 @@ test "a moved harvest stays on the first screen of a household whose request is 
     (condori, huanca, mamani, quispe) = four_households()
     id = post_harvest(quispe, march(6), hands: 3)
     sign_up(mamani, id, 2)
-    quispe.client.send(Server.rescheduling.move(occasion(quispe, id), march(8)))
+    move_to(quispe, id, march(8))
     take_back(quispe, id, mamani)
     if each(false, true) {
       scenarios.kill()
@@ -45,10 +44,8 @@ test "a harvest's page tells everyone the date that it last moved from" {
   play(() => {
     (_, huanca, _, quispe) = four_households()
     id = post_harvest(quispe, march(6))
-    expect not huanca.client.open_tab("/harvests/{id}").screen().contains("Moved from")
-    for day in [8, 4] {
-      quispe.client.send(Server.rescheduling.move(occasion(quispe, id), march(day)))
-    }
+    expect not page(huanca, id).screen().contains("Moved from")
+    for day in [8, 4] { move_to(quispe, id, march(day)) }
 
     for client in [huanca.client, quispe.client, secretary()] {
       expect client.open_tab("/harvests/{id}").is_visible("Moved from Mar 8, 2027")

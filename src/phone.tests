@@ -6,8 +6,8 @@ import ./account { joined }
 import ./main { play }
 import ./newcomers
 import ./village {
-  apply, ask_for, household, march, post_harvest, record_hands, secretary, secretarys_household,
-  take_back, work_for,
+  apply, ask_for, household, march, page, post_harvest, record_hands, secretary,
+  secretarys_household, take_back, work_for,
 }
 
 with scenarios, test_tabs
@@ -17,7 +17,7 @@ fn longest(letter: Str) -> Name { Name.of(letter.repeat(60)) else never }
 test "a field's long name wraps in its harvest's heading" {
   play(() => {
     quispe = household("Quispe")
-    tab = quispe.client.open_tab("/harvests/{post_harvest(quispe, march(5), field: longest("m"))}")
+    tab = page(quispe, post_harvest(quispe, march(5), field: longest("m")))
     tab.resize(390, 800)
     expect not tab.overflows_horizontally(css("html"))
     expect not tab.overflows_horizontally(css("h1"))
@@ -85,7 +85,7 @@ test "the lines about who else is asking can be read, however long the names are
 
     // The lines are in the suggestions until Quispe asks too, and then in the crew.
     if each(false, true) { ask_for(quispe, id, mamani, 2) }
-    tab = quispe.client.open_tab("/harvests/{id}")
+    tab = page(quispe, id)
     tab.resize(390, 800)
     expect tab.texts(css(".also-asked"))
       == ["Also asked by {longest("a")} for 3", "Also asked by {longest("c")} for 3"]
@@ -104,7 +104,7 @@ test "a household that has spare hands can be read, however long its name is" {
     (mamani, quispe) = (household(longest("m")), household("Quispe"))
     id = post_harvest(quispe, march(6), hands: 5)
     ask_for(quispe, id, mamani, 1)
-    tab = quispe.client.open_tab("/harvests/{id}")
+    tab = page(quispe, id)
     tab.resize(390, 800)
     expect tab.texts(css(".spare li")) == ["{longest("m")} 2 spare hands"]
     expect not tab.overflows_horizontally(css("html"))

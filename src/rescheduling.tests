@@ -3,8 +3,8 @@ import test_tabs { css }
 import server/scenarios
 import ./main { play }
 import ./village {
-  ask_for, entry_at, household, march, occasion, offer, post_harvest, record_hands, reply,
-  secretary, sign_up,
+  ask_for, entry_at, household, march, move_to, occasion, offer, page, post_harvest, record_hands,
+  reply, secretary, sign_up,
 }
 import ./book
 import ./crews
@@ -19,7 +19,7 @@ test "moving a harvest frees its crew and asks them again, and a late promise do
     id = post_harvest(quispe, march(5))
     old_date = offer(mamani, id)
     sign_up(mamani, id, 3)
-    tab = quispe.client.open_tab("/harvests/{id}")
+    tab = page(quispe, id)
     tab.click("Change date")
     tab.type("New date", "2027-03-08")
     tab.click("Move it")
@@ -39,12 +39,12 @@ test "calling a harvest off frees its crew and closes it" {
     (quispe, mamani) = (household("Quispe"), household("Mamani"))
     id = post_harvest(quispe, march(5))
     sign_up(mamani, id, 3)
-    tab = quispe.client.open_tab("/harvests/{id}")
+    tab = page(quispe, id)
     tab.click("Call off")
     tab.click("Call it off")
     expect tab.is_visible("This harvest has been called off.")
     expect sign_up(mamani, id, 1) fails e and e.message == "That harvest has been called off."
-    expect quispe.client.send(Server.rescheduling.move(occasion(quispe, id), march(9))) fails e
+    expect move_to(quispe, id, march(9)) fails e
       and e.message == "That harvest has been called off."
     sign_up(mamani, post_harvest(quispe, march(5)), 3)
   })
@@ -78,7 +78,7 @@ test "once its day has ended, a harvest can't be moved or called off, and a help
       expect quispe.client.send(call) fails e and e.message == "That harvest's date has passed."
     }
 
-    tab = quispe.client.open_tab("/harvests/{id}")
+    tab = page(quispe, id)
     expect tab.is_visible("Who came?")
     expect not tab.is_visible("Change date") and not tab.is_visible("Call off")
 
@@ -104,13 +104,13 @@ test "a harvest can still be moved late on its own day" {
     id = post_harvest(quispe, march(1))
     sign_up(mamani, id, 2)
     scenarios.wait(until_midnight - 30m)
-    tab = quispe.client.open_tab("/harvests/{id}")
+    tab = page(quispe, id)
     expect tab.is_visible("Call off")
     tab.click("Change date")
     tab.type("New date", "2027-03-04")
     tab.click("Move it")
     expect tab.is_visible("Hosted by Quispe · Thursday, March 4, 2027")
-    expect mamani.client.open_tab("/harvests/{id}").is_visible("Quispe asks you for 2 hands")
+    expect page(mamani, id).is_visible("Quispe asks you for 2 hands")
   })
 }
 
@@ -148,7 +148,7 @@ test "a host who has recorded that nobody came still has the buttons to move and
     id = post_harvest(quispe, march(1))
     sign_up(mamani, id, 2)
     record_hands(quispe, id, mamani, 0)
-    tab = quispe.client.open_tab("/harvests/{id}")
+    tab = page(quispe, id)
     expect tab.is_visible("Change date")
     tab.click("Call off")
     tab.click("Call it off")
@@ -167,7 +167,7 @@ test "a crew whose entries say that nobody came is asked again, and the others k
       reply(mamani, harvest_id, 0)
     }
 
-    quispe.client.send(Server.rescheduling.move(occasion(quispe, id), march(3)))
+    move_to(quispe, id, march(3))
     expect entry_at(mamani, loma).status is :counted
     expect mamani.client.open_tab("/").texts(css("#asked .badge")) == ["You're asked"]
     sign_up(mamani, id, 3)
@@ -216,7 +216,7 @@ test "an answer about the old date doesn't confirm an entry for the new one" {
     id = post_harvest(quispe, march(1))
     record_hands(quispe, id, mamani, 0)
     confirming = Server.entries.answer(Seen.of(entry_at(mamani, id).figures), 0)
-    quispe.client.send(Server.rescheduling.move(occasion(quispe, id), march(2)))
+    move_to(quispe, id, march(2))
     scenarios.wait(24h)
     record_hands(quispe, id, mamani, 0)
     expect mamani.client.send(confirming) fails e and e.code == "changed_elsewhere"

@@ -3,9 +3,8 @@ import test_tabs { BrowserTab, role }
 import server/scenarios
 import ../share/values { Name }
 import ./account { joined }
-import ./households { marks }
 import ./main { play }
-import ./village { entry_at, four_households, household, march, post_harvest, settle }
+import ./village { entry_at, four_households, household, march, marks, page, post_harvest, settle }
 
 with scenarios, test_tabs
 
@@ -19,7 +18,7 @@ test "a household is found with the spaces and the apostrophe that a phone types
     (_, _, mamani, quispe) = four_households()
     _ = (settle(joined("Nina"), "Condori Nina"), settle(joined("Juana"), "Ch'uqi"))
     id = post_harvest(quispe, march(1))
-    tab = quispe.client.open_tab("/harvests/{id}")
+    tab = page(quispe, id)
     expect offered(tab, "Condori ") == ["Condori", "Condori Nina"]
     expect offered(tab, "Condori  Nina") == ["Condori Nina"]
     for typed in ["Ch’uqi", "Ch´uqi"] { expect offered(tab, typed) == ["Ch'uqi"] }
@@ -46,7 +45,7 @@ test "however a name was saved and is typed, the search offers that household an
       Name.of(each("Ch'uqi Peña Alta", " Ch´uqi  Peña\u{a0}Alta ", "CHꞋUQI PEÑA ALTA")) else never
     _ = (settle(joined("Juana"), saved), settle(joined("Luis"), "Chuqi Peña Alta"))
     quispe = household("Quispe")
-    tab = quispe.client.open_tab("/harvests/{post_harvest(quispe, march(1))}")
+    tab = page(quispe, post_harvest(quispe, march(1)))
 
     // A part of a name finds it too, with or without its accents.
     found = offered(tab, "'uqi")

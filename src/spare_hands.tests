@@ -6,11 +6,10 @@ import ../share/values { Hands, HarvestDetails, HouseholdDetails }
 import ./absences
 import ./crews
 import ./harvests
-import ./households
 import ./main { play }
 import ./village {
-  Family, ask_for, four_households, march, offer, post_harvest, record_hands, reply, sign_up,
-  work_for,
+  Family, ask_for, decline, edit_household, four_households, march, page, post_harvest,
+  record_hands, reply, sign_up, work_for,
 }
 
 with scenarios, test_tabs
@@ -25,7 +24,7 @@ fn set_need(host: Family, id: Text, hands: Hands) {
 
 // The households that are named as having spare hands, and then any warning.
 fn told(host: Family, id: Text) -> List<Text> {
-  tab = host.client.open_tab("/harvests/{id}")
+  tab = page(host, id)
   tab.texts(css(".spare li")) + tab.texts(css(".alert"))
 }
 
@@ -36,18 +35,13 @@ fn short_by(hands: Str) -> Text {
 test "households that promised all that was asked have spare hands, which only they can offer" {
   play(() => {
     (condori, huanca, mamani, quispe) = four_households()
-    saved = condori.client.send(Server.households.ours()).details
-    _ = condori.client.send(Server.households.update(Edit.of(saved, HouseholdDetails {
-      ..saved,
-      phone: "71234567",
-    })))
-
+    edit_household(condori, it => { it.phone = "71234567" })
     id = post_harvest(quispe, march(6), hands: 3)
     for helper in [condori, huanca, mamani] { ask_for(quispe, id, helper, 1) }
     for helper in [condori, huanca] { sign_up(helper, id, 1) }
-    mamani.client.send(Server.crews.decline(offer(mamani, id)))
+    decline(mamani, id)
 
-    tab = quispe.client.open_tab("/harvests/{id}")
+    tab = page(quispe, id)
     expect tab.texts(css(".alert")) == []
     expect tab.has_text(css(".spare"), "can offer them itself")
     spare: List<Text> = ["Condori 2 spare hands · 71234567", "Huanca 2 spare hands"]
@@ -89,7 +83,7 @@ test "hands that are suggested aren't spare, and nor are those of a household th
     huanca.client.send(Server.absences.add(march(6), none))
     ask_for(quispe, id, condori, 2)
     sign_up(condori, id, 1)
-    expect quispe.client.open_tab("/harvests/{id}").is_visible("Ask for 1 more from Mamani")
+    expect page(quispe, id).is_visible("Ask for 1 more from Mamani")
     expect told(quispe, id) == ["Mamani 1 spare hand", short_by("6 hands")]
   })
 }

@@ -1,16 +1,14 @@
 import tasks
 import test_tabs { css }
 import server/scenarios
-import ./asking { suggested }
 import ./book
-import ./crews
 import ./main { play }
-import ./rescheduling
 import ./village {
-  Family, ask_for, four_households, march, occasion, offer, post_harvest, record_hands, reply,
-  sign_up, work_for,
+  Family, ask_for, call_off, decline, four_households, march, occasion, page, post_harvest,
+  record_hands, reply, sign_up, suggested, work_for,
 }
 import ./entries
+import ./asking
 
 with scenarios, test_tabs
 
@@ -27,16 +25,14 @@ fn two_days(cut_on: Date = march(6)) -> TwoDays {
   TwoDays { quispe, mamani, huanca, cutting, threshing }
 }
 
-fn suggested_at(host: Family, id: Text) -> List<Text> {
-  suggested(host.client.open_tab("/harvests/{id}"))
-}
+fn suggested_at(host: Family, id: Text) -> List<Text> { suggested(page(host, id)) }
 
 test "a request and then a promise speak for a neighbor's days, until they fall through" {
   play(() => {
     TwoDays { quispe, mamani, cutting, threshing, .. } = two_days()
     for id in [cutting, threshing] { expect suggested_at(quispe, id) == ["Mamani: Ask for 2"] }
     ask_for(quispe, cutting, mamani, 2)
-    tab = quispe.client.open_tab("/harvests/{threshing}")
+    tab = page(quispe, threshing)
     tab.click("Also free that day (2)")
     shown: List<Text> = [
       "Condori Owes you 2 days, since May 10, 2026 3 hands free Ask for 2",
@@ -50,11 +46,7 @@ test "a request and then a promise speak for a neighbor's days, until they fall 
     expect suggested(tab) == ["Condori: Ask for 2"] and tab.texts(css("#suggestions li")) == shown
     expect quispe.client.send(Server.book.with_neighbor(mamani.id)).tally.they_owe.size == 2
 
-    if each(true, false) {
-      mamani.client.send(Server.crews.decline(offer(mamani, cutting)))
-    } else {
-      quispe.client.send(Server.rescheduling.call_off(occasion(quispe, cutting)))
-    }
+    if each(true, false) { decline(mamani, cutting) } else { call_off(quispe, cutting) }
 
     expect suggested_at(quispe, threshing) == ["Mamani: Ask for 2"]
   })

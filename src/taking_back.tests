@@ -2,14 +2,13 @@
 import tasks
 import test_tabs { css }
 import server/scenarios
-import ./asking { one_of_three, suggested }
 import ./crews
 import ./main { play }
-import ./rescheduling
 import ./village {
-  ask_for, four_households, household, march, occasion, offer, post_harvest, record_hands, reply,
-  request_to, secretary, sign_up, take_back, work_for,
+  ask_for, decline, four_households, household, march, move_to, offer, one_of_three, page,
+  post_harvest, record_hands, reply, request_to, secretary, sign_up, suggested, take_back, work_for,
 }
+import ./asking
 
 with scenarios, test_tabs
 
@@ -21,24 +20,24 @@ test "only the host takes a request back, even at a full crew, which frees it fo
     loma = post_harvest(quispe, march(6), hands: 3, field: "Loma")
     for helper in [mamani, condori] { ask_for(quispe, pampa, helper, 3) }
     sign_up(condori, pampa, 3)
-    expect suggested(quispe.client.open_tab("/harvests/{loma}")) == ["Huanca: Ask for 3"]
+    expect suggested(page(quispe, loma)) == ["Huanca: Ask for 3"]
     taking_back = Server.asking.take_back(request_to(quispe, pampa, mamani))
     for other in [huanca.client, mamani.client, secretary()] {
       expect other.send(taking_back) fails e and e.kind is :forbidden
       expect other.open_tab("/harvests/{pampa}").count(css("#crew button")) == 0
     }
 
-    host = quispe.client.open_tab("/harvests/{pampa}")
+    host = page(quispe, pampa)
     host.click("Take back the request to Mamani")
     expect host.has_text(css("dialog"), "You can't ask them again unless you move the harvest.")
     host.click("Take it back")
-    for tab in [host, huanca.client.open_tab("/harvests/{pampa}")] {
+    for tab in [host, page(huanca, pampa)] {
       expect tab.texts(css("#crew li"))
         == ["C Condori Promised 3", "M Mamani Quispe took its request back No longer asked"]
     }
 
     expect mamani.client.open_tab("/").is_visible("Nothing needs your answer.")
-    expect suggested(quispe.client.open_tab("/harvests/{loma}")) == ["Mamani: Ask for 3"]
+    expect suggested(page(quispe, loma)) == ["Mamani: Ask for 3"]
   })
 }
 
@@ -51,12 +50,12 @@ test "a household whose request was taken back may sign up, and only a move asks
     take_back(quispe, id, mamani)
     scenarios.kill()
     scenarios.start([])
-    if each(false, true) { mamani.client.open_tab("/harvests/{id}").click("Sign up") }
-    expect suggested(quispe.client.open_tab("/harvests/{id}")).is_empty()
+    if each(false, true) { page(mamani, id).click("Sign up") }
+    expect suggested(page(quispe, id)).is_empty()
     expect ask_for(quispe, id, mamani, 1) fails e and e.message.contains("already been asked")
 
-    quispe.client.send(Server.rescheduling.move(occasion(quispe, id), march(9)))
-    expect mamani.client.open_tab("/harvests/{id}").is_visible("Quispe asks you for 2 hands")
+    move_to(quispe, id, march(9))
+    expect page(mamani, id).is_visible("Quispe asks you for 2 hands")
   })
 }
 
@@ -66,10 +65,10 @@ test "taking back a request for more keeps the promise, and shows only to its tw
     outsiders = [household("Huanca").client, secretary()]
     earlier = outsiders.map(it => it.send(Server.crews.of_harvest(id)))
     ask_for(quispe, id, mamani, 2)
-    host = quispe.client.open_tab("/harvests/{id}")
+    host = page(quispe, id)
     host.click("Take back the request to Mamani")
     host.click("Take it back")
-    for tab in [host, mamani.client.open_tab("/harvests/{id}")] {
+    for tab in [host, page(mamani, id)] {
       expect tab.texts(css("#crew li"))
         == ["M Mamani Quispe took back its request for more Promised 1"]
     }
@@ -89,7 +88,7 @@ test "a request can't be taken back once it's answered, its day has counted or t
     var refusal = "Your request to Mamani is no longer waiting."
     match each(0..4) {
       0 => sign_up(mamani, id, 1)
-      1 => mamani.client.send(Server.crews.decline(offer(mamani, id)))
+      1 => decline(mamani, id)
       2 => {
         record_hands(quispe, id, mamani, 2)
         reply(mamani, id, 2)
@@ -101,7 +100,7 @@ test "a request can't be taken back once it's answered, its day has counted or t
     }
 
     expect quispe.client.send(taking_back) fails e and e.message == refusal
-    expect quispe.client.open_tab("/harvests/{id}").count(css("#crew button")) == 0
+    expect page(quispe, id).count(css("#crew button")) == 0
   })
 }
 
@@ -113,7 +112,7 @@ test "a screen that's behind doesn't take back a later request, or one for anoth
     ask_for(quispe, id, mamani, 1)
     taking_back = Server.asking.take_back(request_to(quispe, id, mamani))
     if each(false, true) {
-      quispe.client.send(Server.rescheduling.move(occasion(quispe, id), march(9)))
+      move_to(quispe, id, march(9))
     } else {
       sign_up(mamani, id, 1)
       ask_for(quispe, id, mamani, 1)

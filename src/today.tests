@@ -1,10 +1,8 @@
 import test_tabs { css }
 import server/scenarios
-import ./asking
 import ./main { play }
-import ./rescheduling
 import ./village {
-  household, march, occasion, post_harvest, record_hands, reply, sign_up, work_for,
+  ask_for, call_off, household, march, post_harvest, record_hands, reply, sign_up, work_for,
 }
 
 with scenarios, test_tabs
@@ -19,10 +17,10 @@ test "the first screen sorts the coming harvests by what they mean to the househ
     _ = post_harvest(condori, march(4), field: "Unrelated")
     sign_up(quispe, post_harvest(condori, march(6), field: "Promised"), 1)
     asked = post_harvest(mamani, march(7), field: "Asked")
-    mamani.client.send(Server.asking.ask(occasion(mamani, asked), quispe.id, 2))
+    ask_for(mamani, asked, quispe, 2)
     rained_out = post_harvest(mamani, march(8), field: "Rain")
     sign_up(quispe, rained_out, 1)
-    mamani.client.send(Server.rescheduling.call_off(occasion(mamani, rained_out)))
+    call_off(mamani, rained_out)
 
     tab = quispe.client.open_tab("/")
     expect tab.texts(css(".stats dd")) == ["0 days", "2 days", "0 days"]

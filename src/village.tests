@@ -1,5 +1,6 @@
-// Helpers that set a village up for a scene.
+// The helpers that scenes share. Those for accounts are in account.tests and people.tests.
 import calls { Edit, Seen }
+import test_tabs { BrowserTab, css }
 import time { Date }
 import server/scenarios { TestClient }
 import ../share/values { Hands, HandsOrNone, HarvestDetails, HouseholdDetails, Name }
@@ -13,7 +14,10 @@ import ./harvests { Occasion }
 import ./households
 import ./people { invited }
 import ./proposals { Question }
+import ./rescheduling
 import ./today
+
+// ## Households
 
 // Someone who is signed in, and their household's id.
 pub data Family { client: TestClient, id: Text }
@@ -56,13 +60,23 @@ pub fn agree_to_question(family: Family) {
   family.client.send(Server.proposals.agree(Seen.of(questions_for(family)[0])))
 }
 
-pub fn rename(family: Family, name: Name) {
+pub fn edit_household(family: Family, change: fn(edit HouseholdDetails)) {
   saved = family.client.send(Server.households.ours()).details
-  _ = family.client.send(Server.households.update(Edit.of(saved, HouseholdDetails {
-    ..saved,
-    name,
-  })))
+  var details = copy saved
+  change(edit details)
+  _ = family.client.send(Server.households.update(Edit.of(saved, details)))
 }
+
+pub fn rename(family: Family, name: Name) {
+  edit_household(family, it => { it.name = name })
+}
+
+pub fn set_hands(family: Family, hands: HandsOrNone) {
+  edit_household(family, it => { it.hands = hands })
+}
+
+// Each way of typing an apostrophe.
+pub const marks = ["'", "‘", "’", "ʼ", "´", "`", "ʻ", "ꞌ", "′", "＇"]
 
 // Asks to be let in, and returns the request as the secretary sees it.
 pub fn apply(client: TestClient, name: Name, hands: HandsOrNone = 3) -> Seen<Applicant> {
@@ -71,6 +85,8 @@ pub fn apply(client: TestClient, name: Name, hands: HandsOrNone = 3) -> Seen<App
   person = client.send(Server.newcomers.standing()).name
   Seen.of(waiting.first_where(it => it.name == person and it.details.name == name) else never)
 }
+
+// ## Harvests
 
 // A scene starts on `march(1)`. Days outside the month run on, so `march(0)` is February 28.
 pub fn march(day: Int) -> Date {
@@ -86,6 +102,20 @@ pub fn occasion(family: Family, harvest_id: Text) -> Seen<Occasion> {
   Seen.of(Occasion { harvest_id, date })
 }
 
+pub fn move_to(host: Family, harvest_id: Text, date: Date) {
+  host.client.send(Server.rescheduling.move(occasion(host, harvest_id), date))
+}
+
+pub fn call_off(host: Family, harvest_id: Text) {
+  host.client.send(Server.rescheduling.call_off(occasion(host, harvest_id)))
+}
+
+pub fn page(family: Family, harvest_id: Text) -> BrowserTab {
+  family.client.open_tab("/harvests/{harvest_id}")
+}
+
+// ## Crews
+
 pub fn offer(helper: Family, harvest_id: Text) -> Seen<Offer> {
   harvest = helper.client.send(Server.crews.of_harvest(harvest_id)).harvest
   promised = if harvest.our_place is some(place) and place.answer is :promised {
@@ -99,6 +129,16 @@ pub fn offer(helper: Family, harvest_id: Text) -> Seen<Offer> {
 
 pub fn sign_up(helper: Family, harvest_id: Text, hands: Hands) {
   helper.client.send(Server.crews.promise(offer(helper, harvest_id), hands))
+}
+
+pub fn decline(helper: Family, harvest_id: Text) {
+  helper.client.send(Server.crews.decline(offer(helper, harvest_id)))
+}
+
+// Each suggested household, with the words on its button.
+pub fn suggested(tab: BrowserTab) -> List<Text> {
+  (names, buttons) = (tab.texts(css(".chosen strong")), tab.texts(css(".chosen button")))
+  List.filled_by(names.size, i => "{names[i]}: {buttons[i]}")
 }
 
 pub fn ask_for(host: Family, harvest_id: Text, helper: Family, hands: Hands) {
@@ -121,6 +161,17 @@ pub fn request_to(host: Family, harvest_id: Text, helper: Family) -> Seen<Waitin
 pub fn take_back(host: Family, harvest_id: Text, helper: Family) {
   host.client.send(Server.asking.take_back(request_to(host, harvest_id, helper)))
 }
+
+// Mamani owes Quispe 3 days, and has promised 1 of the 3 hands that Quispe needs on March 5.
+pub fn one_of_three() -> (Family, Family, Text) {
+  (quispe, mamani) = (household("Quispe"), household("Mamani", hands: 4))
+  work_for(quispe, host: mamani, march(-5), 3)
+  id = post_harvest(quispe, march(5), hands: 3)
+  sign_up(mamani, id, 1)
+  (quispe, mamani, id)
+}
+
+// ## Entries
 
 pub fn record_hands(host: Family, harvest_id: Text, helper: Family, hands: HandsOrNone) {
   host.client.send(Server.entries.record(harvest_id, helper.id, hands))
