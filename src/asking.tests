@@ -98,6 +98,19 @@ test "a debt is dated from its oldest day, and those whom the host owes are aske
   })
 }
 
+test "a household with no hands is busy and can't promise any, but can still host" {
+  play(() => {
+    (_, _, _, quispe) = four_households()
+    yucra = household("Yucra", hands: 0)
+    id = post_harvest(quispe, march(6), hands: 3)
+    expect page(quispe, id).texts(css(".skipped p")) == ["Yucra has no hands free."]
+    expect sign_up(yucra, id, 1) fails e
+      and e.message == "Your household has no hands free that day."
+    expect suggested(page(yucra, post_harvest(yucra, march(8), hands: 3)))
+      == ["Condori: Ask for 1", "Huanca: Ask for 1", "Mamani: Ask for 1"]
+  })
+}
+
 // ## Requests that are waiting
 
 fn has_asked_enough(tab: BrowserTab) -> Bool {

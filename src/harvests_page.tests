@@ -2,7 +2,8 @@
 import test_tabs { css }
 import server/scenarios
 import ./main { play }
-import ./village { household, march, post_harvest, sign_up }
+import ./village { decline, four_households, household, march, page, post_harvest, sign_up }
+import ./harvests
 
 with scenarios, test_tabs
 
@@ -78,5 +79,38 @@ test "of two neighbors who both see the last place, the slower is told that it's
     scenarios.wait(5s)
     expect quick.is_visible("You've promised 1 hand")
       and slow.is_visible("That crew is already full.")
+  })
+}
+
+test "a note that's too long posts nothing, and a neighbor sees a shorter one and the start" {
+  play(() => {
+    (_, _, mamani, quispe) = four_households()
+    host = quispe.client.open_tab("/harvests/new")
+    host.type("Date", "2027-03-06")
+    host.type("Field", "Pampa")
+    host.type("Hands needed", "3")
+    host.type("Starting at", "07:30")
+    host.type("Note for the crew", "a".repeat(501))
+    host.click("Post")
+    expect host.is_visible("Keep this to 500 characters.")
+    expect mamani.client.send(Server.harvests.in_month(none)).harvests.is_empty()
+
+    host.type("Note for the crew", "Bring a sickle.")
+    host.click("Post")
+    helper = mamani.client.open_tab(host.address())
+    expect helper.is_visible("Bring a sickle.")
+    expect helper.is_visible("Hosted by Quispe · Saturday, March 6, 2027 · 7:30 AM")
+  })
+}
+
+test "a household that isn't in a crew can't back out of it, and a wrong address leads back" {
+  play(() => {
+    (_, _, mamani, quispe) = four_households()
+    expect decline(mamani, post_harvest(quispe, march(6), hands: 3)) fails e
+      and e.message == "You aren't in that crew."
+    tab = page(mamani, "nothing")
+    expect tab.is_visible("There's no such harvest.")
+    tab.click("Back to the first page")
+    expect tab.address() == "/"
   })
 }

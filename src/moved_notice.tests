@@ -65,3 +65,50 @@ test "a request that's taken back at a harvest that never moved leaves no card o
     expect tab.count(css(".harvest")) == 1 and tab.count(css(".harvest .badge")) == 0
   })
 }
+
+test "the card of a household that's no longer asked stays once the moved harvest is called off" {
+  play(() => {
+    (_, _, mamani, quispe) = four_households()
+    id = post_harvest(quispe, march(6), hands: 3)
+    sign_up(mamani, id, 2)
+    move_to(quispe, id, march(8))
+    take_back(quispe, id, mamani)
+    host = page(quispe, id)
+    host.click("Call off")
+    host.click("Keep it")
+    expect mamani.client.open_tab("/").texts(css("#coming .badge")) == ["No longer asked"]
+
+    host.click("Call off")
+    host.click("Call it off")
+    expect mamani.client.open_tab("/").texts(css("#coming .harvest"))
+      == ["Mar 8 Mon Quispe Cutting at Pampa Moved from Mar 6, 2027 Called off"]
+    expect host.texts(css("#crew li")) == ["M Mamani Not needed"]
+  })
+}
+
+test "a harvest that moves to tomorrow keeps no place, and its card goes when that day ends" {
+  set_time_limit(2m)
+  play(() => {
+    (_, huanca, mamani, quispe) = four_households()
+    id = post_harvest(quispe, march(6), hands: 3)
+    sign_up(mamani, id, 2)
+    host = page(quispe, id)
+    host.click("Change date")
+    host.type("New date", "2027-03-06")
+    host.click("Move it")
+    expect host.is_visible("It's already on that date.")
+    host.type("New date", "2027-03-02")
+    host.click("Move it")
+    expect host.count(css("#kept")) == 0
+    host.close()
+    sign_up(huanca, id, 3)
+
+    card = "Mar 2 Tue Quispe Cutting at Pampa Moved from Mar 6, 2027 3 of 3 hands You're asked"
+    expect mamani.client.open_tab("/").texts(css("#asked .harvest")) == [card]
+    midnight = march(3).start_of_day() + 4h
+    scenarios.wait(midnight - 1h - Clock.now())
+    expect mamani.client.open_tab("/").texts(css("#asked .harvest")) == [card]
+    scenarios.wait(midnight - Clock.now())
+    expect mamani.client.open_tab("/").count(css(".harvest")) == 0
+  })
+}

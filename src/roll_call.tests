@@ -4,7 +4,9 @@ import server/scenarios
 import ../share/values { Name }
 import ./account { joined }
 import ./main { play }
-import ./village { entry_at, four_households, household, march, marks, page, post_harvest, settle }
+import ./village {
+  apply, entry_at, four_households, household, march, marks, page, post_harvest, secretary, settle,
+}
 
 with scenarios, test_tabs
 
@@ -51,5 +53,18 @@ test "however a name was saved and is typed, the search offers that household an
     found = offered(tab, "'uqi")
     expect found.size == 1 and offered(tab, "pena").size == 2
     for typed in marks.flat_map(ways_to_type) { expect offered(tab, typed) == found }
+  })
+}
+
+test "an accent makes another household at the desk, and the search offers both" {
+  play(() => {
+    (_, _, _, quispe) = four_households()
+    _ = settle(joined("Juana"), "Peña")
+    _ = apply(joined("Rosa"), "Pena")
+    desk = secretary().open_tab("/desk")
+    expect desk.value("Household for Rosa") == ""
+    desk.click("Let Rosa in")
+    expect offered(page(quispe, post_harvest(quispe, march(1), hands: 3)), "pena")
+      == ["Pena", "Peña"]
   })
 }

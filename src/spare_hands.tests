@@ -9,7 +9,7 @@ import ./harvests
 import ./main { play }
 import ./village {
   Family, ask_for, decline, edit_household, four_households, march, page, post_harvest,
-  record_hands, reply, sign_up, work_for,
+  record_hands, reply, sign_up, suggested, work_for,
 }
 
 with scenarios, test_tabs
@@ -100,5 +100,37 @@ test "a household has no spare hands once it's busy, or its day here has counted
     reply(condori, id, 1)
     _ = post_harvest(huanca, march(1))
     expect told(quispe, id) == ["Mamani 2 spare hands", short_by("6 hands")]
+  })
+}
+
+test "a household that can't send more has no spare hands, and the village is short by those too" {
+  play(() => {
+    (_, _, mamani, quispe) = four_households()
+    work_for(quispe, host: mamani, march(-5), 2)
+    id = post_harvest(quispe, march(6), hands: 11)
+    sign_up(mamani, id, 1)
+    ask_for(quispe, id, mamani, 1)
+    expect suggested(page(quispe, id)) == ["Condori: Ask for 3", "Huanca: Ask for 3"]
+    expect told(quispe, id) == ["Mamani 1 spare hand", short_by("2 hands")]
+    page(mamani, id).click("We can't send more")
+    expect told(quispe, id) == [short_by("4 hands")]
+  })
+}
+
+// This is one of README.md's limits.
+test "kept places can block an offer of spare hands, when a host has two fields on one date" {
+  play(() => {
+    (condori, huanca, mamani, quispe) = four_households()
+    pampa = post_harvest(quispe, march(6), hands: 1)
+    loma = post_harvest(quispe, march(6), hands: 3, field: "Loma")
+    ask_for(quispe, pampa, mamani, 1)
+    ask_for(quispe, loma, mamani, 2)
+    sign_up(condori, loma, 1)
+    sign_up(mamani, post_harvest(huanca, march(6), hands: 3), 1)
+    expect told(quispe, loma) == ["Condori 2 spare hands"]
+    expect page(quispe, loma).has_text(css("#kept"), "2 open places are kept")
+    expect sign_up(condori, loma, 2) fails e
+      and e.message
+        == "That crew's open places are kept for households that the host has asked, through March 4."
   })
 }
