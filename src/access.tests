@@ -143,11 +143,11 @@ test "neither a neighbor nor the newcomer can tell that a secretary has proposed
   two_worlds.run(play, worlds => {
     (admin, mamani, condori) = (signed_in("admin"), household("mamani"), household("condori"))
     rosa = joined("rosa")
-    request = apply(rosa, "mamani")
+    application = apply(rosa, "mamani")
     _ = worlds.secretly(
       owner: admin,
       outsiders: [copy condori.client, copy rosa],
-      () => admin.post_call(Server.newcomers.let_in(request, mamani.id)),
+      () => admin.post_call(Server.newcomers.let_in(application, mamani.id)),
     )
   })
 }

@@ -8,7 +8,7 @@ import ./access
 import ./calendar
 import ./harvests
 import ./hosts_day
-import ./hosts_day { Row, hosts_places, is_hosted }
+import ./hosts_day { PlaceRow, hosts_places, is_hosted }
 import ./rows { Harvest }
 import ./state { State }
 
@@ -60,7 +60,7 @@ fn other_host(db: State, id: Text, date: Date) -> OtherHost {
 
 // This goes only by the number that the whole village sees. A request for more would give a debt
 // away, and leaving out a household whose day has counted would give an entry away.
-pub fn seen_request(row: Row) -> (Text, Hands)? {
+pub fn seen_request(row: PlaceRow) -> (Text, Hands)? {
   ((_, household_id), place) = row
   if place.answer is :asked { (household_id, place.hands) } else { none }
 }
@@ -119,7 +119,7 @@ spec fn hands_asked(db: State, host_id: Text, date: Date, id: Text) -> Int {
   hosts_places(db, host_id, date).sum(row => asked_in(row, id))
 }
 
-spec fn asked_in(row: Row, id: Text) -> Int {
+spec fn asked_in(row: PlaceRow, id: Text) -> Int {
   if row.0.1 == id and row.1.answer is :asked { row.1.hands } else { 0 }
 }
 
@@ -141,7 +141,7 @@ spec fn total_for(requests: [(Text, Hands)], id: Text) -> Int {
 }
 
 // The places that hold no request add nothing.
-proof fn requests_are_enough(rows: [Row], id: Text) {
+proof fn requests_are_enough(rows: [PlaceRow], id: Text) {
   claim total_for(rows.filter_map(seen_request), id) == rows.sum(row => asked_in(row, id))
 
   if rows.size > 0 { requests_are_enough(rows[..rows.size - 1], id) }

@@ -13,7 +13,9 @@ import ./book
 import ./calendar
 import ./harvests { Occasion }
 import ./hosts_day
-import ./hosts_day { HostsDay, Row, covered_by, has_counted, hosts_requests, might_come, requested }
+import ./hosts_day {
+  HostsDay, PlaceRow, covered_by, has_counted, hosts_requests, might_come, requested,
+}
 import ./households
 import ./lineup
 import ./proofs/walks
@@ -69,7 +71,7 @@ export query plan(user: User, db: State, now: Now, id: Text) -> Plan? {
   spare_hands.weigh(db, id, day, rows, made)
 }
 
-type Crew = Map<(Text, Text), Place>
+type PlacesByKey = Map<(Text, Text), Place>
 
 fn make_plan(
   db: State,
@@ -78,7 +80,7 @@ fn make_plan(
   tallies: Map<Text, Tally>,
   spoken: SpokenFor,
   day: HostsDay,
-  rows: [Row],
+  rows: [PlaceRow],
 ) -> Plan {
   proved require identical(rows, db.places.entries().filter(row => row.0.0 == harvest_id))
   proved require are_hosts_tallies(db, harvest_id, tallies), is_day_of(db, harvest_id, day)
@@ -145,7 +147,7 @@ fn unasked_neighbors(
   tallies: Map<Text, Tally>,
   spoken: SpokenFor,
   day: HostsDay,
-  crew: Crew,
+  crew: PlacesByKey,
   others: [Text],
 ) -> Map<Text, lineup.Neighbor> {
   proved require is_crew(db, harvest_id, crew), are_the_others(db, harvest_id, others)
@@ -228,7 +230,7 @@ fn skipped(
   harvest_id: Text,
   tallies: Map<Text, Tally>,
   day: HostsDay,
-  crew: Crew,
+  crew: PlacesByKey,
   id: Text,
 ) -> Skipped? {
   (place, date) = (crew.get((harvest_id, id)), db.harvest(harvest_id).date)

@@ -9,11 +9,11 @@ import ./rows { Harvest, Place }
 import ./state { State }
 
 // A place, under its harvest's id and its household's.
-pub type Row = (Key, Place)
+pub type PlaceRow = (Key, Place)
 
 // `finished` has the keys of the host's entries that have counted. No more of those households'
 // hands could be recorded there, so their requests aren't among the `requests`.
-pub data HostsDay { finished: Set<Key>, requests: List<Row> }
+pub data HostsDay { finished: Set<Key>, requests: List<PlaceRow> }
 
 pub fn of(db: State, host: Viewer, harvest: Harvest) -> HostsDay {
   proved require host.household_id == harvest.host_id
@@ -39,7 +39,7 @@ fn finished_helpers(db: State, host: Viewer, host_id: Text) -> Set<Key> {
   Set.of(counted.map(it => (it.harvest_id, it.helper_id)))
 }
 
-pub fn places_on(db: State, host_id: Text, date: Date) -> List<Row> {
+pub fn places_on(db: State, host_id: Text, date: Date) -> List<PlaceRow> {
   claim identical(result, hosts_places(db, host_id, date))
 
   rows = places_at(db, db.harvests.all_with_key(it => it.hosting, (host_id, date)).keys())
@@ -51,7 +51,7 @@ pub fn places_on(db: State, host_id: Text, date: Date) -> List<Row> {
   rows
 }
 
-pub fn places_from(db: State, host_id: Text, first: Date) -> List<Row> {
+pub fn places_from(db: State, host_id: Text, first: Date) -> List<PlaceRow> {
   claim identical(result, places_ahead(db, host_id, first))
 
   rows = places_at(db, harvests_from(db, host_id, first))
@@ -79,7 +79,7 @@ fn harvests_from(db: State, host_id: Text, first: Date) -> List<Text> {
   Set.of(coming).keys().sorted()
 }
 
-fn places_at(db: State, ids: [Text]) -> List<Row> {
+fn places_at(db: State, ids: [Text]) -> List<PlaceRow> {
   proved require ids.strictly_sorted((a, b) => a < b)
   claim result.strictly_sorted((a, b) => a.0 < b.0)
   claim every row in result { ids.has(row.0.0) and db.places.row(row.0) == row.1 }
@@ -87,7 +87,7 @@ fn places_at(db: State, ids: [Text]) -> List<Row> {
     if ids.has(row.0.0) { result.has(row) }
   }
 
-  var rows = List<Row>()
+  var rows = List<PlaceRow>()
   for done, id in ids {
     invariant rows.strictly_sorted((a, b) => a.0 < b.0)
     invariant every row in rows { ids[..done].has(row.0.0) and db.places.row(row.0) == row.1 }
@@ -134,15 +134,15 @@ pub spec fn are_finished(db: State, host_id: Text, finished: Set<Key>) -> Bool {
 }
 
 // The requests that are waiting at a host's harvests on one date, and could still be recorded.
-pub spec fn hosts_requests(db: State, host_id: Text, date: Date) -> [Row] {
+pub spec fn hosts_requests(db: State, host_id: Text, date: Date) -> [PlaceRow] {
   hosts_places(db, host_id, date).filter(row => is_waiting(db, row))
 }
 
-pub spec fn is_waiting(db: State, row: Row) -> Bool {
+pub spec fn is_waiting(db: State, row: PlaceRow) -> Bool {
   requested(row.1) > 0 and not has_counted(db, row.0.0, row.0.1)
 }
 
-pub spec fn hosts_places(db: State, host_id: Text, date: Date) -> [Row] {
+pub spec fn hosts_places(db: State, host_id: Text, date: Date) -> [PlaceRow] {
   db.places.entries().filter(row => is_hosted(db, row.0.0, host_id, date))
 }
 
@@ -153,7 +153,7 @@ pub spec fn is_hosted(db: State, harvest_id: Text, host_id: Text, date: Date) ->
 }
 
 // The places at the host's harvests that are on `first` or later, and aren't called off.
-pub spec fn places_ahead(db: State, host_id: Text, first: Date) -> [Row] {
+pub spec fn places_ahead(db: State, host_id: Text, first: Date) -> [PlaceRow] {
   db.places.entries().filter(row => is_ahead(db, row.0.0, host_id, first))
 }
 
@@ -183,17 +183,17 @@ pub spec fn requested(place: Place) -> Int {
   }
 }
 
-pub spec fn asked_of(requests: [Row], id: Text) -> Int {
+pub spec fn asked_of(requests: [PlaceRow], id: Text) -> Int {
   requests.sum(row => if row.0.1 == id { requested(row.1) } else { 0 })
 }
 
 // A harvest that was posted earlier has a lower id.
-pub spec fn asked_before(requests: [Row], harvest_id: Text, id: Text) -> Int {
+pub spec fn asked_before(requests: [PlaceRow], harvest_id: Text, id: Text) -> Int {
   requests.sum(row => if row.0.1 == id and row.0.0 < harvest_id { requested(row.1) } else { 0 })
 }
 
 // The places that a request to this household covers.
-pub spec fn covered_by(db: State, id: Text, row: Row) -> Int {
+pub spec fn covered_by(db: State, id: Text, row: PlaceRow) -> Int {
   if row.0.1 == id { min(requested(row.1), might_come(db, row.0.0, row.1)) } else { 0 }
 }
 

@@ -52,9 +52,9 @@ test "a name that only differs in its spacing or an invisible character is the s
     (quispe, choque) = (household("Quispe"), settle(joined("Choque"), "Ch'oque Alto"))
     lookalike: Name = each("Ch'oque  Alto", "Ch'oque Alto\u{200b}", "Ch\u{2019}oque Alto")
     expect rename(quispe, lookalike) fails e and e.message.contains("already a household")
-    request = apply(joined("Rosa"), lookalike)
-    expect request.value.namesake_id == choque.id
-    expect secretary().send(Server.newcomers.let_in(request, none)) fails e
+    application = apply(joined("Rosa"), lookalike)
+    expect application.value.namesake_id == choque.id
+    expect secretary().send(Server.newcomers.let_in(application, none)) fails e
       and e.message.contains("already a household")
   })
 }
@@ -63,10 +63,10 @@ test "a newcomer from Ch'uqi is offered that household, whichever mark they type
   play(() => {
     (mamani, chuqi) = (household("Mamani"), settle(joined("Juana"), "Ch'uqi"))
     name: Name = each("Ch´uqi", "Ch`uqi", "Chʻuqi", "Chꞌuqi", "Ch′uqi", "Ch＇uqi")
-    request = apply(joined("Rosa"), name)
+    application = apply(joined("Rosa"), name)
     desk = secretary().open_tab("/desk")
     expect desk.value("Household for Rosa") == chuqi.id
-    expect secretary().send(Server.newcomers.let_in(request, none)) fails e
+    expect secretary().send(Server.newcomers.let_in(application, none)) fails e
       and e.message == "There's already a household called {name}."
     expect rename(mamani, name) fails e
       and e.message == "There's already a household called {name}."
@@ -128,9 +128,9 @@ test "no household is added or renamed with another's name, whatever the mark an
     for name in marks.flat_map(spellings) {
       expect rename(mamani, name) fails e and e.message.contains("already a household")
       rosa.send(Server.newcomers.ask(HouseholdDetails { name, hands: 3 }))
-      request = Seen.of(desk.send(Server.newcomers.waiting())[0].applicant)
-      expect request.value.namesake_id == chuqi.id
-      expect desk.send(Server.newcomers.let_in(request, none)) fails e
+      application = Seen.of(desk.send(Server.newcomers.waiting())[0].applicant)
+      expect application.value.namesake_id == chuqi.id
+      expect desk.send(Server.newcomers.let_in(application, none)) fails e
         and e.message.contains("already a household")
     }
 

@@ -79,7 +79,7 @@ test "a household that takes a newcomer's name doesn't get them under the secret
   })
 }
 
-type Meanwhile = nothing | a_household_is_renamed | a_household_is_added | the_request_changes
+type Meanwhile = nothing | a_household_is_renamed | a_household_is_added | the_application_changes
 
 test "whatever happens while the desk is open, a press does what was first shown, or nothing" {
   play(() => {
@@ -93,7 +93,7 @@ test "whatever happens while the desk is open, a press does what was first shown
       :nothing => {}
       :a_household_is_renamed => rename(quispe, "Vilca")
       :a_household_is_added => _ = household("Vilca")
-      :the_request_changes => _ = apply(rosa, each(names))
+      :the_application_changes => _ = apply(rosa, each(names))
     }
 
     ids = secretary().send(Server.households.list()).map(it => it.id)

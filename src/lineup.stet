@@ -29,7 +29,7 @@ data Hand { household_id: Text, turn: Int, repays: Date?, is_owed: Int }
 
 // The hands that it has promised took its first turns. Those that are spoken for stand for its
 // oldest days, and any beyond its debt will put the host in debt.
-fn free_hands(neighbor: Neighbor) -> List<Hand> {
+fn hands_to_line_up(neighbor: Neighbor) -> List<Hand> {
   claim are_hands_of(neighbor, result)
 
   List.filled_by(neighbor.hands_to_ask(), i => Hand {
@@ -56,7 +56,7 @@ fn line_up(neighbors: [Neighbor]) -> List<Hand> {
     }
   }
 
-  // Nobody who is busy is in the line, and no household is asked for a hand that it can't spare.
+  // Nobody who is busy is in the line, and no household is asked for a hand that isn't free.
   // Each returns a day after those that are spoken for, and one that has promised hands is there
   // only for that.
   claim every hand in result {
@@ -82,13 +82,13 @@ fn line_up(neighbors: [Neighbor]) -> List<Hand> {
   claim every it in neighbors { are_hands_of(it, from_household(result, it.id)) }
   claim result.sorted(is_ahead)
 
-  hands = neighbors.flat_map(free_hands)
+  hands = neighbors.flat_map(hands_to_line_up)
   spec unsorted = hands
   line = hands.sorted_by(
     hand => (hand.repays is none, hand.repays else no_date, hand.turn, hand.is_owed)
   )
   prove every it in neighbors { are_hands_of(it, from_household(line, it.id)) } by {
-    hands_stay_together(neighbors, other => free_hands(other), it.id)
+    hands_stay_together(neighbors, other => hands_to_line_up(other), it.id)
     sorting_keeps_turns(unsorted, line, it)
   }
 

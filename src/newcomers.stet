@@ -7,10 +7,11 @@ import ./access
 import ./account
 import ./households
 import ./proposals
-import ./rows { Household, Request }
+import ./rows { Application, Household }
 import ./state { State }
 
-// Where the user stands in the village.
+// Where the user stands in the village. `request` has the details in their application, under the
+// name that pages already know.
 pub data Standing {
   name: Text,
   household: Text?,
@@ -24,22 +25,22 @@ export query standing(user: User, db: State) -> Standing {
   Standing {
     name: account.name_of(db, user.id),
     household: db.household_of(user.id).map(id => db.household(id).name),
-    request: db.requests.get(user.id)?.details,
+    request: db.applications.get(user.id)?.details,
     is_in_village: viewer is not none,
     is_secretary: viewer?.is_secretary == true,
   }
 }
 
-// Asking again replaces the earlier request, and a change ends any proposal that rested on it.
+// Asking again replaces the earlier application, and a change ends any proposal that rested on it.
 export mutation ask(user: User, edit db: State, edit tx: Tx, details: HouseholdDetails) {
   if db.residents.has(user.id) {
     fail calls.invalid("You've already been let into a household.")
   }
 
   email = tx.members.get(user.id)?.name else panic("a user has an account")
-  request = Request { email, details }
-  if db.requests.get(user.id) != request { db.proposals.remove(user.id) }
-  db.requests.put(user.id, request)
+  application = Application { email, details }
+  if db.applications.get(user.id) != application { db.proposals.remove(user.id) }
+  db.applications.put(user.id, application)
 }
 
 // What the secretary decides on. `namesake_id` is the household that already has the name which
@@ -49,12 +50,13 @@ pub data Applicant { person_id: Text, name: Text, details: HouseholdDetails, nam
 pub data Newcomer { applicant: Applicant, email: Text }
 
 fn applicant(db: State, person_id: Str) -> Applicant {
-  request = db.requests.get(person_id) else fail calls.invalid("That request has been answered.")
+  application =
+    db.applications.get(person_id) else fail calls.invalid("That request has been answered.")
   Applicant {
     person_id,
     name: account.name_of(db, person_id),
-    details: request.details,
-    namesake_id: namesake(db, request.details.name),
+    details: application.details,
+    namesake_id: namesake(db, application.details.name),
   }
 }
 
@@ -66,8 +68,8 @@ fn namesake(db: State, name: Str) -> Text? {
 
 export query waiting(_: Staff, db: State) -> List<Newcomer> {
   var newcomers = List<Newcomer>()
-  for (person_id, request) in db.requests.all().to_list() {
-    newcomers.push(Newcomer { applicant: applicant(db, person_id), email: request.email })
+  for (person_id, application) in db.applications.all().to_list() {
+    newcomers.push(Newcomer { applicant: applicant(db, person_id), email: application.email })
   }
 
   newcomers
@@ -97,6 +99,6 @@ export mutation let_in(
 
 export mutation turn_away(_: Staff, edit db: State, seen: Seen<Applicant>) {
   seen.check_unchanged(applicant(db, seen.value.person_id))
-  db.requests.remove(seen.value.person_id)
+  db.applications.remove(seen.value.person_id)
   db.proposals.remove(seen.value.person_id)
 }

@@ -18,10 +18,11 @@ test "a newcomer can't let themselves in, and nor can a neighbor" {
 test "someone who joins a household doesn't change its details" {
   play(() => {
     (quispe, son) = (household("Quispe", hands: 4), joined("wilber"))
-    request = apply(son, "quispe", hands: 9)
+    application = apply(son, "quispe", hands: 9)
     expect secretary().send(Server.newcomers.waiting())[0].applicant.namesake_id == quispe.id
-    expect secretary().send(Server.newcomers.let_in(request, none)) fails e and e.kind is :invalid
-    secretary().send(Server.newcomers.let_in(request, quispe.id))
+    expect secretary().send(Server.newcomers.let_in(application, none)) fails e
+      and e.kind is :invalid
+    secretary().send(Server.newcomers.let_in(application, quispe.id))
     agree_to_question(quispe)
     expect son.send(Server.households.ours()).details.hands == 4
     expect apply(son, "Another") fails e
@@ -29,7 +30,7 @@ test "someone who joins a household doesn't change its details" {
   })
 }
 
-test "a request that has changed since the secretary read it isn't let in" {
+test "an application that has changed since the secretary read it isn't let in" {
   play(() => {
     rosa = joined("rosa")
     as_read = apply(rosa, "Quispe")

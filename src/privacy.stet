@@ -10,7 +10,7 @@ import server/private_rows { Private }
 import ../share/values { Hands, HandsOrNone, Note }
 import ./absences
 import ./access
-import ./access { Row, Viewer }
+import ./access { EntryRow, Viewer }
 import ./also_asked
 import ./asking
 import ./asking { WaitingRequest }

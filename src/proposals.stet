@@ -80,7 +80,7 @@ pub fn carry_out(edit db: State, person_id: Text, step: Step, household_id: Text
   db.proposals.remove(person_id)
   match step {
     :let_in => {
-      db.requests.remove(person_id)
+      db.applications.remove(person_id)
       db.residents.insert(person_id, Resident { household_id })
     }
     :take_out => {

@@ -63,9 +63,9 @@ test "a newcomer who has been proposed still only waits, until the household agr
     (quispe, mamani, rosa) = (secretarys_household("Quispe"), household("Mamani"), joined("Rosa"))
     id = post_harvest(quispe, march(0))
     record_hands(quispe, id, mamani, 99)
-    request = apply(rosa, "Mamani")
+    application = apply(rosa, "Mamani")
     earlier = rosa.send(Server.newcomers.standing())
-    quispe.client.send(Server.newcomers.let_in(request, mamani.id))
+    quispe.client.send(Server.newcomers.let_in(application, mamani.id))
     expect rosa.send(Server.newcomers.standing()) == earlier
     expect rosa.send(Server.harvests.in_month(none)) fails e and e.kind is :forbidden
     expect post_harvest(Family { client: rosa, id: mamani.id }, march(5)) fails e
@@ -138,16 +138,16 @@ test "a secretary needs no second for their own household, or for a new one" {
   })
 }
 
-type Ending = changes_her_request | is_turned_away | joins_the_secretary
+type Ending = changes_her_application | is_turned_away | joins_the_secretary
 
-test "a question ends with the request that it was about" {
+test "a question ends with the application that it was about" {
   play(() => {
     (quispe, mamani, rosa, seen) = rosa_is_proposed()
-    request = Seen.of(quispe.client.send(Server.newcomers.waiting())[0].applicant)
+    application = Seen.of(quispe.client.send(Server.newcomers.waiting())[0].applicant)
     match each(Ending.all) {
-      :changes_her_request => _ = apply(rosa, "Mamani", hands: 4)
-      :is_turned_away => quispe.client.send(Server.newcomers.turn_away(request))
-      :joins_the_secretary => quispe.client.send(Server.newcomers.let_in(request, quispe.id))
+      :changes_her_application => _ = apply(rosa, "Mamani", hands: 4)
+      :is_turned_away => quispe.client.send(Server.newcomers.turn_away(application))
+      :joins_the_secretary => quispe.client.send(Server.newcomers.let_in(application, quispe.id))
     }
 
     expect on_desk(quispe.client).is_empty()

@@ -15,19 +15,8 @@ pub data HouseholdIndexes { name: store.Index<Text>, reading: store.Index<Text> 
 pub HouseholdIndexes is store.Indexes<Text, Household> {
   fn add_keys(edit self, _id: Text, household: Household) {
     @name.add_unique(unicode.name_key(household.details.name))
-    @reading.add(reading_of(household.details.name))
+    @reading.add(names.reading_of(household.details.name))
   }
-}
-
-// What a name reads as on a screen, which shows no invisible character and no second space.
-pub fn reading_of(name: Str) -> Text {
-  var visible = ""
-  for char in name.chars {
-    is_hidden = unicode.is_default_ignorable(char) or unicode.category(char) is :control
-    if not is_hidden or char.is_space() { visible.push_char(char) }
-  }
-
-  names.tidy(unicode.name_key(visible))
 }
 
 // Someone who signs in for a household.
@@ -41,7 +30,7 @@ pub ResidentIndexes is store.Indexes<Text, Resident> {
 
 // A newcomer's account of their household. Anyone can type any name, so the secretary also gets the
 // address that they've shown is theirs.
-pub data Request { email: Text, details: HouseholdDetails }
+pub data Application { email: Text, details: HouseholdDetails }
 
 // A secretary's word, which changes nothing until a second person agrees. `email` is the address of
 // the person whom it's about.

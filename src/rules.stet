@@ -61,7 +61,10 @@ pub fn proposals_are_secretaries(before: State, after: State, tx: Tx) -> Bool {
 // So a secretary's word is used just once, and only for what they saw.
 pub fn proposals_are_current(before: State, after: State) -> Bool {
   after.residents.all_changes(before.residents, (id, _, _) => not after.proposals.has(id))
-    and after.requests.all_changes(before.requests, (id, _, _) => not after.proposals.has(id))
+    and after.applications.all_changes(
+      before.applications,
+      (id, _, _) => not after.proposals.has(id),
+    )
 }
 
 // A secretary who could walk into a household could confirm days for it.

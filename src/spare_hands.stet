@@ -3,13 +3,13 @@
 import unicode
 import ./absences
 import ./asking { Plan, hands_left, is_day_of }
-import ./hosts_day { HostsDay, Row, has_counted, requested }
+import ./hosts_day { HostsDay, PlaceRow, has_counted, requested }
 import ./state { State }
 
 pub data Spare { key id: Text, name: Text, phone: Text, hands: Int }
 
 // Fills in the plan's `spare` and `shortfall`. `rows` are the harvest's places.
-pub fn weigh(db: State, harvest_id: Text, day: HostsDay, rows: [Row], plan: Plan) -> Plan {
+pub fn weigh(db: State, harvest_id: Text, day: HostsDay, rows: [PlaceRow], plan: Plan) -> Plan {
   proved require identical(rows, db.places.entries().filter(row => row.0.0 == harvest_id))
   proved require is_day_of(db, harvest_id, day)
 
@@ -41,7 +41,7 @@ pub fn weigh(db: State, harvest_id: Text, day: HostsDay, rows: [Row], plan: Plan
   }
 }
 
-fn spare_of(db: State, harvest_id: Text, day: HostsDay, plan: Plan, row: Row) -> Spare {
+fn spare_of(db: State, harvest_id: Text, day: HostsDay, plan: Plan, row: PlaceRow) -> Spare {
   proved require row.0.0 == harvest_id, is_day_of(db, harvest_id, day)
   claim result.id == row.0.1 and result.hands == spare_at(db, plan, row)
 
@@ -59,7 +59,7 @@ fn spare_of(db: State, harvest_id: Text, day: HostsDay, plan: Plan, row: Row) ->
 
 // The free hands that are neither suggested nor covered by the host's requests that date, if the
 // household's request is waiting or it counts as having signed up unasked, and it could still come.
-spec fn spare_at(db: State, plan: Plan, row: Row) -> Int {
+spec fn spare_at(db: State, plan: Plan, row: PlaceRow) -> Int {
   ((harvest_id, id), place) = row
   harvest = db.harvests.row(harvest_id) else return 0
   may_be_willing = requested(place) > 0 or (place.answer is :promised and place.more is :unasked)

@@ -7,7 +7,7 @@ import ./absences
 import ./absences { why_busy }
 import ./access { Viewer }
 import ./entry { Entry }
-import ./hosts_day { Row, covered_by }
+import ./hosts_day { PlaceRow, covered_by }
 import ./proofs/walks { Key }
 import ./rules { crews_are_in_place }
 import ./state { State }
@@ -75,7 +75,7 @@ fn count_each(
   host_id: Text,
   today: Date,
   roll: Roll,
-  places: [Row],
+  places: [PlaceRow],
   ids: [Text],
 ) -> SpokenFor {
   proved require is_true_roll(roll, db, host_id),
@@ -86,7 +86,7 @@ fn count_each(
   Map.of(ids, id => (id, hands_from(db, host_id, today, roll, id, by_household.get(id) else [])))
 }
 
-fn hands_from(db: State, host_id: Text, today: Date, roll: Roll, id: Text, own: [Row]) -> Int {
+fn hands_from(db: State, host_id: Text, today: Date, roll: Roll, id: Text, own: [PlaceRow]) -> Int {
   proved require is_true_roll(roll, db, host_id)
   proved require identical(
     own,
@@ -100,14 +100,14 @@ fn hands_from(db: State, host_id: Text, today: Date, roll: Roll, id: Text, own: 
   roll.open.sum(it => number_for(id, it)) + own.sum(row => roll.still_to_come(db, requests, row))
 }
 
-fn Roll.still_to_come(self, db: State, requests: [Row], row: Row) -> Int {
+fn Roll.still_to_come(self, db: State, requests: [PlaceRow], row: PlaceRow) -> Int {
   claim result == to_come(self, db, requests, row)
 
   if @recorded.has(row.0) { 0 } else { row.1.promised() + places_covered(db, requests, row) }
 }
 
 // `requests` are the household's own, and those for the same date share its free hands.
-fn places_covered(db: State, requests: [Row], row: Row) -> Int {
+fn places_covered(db: State, requests: [PlaceRow], row: PlaceRow) -> Int {
   claim result == covered_among(db, requests, row)
 
   ((harvest_id, id), place) = row
@@ -153,7 +153,7 @@ spec fn recorded_hands(db: State, host_id: Text, id: Text, it: Entry) -> Int {
 }
 
 // A promise and a request speak until the host's number takes their place.
-spec fn coming_hands(db: State, id: Text, row: Row) -> Int {
+spec fn coming_hands(db: State, id: Text, row: PlaceRow) -> Int {
   if row.0.1 != id or is_recorded(db, row.0) { return 0 }
   row.1.promised() + covered_by(db, id, row)
 }

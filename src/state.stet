@@ -5,13 +5,14 @@ import server/members
 import server/private_rows { Private }
 import server/saved_state
 import server/store
+import ../share/names { reading_of }
 import ../share/values { HouseholdDetails }
 import ./entry { Entry }
 import ./entry_rules
 import ./roles { Role }
 import ./rows {
-  Absence, EntryIndexes, Harvest, HarvestIndexes, Household, HouseholdIndexes, More, Place,
-  Proposal, Request, Resident, ResidentIndexes, reading_of,
+  Absence, Application, EntryIndexes, Harvest, HarvestIndexes, Household, HouseholdIndexes, More,
+  Place, Proposal, Resident, ResidentIndexes,
 }
 import ./rules
 
@@ -27,7 +28,7 @@ pub type State {
 
   // These three are by user id.
   pub residents: store.Table<Text, Resident, store.InMemory, ResidentIndexes> = store.Table(),
-  pub requests: store.Table<Text, Request> = store.Table(),
+  pub applications: store.Table<Text, Application> = store.Table(),
   pub proposals: store.Table<Text, Proposal> = store.Table(),
 
   pub harvests: store.Table<Text, Harvest, store.InMemory, HarvestIndexes> = store.Table(),
@@ -42,7 +43,8 @@ pub type State {
     store.Table(),
 }
 
-pub State is store.Tables
+// The table of applications keeps the name that it was first saved under.
+pub State is store.Tables { applications as "requests" }
 
 pub fn State.household_of(self, user_id: Str) -> Text? {
   // The rules and the mutations both call this, so only this claim would notice a mistake in it.
@@ -172,7 +174,7 @@ pub State is saved_state.Stored {
     proved require kept_proposals
 
     kept_subjects = tx.keeps_rule(
-      "a proposal ends when its person's request or household changes",
+      "a proposal ends when its person's application or household changes",
       rules.proposals_are_current(before, after),
     )
     proved require kept_subjects

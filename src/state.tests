@@ -138,12 +138,13 @@ test "only a secretary proposes, in their own name, and only those concerned end
   expect broken_rule(before, "celia", db => db.proposals.remove(own_id)).contains(rule)
 }
 
-test "a proposal ends when its person's request or household changes" {
+test "a proposal ends when its person's application or household changes" {
   var before = village()
   propose(edit before, :let_in)
   propose(edit before, :take_out)
-  request = Request { email: "", details: HouseholdDetails { name: "Vilca", hands: 1 } }
-  expect broken_rule(before, "mal", db => db.requests.put("mal", request)).contains("proposal ends")
+  application = Application { email: "", details: HouseholdDetails { name: "Vilca", hands: 1 } }
+  expect broken_rule(before, "mal", db => db.applications.put("mal", application))
+    .contains("proposal ends")
   expect broken_rule(before, "celia", :secretary, db => db.residents.remove("mario"))
     .contains("proposal ends")
 }

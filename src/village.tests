@@ -78,7 +78,7 @@ pub fn set_hands(family: Family, hands: HandsOrNone) {
 // Each way of typing an apostrophe.
 pub const marks = ["'", "‘", "’", "ʼ", "´", "`", "ʻ", "ꞌ", "′", "＇"]
 
-// Asks to be let in, and returns the request as the secretary sees it.
+// Asks to be let in, and returns the application as the secretary sees it.
 pub fn apply(client: TestClient, name: Name, hands: HandsOrNone = 3) -> Seen<Applicant> {
   client.send(Server.newcomers.ask(HouseholdDetails { name, hands }))
   waiting = secretary().send(Server.newcomers.waiting()).map(it => it.applicant)

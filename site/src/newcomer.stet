@@ -8,9 +8,9 @@ pub view Newcomer(standing: Standing) {
   var draft = Draft<HouseholdDetails>.blank()
 
   <h1>"Welcome, {standing.name}"</h1>
-  if standing.request is some(request) {
+  if standing.request is some(applied_as) {
     <p class="alert success lone-form" role="status">
-      "You've asked to come in as the {request.name} household. This page will open up as soon as you're let in."
+      "You've asked to come in as the {applied_as.name} household. This page will open up as soon as you're let in."
     </p>
   }
   if standing.is_secretary {

@@ -1,7 +1,7 @@
 // The steps from the saved rows to the neighbors that are lined up, and from those to the plan.
 part of asking
 
-spec fn is_crew(db: State, harvest_id: Text, crew: Crew) -> Bool {
+spec fn is_crew(db: State, harvest_id: Text, crew: PlacesByKey) -> Bool {
   every id: Text {
     crew.get((harvest_id, id)) == db.places.row((harvest_id, id))
   }
@@ -101,12 +101,12 @@ proof fn debts_are_in_order(db: State, harvest_id: Text, tallies: Map<Text, Tall
 }
 
 // What a request gets of a household's `free` hands, after the earlier ones.
-spec fn share_of(requests: [Row], id: Text, free: Int, row: Row) -> Int {
+spec fn share_of(requests: [PlaceRow], id: Text, free: Int, row: PlaceRow) -> Int {
   left = max(0, free - hosts_day.asked_before(requests, row.0.0, id))
   if row.0.1 == id { min(requested(row.1), left) } else { 0 }
 }
 
-proof fn shares_add_up(requests: [Row], count: Int, id: Text, free: Int) {
+proof fn shares_add_up(requests: [PlaceRow], count: Int, id: Text, free: Int) {
   require requests.strictly_sorted((a, b) => a.0 < b.0), 0 <= count <= requests.size
   claim requests[..count].sum(row => share_of(requests, id, free, row))
     == min(max(0, free), hosts_day.asked_of(requests[..count], id))

@@ -1,7 +1,7 @@
 // Lemmas that two States which look alike to a viewer give that viewer the same rows.
 part of privacy
 
-proof fn same_rows(db: State, other: State, viewer: Viewer, keep: fn(Row) -> Bool) {
+proof fn same_rows(db: State, other: State, viewer: Viewer, keep: fn(EntryRow) -> Bool) {
   require agree_for(viewer.household_id, viewer.is_secretary, db, other)
   require every row in db.entries.entries() {
     if keep(row) { may_see(viewer.household_id, viewer.is_secretary, row.1) }

@@ -81,7 +81,7 @@ proof fn same_kept_places(
 
 proof fn keeps_as_seen(
   db: State,
-  rows: [hosts_day.Row],
+  rows: [hosts_day.PlaceRow],
   viewer: Viewer,
   host_id: Text,
   own_id: Text?,
@@ -164,7 +164,7 @@ proof fn same_seen_requests(db: State, other: State, own_id: Text?, host_id: Tex
   rows_are_seen_alike(rows, other_rows)
 }
 
-proof fn rows_are_seen_alike(rows: [hosts_day.Row], others: [hosts_day.Row]) {
+proof fn rows_are_seen_alike(rows: [hosts_day.PlaceRow], others: [hosts_day.PlaceRow]) {
   require rows.size == others.size
   require every i in 0..rows.size {
     also_asked.seen_request(rows[i]) == also_asked.seen_request(others[i])

@@ -27,11 +27,11 @@ proof fn open_entries_are_enough(db: State, all: [Entry], host: Viewer, host_id:
   }
 }
 
-spec fn to_come(roll: Roll, db: State, requests: [Row], row: Row) -> Int {
+spec fn to_come(roll: Roll, db: State, requests: [PlaceRow], row: PlaceRow) -> Int {
   if roll.recorded.has(row.0) { 0 } else { row.1.promised() + covered_among(db, requests, row) }
 }
 
-spec fn covered_among(db: State, requests: [Row], row: Row) -> Int {
+spec fn covered_among(db: State, requests: [PlaceRow], row: PlaceRow) -> Int {
   if row.1.awaited() == 0 or absences.is_busy(db, row.0.1, row.1.date) { return 0 }
   min(
     row.1.awaited(),
@@ -39,7 +39,7 @@ spec fn covered_among(db: State, requests: [Row], row: Row) -> Int {
   )
 }
 
-spec fn asked_first(requests: [Row], harvest_id: Text, date: Date) -> Int {
+spec fn asked_first(requests: [PlaceRow], harvest_id: Text, date: Date) -> Int {
   requests.sum(it => if it.1.date == date and it.0.0 < harvest_id { it.1.awaited() } else { 0 })
 }
 
@@ -49,8 +49,8 @@ proof fn own_places_are_enough(
   today: Date,
   roll: Roll,
   id: Text,
-  own: [Row],
-  requests: [Row],
+  own: [PlaceRow],
+  requests: [PlaceRow],
 ) {
   require is_true_roll(roll, db, host_id)
   require identical(own, hosts_day.places_ahead(db, host_id, today).filter(row => row.0.1 == id))
@@ -85,13 +85,13 @@ proof fn own_places_are_enough(
 }
 
 spec fn requests_in(
-  all: [Row],
+  all: [PlaceRow],
   db: State,
   host_id: Text,
   today: Date,
   finished: Set<Key>,
   id: Text,
-) -> [Row] {
+) -> [PlaceRow] {
   all
     .filter(row => hosts_day.is_ahead(db, row.0.0, host_id, today))
     .filter(row => row.0.1 == id)
@@ -104,8 +104,8 @@ proof fn covers_the_same(
   host_id: Text,
   today: Date,
   finished: Set<Key>,
-  requests: [Row],
-  row: Row,
+  requests: [PlaceRow],
+  row: PlaceRow,
 ) {
   require crews_are_in_place(db), hosts_day.are_finished(db, host_id, finished)
   require db.places.row(row.0) == row.1, hosts_day.is_ahead(db, row.0.0, host_id, today)
@@ -128,7 +128,7 @@ proof fn covers_the_same(
 // date.
 proof fn first_calls_agree(
   db: State,
-  all: [Row],
+  all: [PlaceRow],
   host_id: Text,
   today: Date,
   finished: Set<Key>,
