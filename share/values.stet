@@ -39,6 +39,10 @@ pub data HarvestDetails {
 
 pub fn HarvestDetails.title(self) -> Text { "{@work.label} at {@field}" }
 
+pub type Stage = coming | today | past | called_off
+
+pub fn Stage.crew_can_change(self) -> Bool { self is :coming | :today }
+
 // What a secretary proposes to do with someone and a household.
 pub type Step = let_in | take_out
 

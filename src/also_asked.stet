@@ -28,7 +28,7 @@ export query other_hosts(user: User, db: State, now: Now, id: Text) -> List<Othe
 
   viewer = access.viewer(db, user)
   harvest = access.harvest(db, viewer, id)
-  if not access.is_host(viewer, harvest) or harvests.stage(harvest, now) is :past | :called_off {
+  if not access.is_host(viewer, harvest) or not harvests.stage(harvest, now).crew_can_change() {
     return []
   }
 

@@ -58,7 +58,7 @@ pub data Plan {
 export query plan(user: User, db: State, now: Now, id: Text) -> Plan? {
   viewer = access.viewer(db, user)
   harvest = access.harvest(db, viewer, id)
-  if viewer.household_id != harvest.host_id or harvests.stage(harvest, now) is :past | :called_off {
+  if not access.is_host(viewer, harvest) or not harvests.stage(harvest, now).crew_can_change() {
     return none
   }
 

@@ -326,7 +326,7 @@ test "calling a harvest off doesn't give a request for more away" {
     outsider = each(household("Condori").client, secretary())
     ask_for(quispe, id, mamani, 2)
     call_off(quispe, id)
-    expect outsider.send(Server.crews.of_harvest(id)).members.map(it => it.hands) == [1]
+    expect outsider.send(Server.crews.of_harvest(id)).members.map(it => it.place.value.hands) == [1]
   })
 }
 
@@ -345,7 +345,7 @@ test "after a move, only its two households see a request for more added to the 
 }
 
 fn hands_seen_by(viewers: [scenarios.TestClient], harvest_id: Text) -> List<Int> {
-  viewers.map(it => it.send(Server.crews.of_harvest(harvest_id)).members[0].hands)
+  viewers.map(it => it.send(Server.crews.of_harvest(harvest_id)).members[0].place.value.hands)
 }
 
 test "of two requests for more at once just one is taken, and a promise that crosses them stands" {

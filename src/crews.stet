@@ -1,8 +1,10 @@
 // Signing up for a harvest, and backing out.
 import calls { Seen }
+import format { Flat }
 import time { Date }
 import server/backend { Now, User }
-import ../share/values { Answer, Hands }
+import ../share/places { ShownPlace }
+import ../share/values { Hands }
 import ./absences
 import ./access { Viewer }
 import ./book
@@ -14,12 +16,11 @@ import ./rows { Harvest, More, Place }
 import ./rules { crews_are_in_place }
 import ./state { State }
 
+// `Flat` sends the place's fields beside the others, which is where pages already look for them.
 pub data CrewMember {
   key household_id: Text,
   name: Text,
-  hands: Int,
-  answer: Answer,
-  more_asked: Int,
+  place: Flat<ShownPlace>,
   is_more_taken_back: Bool,
 }
 
@@ -46,9 +47,7 @@ export query of_harvest(user: User, db: State, now: Now, id: Text) -> Crew {
   members = places.map(place => CrewMember {
     household_id: place.household_id,
     name: db.household(place.household_id).name,
-    hands: place.stated_hands(),
-    answer: place.answer,
-    more_asked: place.more_asked(),
+    place: Flat(place.shown()),
     is_more_taken_back: place.answer is :promised and place.more is :taken_back,
   })
 
@@ -56,7 +55,7 @@ export query of_harvest(user: User, db: State, now: Now, id: Text) -> Crew {
   kept = min(db.open_places(id), kept_places.for_others(db, id, none, today))
   Crew {
     harvest: harvests.listed(db, viewer, now, id),
-    members: members.sorted_by(member => (Int(member.answer), member.name[..])),
+    members: members.sorted_by(member => (Int(member.place.value.answer), member.name[..])),
     kept: if kept > 0 {
       Kept { places: kept, through: kept_places.last_day(harvest.date) }
     } else {

@@ -2,19 +2,16 @@
 import calls { Edit }
 import time { Date, YearMonth }
 import server/backend { Now, Tx, User }
-import ../share/values { Answer, HarvestDetails }
+import ../share/places { ShownPlace }
+import ../share/values { HarvestDetails, Stage }
 import ./access
 import ./access { Viewer }
 import ./calendar
 import ./rows { Harvest, Place }
 import ./state { State }
 
-pub type Stage = coming | today | past | called_off
-
 // A harvest as its host saw it when they asked for hands, moved it or called it off.
 pub data Occasion { harvest_id: Text, date: Date }
-
-pub data OurPlace { hands: Int, answer: Answer, more_asked: Int }
 
 pub data ListedHarvest {
   key id: Text,
@@ -26,7 +23,7 @@ pub data ListedHarvest {
   stage: Stage,
   promised: Int,
   is_ours: Bool,
-  our_place: OurPlace?,
+  our_place: ShownPlace?,
 }
 
 pub fn stage(harvest: Harvest, now: Moment) -> Stage {
@@ -46,12 +43,8 @@ pub fn listed(db: State, viewer: Viewer, now: Moment, id: Str) -> ListedHarvest 
     details: harvest.details,
     stage: stage(harvest, now),
     promised: db.crew_size(id),
-    is_ours: viewer.household_id == harvest.host_id,
-    our_place: own_place(db, viewer, id).map(it => OurPlace {
-      hands: it.stated_hands(),
-      answer: it.answer,
-      more_asked: it.more_asked(),
-    }),
+    is_ours: access.is_host(viewer, harvest),
+    our_place: own_place(db, viewer, id).map(it => it.shown()),
   }
 }
 

@@ -4,6 +4,7 @@ import unicode
 import server/private_rows { Private }
 import server/store
 import ../share/names
+import ../share/places { ShownPlace }
 import ../share/values { Answer, Hands, HarvestDetails, HouseholdDetails, Step }
 import ./entry { Entry }
 
@@ -88,12 +89,19 @@ pub fn Place.awaited(self) -> Int {
 }
 
 // The hands that the answer is about. A move asks again for a promise and its `more` together.
-pub fn Place.stated_hands(self) -> Int {
+fn Place.stated_hands(self) -> Int {
   if @answer != :promised and @more is :asked(hands) { @hands + hands } else { @hands }
 }
 
 pub fn Place.more_asked(self) -> Int {
   if @answer is :promised and @more is :asked(hands) { hands } else { 0 }
+}
+
+pub fn Place.shown(self) -> ShownPlace {
+  // A page sends these two numbers back, and its call is refused unless they're the saved ones.
+  claim result.promised() == @promised() and result.awaited() == @awaited()
+
+  ShownPlace { hands: @stated_hands(), answer: @answer, more_asked: @more_asked() }
 }
 
 // The place once the host has taken its waiting request back. As after the household's own no, a

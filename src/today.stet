@@ -138,7 +138,7 @@ fn needs_roll_call(hosted: Hosted, recorded: Set<(Text, Text)>, today: Date) -> 
 }
 
 fn needs_our_answer(harvest: ListedHarvest) -> Bool {
-  harvest.our_place is some(place) and (place.answer is :asked or place.more_asked > 0)
+  harvest.our_place is some(place) and place.is_waiting()
 }
 
 // A harvest that's called off stays there for its crew, so that nobody walks to the field. So does

@@ -118,12 +118,7 @@ pub fn page(family: Family, harvest_id: Text) -> BrowserTab {
 
 pub fn offer(helper: Family, harvest_id: Text) -> Seen<Offer> {
   harvest = helper.client.send(Server.crews.of_harvest(harvest_id)).harvest
-  promised = if harvest.our_place is some(place) and place.answer is :promised {
-    place.hands
-  } else {
-    0
-  }
-
+  promised = harvest.our_place?.promised() else 0
   Seen.of(Offer { harvest_id, date: harvest.date, promised })
 }
 
@@ -148,13 +143,12 @@ pub fn ask_for(host: Family, harvest_id: Text, helper: Family, hands: Hands) {
 // The request to `helper`, as the host sees it.
 pub fn request_to(host: Family, harvest_id: Text, helper: Family) -> Seen<WaitingRequest> {
   members = host.client.send(Server.crews.of_harvest(harvest_id)).members
-  it = members.first_where(member => member.household_id == helper.id) else never
-  (promised, hands) = if it.answer is :promised { (it.hands, it.more_asked) } else { (0, it.hands) }
+  place = members.first_where(member => member.household_id == helper.id)?.place.value else never
   Seen.of(WaitingRequest {
     occasion: occasion(host, harvest_id).value,
     household_id: helper.id,
-    promised,
-    hands,
+    promised: place.promised(),
+    hands: place.awaited(),
   })
 }
 

@@ -2,7 +2,6 @@
 import text_search
 import widgets/combobox
 import ../../share/names
-import ../../share/values { Answer }
 import ../../src/crews { Crew, CrewMember }
 import ../../src/entries { ShownEntry }
 import ../../src/households
@@ -20,7 +19,7 @@ pub view Attendance(crew: Crew, recorded: List<ShownEntry>) {
 
 view RollCall(crew: Crew, recorded_ids: List<Text>) {
   live expected = crew.members.filter(
-    it => it.answer == Answer.promised and not recorded_ids.has(it.household_id)
+    it => it.place.value.promised() > 0 and not recorded_ids.has(it.household_id)
   )
 
   <section class="card stack" id="roll-call">
@@ -40,8 +39,10 @@ view RollCall(crew: Crew, recorded_ids: List<Text>) {
 }
 
 view ExpectedRow(harvest_id: Text, member: CrewMember) {
+  live promised = member.place.value.promised()
+
   <li>
-    <div><strong>{member.name}</strong><small>"Promised {member.hands}"</small></div>
+    <div><strong>{member.name}</strong><small>"Promised {@promised}"</small></div>
     // allow(unchecked-edit): This only adds a number, and the server refuses to replace one.
     <form
       class="inline"
@@ -53,7 +54,7 @@ view ExpectedRow(harvest_id: Text, member: CrewMember) {
           name="hands"
           type="number"
           min="0"
-          value="{member.hands}"
+          value="{@promised}"
           required
         />
       </div>

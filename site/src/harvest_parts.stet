@@ -1,7 +1,6 @@
 // How a harvest is summed up in a list.
 import locale
 import time { Date }
-import ../../share/values { Answer }
 import ../../src/harvests { ListedHarvest }
 import ./words
 
@@ -12,7 +11,7 @@ pub view HarvestCard(harvest: ListedHarvest) {
       <h3>{harvest.host}</h3>
       <p class="muted">{harvest.details.title()}</p>
       <MovedFrom harvest={harvest}/>
-      if harvest.stage is :coming | :today { <CrewMeter harvest={harvest}/> }
+      if harvest.stage.crew_can_change() { <CrewMeter harvest={harvest}/> }
       <OurPart harvest={harvest}/>
     </div>
   </a>
@@ -46,16 +45,18 @@ view OurPart(harvest: ListedHarvest) {
     <span class="badge danger">"Called off"</span>
   } else if harvest.is_ours {
     <span class="badge primary">"Your harvest"</span>
-  } else if harvest.our_place is some(place) and place.answer is :promised {
-    <span class="badge success">"You promised {words.hands(place.hands)}"</span>
-    if place.more_asked > 0 and harvest.stage != :past {
-      <span class="badge warning">"You're asked for {place.more_asked} more"</span>
+  } else if harvest.our_place is some(place) {
+    if place.promised() > 0 {
+      <span class="badge success">"You promised {words.hands(place.promised())}"</span>
     }
-  } else if harvest.our_place?.answer == Answer.asked and harvest.stage != :past {
-    <span class="badge warning">"You're asked"</span>
-  } else if harvest.our_place?.answer == Answer.taken_back
-      and harvest.moved_from is not none
-      and harvest.stage != :past {
-    <span class="badge">"No longer asked"</span>
+    if harvest.stage.crew_can_change() {
+      if place.more_asked > 0 {
+        <span class="badge warning">"You're asked for {place.more_asked} more"</span>
+      } else if place.is_waiting() {
+        <span class="badge warning">"You're asked"</span>
+      } else if place.answer is :taken_back and harvest.moved_from is not none {
+        <span class="badge">"No longer asked"</span>
+      }
+    }
   }
 }

@@ -25,13 +25,13 @@ view HarvestScreen(id: Text) at "/harvests/{id}" in Shell {
   live plan = await Server.asking.plan(id)
   live other_hosts = await Server.also_asked.other_hosts(id)
   live harvest = @crew.harvest
-  live is_open = @harvest.stage is :coming | :today
+  live can_change = @harvest.stage.crew_can_change()
 
   <title>{@harvest.details.title()}</title>
   <header>
     <Heading harvest={@harvest}/>
-    if @harvest.is_ours and @is_open { <a class="button" href="/harvests/{id}/edit">"Edit"</a> }
-    if @harvest.is_ours and @is_open and not @recorded.any(entry => entry.records_work) {
+    if @harvest.is_ours and @can_change { <a class="button" href="/harvests/{id}/edit">"Edit"</a> }
+    if @harvest.is_ours and @can_change and not @recorded.any(entry => entry.records_work) {
       <RescheduleButtons harvest={@harvest}/>
     }
   </header>
@@ -46,7 +46,7 @@ view HarvestScreen(id: Text) at "/harvests/{id}" in Shell {
         if @plan is some(plan) and @harvest.promised < @harvest.details.hands {
           <Suggestions harvest={@harvest} plan={plan} other_hosts={@other_hosts}/>
         }
-        if @is_open and @crew.our_day is some(day) {
+        if @can_change and @crew.our_day is some(day) {
           <SignUp harvest={@harvest} day={day}/>
         }
       </div>
@@ -88,25 +88,25 @@ view CrewList(crew: Crew, other_hosts: List<OtherHost>) {
 }
 
 view CrewRow(harvest: ListedHarvest, member: CrewMember, other_hosts: List<OtherHost>) {
-  live is_waiting = member.answer is :asked or member.more_asked > 0
+  live place = member.place.value
 
   <li>
     <Avatar name={member.name}/>
     <div>
       {member.name}
-      if member.more_asked > 0 { <small>"Asked for {member.more_asked} more"</small> }
+      if @place.more_asked > 0 { <small>"Asked for {@place.more_asked} more"</small> }
       if member.is_more_taken_back {
         <small>"{harvest.host} took back its request for more"</small>
       }
-      if member.answer is :taken_back { <small>"{harvest.host} took its request back"</small> }
-      if @is_waiting and harvest.is_ours and harvest.stage is :coming | :today {
+      if @place.answer is :taken_back { <small>"{harvest.host} took its request back"</small> }
+      if @place.is_waiting() and harvest.is_ours and harvest.stage.crew_can_change() {
         <small><TakeBackButton harvest={harvest} member={member}/></small>
         <AlsoAskedLines household_id={member.household_id} other_hosts={other_hosts}/>
       }
     </div>
-    match member.answer {
-      :promised => <span class="badge success">"Promised {member.hands}"</span>
-      :asked => <span class="badge warning">"Asked for {member.hands}"</span>
+    match @place.answer {
+      :promised => <span class="badge success">"Promised {@place.hands}"</span>
+      :asked => <span class="badge warning">"Asked for {@place.hands}"</span>
       :declined => <span class="badge">"Can't come"</span>
       :released => <span class="badge">"Not needed"</span>
       :taken_back => <span class="badge">"No longer asked"</span>
@@ -115,12 +115,11 @@ view CrewRow(harvest: ListedHarvest, member: CrewMember, other_hosts: List<Other
 }
 
 view TakeBackButton(harvest: ListedHarvest, member: CrewMember) {
-  live is_for_more = member.more_asked > 0
   live decision = calls.deciding_on(WaitingRequest {
     occasion: Occasion { harvest_id: harvest.id, date: harvest.date },
     household_id: member.household_id,
-    promised: if @is_for_more { member.hands } else { 0 },
-    hands: if @is_for_more { member.more_asked } else { member.hands },
+    promised: member.place.value.promised(),
+    hands: member.place.value.awaited(),
   })
 
   <button

@@ -42,10 +42,12 @@ view Calendar(shown: Month) {
       <div class="day" class.today={date == shown.today} style.grid-column="{date.weekday()}">
         <b>"{date.day}"</b>
         for harvest in shown.harvests if harvest.date == date and harvest.stage != :called_off {
-          is_short = harvest.stage != :past and harvest.promised < harvest.details.hands
+          is_short = harvest.stage.crew_can_change() and harvest.promised < harvest.details.hands
           <a href="/harvests/{harvest.id}" class.ours={harvest.is_ours} class.short={is_short}>
             <span>{harvest.host}</span>
-            if harvest.stage != :past { <span>"{harvest.promised}/{harvest.details.hands}"</span> }
+            if harvest.stage.crew_can_change() {
+              <span>"{harvest.promised}/{harvest.details.hands}"</span>
+            }
           </a>
         }
       </div>

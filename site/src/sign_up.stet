@@ -1,17 +1,15 @@
 // Where a neighbor promises hands to a harvest. The numbers may be out of date by the time they're
 // sent, so the server decides.
 import calls
-import ../../share/values { Answer }
 import ../../src/crews { Offer, OurDay }
 import ../../src/harvests { ListedHarvest }
 import ./layout { Field }
 import ./words
 
 pub view SignUp(harvest: ListedHarvest, day: OurDay) {
-  live is_asked = harvest.our_place?.answer == Answer.asked
-  live is_promised = harvest.our_place?.answer == Answer.promised
+  live promised = harvest.our_place?.promised() else 0
+  live awaited = harvest.our_place?.awaited() else 0
   live hands = harvest.our_place?.hands else 1
-  live promised = if @is_promised { @hands } else { 0 }
   live more = harvest.our_place?.more_asked else 0
   live decision =
     calls.deciding_on(Offer { harvest_id: harvest.id, date: harvest.date, promised: @promised })
@@ -24,15 +22,15 @@ pub view SignUp(harvest: ListedHarvest, day: OurDay) {
     min(day.free_hands, day.room) + @promised
   }
 
-  live may_decline = @is_asked or (@is_promised and (day.worked else 0) == 0)
+  live may_decline = if @promised > 0 { (day.worked else 0) == 0 } else { @awaited > 0 }
 
   <section class="card stack" id="sign-up">
     <hgroup>
       <h2>
-        if @is_promised {
-          "You've promised {words.hands(@hands)}"
-        } else if @is_asked {
-          "{harvest.host} asks you for {words.hands(@hands)}"
+        if @promised > 0 {
+          "You've promised {words.hands(@promised)}"
+        } else if @awaited > 0 {
+          "{harvest.host} asks you for {words.hands(@awaited)}"
         } else {
           "Lend a hand"
         }
@@ -84,7 +82,7 @@ pub view SignUp(harvest: ListedHarvest, day: OurDay) {
           required
         />
         <button class="primary">
-          if @is_promised { "Change" } else { "Sign up" }
+          if @promised > 0 { "Change" } else { "Sign up" }
         </button>
       }
       if @more > 0 {
