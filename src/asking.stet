@@ -65,8 +65,9 @@ export query plan(user: User, db: State, now: Now, id: Text) -> Plan? {
   rows = db.places.all().under(id).to_list()
   proof walks.is_table_filtered(rows, db.places.entries(), row => row.0.0 == id)
   today = calendar.today(now)
-  spoken = spoken_for.count(db, viewer, harvest.host_id, today, db.households.all().keys())
   (tallies, day) = (book.tallies(db, viewer), hosts_day.of(db, viewer, harvest))
+  ids = db.households.all().keys()
+  spoken = spoken_for.count(db, viewer, harvest.host_id, today, day.finished, ids)
   made = make_plan(db, id, today, tallies, spoken, day, rows)
   spare_hands.weigh(db, id, day, rows, made)
 }
@@ -127,7 +128,8 @@ fn make_plan(
   others = db.households.all_by(it => it.name).keys().filter(id => id != host_id)
   crew = Map.of(rows, row => row)
   prove is_crew(db, harvest_id, crew)
-  covered = rows.sum(row => places_covered(db, harvest_id, day, row.1))
+  covered =
+    rows.sum(row => hosts_day.places_covered(db, day.finished, day.requests, harvest_id, row.1))
   unasked = max(0, db.open_places(harvest_id) - covered)
   neighbors = unasked_neighbors(db, harvest_id, tallies, spoken, day, crew, others)
   proof debts_are_in_order(db, harvest_id, tallies)
@@ -240,7 +242,7 @@ fn skipped(
     if place?.awaited() == 0 { return none }
     why
   } else {
-    if not is_taken_elsewhere(day, (harvest_id, id), place, db.free_hands(id, date), owes) {
+    if not is_taken_elsewhere(db, day, (harvest_id, id), place, db.free_hands(id, date), owes) {
       return none
     }
 
@@ -253,6 +255,7 @@ fn skipped(
 // Whether the household would be suggested, or would cover a place, but for the host's other
 // requests.
 fn is_taken_elsewhere(
+  db: State,
   day: HostsDay,
   key: (Text, Text),
   place: Place?,
@@ -262,20 +265,11 @@ fn is_taken_elsewhere(
   (harvest_id, id) = key
   if day.finished.has(key) { return false }
   here = place else return day.hands_left(id, free) == 0
-  if here.awaited() > 0 { return day.hands_left_at(harvest_id, id, free) == 0 }
+  if here.awaited() > 0 {
+    return hosts_day.places_covered(db, day.finished, day.requests, harvest_id, here) == 0
+  }
+
   here.is_unasked_promise() and owes > here.hands and day.hands_left(id, free) == 0
-}
-
-// A request that's waiting covers only the places that its household could still fill.
-fn places_covered(db: State, harvest_id: Text, day: HostsDay, place: Place) -> Int {
-  proved require is_day_of(db, harvest_id, day)
-  claim result == min(requested(place), might_come(db, harvest_id, place))
-
-  Place { household_id, date, .. } = place
-  is_finished = day.finished.has((harvest_id, household_id))
-  if is_finished or why_busy(db, household_id, date) is not none { return 0 }
-  free = db.free_hands(household_id, date)
-  min(place.awaited(), day.hands_left_at(harvest_id, household_id, free))
 }
 
 fn neighbor(
@@ -342,7 +336,7 @@ export mutation ask(
   place = Place { harvest_id, household_id, date: harvest.date, hands, answer: :asked }
   day = hosts_day.of(db, viewer, harvest)
   if db.places.get((harvest_id, household_id)) is some(earlier) {
-    check_can_be_asked_for_more(db, viewer, harvest.host_id, now, earlier, hands)
+    check_can_be_asked_for_more(db, viewer, harvest.host_id, now, day, earlier, hands)
     check_is_free(db, day, place)
     db.set_more(harvest_id, household_id, :asked(hands))
   } else {
@@ -358,15 +352,16 @@ fn check_can_be_asked_for_more(
   host: Viewer,
   host_id: Text,
   now: Moment,
+  day: HostsDay,
   place: Place,
   hands: Hands,
 ) {
-  proved require host.household_id == host_id
+  proved require host.household_id == host_id, hosts_day.are_finished(db, host_id, day.finished)
 
   id = place.household_id
   name = db.household(id).name
   owes = book.tallies(db, host).get(id)?.they_owe.size else 0
-  spoken = spoken_for.count(db, host, host_id, calendar.today(now), [id])[id]
+  spoken = spoken_for.count(db, host, host_id, calendar.today(now), day.finished, [id])[id]
   if not place.is_unasked_promise() or owes <= min(spoken, place.hands) {
     fail calls.invalid("{name} has already been asked, or has answered.")
   }

@@ -20,9 +20,12 @@ pub fn of(db: State, host: Viewer, harvest: Harvest) -> HostsDay {
   claim is_true_day(result, db, harvest)
 
   finished = finished_helpers(db, host, harvest.host_id)
-  rows = places_on(db, harvest.host_id, harvest.date)
-  requests = rows.filter(row => row.1.awaited() > 0 and not finished.has(row.0))
+  requests = requests_among(places_on(db, harvest.host_id, harvest.date), finished)
   HostsDay { finished, requests }
+}
+
+pub fn requests_among(rows: [PlaceRow], finished: Set<Key>) -> List<PlaceRow> {
+  rows.filter(row => row.1.awaited() > 0 and not finished.has(row.0))
 }
 
 fn finished_helpers(db: State, host: Viewer, host_id: Text) -> Set<Key> {
@@ -108,14 +111,37 @@ pub fn HostsDay.hands_left(self, id: Text, free_hands: Int) -> Int {
   max(0, free_hands - @requests.sum(row => if row.0.1 == id { row.1.awaited() } else { 0 }))
 }
 
-// Those that are left for a request at this harvest, once the ones posted earlier have had first
-// call. Ids sort in the order that they were made.
-pub fn HostsDay.hands_left_at(self, harvest_id: Text, id: Text, free_hands: Int) -> Int {
-  claim result == max(0, free_hands - asked_before(@requests, harvest_id, id))
+// A waiting request covers only the places that its household could still fill, once the harvests
+// that were posted earlier have had first call. Ids sort in the order that they were made.
+// `same_day` has the host's requests on that date, and may leave out those to other households.
+pub fn places_covered(
+  db: State,
+  finished: Set<Key>,
+  same_day: [PlaceRow],
+  harvest_id: Text,
+  place: Place,
+) -> Int {
+  spec id = place.household_id
+  claim result >= 0
+  claim if finished.has((harvest_id, id)) == has_counted(db, harvest_id, id)
+      and asked_before(same_day, harvest_id, id) == asked_earlier(db, harvest_id, id) {
+    result == min(requested(place), might_come(db, harvest_id, place))
+  }
 
-  earlier =
-    @requests.sum(row => if row.0.1 == id and row.0.0 < harvest_id { row.1.awaited() } else { 0 })
-  max(0, free_hands - earlier)
+  Place { household_id, date, .. } = place
+  if place.awaited() == 0
+      or finished.has((harvest_id, household_id))
+      or absences.why_busy(db, household_id, date) is not none {
+    return 0
+  }
+
+  earlier = same_day.sum(row => if row.0.1 == household_id and row.0.0 < harvest_id {
+    row.1.awaited()
+  } else {
+    0
+  })
+
+  min(place.awaited(), max(0, db.free_hands(household_id, date) - earlier))
 }
 
 // ## What the claims mean
@@ -210,7 +236,7 @@ pub spec fn might_come(db: State, harvest_id: Text, place: Place) -> Int {
   }
 }
 
-spec fn asked_earlier(db: State, harvest_id: Text, id: Text) -> Int {
+pub spec fn asked_earlier(db: State, harvest_id: Text, id: Text) -> Int {
   harvest = db.harvests.row(harvest_id) else return 0
   asked_before(hosts_requests(db, harvest.host_id, harvest.date), harvest_id, id)
 }

@@ -3,8 +3,6 @@
 part proofs/spoken_for
 
 import time { Date }
-import ./absences
-import ./absences { why_busy }
 import ./access { Viewer }
 import ./entry { Entry }
 import ./hosts_day { PlaceRow, covered_by }
@@ -15,11 +13,19 @@ import ./state { State }
 // By household. A number may be more than that household owes.
 pub type SpokenFor = Map<Text, Int>
 
-pub fn count(db: State, host: Viewer, host_id: Text, today: Date, ids: [Text]) -> SpokenFor {
-  proved require host.household_id == host_id
+// `finished` is that of any of the host's days.
+pub fn count(
+  db: State,
+  host: Viewer,
+  host_id: Text,
+  today: Date,
+  finished: Set<Key>,
+  ids: [Text],
+) -> SpokenFor {
+  proved require host.household_id == host_id, hosts_day.are_finished(db, host_id, finished)
   claim every id in ids { is_true_count(result, db, host_id, today, id) }
 
-  roll = roll_of(db, host, host_id, access.own_entries(db, host))
+  roll = roll_of(db, host, host_id, access.own_entries(db, host), finished)
   count_each(db, host_id, today, roll, hosts_day.places_from(db, host_id, today), ids)
 }
 
@@ -27,21 +33,15 @@ pub fn count(db: State, host: Viewer, host_id: Text, today: Date, ids: [Text]) -
 // that have counted, and `open` has the rest, unless their harvest is called off.
 data Roll { recorded: Set<Key>, finished: Set<Key>, open: List<Entry> }
 
-fn roll_of(db: State, host: Viewer, host_id: Text, own: [Entry]) -> Roll {
-  proved require host.household_id == host_id
+fn roll_of(db: State, host: Viewer, host_id: Text, own: [Entry], finished: Set<Key>) -> Roll {
+  proved require host.household_id == host_id, hosts_day.are_finished(db, host_id, finished)
   proved require own == access.saved_entries(db).filter(it => access.is_party(host, it))
   claim is_true_roll(result, db, host_id)
 
   recorded = own.filter(it => it.host_id == host_id and it.host_word is not none)
-  counted = own.filter(it => it.host_id == host_id and it.counted_days() is not none)
   prove every it in recorded { access.saved_entries(db).has(it) }
-  prove every it in counted { access.saved_entries(db).has(it) }
   prove every it in access.saved_entries(db) {
     if it.host_id == host_id and it.host_word is not none { recorded.has(it) }
-  }
-
-  prove every it in access.saved_entries(db) {
-    if it.host_id == host_id and it.counted_days() is not none { counted.has(it) }
   }
 
   open = own.filter(it => is_open(db, host_id, it))
@@ -52,11 +52,7 @@ fn roll_of(db: State, host: Viewer, host_id: Text, own: [Entry]) -> Roll {
     open_entries_are_enough(db, access.saved_entries(db), host, host_id, id)
   }
 
-  Roll {
-    recorded: Set.of(recorded.map(it => (it.harvest_id, it.helper_id))),
-    finished: Set.of(counted.map(it => (it.harvest_id, it.helper_id))),
-    open,
-  }
+  Roll { recorded: Set.of(recorded.map(it => (it.harvest_id, it.helper_id))), finished, open }
 }
 
 fn is_open(db: State, host_id: Text, entry: Entry) -> Bool {
@@ -95,30 +91,23 @@ fn hands_from(db: State, host_id: Text, today: Date, roll: Roll, id: Text, own: 
   claim result >= 0
   claim if crews_are_in_place(db) { result == hands_spoken(db, host_id, today, id) }
 
-  requests = own.filter(row => row.1.awaited() > 0 and not roll.finished.has(row.0))
-  proof own_places_are_enough(db, host_id, today, roll, id, own, requests)
-  roll.open.sum(it => number_for(id, it)) + own.sum(row => roll.still_to_come(db, requests, row))
+  by_date = hosts_day.requests_among(own, roll.finished).group_by(row => row.1.date)
+  proof own_places_are_enough(db, host_id, today, roll, id, own, by_date)
+  coming = own.map(row => roll.still_to_come(db, by_date, row))
+  prove if crews_are_in_place(db) { coming == own.map(row => coming_hands(db, id, row)) }
+  roll.open.sum(it => number_for(id, it)) + coming.sum()
 }
 
-fn Roll.still_to_come(self, db: State, requests: [PlaceRow], row: PlaceRow) -> Int {
-  claim result == to_come(self, db, requests, row)
+// `by_date` has the host's requests to that household.
+fn Roll.still_to_come(self, db: State, by_date: Map<Date, List<PlaceRow>>, row: PlaceRow) -> Int {
+  proved require if crews_are_in_place(db) { is_enough_for(row, db, self, by_date) }
+  claim result >= 0
+  claim if crews_are_in_place(db) { result == coming_hands(db, row.0.1, row) }
 
-  if @recorded.has(row.0) { 0 } else { row.1.promised() + places_covered(db, requests, row) }
-}
-
-// `requests` are the household's own, and those for the same date share its free hands.
-fn places_covered(db: State, requests: [PlaceRow], row: PlaceRow) -> Int {
-  claim result == covered_among(db, requests, row)
-
-  ((harvest_id, id), place) = row
-  if place.awaited() == 0 or why_busy(db, id, place.date) is not none { return 0 }
-  earlier = requests.sum(it => if it.1.date == place.date and it.0.0 < harvest_id {
-    it.1.awaited()
-  } else {
-    0
-  })
-
-  min(place.awaited(), max(0, db.free_hands(id, place.date) - earlier))
+  (key, place) = row
+  if @recorded.has(key) { return 0 }
+  same_day = by_date.get(place.date) else []
+  place.promised() + hosts_day.places_covered(db, @finished, same_day, key.0, place)
 }
 
 // ## What the claims mean

@@ -27,20 +27,19 @@ proof fn open_entries_are_enough(db: State, all: [Entry], host: Viewer, host_id:
   }
 }
 
-spec fn to_come(roll: Roll, db: State, requests: [PlaceRow], row: PlaceRow) -> Int {
-  if roll.recorded.has(row.0) { 0 } else { row.1.promised() + covered_among(db, requests, row) }
-}
-
-spec fn covered_among(db: State, requests: [PlaceRow], row: PlaceRow) -> Int {
-  if row.1.awaited() == 0 or absences.is_busy(db, row.0.1, row.1.date) { return 0 }
-  min(
-    row.1.awaited(),
-    max(0, db.unpromised_hands(row.0.1, row.1.date) - asked_first(requests, row.0.0, row.1.date)),
-  )
-}
-
-spec fn asked_first(requests: [PlaceRow], harvest_id: Text, date: Date) -> Int {
-  requests.sum(it => if it.1.date == date and it.0.0 < harvest_id { it.1.awaited() } else { 0 })
+// What the count has read says all that the saved rows do about this place.
+spec fn is_enough_for(
+  row: PlaceRow,
+  db: State,
+  roll: Roll,
+  by_date: Map<Date, List<PlaceRow>>,
+) -> Bool {
+  ((harvest_id, id), place) = row
+  id == place.household_id
+    and roll.recorded.has(row.0) == is_recorded(db, row.0)
+    and roll.finished.has(row.0) == hosts_day.has_counted(db, harvest_id, id)
+    and hosts_day.asked_before(by_date.get(place.date) else [], harvest_id, id)
+      == hosts_day.asked_earlier(db, harvest_id, id)
 }
 
 proof fn own_places_are_enough(
@@ -50,19 +49,24 @@ proof fn own_places_are_enough(
   roll: Roll,
   id: Text,
   own: [PlaceRow],
-  requests: [PlaceRow],
+  by_date: Map<Date, List<PlaceRow>>,
 ) {
-  require is_true_roll(roll, db, host_id)
-  require identical(own, hosts_day.places_ahead(db, host_id, today).filter(row => row.0.1 == id))
-  require identical(
-    requests,
-    own.filter(row => row.1.awaited() > 0 and not roll.finished.has(row.0)),
-  )
-  claim if crews_are_in_place(db) {
-    own.sum(row => to_come(roll, db, requests, row))
-      == hosts_day.places_ahead(db, host_id, today).sum(row => coming_hands(db, id, row))
+  spec ahead = hosts_day.places_ahead(db, host_id, today)
+
+  require is_true_roll(roll, db, host_id), identical(own, ahead.filter(row => row.0.1 == id))
+  require every date: Date {
+    identical(
+      by_date.get(date) else [],
+      requests_in(db.places.entries(), db, host_id, today, roll.finished, id, date),
+    )
   }
 
+  claim own.sum(row => coming_hands(db, id, row)) == ahead.sum(row => coming_hands(db, id, row))
+  claim if crews_are_in_place(db) {
+    every row in own { is_enough_for(row, db, roll, by_date) }
+  }
+
+  filter_sum(ahead, row => row.0.1 == id, row => coming_hands(db, id, row))
   if not crews_are_in_place(db) { return }
   prove every row in own {
     row.0.1 == id
@@ -70,20 +74,25 @@ proof fn own_places_are_enough(
       and hosts_day.is_ahead(db, row.0.0, host_id, today)
   }
 
-  prove every row in own {
-    to_come(roll, db, requests, row) == coming_hands(db, id, row)
-  } by {
-    covers_the_same(db, host_id, today, roll.finished, requests, row)
+  prove every row in own { is_enough_for(row, db, roll, by_date) } by {
+    filter_same(
+      hosts_day.hosts_places(db, host_id, row.1.date),
+      it => hosts_day.is_waiting(db, it),
+      it => it.1.awaited() > 0 and not roll.finished.has(it.0),
+    )
+    own_requests_are_enough(
+      db,
+      db.places.entries(),
+      host_id,
+      today,
+      roll.finished,
+      row.0,
+      row.1.date,
+    )
   }
-
-  sum_same(own, row => to_come(roll, db, requests, row), row => coming_hands(db, id, row))
-  filter_sum(
-    hosts_day.places_ahead(db, host_id, today),
-    row => row.0.1 == id,
-    row => coming_hands(db, id, row),
-  )
 }
 
+// The host's requests to one household for one date, as the count picks them out.
 spec fn requests_in(
   all: [PlaceRow],
   db: State,
@@ -91,42 +100,17 @@ spec fn requests_in(
   today: Date,
   finished: Set<Key>,
   id: Text,
+  date: Date,
 ) -> [PlaceRow] {
   all
     .filter(row => hosts_day.is_ahead(db, row.0.0, host_id, today))
     .filter(row => row.0.1 == id)
     .filter(row => row.1.awaited() > 0 and not finished.has(row.0))
+    .filter(row => row.1.date == date)
 }
 
-// The count and the plan agree on what a request covers.
-proof fn covers_the_same(
-  db: State,
-  host_id: Text,
-  today: Date,
-  finished: Set<Key>,
-  requests: [PlaceRow],
-  row: PlaceRow,
-) {
-  require crews_are_in_place(db), hosts_day.are_finished(db, host_id, finished)
-  require db.places.row(row.0) == row.1, hosts_day.is_ahead(db, row.0.0, host_id, today)
-  require identical(
-    requests,
-    requests_in(db.places.entries(), db, host_id, today, finished, row.0.1),
-  )
-  claim finished.has(row.0) or covered_among(db, requests, row) == covered_by(db, row.0.1, row)
-
-  spec places = hosts_day.hosts_places(db, host_id, row.1.date)
-  filter_same(
-    places,
-    it => hosts_day.is_waiting(db, it),
-    it => it.1.awaited() > 0 and not finished.has(it.0),
-  )
-  first_calls_agree(db, db.places.entries(), host_id, today, finished, row.0, row.1.date)
-}
-
-// The requests that come before this one are the same, whether they're picked by household or by
-// date.
-proof fn first_calls_agree(
+// Requests to other households have no call on this one's hands, so they can be left out.
+proof fn own_requests_are_enough(
   db: State,
   all: [PlaceRow],
   host_id: Text,
@@ -136,16 +120,14 @@ proof fn first_calls_agree(
   date: Date,
 ) {
   require date >= today, every row in all { db.harvests.row(row.0.0)?.date == row.1.date }
-  claim asked_first(requests_in(all, db, host_id, today, finished, key.1), key.0, date)
-    == hosts_day.asked_before(
-      all
-        .filter(row => hosts_day.is_hosted(db, row.0.0, host_id, date))
-        .filter(row => row.1.awaited() > 0 and not finished.has(row.0)),
-      key.0,
-      key.1,
-    )
+
+  spec own = requests_in(all, db, host_id, today, finished, key.1, date)
+  spec whole_day = all
+    .filter(row => hosts_day.is_hosted(db, row.0.0, host_id, date))
+    .filter(row => row.1.awaited() > 0 and not finished.has(row.0))
+  claim hosts_day.asked_before(own, key.0, key.1) == hosts_day.asked_before(whole_day, key.0, key.1)
 
   if all.size > 0 {
-    first_calls_agree(db, all[..all.size - 1], host_id, today, finished, key, date)
+    own_requests_are_enough(db, all[..all.size - 1], host_id, today, finished, key, date)
   }
 }
