@@ -1,5 +1,5 @@
 // The suggestions that a host sees, asking a neighbor for hands, and taking a request back.
-part proofs/asking
+part asking/take_back, proofs/asking
 
 import calls { Seen }
 import time { Date }
@@ -13,9 +13,7 @@ import ./book
 import ./calendar
 import ./harvests { Occasion }
 import ./hosts_day
-import ./hosts_day {
-  HostsDay, PlaceRow, covered_by, has_counted, hosts_requests, might_come, requested,
-}
+import ./hosts_day { HostsDay, PlaceRow, hands_left, has_counted, is_day_of, might_come, requested }
 import ./households
 import ./lineup
 import ./proofs/walks
@@ -395,69 +393,7 @@ fn check_is_free(db: State, day: HostsDay, place: Place) {
   }
 }
 
-// A request as its host saw it. `hands` are asked for on top of any that are `promised`.
-pub data WaitingRequest { occasion: Occasion, household_id: Text, promised: Int, hands: Int }
-
-export mutation take_back(user: User, edit db: State, now: Now, seen: Seen<WaitingRequest>) {
-  spec key = (seen.value.occasion.harvest_id, seen.value.household_id)
-  claim if crews_are_in_place(old db) { succeeds == may_take_back(old db, user, now, seen.value) }
-
-  // That request ends, its promise stands, and no other place changes.
-  claim if succeeds and crews_are_in_place(old db) {
-    db.places.row(key) is some(place)
-      and requested(place) == 0
-      and place.promised() == (old db).places.row(key)?.promised()
-      and db.places.differs_only_at(old db.places, key)
-  }
-
-  (harvest_id, household_id) = (seen.value.occasion.harvest_id, seen.value.household_id)
-  harvest = access.hosted_harvest(db, user, harvest_id)
-  harvests.check_is_open(harvest, now)
-  place =
-    db.places.get((harvest_id, household_id)) else fail calls.not_found("There's no such request.")
-  is_finished =
-    access.hands_worked(db, access.viewer(db, user), harvest_id, household_id) is not none
-  if place.awaited() == 0 or is_finished {
-    fail calls.invalid("Your request to {db.household(household_id).name} is no longer waiting.")
-  }
-
-  seen.check_unchanged(WaitingRequest {
-    occasion: Occasion { harvest_id, date: harvest.date },
-    household_id,
-    promised: place.promised(),
-    hands: place.awaited(),
-  })
-
-  db.take_request_back(harvest_id, household_id)
-}
-
 // ## What the claims mean
-
-// Its host may until the harvest's day ends, however full the crew is, if it's still as they saw
-// it.
-spec fn may_take_back(db: State, user: User, now: Moment, shown: WaitingRequest) -> Bool {
-  key = (shown.occasion.harvest_id, shown.household_id)
-  harvest = db.harvests.row(key.0) else return false
-  place = db.places.row(key) else return false
-  db.residents.row(user.id)?.household_id == harvest.host_id
-    and not harvest.is_called_off
-    and calendar.today(now) <= harvest.date == shown.occasion.date
-    and 0 < requested(place) == shown.hands
-    and place.promised() == shown.promised
-    and access.counted_at(db, key) is none
-}
-
-// However they're spread over its harvests, a host's requests to a household for one date never
-// cover more than that household's free hands. Each plan is claimed to count a request like this.
-pub proof fn requests_fit_free_hands(db: State, host_id: Text, date: Date, id: Text) {
-  require crews_are_in_place(db)
-  claim hosts_day.hosts_places(db, host_id, date).sum(row => covered_by(db, id, row))
-    <= max(0, db.unpromised_hands(id, date))
-
-  all_are_within_shares(db, host_id, date, id)
-  (requests, free) = (hosts_requests(db, host_id, date), db.unpromised_hands(id, date))
-  shares_add_up(requests, requests.size, id, free)
-}
 
 // The most hands that a household may be suggested for.
 spec fn most_to_suggest(
@@ -478,13 +414,6 @@ spec fn most_to_suggest(
   place = db.places.row((harvest_id, id)) else return hands_left(db, harvest_id, id)
   if place.answer != :promised or place.more != :unasked { return 0 }
   min(hands_left(db, harvest_id, id), max(0, days_owed(tallies, id).size - (spoken.get(id) else 0)))
-}
-
-// The household's free hands that none of the host's requests that date asks for.
-pub spec fn hands_left(db: State, harvest_id: Text, id: Text) -> Int {
-  harvest = db.harvests.row(harvest_id) else return 0
-  asked = hosts_day.asked_of(hosts_requests(db, harvest.host_id, harvest.date), id)
-  max(0, db.unpromised_hands(id, harvest.date) - asked)
 }
 
 spec fn days_owed(tallies: Map<Text, Tally>, id: Text) -> [Date] {

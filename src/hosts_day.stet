@@ -1,4 +1,6 @@
 // A host's requests at all of its harvests on one date, which share each household's free hands.
+part proofs/hosts_day
+
 import time { Date }
 import ./absences
 import ./access
@@ -6,6 +8,7 @@ import ./access { Viewer }
 import ./proofs/walks
 import ./proofs/walks { Key }
 import ./rows { Harvest, Place }
+import ./rules { crews_are_in_place }
 import ./state { State }
 
 // A place, under its harvest's id and its household's.
@@ -144,7 +147,23 @@ pub fn places_covered(
   min(place.awaited(), max(0, db.free_hands(household_id, date) - earlier))
 }
 
+// However they're spread over its harvests, a host's requests to a household for one date never
+// cover more than that household's free hands. Each plan is claimed to count a request like this.
+pub proof fn requests_fit_free_hands(db: State, host_id: Text, date: Date, id: Text) {
+  require crews_are_in_place(db)
+  claim hosts_places(db, host_id, date).sum(row => covered_by(db, id, row))
+    <= max(0, db.unpromised_hands(id, date))
+
+  all_are_within_shares(db, host_id, date, id)
+  (requests, free) = (hosts_requests(db, host_id, date), db.unpromised_hands(id, date))
+  shares_add_up(requests, requests.size, id, free)
+}
+
 // ## What the claims mean
+
+pub spec fn is_day_of(db: State, harvest_id: Text, day: HostsDay) -> Bool {
+  db.harvests.row(harvest_id) is some(harvest) and is_true_day(day, db, harvest)
+}
 
 pub spec fn is_true_day(day: HostsDay, db: State, harvest: Harvest) -> Bool {
   are_finished(db, harvest.host_id, day.finished)
@@ -211,6 +230,13 @@ pub spec fn requested(place: Place) -> Int {
 
 pub spec fn asked_of(requests: [PlaceRow], id: Text) -> Int {
   requests.sum(row => if row.0.1 == id { requested(row.1) } else { 0 })
+}
+
+// The household's free hands that none of the host's requests that date asks for.
+pub spec fn hands_left(db: State, harvest_id: Text, id: Text) -> Int {
+  harvest = db.harvests.row(harvest_id) else return 0
+  asked = asked_of(hosts_requests(db, harvest.host_id, harvest.date), id)
+  max(0, db.unpromised_hands(id, harvest.date) - asked)
 }
 
 // A harvest that was posted earlier has a lower id.

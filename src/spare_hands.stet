@@ -2,8 +2,8 @@
 // that the host isn't suggested and may not ask for, but which they can offer themselves.
 import unicode
 import ./absences
-import ./asking { Plan, hands_left, is_day_of }
-import ./hosts_day { HostsDay, PlaceRow, has_counted, requested }
+import ./asking { Plan }
+import ./hosts_day { HostsDay, PlaceRow, hands_left, has_counted, is_day_of, requested }
 import ./state { State }
 
 pub data Spare { key id: Text, name: Text, phone: Text, hands: Int }
