@@ -1,5 +1,6 @@
 import tasks
 import test_tabs { BrowserTab, css }
+import time { Date }
 import server/scenarios
 import ./crews
 import ./main { play }

@@ -161,10 +161,6 @@ pub proof fn requests_fit_free_hands(db: State, host_id: Text, date: Date, id: T
 
 // ## What the claims mean
 
-pub spec fn is_day_of(db: State, harvest_id: Text, day: HostsDay) -> Bool {
-  db.harvests.row(harvest_id) is some(harvest) and is_true_day(day, db, harvest)
-}
-
 pub spec fn is_true_day(day: HostsDay, db: State, harvest: Harvest) -> Bool {
   are_finished(db, harvest.host_id, day.finished)
     and identical(day.requests, hosts_requests(db, harvest.host_id, harvest.date))

@@ -1,9 +1,10 @@
 // Whom the host should ask.
 import calls { Seen }
 import ../../src/also_asked { OtherHost }
-import ../../src/asking { Plan, Skipped, Suggestion }
+import ../../src/asking { Plan, Skipped }
 import ../../src/harvests { ListedHarvest, Occasion }
 import ../../src/spare_hands { Spare }
+import ../../src/suggesting { Suggestion }
 import ./also_asked_lines { AlsoAskedLines }
 import ./words
 
