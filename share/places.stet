@@ -13,4 +13,4 @@ pub fn ShownPlace.awaited(self) -> Int {
   if @answer is :asked { @hands } else { @more_asked }
 }
 
-pub fn ShownPlace.is_waiting(self) -> Bool { @awaited() > 0 }
+pub fn ShownPlace.is_waiting(self) -> Bool { @answer is :asked or @more_asked > 0 }

@@ -36,6 +36,7 @@ export query other_hosts(user: User, db: State, now: Now, id: Text) -> List<Othe
   waiting.sorted_by(it => unicode.name_key(it.name))
 }
 
+// This and `seen_request` are `pub` only for the proofs in request_privacy.stet.
 pub fn all_but_host(db: State, harvest: Harvest) -> List<OtherHost> {
   claim are_other_hosts(result, db, harvest)
 

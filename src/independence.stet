@@ -1,5 +1,5 @@
 // Proves that another host's request never changes a host's plan, or what it may ask for. It works
-// as privacy.stet does, and nothing calls this code either.
+// as privacy.stet does, and only request_privacy.stet calls this code.
 import calls { Seen }
 import time { Date }
 import server/backend { Now, User }
@@ -8,20 +8,22 @@ import ./asking
 import ./calendar
 import ./harvests { Occasion }
 import ./hosts_day
-import ./privacy { answer_alike, reply_alike }
+import ./proofs/two_states { answer_alike, reply_alike }
 import ./proofs/walks
 import ./state { State }
 
 // Any place at another host's harvest can have been added, changed or removed. The totals of the
 // promises are the same in both, since a request promises nothing.
-spec fn agree_for(host_id: Text, db: State, other: State) -> Bool {
+spec fn agree_for(household_id: Text?, db: State, other: State) -> Bool {
   identical(other, State { ..db, places: other.places }) and every key: (Text, Text) {
-    if db.harvests.row(key.0)?.host_id == host_id { db.places.row(key) == other.places.row(key) }
+    if db.harvests.row(key.0) is some(harvest) and household_id == harvest.host_id {
+      db.places.row(key) == other.places.row(key)
+    }
   }
 }
 
-spec fn look_alike(user: User, db: State, other: State) -> Bool {
-  db.residents.row(user.id) is some(it) and agree_for(it.household_id, db, other)
+pub spec fn look_alike(user: User, db: State, other: State) -> Bool {
+  agree_for(db.residents.row(user.id)?.household_id, db, other)
 }
 
 pub fn plan_ignores_other_hosts(
@@ -36,14 +38,7 @@ pub fn plan_ignores_other_hosts(
 
   if db.harvests.get(id) is some(harvest) and db.household_of(user.id) == harvest.host_id {
     proof same_own_places(db, other, harvest.host_id, harvest.date, calendar.today(now))
-    (rows, other_rows) =
-      (db.places.all().under(id).to_list(), other.places.all().under(id).to_list())
-    prove every key: (Text, Text) {
-      if key.0 == id { db.places.row(key) == other.places.row(key) }
-    }
-
-    proof walks.is_table_filtered(rows, db.places.entries(), row => row.0.0 == id)
-    proof walks.is_table_filtered(other_rows, db.places.entries(), row => row.0.0 == id)
+    proof same_rows_at(db, other, harvest.host_id, id)
   }
 
   reply_alike(db, other, it => asking.plan(user, it, now, id))
@@ -90,4 +85,13 @@ proof fn same_own_places(db: State, other: State, host_id: Text, date: Date, tod
     other.places.entries(),
     row => hosts_day.is_ahead(other, row.0.0, host_id, today),
   )
+}
+
+proof fn same_rows_at(db: State, other: State, host_id: Text, id: Text) {
+  require agree_for(host_id, db, other), db.harvests.row(id)?.host_id == host_id
+
+  spec rows = db.places.entries().filter(row => row.0.0 == id)
+  claim identical(rows, other.places.entries().filter(row => row.0.0 == id))
+
+  walks.is_table_filtered(rows, other.places.entries(), row => row.0.0 == id)
 }

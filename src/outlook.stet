@@ -1,4 +1,4 @@
-// All that a host's plan for one harvest is worked out from, which is read once.
+// All that a host's plan for one harvest is worked out from.
 import time { Date }
 import ./access { Viewer }
 import ./ayni { Tally }
@@ -26,27 +26,37 @@ pub data Outlook {
   day: HostsDay,
 }
 
+// The plan proves `is_true` of this where it calls it. As a claim here, that would swamp the proofs
+// about two States.
 pub fn Outlook.new(db: State, host: Viewer, harvest_id: Text, today: Date) -> Outlook {
   proved require db.harvests.row(harvest_id) is some(it) and host.household_id == it.host_id
-  claim (result.harvest_id, result.today) == (harvest_id, today) and result.is_true(db)
 
   harvest = db.harvest(harvest_id)
-  rows = db.places.all().under(harvest_id).to_list()
-  proof walks.is_table_filtered(rows, db.places.entries(), row => row.0.0 == harvest_id)
+  rows = rows_at(db, harvest_id)
   (day, ids) = (hosts_day.of(db, host, harvest), db.households.all().keys())
   spoken = spoken_for.count(db, host, harvest.host_id, today, day.finished, ids)
-  places = Map.of(rows, row => row)
-  Outlook {
-    harvest_id,
-    date: harvest.date,
-    today,
-    others: db.households.all_by(it => it.name).keys().filter(id => id != harvest.host_id),
-    rows,
-    places,
-    tallies: book.tallies(db, host),
-    spoken,
-    day,
+  places = by_key(rows)
+  (others, tallies) = (all_but(db, harvest.host_id), book.tallies(db, host))
+  Outlook { harvest_id, date: harvest.date, today, others, rows, places, tallies, spoken, day }
+}
+
+fn rows_at(db: State, harvest_id: Text) -> List<PlaceRow> {
+  claim identical(result, db.places.entries().filter(row => row.0.0 == harvest_id))
+
+  rows = db.places.all().under(harvest_id).to_list()
+  proof walks.is_table_filtered(rows, db.places.entries(), row => row.0.0 == harvest_id)
+  rows
+}
+
+// These two are functions so that the proofs about two States know that they give the same in both.
+fn by_key(rows: [PlaceRow]) -> Map<Key, Place> { Map.of(rows, row => row) }
+
+fn all_but(db: State, host_id: Text) -> List<Text> {
+  claim every id: Text {
+    result.has(id) == (db.households.row(id) is not none and id != host_id)
   }
+
+  db.households.all_by(it => it.name).keys().filter(id => id != host_id)
 }
 
 pub fn Outlook.place_of(self, id: Text) -> read Place? { @places.get((@harvest_id, id)) }

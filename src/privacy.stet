@@ -26,6 +26,7 @@ import ./harvests
 import ./harvests { Occasion }
 import ./households
 import ./newcomers
+import ./proofs/two_states { answer_alike, outcome, reply_alike }
 import ./proofs/walks
 import ./rescheduling
 import ./roles { Role }
@@ -62,28 +63,12 @@ spec fn differ_only_in_entries(db: State, other: State) -> Bool {
   identical(other, State { ..db, entries: other.entries })
 }
 
-pub type Outcome<T, E> = replied(T) | refused(E)
-
-pub fn outcome<T, E>(call: fn() -> T fails E) -> Outcome<T, E> {
-  :replied(call() catch failure { return :refused(failure) })
-}
-
-pub fn reply_alike<T, E>(
-  db: State,
-  other: State,
-  query: fn(State) -> T fails E,
-) -> ProofOnly<Bool> {
-  (first, second) = (outcome(() => query(db)), outcome(() => query(other)))
-  proof_only(identical(first, second))
-}
-
 // ## Queries
 
-// Every query that reads the State for a villager, but for the two that have proofs of their own
+// Every query that reads the State for a villager, but for those that have proofs of their own
 // below. Add a case for each new one.
 pub type Query =
   | days_away
-  | plan(Text)
   | neighbors
   | with_neighbor(Text)
   | crew(Text)
@@ -109,6 +94,11 @@ pub fn queries_hide_entries(
       access.sees_counted(db, viewer, key) == access.sees_counted(other, viewer, key)
     }
 
+    if query is :neighbors and viewer.household_id is not none {
+      (balances, other_balances) = (book.balances(db, viewer), book.balances(other, viewer))
+      prove identical(balances, other_balances)
+    }
+
     if query is :entries_at(id) | :crew(id) {
       proof same_rows(db, other, viewer, row => access.is_seen_at(viewer, id, row))
     }
@@ -116,7 +106,6 @@ pub fn queries_hide_entries(
 
   match query {
     :days_away => reply_alike(db, other, it => absences.ours(user, it, now))
-    :plan(id) => reply_alike(db, other, it => asking.plan(user, it, now, id))
     :neighbors => reply_alike(db, other, it => book.neighbors(user, it))
     :with_neighbor(id) => reply_alike(db, other, it => book.with_neighbor(user, it, id))
     :crew(id) => reply_alike(db, other, it => crews.of_harvest(user, it, now, id))
@@ -126,6 +115,23 @@ pub fn queries_hide_entries(
     :own_household => reply_alike(db, other, it => households.ours(user, it))
     :standing => reply_alike(db, other, it => newcomers.standing(user, it))
   }
+}
+
+pub fn plan_hides_entries(
+  user: User,
+  db: State,
+  other: State,
+  now: Now,
+  id: Text,
+) -> ProofOnly<Bool> fails nothing {
+  proved require look_alike(user, db, other)
+  claim result
+
+  if access.find_viewer(db, user) is some(viewer) {
+    proof same_own_entries(db, other, viewer)
+  }
+
+  reply_alike(db, other, it => asking.plan(user, it, now, id))
 }
 
 pub fn overview_hides_entries(user: User, db: State, other: State, now: Now) -> ProofOnly<Bool>
@@ -193,15 +199,6 @@ pub fn desk_hides_entries(staff: Staff, db: State, other: State) -> ProofOnly<Bo
 }
 
 // ## Mutations
-
-pub fn answer_alike<E>(
-  edit db: State,
-  edit other: State,
-  mutation: fn(edit State) fails E,
-) -> ProofOnly<Bool> {
-  (first, second) = (outcome(() => mutation(edit db)), outcome(() => mutation(edit other)))
-  proof_only(identical(first, second))
-}
 
 // Also that what's said in an entry is never copied to a table that others could see.
 fn speak_alike<E>(

@@ -18,8 +18,9 @@ import ./crews { Offer }
 import ./harvests
 import ./harvests { Occasion }
 import ./hosts_day
+import ./independence
 import ./kept_places
-import ./privacy { answer_alike, reply_alike }
+import ./proofs/two_states { answer_alike, reply_alike }
 import ./proofs/walks
 import ./rescheduling
 import ./rows { Place }
@@ -80,21 +81,8 @@ pub fn plan_hides_requests(
   proved require look_alike(user, db, other)
   claim result
 
-  // Only the host gets a plan, and it may see the whole of each of its crews.
-  if db.harvests.get(id) is some(harvest) and db.household_of(user.id) == harvest.host_id {
-    proof same_hosts_places(db, other, harvest.host_id, harvest.date)
-    proof same_places_ahead(db, other, harvest.host_id, calendar.today(now))
-    (rows, other_rows) =
-      (db.places.all().under(id).to_list(), other.places.all().under(id).to_list())
-    prove every key: (Text, Text) {
-      if key.0 == id { db.places.row(key) == other.places.row(key) }
-    }
-
-    proof walks.is_table_filtered(rows, db.places.entries(), row => row.0.0 == id)
-    proof walks.is_table_filtered(other_rows, db.places.entries(), row => row.0.0 == id)
-  }
-
-  reply_alike(db, other, it => asking.plan(user, it, now, id))
+  // A host may see the whole of each of its crews, so the States differ only at other hosts'.
+  independence.plan_ignores_other_hosts(user, db, other, now, id)
 }
 
 pub fn other_hosts_hide_requests(
@@ -198,13 +186,6 @@ pub fn mutations_hide_requests(
   proved require look_alike(user, db, other)
   claim result
 
-  if mutation is :ask(seen, _, _)
-      and db.harvests.get(seen.value.harvest_id) is some(harvest)
-      and db.household_of(user.id) == harvest.host_id {
-    proof same_hosts_places(db, other, harvest.host_id, harvest.date)
-    proof same_places_ahead(db, other, harvest.host_id, calendar.today(now))
-  }
-
   if mutation is :promise(seen, _) and access.find_viewer(db, user) is some(viewer) {
     id = seen.value.harvest_id
     proof same_kept_places(db, other, viewer, id, viewer.household_id, calendar.today(now))
@@ -218,7 +199,7 @@ pub fn mutations_hide_requests(
     :decline_more(seen) =>
       answer_alike(edit db, edit other, it => crews.decline_more(user, edit it, now, seen))
     :ask(seen, id, hands) =>
-      answer_alike(edit db, edit other, it => asking.ask(user, edit it, now, seen, id, hands))
+      independence.asking_ignores_other_hosts(user, edit db, edit other, now, seen, id, hands)
     :take_back(seen) =>
       answer_alike(edit db, edit other, it => asking.take_back(user, edit it, now, seen))
     :move(seen, date) =>

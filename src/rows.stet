@@ -100,6 +100,7 @@ pub fn Place.more_asked(self) -> Int {
 pub fn Place.shown(self) -> ShownPlace {
   // A page sends these two numbers back, and its call is refused unless they're the saved ones.
   claim result.promised() == @promised() and result.awaited() == @awaited()
+  claim result.is_waiting() == (@awaited() > 0)
 
   ShownPlace { hands: @stated_hands(), answer: @answer, more_asked: @more_asked() }
 }

@@ -59,40 +59,6 @@ data Affairs {
   hosted: List<Hosted>,
 }
 
-pub data Hosted { harvest: ListedHarvest, crew: List<Place> }
-
-// `places` are those that are neither promised nor kept for other households.
-pub data Opening { harvest: ListedHarvest, places: Int }
-
-pub fn could_repay_at(
-  db: State,
-  own_id: Text,
-  balances: [Balance],
-  ahead: [ListedHarvest],
-) -> List<ListedHarvest> {
-  ahead.filter(it => could_join(db, own_id, it) and is_owed(balances, it.host_id))
-}
-
-pub fn openings(db: State, own_id: Text, today: Date, listed: [ListedHarvest]) -> List<Opening> {
-  listed.map(harvest => Opening {
-    harvest,
-    places: kept_places.room_for(db, harvest.id, own_id, today),
-  })
-}
-
-pub fn harvests_ahead(db: State, viewer: Viewer, now: Moment) -> List<ListedHarvest> {
-  ids = db.harvests.all_by(it => it.date).from(calendar.today(now)).keys()
-  ids.map(id => harvests.listed(db, viewer, now, id))
-}
-
-pub fn hosted_harvests(db: State, viewer: Viewer, now: Moment, own_id: Text) -> List<Hosted> {
-  ids = db.harvests.all_by(it => it.hosting).under(own_id).keys()
-  ids.map(id => Hosted {
-    harvest: harvests.listed(db, viewer, now, id),
-    crew: access.crew(db, viewer, id),
-  })
-}
-
 fn sort_out(db: State, viewer: Viewer, affairs: Affairs) -> Overview {
   // No household misses a move. A move asks its whole crew again, so one that has declined has seen
   // the new date. Any other that has a place is shown the harvest, whatever the host has done
@@ -162,4 +128,42 @@ fn could_join(db: State, own_id: Str, harvest: ListedHarvest) -> Bool {
 
 fn is_owed(balances: [Balance], id: Str) -> Bool {
   balances.any(it => it.id == id and it.we_owe > 0)
+}
+
+// ## What the overview reads
+// These are `pub` only for privacy.stet and request_privacy.stet, whose proofs compare each list in
+// two States. No other code should call them.
+
+pub data Hosted { harvest: ListedHarvest, crew: List<Place> }
+
+// `places` are those that are neither promised nor kept for other households.
+pub data Opening { harvest: ListedHarvest, places: Int }
+
+pub fn could_repay_at(
+  db: State,
+  own_id: Text,
+  balances: [Balance],
+  ahead: [ListedHarvest],
+) -> List<ListedHarvest> {
+  ahead.filter(it => could_join(db, own_id, it) and is_owed(balances, it.host_id))
+}
+
+pub fn openings(db: State, own_id: Text, today: Date, listed: [ListedHarvest]) -> List<Opening> {
+  listed.map(harvest => Opening {
+    harvest,
+    places: kept_places.room_for(db, harvest.id, own_id, today),
+  })
+}
+
+pub fn harvests_ahead(db: State, viewer: Viewer, now: Moment) -> List<ListedHarvest> {
+  ids = db.harvests.all_by(it => it.date).from(calendar.today(now)).keys()
+  ids.map(id => harvests.listed(db, viewer, now, id))
+}
+
+pub fn hosted_harvests(db: State, viewer: Viewer, now: Moment, own_id: Text) -> List<Hosted> {
+  ids = db.harvests.all_by(it => it.hosting).under(own_id).keys()
+  ids.map(id => Hosted {
+    harvest: harvests.listed(db, viewer, now, id),
+    crew: access.crew(db, viewer, id),
+  })
 }

@@ -97,42 +97,6 @@ proof fn keeps_as_seen(
   }
 }
 
-proof fn same_places_ahead(db: State, other: State, host_id: Text, today: Date) {
-  require agree_for(host_id, db, other)
-  claim identical(
-    hosts_day.places_ahead(db, host_id, today),
-    hosts_day.places_ahead(other, host_id, today),
-  )
-
-  prove every key: (Text, Text) {
-    if hosts_day.is_ahead(db, key.0, host_id, today) { db.places.row(key) == other.places.row(key) }
-  }
-
-  walks.is_table_filtered(
-    hosts_day.places_ahead(db, host_id, today),
-    other.places.entries(),
-    row => hosts_day.is_ahead(other, row.0.0, host_id, today),
-  )
-}
-
-proof fn same_hosts_places(db: State, other: State, host_id: Text, date: Date) {
-  require agree_for(host_id, db, other)
-  claim identical(
-    hosts_day.hosts_places(db, host_id, date),
-    hosts_day.hosts_places(other, host_id, date),
-  )
-
-  prove every key: (Text, Text) {
-    if hosts_day.is_hosted(db, key.0, host_id, date) { db.places.row(key) == other.places.row(key) }
-  }
-
-  walks.is_table_filtered(
-    hosts_day.hosts_places(db, host_id, date),
-    other.places.entries(),
-    row => hosts_day.is_hosted(other, row.0.0, host_id, date),
-  )
-}
-
 // Any host's requests are the same in both, as the village sees them.
 proof fn same_seen_requests(db: State, other: State, own_id: Text?, host_id: Text, date: Date) {
   require agree_for(own_id, db, other)
