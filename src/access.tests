@@ -9,16 +9,16 @@ import ./crews
 import ./desk
 import ./entries
 import ./harvests
-import ./newcomers
-import ./proposals
+import ./households
 import ./main { play }
+import ./newcomers
 import ./people { invited }
+import ./proposals
 import ./village {
   Family, apply, ask_for, call_off, decline, entry_at, household, housemate, march, move_to,
   occasion, offer, person_of, post_harvest, questions_for, record_hands, reply, request_to, sign_up,
   take_back, work_for,
 }
-import ./households
 
 // This fails if a user can see or change what's another's, or use what's only for staff. It finds
 // each export by itself. What the village is meant to share is listed here.

@@ -2,12 +2,12 @@
 import tasks
 import test_tabs { BrowserTab, css }
 import server/scenarios
+import ./asking
 import ./main { play }
 import ./village {
   Family, ask_for, call_off, decline, four_households, household, march, move_to, occasion, page,
   post_harvest, record_hands, rename, reply, secretary, sign_up, suggested, take_back, work_for,
 }
-import ./asking
 
 with scenarios, test_tabs
 

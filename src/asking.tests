@@ -4,11 +4,11 @@ import time { Date }
 import server/scenarios
 import ./crews
 import ./main { play }
+import ./rescheduling
 import ./village {
   Family, ask_for, call_off, decline, four_households, household, march, move_to, occasion, offer,
   one_of_three, page, post_harvest, record_hands, secretary, sign_up, suggested, work_for,
 }
-import ./rescheduling
 
 with scenarios, test_tabs
 

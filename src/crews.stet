@@ -67,7 +67,7 @@ export query of_harvest(user: User, db: State, now: Now, id: Text) -> Crew {
 
 fn our_day(db: State, viewer: Viewer, today: Date, id: Text, harvest: Harvest) -> OurDay? {
   own_id = try viewer.household_id
-  if own_id == harvest.host_id { return none }
+  if access.is_host(viewer, harvest) { return none }
   OurDay {
     free_hands: db.free_hands(own_id, harvest.date),
     room: kept_places.room_for(db, id, own_id, today),

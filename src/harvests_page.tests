@@ -1,9 +1,9 @@
 // Harvests and crews, through the page.
 import test_tabs { css }
 import server/scenarios
+import ./harvests
 import ./main { play }
 import ./village { decline, four_households, household, march, page, post_harvest, sign_up }
-import ./harvests
 
 with scenarios, test_tabs
 

@@ -6,11 +6,11 @@ import server/scenarios
 import ../share/values { Name }
 import ./account { joined }
 import ./main { play }
+import ./newcomers
 import ./rows { Resident }
 import ./village {
   agree_to_question, apply, household, housemate, marks, rename, secretary, settle,
 }
-import ./newcomers
 
 with scenarios
 

@@ -3,15 +3,15 @@ import test_tabs { css, open_tab }
 import server/scenarios { wait }
 import ../share/values { Name }
 import ./account { join_by_form, joined, signed_in }
+import ./households
 import ./main { play }
+import ./newcomers
+import ./people
+import ./proposals
 import ./village {
   agree_to_question, apply, person_of, questions_for, household, rename, secretary,
   secretarys_household,
 }
-import ./households
-import ./newcomers
-import ./proposals
-import ./people
 
 with scenarios, test_tabs
 

@@ -1,15 +1,15 @@
 import tasks
 import test_tabs { css }
 import server/scenarios
+import ./book
+import ./crews
+import ./desk
+import ./entries
 import ./main { play }
 import ./village {
   ask_for, entry_at, household, march, move_to, occasion, offer, page, post_harvest, record_hands,
   reply, secretary, sign_up,
 }
-import ./book
-import ./crews
-import ./desk
-import ./entries
 
 with scenarios, test_tabs
 

@@ -13,7 +13,7 @@ import ./state { State }
 // By household. A number may be more than that household owes.
 pub type SpokenFor = Map<Text, Int>
 
-// `finished` is that of any of the host's days.
+// `finished` has the keys of the host's entries that have counted, as its HostsDay does.
 pub fn count(
   db: State,
   host: Viewer,

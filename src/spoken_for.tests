@@ -1,14 +1,14 @@
 import tasks
 import test_tabs { css }
 import server/scenarios
+import ./asking
 import ./book
+import ./entries
 import ./main { play }
 import ./village {
   Family, ask_for, call_off, decline, four_households, march, occasion, page, post_harvest,
   record_hands, reply, sign_up, suggested, work_for,
 }
-import ./entries
-import ./asking
 
 with scenarios, test_tabs
 

@@ -2,13 +2,13 @@
 import tasks
 import test_tabs { css }
 import server/scenarios
+import ./asking
 import ./crews
 import ./main { play }
 import ./village {
   ask_for, decline, four_households, household, march, move_to, offer, one_of_three, page,
   post_harvest, record_hands, reply, request_to, secretary, sign_up, suggested, take_back, work_for,
 }
-import ./asking
 
 with scenarios, test_tabs
 

@@ -5,13 +5,13 @@ import time { Date }
 import server/scenarios { TestClient }
 import ../share/values { Hands, HandsOrNone, HarvestDetails, HouseholdDetails, Name }
 import ./account { joined, signed_in }
-import ./newcomers { Applicant }
 import ./asking
 import ./asking { WaitingRequest }
 import ./crews { Offer }
 import ./entries { ShownEntry }
 import ./harvests { Occasion }
 import ./households
+import ./newcomers { Applicant }
 import ./people { invited }
 import ./proposals { Question }
 import ./rescheduling

@@ -38,7 +38,7 @@ fn make_plan(db: State, outlook: Outlook) -> Plan {
     outlook.rows.sum(row => min(requested(row.1), might_come(db, harvest_id, row.1)))
   claim result.unasked == max(0, db.open_places(harvest_id) - could_fill)
 
-  // So what those two functions claim is true of the plan.
+  // The rest is just what `share_out` and `weigh` return, so their claims are true of the plan.
   claim identical(result.suggestions, suggesting.share_out(db, outlook, result.unasked))
   claim identical(
     Leftover { spare: result.spare, shortfall: result.shortfall },
